@@ -1,0 +1,16 @@
+// The built-in words. Each is in lower case, and has from four to nine letters.
+
+pub const longest_word = 9
+
+const everyday_text: Str = embed "words/everyday.txt"
+const inflected_text: Str = embed "words/inflected.txt"
+
+// Plain, familiar words, which are the only ones that a hint suggests.
+pub const everyday: List<Text> = split(everyday_text)
+
+// These add plurals, past tenses and the like, so that a fair try is seldom turned down.
+pub const all: List<Text> = (everyday + split(inflected_text)).sorted()
+
+fn split(text: Str) -> List<Text> { text.words().list().map(word => Text(word)) }
+
+pub fn has(word: Str) -> Bool { all.get(all.partition_point(other => other < word)) == word }
