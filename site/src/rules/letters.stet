@@ -1,0 +1,117 @@
+// A child's letters, and where each of them comes from.
+
+pub const least_from_each = 2
+
+// The four heirlooms are numbered as their ancestors are.
+pub const heirloom_count = 4
+pub type Heirloom = Int where 0 <= it < heirloom_count
+pub const heirlooms: List<Heirloom> = [0, 1, 2, 3]
+
+// An heirloom is one particular letter. Another with the same spelling is just a plain letter.
+pub data Letter { byte: u8, heirloom: Heirloom? = none }
+
+pub fn carries(letters: [Letter], heirloom: Int) -> Bool {
+  letters.any(letter => letter.heirloom == heirloom)
+}
+
+// The heirlooms among these letters, in order.
+pub fn heirlooms_in(letters: [Letter]) -> List<Heirloom> {
+  heirlooms.filter(heirloom => carries(letters, heirloom))
+}
+
+// The letters of both parents in one row, with the first parent's before `split`. An *assignment*
+// is a list that gives, for each letter of a child's word, its position in this row.
+pub data Pool { letters: List<Letter>, split: Int }
+
+pub fn Pool.new(first: [Letter], second: [Letter]) -> Pool {
+  Pool { letters: first + second, split: first.size }
+}
+
+// The child's letters under an assignment, each with the heirloom that it was in its parent.
+pub fn Pool.inherit(self, sources: [Int]) -> List<Letter> {
+  sources.map(source => @letters[source])
+}
+
+// Each letter so far traces to a parent's letter with the same spelling, and no two share one.
+spec fn Pool.begins(self, word: [u8], sources: [Int]) -> Bool {
+  sources.size <= word.size and every i in 0..sources.size {
+    0 <= sources[i] < @letters.size
+      and @letters[sources[i]].byte == word[i]
+      and every j in 0..i { sources[j] != sources[i] }
+  }
+}
+
+// The rule for a birth: every letter is traced, and each parent gives at least `least` of them.
+pub spec fn Pool.is_legal(self, word: [u8], sources: [Int], least: Int) -> Bool {
+  sources.size == word.size
+    and @begins(word, sources)
+    and sources.count(source => source < @split) >= least
+    and sources.count(source => source >= @split) >= least
+}
+
+spec fn Pool.keeps(self, sources: [Int], heirloom: Int) -> Bool {
+  any source in sources {
+    0 <= source < @letters.size and @letters[source].heirloom == heirloom
+  }
+}
+
+// How many different heirlooms an assignment passes on.
+pub spec fn Pool.kept(self, sources: [Int]) -> Int {
+  heirlooms.count(heirloom => @keeps(sources, heirloom))
+}
+
+fn Pool.count_kept(self, sources: [Int]) -> Int {
+  proved require every source in sources { 0 <= source < @letters.size }
+  claim result == @kept(sources)
+
+  heirlooms.count(heirloom => sources.any(source => @letters[source].heirloom == heirloom))
+}
+
+// Finds the legal assignment that keeps the most heirlooms, or none if no assignment is legal.
+pub fn Pool.trace(self, word: [u8], least: Int = least_from_each) -> List<Int>? {
+  claim if result is some(sources) { @is_legal(word, sources, least) }
+  claim every other: List<Int> {
+    if @is_legal(word, other, least) { result is some(sources) and @kept(sources) >= @kept(other) }
+  }
+
+  @best_completion(word, [], least)
+}
+
+// Tries every way to trace the rest of the word. Only a repeated letter gives a choice, so a real
+// word seldom has more than a handful.
+fn Pool.best_completion(self, word: [u8], chosen: [Int], least: Int) -> List<Int>? {
+  proved require @begins(word, chosen)
+  claim if result is some(sources) { @is_legal(word, sources, least) }
+  claim every other: List<Int> {
+    if @is_legal(word, other, least) and @extends(other, chosen) {
+      result is some(sources) and @kept(sources) >= @kept(other)
+    }
+  }
+
+  if chosen.size == word.size {
+    from_first = chosen.count(source => source < @split)
+    from_second = chosen.count(source => source >= @split)
+    return if from_first >= least and from_second >= least { chosen } else { none }
+  }
+
+  var best: List<Int>? = none
+  for source in 0..@letters.size {
+    invariant if best is some(sources) { @is_legal(word, sources, least) }
+    invariant every other: List<Int> {
+      if @is_legal(word, other, least) and @extends(other, chosen) and other[chosen.size] < source {
+        best is some(sources) and @kept(sources) >= @kept(other)
+      }
+    }
+
+    if @letters[source].byte != word[chosen.size] or chosen.has(source) { continue }
+    found = @best_completion(word, chosen + [source], least) else continue
+    if best is some(so_far) and @count_kept(so_far) >= @count_kept(found) { continue }
+    best = found
+  }
+
+  best
+}
+
+spec fn Pool.extends(self, sources: [Int], start: [Int]) -> Bool {
+  start.size <= sources.size and every i in 0..start.size { sources[i] == start[i] }
+}
