@@ -1,0 +1,159 @@
+// The people of one quilt, and the rules for a birth.
+import ./dictionary
+import ./kinship { Forebear, Kinship }
+import ./letters { Heirloom, Letter, Pool, carries, heirloom_count, heirlooms, least_from_each }
+
+// A quilt has cloth for this many children.
+pub const most_births = 8
+
+// A person's id is their position in `Family.people`.
+pub data Birth { first: Int, second: Int, sources: List<Int> }
+pub type Origin = ancestor | newcomer | child(Birth)
+pub data Person { word: Text, letters: List<Letter>, lineage: List<Forebear>, origin: Origin }
+
+// An ancestor's word, and the position of its treasured letter.
+pub data Ancestor { word: Text, treasure: Size } where treasure < word.size
+
+// The ancestors come first, then the newcomers, whether or not they've married in yet, and then
+// the children in the order of their births.
+pub type Family { pub readonly people: List<Person> }
+  claim @people.size >= heirloom_count
+  claim every id in 0..@people.size { belongs(@people, id) }
+
+spec fn belongs(people: [Person], id: Int) -> Bool {
+  person = people[id]
+  kinship.includes(person.lineage, id, 0) and match person.origin {
+    :ancestor => id < heirloom_count and has_one_treasure(person, id)
+    :newcomer => id >= heirloom_count and person.letters.all(letter => letter.heirloom is none)
+    :child(birth) => id >= heirloom_count
+      and 0 <= birth.first < id
+      and 0 <= birth.second < id
+      and is_child_of(person, people[birth.first], people[birth.second], birth.sources)
+  }
+}
+
+spec fn has_one_treasure(person: Person, heirloom: Int) -> Bool {
+  person.letters.count(letter => letter.heirloom is not none) == 1
+    and carries(person.letters, heirloom)
+}
+
+spec fn is_child_of(child: Person, first: Person, second: Person, sources: [Int]) -> Bool {
+  pool = Pool(first.letters, second.letters)
+  not kinship.are_close(first.lineage, second.lineage)
+    and kinship.continues(child.lineage, first.lineage)
+    and kinship.continues(child.lineage, second.lineage)
+    and dictionary.has(child.word)
+    and pool.is_legal(child.word, sources, least_from_each)
+    and child.letters.size == sources.size
+    and every i in 0..sources.size {
+      (first.letters + second.letters).get(sources[i]) == child.letters[i]
+    }
+}
+
+pub type Refusal =
+  | finished
+  | out_of_cloth
+  | no_such_person
+  | related(Kinship)
+  | both_newcomers
+  | unknown_word
+  | wrong_letters
+
+pub fn Family.new(ancestors: [Ancestor], newcomers: [Text]) -> Family {
+  require ancestors.size == heirloom_count
+
+  var people = List<Person>()
+  for id, ancestor in ancestors {
+    invariant people.size == id and every i in 0..id { belongs(people, i) }
+
+    var letters = plain_letters(ancestor.word)
+    letters[ancestor.treasure].heirloom = Heirloom(id)
+    people.push(Person {
+      word: ancestor.word,
+      letters,
+      lineage: kinship.founder(id),
+      origin: :ancestor,
+    })
+  }
+
+  for word in newcomers {
+    invariant people.size >= heirloom_count and every i in 0..people.size { belongs(people, i) }
+
+    lineage = kinship.founder(people.size)
+    people.push(Person { word, letters: plain_letters(word), lineage, origin: :newcomer })
+  }
+
+  Family { people }
+}
+
+fn plain_letters(word: Str) -> List<Letter> { word.bytes.map(byte => Letter { byte }) }
+
+pub fn Person.heirlooms(self) -> List<Heirloom> { letters.heirlooms_in(@letters) }
+
+pub fn Person.birth(self) -> read Birth? {
+  if @origin is :child(birth) { birth } else { none }
+}
+
+pub fn Family.births(self) -> Int { @people.count(person => person.origin is :child(_)) }
+
+// The quilt is finished when its last child carries every heirloom.
+pub fn Family.is_finished(self) -> Bool {
+  last = @people[@people.size - 1]
+  heirlooms.all(heirloom => carries(last.letters, heirloom))
+}
+
+// Says why two people can't have a child, whatever its word.
+pub fn Family.pairing_refusal(self, first: Int, second: Int) -> Refusal? {
+  if @is_finished() { return :finished }
+  if @births() >= most_births { return :out_of_cloth }
+  a = @people.get(first) else return :no_such_person
+  b = @people.get(second) else return :no_such_person
+  if kinship.between(a.lineage, b.lineage) is some(how) { return :related(how) }
+  if a.origin is :newcomer and b.origin is :newcomer { return :both_newcomers }
+  none
+}
+
+pub fn Family.pool(self, first: Int, second: Int) -> Pool {
+  Pool(@people[first].letters, @people[second].letters)
+}
+
+pub fn Family.sew(edit self, first: Int, second: Int, word: Str) {
+  spec before = old self
+  spec pool = before.pool(first, second)
+
+  // A birth adds one child and changes nobody else, and one that's refused changes nothing.
+  claim if fails {
+    identical(self, before)
+  } else {
+    @people.size == before.people.size + 1 and @people[..before.people.size] == before.people
+  }
+
+  // The child is the one that was asked for, and no legal assignment would keep more heirlooms.
+  claim if succeeds {
+    child = @people[before.people.size]
+    child.word == word
+      and child.origin is :child(birth)
+      and birth.first == first
+      and birth.second == second
+      and every other: List<Int> {
+        if pool.is_legal(word, other, least_from_each) {
+          pool.kept(birth.sources) >= pool.kept(other)
+        }
+      }
+  }
+
+  // A birth that's within the rules is never refused.
+  claim if before.pairing_refusal(first, second) is none and dictionary.has(word) {
+    every sources: List<Int> {
+      if pool.is_legal(word, sources, least_from_each) { succeeds }
+    }
+  }
+
+  if @pairing_refusal(first, second) is some(refusal) { fail refusal }
+  if not dictionary.has(word) { fail Refusal.unknown_word }
+  parents = @pool(first, second)
+  sources = parents.trace(word) else fail Refusal.wrong_letters
+  lineage = kinship.lineage_of_child(@people.size, @people[first].lineage, @people[second].lineage)
+  letters = parents.inherit(sources)
+  @people.push(Person { word, letters, lineage, origin: :child(Birth { first, second, sources }) })
+}

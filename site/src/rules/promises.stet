@@ -1,0 +1,51 @@
+// What can never happen in a family. These are worded from a player's side, by who is whose
+// parent, so that they don't share a mistake with the lineages that the rules work from.
+import ./family { Family }
+
+spec fn is_parent(family: Family, parent: Int, child: Int) -> Bool {
+  0 <= child < family.people.size
+    and family.people[child].origin is :child(birth)
+    and (birth.first == parent or birth.second == parent)
+}
+
+spec fn have_child(family: Family, a: Int, b: Int, child: Int) -> Bool {
+  0 <= child < family.people.size
+    and family.people[child].origin is :child(birth)
+    and ((birth.first == a and birth.second == b) or (birth.first == b and birth.second == a))
+}
+
+// Nobody has a child alone, or with their parent or grandparent.
+pub proof fn never_in_one_line(family: Family, a: Int, b: Int, child: Int, between: Int) {
+  require have_child(family, a, b, child)
+  claim a != b and not is_parent(family, a, b)
+  claim not (is_parent(family, a, between) and is_parent(family, between, b))
+}
+
+// Nor with a sibling or a half sibling, an aunt or an uncle, or a first cousin.
+pub proof fn never_near_kin(
+  family: Family,
+  a: Int,
+  b: Int,
+  child: Int,
+  elder: Int,
+  x: Int,
+  y: Int,
+) {
+  require have_child(family, a, b, child)
+  claim not (is_parent(family, elder, a) and is_parent(family, elder, b))
+  claim not (is_parent(family, elder, a)
+    and is_parent(family, elder, y)
+    and is_parent(family, y, b))
+  claim not (is_parent(family, elder, x)
+    and is_parent(family, x, a)
+    and is_parent(family, elder, y)
+    and is_parent(family, y, b))
+}
+
+// A lost heirloom never comes back: a child has one only if a parent had it, in the same letter.
+pub proof fn heirlooms_are_inherited(family: Family, a: Int, b: Int, child: Int) {
+  require have_child(family, a, b, child)
+  claim every letter in family.people[child].letters {
+    family.people[a].letters.has(letter) or family.people[b].letters.has(letter)
+  }
+}
