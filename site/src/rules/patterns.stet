@@ -1,0 +1,228 @@
+// The pattern book: every quilt that can be sewn.
+import ./family { Ancestor, Family }
+
+// `par` is how many births the planner needs, which a player can sometimes beat.
+pub table Chapter | title: Str    | blurb: Str                                       | par: Int {
+  crib            | "Crib quilts" | "The ancestors have every letter that you need." | 3
+  lap             | "Lap quilts"  | "Someone will have to marry in."                 | 4
+  bed             | "Bed quilts"  | "Long words, more newcomers, and some looking ahead." | 5
+}
+
+// The capital in each ancestor is its treasured letter. `legend` is one word that can carry all
+// four, and `riddle` is its clue. Saved quilts and links go by `surname`.
+pub data Pattern {
+  key surname: Text,
+  chapter: Chapter,
+  ancestors: Text,
+  newcomers: Text,
+  legend: Text,
+  riddle: Text,
+}
+
+pub fn Pattern.start(self) -> Family {
+  ancestors = @ancestors.words().list().map(word => Ancestor {
+    word: word.lower_ascii(),
+    treasure: word.bytes.find_where(byte => byte is 'A'..='Z') else panic("{word} has no treasure"),
+  })
+
+  Family(ancestors, @newcomers.words().list().map(word => Text(word)))
+}
+
+pub fn find(surname: Str) -> read Pattern? {
+  all.first_where(pattern => pattern.surname.equals_no_case_ascii(surname))
+}
+
+pub const all: List<Pattern> = [
+  Pattern {
+    surname: "Alder",
+    chapter: :crib,
+    ancestors: "spiCe Heart leMon Yarn",
+    newcomers: "button baker arrow linen saddle moss",
+    legend: "chimney",
+    riddle: "Smoke’s way out, and Santa’s way in.",
+  },
+  Pattern {
+    surname: "Birchall",
+    chapter: :crib,
+    ancestors: "sHore lilaC sKate peonY",
+    newcomers: "azure studio slate button knot tiger",
+    legend: "hockey",
+    riddle: "A game that’s played on ice with crooked sticks.",
+  },
+  Pattern {
+    surname: "Calloway",
+    chapter: :crib,
+    ancestors: "anChor floWer Bridle storY",
+    newcomers: "angel crust igloo foal star toast",
+    legend: "cowboy",
+    riddle: "He sleeps under the stars, with his hat over his face.",
+  },
+  Pattern {
+    surname: "Dunmore",
+    chapter: :crib,
+    ancestors: "Kettle Crust Honey asPen",
+    newcomers: "bagel aunt amber grove pony broom",
+    legend: "ketchup",
+    riddle: "Red, slow to leave the bottle, and then all at once.",
+  },
+  Pattern {
+    surname: "Ellery",
+    chapter: :crib,
+    ancestors: "Pasta Heron sWan daisY",
+    newcomers: "otter cello wool garnet lilac fudge",
+    legend: "pathway",
+    riddle: "Many feet made it, across the grass to the door.",
+  },
+  Pattern {
+    surname: "Fairweather",
+    chapter: :crib,
+    ancestors: "Julep anChor storK honeY",
+    newcomers: "oasis home flax holly exit heron",
+    legend: "jockey",
+    riddle: "A small rider in bright silks.",
+  },
+  Pattern {
+    surname: "Greenlee",
+    chapter: :crib,
+    ancestors: "jigsaW cHair Mitten pansY",
+    newcomers: "wagon fleece extra quill creek lake",
+    legend: "whimsy",
+    riddle: "Playful fancy, for no reason at all.",
+  },
+  Pattern {
+    surname: "Hartwell",
+    chapter: :crib,
+    ancestors: "House autuMn Blouse fudGe",
+    newcomers: "apple anchor tassel lake raisin felt",
+    legend: "humbug",
+    riddle: "A striped mint, or what Scrooge called Christmas.",
+  },
+  Pattern {
+    surname: "Ibarra",
+    chapter: :lap,
+    ancestors: "Crust Meadow Pear Flower",
+    newcomers: "seal robin mint lodge briar nest",
+    legend: "campfire",
+    riddle: "Songs go round it, and marshmallows go over it.",
+  },
+  Pattern {
+    surname: "Juniper",
+    chapter: :lap,
+    ancestors: "tHorn Moss pilloW storK",
+    newcomers: "turnip violet flame linnet flint scone",
+    legend: "homework",
+    riddle: "The dog gets blamed for eating it.",
+  },
+  Pattern {
+    surname: "Kowalski",
+    chapter: :lap,
+    ancestors: "Jeans Clay larK turniP",
+    newcomers: "foal otter corn wren radio tailor",
+    legend: "jackpot",
+    riddle: "Three cherries in a row, and it’s all yours.",
+  },
+  Pattern {
+    surname: "Lindqvist",
+    chapter: :lap,
+    ancestors: "Chair Pansy Melon Knit",
+    newcomers: "toast icicle tundra desert jungle bunny",
+    legend: "chipmunk",
+    riddle: "Striped of back and stuffed of cheek.",
+  },
+  Pattern {
+    surname: "Marchetti",
+    chapter: :lap,
+    ancestors: "maZe Pasta Home candY",
+    newcomers: "marble garden rose quail thorn sofa",
+    legend: "zephyr",
+    riddle: "A soft wind from the west.",
+  },
+  Pattern {
+    surname: "Nakamura",
+    chapter: :lap,
+    ancestors: "Bird oCean Knot Yodel",
+    newcomers: "paddle fiesta pansy sleet wheel plum",
+    legend: "backyard",
+    riddle: "Where the washing hangs, behind the house.",
+  },
+  Pattern {
+    surname: "Okafor",
+    chapter: :lap,
+    ancestors: "Melon Violet finCh brooK",
+    newcomers: "lemon rain ladder statue judge foal",
+    legend: "maverick",
+    riddle: "An unbranded calf, or anyone who goes their own way.",
+  },
+  Pattern {
+    surname: "Pemberton",
+    chapter: :lap,
+    ancestors: "Felt eXtra Gold Vine",
+    newcomers: "moon opal ocean mirror voice story",
+    legend: "foxglove",
+    riddle: "A tall flower, named for what a vixen might wear on her paw.",
+  },
+  Pattern {
+    surname: "Quintero",
+    chapter: :bed,
+    ancestors: "cHair lYnx Maple Bridle",
+    newcomers: "toast knit cabin scone rain parrot",
+    legend: "honeycomb",
+    riddle: "Six-sided rooms, all full of gold.",
+  },
+  Pattern {
+    surname: "Rosenthal",
+    chapter: :bed,
+    ancestors: "Flint Peony Joust creeK",
+    newcomers: "bean loom farm cradle sailor cocoa",
+    legend: "flapjack",
+    riddle: "It’s flipped at breakfast, and stacked under syrup.",
+  },
+  Pattern {
+    surname: "Sandoval",
+    chapter: :bed,
+    ancestors: "Boot Knit ancHor Flint",
+    newcomers: "oasis stork apron moss ladder lasso",
+    legend: "bookshelf",
+    riddle: "Many spines rest on it, and none of them aches.",
+  },
+  Pattern {
+    surname: "Thackeray",
+    chapter: :bed,
+    ancestors: "Jeans creeK timBer siXty",
+    newcomers: "nutmeg pebble laurel clover felt fruit",
+    legend: "jukebox",
+    riddle: "It sings in the corner of the diner, for a coin.",
+  },
+  Pattern {
+    surname: "Underhill",
+    chapter: :bed,
+    ancestors: "eXtra daisY Pillow eartH",
+    newcomers: "pearl olive autumn sunset voice brook",
+    legend: "xylophone",
+    riddle: "Strike its wooden ribs, and it plays a tune.",
+  },
+  Pattern {
+    surname: "Vasquez",
+    chapter: :bed,
+    ancestors: "Barley Koala tWine Hazel",
+    newcomers: "cradle autumn onion walnut cello linen",
+    legend: "buckwheat",
+    riddle: "Soba noodles are made from it, and its name is half a lie.",
+  },
+  Pattern {
+    surname: "Whitlock",
+    chapter: :bed,
+    ancestors: "Jungle berrY Farm House",
+    newcomers: "ribbon spice home butter kettle ladle",
+    legend: "jellyfish",
+    riddle: "It drifts through the sea with no brain, no bones and a sting.",
+  },
+  Pattern {
+    surname: "Yarrow",
+    chapter: :bed,
+    ancestors: "Pony fincH Waffle caKe",
+    newcomers: "grove coral ocean studio foal skate",
+    legend: "patchwork",
+    riddle: "What you have been making all along.",
+  },
+]

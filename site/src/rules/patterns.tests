@@ -1,0 +1,31 @@
+import ./dictionary
+import ./planner
+
+test "every pattern starts from ten different words, and its legend has all four treasures" {
+  for pattern in all {
+    people = pattern.start().people
+    expect Set.of(people.map(person => person.word)).size == 10
+    expect people.all(person => dictionary.has(person.word))
+    expect dictionary.has(pattern.legend)
+
+    treasures = pattern.ancestors.bytes.filter(byte => byte is 'A'..='Z').lower_ascii()
+    expect treasures.size == 4 and Set.of(treasures).size == 4
+    expect treasures.all(byte => pattern.legend.bytes.has(byte))
+  }
+
+  expect Set.of(all.map(pattern => pattern.surname)).size == all.size
+}
+
+test "following the planner finishes every pattern at par" {
+  pattern = all[each(0..24)]
+  var family = pattern.start()
+  while planner.plan(family, pattern.legend) is some(plan) {
+    family.sew(plan.next.first, plan.next.second, plan.next.word)
+  }
+
+  expect family.is_finished() and family.births() == pattern.chapter.par
+  expect family.people.last()?.word == pattern.legend
+}
+
+expect all.size == 24
+expect find("alder")?.legend == "chimney" and find("Nobody") is none

@@ -1,0 +1,150 @@
+// Looks ahead for a way to finish a quilt, from wherever the player has got to. The search keeps
+// only its most promising children, so it can miss a way that exists. It only ever proposes a
+// birth, and `Family.sew` still decides.
+import ./dictionary
+import ./family { Family, most_births }
+import ./letters { Letter, Pool, heirloom_count, heirlooms_in }
+
+// These two set how wide the search is.
+const children_per_couple = 3
+const children_per_set = 12
+
+const every_heirloom = (1 << heirloom_count) - 1
+
+pub data Step { first: Int, second: Int, word: Text }
+
+// The birth to sew next, and how many it takes to finish, counting that one.
+pub data Plan { next: Step, births: Int }
+
+// A word with a bit for each letter that it has, by which most words are ruled out at a glance.
+data Entry { word: Text, alphabet: Int }
+
+// Someone who is on the quilt, or could be. `carried` has a bit for each heirloom, and `blood` one
+// for each ancestor or newcomer that they come from.
+data Prospect { letters: List<Letter>, alphabet: Int, carried: Int, blood: Int, route: Route }
+
+// A child that isn't born yet remembers the first birth on the way to it.
+type Route = living(id: Int) | unborn(first_step: Step)
+
+// `legend` is a word that would finish the quilt. Children who have more of its letters are tried
+// first.
+pub fn plan(family: Family, legend: Str) -> Plan? {
+  if family.is_finished() { return none }
+  candidates = candidates_by_heirlooms(family, legend)
+
+  // The prospects in `rounds[n]` are n births away.
+  var rounds = [living(family)].list()
+  for births in 1..=most_births - family.births() {
+    children = next_round(rounds, candidates)
+    if children.first_where(child => child.carried == every_heirloom) is some(last)
+        and last.route is :unborn(next) {
+      return Plan { next, births }
+    }
+
+    rounds.push(children)
+  }
+
+  none
+}
+
+fn living(family: Family) -> List<Prospect> {
+  List.filled_by(family.people.size, id => {
+    person = family.people[id]
+    founders = person.lineage.filter(kin => family.people[kin.id].birth() is none)
+    Prospect {
+      letters: person.letters,
+      alphabet: alphabet_of(person.word),
+      carried: bits(person.heirlooms()),
+      blood: bits(founders.map(kin => kin.id)),
+      route: :living(id),
+    }
+  })
+}
+
+// For each set of heirlooms, the words that have their spellings, with the most promising first.
+fn candidates_by_heirlooms(family: Family, legend: Str) -> List<List<Entry>> {
+  ranked = dictionary.everyday
+    .map(word => (-letters_in_common(word, legend), word.size, word))
+    .sorted()
+    .map(((_, _, word)) => Entry { word, alphabet: alphabet_of(word) })
+
+  treasures = family.people[..heirloom_count].flat_map(ancestor => ancestor.letters)
+  List.filled_by(every_heirloom + 1, set => {
+    wanted = treasures.filter(letter => letter.heirloom is some(h) and (set >> h) & 1 == 1)
+    alphabet = alphabet_of(wanted.map(letter => letter.byte))
+    if set == 0 {
+      []
+    } else {
+      ranked.filter(entry => entry.alphabet & alphabet == alphabet)
+    }
+  })
+}
+
+// The best children that take one more birth than any so far.
+fn next_round(rounds: [List<Prospect>], candidates: [List<Entry>]) -> List<Prospect> {
+  var by_set = List.filled(every_heirloom + 1, Map<(Int, Int), Prospect>())
+  for earlier in 0..(rounds.size + 1) / 2 {
+    later = rounds.size - 1 - earlier
+    for first in rounds[earlier] {
+      for second in rounds[later] {
+        // Two people with no blood in common are never close.
+        if first.blood & second.blood != 0 { continue }
+        if earlier == later and first.blood > second.blood { continue }
+        set = first.carried | second.carried
+        for (rank, child) in children_of(first, second, candidates[set]) {
+          _ = by_set[set].get_or_insert((rank, child.blood), child)
+        }
+      }
+    }
+  }
+
+  by_set.flat_map(found => {
+    keys = found.keys().sorted()
+    keys[..min(keys.size, children_per_set)].map(key => found[key])
+  })
+}
+
+// The couple's most promising children that lose no heirloom, each with its position in `entries`.
+fn children_of(first: Prospect, second: Prospect, entries: [Entry]) -> List<(Int, Prospect)> {
+  pool = Pool(first.letters, second.letters)
+  missing = ~(first.alphabet | second.alphabet)
+  carried = first.carried | second.carried
+
+  var children = List<(Int, Prospect)>()
+  for rank, entry in entries {
+    if entry.alphabet & missing != 0 { continue }
+    letters = pool.inherit(pool.trace(entry.word) else continue)
+    if bits(heirlooms_in(letters)) != carried { continue }
+
+    route = Route.unborn(first_step(first.route, second.route, entry.word))
+    blood = first.blood | second.blood
+    children.push((rank, Prospect { letters, alphabet: entry.alphabet, carried, blood, route }))
+    if children.size == children_per_couple { break }
+  }
+
+  children
+}
+
+fn first_step(first: Route, second: Route, word: Str) -> Step {
+  match (first, second) {
+    (:living(a), :living(b)) => Step { first: a, second: b, word }
+    (:unborn(step), _) | (_, :unborn(step)) => step
+  }
+}
+
+fn letters_in_common(word: Str, other: Str) -> Int {
+  var left = other.bytes.list()
+  for byte in word.bytes {
+    if left.find(byte) is some(at) { left.swap_remove(at) }
+  }
+
+  other.size - left.size
+}
+
+fn alphabet_of(word: [u8]) -> Int { bits(word.map(byte => Int(byte - 'a'))) }
+
+fn bits(positions: [Int]) -> Int {
+  var set = 0
+  for position in positions { set |= 1 << position }
+  set
+}
