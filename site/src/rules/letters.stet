@@ -10,6 +10,8 @@ pub const heirlooms: List<Heirloom> = [0, 1, 2, 3]
 // An heirloom is one particular letter. Another with the same spelling is just a plain letter.
 pub data Letter { byte: u8, heirloom: Heirloom? = none }
 
+pub fn Letter.capital(self) -> Text { "{Char(@byte)}".upper_ascii() }
+
 pub fn carries(letters: [Letter], heirloom: Int) -> Bool {
   letters.any(letter => letter.heirloom == heirloom)
 }

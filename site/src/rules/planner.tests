@@ -1,7 +1,4 @@
-import ./patterns
-
-// SPICE, HEART, LEMON and YARN are 0 to 3, and the first child is 10.
-fn alders() -> Family { patterns.all[0].start() }
+import ./samples { alders }
 
 test "the plan builds on children that the player chose" {
   var family = alders()

@@ -1,0 +1,27 @@
+.quilt {
+  display: block;
+  width: 100%;
+  border-radius: 1.2%;
+  box-shadow: 0 2px 3px rgb(40 20 0 / 0.3), 0 18px 40px -12px rgb(40 20 0 / 0.5);
+  user-select: none;
+}
+
+.binding { fill: #3a3f5c }
+.teeth { fill: #ecd9b2 }
+.hem { fill: none; stroke: #ecd9b2; stroke-width: 1.3; stroke-dasharray: 6 5; opacity: 0.7 }
+.muslin { fill: #f3e9d3 }
+
+.thread path, .plain-thread { fill: none; stroke-linecap: round; pointer-events: none }
+.plain-thread { stroke: #5d4630; stroke-width: 1.1; stroke-dasharray: 3 4; opacity: 0.45 }
+.edge { stroke: #fffaf0; stroke-width: 9.5 }
+.strand { stroke: var(--thread); stroke-width: 5.5 }
+.twist { stroke: #fff; stroke-width: 1.4; stroke-dasharray: 3 7; opacity: 0.6 }
+.loose .edge { stroke-width: 7.5 }
+.loose .strand { stroke-width: 4 }
+
+.label { fill: #fffaf0; stroke: rgb(70 40 20 / 0.35); filter: drop-shadow(0 1.5px 1.5px rgb(50 25 0 / 0.35)) }
+.label-hem { fill: none; stroke: #c6b18a; stroke-dasharray: 3 2.5 }
+.treasure { fill: var(--thread) }
+
+text { fill: #33261c; font-family: var(--font-heading); font-weight: 700; text-anchor: middle }
+text.treasured { fill: #fff }
