@@ -1,5 +1,6 @@
 // The built-in words. Each is in lower case, and has from four to nine letters.
 
+pub const shortest_word = 4
 pub const longest_word = 9
 
 const everyday_text: Str = embed "words/everyday.txt"

@@ -21,6 +21,16 @@ pub fn heirlooms_in(letters: [Letter]) -> List<Heirloom> {
   heirlooms.filter(heirloom => carries(letters, heirloom))
 }
 
+// A repeated letter counts as often as both words have it.
+pub fn letters_in_common(word: [u8], other: [u8]) -> Int {
+  var left = other.list()
+  for byte in word {
+    if left.find(byte) is some(at) { left.swap_remove(at) }
+  }
+
+  other.size - left.size
+}
+
 // The letters of both parents in one row, with the first parent's before `split`. An *assignment*
 // is a list that gives, for each letter of a child's word, its position in this row.
 pub data Pool { letters: List<Letter>, split: Int }

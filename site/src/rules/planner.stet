@@ -3,7 +3,7 @@
 // birth, and `Family.sew` still decides.
 import ./dictionary
 import ./family { Family, most_births }
-import ./letters { Letter, Pool, heirloom_count, heirlooms_in }
+import ./letters { Letter, Pool, heirloom_count, heirlooms_in, letters_in_common }
 
 // These two set how wide the search is.
 const children_per_couple = 3
@@ -130,15 +130,6 @@ fn first_step(first: Route, second: Route, word: Str) -> Step {
     (:living(a), :living(b)) => Step { first: a, second: b, word }
     (:unborn(step), _) | (_, :unborn(step)) => step
   }
-}
-
-fn letters_in_common(word: Str, other: Str) -> Int {
-  var left = other.bytes.list()
-  for byte in word.bytes {
-    if left.find(byte) is some(at) { left.swap_remove(at) }
-  }
-
-  other.size - left.size
 }
 
 fn alphabet_of(word: [u8]) -> Int { bits(word.map(byte => Int(byte - 'a'))) }
