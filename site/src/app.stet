@@ -1,8 +1,37 @@
+import widgets/toasts { ToastList }
+import ./game
 import ./quilt/cloth { Fabrics }
 import ./quilt/quilt { Quilt }
-import ./rules/patterns
+import ./table/bench { Bench }
+import ./table/newcomers { Newcomers }
+
+// A phone gets a narrower quilt, so that the words can still be read.
+var columns = columns_that_fit()
+
+fn columns_that_fit() -> Int {
+  if Window.size().0 < 640 { 4 } else { 6 }
+}
+
+task follow_window {
+  loop {
+    await Window.wait_for(["resize"])
+    @columns = columns_that_fit()
+  }
+}
 
 view Page() {
-  <Fabrics/>
-  <main><Quilt family={patterns.all[0].start()} columns={6}/></main>
+  <div class="room" on.keydown.escape={game.clear_bench()}>
+    <Fabrics/>
+    <header>
+      <h1>"The Family Word Quilt"</h1>
+    </header>
+    <main>
+      <div class="wall"><Quilt columns={@columns}/></div>
+      <div class="table">
+        <Bench/>
+        <Newcomers/>
+      </div>
+    </main>
+    <ToastList/>
+  </div>
 }

@@ -25,3 +25,37 @@
 
 text { fill: #33261c; font-family: var(--font-heading); font-weight: 700; text-anchor: middle }
 text.treasured { fill: #fff }
+
+.plain-thread.studied { stroke: #33261c; stroke-width: 2; stroke-dasharray: 6 3; opacity: 0.9 }
+
+.patch { outline: none; cursor: pointer }
+.veil { fill: #f3e9d3; opacity: 0; transition: opacity 0.2s }
+.frame, .tacking { fill: none; opacity: 0; transition: opacity 0.15s }
+.frame { stroke: #33261c; stroke-width: 7 }
+.tacking { stroke: #ffe9a8; stroke-width: 2; stroke-dasharray: 8 6 }
+.patch:focus-visible .frame { opacity: 0.6 }
+.patch[aria-pressed="true"] :is(.frame, .tacking) { opacity: 1 }
+.patch[aria-pressed="true"]:focus-visible .tacking { stroke-dasharray: none }
+.barred { cursor: not-allowed }
+.barred .veil { opacity: 0.6 }
+.barred text:not(.treasured), .barred .treasure { opacity: 0.45 }
+
+@media (hover: hover) {
+  .patch:hover:not(.barred, [aria-pressed="true"]) .frame { opacity: 0.3 }
+}
+
+/* A new patch is laid down, and then its threads are drawn in. */
+@media (prefers-reduced-motion: no-preference) {
+  .sewn { transform-origin: 80px 80px; animation: lay 0.5s ease-out }
+  .edge, .strand { animation: draw 0.9s ease-in-out }
+  .twist, .plain-thread { animation: appear 1.3s ease-in }
+  .loose .edge, .loose .strand { animation: draw 0.4s 0.8s ease-out backwards }
+}
+
+@keyframes lay { from { opacity: 0; scale: 0.7; rotate: -12deg } }
+@keyframes appear { 0%, 65% { opacity: 0 } }
+
+@keyframes draw {
+  from { stroke-dasharray: 1 2; stroke-dashoffset: 1.05 }
+  to { stroke-dasharray: 1 2; stroke-dashoffset: 0 }
+}

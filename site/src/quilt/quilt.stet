@@ -1,14 +1,17 @@
 // The quilt itself: cloth at the back, then the threads, and the words on top.
-import ../rules/family { Family, Person }
+import ../game
+import ../rules/family { Person }
+import ../wording
 import ./cloth { Outline, Pieces, Puff }
 import ./geometry { Thread, corner, label_height, letter_width, letter_x, patch_size }
 import ./layout { Layout, Place }
 
 const border = 34.0
 
-pub view Quilt(family: Family, columns: Int) {
-  live arranged = layout.arrange(family, columns)
-  live threads = geometry.threads(family, @arranged)
+pub view Quilt(columns: Int) {
+  var studied: Int? = none
+  live arranged = layout.arrange(game.family, columns)
+  live threads = geometry.threads(game.family, @arranged)
   live width = F64(columns) * patch_size
   live height = F64(@arranged.rows()) * patch_size
 
@@ -24,24 +27,52 @@ pub view Quilt(family: Family, columns: Int) {
       for place in @arranged.spare() key place { <Spare place={place}/> }
       for id, place in @arranged.places key id {
         <g transform={move_to(place)}>
-          <g class="sewn"><Pieces design={cloth.design_for(family.people[id])}/><Puff/></g>
+          <g class="sewn"><Pieces design={cloth.design_for(game.family.people[id])}/><Puff/></g>
         </g>
       }
     </svg>
     for thread in @threads if thread.heirloom is none {
-      <path class="plain-thread" d={thread.path}/>
+      <path class="plain-thread" class.studied={@studied == thread.to.person} d={thread.path}/>
     }
     for thread in @threads if thread.heirloom is not none { <HeirloomThread thread={thread}/> }
-    for thread in geometry.loose_ends(family, @arranged, @threads) {
+    for thread in geometry.loose_ends(game.family, @arranged, @threads) {
       <g class="loose"><HeirloomThread thread={thread}/></g>
     }
     for id, place in @arranged.places key id {
-      <g class="patch" transform={move_to(place)}><Label person={family.people[id]}/></g>
+      <Patch id={id} place={place} on.study={@studied = if value { id } else { none }}/>
     }
   </svg>
 }
 
 fn move_to(place: Place) -> Text { "translate({corner(place).x} {corner(place).y})" }
+
+// The part of a patch that can be pressed. Resting on it brings out the threads of all its letters.
+view Patch(id: Int, place: Place, on.study: Bool) {
+  person = game.family.people.get(id) else return
+
+  <g
+    id="person-{id}"
+    class="patch"
+    class.barred={game.is_barred(id)}
+    transform={move_to(place)}
+    role="button"
+    tabindex="0"
+    aria-label={wording.introduce(game.family, id)}
+    aria-pressed={game.parents.has(id)}
+    on.click={game.choose(id)}
+    on.keydown.enter.prevent={game.choose(id)}
+    on.keydown.space.prevent={game.choose(id)}
+    on.pointerenter={on.study(true)}
+    on.pointerleave={on.study(false)}
+    on.focus={on.study(true)}
+    on.blur={on.study(false)}
+  >
+    <rect class="veil" width={patch_size} height={patch_size}/>
+    <rect class="frame" x="3" y="3" width={patch_size - 6.0} height={patch_size - 6.0} rx="6"/>
+    <rect class="tacking" x="3" y="3" width={patch_size - 6.0} height={patch_size - 6.0} rx="6"/>
+    <Label person={person}/>
+  </g>
+}
 
 view Spare(place: Place) {
   design = cloth.filler(place.row * 7 + (place.column + 1) / 2)

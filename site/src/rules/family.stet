@@ -96,6 +96,21 @@ pub fn Person.birth(self) -> read Birth? {
 
 pub fn Family.births(self) -> Int { @people.count(person => person.origin is :child(_)) }
 
+// The letter that an heirloom is, in its ancestor.
+pub fn Family.treasure(self, heirloom: Heirloom) -> Letter {
+  found = @people[heirloom].letters.first_where(letter => letter.heirloom == heirloom)
+  found else panic("every ancestor has a treasure")
+}
+
+// The newcomers who haven't married in.
+pub fn Family.waiting(self) -> List<Int> {
+  List.filled_by(@people.size, id => id).filter(id => {
+    is_parent =
+      @people.any(child => child.birth() is some(it) and (it.first == id or it.second == id))
+    @people[id].origin is :newcomer and not is_parent
+  })
+}
+
 // The quilt is finished when its last child carries every heirloom.
 pub fn Family.is_finished(self) -> Bool {
   last = @people[@people.size - 1]

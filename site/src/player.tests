@@ -1,0 +1,23 @@
+// The steps and questions that the page tests share.
+import test_tabs { BrowserTab, css }
+
+pub const field = "The child’s word"
+
+// A patch or a newcomer, by its word.
+pub fn person(word: Str) -> Text { css("[aria-label^='{word.upper_ascii()}, ']") }
+
+pub fn pair(tab: BrowserTab, first: Str, second: Str) {
+  tab.click(person(first))
+  tab.click(person(second))
+}
+
+pub fn sew(tab: BrowserTab, first: Str, second: Str, word: Str) {
+  pair(tab, first, second)
+  tab.type(field, word)
+  tab.click("Sew the patch")
+}
+
+// The words on the quilt, in the order that they were sewn.
+pub fn patches(tab: BrowserTab) -> List<Text> { tab.texts(css(".patch")) }
+
+pub fn verdict(tab: BrowserTab) -> Text { tab.texts(css(".verdict")).join("") }

@@ -1,0 +1,142 @@
+// Where a child is spelled: one parent above, the other below, and threads from both.
+import icons { Icon }
+import ../game
+import ../quilt/geometry { Point }
+import ../rules/dictionary { longest_word }
+import ../rules/draft { Draft }
+import ../rules/letters { Pool }
+import ../wording
+import ./tile { Tile }
+
+// The size of the drawing between two rows of letters, in its own units.
+const letter_pitch = 40.0
+const band_width = letter_pitch * F64(longest_word)
+const band_height = 34.0
+
+pub view Bench() {
+  <section id="bench" class="bench" aria-label="Sewing bench">
+    if game.pool is some(pool) and game.review is some(review) {
+      <Spelling pool={pool} review={review}/>
+    } else {
+      <Choosing/>
+    }
+  </section>
+}
+
+view Choosing() {
+  <div class="choosing">
+    if game.parents.first() is some(id) {
+      <div class="letters">
+        for position, letter in game.family.people[id].letters key position {
+          <Tile letter={letter}/>
+        }
+      </div>
+      <div class="vacancy">"Now choose a partner"</div>
+      <p>"Pick another patch, or let a newcomer marry in."</p>
+      <button class="ghost small" on.click={game.clear_bench()}>"Choose again"</button>
+    } else {
+      <div class="vacancy">"First parent"</div>
+      <div class="vacancy">"Second parent"</div>
+      <p>"Pick two patches on the quilt, then spell their child from their letters."</p>
+    }
+  </div>
+}
+
+view Spelling(pool: Pool, review: Draft) {
+  <form on.submit={game.sew()}>
+    <ParentRow pool={pool} review={review} from={0} to={pool.split}/>
+    <Band review={review} from={0} to={pool.split} is_above={true}/>
+    <ChildRow review={review}/>
+    <Band review={review} from={pool.split} to={pool.letters.size} is_above={false}/>
+    <ParentRow pool={pool} review={review} from={pool.split} to={pool.letters.size}/>
+    <p class="verdict {tone(review)}" role="status">
+      {wording.verdict(game.family, game.parents, game.word, review.verdict)}
+    </p>
+    <div class="buttons">
+      <button type="button" class="ghost" on.click={game.clear_bench()}>"Choose again"</button>
+      <button
+        type="button"
+        class="icon"
+        aria-label="Delete the last letter"
+        disabled={game.word.is_empty()}
+        on.click={game.drop_last_letter()}
+      >
+        <Icon name={icons.delete}/>
+      </button>
+      <button class="primary" disabled={review.verdict is not :ready(_, _)}>"Sew the patch"</button>
+    </div>
+  </form>
+}
+
+fn tone(review: Draft) -> Literal {
+  match review.verdict {
+    :too_short | :unknown_word => "muted"
+    :missing(_, _) | :needs_more_from(_) => "danger"
+    :ready(_, lost) => if lost.is_empty() { "success" } else { "warning" }
+  }
+}
+
+// A parent's letters are those of the pool in `from..to`.
+view ParentRow(pool: Pool, review: Draft, from: Int, to: Int) {
+  <div
+    class="letters parent"
+    role="group"
+    aria-label={if from == 0 { "First parent" } else { "Second parent" }}
+  >
+    for source in from..to {
+      <button
+        type="button"
+        class="plain"
+        aria-pressed={review.slots.any(slot => slot.source == source)}
+        on.click={game.toggle_letter(source)}
+      >
+        <Tile letter={pool.letters[source]}/>
+      </button>
+    }
+  </div>
+}
+
+// The field's own text is clear, and spaced so that its caret falls between the tiles behind it.
+view ChildRow(review: Draft) {
+  <div class="child">
+    <div class="letters" aria-hidden="true">
+      for position, slot in review.slots key position {
+        <div class.stray={slot.source is none}><Tile letter={slot.letter}/></div>
+      }
+      if review.slots.is_empty() {
+        <span class="prompt">"Type or tap to spell their child"</span>
+      }
+    </div>
+    <input
+      id={game.word_field}
+      aria-label="The child’s word"
+      autocomplete="off"
+      autocapitalize="none"
+      spellcheck="false"
+      value={game.word}
+      on.input={game.spell(value)}
+    />
+  </div>
+}
+
+view Band(review: Draft, from: Int, to: Int, is_above: Bool) {
+  (parent_y, child_y) = if is_above { (0.0, band_height) } else { (band_height, 0.0) }
+
+  <svg class="band" viewBox="0 0 {band_width} {band_height}" aria-hidden="true">
+    for position, slot in review.slots key position {
+      source = slot.source else continue
+      if source < from or source >= to { continue }
+      start = Point { x: middle(source - from, to - from), y: parent_y }
+      end = Point { x: middle(position, review.slots.size), y: child_y }
+      if slot.letter.heirloom is some(heirloom) {
+        <path class="precious heirloom-{heirloom}" d={geometry.curve(start, end)}/>
+      } else {
+        <path d={geometry.curve(start, end)}/>
+      }
+    }
+  </svg>
+}
+
+fn middle(position: Int, count: Int) -> F64 {
+  band_width / 2.0 + (F64(position) - F64(count - 1) / 2.0) * letter_pitch
+}

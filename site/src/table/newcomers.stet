@@ -1,0 +1,29 @@
+// The people who are waiting to marry in.
+import ../game
+import ../quilt/cloth { Pieces }
+import ../quilt/geometry { patch_size }
+import ../wording
+
+pub view Newcomers() {
+  <section aria-labelledby="newcomers">
+    <h2 id="newcomers">"Newcomers " <small>"bring fresh letters, but no heirlooms"</small></h2>
+    <div class="newcomers">
+      for id in game.family.waiting() {
+        person = game.family.people[id]
+        <button
+          class="plain"
+          class.barred={game.is_barred(id)}
+          aria-label={wording.introduce(game.family, id)}
+          aria-pressed={game.parents.has(id)}
+          on.click={game.choose(id)}
+        >
+          <svg viewBox="0 0 {patch_size} {patch_size}" aria-hidden="true">
+            <Pieces design={cloth.design_for(person)}/>
+          </svg>
+          {wording.name(person)}
+        </button>
+      }
+    </div>
+    if game.family.waiting().is_empty() { <p class="muted">"Everyone has married in."</p> }
+  </section>
+}

@@ -1,0 +1,60 @@
+// The sentences that the page builds from the state of the quilt.
+import ./rules/draft { Verdict }
+import ./rules/family { Family, Person, Refusal }
+import ./rules/letters { Heirloom }
+
+pub fn name(person: Person) -> Text { person.word.upper_ascii() }
+
+// Gives "A", "A and B" or "A, B and C".
+pub fn listed(items: [Text]) -> Text {
+  if items.size <= 1 { return items.join("") }
+  "{items[..items.size - 1].join(", ")} and {items[items.size - 1]}"
+}
+
+pub fn treasures(family: Family, heirlooms: [Heirloom]) -> Text {
+  listed(heirlooms.map(heirloom => family.treasure(heirloom).capital()))
+}
+
+// What a screen reader hears for a patch.
+pub fn introduce(family: Family, id: Int) -> Text {
+  person = family.people[id]
+  origin = match person.origin {
+    :ancestor => "an ancestor"
+    :newcomer => "a newcomer"
+    :child(birth) =>
+      "child of {name(family.people[birth.first])} and {name(family.people[birth.second])}"
+  }
+
+  carried = person.heirlooms()
+  "{name(person)}, {origin}"
+    + if carried.is_empty() { "" } else { ", with {treasures(family, carried)}" }
+}
+
+pub fn refusal(why: Refusal, first: Person, second: Person) -> Text {
+  couple = "{name(first)} and {name(second)}"
+  match why {
+    :related(how) => "{couple} are {how.label}. Close relatives never pair up."
+    :both_newcomers => "{couple} are both newcomers. Pair one with someone from the family."
+    :finished => "This quilt is finished."
+    :out_of_cloth => "There’s no cloth left for another patch."
+    :no_such_person | :unknown_word | :wrong_letters => "{couple} can’t have that child."
+  }
+}
+
+pub fn verdict(family: Family, parents: [Int], word: Str, found: Verdict) -> Text {
+  shown = word.upper_ascii()
+  match found {
+    :too_short => "Use at least two letters from each parent."
+    :missing(letter, 0) => "Neither parent has the letter {letter.capital()}."
+    :missing(letter, count) => "The parents have only {count} of the letter {letter.capital()}."
+    :unknown_word => "{shown} isn’t in the word list."
+    :needs_more_from(side) => {
+      parent = family.people[parents[if side == :first { 0 } else { 1 }]]
+      "{shown} needs at least two letters from {name(parent)}."
+    }
+    :ready([], []) => "{shown} has no heirlooms to inherit."
+    :ready(kept, []) => "{shown} inherits {treasures(family, kept)}."
+    :ready([], lost) => "{shown} would lose {treasures(family, lost)} for this branch."
+    :ready(kept, lost) => "{shown} inherits {treasures(family, kept)}, but would lose {treasures(family, lost)} for this branch."
+  }
+}
