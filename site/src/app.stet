@@ -1,9 +1,12 @@
+import widgets/dialog { ConfirmDialog }
 import widgets/toasts { ToastList }
 import ./game
 import ./quilt/cloth { Fabrics }
 import ./quilt/quilt { Quilt }
 import ./table/bench { Bench }
+import ./table/legend { Legend }
 import ./table/newcomers { Newcomers }
+import ./toolbar { Toolbar }
 
 // A phone gets a narrower quilt, so that the words can still be read.
 var columns = columns_that_fit()
@@ -26,12 +29,17 @@ view Page() {
       <h1>"The Family Word Quilt"</h1>
     </header>
     <main>
-      <div class="wall"><Quilt columns={@columns}/></div>
+      <div class="wall">
+        <Quilt columns={@columns}/>
+        <Toolbar/>
+      </div>
       <div class="table">
+        <Legend/>
         <Bench/>
         <Newcomers/>
       </div>
     </main>
+    <ConfirmDialog/>
     <ToastList/>
   </div>
 }

@@ -1,5 +1,5 @@
 import test_tabs { css, open_tab }
-import ./player { field, pair, patches, person, sew, verdict }
+import ./player { field, pair, patches, person, sew_child, verdict }
 
 with test_tabs
 
@@ -14,7 +14,7 @@ test "a quilt begins with four ancestors, each with one treasured letter" {
 
 test "a child is sewn, with a thread from each heirloom to its place in the child" {
   tab = open_tab("/")
-  sew(tab, "spice", "heart", "chair")
+  sew_child(tab, "spice", "heart", "chair")
   expect patches(tab) == ancestors + ["CHAIR"]
   expect tab.name_of(person("chair")) == "CHAIR, child of SPICE and HEART, with C and H"
   expect tab.count(css(".plain-thread")) == 3
@@ -86,15 +86,15 @@ test "the field takes only letters, and no more than nine" {
 
 test "a newcomer joins the quilt by having a child" {
   tab = open_tab("/")
-  sew(tab, "baker", "yarn", "bakery")
+  sew_child(tab, "baker", "yarn", "bakery")
   expect patches(tab) == ancestors + ["BAKER", "BAKERY"]
   expect tab.texts(css(".newcomers button")) == ["BUTTON", "ARROW", "LINEN", "SADDLE", "MOSS"]
 }
 
 test "close relatives are faded, and choosing one says why not" {
   tab = open_tab("/")
-  sew(tab, "spice", "heart", "chair")
-  sew(tab, "spice", "lemon", "comes")
+  sew_child(tab, "spice", "heart", "chair")
+  sew_child(tab, "spice", "lemon", "comes")
   pair(tab, "chair", "comes")
   expect tab.texts(css(".patch.barred")) == ["SPICE", "HEART", "COMES"]
   expect tab.is_visible("CHAIR and COMES are siblings. Close relatives never pair up.")
@@ -128,4 +128,10 @@ test "a child can be sewn with the keyboard alone" {
   tab.type(field, "money")
   tab.press("enter")
   expect tab.is_focused(person("money")) and tab.count(css(".studied")) == 3
+}
+
+test "the legend shows where the heirlooms go, and nothing else of its word" {
+  tab = open_tab("/")
+  expect tab.name_of(css(".outline")) == "C, H, blank, M, blank, blank, Y"
+  expect tab.has_text(css(".aim"), "Bring C, H, M and Y together in one last child.")
 }

@@ -1,12 +1,21 @@
 // The quilt that's open, and the birth that's being prepared on it.
+import storage
+import widgets/dialog
 import widgets/toasts
 import ./rules/draft
+import ./rules/chest { Chest, Progress }
+import ./rules/family { Refusal }
 import ./rules/patterns
 import ./wording
 
 pub const word_field = "word"
 
-pub var family = patterns.all[0].start()
+// Another tab may have unpicked someone who is on the bench.
+live saved = storage.slot("chest", Chest {}, on.outside_change: clear_bench())
+
+pub live pattern = patterns.all[0]
+pub live progress = @saved.value.progress(@pattern)
+pub live family = @progress.replay(@pattern)
 
 // The ids of up to two people, who are always allowed to pair up.
 pub var parents = List<Int>()
@@ -24,8 +33,8 @@ pub fn choose(id: Int) {
     return
   }
 
-  if @parents.first() is some(first) and @family.pairing_refusal(first, id) is some(refusal) {
-    toasts.show(wording.refusal(refusal, @family.people[first], @family.people[id]))
+  if refusal_for(id) is some(refusal) {
+    toasts.show(wording.refusal(refusal, @family, @parents.first() else id, id))
     return
   }
 
@@ -34,10 +43,17 @@ pub fn choose(id: Int) {
   if @parents.size == 2 { go_to_word() }
 }
 
-// Whether choosing this person now would be refused.
+fn refusal_for(id: Int) -> Refusal? {
+  if @parents.first() is some(first) {
+    @family.pairing_refusal(first, id)
+  } else {
+    @family.why_closed()
+  }
+}
+
+// Whether this person can't pair up with the parent who was chosen first.
 pub fn is_barred(id: Int) -> Bool {
-  first = @parents.first() else return false
-  first != id and @family.pairing_refusal(first, id) is not none
+  not @parents.is_empty() and not @parents.has(id) and refusal_for(id) is not none
 }
 
 // On a touch screen, the focus would bring up a keyboard that hides the letters to tap.
@@ -72,9 +88,36 @@ pub fn sew() {
   [first, second] = @parents else return
 
   // The bench is already saying what's wrong with a word that's refused.
-  @family.sew(first, second, @word) catch _ { return }
+  var grown = copy @family
+  grown.sew(first, second, @word) catch _ { return }
+
+  save(Progress { ..@progress, births: grown.steps() })
+  Window.focus("person-{grown.people.size - 1}")
+}
+
+// Takes off the last patch, and puts its parents and its word back on the bench to be reworked.
+pub fn unpick() {
+  var births = @family.steps()
+  last = births.pop() else return
+  save(Progress { ..@progress, births })
+  @parents = [last.first, last.second]
+  @word = last.word
+}
+
+pub action start_over() {
+  skip if running
+
+  question = "Unpick the whole {@pattern.surname} quilt?"
+  detail = "It goes back to its four ancestors."
+  if await dialog.confirm(question, detail, accept: "Unpick it all", is_destructive: true) {
+    save(Progress {})
+  }
+}
+
+fn save(changed: Progress) {
   clear_bench()
-  Window.focus("person-{@family.people.size - 1}")
+  surname = @pattern.surname
+  @saved.change(it => it.quilts[surname] = copy changed)
 }
 
 pub fn clear_bench() {

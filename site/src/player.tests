@@ -11,7 +11,7 @@ pub fn pair(tab: BrowserTab, first: Str, second: Str) {
   tab.click(person(second))
 }
 
-pub fn sew(tab: BrowserTab, first: Str, second: Str, word: Str) {
+pub fn sew_child(tab: BrowserTab, first: Str, second: Str, word: Str) {
   pair(tab, first, second)
   tab.type(field, word)
   tab.click("Sew the patch")

@@ -30,8 +30,8 @@ pub fn introduce(family: Family, id: Int) -> Text {
     + if carried.is_empty() { "" } else { ", with {treasures(family, carried)}" }
 }
 
-pub fn refusal(why: Refusal, first: Person, second: Person) -> Text {
-  couple = "{name(first)} and {name(second)}"
+pub fn refusal(why: Refusal, family: Family, first: Int, second: Int) -> Text {
+  couple = "{name(family.people[first])} and {name(family.people[second])}"
   match why {
     :related(how) => "{couple} are {how.label}. Close relatives never pair up."
     :both_newcomers => "{couple} are both newcomers. Pair one with someone from the family."

@@ -1,4 +1,5 @@
 // The people of one quilt, and the rules for a birth.
+import json { Json }
 import ./dictionary
 import ./kinship { Forebear, Kinship }
 import ./letters { Heirloom, Letter, Pool, carries, heirloom_count, heirlooms, least_from_each }
@@ -13,6 +14,10 @@ pub data Person { word: Text, letters: List<Letter>, lineage: List<Forebear>, or
 
 // An ancestor's word, and the position of its treasured letter.
 pub data Ancestor { word: Text, treasure: Size } where treasure < word.size
+
+// A birth as the player asks for it, which is also how it's saved.
+pub data Step { first: Int, second: Int, word: Text }
+Step is Json
 
 // The ancestors come first, then the newcomers, whether or not they've married in yet, and then
 // the children in the order of their births.
@@ -96,6 +101,13 @@ pub fn Person.birth(self) -> read Birth? {
 
 pub fn Family.births(self) -> Int { @people.count(person => person.origin is :child(_)) }
 
+pub fn Family.steps(self) -> List<Step> {
+  @people.filter_map(person => {
+    birth = try person.birth()
+    Step { first: birth.first, second: birth.second, word: person.word }
+  })
+}
+
 // The letter that an heirloom is, in its ancestor.
 pub fn Family.treasure(self, heirloom: Heirloom) -> Letter {
   found = @people[heirloom].letters.first_where(letter => letter.heirloom == heirloom)
@@ -117,10 +129,14 @@ pub fn Family.is_finished(self) -> Bool {
   heirlooms.all(heirloom => carries(last.letters, heirloom))
 }
 
+// Says why nobody at all can be born.
+pub fn Family.why_closed(self) -> Refusal? {
+  if @is_finished() { :finished } else if @births() >= most_births { :out_of_cloth } else { none }
+}
+
 // Says why two people can't have a child, whatever its word.
 pub fn Family.pairing_refusal(self, first: Int, second: Int) -> Refusal? {
-  if @is_finished() { return :finished }
-  if @births() >= most_births { return :out_of_cloth }
+  if @why_closed() is some(refusal) { return refusal }
   a = @people.get(first) else return :no_such_person
   b = @people.get(second) else return :no_such_person
   if kinship.between(a.lineage, b.lineage) is some(how) { return :related(how) }

@@ -1,5 +1,6 @@
 // The pattern book: every quilt that can be sewn.
 import ./family { Ancestor, Family }
+import ./letters { Letter, heirlooms }
 
 // `par` is how many births the planner needs, which a player can sometimes beat.
 pub table Chapter | title: Str    | blurb: Str                                       | par: Int {
@@ -26,6 +27,13 @@ pub fn Pattern.start(self) -> Family {
   })
 
   Family(ancestors, @newcomers.words().list().map(word => Text(word)))
+}
+
+// The legend with only its heirlooms showing, each at the first place where it's spelled.
+pub fn Pattern.outline(self) -> List<Letter?> {
+  family = @start()
+  treasures = heirlooms.map(heirloom => family.treasure(heirloom))
+  List.filled_by(@legend.size, at => treasures.first_where(it => @legend.bytes.find(it.byte) == at))
 }
 
 pub fn find(surname: Str) -> read Pattern? {

@@ -2,7 +2,7 @@
 // only its most promising children, so it can miss a way that exists. It only ever proposes a
 // birth, and `Family.sew` still decides.
 import ./dictionary
-import ./family { Family, most_births }
+import ./family { Family, Step, most_births }
 import ./letters { Letter, Pool, heirloom_count, heirlooms_in, letters_in_common }
 
 // These two set how wide the search is.
@@ -10,8 +10,6 @@ const children_per_couple = 3
 const children_per_set = 12
 
 const every_heirloom = (1 << heirloom_count) - 1
-
-pub data Step { first: Int, second: Int, word: Text }
 
 // The birth to sew next, and how many it takes to finish, counting that one.
 pub data Plan { next: Step, births: Int }

@@ -4,6 +4,7 @@ import ../game
 import ../quilt/geometry { Point }
 import ../rules/dictionary { longest_word }
 import ../rules/draft { Draft }
+import ../rules/family { most_births }
 import ../rules/letters { Pool }
 import ../wording
 import ./tile { Tile }
@@ -17,6 +18,8 @@ pub view Bench() {
   <section id="bench" class="bench" aria-label="Sewing bench">
     if game.pool is some(pool) and game.review is some(review) {
       <Spelling pool={pool} review={review}/>
+    } else if game.family.births() >= most_births {
+      <OutOfCloth/>
     } else {
       <Choosing/>
     }
@@ -39,6 +42,13 @@ view Choosing() {
       <div class="vacancy">"Second parent"</div>
       <p>"Pick two patches on the quilt, then spell their child from their letters."</p>
     }
+  </div>
+}
+
+view OutOfCloth() {
+  <div class="choosing">
+    <p>"The cloth has run out, and no child carries all four heirlooms."</p>
+    <button class="primary" on.click={game.unpick()}>"Unpick the last patch"</button>
   </div>
 }
 

@@ -1,0 +1,72 @@
+import test_tabs { css, open_tab }
+import ./player { field, pair, patches, person, sew_child }
+
+with test_tabs
+
+test "a quilt is still there after a reload" {
+  tab = open_tab("/")
+  sew_child(tab, "spice", "heart", "chair")
+  sew_child(tab, "baker", "yarn", "bakery")
+  tab.reload()
+  expect patches(tab)[4..] == ["CHAIR", "BAKER", "BAKERY"]
+  expect tab.texts(css(".count")) == ["2 of 8 patches sewn · par 3"]
+}
+
+test "unpicking puts the last birth back on the bench, and its newcomer back in line" {
+  tab = open_tab("/")
+  expect tab.is_disabled("Unpick")
+  sew_child(tab, "spice", "heart", "chair")
+  sew_child(tab, "baker", "yarn", "bakery")
+  tab.click("Unpick")
+  expect patches(tab)[4..] == ["CHAIR"] and tab.count(css(".newcomers button")) == 6
+  expect tab.value(field) == "bakery" and tab.is_enabled("Sew the patch")
+}
+
+test "unpicking someone who is on the bench takes them off it" {
+  tab = open_tab("/")
+  sew_child(tab, "spice", "heart", "chair")
+  pair(tab, "chair", "yarn")
+  tab.click("Unpick")
+  expect tab.texts(css(".parent .tile")).join("") == "SPICEHEART"
+}
+
+test "starting over asks first" {
+  tab = open_tab("/")
+  sew_child(tab, "spice", "heart", "chair")
+  tab.click("Start over")
+  tab.click("Cancel")
+  expect patches(tab).size == 5
+  tab.click("Start over")
+  tab.click("Unpick it all")
+  expect patches(tab).size == 4
+}
+
+test "when the cloth runs out, a patch has to be unpicked" {
+  tab = open_tab("/")
+  for _ in 0..8 { sew_child(tab, "spice", "heart", "spear") }
+  tab.click(person("yarn"))
+  expect tab.is_visible("There’s no cloth left for another patch.")
+  tab.click("Unpick the last patch")
+  expect tab.texts(css(".count")) == ["7 of 8 patches sewn · par 3"]
+}
+
+test "two tabs share a quilt, and one can unpick someone that the other has chosen" {
+  (one, two) = (open_tab("/"), open_tab("/"))
+  sew_child(one, "spice", "heart", "chair")
+  sew_child(two, "lemon", "yarn", "money")
+  expect patches(one)[4..] == ["CHAIR", "MONEY"]
+
+  pair(one, "chair", "money")
+  two.click("Unpick")
+  expect patches(one)[4..] == ["CHAIR"] and one.is_visible("First parent")
+}
+
+test "a quilt can be sewn after what was saved has been damaged" {
+  tab = open_tab("/")
+  bad_birth = `{"quilts":{"Alder":{"births":[{"first":0,"second":77,"word":"chair"}]}}}`
+  tab.store(:local, "chest", each("not JSON", bad_birth))
+  tab.reload()
+  sew_child(tab, "lemon", "yarn", "money")
+  tab.reload()
+  expect patches(tab)[4..] == ["MONEY"]
+}

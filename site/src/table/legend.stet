@@ -1,0 +1,27 @@
+// The aim of the quilt, and a riddle for one word that would meet it.
+import ../game
+import ../rules/letters { heirlooms }
+import ../wording
+import ./tile { Tile }
+
+pub view Legend() {
+  live outline = game.pattern.outline()
+
+  <section aria-labelledby="surname">
+    <h2 id="surname">"The {game.pattern.surname} family"</h2>
+    <p class="aim">
+      "Bring {wording.treasures(game.family, heirlooms)} together in one last child. "
+      "Any word will do, but family legend tells of this one:"
+    </p>
+    <div
+      class="outline"
+      role="img"
+      aria-label={@outline.map(it => it?.capital() else "blank").join(", ")}
+    >
+      for position, known in @outline key position {
+        if known is some(letter) { <Tile letter={letter}/> } else { <span class="blank"></span> }
+      }
+    </div>
+    <p class="riddle">{game.pattern.riddle}</p>
+  </section>
+}

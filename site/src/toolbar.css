@@ -1,0 +1,16 @@
+.toolbar { display: flex; align-items: center; gap: 0.25rem; margin-top: 0.9rem }
+.cloth { display: flex; flex: 1; flex-wrap: wrap; align-items: center; gap: 0.2rem 0.75rem }
+.count { font-size: 0.85rem }
+
+.squares { display: flex; gap: 3px }
+.squares > span { width: 0.85rem; height: 0.85rem; border: 1.5px solid var(--stitch); border-radius: 2px }
+.squares > .spare { border-style: dotted }
+.squares > .used { border-color: transparent; background: var(--primary) }
+.squares > .used.spare { background: var(--stitch) }
+
+@media (max-width: 30rem) {
+  .count { font-size: 0.75rem }
+  button { padding-inline: 0.4rem }
+}
+
+@media print { button { display: none } }

@@ -1,0 +1,26 @@
+// The row under the quilt: how much cloth has been used, and ways to take it back.
+import icons { Icon }
+import ./game
+import ./rules/family { most_births }
+
+pub view Toolbar() {
+  live births = game.family.births()
+  live par = game.pattern.chapter.par
+
+  <div class="toolbar">
+    <div class="cloth">
+      <span class="squares" aria-hidden="true">
+        for square in 0..most_births {
+          <span class.used={square < @births} class.spare={square >= @par}></span>
+        }
+      </span>
+      <span class="count">"{@births} of {most_births} patches sewn · par {@par}"</span>
+    </div>
+    <button class="ghost" disabled={@births == 0} on.click={game.unpick()}>
+      <Icon name={icons.scissors}/>"Unpick"
+    </button>
+    <button class="ghost" disabled={@births == 0} on.click={game.start_over()}>
+      <Icon name={icons.rotate_ccw}/>"Start over"
+    </button>
+  </div>
+}
