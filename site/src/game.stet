@@ -4,8 +4,9 @@ import widgets/dialog
 import widgets/toasts
 import ./rules/draft
 import ./rules/chest { Chest, Progress }
-import ./rules/family { Refusal }
+import ./rules/family { Refusal, Step }
 import ./rules/patterns
+import ./rules/planner
 import ./wording
 
 pub const word_field = "word"
@@ -21,6 +22,9 @@ pub live family = @progress.replay(@pattern)
 pub var parents = List<Int>()
 pub var word = ""
 
+// The birth that a hint has pointed to. It's forgotten as soon as the parents change.
+pub var hint: Step? = none
+
 pub live pool = if @parents is [first, second] { some(@family.pool(first, second)) } else { none }
 pub live review = @pool.map(both => draft.review(both, @word))
 
@@ -30,6 +34,7 @@ pub fn choose(id: Int) {
   if @parents.has(id) {
     @parents.retain(other => other != id)
     @word = ""
+    @hint = none
     return
   }
 
@@ -40,6 +45,7 @@ pub fn choose(id: Int) {
 
   @parents.truncate(1)
   @parents.push(id)
+  @hint = none
   if @parents.size == 2 { go_to_word() }
 }
 
@@ -57,7 +63,7 @@ pub fn is_barred(id: Int) -> Bool {
 }
 
 // On a touch screen, the focus would bring up a keyboard that hides the letters to tap.
-fn go_to_word() {
+pub fn go_to_word() {
   if Window.matches_media("(pointer: coarse)") {
     Window.scroll_into_view("bench")
   } else {
@@ -92,14 +98,35 @@ pub fn sew() {
   grown.sew(first, second, @word) catch _ { return }
 
   save(Progress { ..@progress, births: grown.steps() })
+  clear_bench()
   Window.focus("person-{grown.people.size - 1}")
 }
+
+// The first hint chooses the parents and gives a clue, and the next spells the word.
+pub fn give_hint() {
+  if @hint is some(step) {
+    spell(step.word)
+  } else if planner.plan(@family, @pattern.legend) is some(plan) {
+    note_help()
+    @parents = [plan.next.first, plan.next.second]
+    @word = ""
+    @hint = plan.next
+  } else {
+    toasts.show("No way to finish was found with the cloth that’s left. Try unpicking a patch.")
+    return
+  }
+
+  go_to_word()
+}
+
+pub fn note_help() { save(Progress { ..@progress, had_help: true }) }
 
 // Takes off the last patch, and puts its parents and its word back on the bench to be reworked.
 pub fn unpick() {
   var births = @family.steps()
   last = births.pop() else return
   save(Progress { ..@progress, births })
+  clear_bench()
   @parents = [last.first, last.second]
   @word = last.word
 }
@@ -111,16 +138,17 @@ pub action start_over() {
   detail = "It goes back to its four ancestors."
   if await dialog.confirm(question, detail, accept: "Unpick it all", is_destructive: true) {
     save(Progress {})
+    clear_bench()
   }
 }
 
 fn save(changed: Progress) {
-  clear_bench()
   surname = @pattern.surname
   @saved.change(it => it.quilts[surname] = copy changed)
 }
 
 pub fn clear_bench() {
   @parents = []
+  @hint = none
   @word = ""
 }

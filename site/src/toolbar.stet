@@ -1,4 +1,4 @@
-// The row under the quilt: how much cloth has been used, and ways to take it back.
+// The row under the quilt: how much cloth has been used, and ways to get unstuck.
 import icons { Icon }
 import ./game
 import ./rules/family { most_births }
@@ -16,6 +16,13 @@ pub view Toolbar() {
       </span>
       <span class="count">"{@births} of {most_births} patches sewn · par {@par}"</span>
     </div>
+    <button
+      class="ghost"
+      disabled={game.family.why_closed() is not none}
+      on.click={game.give_hint()}
+    >
+      <Icon name={icons.lightbulb}/>"Hint"
+    </button>
     <button class="ghost" disabled={@births == 0} on.click={game.unpick()}>
       <Icon name={icons.scissors}/>"Unpick"
     </button>

@@ -1,5 +1,5 @@
 // The sentences that the page builds from the state of the quilt.
-import ./rules/draft { Verdict }
+import ./rules/draft { Brood, Verdict }
 import ./rules/family { Family, Person, Refusal }
 import ./rules/letters { Heirloom }
 
@@ -56,5 +56,23 @@ pub fn verdict(family: Family, parents: [Int], word: Str, found: Verdict) -> Tex
     :ready(kept, []) => "{shown} inherits {treasures(family, kept)}."
     :ready([], lost) => "{shown} would lose {treasures(family, lost)} for this branch."
     :ready(kept, lost) => "{shown} inherits {treasures(family, kept)}, but would lose {treasures(family, lost)} for this branch."
+  }
+}
+
+pub fn clue(word: Str) -> Text {
+  "Try these two. Look for {word.size} letters, starting with {word[..1].upper_ascii()}."
+}
+
+pub fn prospects(brood: Brood, has_heirlooms: Bool) -> Text {
+  keepers = brood.keepers.size
+  total = keepers + brood.others.size
+  if total == 0 { return "These two can’t spell any word." }
+
+  words = total.with_noun("possible word", "possible words")
+  if not has_heirlooms { return "{words}." }
+  match keepers {
+    0 => "{words}, but none keeps every heirloom."
+    1 => "{words}, and 1 keeps every heirloom."
+    else => "{words}, and {keepers} keep every heirloom."
   }
 }

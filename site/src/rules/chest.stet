@@ -4,7 +4,7 @@ import json { Json }
 import ./family { Family, Step }
 import ./patterns { Pattern }
 
-pub data Progress { births: List<Step> = [] }
+pub data Progress { births: List<Step> = [], had_help: Bool = false }
 Progress is Json
 
 // The quilts are kept by surname.

@@ -1,7 +1,7 @@
 .bench { container-type: inline-size; scroll-margin: 1rem }
 
 /* A row has room for nine letters, and the threads between the rows are drawn to the same pitch. */
-.bench > * { --pitch: calc(100cqw / 9); --tile: calc(var(--pitch) - 5px); min-height: 19.5rem }
+.bench > * { --pitch: calc(100cqw / 9); --tile: calc(var(--pitch) - 5px); min-height: 20.5rem }
 
 .letters { display: flex; justify-content: center; align-items: center }
 .letters > :global(*) { display: grid; place-items: center; flex: none; margin-inline: 2.5px }

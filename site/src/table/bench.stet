@@ -7,6 +7,7 @@ import ../rules/draft { Draft }
 import ../rules/family { most_births }
 import ../rules/letters { Pool }
 import ../wording
+import ./ideas { Ideas }
 import ./tile { Tile }
 
 // The size of the drawing between two rows of letters, in its own units.
@@ -17,7 +18,10 @@ const band_height = 34.0
 pub view Bench() {
   <section id="bench" class="bench" aria-label="Sewing bench">
     if game.pool is some(pool) and game.review is some(review) {
-      <Spelling pool={pool} review={review}/>
+      <div>
+        <Spelling pool={pool} review={review}/>
+        <Ideas pool={pool}/>
+      </div>
     } else if game.family.births() >= most_births {
       <OutOfCloth/>
     } else {

@@ -1,0 +1,70 @@
+// Help with the couple on the bench. Knowing how many words there are is free, so that nobody
+// hunts for one that doesn't exist. Seeing them counts as a hint.
+import widgets/dialog { Dialog }
+import ../game
+import ../rules/draft { Brood }
+import ../rules/letters { Pool, heirlooms_in }
+import ../wording
+
+pub view Ideas(pool: Pool) {
+  var is_open = false
+  live brood = draft.brood(pool)
+  live has_heirlooms = not heirlooms_in(pool.letters).is_empty()
+
+  fn show() {
+    game.note_help()
+    @is_open = true
+  }
+
+  action use(word: Text) {
+    restart if running
+
+    game.spell(word)
+    @is_open = false
+
+    // The field can't take the focus until the dialog has gone.
+    await next_draw()
+    game.go_to_word()
+  }
+
+  if game.hint is some(step) {
+    <p class="ideas clue" role="status">
+      <span>{wording.clue(step.word)}</span>
+      <button class="link" on.click={game.give_hint()}>"Spell it for me"</button>
+    </p>
+  } else {
+    <p class="ideas">
+      <span>{wording.prospects(@brood, @has_heirlooms)}</span>
+      if not (@brood.keepers.is_empty() and @brood.others.is_empty()) {
+        <button class="link" on.click={show()}>"Show them (a hint)"</button>
+      }
+    </p>
+  }
+
+  if @is_open {
+    <Dialog aria-label="Possible words" on.close={@is_open = false}>
+      <WordLists brood={@brood} has_heirlooms={@has_heirlooms} on.pick={use(value)}/>
+      <footer><button on.click={@is_open = false}>"Close"</button></footer>
+    </Dialog>
+  }
+}
+
+view WordLists(brood: Brood, has_heirlooms: Bool, on.pick: Text) {
+  <h2>
+    "Children of {wording.listed(game.parents.map(id => wording.name(game.family.people[id])))}"
+  </h2>
+  if has_heirlooms and not brood.keepers.is_empty() { <h3>"These keep every heirloom"</h3> }
+  <Words class="keepers" words={brood.keepers} on.pick={on.pick(value)}/>
+  if not brood.others.is_empty() {
+    <h3>"These lose at least one heirloom"</h3>
+    <Words class="others" words={brood.others} on.pick={on.pick(value)}/>
+  }
+}
+
+view Words(words: [Text], on.pick: Text, ...div) {
+  <div class="words" ...>
+    for word in words {
+      <button class="small" on.click={on.pick(word)}>{word.upper_ascii()}</button>
+    }
+  </div>
+}

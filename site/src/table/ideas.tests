@@ -1,0 +1,46 @@
+import test_tabs { css, open_tab, role }
+import ../player { field, pair, patches, sew_child, verdict }
+
+with test_tabs
+
+test "a hint chooses the parents and gives a clue, and then spells the word" {
+  tab = open_tab("/")
+  sew_child(tab, "spice", "heart", "chair")
+  sew_child(tab, "lemon", "yarn", "money")
+  tab.click("Hint")
+  expect tab.texts(css(".parent .tile")).join("") == "CHAIRMONEY" and tab.value(field) == ""
+  expect tab.is_visible("Try these two. Look for 7 letters, starting with C.")
+  tab.click("Spell it for me")
+  expect verdict(tab) == "CHIMNEY inherits C, H, M and Y."
+}
+
+test "a hint goes when the parents change" {
+  tab = open_tab("/")
+  tab.click("Hint")
+  expect tab.count(css(".clue")) == 1
+  tab.click("MOSS, a newcomer")
+  expect tab.count(css(".clue")) == 0
+}
+
+test "a hint says so if there's too little cloth to finish" {
+  tab = open_tab("/")
+  for _ in 0..6 { sew_child(tab, "spice", "heart", "spear") }
+  tab.click("Hint")
+  expect tab.is_visible(
+    "No way to finish was found with the cloth that’s left. Try unpicking a patch."
+  )
+}
+
+test "a couple's words are counted, and can be listed and picked from" {
+  tab = open_tab("/")
+  pair(tab, "yarn", "moss")
+  expect tab.texts(css(".ideas span")) == ["37 possible words, and 11 keep every heirloom."]
+  tab.click("Show them (a hint)")
+  keepers = "MASONRY MAYO MAYOR MAYORS MORAY MORAYS NOSY ROSY SAYS SOYA YAMS"
+  expect tab.texts(css(".keepers button")).join(" ") == keepers
+  expect tab.count(css(".others button")) == 26
+  tab.click(role(:button, "MAYOR"))
+  expect tab.value(field) == "mayor" and tab.is_focused(field)
+  tab.press("enter")
+  expect patches(tab).last() == "MAYOR"
+}
