@@ -12,6 +12,8 @@
   --weave: light-dark(rgb(120 85 40 / 0.04), rgb(255 235 200 / 0.018));
 }
 
+h2, h3 { font-family: var(--font-heading) }
+
 /* The wall behind the quilt is linen. */
 body {
   min-height: 100dvh;

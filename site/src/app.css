@@ -22,3 +22,8 @@ main { display: grid; grid-template-columns: minmax(0, 1fr) 25rem; gap: clamp(1r
   main { grid-template-columns: minmax(0, 1fr) }
   .table { position: static; width: min(100%, 28rem); margin-inline: auto }
 }
+
+@media print {
+  main { grid-template-columns: minmax(0, 1fr) }
+  .table { position: static; width: 28rem; margin-inline: auto; box-shadow: none; break-inside: avoid }
+}

@@ -4,6 +4,7 @@ import ./game
 import ./quilt/cloth { Fabrics }
 import ./quilt/quilt { Quilt }
 import ./table/bench { Bench }
+import ./table/finale { Finale }
 import ./table/legend { Legend }
 import ./table/newcomers { Newcomers }
 import ./toolbar { Toolbar }
@@ -34,9 +35,13 @@ view Page() {
         <Toolbar/>
       </div>
       <div class="table">
-        <Legend/>
-        <Bench/>
-        <Newcomers/>
+        if game.ribbon is some(ribbon) {
+          <Finale ribbon={ribbon}/>
+        } else {
+          <Legend/>
+          <Bench/>
+          <Newcomers/>
+        }
       </div>
     </main>
     <ConfirmDialog/>

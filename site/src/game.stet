@@ -17,6 +17,7 @@ live saved = storage.slot("chest", Chest {}, on.outside_change: clear_bench())
 pub live pattern = patterns.all[0]
 pub live progress = @saved.value.progress(@pattern)
 pub live family = @progress.replay(@pattern)
+pub live ribbon = @progress.ribbon(@family, @pattern)
 
 // The ids of up to two people, who are always allowed to pair up.
 pub var parents = List<Int>()
@@ -97,9 +98,11 @@ pub fn sew() {
   var grown = copy @family
   grown.sew(first, second, @word) catch _ { return }
 
-  save(Progress { ..@progress, births: grown.steps() })
+  var changed = copy @progress
+  changed.record(grown, @pattern)
+  save(changed)
   clear_bench()
-  Window.focus("person-{grown.people.size - 1}")
+  if not grown.is_finished() { Window.focus("person-{grown.people.size - 1}") }
 }
 
 // The first hint chooses the parents and gives a clue, and the next spells the word.
@@ -137,7 +140,7 @@ pub action start_over() {
   question = "Unpick the whole {@pattern.surname} quilt?"
   detail = "It goes back to its four ancestors."
   if await dialog.confirm(question, detail, accept: "Unpick it all", is_destructive: true) {
-    save(Progress {})
+    save(Progress { best: @progress.best })
     clear_bench()
   }
 }

@@ -21,3 +21,9 @@ pub fn sew_child(tab: BrowserTab, first: Str, second: Str, word: Str) {
 pub fn patches(tab: BrowserTab) -> List<Text> { tab.texts(css(".patch")) }
 
 pub fn verdict(tab: BrowserTab) -> Text { tab.texts(css(".verdict")).join("") }
+
+pub fn finish_alders(tab: BrowserTab) {
+  sew_child(tab, "spice", "heart", "chair")
+  sew_child(tab, "lemon", "yarn", "money")
+  sew_child(tab, "chair", "money", "chimney")
+}

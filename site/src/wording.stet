@@ -76,3 +76,15 @@ pub fn prospects(brood: Brood, has_heirlooms: Bool) -> Text {
     else => "{words}, and {keepers} keep every heirloom."
   }
 }
+
+pub fn judgment(births: Int, par: Int, had_help: Bool) -> Text {
+  pace = if births < par {
+    "{par - births} under par"
+  } else if births == par {
+    "right on par"
+  } else {
+    "{births - par} over par"
+  }
+
+  "{births} patches, {pace}, {if had_help { "with a helping hand" } else { "with no hints" }}."
+}

@@ -10,6 +10,7 @@
 .teeth { fill: #ecd9b2 }
 .hem { fill: none; stroke: #ecd9b2; stroke-width: 1.3; stroke-dasharray: 6 5; opacity: 0.7 }
 .muslin { fill: #f3e9d3 }
+.wash { fill: #f7eedb; opacity: 0.5 }
 
 .thread path, .plain-thread { fill: none; stroke-linecap: round; pointer-events: none }
 .plain-thread { stroke: #5d4630; stroke-width: 1.1; stroke-dasharray: 3 4; opacity: 0.45 }
@@ -46,7 +47,7 @@ text.treasured { fill: #fff }
 
 /* A new patch is laid down, and then its threads are drawn in. */
 @media (prefers-reduced-motion: no-preference) {
-  .sewn { transform-origin: 80px 80px; animation: lay 0.5s ease-out }
+  .sewn { transform-origin: 80px 80px; animation: lay 0.5s ease-out backwards }
   .edge, .strand { animation: draw 0.9s ease-in-out }
   .twist, .plain-thread { animation: appear 1.3s ease-in }
   .loose .edge, .loose .strand { animation: draw 0.4s 0.8s ease-out backwards }

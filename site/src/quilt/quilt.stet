@@ -74,6 +74,7 @@ view Patch(id: Int, place: Place, on.study: Bool) {
   </g>
 }
 
+// A spare place is bare muslin until the quilt is finished, and then it's pieced like the rest.
 view Spare(place: Place) {
   design = cloth.filler(place.row * 7 + (place.column + 1) / 2)
 
@@ -81,6 +82,13 @@ view Spare(place: Place) {
     <rect class="muslin" width={patch_size} height={patch_size}/>
     <Outline block={design.block}/>
     <g opacity="0.55"><Puff/></g>
+    if game.family.is_finished() {
+      <g class="sewn filler" style.animation-delay="{500 + place.row * 140 + place.column * 70}ms">
+        <Pieces design={design}/>
+        <rect class="wash" width={patch_size} height={patch_size}/>
+        <Puff/>
+      </g>
+    }
   </g>
 }
 

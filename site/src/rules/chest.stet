@@ -4,7 +4,18 @@ import json { Json }
 import ./family { Family, Step }
 import ./patterns { Pattern }
 
-pub data Progress { births: List<Step> = [], had_help: Bool = false }
+// The prizes at a county fair, from best to worst.
+pub type Ribbon = blue | red | white
+Ribbon is Json
+
+pub table ribbon_for(is_within_par: Bool, had_help: Bool) -> Ribbon {
+  true  | false => :blue
+  false | true  => :white
+  _     | _     => :red
+}
+
+// `best` is the best ribbon that this pattern has ever won, which unpicking doesn't take away.
+pub data Progress { births: List<Step> = [], had_help: Bool = false, best: Ribbon? = none }
 Progress is Json
 
 // The quilts are kept by surname.
@@ -23,4 +34,17 @@ pub fn Progress.replay(self, pattern: Pattern) -> Family {
   }
 
   family
+}
+
+// The ribbon that this family wins, if it's finished.
+pub fn Progress.ribbon(self, family: Family, pattern: Pattern) -> Ribbon? {
+  if not family.is_finished() { return none }
+  ribbon_for(family.births() <= pattern.chapter.par, @had_help)
+}
+
+pub fn Progress.record(edit self, family: Family, pattern: Pattern) {
+  @births = family.steps()
+  won = @ribbon(family, pattern) else return
+  if @best is some(best) and Int(best) <= Int(won) { return }
+  @best = won
 }

@@ -123,6 +123,14 @@ pub fn Family.waiting(self) -> List<Int> {
   })
 }
 
+// Everyone that a person's heirloom has passed through, from its ancestor down to them.
+pub fn Family.descent(self, id: Int, heirloom: Heirloom) -> List<Int> {
+  birth = @people[id].birth() else return [id]
+  position = @people[id].letters.find_where(letter => letter.heirloom == heirloom) else return []
+  is_from_first = birth.sources[position] < @people[birth.first].letters.size
+  @descent(if is_from_first { birth.first } else { birth.second }, heirloom) + [id]
+}
+
 // The quilt is finished when its last child carries every heirloom.
 pub fn Family.is_finished(self) -> Bool {
   last = @people[@people.size - 1]

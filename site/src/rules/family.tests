@@ -5,6 +5,7 @@ const flax = 3
 const lark = 4
 const rouse = 5
 const stone = 6
+const later = 7
 
 fn sample() -> Family {
   ancestors = ["jolt", "kite", "boat"].map(word => Ancestor { word, treasure: 0 })
@@ -79,4 +80,16 @@ test "the cloth runs out after eight children" {
   var family = sample()
   for _ in 0..8 { family.sew(jolt, kite, "joke") }
   expect family.sew(jolt, kite, "joke") fails :out_of_cloth
+}
+
+test "a plain letter with an heirloom's spelling doesn't finish the quilt" {
+  var family = sample()
+  jolter = born(edit family, jolt, later, "jolter")
+  joker = born(edit family, jolter, lark, "joker")
+  about = born(edit family, boat, rouse, "about")
+  foxes = born(edit family, flax, stone, "foxes")
+  outbox = born(edit family, about, foxes, "outbox")
+  jukebox = born(edit family, joker, outbox, "jukebox")
+  expect family.people[jukebox].heirlooms() == [0, 2, 3] and not family.is_finished()
+  expect family.descent(jukebox, 3) == [flax, foxes, outbox, jukebox]
 }

@@ -81,7 +81,9 @@ fn candidates_by_heirlooms(family: Family, legend: Str) -> List<List<Entry>> {
 // The best children that take one more birth than any so far.
 fn next_round(rounds: [List<Prospect>], candidates: [List<Entry>]) -> List<Prospect> {
   var by_set = List.filled(every_heirloom + 1, Map<(Int, Int), Prospect>())
-  for earlier in 0..(rounds.size + 1) / 2 {
+
+  // Parents of the same generation come first, since they make the most natural hints.
+  for earlier in reverse 0..(rounds.size + 1) / 2 {
     later = rounds.size - 1 - earlier
     for first in rounds[earlier] {
       for second in rounds[later] {

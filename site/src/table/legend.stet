@@ -11,7 +11,7 @@ pub view Legend() {
     <h2 id="surname">"The {game.pattern.surname} family"</h2>
     <p class="aim">
       "Bring {wording.treasures(game.family, heirlooms)} together in one last child. "
-      "Any word will do, but family legend tells of this one:"
+      "More than one word may do it, and family legend tells of this one:"
     </p>
     <div
       class="outline"
