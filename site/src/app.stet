@@ -1,5 +1,6 @@
 import widgets/dialog { ConfirmDialog }
 import widgets/toasts { ToastList }
+import ./book { PatternBook }
 import ./game
 import ./quilt/cloth { Fabrics }
 import ./quilt/quilt { Quilt }
@@ -25,13 +26,15 @@ task follow_window {
 
 view Page() {
   <div class="room" on.keydown.escape={game.clear_bench()}>
+    <title>"The {game.pattern.surname} family · The Family Word Quilt"</title>
     <Fabrics/>
     <header>
       <h1>"The Family Word Quilt"</h1>
+      <PatternBook/>
     </header>
     <main>
       <div class="wall">
-        <Quilt columns={@columns}/>
+        <Quilt key={game.pattern.surname} columns={@columns}/>
         <Toolbar/>
       </div>
       <div class="table">

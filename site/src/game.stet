@@ -1,11 +1,12 @@
 // The quilt that's open, and the birth that's being prepared on it.
+import router
 import storage
 import widgets/dialog
 import widgets/toasts
 import ./rules/draft
 import ./rules/chest { Chest, Progress }
 import ./rules/family { Refusal, Step }
-import ./rules/patterns
+import ./rules/patterns { Pattern }
 import ./rules/planner
 import ./wording
 
@@ -14,8 +15,13 @@ pub const word_field = "word"
 // Another tab may have unpicked someone who is on the bench.
 live saved = storage.slot("chest", Chest {}, on.outside_change: clear_bench())
 
-pub live pattern = patterns.all[0]
-pub live progress = @saved.value.progress(@pattern)
+pub live cedar_chest = @saved.value
+
+// A link can name a family. Otherwise the page opens where it was left.
+pub var pattern =
+  patterns.find(router.query("family") else @saved.value.last_opened) else patterns.all[0]
+
+pub live progress = @cedar_chest.progress(@pattern)
 pub live family = @progress.replay(@pattern)
 pub live ribbon = @progress.ribbon(@family, @pattern)
 
@@ -28,6 +34,13 @@ pub var hint: Step? = none
 
 pub live pool = if @parents is [first, second] { some(@family.pool(first, second)) } else { none }
 pub live review = @pool.map(both => draft.review(both, @word))
+
+pub fn open(chosen: Pattern) {
+  clear_bench()
+  @pattern = chosen
+  @saved.change(it => it.last_opened = copy chosen.surname)
+  router.replace("?family={chosen.surname.lower_ascii()}")
+}
 
 // Chooses someone as a parent, or lets them go. A third choice replaces the second, so that it's
 // quick to try one word with several partners.
@@ -147,7 +160,10 @@ pub action start_over() {
 
 fn save(changed: Progress) {
   surname = @pattern.surname
-  @saved.change(it => it.quilts[surname] = copy changed)
+  @saved.change(it => {
+    it.quilts[surname] = copy changed
+    it.last_opened = copy surname
+  })
 }
 
 pub fn clear_bench() {

@@ -54,6 +54,15 @@ pub fn filler(seed: Int) -> Design {
   }
 }
 
+// A sample in all four dyes, for the pattern book.
+pub fn swatch(seed: Int) -> Design {
+  Design {
+    block: Block.all[(seed + seed / 8 * 3) % Block.all.size],
+    quarters: List.filled_by(4, quarter => Fabric.all[(seed + quarter) % dyed]),
+    accent: calico(seed + seed / 8),
+  }
+}
+
 fn calico(seed: Int) -> Fabric { Fabric.all[dyed + seed % (Fabric.all.size - dyed)] }
 
 pub view Pieces(design: Design) {

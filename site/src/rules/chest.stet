@@ -19,11 +19,17 @@ pub data Progress { births: List<Step> = [], had_help: Bool = false, best: Ribbo
 Progress is Json
 
 // The quilts are kept by surname.
-pub data Chest { quilts: Map<Text, Progress> = Map() }
+pub data Chest { quilts: Map<Text, Progress> = Map(), last_opened: Text = "" }
 Chest is Json
 
 pub fn Chest.progress(self, pattern: Pattern) -> Progress {
   @quilts.get(pattern.surname) else Progress {}
+}
+
+// The first pattern after this one that has no ribbon yet, going round to the start of the book.
+pub fn Chest.next_unwon(self, pattern: Pattern) -> Pattern? {
+  at = try patterns.all.find(pattern)
+  (patterns.all[at + 1..] + patterns.all[..at]).first_where(other => @progress(other).best is none)
 }
 
 // Stops at a birth that's refused, since the ones after it would name the wrong people.

@@ -5,7 +5,7 @@ import ./letters { Letter, heirlooms }
 // `par` is how many births the planner needs, which a player can sometimes beat.
 pub table Chapter | title: Str    | blurb: Str                                       | par: Int {
   crib            | "Crib quilts" | "The ancestors have every letter that you need." | 3
-  lap             | "Lap quilts"  | "Someone will have to marry in."                 | 4
+  lap             | "Lap quilts"  | "The legend needs letters that only a newcomer has." | 4
   bed             | "Bed quilts"  | "Long words, more newcomers, and some looking ahead." | 5
 }
 

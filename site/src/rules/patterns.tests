@@ -29,3 +29,10 @@ test "following the planner finishes every pattern at par" {
 
 expect all.size == 24
 expect find("alder")?.legend == "chimney" and find("Nobody") is none
+
+test "a legend needs a newcomer's letters in every chapter but the first" {
+  for pattern in all {
+    shared = letters.letters_in_common(pattern.legend, pattern.ancestors.lower_ascii())
+    expect (shared == pattern.legend.size) == (pattern.chapter == :crib)
+  }
+}

@@ -38,8 +38,16 @@ pub view Finale(ribbon: Ribbon) {
         </li>
       }
     </ul>
+    if game.cedar_chest.next_unwon(game.pattern) is none {
+      <p>"Every quilt in the pattern book has won a ribbon. Well sewn!"</p>
+    }
     <div class="buttons">
       <button on.click={Window.print()}><Icon name={icons.printer}/>"Print"</button>
+      if game.cedar_chest.next_unwon(game.pattern) is some(next) {
+        <button class="primary" on.click={game.open(next)}>
+          "On to the {next.surname} family"
+        </button>
+      }
     </div>
   </section>
 }
