@@ -20,7 +20,7 @@ main { display: grid; grid-template-columns: minmax(0, 1fr) 25rem; gap: clamp(1r
 
 @media (max-width: 60rem) {
   main { grid-template-columns: minmax(0, 1fr) }
-  .table { position: static; width: min(100%, 28rem); margin-inline: auto }
+  .table { position: static; width: min(100%, 28rem); margin-inline: auto; padding-inline: 1.1rem }
 }
 
 @media print {

@@ -2,6 +2,7 @@ import widgets/dialog { ConfirmDialog }
 import widgets/toasts { ToastList }
 import ./book { PatternBook }
 import ./game
+import ./help { Help }
 import ./quilt/cloth { Fabrics }
 import ./quilt/quilt { Quilt }
 import ./table/bench { Bench }
@@ -31,6 +32,7 @@ view Page() {
     <header>
       <h1>"The Family Word Quilt"</h1>
       <PatternBook/>
+      <Help/>
     </header>
     <main>
       <div class="wall">

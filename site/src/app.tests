@@ -135,3 +135,35 @@ test "the legend shows where the heirlooms go, and nothing else of its word" {
   expect tab.name_of(css(".outline")) == "C, H, blank, M, blank, blank, Y"
   expect tab.has_text(css(".aim"), "Bring C, H, M and Y together in one last child.")
 }
+
+test "the help opens and closes" {
+  tab = open_tab("/")
+  tab.click("How to play")
+  expect tab.texts(css(".example .treasured")) == ["J", "K", "J", "K"]
+  tab.click("Start sewing")
+  expect tab.count(css("dialog")) == 0
+}
+
+test "the longest word fits a phone" {
+  set_time_limit(120s)
+  tab = open_tab("/?family=yarrow")
+  tab.resize(360, 740)
+  for _ in 0..4 {
+    tab.click("Hint")
+    tab.click("Hint")
+    tab.click("Sew the patch")
+  }
+
+  tab.click("Hint")
+  tab.click("Hint")
+  expect tab.value(field) == "patchwork" and not tab.overflows_horizontally(css("html"))
+  tab.click("Sew the patch")
+  expect not tab.overflows_horizontally(css("html"))
+}
+
+test "nothing that's pressed or typed at random makes the page panic" {
+  set_time_limit(120s)
+  tab = open_tab("/")
+  sew_child(tab, "spice", "heart", "chair")
+  tab.run_random_steps(150)
+}

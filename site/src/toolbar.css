@@ -9,8 +9,8 @@
 .squares > .used.spare { background: var(--stitch) }
 
 @media (max-width: 30rem) {
-  .count { font-size: 0.75rem }
-  button { padding-inline: 0.4rem }
+  .toolbar { flex-wrap: wrap; justify-content: center; gap: 0 0.25rem }
+  .cloth { flex-basis: 100%; justify-content: center }
 }
 
 @media print { button { display: none } }

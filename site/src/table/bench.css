@@ -60,3 +60,10 @@ form { display: flex; flex-direction: column; gap: 0; margin: 0; max-width: none
 
 .buttons { display: flex; gap: 0.5rem }
 .buttons .primary { flex: 1 }
+
+/* Beside the quilt, the bench keeps its height so that nothing jumps. Below it, room is scarcer. */
+@media (max-width: 60rem) {
+  .bench > * { min-height: 0 }
+  .choosing { gap: 0.5rem }
+  .vacancy + .vacancy, .vacancy:has(+ .vacancy) { display: none }
+}

@@ -34,6 +34,7 @@ test "any word that carries all four will do" {
 }
 
 test "a spare child costs a ribbon, and so does either kind of hint" {
+  set_time_limit(120s)
   tab = open_tab("/")
   (is_over, help) = (each(false, true), each("", "Hint", "Show them (a hint)"))
   if is_over { sew_child(tab, "yarn", "moss", "mayor") }

@@ -1,0 +1,75 @@
+// How to play.
+import icons { Icon }
+import widgets/dialog { Dialog }
+import ./rules/dictionary
+import ./rules/family { most_births }
+import ./rules/letters { Letter }
+import ./table/tile { Tile }
+
+pub view Help() {
+  var is_open = false
+
+  <button class="ghost" aria-label="How to play" on.click={@is_open = true}>
+    <Icon name={icons.circle_question_mark}/><span class="wide-only">"How to play"</span>
+  </button>
+  if @is_open {
+    <Dialog class="help" aria-labelledby="help" on.close={@is_open = false}>
+      <h2 id="help" tabindex="-1" autofocus>"How to play"</h2>
+      <p>
+        "Each of the four ancestors has one treasured letter. Pass those heirlooms down until "
+        "one last child carries them all."
+      </p>
+      <div
+        class="example"
+        role="img"
+        aria-label="JOLT and KITE can have JOKE, who inherits J and K"
+      >
+        <Example word="Jolt"/>"+"<Example word="Kite"/>"→"<Example word="JoKe"/>
+      </div>
+      <Rules/>
+      <footer><button class="primary" on.click={@is_open = false}>"Start sewing"</button></footer>
+    </Dialog>
+  }
+}
+
+view Rules() {
+  <ul>
+    <li>
+      <strong>"Pick two parents and spell their child. "</strong>
+      "Use only their letters, each one once at most, and at least two from each parent. Words have "
+      "{dictionary.shortest_word} to {dictionary.longest_word} letters."
+    </li>
+    <li>
+      <strong>"What isn’t passed on is lost to that branch, "</strong>
+      "so keep the plain letters that you’ll need later too. If a letter could come from either "
+      "parent, the game picks the legal way that keeps the most heirlooms."
+    </li>
+    <li>
+      <strong>"Newcomers marry in with fresh letters. "</strong>
+      "A plain letter never counts as an heirloom, even if it looks the same."
+    </li>
+    <li>
+      <strong>"Close relatives never pair up. "</strong>
+      "That’s anyone in your direct line, and anyone as near as a first cousin or a great-aunt."
+    </li>
+    <li>
+      <strong>"There’s cloth for {most_births} children, "</strong>
+      "and unpicking is free. Finish within par and without hints for a blue ribbon. Do just one "
+      "of those for a red ribbon, or neither for a white one."
+    </li>
+  </ul>
+}
+
+// The capitals are the heirlooms.
+view Example(word: Str) {
+  <span class="word">
+    for position, byte in word.bytes key position {
+      <Tile
+        letter={Letter {
+          byte,
+          heirloom: if byte == 'J' { 0 } else if byte == 'K' { 1 } else { none },
+        }}
+      />
+    }
+  </span>
+}
