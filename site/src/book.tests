@@ -41,7 +41,7 @@ test "the best ribbon stays in the book, whatever happens to the quilt" {
   expect tab.name_of(css(".prize")) == "A red ribbon"
 
   tab.click("On to the Birchall family")
-  expect patches(tab) == birchalls
+  expect patches(tab) == birchalls and tab.is_focused(css("#person-0"))
   tab.click("Pattern book")
   expect tab.texts(css(".won")) == ["Ribbons won: 1 of 24"]
   expect tab.name_of(css(".pinned")) == "A blue ribbon"

@@ -12,8 +12,7 @@ import ./wording
 
 pub const word_field = "word"
 
-// Another tab may have unpicked someone who is on the bench.
-live saved = storage.slot("chest", Chest {}, on.outside_change: clear_bench())
+live saved = storage.slot("chest", Chest {}, on.outside_change: check_bench())
 
 pub live cedar_chest = @saved.value
 
@@ -170,4 +169,16 @@ pub fn clear_bench() {
   @parents = []
   @hint = none
   @word = ""
+}
+
+// Another tab may have unpicked someone who is on the bench, or used the last of the cloth.
+fn check_bench() {
+  @hint = none
+  is_stale = match @parents {
+    [first] => first >= @family.people.size or @family.why_closed() is not none
+    [first, second] => @family.pairing_refusal(first, second) is not none
+    else => false
+  }
+
+  if is_stale { clear_bench() }
 }

@@ -70,3 +70,19 @@ test "a quilt can be sewn after what was saved has been damaged" {
   tab.reload()
   expect patches(tab)[4..] == ["MONEY"]
 }
+
+test "sewing in another tab leaves a half-spelled word alone" {
+  (one, two) = (open_tab("/"), open_tab("/"))
+  pair(one, "lemon", "yarn")
+  one.type(field, "mon")
+  sew_child(two, "spice", "heart", "chair")
+  expect one.value(field) == "mon"
+}
+
+test "a first parent that another tab unpicks is let go" {
+  (one, two) = (open_tab("/"), open_tab("/"))
+  sew_child(one, "spice", "heart", "chair")
+  one.click(person("chair"))
+  two.click("Unpick")
+  expect one.is_visible("First parent")
+}

@@ -26,7 +26,7 @@ pub fn arrange(family: Family, columns: Int) -> Layout {
 
     (first, second) = (layout.places[birth.first], layout.places[birth.second])
     row = max(first.row, second.row) + 1
-    layout.places[id] = layout.nearest_free(row, (first.column + second.column) / 2)
+    layout.places[id] = layout.nearest_free(row, first.column, second.column)
   }
 
   layout
@@ -35,17 +35,21 @@ pub fn arrange(family: Family, columns: Int) -> Layout {
 fn Layout.marry_in(edit self, id: Int, spouse: Int) {
   if @places.has(id) { return }
   beside = @places[spouse]
-  @places[id] = @nearest_free(beside.row, beside.column)
+  @places[id] = @nearest_free(beside.row, beside.column, beside.column)
 }
 
-// The free place in this row that's closest to the column, or one further down if the row is full.
-fn Layout.nearest_free(self, row: Int, column: Int) -> Place {
+// The free place in this row that's closest to halfway between two columns, or one further down if
+// the row is full.
+fn Layout.nearest_free(self, row: Int, one: Int, other: Int) -> Place {
   free = @row_of_places(row).filter(place => @is_whole(place) and @is_free(place))
   middle = @columns - 1
 
   // A tie goes outward, which leaves the middle for the generations to come.
-  closest = free.min_by(place => ((place.column - column).abs(), -(place.column - middle).abs()))
-  closest else @nearest_free(row + 1, column)
+  closest = free.min_by(place => {
+    ((2 * place.column - one - other).abs(), -(place.column - middle).abs())
+  })
+
+  closest else @nearest_free(row + 1, one, other)
 }
 
 // An odd row begins and ends with a place that's half off the edge.

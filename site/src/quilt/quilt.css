@@ -38,8 +38,8 @@ text.treasured { fill: #fff }
 .patch[aria-pressed="true"] :is(.frame, .tacking) { opacity: 1 }
 .patch[aria-pressed="true"]:focus-visible .tacking { stroke-dasharray: none }
 .barred { cursor: not-allowed }
-.barred .veil { opacity: 0.6 }
-.barred text:not(.treasured), .barred .treasure { opacity: 0.45 }
+.veil.drawn { opacity: 0.6 }
+.barred text:not(.treasured), .barred .treasure { opacity: 0.55 }
 
 @media (hover: hover) {
   .patch:hover:not(.barred, [aria-pressed="true"]) .frame { opacity: 0.3 }

@@ -28,6 +28,12 @@ pub view Quilt(columns: Int) {
       for id, place in @arranged.places key id {
         <g transform={move_to(place)}>
           <g class="sewn"><Pieces design={cloth.design_for(game.family.people[id])}/><Puff/></g>
+          <rect
+            class="veil"
+            class.drawn={game.is_barred(id)}
+            width={patch_size}
+            height={patch_size}
+          />
         </g>
       }
     </svg>
@@ -67,7 +73,7 @@ view Patch(id: Int, place: Place, on.study: Bool) {
     on.focus={on.study(true)}
     on.blur={on.study(false)}
   >
-    <rect class="veil" width={patch_size} height={patch_size}/>
+    <rect width={patch_size} height={patch_size} fill="transparent"/>
     <rect class="frame" x="3" y="3" width={patch_size - 6.0} height={patch_size - 6.0} rx="6"/>
     <rect class="tacking" x="3" y="3" width={patch_size - 6.0} height={patch_size - 6.0} rx="6"/>
     <Label person={person}/>

@@ -44,7 +44,13 @@ pub view Finale(ribbon: Ribbon) {
     <div class="buttons">
       <button on.click={Window.print()}><Icon name={icons.printer}/>"Print"</button>
       if game.cedar_chest.next_unwon(game.pattern) is some(next) {
-        <button class="primary" on.click={game.open(next)}>
+        <button
+          class="primary"
+          on.click={
+            game.open(next)
+            Window.focus("person-0")
+          }
+        >
           "On to the {next.surname} family"
         </button>
       }

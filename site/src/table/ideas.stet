@@ -30,7 +30,9 @@ pub view Ideas(pool: Pool) {
   if game.hint is some(step) {
     <p class="ideas clue" role="status">
       <span>{wording.clue(step.word)}</span>
-      <button class="link" on.click={game.give_hint()}>"Spell it for me"</button>
+      if game.word != step.word {
+        <button class="link" on.click={game.give_hint()}>"Spell it for me"</button>
+      }
     </p>
   } else {
     <p class="ideas">
