@@ -4,13 +4,14 @@ pub const shortest_word = 4
 pub const longest_word = 9
 
 const everyday_text: Str = embed "words/everyday.txt"
-const inflected_text: Str = embed "words/inflected.txt"
+const others_text: Str = embed "words/others.txt"
 
 // Plain, familiar words, which are the only ones that a hint suggests.
 pub const everyday: List<Text> = split(everyday_text)
 
-// These add plurals, past tenses and the like, so that a fair try is seldom turned down.
-pub const all: List<Text> = (everyday + split(inflected_text)).sorted()
+// The others are plurals, past tenses and the like, and words that are too grim to suggest. They're
+// here so that a fair try is seldom turned down.
+pub const all: List<Text> = (everyday + split(others_text)).sorted()
 
 fn split(text: Str) -> List<Text> { text.words().list().map(word => Text(word)) }
 
