@@ -43,16 +43,14 @@ spec fn has_one_treasure(person: Person, heirloom: Int) -> Bool {
 }
 
 spec fn is_child_of(child: Person, first: Person, second: Person, sources: [Int]) -> Bool {
-  pool = Pool(first.letters, second.letters)
+  row = first.letters + second.letters
   not kinship.are_close(first.lineage, second.lineage)
     and kinship.continues(child.lineage, first.lineage)
     and kinship.continues(child.lineage, second.lineage)
     and dictionary.has(child.word)
-    and pool.is_legal(child.word, sources, least_from_each)
+    and letters.is_legal(row, first.letters.size, child.word, sources, least_from_each)
     and child.letters.size == sources.size
-    and every i in 0..sources.size {
-      (first.letters + second.letters).get(sources[i]) == child.letters[i]
-    }
+    and every i in 0..sources.size { row.get(sources[i]) == child.letters[i] }
 }
 
 pub type Refusal =
@@ -144,6 +142,14 @@ pub fn Family.why_closed(self) -> Refusal? {
 
 // Says why two people can't have a child, whatever its word.
 pub fn Family.pairing_refusal(self, first: Int, second: Int) -> Refusal? {
+  // While the quilt is open, any two people may pair up unless they're close or both newcomers.
+  claim if @why_closed() is none
+      and @people.get(first) is some(a)
+      and @people.get(second) is some(b) {
+    are_strangers = a.origin is :newcomer and b.origin is :newcomer
+    (result is none) == (not kinship.are_close(a.lineage, b.lineage) and not are_strangers)
+  }
+
   if @why_closed() is some(refusal) { return refusal }
   a = @people.get(first) else return :no_such_person
   b = @people.get(second) else return :no_such_person
@@ -153,6 +159,9 @@ pub fn Family.pairing_refusal(self, first: Int, second: Int) -> Refusal? {
 }
 
 pub fn Family.pool(self, first: Int, second: Int) -> Pool {
+  claim result.letters == @people[first].letters + @people[second].letters
+  claim result.split == @people[first].letters.size
+
   Pool(@people[first].letters, @people[second].letters)
 }
 
@@ -175,7 +184,7 @@ pub fn Family.sew(edit self, first: Int, second: Int, word: Str) {
       and birth.first == first
       and birth.second == second
       and every other: List<Int> {
-        if pool.is_legal(word, other, least_from_each) {
+        if pool.allows(word, other, least_from_each) {
           pool.kept(birth.sources) >= pool.kept(other)
         }
       }
@@ -184,7 +193,7 @@ pub fn Family.sew(edit self, first: Int, second: Int, word: Str) {
   // A birth that's within the rules is never refused.
   claim if before.pairing_refusal(first, second) is none and dictionary.has(word) {
     every sources: List<Int> {
-      if pool.is_legal(word, sources, least_from_each) { succeeds }
+      if pool.allows(word, sources, least_from_each) { succeeds }
     }
   }
 

@@ -45,20 +45,24 @@ pub fn Pool.inherit(self, sources: [Int]) -> List<Letter> {
 }
 
 // Each letter so far traces to a parent's letter with the same spelling, and no two share one.
-spec fn Pool.begins(self, word: [u8], sources: [Int]) -> Bool {
+spec fn begins(row: [Letter], word: [u8], sources: [Int]) -> Bool {
   sources.size <= word.size and every i in 0..sources.size {
-    0 <= sources[i] < @letters.size
-      and @letters[sources[i]].byte == word[i]
+    0 <= sources[i] < row.size
+      and row[sources[i]].byte == word[i]
       and every j in 0..i { sources[j] != sources[i] }
   }
 }
 
 // The rule for a birth: every letter is traced, and each parent gives at least `least` of them.
-pub spec fn Pool.is_legal(self, word: [u8], sources: [Int], least: Int) -> Bool {
+pub spec fn is_legal(row: [Letter], split: Int, word: [u8], sources: [Int], least: Int) -> Bool {
   sources.size == word.size
-    and @begins(word, sources)
-    and sources.count(source => source < @split) >= least
-    and sources.count(source => source >= @split) >= least
+    and begins(row, word, sources)
+    and sources.count(source => source < split) >= least
+    and sources.count(source => source >= split) >= least
+}
+
+pub spec fn Pool.allows(self, word: [u8], sources: [Int], least: Int) -> Bool {
+  is_legal(@letters, @split, word, sources, least)
 }
 
 spec fn Pool.keeps(self, sources: [Int], heirloom: Int) -> Bool {
@@ -81,9 +85,9 @@ fn Pool.count_kept(self, sources: [Int]) -> Int {
 
 // Finds the legal assignment that keeps the most heirlooms, or none if no assignment is legal.
 pub fn Pool.trace(self, word: [u8], least: Int = least_from_each) -> List<Int>? {
-  claim if result is some(sources) { @is_legal(word, sources, least) }
+  claim if result is some(sources) { @allows(word, sources, least) }
   claim every other: List<Int> {
-    if @is_legal(word, other, least) { result is some(sources) and @kept(sources) >= @kept(other) }
+    if @allows(word, other, least) { result is some(sources) and @kept(sources) >= @kept(other) }
   }
 
   @best_completion(word, [], least)
@@ -92,10 +96,10 @@ pub fn Pool.trace(self, word: [u8], least: Int = least_from_each) -> List<Int>? 
 // Tries every way to trace the rest of the word. Only a repeated letter gives a choice, so a real
 // word seldom has more than a handful.
 fn Pool.best_completion(self, word: [u8], chosen: [Int], least: Int) -> List<Int>? {
-  proved require @begins(word, chosen)
-  claim if result is some(sources) { @is_legal(word, sources, least) }
+  proved require begins(@letters, word, chosen)
+  claim if result is some(sources) { @allows(word, sources, least) }
   claim every other: List<Int> {
-    if @is_legal(word, other, least) and @extends(other, chosen) {
+    if @allows(word, other, least) and extends(other, chosen) {
       result is some(sources) and @kept(sources) >= @kept(other)
     }
   }
@@ -108,9 +112,9 @@ fn Pool.best_completion(self, word: [u8], chosen: [Int], least: Int) -> List<Int
 
   var best: List<Int>? = none
   for source in 0..@letters.size {
-    invariant if best is some(sources) { @is_legal(word, sources, least) }
+    invariant if best is some(sources) { @allows(word, sources, least) }
     invariant every other: List<Int> {
-      if @is_legal(word, other, least) and @extends(other, chosen) and other[chosen.size] < source {
+      if @allows(word, other, least) and extends(other, chosen) and other[chosen.size] < source {
         best is some(sources) and @kept(sources) >= @kept(other)
       }
     }
@@ -124,6 +128,6 @@ fn Pool.best_completion(self, word: [u8], chosen: [Int], least: Int) -> List<Int
   best
 }
 
-spec fn Pool.extends(self, sources: [Int], start: [Int]) -> Bool {
+spec fn extends(sources: [Int], start: [Int]) -> Bool {
   start.size <= sources.size and every i in 0..start.size { sources[i] == start[i] }
 }

@@ -1,6 +1,6 @@
 // What can never happen in a family. These are worded from a player's side, by who is whose
 // parent, so that they don't share a mistake with the lineages that the rules work from.
-import ./family { Family }
+import ./family { Birth, Family }
 
 spec fn is_parent(family: Family, parent: Int, child: Int) -> Bool {
   0 <= child < family.people.size
@@ -48,4 +48,27 @@ pub proof fn heirlooms_are_inherited(family: Family, a: Int, b: Int, child: Int)
   claim every letter in family.people[child].letters {
     family.people[a].letters.has(letter) or family.people[b].letters.has(letter)
   }
+}
+
+// A child's patch shows its word, no parent's letter is used twice in it, and neither parent gives
+// fewer than two. The first parent's letters are numbered before the second's.
+pub proof fn letters_are_traced(family: Family, id: Int, birth: Birth) {
+  require 0 <= id < family.people.size and family.people[id].origin == :child(birth)
+
+  spec child = family.people[id]
+  spec first = family.people[birth.first].letters
+  spec second = family.people[birth.second].letters
+  spec sources = birth.sources
+
+  claim child.letters.size == child.word.size and sources.size == child.word.size
+  claim every i in 0..sources.size {
+    child.letters[i].byte == child.word[i] and (first + second).get(sources[i]) == child.letters[i]
+  }
+
+  claim every i in 0..sources.size {
+    every j in 0..i { sources[i] != sources[j] }
+  }
+
+  claim sources.count(source => source < first.size) >= 2
+  claim sources.count(source => source >= first.size) >= 2
 }
