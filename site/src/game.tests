@@ -1,5 +1,5 @@
-import test_tabs { css, open_tab }
-import ./player { field, pair, patches, person, sew_child }
+import test_tabs { css, open_blank_tab, open_tab }
+import ./player { field, finish_alders, pair, patches, person, sew_child }
 
 with test_tabs
 
@@ -85,4 +85,24 @@ test "a first parent that another tab unpicks is let go" {
   one.click(person("chair"))
   two.click("Unpick")
   expect one.is_visible("First parent")
+}
+
+test "a quilt can still be finished when the browser won't save it" {
+  tab = open_tab("/")
+  tab.set_storage_full(true)
+  finish_alders(tab)
+  expect tab.is_visible("The Alder quilt is finished")
+}
+
+test "on a touch screen, tapping letters spells a word without bringing up the keyboard" {
+  tab = open_blank_tab()
+  tab.add_touch_screen()
+  tab.resize(390, 800)
+  tab.visit("/")
+  tab.tap(person("spice"))
+  tab.tap(person("heart"))
+  for letter in ["C", "H", "A", "I", "R"] { tab.tap(css(".parent button", text: letter)) }
+  expect tab.value(field) == "chair" and not tab.is_focused(field)
+  tab.tap("Sew the patch")
+  expect patches(tab).last() == "CHAIR"
 }
