@@ -9,6 +9,9 @@
 
 .clue { color: var(--foreground); font-weight: 500 }
 
+.ideas-list { width: min(40rem, 100vw - 1.5rem); max-width: none; background: var(--paper) }
+header { display: flex; justify-content: space-between; align-items: center; margin: 0 }
+h2 { margin: 0; font-size: 1.25rem }
 h3 { margin: 0.9rem 0 0.4rem; font-size: 0.95rem }
-.words { display: flex; flex-wrap: wrap; gap: 0.3rem; max-height: 28dvh; overflow-y: auto; padding: 3px }
+.words { display: flex; flex-wrap: wrap; gap: 0.3rem }
 .words button { font-family: var(--font-heading); font-weight: 700 }

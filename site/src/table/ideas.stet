@@ -1,5 +1,6 @@
 // Help with the couple on the bench. Knowing how many words there are is free, so that nobody
 // hunts for one that doesn't exist. Seeing them counts as a hint.
+import icons { Icon }
 import widgets/dialog { Dialog }
 import ../game
 import ../rules/draft { Brood }
@@ -9,6 +10,7 @@ import ../wording
 pub view Ideas(pool: Pool) {
   var is_open = false
   live brood = draft.brood(pool)
+  live names = game.parents.map(id => wording.name(game.family.people[id]))
   live has_heirlooms = not heirlooms_in(pool.letters).is_empty()
 
   fn show() {
@@ -44,17 +46,19 @@ pub view Ideas(pool: Pool) {
   }
 
   if @is_open {
-    <Dialog aria-label="Possible words" on.close={@is_open = false}>
+    <Dialog class="ideas-list" aria-label="Possible words" on.close={@is_open = false}>
+      <header>
+        <h2>"Children of {wording.listed(@names)}"</h2>
+        <button class="ghost icon" aria-label="Close" on.click={@is_open = false}>
+          <Icon name={icons.x}/>
+        </button>
+      </header>
       <WordLists brood={@brood} has_heirlooms={@has_heirlooms} on.pick={use(value)}/>
-      <footer><button on.click={@is_open = false}>"Close"</button></footer>
     </Dialog>
   }
 }
 
 view WordLists(brood: Brood, has_heirlooms: Bool, on.pick: Text) {
-  <h2>
-    "Children of {wording.listed(game.parents.map(id => wording.name(game.family.people[id])))}"
-  </h2>
   if has_heirlooms and not brood.keepers.is_empty() { <h3>"These keep every heirloom"</h3> }
   <Words class="keepers" words={brood.keepers} on.pick={on.pick(value)}/>
   if not brood.others.is_empty() {

@@ -1,7 +1,7 @@
 h2 { margin: 0 0 0.6rem; font-size: 1.05rem }
 h2 small { color: var(--muted-foreground); font: 0.8rem var(--font-sans) }
 
-.newcomers { display: grid; grid-template-columns: repeat(3, 1fr); gap: 0.45rem }
+.newcomers { display: grid; grid-template-columns: repeat(3, minmax(0, 1fr)); gap: 0.45rem }
 
 button {
   display: flex;
@@ -9,7 +9,7 @@ button {
   align-items: center;
   gap: 0.4rem;
   overflow: hidden;
-  padding: 0;
+  padding: 0 0.35rem 0 0;
   border-radius: 0.35rem;
   background: #fffaf0;
   box-shadow: 0 0 0 1px rgb(90 60 30 / 0.3), 0 2px 2px rgb(60 30 0 / 0.15);
@@ -21,4 +21,6 @@ button {
 button:hover { translate: 0 -2px }
 button[aria-pressed="true"] { box-shadow: 0 0 0 3px var(--chosen) }
 .barred { opacity: 0.4 }
-svg { flex: none; width: 2.4rem; height: 2.4rem }
+
+/* The swatch gives way to a long word. */
+svg { flex: 0 1 auto; min-width: 0; width: 2.4rem; height: 2.4rem }

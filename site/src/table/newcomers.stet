@@ -17,10 +17,10 @@ pub view Newcomers() {
           aria-pressed={game.parents.has(id)}
           on.click={game.choose(id)}
         >
-          <svg viewBox="0 0 {patch_size} {patch_size}" aria-hidden="true">
+          <svg viewBox="0 0 {patch_size} {patch_size}" preserveAspectRatio="xMinYMid slice" aria-hidden="true">
             <Pieces design={cloth.design_for(person)}/>
           </svg>
-          {wording.name(person)}
+          <span>{wording.name(person)}</span>
         </button>
       }
     </div>
