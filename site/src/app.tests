@@ -24,6 +24,8 @@ test "a child is sewn, with a thread from each heirloom to its place in the chil
   to_h = tab.attribute(css(".quilt > .heirloom-1 > .strand"), "d") else ""
   expect to_c.starts_with("M266.0 80") and to_c.contains(" 268.0 240")
   expect to_h.starts_with("M348.0 80") and to_h.contains(" 294.0 240")
+  expect tab.attribute(person("chair"), "transform") == "translate(240 160)"
+  expect tab.attribute(css("#person-10 text", text: "H"), "x") == "54"
 }
 
 test "the bench says what's wrong with a word, and it can't be sewn" {
@@ -133,6 +135,7 @@ test "a child can be sewn with the keyboard alone" {
 test "the legend shows where the heirlooms go, and nothing else of its word" {
   tab = open_tab("/")
   expect tab.name_of(css(".outline")) == "C, H, blank, M, blank, blank, Y"
+  expect tab.texts(css(".riddle")) == ["Smoke’s way out, and Santa’s way in."]
   expect tab.has_text(css(".aim"), "Bring C, H, M and Y together in one last child.")
 }
 

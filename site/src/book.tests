@@ -46,3 +46,16 @@ test "the best ribbon stays in the book, whatever happens to the quilt" {
   expect tab.texts(css(".won")) == ["Ribbons won: 1 of 24"]
   expect tab.name_of(css(".pinned")) == "A blue ribbon"
 }
+
+test "starting over forgets the hints, and a better ribbon replaces a worse one" {
+  tab = open_tab("/")
+  tab.click("Hint")
+  tab.click("Choose again")
+  finish_alders(tab)
+  expect tab.name_of(css(".prize")) == "A red ribbon"
+  tab.click("Start over")
+  tab.click("Unpick it all")
+  finish_alders(tab)
+  tab.click("Pattern book")
+  expect tab.name_of(css(".pinned")) == "A blue ribbon"
+}

@@ -10,6 +10,7 @@ test "a quilt is still there after a reload" {
   tab.reload()
   expect patches(tab)[4..] == ["CHAIR", "BAKER", "BAKERY"]
   expect tab.texts(css(".count")) == ["2 of 8 patches sewn · par 3"]
+  expect tab.count(css(".squares .used")) == 2 and tab.count(css(".squares .spare")) == 5
 }
 
 test "unpicking puts the last birth back on the bench, and its newcomer back in line" {

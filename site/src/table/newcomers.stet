@@ -17,7 +17,11 @@ pub view Newcomers() {
           aria-pressed={game.parents.has(id)}
           on.click={game.choose(id)}
         >
-          <svg viewBox="0 0 {patch_size} {patch_size}" preserveAspectRatio="xMinYMid slice" aria-hidden="true">
+          <svg
+            viewBox="0 0 {patch_size} {patch_size}"
+            preserveAspectRatio="xMinYMid slice"
+            aria-hidden="true"
+          >
             <Pieces design={cloth.design_for(person)}/>
           </svg>
           <span>{wording.name(person)}</span>
