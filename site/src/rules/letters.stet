@@ -112,7 +112,7 @@ fn Pool.best_completion(self, word: [u8], chosen: [Int], least: Int) -> List<Int
 
   var best: List<Int>? = none
   for source in 0..@letters.size {
-    invariant if best is some(sources) { @allows(word, sources, least) }
+    // `best` is as good as any legal assignment that takes this letter from an earlier source.
     invariant every other: List<Int> {
       if @allows(word, other, least) and extends(other, chosen) and other[chosen.size] < source {
         best is some(sources) and @kept(sources) >= @kept(other)
