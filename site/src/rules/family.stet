@@ -24,6 +24,11 @@ Step is Json
 pub type Family { pub readonly people: List<Person> }
   claim @people.size >= heirloom_count
   claim every id in 0..@people.size { belongs(@people, id) }
+  claim every person in @people { spells(person.letters, person.word) }
+
+spec fn spells(row: [Letter], word: [u8]) -> Bool {
+  row.size == word.size and every i in 0..row.size { row[i].byte == word[i] }
+}
 
 spec fn belongs(people: [Person], id: Int) -> Bool {
   person = people[id]
@@ -65,9 +70,19 @@ pub type Refusal =
 pub fn Family.new(ancestors: [Ancestor], newcomers: [Text]) -> Family {
   require ancestors.size == heirloom_count
 
+  // The family is just these people, in order, and each heirloom is its ancestor's treasured
+  // letter.
+  claim result.people.size == heirloom_count + newcomers.size
+  claim every id, ancestor in ancestors { is_ancestor(result.people[id], ancestor, id) }
+  claim every at, word in newcomers {
+    person = result.people[heirloom_count + at]
+    person.origin is :newcomer and person.word == word
+  }
+
   var people = List<Person>()
   for id, ancestor in ancestors {
     invariant people.size == id and every i in 0..id { belongs(people, i) }
+    invariant every i in 0..id { is_ancestor(people[i], ancestors[i], i) }
 
     var letters = plain_letters(ancestor.word)
     letters[ancestor.treasure].heirloom = Heirloom(id)
@@ -89,6 +104,14 @@ pub fn Family.new(ancestors: [Ancestor], newcomers: [Text]) -> Family {
   Family { people }
 }
 
+spec fn is_ancestor(person: Person, ancestor: Ancestor, id: Int) -> Bool {
+  person.origin is :ancestor
+    and person.word == ancestor.word
+    and every at, letter in person.letters {
+      if at == ancestor.treasure { letter.heirloom == id } else { letter.heirloom is none }
+    }
+}
+
 fn plain_letters(word: Str) -> List<Letter> { word.bytes.map(byte => Letter { byte }) }
 
 pub fn Person.heirlooms(self) -> List<Heirloom> { letters.heirlooms_in(@letters) }
@@ -108,6 +131,8 @@ pub fn Family.steps(self) -> List<Step> {
 
 // The letter that an heirloom is, in its ancestor.
 pub fn Family.treasure(self, heirloom: Heirloom) -> Letter {
+  claim result.heirloom == heirloom and @people[heirloom].letters.has(result)
+
   found = @people[heirloom].letters.first_where(letter => letter.heirloom == heirloom)
   found else panic("every ancestor has a treasure")
 }

@@ -21,6 +21,25 @@ pub data Pattern {
 }
 
 pub fn Pattern.start(self) -> Family {
+  spec marked = @ancestors.words().list()
+  spec offered = @newcomers.words().list()
+
+  // Everyone has the word that the pattern gives them, and an ancestor's heirloom is its capital.
+  claim result.people.size == marked.size + offered.size
+  claim every id, word in marked {
+    ancestor = result.people[id]
+    ancestor.origin is :ancestor
+      and ancestor.word == word.lower_ascii()
+      and every at, letter in ancestor.letters {
+        if letter.heirloom is not none { letter.heirloom == id and word[at] is 'A'..='Z' }
+      }
+  }
+
+  claim every at, word in offered {
+    newcomer = result.people[marked.size + at]
+    newcomer.origin is :newcomer and newcomer.word == word
+  }
+
   ancestors = @ancestors.words().list().map(word => Ancestor {
     word: word.lower_ascii(),
     treasure: word.bytes.find_where(byte => byte is 'A'..='Z') else panic("{word} has no treasure"),

@@ -36,3 +36,22 @@ test "a legend needs a newcomer's letters in every chapter but the first" {
     expect (shared == pattern.legend.size) == (pattern.chapter == :crib)
   }
 }
+
+test "every ancestor has one capital, and that letter alone is its heirloom" {
+  for pattern in all {
+    shown = pattern.start().people.map(person => {
+      person.letters
+        .map(letter => if letter.heirloom is none { letter.byte } else { letter.byte - 32 })
+        .utf8_lossy()
+    })
+
+    expect shown.join(" ") == "{pattern.ancestors} {pattern.newcomers}"
+  }
+}
+
+test "the heirloom is the marked letter, and not an earlier one with its spelling" {
+  family = Pattern { ..all[0], ancestors: "lilaC cocOa kayaK leveL" }.start()
+  places =
+    family.people[..4].map(it => it.letters.find_where(letter => letter.heirloom is not none))
+  expect places == [some(4), some(3), some(4), some(4)]
+}

@@ -1,6 +1,7 @@
 // What can never happen in a family. These are worded from a player's side, by who is whose
 // parent, so that they don't share a mistake with the lineages that the rules work from.
 import ./family { Birth, Family }
+import ./letters { Letter }
 
 spec fn is_parent(family: Family, parent: Int, child: Int) -> Bool {
   0 <= child < family.people.size
@@ -40,6 +41,29 @@ pub proof fn never_near_kin(
     and is_parent(family, x, a)
     and is_parent(family, elder, y)
     and is_parent(family, y, b))
+}
+
+// Everyone's letters spell their word, whether they're an ancestor, a newcomer or a child.
+pub proof fn letters_spell_the_word(family: Family) {
+  claim every person in family.people {
+    person.letters.map(letter => letter.byte) == person.word.bytes
+  }
+}
+
+// An heirloom never changes on its way down: wherever it's found, it's its ancestor's own letter.
+pub proof fn heirlooms_never_change(family: Family, id: Int, letter: Letter) {
+  require 0 <= id < family.people.size and family.people[id].letters.has(letter)
+  claim if letter.heirloom is some(heirloom) { family.people[heirloom].letters.has(letter) }
+  decreases id
+
+  if family.people[id].origin is :child(birth) {
+    heirlooms_are_inherited(family, birth.first, birth.second, id)
+    if family.people[birth.first].letters.has(letter) {
+      heirlooms_never_change(family, birth.first, letter)
+    } else {
+      heirlooms_never_change(family, birth.second, letter)
+    }
+  }
 }
 
 // A lost heirloom never comes back: a child has one only if a parent had it, in the same letter.
