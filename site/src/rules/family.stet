@@ -25,6 +25,13 @@ pub type Family { pub readonly people: List<Person> }
   claim @people.size >= heirloom_count
   claim every id in 0..@people.size { belongs(@people, id) }
   claim every person in @people { spells(person.letters, person.word) }
+  // Nobody is born beyond the cloth, or after someone who has every heirloom.
+  claim @people.count(person => person.origin is :child(_)) <= most_births
+  claim every id in 0..@people.size - 1 { not has_every_heirloom(@people[id]) }
+
+spec fn has_every_heirloom(person: Person) -> Bool {
+  every heirloom in 0..heirloom_count { carries(person.letters, heirloom) }
+}
 
 spec fn spells(row: [Letter], word: [u8]) -> Bool {
   row.size == word.size and every i in 0..row.size { row[i].byte == word[i] }
@@ -49,7 +56,8 @@ spec fn has_one_treasure(person: Person, heirloom: Int) -> Bool {
 
 spec fn is_child_of(child: Person, first: Person, second: Person, sources: [Int]) -> Bool {
   row = first.letters + second.letters
-  not kinship.are_close(first.lineage, second.lineage)
+  not (first.origin is :newcomer and second.origin is :newcomer)
+    and not kinship.are_close(first.lineage, second.lineage)
     and kinship.continues(child.lineage, first.lineage)
     and kinship.continues(child.lineage, second.lineage)
     and dictionary.has(child.word)
@@ -156,6 +164,8 @@ pub fn Family.descent(self, id: Int, heirloom: Heirloom) -> List<Int> {
 
 // The quilt is finished when its last child carries every heirloom.
 pub fn Family.is_finished(self) -> Bool {
+  claim result == has_every_heirloom(@people[@people.size - 1])
+
   last = @people[@people.size - 1]
   heirlooms.all(heirloom => carries(last.letters, heirloom))
 }
@@ -167,6 +177,9 @@ pub fn Family.why_closed(self) -> Refusal? {
 
 // Says why two people can't have a child, whatever its word.
 pub fn Family.pairing_refusal(self, first: Int, second: Int) -> Refusal? {
+  claim if @why_closed() is some(refusal) { result == refusal }
+  claim if result is none { 0 <= first < @people.size and 0 <= second < @people.size }
+
   // While the quilt is open, any two people may pair up unless they're close or both newcomers.
   claim if @why_closed() is none
       and @people.get(first) is some(a)
@@ -214,6 +227,9 @@ pub fn Family.sew(edit self, first: Int, second: Int, word: Str) {
         }
       }
   }
+
+  // No birth gets past a closed quilt, or a couple who may not pair up.
+  claim if before.pairing_refusal(first, second) is not none { fails }
 
   // A birth that's within the rules is never refused.
   claim if before.pairing_refusal(first, second) is none and dictionary.has(word) {

@@ -82,6 +82,17 @@ test "the cloth runs out after eight children" {
   expect family.sew(jolt, kite, "joke") fails :out_of_cloth
 }
 
+test "the eighth child can finish the quilt" {
+  var family = sample()
+  for _ in 0..3 { family.sew(jolt, kite, "toilet") }
+  joke = born(edit family, jolt, kite, "joke")
+  about = born(edit family, boat, rouse, "about")
+  foxes = born(edit family, flax, stone, "foxes")
+  outbox = born(edit family, about, foxes, "outbox")
+  family.sew(joke, outbox, "jukebox")
+  expect family.births() == 8 and family.why_closed() == :finished
+}
+
 test "a plain letter with an heirloom's spelling doesn't finish the quilt" {
   var family = sample()
   jolter = born(edit family, jolt, later, "jolter")

@@ -1,6 +1,6 @@
 // What can never happen in a family. These are worded from a player's side, by who is whose
 // parent, so that they don't share a mistake with the lineages that the rules work from.
-import ./family { Birth, Family }
+import ./family { Birth, Family, Person }
 import ./letters { Letter }
 
 spec fn is_parent(family: Family, parent: Int, child: Int) -> Bool {
@@ -95,4 +95,36 @@ pub proof fn letters_are_traced(family: Family, id: Int, birth: Birth) {
 
   claim sources.count(source => source < first.size) >= 2
   claim sources.count(source => source >= first.size) >= 2
+}
+
+spec fn is_heir(person: Person) -> Bool {
+  every heirloom in 0..4 {
+    any letter in person.letters { letter.heirloom == heirloom }
+  }
+}
+
+spec fn child_count(family: Family) -> Int {
+  family.people.count(person => person.origin is :child(_))
+}
+
+// A quilt is finished just when someone carries all four heirlooms. That can only be a child, and
+// nobody is born after them.
+pub proof fn finished_by_the_last_child(family: Family) {
+  claim family.is_finished() == any person in family.people { is_heir(person) }
+  claim every id, person in family.people {
+    if is_heir(person) { person.origin is :child(_) and id == family.people.size - 1 }
+  }
+}
+
+// There's never a ninth child, and a quilt stays open until it's finished or has eight.
+pub proof fn cloth_for_eight(family: Family) {
+  claim family.births() == child_count(family) and child_count(family) <= 8
+  claim (family.why_closed() == :finished) == family.is_finished()
+  claim (family.why_closed() is none) == (not family.is_finished() and child_count(family) < 8)
+}
+
+// A newcomer only ever marries into the family.
+pub proof fn never_two_newcomers(family: Family, a: Int, b: Int, child: Int) {
+  require have_child(family, a, b, child)
+  claim not (family.people[a].origin is :newcomer and family.people[b].origin is :newcomer)
 }
