@@ -24,6 +24,7 @@ Step is Json
 pub type Family { pub readonly people: List<Person> }
   claim @people.size >= heirloom_count
   claim every id in 0..@people.size { belongs(@people, id) }
+  claim every id in 0..@people.size { has_no_false_forebear(@people, id) }
   claim every person in @people { spells(person.letters, person.word) }
   // Nobody is born beyond the cloth, or after someone who has every heirloom.
   claim @people.count(person => person.origin is :child(_)) <= most_births
@@ -47,6 +48,14 @@ spec fn belongs(people: [Person], id: Int) -> Bool {
       and 0 <= birth.second < id
       and is_child_of(person, people[birth.first], people[birth.second], birth.sources)
   }
+}
+
+spec fn has_no_false_forebear(people: [Person], id: Int) -> Bool {
+  person = people[id]
+  :child(birth) = person.origin else return kinship.stands_alone(person.lineage, id)
+  people.get(birth.first) is some(first)
+    and people.get(birth.second) is some(second)
+    and kinship.adds_nobody(person.lineage, id, first.lineage, second.lineage)
 }
 
 spec fn has_one_treasure(person: Person, heirloom: Int) -> Bool {

@@ -76,6 +76,23 @@ test "close relatives are refused, and told how they're related" {
   expect family.pairing_refusal(jolt, kite) is none
 }
 
+test "the direct line is refused beyond four steps, where anyone else is far enough away" {
+  var family = sample()
+  var heir = born(edit family, jolt, kite, "toilet")
+  aunt = born(edit family, jolt, kite, "joke")
+  for (spouse, word) in [(lark, "talk"), (boat, "bolt"), (stone, "lost"), (rouse, "route")] {
+    heir = born(edit family, heir, spouse, word)
+  }
+
+  expect family.pairing_refusal(jolt, heir) == :related(:direct_line)
+  expect family.pairing_refusal(heir, kite) == :related(:direct_line)
+  expect family.pairing_refusal(aunt, heir) is none
+
+  // A great-great-aunt is five steps away.
+  expect family.pairing_refusal(aunt, heir - 1) is none
+  expect family.pairing_refusal(aunt, heir - 2) == :related(:great_aunt)
+}
+
 test "the cloth runs out after eight children" {
   var family = sample()
   for _ in 0..8 { family.sew(jolt, kite, "joke") }

@@ -21,6 +21,7 @@ pub fn founder(id: Int) -> List<Forebear> { [Forebear { id, steps: 0 }] }
 
 pub fn lineage_of_child(id: Int, first: [Forebear], second: [Forebear]) -> List<Forebear> {
   claim includes(result, id, 0) and continues(result, first) and continues(result, second)
+  claim adds_nobody(result, id, first, second)
 
   var lineage = founder(id)
   lineage.append(first.map(one_step_further))
@@ -37,6 +38,19 @@ pub spec fn includes(lineage: [Forebear], id: Int, steps: Int) -> Bool {
 // Everyone in the parent's lineage is in the child's, one step further up.
 pub spec fn continues(child: [Forebear], parent: [Forebear]) -> Bool {
   every kin in parent { includes(child, kin.id, kin.steps + 1) }
+}
+
+// A child's lineage has nobody but the child itself, and those who are in a parent's.
+pub spec fn adds_nobody(child: [Forebear], id: Int, first: [Forebear], second: [Forebear]) -> Bool {
+  every kin in child {
+    (kin.id == id and kin.steps == 0)
+      or includes(first, kin.id, kin.steps - 1)
+      or includes(second, kin.id, kin.steps - 1)
+  }
+}
+
+pub spec fn stands_alone(lineage: [Forebear], id: Int) -> Bool {
+  every kin in lineage { kin.id == id and kin.steps == 0 }
 }
 
 // Two people are close if one descends from the other, or a short path joins them through a

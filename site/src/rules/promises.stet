@@ -1,6 +1,7 @@
 // What can never happen in a family. These are worded from a player's side, by who is whose
 // parent, so that they don't share a mistake with the lineages that the rules work from.
 import ./family { Birth, Family, Person }
+import ./kinship
 import ./letters { Letter }
 
 spec fn is_parent(family: Family, parent: Int, child: Int) -> Bool {
@@ -41,6 +42,103 @@ pub proof fn never_near_kin(
     and is_parent(family, x, a)
     and is_parent(family, elder, y)
     and is_parent(family, y, b))
+}
+
+// Nor with a great-aunt or a great-uncle, `a`, whose parent is a great-grandparent of `b`.
+pub proof fn never_a_great_aunt(
+  family: Family,
+  a: Int,
+  b: Int,
+  child: Int,
+  elder: Int,
+  x: Int,
+  y: Int,
+) {
+  require have_child(family, a, b, child) and is_parent(family, elder, a)
+  claim not (is_parent(family, elder, x) and is_parent(family, x, y) and is_parent(family, y, b))
+
+  never_close_kin(family, a, b, child)
+  prove is_above(family, elder, a, 1)
+  prove if is_parent(family, elder, x) { is_above(family, elder, x, 1) }
+  prove if is_above(family, elder, x, 1) and is_parent(family, x, y) {
+    is_above(family, elder, y, 2)
+  }
+
+  prove if is_above(family, elder, y, 2) and is_parent(family, y, b) {
+    is_above(family, elder, b, 3)
+  }
+}
+
+// Whether `elder` is reached by going up from child to parent just this many times.
+spec fn is_above(family: Family, elder: Int, id: Int, steps: Int) -> Bool {
+  if not (0 <= id < family.people.size) or steps < 0 { return false }
+  if steps == 0 { return elder == id }
+  family.people[id].origin is :child(birth)
+    and (is_above(family, elder, birth.first, steps - 1)
+      or is_above(family, elder, birth.second, steps - 1))
+}
+
+// One is in the other's direct line, however long, or they're at most four steps apart through a
+// forebear that they share.
+spec fn are_close_kin(family: Family, a: Int, b: Int) -> Bool {
+  any elder: Int {
+    any up: Int {
+      any down: Int {
+        is_above(family, elder, a, up)
+          and is_above(family, elder, b, down)
+          and (up == 0 or down == 0 or up + down <= 4)
+      }
+    }
+  }
+}
+
+// A lineage holds all of a person's real forebears, and nobody else.
+proof fn lineage_is_exact(family: Family, elder: Int, id: Int, steps: Int) {
+  about is_above
+
+  require 0 <= id < family.people.size
+
+  claim kinship.includes(family.people[id].lineage, elder, steps)
+    == is_above(family, elder, id, steps)
+
+  decreases id
+
+  if family.people[id].origin is :child(birth) {
+    lineage_is_exact(family, elder, birth.first, steps - 1)
+    lineage_is_exact(family, elder, birth.second, steps - 1)
+  }
+}
+
+proof fn closeness_is_exact(family: Family, a: Int, b: Int) {
+  require 0 <= a < family.people.size and 0 <= b < family.people.size
+  claim kinship.are_close(family.people[a].lineage, family.people[b].lineage)
+    == are_close_kin(family, a, b)
+
+  prove every id in [a, b] {
+    every kin in family.people[id].lineage { is_above(family, kin.id, id, kin.steps) }
+  } by {
+    lineage_is_exact(family, kin.id, id, kin.steps)
+  }
+}
+
+// No child's parents are close kin.
+pub proof fn never_close_kin(family: Family, a: Int, b: Int, child: Int) {
+  require have_child(family, a, b, child)
+  claim not are_close_kin(family, a, b)
+
+  closeness_is_exact(family, a, b)
+}
+
+// While a quilt is open, two people are kept apart just when they're close kin or both newcomers.
+pub proof fn only_close_kin_are_refused(family: Family, a: Int, b: Int) {
+  require 0 <= a < family.people.size and 0 <= b < family.people.size
+  require not family.is_finished() and child_count(family) < 8
+
+  spec are_newcomers = family.people[a].origin is :newcomer and family.people[b].origin is :newcomer
+  claim (family.pairing_refusal(a, b) is none) == not (are_close_kin(family, a, b) or are_newcomers)
+  claim (family.pairing_refusal(a, b) is some(:related(_))) == are_close_kin(family, a, b)
+
+  closeness_is_exact(family, a, b)
 }
 
 // Everyone's letters spell their word, whether they're an ancestor, a newcomer or a child.
