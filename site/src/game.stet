@@ -4,7 +4,7 @@ import storage
 import widgets/dialog
 import widgets/toasts
 import ./rules/draft
-import ./rules/chest { Chest, Progress }
+import ./rules/chest { Chest }
 import ./rules/family { Refusal, Step }
 import ./rules/patterns { Pattern }
 import ./rules/planner
@@ -12,7 +12,7 @@ import ./wording
 
 pub const word_field = "word"
 
-live saved = storage.slot("chest", Chest {}, on.outside_change: check_bench())
+live saved = storage.slot("chest", Chest(), on.outside_change: check_bench())
 
 pub live cedar_chest = @saved.value
 
@@ -37,7 +37,7 @@ pub live review = @pool.map(both => draft.review(both, @word))
 pub fn open(chosen: Pattern) {
   clear_bench()
   @pattern = chosen
-  @saved.change(it => it.last_opened = copy chosen.surname)
+  @saved.change(it => it.open(chosen))
   router.replace("?family={chosen.surname.lower_ascii()}")
 }
 
@@ -110,9 +110,8 @@ pub fn sew() {
   var grown = copy @family
   grown.sew(first, second, @word) catch _ { return }
 
-  var changed = copy @progress
-  changed.record(grown, @pattern)
-  save(changed)
+  sewing = @pattern
+  @saved.change(it => it.record(sewing, grown))
   clear_bench()
   if not grown.is_finished() { Window.focus("person-{grown.people.size - 1}") }
 }
@@ -134,13 +133,17 @@ pub fn give_hint() {
   go_to_word()
 }
 
-pub fn note_help() { save(Progress { ..@progress, had_help: true }) }
+pub fn note_help() {
+  sewing = @pattern
+  @saved.change(it => it.note_help(sewing))
+}
 
 // Takes off the last patch, and puts its parents and its word back on the bench to be reworked.
 pub fn unpick() {
   var births = @family.steps()
   last = births.pop() else return
-  save(Progress { ..@progress, births })
+  sewing = @pattern
+  @saved.change(it => it.unpick(sewing, births))
   clear_bench()
   @parents = [last.first, last.second]
   @word = last.word
@@ -152,17 +155,10 @@ pub action start_over() {
   question = "Unpick the whole {@pattern.surname} quilt?"
   detail = "It goes back to its four ancestors."
   if await dialog.confirm(question, detail, accept: "Unpick it all", is_destructive: true) {
-    save(Progress { best: @progress.best })
+    sewing = @pattern
+    @saved.change(it => it.start_over(sewing))
     clear_bench()
   }
-}
-
-fn save(changed: Progress) {
-  surname = @pattern.surname
-  @saved.change(it => {
-    it.quilts[surname] = copy changed
-    it.last_opened = copy surname
-  })
 }
 
 pub fn clear_bench() {

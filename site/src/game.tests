@@ -13,6 +13,31 @@ test "a quilt is still there after a reload" {
   expect tab.count(css(".squares .used")) == 2 and tab.count(css(".squares .spare")) == 5
 }
 
+test "a quilt, its help and its ribbon are read as the first release saved them" {
+  tab = open_tab("/")
+  births = `[{"first":0,"second":1,"word":"chair"},{"first":2,"second":3,"word":"money"}]`
+  quilt = `{"births":` + births + `,"had_help":true,"best":"blue"}`
+  tab.store(:local, "chest", `{"quilts":{"Alder":` + quilt + `},"last_opened":"Alder"}`)
+  tab.reload()
+  sew_child(tab, "chair", "money", "chimney")
+  expect tab.name_of(css(".prize")) == "A red ribbon"
+  tab.click("Pattern book")
+  expect tab.name_of(css(".pinned")) == "A blue ribbon"
+}
+
+test "unpicking doesn't forget a hint, or take away a ribbon" {
+  tab = open_tab("/")
+  tab.click("Hint")
+  tab.click("Choose again")
+  finish_alders(tab)
+  tab.click("Unpick")
+  tab.click("Pattern book")
+  expect tab.name_of(css(".pinned")) == "A red ribbon"
+  tab.click("Close")
+  tab.click("Sew the patch")
+  expect tab.name_of(css(".prize")) == "A red ribbon"
+}
+
 test "unpicking puts the last birth back on the bench, and its newcomer back in line" {
   tab = open_tab("/")
   expect tab.is_disabled("Unpick")

@@ -18,9 +18,43 @@ pub table ribbon_for(is_within_par: Bool, had_help: Bool) -> Ribbon {
 pub data Progress { births: List<Step> = [], had_help: Bool = false, best: Ribbon? = none }
 Progress is Json
 
-// The quilts are kept by surname.
-pub data Chest { quilts: Map<Text, Progress> = Map(), last_opened: Text = "" }
-Chest is Json
+// The quilts are kept by surname. Only the methods here can change one.
+pub type Chest {
+  pub readonly quilts: Map<Text, Progress> = Map(),
+  pub readonly last_opened: Text = "",
+}
+  // A ribbon is never taken away, or replaced by a worse one.
+  claim every method {
+    every surname, was in old @quilts {
+      @quilts.get(surname) is some(now) and worth(now.best) >= worth(was.best)
+    }
+  }
+  // Help is remembered until the quilt is started over.
+  claim every method except [start_over] {
+    every surname, was in old @quilts {
+      if was.had_help { @quilts.get(surname) is some(now) and now.had_help }
+    }
+  }
+
+pub Chest is Json
+
+spec fn worth(ribbon: Ribbon?) -> Int {
+  match ribbon {
+    some(:blue) => 3
+    some(:red) => 2
+    some(:white) => 1
+    none => 0
+  }
+}
+
+// This pattern's quilt is now `changed`, and every other one is as it was.
+spec fn changes_only(before: Chest, after: Chest, pattern: Pattern, changed: Progress) -> Bool {
+  after.quilts.get(pattern.surname) == changed and every surname: Text {
+    surname == pattern.surname or after.quilts.get(surname) == before.quilts.get(surname)
+  }
+}
+
+pub fn Chest.new() -> Chest { Chest {} }
 
 pub fn Chest.progress(self, pattern: Pattern) -> Progress {
   @quilts.get(pattern.surname) else Progress {}
@@ -44,13 +78,57 @@ pub fn Progress.replay(self, pattern: Pattern) -> Family {
 
 // The ribbon that this family wins, if it's finished.
 pub fn Progress.ribbon(self, family: Family, pattern: Pattern) -> Ribbon? {
+  spec is_over_par = family.births() > pattern.chapter.par
+  claim (result is not none) == family.is_finished()
+  claim if result is some(won) {
+    (won == :blue) == (not is_over_par and not @had_help)
+      and (won == :white) == (is_over_par and @had_help)
+  }
+
   if not family.is_finished() { return none }
   ribbon_for(family.births() <= pattern.chapter.par, @had_help)
 }
 
-pub fn Progress.record(edit self, family: Family, pattern: Pattern) {
-  @births = family.steps()
-  won = @ribbon(family, pattern) else return
-  if @best is some(best) and Int(best) <= Int(won) { return }
-  @best = won
+pub fn Chest.open(edit self, pattern: Pattern) {
+  claim identical(@quilts, old @quilts) and @last_opened == pattern.surname
+
+  @last_opened = pattern.surname
+}
+
+// Keeps a family that has just had a birth, and its ribbon if that's the best so far.
+pub fn Chest.record(edit self, pattern: Pattern, family: Family) {
+  spec was = (old self).progress(pattern)
+  spec won = was.ribbon(family, pattern)
+  spec best = if worth(won) > worth(was.best) { won } else { was.best }
+  claim changes_only(old self, self, pattern, Progress { ..was, births: family.steps(), best })
+
+  @open(pattern)
+  edit progress = @quilts.get_or_insert(pattern.surname, Progress {})
+  progress.births = family.steps()
+  ribbon = progress.ribbon(family, pattern) else return
+  if progress.best is some(so_far) and Int(so_far) <= Int(ribbon) { return }
+  progress.best = ribbon
+}
+
+// Takes the quilt back to these births.
+pub fn Chest.unpick(edit self, pattern: Pattern, births: [Step]) {
+  claim changes_only(old self, self, pattern, Progress { ..(old self).progress(pattern), births })
+
+  @open(pattern)
+  @quilts.get_or_insert(pattern.surname, Progress {}).births = births
+}
+
+pub fn Chest.note_help(edit self, pattern: Pattern) {
+  spec was = (old self).progress(pattern)
+  claim changes_only(old self, self, pattern, Progress { ..was, had_help: true })
+
+  @open(pattern)
+  @quilts.get_or_insert(pattern.surname, Progress {}).had_help = true
+}
+
+pub fn Chest.start_over(edit self, pattern: Pattern) {
+  claim changes_only(old self, self, pattern, Progress { best: (old self).progress(pattern).best })
+
+  @open(pattern)
+  @quilts[pattern.surname] = Progress { best: @progress(pattern).best }
 }

@@ -1,5 +1,5 @@
 import ./patterns
-import ./samples { grown }
+import ./samples { alders, grown }
 
 test "a family that's saved comes back the same" (couples: [(u8, u8)]) {
   family = grown(couples)
@@ -18,4 +18,38 @@ test "the next pattern skips those with ribbons, and goes round until there are 
   for pattern in patterns.all[1..] { chest.quilts[pattern.surname] = Progress { best: :white } }
   expect chest.next_unwon(patterns.all[5])?.surname == "Alder"
   expect chest.next_unwon(patterns.all[0]) is none
+}
+
+// The Alders, finished with this many children to spare.
+fn finished_alders(spare: Int) -> Family {
+  var family = alders()
+  family.sew(0, 1, "chair")
+  family.sew(2, 3, "money")
+  for _ in 0..spare { family.sew(0, 1, "spear") }
+  family.sew(10, 11, "chimney")
+  family
+}
+
+test "the book keeps the better of two ribbons, whichever was won first" {
+  pattern = patterns.all[0]
+  var chest = Chest(), won = List<Ribbon?>()
+  for _ in 0..2 {
+    chest.start_over(pattern)
+    if each(false, true) { chest.note_help(pattern) }
+    family = finished_alders(spare: each(0, 1))
+    chest.record(pattern, family)
+    won.push(chest.progress(pattern).ribbon(family, pattern))
+  }
+
+  best = if won.has(:blue) { Ribbon.blue } else if won.has(:red) { :red } else { :white }
+  expect chest.progress(pattern).best == best
+  chest.unpick(pattern, [])
+  expect chest.progress(pattern).best == best and chest.progress(patterns.all[1]) == Progress {}
+}
+
+test "par is three, four or five by chapter, and a quilt that beats it is within it" {
+  expect patterns.Chapter.all.map(chapter => chapter.par) == [3, 4, 5]
+  easy = Pattern { ..patterns.all[0], chapter: :lap }
+  ribbons = [0, 1, 2].map(spare => Progress {}.ribbon(finished_alders(spare), easy))
+  expect ribbons == [some(Ribbon.blue), some(:blue), some(:red)]
 }
