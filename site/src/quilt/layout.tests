@@ -1,4 +1,4 @@
-import ../rules/samples { alders, grown }
+import ../rules/samples { alders, grown, played }
 
 test "a child sits between its parents, and a newcomer beside whoever they marry" {
   var family = alders()
@@ -11,12 +11,7 @@ test "a child sits between its parents, and a newcomer beside whoever they marry
   expect not places.has(4)
 }
 
-test "patches stay on the quilt, apart, and below their parents" (
-  couples: [(u8, u8)],
-  is_wide: Bool,
-) {
-  family = grown(couples)
-  columns = if is_wide { 6 } else { 4 }
+fn expect_orderly(family: Family, columns: Int) {
   layout = arrange(family, columns)
   places = layout.places.values()
   expect Set.of(places).size == places.size
@@ -26,5 +21,24 @@ test "patches stay on the quilt, apart, and below their parents" (
     expect place.row < layout.rows() and not layout.spare().has(place)
     birth = family.people[id].birth() else continue
     expect place.row > max(layout.places[birth.first].row, layout.places[birth.second].row)
+  }
+}
+
+test "patches stay on the quilt, apart, and below their parents" (
+  couples: [(u8, u8)],
+  is_wide: Bool,
+) {
+  expect_orderly(grown(couples), if is_wide { 6 } else { 4 })
+}
+
+test "so do those of a whole game, which has a patch for all but the waiting newcomers" (
+  seed: u32,
+) {
+  set_time_limit(120s)
+  family = played(seed).family
+  for columns in [4, 6] {
+    expect_orderly(family, columns)
+    shown = arrange(family, columns).places.keys()
+    expect (shown + family.waiting()).sorted() == List.filled_by(family.people.size, id => id)
   }
 }

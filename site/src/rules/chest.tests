@@ -1,9 +1,34 @@
 import ./patterns
-import ./samples { alders, grown }
+import ./samples { Game, alders, grown, played, rejoined }
 
 test "a family that's saved comes back the same" (couples: [(u8, u8)]) {
   family = grown(couples)
   expect Progress { births: family.steps() }.replay(patterns.all[0]) == family
+}
+
+fn expect_to_come_back(game: Game) {
+  var chest = Chest()
+  chest.record(game.pattern, game.family)
+  loaded = json.decode<Chest>(json.encode(chest))
+  expect loaded == chest
+  expect loaded.progress(game.pattern).replay(game.pattern) == game.family
+  expect (loaded.progress(game.pattern).best is not none) == game.family.is_finished()
+}
+
+test "a game comes back the same from the text that's saved, with a ribbon if it's finished" (
+  seed: u32,
+) {
+  set_time_limit(120s)
+  expect_to_come_back(played(seed))
+}
+
+test "so does a child who has one heirloom twice" { expect_to_come_back(rejoined()) }
+
+test "births that are saved after the last child, or beyond the cloth, are dropped" {
+  spear = Step { first: 0, second: 1, word: "spear" }
+  finished = finished_alders(spare: 0)
+  expect Progress { births: finished.steps() + [spear] }.replay(patterns.all[0]) == finished
+  expect Progress { births: List.filled(20, spear) }.replay(patterns.all[0]).births() == 8
 }
 
 test "a saved birth that breaks a rule is dropped, with all that follow it" {
