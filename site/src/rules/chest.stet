@@ -68,8 +68,16 @@ pub fn Chest.next_unwon(self, pattern: Pattern) -> Pattern? {
 
 // Stops at a birth that's refused, since the ones after it would name the wrong people.
 pub fn Progress.replay(self, pattern: Pattern) -> Family {
+  spec founders = pattern.start().people
+
+  // The family is the pattern's, with just the births that were saved, or the first few of them.
+  claim result.people.size >= founders.size and result.people[..founders.size] == founders
+  claim result.steps().size <= @births.size and result.steps() == @births[..result.steps().size]
+
   var family = pattern.start()
-  for step in @births {
+  for at, step in @births {
+    invariant family.steps() == @births[..at]
+
     family.sew(step.first, step.second, step.word) catch _ { break }
   }
 

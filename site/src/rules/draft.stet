@@ -24,6 +24,9 @@ pub fn tidy(typed: Str) -> Text {
 }
 
 pub fn review(pool: Pool, word: Str) -> Draft {
+  // The bench never offers to sew a word that's unknown, or that can't be traced.
+  claim if result.verdict is :ready(_, _) { dictionary.has(word) and pool.trace(word) is not none }
+
   slots = slots_for(pool, word)
   Draft { slots, verdict: judge(pool, word, slots) }
 }

@@ -1,4 +1,5 @@
-import ./samples { alders, grown }
+import ./samples { Game, alders, grown, played, rejoined }
+import ./family { Family }
 
 // SPICE and HEART, whose heirlooms are C and H.
 fn verdict(word: Str) -> Verdict { review(alders().pool(0, 1), word).verdict }
@@ -46,6 +47,50 @@ test "a draft is ready just when it can be sewn, and shows the child that would 
   child = family.people[family.people.size - 1]
   expect draft.verdict is :ready(kept, _) and kept == child.heirlooms()
   expect draft.slots.map(slot => slot.letter) == child.letters
+}
+
+// Sews the word on a copy of the family, and expects just what the bench showed.
+fn expect_as_previewed(family: Family, first: Int, second: Int, word: Str) {
+  draft = review(family.pool(first, second), word)
+  var after = copy family
+  after.sew(first, second, word) catch _ {
+    expect draft.verdict is not :ready(_, _)
+    return
+  }
+
+  child = after.people[family.people.size]
+  offered = family.people[first].heirlooms() + family.people[second].heirlooms()
+  lost = letters.heirlooms.filter(it => offered.has(it) and not child.heirlooms().has(it))
+  expect draft.verdict == :ready(child.heirlooms(), lost)
+  expect draft.slots.map(slot => slot.letter) == child.letters
+  expect child.birth() is some(birth)
+    and draft.slots.filter_map(slot => slot.source) == birth.sources
+}
+
+// Previews each of a game's births, and a sample of the other words with that couple's letters.
+fn expect_previews(game: Game) {
+  var family = game.pattern.start()
+  for step in game.family.steps() {
+    pool = family.pool(step.first, step.second)
+    near = dictionary.everyday.filter(word => word.bytes.all(byte => supply(pool, byte) > 0))
+    for at in 0..near.size by 1 + near.size / 20 {
+      expect_as_previewed(family, step.first, step.second, near[at])
+    }
+
+    expect_as_previewed(family, step.first, step.second, step.word)
+    family.sew(step.first, step.second, step.word)
+  }
+}
+
+test "all through a game, the bench shows the sources, and what's kept and lost" (seed: u32) {
+  set_time_limit(120s)
+  expect_previews(played(seed))
+}
+
+test "an heirloom that both parents have is named once" {
+  game = rejoined()
+  expect_previews(game)
+  expect review(game.family.pool(13, 14), "accord").verdict == :ready([0], [])
 }
 
 test "a brood has just the words that are ready" {

@@ -63,6 +63,11 @@ spec fn has_one_treasure(person: Person, heirloom: Int) -> Bool {
     and carries(person.letters, heirloom)
 }
 
+proof fn has_no_other_treasure(person: Person, own: Int, other: Int) {
+  require has_one_treasure(person, own) and carries(person.letters, other)
+  claim other == own
+}
+
 spec fn is_child_of(child: Person, first: Person, second: Person, sources: [Int]) -> Bool {
   row = first.letters + second.letters
   not (first.origin is :newcomer and second.origin is :newcomer)
@@ -163,10 +168,26 @@ pub fn Family.waiting(self) -> List<Int> {
   })
 }
 
-// Everyone that a person's heirloom has passed through, from its ancestor down to them.
+// Everyone that a person's heirloom has passed through, from its ancestor down to them. It's
+// empty if they don't have that heirloom.
 pub fn Family.descent(self, id: Int, heirloom: Heirloom) -> List<Int> {
-  birth = @people[id].birth() else return [id]
+  claim result.is_empty() == not carries(@people[id].letters, heirloom)
+  claim if not result.is_empty() { result[0] == heirloom and result[result.size - 1] == id }
+  claim every bearer in result {
+    0 <= bearer < @people.size and carries(@people[bearer].letters, heirloom)
+  }
+
+  claim every at in 1..result.size {
+    @people[result[at]].origin is :child(birth)
+      and (birth.first == result[at - 1] or birth.second == result[at - 1])
+  }
+
   position = @people[id].letters.find_where(letter => letter.heirloom == heirloom) else return []
+  prove if @people[id].origin is :ancestor { heirloom == id } by {
+    has_no_other_treasure(@people[id], id, heirloom)
+  }
+
+  birth = @people[id].birth() else return [id]
   is_from_first = birth.sources[position] < @people[birth.first].letters.size
   @descent(if is_from_first { birth.first } else { birth.second }, heirloom) + [id]
 }

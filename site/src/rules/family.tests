@@ -120,4 +120,5 @@ test "a plain letter with an heirloom's spelling doesn't finish the quilt" {
   jukebox = born(edit family, joker, outbox, "jukebox")
   expect family.people[jukebox].heirlooms() == [0, 2, 3] and not family.is_finished()
   expect family.descent(jukebox, 3) == [flax, foxes, outbox, jukebox]
+  expect family.descent(jukebox, 1) == [] and family.descent(lark, 1) == []
 }
