@@ -31,6 +31,16 @@ pub var word = ""
 // The birth that a hint has pointed to. It's forgotten as soon as the parents change.
 pub var hint: Step? = none
 
+tested claim match @parents {
+  [] => true
+  [only] => 0 <= only < @family.people.size and @family.why_closed() is none
+  [first, second] => @family.pairing_refusal(first, second) is none
+  else => false
+}
+
+// A hint is for the couple on the bench, and nobody sees one without its counting as help.
+tested claim if @hint is some(step) { @parents == [step.first, step.second] and @progress.had_help }
+
 pub live pool = if @parents is [first, second] { some(@family.pool(first, second)) } else { none }
 pub live review = @pool.map(both => draft.review(both, @word))
 

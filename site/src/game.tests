@@ -1,5 +1,8 @@
+import json
 import test_tabs { css, open_blank_tab, open_tab }
 import ./player { field, finish_alders, pair, patches, person, sew_child }
+import ./rules/chest { Chest }
+import ./rules/samples
 
 with test_tabs
 
@@ -11,6 +14,28 @@ test "a quilt is still there after a reload" {
   expect patches(tab)[4..] == ["CHAIR", "BAKER", "BAKERY"]
   expect tab.texts(css(".count")) == ["2 of 8 patches sewn · par 3"]
   expect tab.count(css(".squares .used")) == 2 and tab.count(css(".squares .spare")) == 5
+}
+
+test "any game that's been saved opens with its patches, its threads and its ending" (seed: u32) {
+  set_time_limit(120s)
+  game = samples.played(seed)
+  var chest = Chest()
+  chest.record(game.pattern, game.family)
+  tab = open_tab("/")
+  tab.store(:local, "chest", json.encode(chest))
+  tab.reload()
+
+  children = game.family.people[10..]
+  sewn = children.flat_map(child => child.letters)
+  expect children.all(child => patches(tab).has(child.word.upper_ascii()))
+  expect patches(tab).size + game.family.waiting().size == game.family.people.size
+  expect tab.count(css(".plain-thread")) == sewn.count(letter => letter.heirloom is none)
+  for heirloom in 0..4 {
+    expect tab.count(css(".quilt > .heirloom-{heirloom}"))
+      == sewn.count(it => it.heirloom == heirloom)
+  }
+
+  expect tab.count(css(".line")) == if game.family.is_finished() { 4 } else { 0 }
 }
 
 test "a quilt, its help and its ribbon are read as the first release saved them" {

@@ -1,5 +1,5 @@
 import test_tabs { BrowserTab, css, open_tab }
-import ../player { field, finish_alders, pair, person, sew_child }
+import ../player { field, finish_alders, pair, person, sew_child, verdict }
 
 with test_tabs
 
@@ -23,6 +23,35 @@ test "the last child finishes the quilt, and each heirloom's descent is told" {
   expect tab.count(css(".filler")) == 19
   tab.click(person("yarn"))
   expect tab.is_visible("This quilt is finished.") and tab.is_disabled("Hint")
+}
+
+test "an heirloom that comes down six generations is drawn and told, also after a reload" {
+  set_time_limit(120s)
+  tab = open_tab("/?family=quintero")
+  sew_child(tab, "cabin", "maple", "iamb")
+  sew_child(tab, "iamb", "scone", "acme")
+  sew_child(tab, "lynx", "acme", "xylem")
+  sew_child(tab, "chair", "parrot", "chop")
+  sew_child(tab, "toast", "xylem", "mosey")
+
+  // The B of IAMB was a plain one, from CABIN, and the heirloom only joins here.
+  sew_child(tab, "bridle", "mosey", "embody")
+  pair(tab, "embody", "chop")
+  tab.type(field, "homebody")
+  expect verdict(tab) == "HOMEBODY inherits H, Y, M and B."
+  tab.click("Sew the patch")
+  if each(false, true) { tab.reload() }
+
+  expect judgment(tab) == "A red ribbon. 7 patches, 2 over par, with no hints."
+  expect tab.texts(css(".line")) == [
+    "CHAIR → CHOP → HOMEBODY",
+    "LYNX → XYLEM → MOSEY → EMBODY → HOMEBODY",
+    "MAPLE → IAMB → ACME → XYLEM → MOSEY → EMBODY → HOMEBODY",
+    "BRIDLE → EMBODY → HOMEBODY",
+  ]
+
+  expect [0, 1, 2, 3].map(it => tab.count(css(".quilt > .heirloom-{it}"))) == [2, 4, 6, 2]
+  expect tab.count(css(".plain-thread")) == 22 and tab.count(css(".loose")) == 4
 }
 
 test "any word that carries all four will do" {
