@@ -27,6 +27,11 @@ type Route = living(id: Int) | unborn(first_step: Step)
 // `legend` is a word that would finish the quilt. Children who have more of its letters are tried
 // first.
 pub fn plan(family: Family, legend: Str) -> Plan? {
+  // A plan is only for a quilt that's still open, and never asks for more cloth than is left.
+  claim if result is some(found) {
+    family.why_closed() is none and 1 <= found.births <= most_births - family.births()
+  }
+
   if family.is_finished() { return none }
   candidates = candidates_by_heirlooms(family, legend)
 

@@ -1,4 +1,5 @@
-import ./samples { alders }
+import ./patterns
+import ./samples { Game, alders, begun }
 
 test "the plan builds on children that the player chose" {
   var family = alders()
@@ -22,4 +23,45 @@ test "there's no plan without enough cloth" {
   expect plan(family, "chimney")?.births == 3
   family.sew(0, 1, "spear")
   expect plan(family, "chimney") is none
+}
+
+// Takes every hint, and returns how many there were. Each has to be a legal birth with an everyday
+// word that loses no heirloom, and has to bring the end nearer, so that the first was true.
+fn follow_hints(game: Game) -> Int {
+  var family = copy game.family, promised: Int? = none
+  while plan(family, game.pattern.legend) is some(found) {
+    if promised is some(births) { expect found.births < births }
+    promised = found.births
+
+    step = found.next
+    offered = heirlooms_in(family.pool(step.first, step.second).letters)
+    expect dictionary.everyday.has(step.word)
+    expect family.sew(step.first, step.second, step.word) succeeds
+    expect family.people.last()?.heirlooms() == offered
+  }
+
+  if promised is some(births) {
+    expect births == 1 and family.is_finished() and family.births() <= 8
+  }
+
+  family.births() - game.family.births()
+}
+
+test "from wherever a player has got to, a hint is legal and the hints finish the quilt" (
+  seed: u32,
+) {
+  set_time_limit(120s)
+  game = begun(seed, 1 + Int(seed) % 7)
+  hints = follow_hints(game)
+
+  // With this much cloth, even starting again from the ancestors would do.
+  if not game.family.is_finished() and game.family.births() + game.pattern.chapter.par <= 8 {
+    expect 1 <= hints <= game.pattern.chapter.par
+  }
+}
+
+test "the hints finish a quilt on its very last patch" {
+  var family = alders()
+  for _ in 0..5 { family.sew(0, 1, "spear") }
+  expect follow_hints(Game { pattern: patterns.all[0], family }) == 3
 }

@@ -14,6 +14,22 @@ test "a hint chooses the parents and gives a clue, and then spells the word" {
   expect verdict(tab) == "CHIMNEY inherits C, H, M and Y."
 }
 
+test "the hints finish a quilt that the player began, and count as help" {
+  set_time_limit(120s)
+  tab = open_tab("/?family=quintero")
+  sew_child(tab, "cabin", "maple", "iamb")
+  sew_child(tab, "iamb", "scone", "acme")
+  sew_child(tab, "lynx", "acme", "xylem")
+  for _ in 0..4 {
+    tab.click("Hint")
+    tab.click("Spell it for me")
+    tab.click("Sew the patch")
+  }
+
+  expect tab.is_visible("The Quintero quilt is finished")
+  expect tab.name_of(css(".prize")) == "A white ribbon"
+}
+
 test "a hint goes when the parents change" {
   tab = open_tab("/")
   tab.click("Hint")
