@@ -15,4 +15,9 @@ pub const all: List<Text> = (everyday + split(others_text)).sorted()
 
 fn split(text: Str) -> List<Text> { text.words().list().map(word => Text(word)) }
 
-pub fn has(word: Str) -> Bool { all.get(all.partition_point(other => other < word)) == word }
+pub fn has(word: Str) -> Bool {
+  // A test covers the other direction, by looking up every word in the list.
+  claim if result { all.has(word) }
+
+  all.get(all.partition_point(other => other < word)) == word
+}
