@@ -103,9 +103,6 @@ pub fn Family.new(ancestors: [Ancestor], newcomers: [Text]) -> Family {
 
   var people = List<Person>()
   for id, ancestor in ancestors {
-    invariant people.size == id and every i in 0..id { belongs(people, i) }
-    invariant every i in 0..id { is_ancestor(people[i], ancestors[i], i) }
-
     var letters = plain_letters(ancestor.word)
     letters[ancestor.treasure].heirloom = Heirloom(id)
     people.push(Person {

@@ -1,4 +1,4 @@
-// What can never happen in a family. These are worded from a player's side, by who is whose
+// What always holds in a family. These are worded from a player's side, by who is whose
 // parent, so that they don't share a mistake with the lineages that the rules work from.
 import ./family { Birth, Family, Person }
 import ./kinship
@@ -42,6 +42,15 @@ pub proof fn never_near_kin(
     and is_parent(family, x, a)
     and is_parent(family, elder, y)
     and is_parent(family, y, b))
+
+  // In each case the elder would be at most two steps above both of them.
+  never_close_kin(family, a, b, child)
+  one_step_down(family, elder, elder, a, 0)
+  one_step_down(family, elder, elder, b, 0)
+  one_step_down(family, elder, elder, x, 0)
+  one_step_down(family, elder, elder, y, 0)
+  one_step_down(family, elder, x, a, 1)
+  one_step_down(family, elder, y, b, 1)
 }
 
 // Nor with a great-aunt or a great-uncle, `a`, whose parent is a great-grandparent of `b`.
@@ -57,16 +66,12 @@ pub proof fn never_a_great_aunt(
   require have_child(family, a, b, child) and is_parent(family, elder, a)
   claim not (is_parent(family, elder, x) and is_parent(family, x, y) and is_parent(family, y, b))
 
+  // The elder would be one step above `a`, and three above `b`.
   never_close_kin(family, a, b, child)
-  prove is_above(family, elder, a, 1)
-  prove if is_parent(family, elder, x) { is_above(family, elder, x, 1) }
-  prove if is_above(family, elder, x, 1) and is_parent(family, x, y) {
-    is_above(family, elder, y, 2)
-  }
-
-  prove if is_above(family, elder, y, 2) and is_parent(family, y, b) {
-    is_above(family, elder, b, 3)
-  }
+  one_step_down(family, elder, elder, a, 0)
+  one_step_down(family, elder, elder, x, 0)
+  one_step_down(family, elder, x, y, 1)
+  one_step_down(family, elder, y, b, 2)
 }
 
 // Whether `elder` is reached by going up from child to parent just this many times.
@@ -76,6 +81,13 @@ spec fn is_above(family: Family, elder: Int, id: Int, steps: Int) -> Bool {
   family.people[id].origin is :child(birth)
     and (is_above(family, elder, birth.first, steps - 1)
       or is_above(family, elder, birth.second, steps - 1))
+}
+
+proof fn one_step_down(family: Family, elder: Int, parent: Int, child: Int, steps: Int) {
+  claim if is_parent(family, parent, child) {
+    is_above(family, parent, parent, 0)
+      and if is_above(family, elder, parent, steps) { is_above(family, elder, child, steps + 1) }
+  }
 }
 
 // One is in the other's direct line, however long, or they're at most four steps apart through a
@@ -126,6 +138,7 @@ pub proof fn never_close_kin(family: Family, a: Int, b: Int, child: Int) {
   require have_child(family, a, b, child)
   claim not are_close_kin(family, a, b)
 
+  // A family's type says this of their lineages, which are exact.
   closeness_is_exact(family, a, b)
 }
 
