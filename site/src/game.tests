@@ -1,7 +1,8 @@
 import json
-import test_tabs { css, open_blank_tab, open_tab }
+import test_tabs { BrowserTab, css, open_blank_tab, open_tab }
 import ./player { field, finish_alders, pair, patches, person, sew_child }
-import ./rules/chest { Chest }
+import ./rules/chest { Chest, Progress }
+import ./rules/family { Step }
 import ./rules/samples
 
 with test_tabs
@@ -136,6 +137,46 @@ test "a first parent that another tab unpicks is let go" {
   one.click(person("chair"))
   two.click("Unpick")
   expect one.is_visible("First parent")
+}
+
+// Another tab saves the Alders with these births, and this one hasn't heard of it yet.
+fn save_unheard(tab: BrowserTab, births: [Step]) {
+  quilt = json.encode(Progress { births })
+  tab.store(:local, "chest", `{"quilts":{"Alder":` + quilt + "}}", is_heard: false)
+}
+
+const chair = Step { first: 0, second: 1, word: "chair" }
+const money = Step { first: 2, second: 3, word: "money" }
+
+test "sewing in a tab that's behind keeps the other tab's patches, and the word on the bench" {
+  tab = open_tab("/")
+  pair(tab, "yarn", "moss")
+  tab.type(field, "mayor")
+  save_unheard(tab, [chair, money])
+  tab.click("Sew the patch")
+  expect patches(tab)[4..] == ["CHAIR", "MONEY"] and tab.value(field) == "mayor"
+  expect tab.is_visible("This quilt has changed in another tab. Have a look, and try again.")
+
+  tab.click("Sew the patch")
+  tab.reload()
+  expect patches(tab)[4..] == ["CHAIR", "MONEY", "MOSS", "MAYOR"]
+}
+
+test "unpicking in a tab that's behind keeps the other tab's patches" {
+  tab = open_tab("/")
+  sew_child(tab, "spice", "heart", "chair")
+  save_unheard(tab, [chair, money])
+  tab.click("Unpick")
+  expect patches(tab)[4..] == ["CHAIR", "MONEY"]
+}
+
+test "a hint in a tab that's behind doesn't choose people who are gone" {
+  tab = open_tab("/")
+  sew_child(tab, "spice", "heart", "chair")
+  sew_child(tab, "lemon", "yarn", "money")
+  save_unheard(tab, [])
+  tab.click("Hint")
+  expect patches(tab).size == 4 and tab.is_visible("First parent")
 }
 
 test "a quilt can still be finished when the browser won't save it" {
