@@ -147,6 +147,31 @@ fn save_unheard(tab: BrowserTab, births: [Step]) {
 
 const chair = Step { first: 0, second: 1, word: "chair" }
 const money = Step { first: 2, second: 3, word: "money" }
+const spear = Step { first: 0, second: 1, word: "spear" }
+const chimney = Step { first: 10, second: 11, word: "chimney" }
+
+// These are shorter than CHAIR and MONEY, longer, and as long but with someone else in a place.
+const other_quilts: List<List<Step>> = [[], [chair], [chair, money, chimney], [spear, money]]
+
+test "no button changes a quilt that the player hasn't seen, and each brings it into view" {
+  set_time_limit(120s)
+  tab = open_tab("/")
+  save_unheard(tab, [chair, money])
+  tab.reload()
+  pair(tab, "chair", "yarn")
+  tab.type(field, "rainy")
+
+  births = other_quilts[each(0..4)]
+  save_unheard(tab, births)
+  button = each("Sew the patch", "Unpick", "Hint", "Show them (a hint)", "Start over")
+  tab.click(button)
+  if button == "Start over" { tab.click("Unpick it all") }
+
+  chest = json.decode<Chest>(tab.stored(:local, "chest") else "")
+  expect chest.quilts.get("Alder") == Progress { births }
+  expect patches(tab)[4..] == births.map(step => step.word.upper_ascii())
+  expect tab.count(css(".clue, dialog")) == 0
+}
 
 test "sewing in a tab that's behind keeps the other tab's patches, and the word on the bench" {
   tab = open_tab("/")

@@ -54,6 +54,11 @@ spec fn changes_only(before: Chest, after: Chest, pattern: Pattern, changed: Pro
   }
 }
 
+// Sewing or unpicking a patch leaves all those before it as they were saved.
+spec fn is_one_more(longer: [Step], shorter: [Step]) -> Bool {
+  longer.size == shorter.size + 1 and longer[..shorter.size] == shorter
+}
+
 pub fn Chest.new() -> Chest { Chest {} }
 
 pub fn Chest.progress(self, pattern: Pattern) -> Progress {
@@ -109,6 +114,7 @@ pub fn Chest.record(edit self, pattern: Pattern, family: Family) {
   spec won = was.ribbon(family, pattern)
   spec best = if worth(won) > worth(was.best) { won } else { was.best }
   claim changes_only(old self, self, pattern, Progress { ..was, births: family.steps(), best })
+  claim is_one_more(@progress(pattern).births, was.replay(pattern).steps())
 
   @open(pattern)
   edit progress = @quilts.get_or_insert(pattern.surname, Progress {})
@@ -120,7 +126,9 @@ pub fn Chest.record(edit self, pattern: Pattern, family: Family) {
 
 // Takes the quilt back to these births.
 pub fn Chest.unpick(edit self, pattern: Pattern, births: [Step]) {
+  spec sewn = (old self).progress(pattern).replay(pattern).steps()
   claim changes_only(old self, self, pattern, Progress { ..(old self).progress(pattern), births })
+  claim if not sewn.is_empty() { is_one_more(sewn, @progress(pattern).births) }
 
   @open(pattern)
   @quilts.get_or_insert(pattern.surname, Progress {}).births = births
