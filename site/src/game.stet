@@ -116,14 +116,14 @@ pub fn drop_last_letter() {
 pub fn sew() {
   [first, second] = @parents else return
 
-  // The bench is already saying what's wrong with a word that's refused.
-  var grown = copy @family
-  grown.sew(first, second, @word) catch _ { return }
+  step = Step { first, second, word: @word }
 
-  sewing = @pattern
-  @saved.change(it => it.record(sewing, grown))
+  // The bench is already saying what's wrong with a word that's refused.
+  is_sewn = change_quilt((it, sewing) => { it.sew(sewing, step) }) catch _ { false }
+  if not is_sewn { return }
+
   clear_bench()
-  if not grown.is_finished() { Window.focus("person-{grown.people.size - 1}") }
+  if not @family.is_finished() { Window.focus("person-{@family.people.size - 1}") }
 }
 
 // The first hint chooses the parents and gives a clue, and the next spells the word.
@@ -131,7 +131,7 @@ pub fn give_hint() {
   if @hint is some(step) {
     spell(step.word)
   } else if planner.plan(@family, @pattern.legend) is some(plan) {
-    note_help()
+    if not note_help() { return }
     @parents = [plan.next.first, plan.next.second]
     @word = ""
     @hint = plan.next
@@ -143,17 +143,14 @@ pub fn give_hint() {
   go_to_word()
 }
 
-pub fn note_help() {
-  sewing = @pattern
-  @saved.change(it => it.note_help(sewing))
-}
+// Says whether the help may be given.
+pub fn note_help() -> Bool { change_quilt((it, sewing) => it.note_help(sewing)) }
 
 // Takes off the last patch, and puts its parents and its word back on the bench to be reworked.
 pub fn unpick() {
-  var births = @family.steps()
-  last = births.pop() else return
-  sewing = @pattern
-  @saved.change(it => it.unpick(sewing, births))
+  last = @family.steps().last() else return
+  if not change_quilt((it, sewing) => it.unpick(sewing)) { return }
+
   clear_bench()
   @parents = [last.first, last.second]
   @word = last.word
@@ -165,10 +162,25 @@ pub action start_over() {
   question = "Unpick the whole {@pattern.surname} quilt?"
   detail = "It goes back to its four ancestors."
   if await dialog.confirm(question, detail, accept: "Unpick it all", is_destructive: true) {
-    sewing = @pattern
-    @saved.change(it => it.start_over(sewing))
-    clear_bench()
+    if change_quilt((it, sewing) => it.start_over(sewing)) { clear_bench() }
   }
+}
+
+// Every change to the open quilt goes through here, and says whether it was made. It isn't if
+// another tab has saved patches that this one hasn't shown yet. Those are shown instead.
+fn change_quilt<E>(make_change: pure fn(edit Chest, Pattern) fails E) -> Bool fails E {
+  (sewing, seen) = (@pattern, @family.steps())
+  is_changed = @saved.change(it => {
+    if it.progress(sewing).replay(sewing).steps() != seen { return false }
+    make_change(edit it, sewing)
+    true
+  })
+
+  if not is_changed {
+    toasts.show("This quilt has changed in another tab. Have a look, and try again.")
+  }
+
+  is_changed
 }
 
 pub fn clear_bench() {

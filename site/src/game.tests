@@ -21,7 +21,7 @@ test "any game that's been saved opens with its patches, its threads and its end
   set_time_limit(120s)
   game = samples.played(seed)
   var chest = Chest()
-  chest.record(game.pattern, game.family)
+  for step in game.family.steps() { chest.sew(game.pattern, step) }
   tab = open_tab("/")
   tab.store(:local, "chest", json.encode(chest))
   tab.reload()

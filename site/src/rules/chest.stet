@@ -54,11 +54,6 @@ spec fn changes_only(before: Chest, after: Chest, pattern: Pattern, changed: Pro
   }
 }
 
-// Sewing or unpicking a patch leaves all those before it as they were saved.
-spec fn is_one_more(longer: [Step], shorter: [Step]) -> Bool {
-  longer.size == shorter.size + 1 and longer[..shorter.size] == shorter
-}
-
 pub fn Chest.new() -> Chest { Chest {} }
 
 pub fn Chest.progress(self, pattern: Pattern) -> Progress {
@@ -108,28 +103,40 @@ pub fn Chest.open(edit self, pattern: Pattern) {
   @last_opened = pattern.surname
 }
 
-// Keeps a family that has just had a birth, and its ribbon if that's the best so far.
-pub fn Chest.record(edit self, pattern: Pattern, family: Family) {
+// Adds a birth to the quilt that's saved, and keeps its ribbon if that's the best so far.
+pub fn Chest.sew(edit self, pattern: Pattern, step: Step) -> ignorable Family {
   spec was = (old self).progress(pattern)
-  spec won = was.ribbon(family, pattern)
-  spec best = if worth(won) > worth(was.best) { won } else { was.best }
-  claim changes_only(old self, self, pattern, Progress { ..was, births: family.steps(), best })
-  claim is_one_more(@progress(pattern).births, was.replay(pattern).steps())
+  spec sewn = was.replay(pattern)
+  claim if fails { identical(self, old self) }
+  claim if succeeds {
+    won = was.ribbon(result, pattern)
+    best = if worth(won) > worth(was.best) { won } else { was.best }
+    result.people[..sewn.people.size] == sewn.people
+      and result.steps() == sewn.steps() + [step]
+      and changes_only(old self, self, pattern, Progress { ..was, births: result.steps(), best })
+  }
+
+  var family = @progress(pattern).replay(pattern)
+  family.sew(step.first, step.second, step.word)
 
   @open(pattern)
   edit progress = @quilts.get_or_insert(pattern.surname, Progress {})
   progress.births = family.steps()
-  ribbon = progress.ribbon(family, pattern) else return
-  if progress.best is some(so_far) and Int(so_far) <= Int(ribbon) { return }
+  ribbon = progress.ribbon(family, pattern) else return family
+  if progress.best is some(so_far) and Int(so_far) <= Int(ribbon) { return family }
   progress.best = ribbon
+  family
 }
 
-// Takes the quilt back to these births.
-pub fn Chest.unpick(edit self, pattern: Pattern, births: [Step]) {
-  spec sewn = (old self).progress(pattern).replay(pattern).steps()
-  claim changes_only(old self, self, pattern, Progress { ..(old self).progress(pattern), births })
-  claim if not sewn.is_empty() { is_one_more(sewn, @progress(pattern).births) }
+// Takes the last birth off the quilt that's saved.
+pub fn Chest.unpick(edit self, pattern: Pattern) {
+  spec was = (old self).progress(pattern)
+  spec sewn = was.replay(pattern).steps()
+  spec kept = sewn[..max(0, sewn.size - 1)]
+  claim changes_only(old self, self, pattern, Progress { ..was, births: kept })
 
+  var births = @progress(pattern).replay(pattern).steps()
+  _ = births.pop()
   @open(pattern)
   @quilts.get_or_insert(pattern.surname, Progress {}).births = births
 }

@@ -8,7 +8,7 @@ test "a family that's saved comes back the same" (couples: [(u8, u8)]) {
 
 fn expect_to_come_back(game: Game) {
   var chest = Chest()
-  chest.record(game.pattern, game.family)
+  for step in game.family.steps() { chest.sew(game.pattern, step) }
   loaded = json.decode<Chest>(json.encode(chest))
   expect loaded == chest
   expect loaded.progress(game.pattern).replay(game.pattern) == game.family
@@ -62,13 +62,13 @@ test "the book keeps the better of two ribbons, whichever was won first" {
     chest.start_over(pattern)
     if each(false, true) { chest.note_help(pattern) }
     family = finished_alders(spare: each(0, 1))
-    chest.record(pattern, family)
+    for step in family.steps() { chest.sew(pattern, step) }
     won.push(chest.progress(pattern).ribbon(family, pattern))
   }
 
   best = if won.has(:blue) { Ribbon.blue } else if won.has(:red) { :red } else { :white }
   expect chest.progress(pattern).best == best
-  chest.unpick(pattern, [])
+  chest.unpick(pattern)
   expect chest.progress(pattern).best == best and chest.progress(patterns.all[1]) == Progress {}
 }
 

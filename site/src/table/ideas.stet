@@ -14,8 +14,7 @@ pub view Ideas(pool: Pool) {
   live has_heirlooms = not heirlooms_in(pool.letters).is_empty()
 
   fn show() {
-    game.note_help()
-    @is_open = true
+    if game.note_help() { @is_open = true }
   }
 
   action use(word: Text) {
