@@ -25,6 +25,33 @@ test "there's no plan without enough cloth" {
   expect plan(family, "chimney") is none
 }
 
+// The plan for a family that has had these births.
+fn plan_after(surname: Str, births: [(Int, Int, Text)]) -> Plan? {
+  pattern = patterns.find(surname) else panic("there's such a pattern")
+  var family = pattern.start()
+  for (first, second, word) in births { family.sew(first, second, word) }
+  plan(family, pattern.legend)
+}
+
+test "a hint finishes with distant relatives, who may pair up" {
+  found = plan_after("Rosenthal", [
+    (2, 3, "jerks"),
+    (1, 10, "jeep"),
+    (4, 11, "jape"),
+    (6, 3, "rack"),
+    (13, 5, "kola"),
+    (14, 0, "flak"),
+    (9, 15, "flack"),
+  ])
+
+  expect found == Plan { next: Step { first: 12, second: 16, word: "flapjack" }, births: 1 }
+}
+
+test "a hint finishes with a less familiar word, when no everyday one will" {
+  found = plan_after("Nakamura", [(0, 2, "brink"), (10, 5, "bake"), (11, 3, "balky")])
+  expect found == Plan { next: Step { first: 1, second: 12, word: "blocky" }, births: 1 }
+}
+
 // Takes every hint, and returns how many there were. Each has to be a legal birth with an everyday
 // word that loses no heirloom, and has to bring the end nearer, so that the first was true.
 fn follow_hints(game: Game) -> Int {
