@@ -3,7 +3,9 @@
 // birth, and `Family.sew` still decides.
 import ./dictionary
 import ./family { Family, Step, most_births }
-import ./letters { Letter, Pool, heirloom_count, heirlooms_in, letters_in_common }
+import ./letters {
+  Letter, Pool, carries, heirloom_count, heirlooms, heirlooms_in, letters_in_common,
+}
 
 // These two set how wide the search is.
 const children_per_couple = 3
@@ -24,12 +26,28 @@ data Prospect { letters: List<Letter>, alphabet: Int, carried: Int, blood: Int, 
 // A child that isn't born yet remembers the first birth on the way to it.
 type Route = living(id: Int) | unborn(first_step: Step)
 
+// This birth is within the rules, and its child would have every heirloom.
+spec fn would_finish(family: Family, step: Step) -> Bool {
+  if family.pairing_refusal(step.first, step.second) is not none { return false }
+  pool = family.pool(step.first, step.second)
+  dictionary.has(step.word)
+    and pool.trace(step.word) is some(sources)
+    and every heirloom in heirlooms { carries(pool.inherit(sources), heirloom) }
+}
+
 // `legend` is a word that would finish the quilt. Children who have more of its letters are tried
 // first.
 pub fn plan(family: Family, legend: Str) -> Plan? {
   // A plan is only for a quilt that's still open, and never asks for more cloth than is left.
   claim if result is some(found) {
     family.why_closed() is none and 1 <= found.births <= most_births - family.births()
+  }
+
+  // Whenever one birth could finish the quilt, the plan is such a birth.
+  claim every step: Step {
+    if would_finish(family, step) {
+      result is some(found) and found.births == 1 and would_finish(family, found.next)
+    }
   }
 
   if family.is_finished() { return none }
