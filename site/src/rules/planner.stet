@@ -1,6 +1,6 @@
 // Looks ahead for a way to finish a quilt, from wherever the player has got to. The search keeps
-// only its most promising children, so it can miss a way that exists. It only ever proposes a
-// birth, and `Family.sew` still decides.
+// only its most promising children, so it can miss a way that takes more than one birth. It only
+// ever proposes a birth, and `Family.sew` still decides.
 import ./dictionary
 import ./family { Family, Step, most_births }
 import ./letters {
@@ -30,9 +30,9 @@ type Route = living(id: Int) | unborn(first_step: Step)
 spec fn would_finish(family: Family, step: Step) -> Bool {
   if family.pairing_refusal(step.first, step.second) is not none { return false }
   pool = family.pool(step.first, step.second)
-  dictionary.has(step.word)
+  dictionary.all.has(step.word)
     and pool.trace(step.word) is some(sources)
-    and every heirloom in heirlooms { carries(pool.inherit(sources), heirloom) }
+    and every heirloom in 0..heirloom_count { carries(pool.inherit(sources), heirloom) }
 }
 
 // `legend` is a word that would finish the quilt. Children who have more of its letters are tried
@@ -51,6 +51,10 @@ pub fn plan(family: Family, legend: Str) -> Plan? {
   }
 
   if family.is_finished() { return none }
+  if finishing_births(family).min_by(step => finishing_rank(step.word, legend)) is some(next) {
+    return Plan { next, births: 1 }
+  }
+
   candidates = candidates_by_heirlooms(family, legend)
 
   // The prospects in `rounds[n]` are n births away.
@@ -66,6 +70,60 @@ pub fn plan(family: Family, legend: Str) -> Plan? {
   }
 
   none
+}
+
+// Unlike the longer search, this tries every couple and every word.
+fn finishing_births(family: Family) -> List<Step> {
+  claim every step: Step { result.has(step) == would_finish(family, step) }
+
+  var found = List<Step>()
+  for first in 0..family.people.size {
+    invariant every step: Step {
+      found.has(step) == (would_finish(family, step) and step.first < first)
+    }
+
+    for second in 0..family.people.size {
+      invariant every step: Step {
+        is_tried = step.first < first or (step.first == first and step.second < second)
+        found.has(step) == (would_finish(family, step) and is_tried)
+      }
+
+      if family.pairing_refusal(first, second) is not none { continue }
+      words = finishing_words(family.pool(first, second), dictionary.all)
+      found.extend(words.map(word => Step { first, second, word }))
+    }
+  }
+
+  found
+}
+
+fn finishing_words(pool: Pool, words: [Text]) -> List<Text> {
+  claim every word: Text {
+    result.has(word) == (words.has(word) and keeps_all(pool, word))
+  }
+
+  if not has_all(pool.letters) { return [] }
+  words.filter(word => could_keep_all(pool, word) and keeps_all(pool, word))
+}
+
+fn has_all(letters: [Letter]) -> Bool { heirlooms.all(heirloom => carries(letters, heirloom)) }
+
+fn keeps_all(pool: Pool, word: Str) -> Bool {
+  pool.trace(word) is some(sources) and has_all(pool.inherit(sources))
+}
+
+// Rules out most words without tracing them.
+fn could_keep_all(pool: Pool, word: Str) -> Bool {
+  claim if keeps_all(pool, word) { result }
+
+  heirlooms.all(heirloom => {
+    pool.letters.any(letter => letter.heirloom == heirloom and word.bytes.has(letter.byte))
+  })
+}
+
+// An everyday word comes first, and then the one that's most like the legend.
+fn finishing_rank(word: Text, legend: Str) -> (Bool, Int, Int, Text) {
+  (not dictionary.everyday.has(word), -letters_in_common(word, legend), word.size, word)
 }
 
 fn living(family: Family) -> List<Prospect> {

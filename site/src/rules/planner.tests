@@ -52,8 +52,9 @@ test "a hint finishes with a less familiar word, when no everyday one will" {
   expect found == Plan { next: Step { first: 1, second: 12, word: "blocky" }, births: 1 }
 }
 
-// Takes every hint, and returns how many there were. Each has to be a legal birth with an everyday
-// word that loses no heirloom, and has to bring the end nearer, so that the first was true.
+// Takes every hint, and returns how many there were. Each has to be a legal birth that loses no
+// heirloom, and has to bring the end nearer, so that the first was true. Only the last may have a
+// word that isn't an everyday one, and only if none of those would finish.
 fn follow_hints(game: Game) -> Int {
   var family = copy game.family, promised: Int? = none
   while plan(family, game.pattern.legend) is some(found) {
@@ -62,7 +63,11 @@ fn follow_hints(game: Game) -> Int {
 
     step = found.next
     offered = heirlooms_in(family.pool(step.first, step.second).letters)
-    expect dictionary.everyday.has(step.word)
+    if not dictionary.everyday.has(step.word) {
+      expect found.births == 1
+      expect not finishing_births(family).any(other => dictionary.everyday.has(other.word))
+    }
+
     expect family.sew(step.first, step.second, step.word) succeeds
     expect family.people.last()?.heirlooms() == offered
   }
