@@ -93,6 +93,15 @@ test "starting over asks first" {
   expect patches(tab).size == 4
 }
 
+test "starting over forgets a hint that was taken before any patch was sewn" {
+  tab = open_tab("/")
+  tab.click("Hint")
+  tab.click("Start over")
+  tab.click("Unpick it all")
+  finish_alders(tab)
+  expect tab.name_of(css(".prize")) == "A blue ribbon"
+}
+
 test "when the cloth runs out, a patch has to be unpicked" {
   tab = open_tab("/")
   for _ in 0..8 { sew_child(tab, "spice", "heart", "spear") }
