@@ -1,7 +1,7 @@
 import json
 import test_tabs { BrowserTab, css, open_blank_tab, open_tab }
 import ./player { field, finish_alders, pair, patches, person, sew_child }
-import ./rules/chest { Chest, Progress }
+import ./rules/chest { Chest, Progress, Ribbon }
 import ./rules/family { Step }
 import ./rules/samples
 
@@ -100,6 +100,23 @@ test "starting over forgets a hint that was taken before any patch was sewn" {
   tab.click("Unpick it all")
   finish_alders(tab)
   expect tab.name_of(css(".prize")) == "A blue ribbon"
+}
+
+test "any quilt that isn't new can be started over, and is then new but for its ribbon" {
+  set_time_limit(120s)
+  births = [chair, money, chimney][..each(0..4)].list()
+  was = Progress { births, had_help: each(false, true), best: each(none, some(Ribbon.red)) }
+  tab = open_tab("/")
+  tab.store(:local, "chest", `{"quilts":{"Alder":` + json.encode(was) + "}}")
+
+  new = Progress { best: was.best }
+  expect tab.is_enabled("Start over") == (was != new)
+  if was != new {
+    tab.click("Start over")
+    tab.click("Unpick it all")
+  }
+
+  expect json.decode<Chest>(tab.stored(:local, "chest") else "").quilts.get("Alder") == new
 }
 
 test "when the cloth runs out, a patch has to be unpicked" {
