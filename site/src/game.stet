@@ -160,7 +160,7 @@ pub action start_over() {
   skip if running
 
   question = "Unpick the whole {@pattern.surname} quilt?"
-  detail = "It goes back to its four ancestors."
+  detail = "It goes back to its four ancestors, and any hints are forgotten."
   if await dialog.confirm(question, detail, accept: "Unpick it all", is_destructive: true) {
     if change_quilt((it, sewing) => it.start_over(sewing)) { clear_bench() }
   }

@@ -6,6 +6,7 @@ import ./rules/family { most_births }
 pub view Toolbar() {
   live births = game.family.births()
   live par = game.pattern.chapter.par
+  live is_new = @births == 0 and not game.progress.had_help
 
   <div class="toolbar">
     <div class="cloth">
@@ -26,7 +27,7 @@ pub view Toolbar() {
     <button class="ghost" disabled={@births == 0} on.click={game.unpick()}>
       <Icon name={icons.scissors}/>"Unpick"
     </button>
-    <button class="ghost" disabled={@births == 0} on.click={game.start_over()}>
+    <button class="ghost" disabled={@is_new} on.click={game.start_over()}>
       <Icon name={icons.rotate_ccw}/>"Start over"
     </button>
   </div>
