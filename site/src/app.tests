@@ -1,4 +1,4 @@
-import test_tabs { css, open_tab }
+import test_tabs { css, open_blank_tab, open_tab }
 import ./player { field, pair, patches, person, sew_child, verdict }
 
 with test_tabs
@@ -162,6 +162,16 @@ test "the longest word fits a phone" {
   expect tab.value(field) == "patchwork" and not tab.overflows_horizontally(css("html"))
   tab.click("Sew the patch")
   expect not tab.overflows_horizontally(css("html"))
+}
+
+test "the button that sews is within a small touch screen" {
+  tab = open_blank_tab()
+  tab.add_touch_screen()
+  tab.resize(320, 640)
+  tab.visit("/")
+  pair(tab, "spice", "heart")
+  expect not tab.overflows_horizontally(css("html"))
+  expect not tab.overflows_horizontally(css(".buttons"))
 }
 
 test "nothing that's pressed or typed at random makes the page panic" {
