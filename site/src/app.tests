@@ -1,5 +1,8 @@
-import test_tabs { css, open_blank_tab, open_tab }
+import json
+import test_tabs { BrowserTab, css, open_blank_tab, open_tab }
 import ./player { field, pair, patches, person, sew_child, verdict }
+import ./rules/chest { Progress }
+import ./rules/patterns
 
 with test_tabs
 
@@ -172,6 +175,50 @@ test "the button that sews is within a small touch screen" {
   pair(tab, "spice", "heart")
   expect not tab.overflows_horizontally(css("html"))
   expect not tab.overflows_horizontally(css(".buttons"))
+}
+
+// A ribbon that's pinned in the book is meant to hang over its card.
+fn expect_to_fit(tab: BrowserTab) {
+  boxes = "html, .table, .toolbar, .buttons, dialog, button:not(:has(.pinned))"
+  expect not tab.overflows_horizontally(css(boxes))
+}
+
+// The Yarrows have the longest legend, and the Fairweathers, who are offered next, the longest
+// name.
+test "every screen and dialog fits a phone's touch screen" {
+  set_time_limit(120s)
+  var quilts = Map<Text, Progress>()
+  for pattern in patterns.all.filter(it => it.surname != "Fairweather") {
+    quilts[pattern.surname] = Progress { best: :blue }
+  }
+
+  tab = open_blank_tab()
+  tab.add_touch_screen()
+  tab.resize(each(320, 360), 640)
+  tab.visit("/?family=yarrow")
+  tab.store(:local, "chest", `{"quilts":` + json.encode(quilts) + "}")
+  for (opener, closer) in [("Pattern book", "Close"), ("How to play", "Start sewing")] {
+    tab.click(opener)
+    expect_to_fit(tab)
+    tab.click(closer)
+  }
+
+  tab.click(css("#person-0"))
+  tab.click(css("#person-1"))
+  for (opener, closer) in [("Show them (a hint)", "Close"), ("Start over", "Cancel")] {
+    tab.click(opener)
+    expect_to_fit(tab)
+    tab.click(closer)
+  }
+
+  for _ in 0..5 {
+    for button in ["Hint", "Hint", "Sew the patch"] {
+      tab.click(button)
+      expect_to_fit(tab)
+    }
+  }
+
+  expect tab.is_visible("On to the Fairweather family")
 }
 
 test "nothing that's pressed or typed at random makes the page panic" {
