@@ -22,3 +22,5 @@ h3 small { margin-left: 0.4rem; color: var(--muted-foreground); font: 0.85rem va
   .pattern strong { font-size: 0.78rem }
   h3 small { display: block; margin: 0 }
 }
+
+@media (max-width: 24rem) { .patterns { grid-template-columns: repeat(3, minmax(0, 1fr)) } }

@@ -58,8 +58,8 @@ form { display: flex; flex-direction: column; gap: 0; margin: 0; max-width: none
 
 .verdict { display: grid; place-items: center; min-height: 3em; margin: 0.5rem 0; font-weight: 500; text-align: center }
 
-.buttons { display: flex; gap: 0.5rem }
-.buttons .primary { flex: 1 }
+.buttons { display: flex; flex-wrap: wrap; gap: 0.5rem }
+.buttons .primary { flex: 1 1 auto }
 
 /* Beside the quilt, the bench keeps its height so that nothing jumps. Below it, room is scarcer. */
 @media (max-width: 60rem) {

@@ -20,8 +20,8 @@ h2 { margin: 0; outline: none; font-size: 1.5rem; letter-spacing: 0 }
 .descents li { display: grid; grid-template-columns: auto 1fr; align-items: center; gap: 0.7rem; margin: 0 }
 .line { font: 0.9rem / 1.3 var(--font-heading); text-align: start }
 
-.buttons { display: flex; justify-content: center; gap: 0.5rem; width: 100% }
-.buttons .primary { flex: 1 }
+.buttons { display: flex; flex-wrap: wrap; justify-content: center; gap: 0.5rem; width: 100% }
+.buttons .primary { flex: 1 1 auto; white-space: normal }
 
 @media (prefers-reduced-motion: no-preference) {
   .prize { animation: pin 0.7s 0.3s cubic-bezier(0.3, 1.6, 0.5, 1) backwards }
