@@ -5,7 +5,7 @@
 .squares { display: flex; gap: 3px }
 .squares > span { width: 0.85rem; height: 0.85rem; border: 1.5px solid var(--stitch); border-radius: 2px }
 .squares > .spare { border-style: dotted }
-.squares > .used { border-color: transparent; background: var(--primary) }
+.squares > .used { border-color: transparent; background: var(--primary); print-color-adjust: exact }
 .squares > .used.spare { background: var(--stitch) }
 
 @media (max-width: 30rem) {

@@ -13,4 +13,4 @@
   font: 700 calc(var(--tile, 2rem) * 0.6) / 1 var(--font-heading);
 }
 
-.treasured { background: var(--thread); outline-color: rgb(255 255 255 / 0.55); color: #fff }
+.treasured { background: var(--thread); outline-color: rgb(255 255 255 / 0.55); color: #fff; print-color-adjust: exact }
