@@ -1,6 +1,7 @@
 // What's kept between visits. Only the births are saved, and a family is rebuilt by sewing them
 // again, so nothing in storage can make one that breaks the rules.
 import json { Json }
+import ./dictionary
 import ./family { Family, Step }
 import ./patterns { Pattern }
 
@@ -54,6 +55,13 @@ spec fn changes_only(before: Chest, after: Chest, pattern: Pattern, changed: Pro
   }
 }
 
+// The couple may pair up, and the word is listed and can be traced to them.
+spec fn is_within_rules(family: Family, step: Step) -> Bool {
+  family.pairing_refusal(step.first, step.second) is none
+    and dictionary.has(step.word)
+    and family.pool(step.first, step.second).trace(step.word) is not none
+}
+
 pub fn Chest.new() -> Chest { Chest {} }
 
 pub fn Chest.progress(self, pattern: Pattern) -> Progress {
@@ -73,6 +81,9 @@ pub fn Progress.replay(self, pattern: Pattern) -> Family {
   // The family is the pattern's, with just the births that were saved, or the first few of them.
   claim result.people.size >= founders.size and result.people[..founders.size] == founders
   claim result.steps().size <= @births.size and result.steps() == @births[..result.steps().size]
+
+  // It's only cut short at a birth that breaks a rule.
+  claim if @births.get(result.steps().size) is some(next) { not is_within_rules(result, next) }
 
   var family = pattern.start()
   for at, step in @births {
@@ -107,7 +118,10 @@ pub fn Chest.open(edit self, pattern: Pattern) {
 pub fn Chest.sew(edit self, pattern: Pattern, step: Step) -> ignorable Family {
   spec was = (old self).progress(pattern)
   spec sewn = was.replay(pattern)
-  claim if fails { identical(self, old self) }
+  claim if fails {
+    identical(self, old self) and not is_within_rules(sewn, step)
+  }
+
   claim if succeeds {
     won = was.ribbon(result, pattern)
     best = if worth(won) > worth(was.best) { won } else { was.best }
