@@ -114,7 +114,8 @@ pub fn Chest.open(edit self, pattern: Pattern) {
   @last_opened = pattern.surname
 }
 
-// Adds a birth to the quilt that's saved, and keeps its ribbon if that's the best so far.
+// Adds a birth to the quilt that's saved, and keeps its ribbon if that's the best so far. Returns
+// the family that it has become.
 pub fn Chest.sew(edit self, pattern: Pattern, step: Step) -> ignorable Family {
   spec was = (old self).progress(pattern)
   spec sewn = was.replay(pattern)
