@@ -17,6 +17,13 @@ test "a quilt is still there after a reload" {
   expect tab.count(css(".squares .used")) == 2 and tab.count(css(".squares .spare")) == 5
 }
 
+test "BOWLER keeps W and B, and is still there after a reload" {
+  tab = open_tab("/?family=calloway")
+  sew_child(tab, "flower", "bridle", "bowler")
+  tab.reload()
+  expect tab.name_of(person("bowler")) == "BOWLER, child of FLOWER and BRIDLE, with W and B"
+}
+
 test "any game that's been saved opens with its patches, its threads and its ending" (seed: u32) {
   set_time_limit(120s)
   game = samples.played(seed)

@@ -1,3 +1,6 @@
+import codec
+import sha256
+
 test "every word is in lower case, has four to nine letters, and is listed once" {
   for word in all {
     expect 4 <= word.size <= 9
@@ -9,6 +12,24 @@ test "every word is in lower case, has four to nine letters, and is listed once"
 
 test "every listed word is found" {
   for word in all { expect has(word) }
+}
+
+// The words that have been listed since the first release. To list another, put it here too, and
+// raise the count below.
+const added: Str = embed "words/added.txt"
+
+// This never changes. If the test fails, a word is gone, or a new one isn't in added.txt.
+const first_release_digest = "2e190ee6c984723a0e02ad0eaba0d273485ff2cf92b0f30098b073adc9f1c3d8"
+
+// Saved quilts are cut short at a word that's no longer listed.
+test "every word that has ever been listed still is" {
+  later = Set.of(split(added))
+  expect later.size == 0
+  for word in later { expect has(word) }
+
+  first_release = all.filter(word => not later.has(word))
+  expect first_release.size == 37_026
+  expect codec.hex(sha256.sha256(first_release.join(" "))) == first_release_digest
 }
 
 expect has("quilt") and has("quilts") and has("quilting") and has("patchwork")
