@@ -66,6 +66,19 @@ test "the bench says which heirlooms a word keeps and loses" {
   expect tab.name_of(person("crate")) == "CRATE, child of SPICE and HEART, with C"
 }
 
+test "OLDER and CHAI can be sewn" {
+  tab = open_tab("/?family=calloway")
+  pair(tab, "flower", "bridle")
+  tab.type(field, "older")
+  expect verdict(tab) == "OLDER would lose W and B for this branch."
+  tab.click("Sew the patch")
+  expect patches(tab).last() == "OLDER"
+
+  tab.visit("/?family=alder")
+  sew_child(tab, "spice", "heart", "chai")
+  expect tab.name_of(person("chai")) == "CHAI, child of SPICE and HEART, with C and H"
+}
+
 test "a word can be spelled by pressing letters, and a second press takes one back" {
   tab = open_tab("/")
   pair(tab, "lemon", "yarn")

@@ -14,6 +14,12 @@ test "every listed word is found" {
   for word in all { expect has(word) }
 }
 
+// Those of these words that are short enough to be listed, and aren't.
+fn unlisted(words: [Text]) -> List<Text> { words.filter(word => word.size <= 9 and not has(word)) }
+
+expect unlisted(split("older oldest stranger strangest feelings")) == []
+expect unlisted(split("chai chia ramen pokey crybaby emoji")) == []
+
 // The words that have been listed since the first release. To list another, put it here too, and
 // raise the count below.
 const added: Str = embed "words/added.txt"
