@@ -20,6 +20,33 @@ fn unlisted(words: [Text]) -> List<Text> { words.filter(word => word.size <= 9 a
 expect unlisted(split("older oldest stranger strangest feelings")) == []
 expect unlisted(split("chai chia ramen pokey crybaby emoji")) == []
 
+const adjectives: Str = embed "words/adjectives.txt"
+const ing_nouns: Str = embed "words/ing_nouns.txt"
+
+// How an adjective is spelled before -ER and -EST.
+fn stem(adjective: Str) -> Text {
+  vowels = ascii_set("aeiou")
+  (front, last) = (adjective[..adjective.size - 1], adjective[adjective.size - 1..])
+  is_after_vowel = vowels.has(front[front.size - 1])
+  is_short = is_after_vowel and front.bytes.count(byte => vowels.has(byte)) == 1
+  if adjective.strip_suffix("ey") is some(rest) { return "{rest}i" }
+  match last {
+    "e" => front
+    "y" if not is_after_vowel => "{front}i"
+    "w" | "x" | "y" => adjective
+    else => if is_short { adjective + last } else { adjective }
+  }
+}
+
+test "an everyday adjective has its comparative and its superlative" {
+  forms = split(adjectives).flat_map(word => ["{stem(word)}er", "{stem(word)}est"])
+  expect unlisted(forms) == []
+}
+
+test "an everyday noun in -ING has its plural" {
+  expect unlisted(split(ing_nouns).map(word => "{word}s")) == []
+}
+
 // The words that have been listed since the first release. To list another, put it here too, and
 // raise the count below.
 const added: Str = embed "words/added.txt"
