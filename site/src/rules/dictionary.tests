@@ -57,7 +57,7 @@ const first_release_digest = "2e190ee6c984723a0e02ad0eaba0d273485ff2cf92b0f30098
 // Saved quilts are cut short at a word that's no longer listed.
 test "every word that has ever been listed still is" {
   later = Set.of(split(added))
-  expect later.size == 0
+  expect later.size == 438
   for word in later { expect has(word) }
 
   first_release = all.filter(word => not later.has(word))

@@ -25,7 +25,8 @@ affixing afflicted afflicts affluents afforded affording affords afters agapes a
 aged ageing agencies agendas agented agenting agents ages agilely agiler agilest agilities aging
 agitated agitates agitating agonies agony agreed agreeing agreer agreers agrees agues ahems ahoys
 aided aider aiders aides aiding aids ailed ailing ails aimed aimer aimers aiming aims aired airer
-airers airest airfields airflows airier airiest airily airing airlifted airlifts airlines airlocks
+airers airest airfields airflows airier airiest airily
+airing airings airlifted airlifts airlines airlocks
 airmailed airmails airplanes airports airs airships airways airy aisled aisles aisling alarmed
 alarming alarms alases albums alchemies alcohols alcoved alcoves alders alerted alerter alerters
 alertest alerting alertly alerts ales alfalfas algebras aliased aliases aliasing alibied alibiing
@@ -52,7 +53,8 @@ apologies apostles appalled appalling appalls appareled apparels appealed appeal
 appeared appearer appearers appearing appears appeased appeases appeasing appended appender
 appenders appending appends appetites applauded applauds applauses apples applied applier appliers
 applies appliqued appliques applying appointed appoints appraised appraises approvals approved
-approves approving apricots aproned aprons apses aptitudes aquariums aquas aquatics aqueducts
+approves approving apricots aproned aprons apses apter
+aptest aptitudes aquariums aquas aquatics aqueducts
 arables arbors arcaded arcades arcading arcanely arced arched archer archeries archers arches
 archest arching archived archives archiving archly archways arcing arcs arctics ardently ardors
 arduously areas arenas argons argued arguer arguers argues arguing arguments arias aridly ariser
@@ -82,9 +84,11 @@ aviators avidly avocados avoided avoider avoiders avoiding avoids avowed avower 
 awaited awaiting awaits awakened awakener awakening awakens awakes awaking awarded awarder awarders
 awarding awards awed awes awesomely awfuller awfullest awfully awing awninged awnings awrier awriest
 axed axes axing axioms axles axons azaleas azures
-babbled babbler babblers babbles babbling babes babied babier babies babiest baboons babying
+babbled babbler babblers babbles babbling babblings babes
+babied babier babies babiest baboons babying
 babyishly bachelors backaches backbones backdrops backed backer backers backfired backfires
-backhands backhoes backing backlogs backpacks backs backsides backspins backups backwards backyards
+backhands backhoes backing backings backlogs backpacks
+backs backsides backspins backups backwards backyards
 baconer bacons badder baddest baddy badged badgered badgering badgers badges badging badly baffled
 baffler bafflers baffles baffling bagels baggages bagged bagger baggers baggier baggiest baggily
 bagging baggy bagpipes bags baguettes bailed bailer bailiffs bailing bails baited baiter baiting
@@ -103,7 +107,8 @@ bargy baring baritones barked barker barkers barking barks barleys barnacled bar
 barning barns barnyards barons barony baroquely baroques barraged barrages barraging barred barreled
 barreling barrelled barrels barrener barrenest barrenly barrens barriers barring barrows bars
 bartered barterer barterers bartering barters basalts baseballs based basely basements baser bases
-basest bashed basher bashes bashfully bashing basics basils basined basing basins basked baskets
+basest bashed basher bashes bashfully bashing bashings
+basics basils basined basing basins basked baskets
 basking basks basses bassoons basted baster basters bastes basting bastioned bastions batched
 batcher batches batching bathed bather bathers bathes bathing bathrobes bathrooms baths bathtubs
 batiks batons bats batted battened battening battens battered batterer batterers batteries battering
@@ -112,9 +117,11 @@ bawler bawling bawls bayed baying bayoneted bayonets bayous bays bazaars bazooka
 beaches beachier beachiest beaching beachy beaconed beaconing beacons beaded beadier beadiest
 beading beads beady beagled beagler beaglers beagles beagling beaked beakers beaks beamed beamer
 beamers beaming beams beanbags beaned beaner beaners beaning beans bearded bearding beards bearer
-bearers bearing bears beastly beasts beater beaters beating beats beaus beauties beavered beavering
+bearers bearing bearings bears beastlier beastly beasts beater
+beaters beating beatings beats beaus beauties beavered beavering
 beavers becked becking beckoned beckoning beckons becks becomes becoming bedbugs bedded bedder
-bedders bedding bedecked bedecking bedecks bedlams bedposts bedrocks bedroomed bedrooms beds
+bedders bedding beddings bedecked bedecking bedecks
+bedlams bedposts bedrocks bedroomed bedrooms beds
 bedsides bedtimes beecher beeches beefed beefier beefiest beefing beefs beefy beehives beelined
 beelines beelining beeped beeper beepers beeping beeps beerier beeriest beers beery bees beeswaxed
 beetled beetler beetles beetling beets befalling befalls befits befitted befitting befriends begets
@@ -132,11 +139,14 @@ bestowed bestowing bestows bests betas betrayed betrayer betrayers betraying bet
 betroths bets betted bettered bettering betters betting betweens beveled beveling bevelled beveller
 bevellers bevelling bevels beverages bevies bewailed bewailing bewails bewared bewares bewaring
 bewilders bewitched bewitches bezels biased biases biasing bibbed bibbing bibles bibs bickered
-bickerer bickerers bickering bickers bicycled bicycles bicycling bidder bidders bidding biddy bided
+bickerer bickerers bickering bickers bicycled bicycles bicycling
+bidder bidders bidding biddings biddy bided
 bider bides biding bids biers bifocals bigged bigger biggest bigging bigot bigoted bigoting bigots
 bigs bigwigs biked biker bikers bikes biking bikinied bikinis biles bilged bilges bilging bilked
-bilker bilkers bilking bilks billed biller billers billfolds billing billions billowed billowing
-billows billowy bills billy binaries binder binders binding binds binged binges binging bingos
+bilker bilkers bilking bilks billed biller billers
+billfolds billing billings billions billowed billowing
+billows billowy bills billy binaries binder binders
+binding bindings binds binged binges binging bingos
 binned binning bins biologies bipeds biplanes birched birches birching birdbaths birdcages birded
 birder birders birdied birdieing birdies birding birds birthdays birthed birther birthers birthing
 births biscuits bisected bisecting bisects bishoped bishoping bishops bisques bistros biter biters
@@ -149,14 +159,16 @@ blasting blasts blatantly blazed blazer blazers blazes blazing blazoned blazoner
 bleached bleacher bleachers bleaches bleaching bleaker bleakest bleakly bleaks blearier bleariest
 blearily bleated bleater bleating bleats bleeder bleeders bleeding bleeds bleeped bleeper bleepers
 bleeping bleeps blemished blemishes blended blender blenders blending blends blessed blesses
-blessing blighted blighter blighters blighting blights blimps blinded blinder blinders blindest
+blessing blessings blighted blighter blighters blighting
+blights blimps blinded blinder blinders blindest
 blinding blindly blinds blinked blinker blinkers blinking blinks blipped blipping blips blissed
 blisses blistered blisters blithely blither blithest blitzed blitzes blitzing blizzards bloated
 bloater bloaters bloating bloats blobbed blobbier blobbiest blobbing blobby blobs blockaded
 blockades blocked blocker blockers blockier blockiest blocking blocks blocky blocs blogged blogger
 bloggers bloggier bloggiest blogging bloggy blogs blokes blonder blondes blondest blonds blood
 blooded bloodier bloodiest bloodily blooding bloods bloody bloomed bloomer bloomers blooming blooms
-blossomed blossoms blotched blotches blotching blotchy blots blotted blotter blotters blotting
+blossomed blossoms blotched blotches blotchier blotching
+blotchy blots blotted blotter blotters blotting
 bloused blouses blousier blousiest blousing blousy blower blowers blowier blowiest blowing blows
 blowy blubbered blubbers bluebells bluebirds blued bluely bluer blues bluest bluffed bluffer
 bluffers bluffest bluffing bluffly bluffs bluing blundered blunders blunted blunter bluntest
@@ -167,9 +179,11 @@ boaters boating boats bobbed bobbing bobbins bobbled bobbles bobbling bobby bobc
 boded bodes bodices bodied bodies bodily boding bodying bodyworks bogged boggier boggiest bogging
 boggled boggles boggling boggy bogs boiled boiler boilers boiling boils bolder boldest boldly
 boleros bolls bolstered bolsters bolted bolter bolting bolts bomb bombarded bombards bombed bomber
-bombers bombing bombs bonanzas bonbons bonded bonder bonders bonding bonds boned bones bonfires
+bombers bombing bombings bombs bonanzas bonbons bonded
+bonder bonders bonding bonds boned bones bonfires
 bongos bonier boniest boning bonneted bonneting bonnets bonnier bonniest bonsais bonuses bony booed
-booing bookcases booked bookended bookends booker bookers booking bookishly booklets bookmarks books
+booing bookcases booked bookended bookends booker bookers
+booking bookings bookishly booklets bookmarks books
 bookshops bookworms boomed boomer boomers boomier boomiest booming booms boomy boons boors boos
 boosted booster boosters boosting boosts booted booths booting bootlegs boots booty boozed boozer
 boozers boozes boozier booziest boozing boozy bordered borderer bordering borders bored boredoms
@@ -191,14 +205,17 @@ braved bravely braver braveries braves bravest braving bravoed bravoing bravos b
 brawlers brawling brawls brawnier brawniest brawns brawny brayed brayer braying brays brazened
 brazening brazenly brazens braziers breached breacher breachers breaches breaching breaded breading
 breads breadths breaker breakers breaking breaks breakups breamed breaming breams breast breasted
-breasting breasts breathed breather breathers breathes breathing breaths breathy breeder breeders
+breasting breasts breathed breather breathers breathes
+breathier breathing breaths breathy breeder breeders
 breeding breeds breezed breezes breezier breeziest breezily breezing breezy brevities brewed brewer
 breweries brewers brewing brews bribed briber briberies bribers bribes bribing bricked bricker
 bricking bricks bridals brides bridged bridges bridging bridled bridles bridling briefed briefer
-briefest briefing briefly briefs brier briers brigaded brigades brigading brigands brightens
+briefest briefing briefings briefly briefs brier
+briers brigaded brigades brigading brigands brightens
 brighter brightest brighting brightly brights brigs brimmed brimming brims brined briner brines
 bringer bringers bringing brings brinier briniest brining brinks briny brioches brisked brisker
-briskest briskets brisking briskly brisks bristled bristles bristling bristly brittled brittlely
+briskest briskets brisking briskly brisks bristled
+bristles bristlier bristling bristly brittled brittlely
 brittles brittling broached broacher broachers broaches broaching broadened broadens broader
 broadest broadly broads brocaded brocades brocading broccolis brochures brogues broiled broiler
 broilers broiling broils brokenly broker brokers broking broncos bronzed bronzer bronzers bronzes
@@ -206,22 +223,27 @@ bronzing bronzy brooches brooded brooder brooders broodier broodiest broodily br
 brooked brooking brooks broomed brooming brooms brothered brotherly brothers broths browned browner
 brownest brownies browning brownly browns brows browsed browser browsers browses browsing bruised
 bruiser bruisers bruises bruising brunched brunches brunching brunettes brunted brunting brunts
-brushed brusher brushes brushier brushing brushy brusquely brutally bruted bruter brutes bruting
+brushed brusher brushes brushier brushiest brushing brushy
+brusquely brutally bruted bruter brutes bruting
 bubbled bubbles bubblier bubbliest bubbling bubbly bucked bucker bucketed bucketing buckets buckeyes
 bucking buckled buckler bucklers buckles buckling bucks buckshots buckskins budded buddied buddies
 budding buddying budged budges budgeted budgeter budgeters budgeting budgets budging buds buffaloed
-buffaloes buffed buffered bufferer bufferers buffering buffers buffeted buffeters buffeting buffets
+buffaloes buffed buffered bufferer bufferers buffering
+buffers buffest buffeted buffeters buffeting buffets
 buffing buffoons buffs bugged bugger buggers buggier buggies buggiest bugging bugled bugler buglers
-bugles bugling bugs builder builders building builds bulbed bulbing bulbs bulged bulges bulgier
+bugles bugling bugs builder builders building buildings
+builds bulbed bulbing bulbs bulged bulges bulgier
 bulgiest bulging bulgy bulked bulker bulkheads bulkier bulkiest bulking bulks bulky bulldogs
 bulldozed bulldozes bulled bulleted bulleting bulletins bullets bullfrogs bullied bullier bullies
 bulliest bulling bullions bullocks bulls bullying bulrushes bulwarked bulwarks bumbled bumbler
 bumblers bumbles bumbling bumped bumper bumpers bumpier bumpiest bumping bumpkins bumps bumpy
 bunched bunches bunchier bunchiest bunching bunchy bundled bundler bundles bundling bungalows bunged
 bunging bungled bungler bunglers bungles bungling bungs bunions bunked bunkered bunkering bunkers
-bunking bunks bunnies buns bunted bunter bunters bunting bunts buoyantly buoyed buoying buoys
+bunking bunks bunnies buns bunted bunter bunters
+bunting buntings bunts buoyantly buoyed buoying buoys
 burbled burbler burbles burbling burdened burdening burdens bureaus burgers burglars burgled burgles
-burgling burials buried burier buries burlaps burlier burliest burned burner burners burning
+burgling burials buried burier buries burlaps burlier
+burliest burned burner burners burning burnings
 burnished burnishes burns burntly burped burping burps burred burring burritos burros burrowed
 burrower burrowers burrowing burrows burrs burster bursting bursts bursty burying buses bushed
 busheled busheling bushelled bushels busher bushes bushier bushiest bushing bushy busied busier
@@ -234,15 +256,18 @@ bypassed bypasses bypassing bytes byways bywords
 cabanas cabarets cabbaged cabbages cabbaging cabbed cabbing cabby cabined cabinets cabining cabins
 cabled cables cabling cabooses cabs cacaos cached cacheing cacher caches caching cackled cackler
 cacklers cackles cackling cackly cactuses caddied caddies caddying cadenced cadences cadencing
-cadets cafes caffeines caged cager cagers cages caging cairned cairns cajoled cajoler cajolers
-cajoles cajoling caked cakes caking calendars calibers calicoes called caller callers calling
+cadets cafes caffeines caged cager cagers cages cagier
+cagiest caging cairned cairns cajoled cajoler cajolers
+cajoles cajoling caked cakes caking calendars calibers
+calicoes called caller callers calling callings
 calloused callouses callously callower callowest callows calls callused calluses callusing calmed
 calmer calmest calming calmly calms calories calved calving calypsos calyxes cambered cambering
 cambers camellias camels cameoed cameoing cameos cameras campaigns camped camper campers campfires
 camphors campier campiest campily camping camps campsites campuses campy canalled canalling canals
 canaries canceled canceler cancelers canceling cancelled canceller cancels cancer cancers candider
 candidly candied candies candled candler candlers candles candling candying caned caner caners canes
-canines caning canisters canned canner canners cannier canniest cannily canning cannoned cannoning
+canines caning canings canisters canned canner canners
+cannier canniest cannily canning cannoned cannoning
 cannons canoed canoeing canoes canons canopied canopies canopying cans canted canteens cantered
 cantering canters canting cantos cants canvased canvaser canvases canvasing canvassed canvasser
 canvasses canyoning canyons capably caped capered capering capers capes capitally capitals capped
@@ -254,9 +279,11 @@ caressing carets cargoes caribous caring carnivals caroled caroler carolers caro
 caroller carollers carolling carols carousels carped carper carpers carpeted carpeting carpets
 carping carports carps carriages carried carrier carriers carries carrots carroty carrying cars
 carted cartels carter carters carting cartoned cartoning cartons cartooned cartoons carts carved
-carver carvers carves carving cascaded cascades cascading cased cases cashed cashes cashews
-cashiered cashiers cashing cashmeres casing casinos casked casketed casketing caskets casking casks
-cassettes castaways caster casters castes casting castled castles castling castors casts casually
+carver carvers carves carving carvings cascaded cascades cascading cased cases cashed cashes cashews
+cashiered cashiers cashing cashmeres casing casings casinos
+casked casketed casketing caskets casking casks
+cassettes castaways caster casters castes casting castings
+castled castles castling castors casts casually
 casuals cataloged catalogs catalysts catapults catcher catchers catches catchier catchiest catchily
 catching catchy catered caterer caterers catering caters catfishes catkins catnapped catnaps catnips
 cats catted cattier cattiest cattily catting catty catwalks cauldrons caulked caulker caulkers
@@ -267,7 +294,8 @@ ceder ceders cedes ceding ceilinged ceilings celeries cellared cellarer cellarin
 celling cellists cellos cells cemented cementer cementers cementing cements censored censoring
 censors censused censuses censusing centaurs centered centering centers centrally centrals centred
 centrer centrers centres centring cents centuries ceramics cereals certainly certified certifies
-chafed chafer chafes chaffed chaffer chaffing chaffs chafing chagrined chagrins chained chaining
+chafed chafer chafes chaffed chaffer chaffing chaffs
+chafing chagrined chagrins chai chained chaining
 chains chaired chairing chairs chalets chaliced chalices chalked chalkier chalkiest chalking chalks
 chalky chambered chambers chamoised chamoises champed champers champing champions champs chanced
 chancer chances chancier chanciest chancing chancy changed changer changers changes changing
@@ -282,10 +310,12 @@ cheekily cheeking cheeks cheeky cheeped cheeping cheeps cheered cheerer cheerers
 cheerily cheering cheers cheery cheesed cheeses cheesier cheesiest cheesing cheesy cheetahs cheffed
 cheffing chefs chemicals chemists chequed chequeing chequer chequers cheques chequing cherished
 cherishes cherries cherubs chesses chested chestier chestiest chestnuts chests chesty chevroned
-chevrons chewed chewer chewers chewier chewiest chewing chews chewy chickened chickens chickpeas
+chevrons chewed chewer chewers chewier chewiest chewing
+chews chewy chia chickened chickens chickpeas
 chicks chicly chicories chided chides chiding chiefer chiefest chiefly chiefs chiffons chilled
 chiller chillers chillest chillier chilliest chilling chills chilly chimed chimer chimers chimes
-chiming chimneyed chimneys chimps chinas chinned chinning chins chintzes chintzy chipmunks chipped
+chiming chimneyed chimneys chimps chinas chinned chinning
+chins chintzes chintzier chintzy chipmunks chipped
 chipper chippers chipping chippy chips chipsets chirped chirpier chirpiest chirpily chirping chirps
 chirpy chiseled chiseler chiselers chiseling chiselled chiseller chisels chits chives chivy chocked
 chocker chocking chocks choicely choicer choices choicest choirboys choired choiring choirs choked
@@ -307,38 +337,46 @@ clanging clangs clanked clanking clanks clans clapped clapper clappers clapping 
 clareting clarets clarified clarifies clarinets clarities clashed clasher clashes clashing clasped
 clasper clasping clasps classed classer classes classics classier classiest classily classing classy
 clattered clatters clauses clawed clawer clawing claws clayed claying clays cleaned cleaner cleaners
-cleanest cleaning cleanly cleans cleansed cleanses cleansing cleared clearer clearest clearing
+cleanest cleaning cleanings cleanly cleans cleansed cleanses
+cleansing cleared clearer clearest clearing clearings
 clearly clears cleated cleating cleats cleaved cleaver cleavers cleaves cleaving clefs clefted
 clefting clefts clemently clenched clenches clenching clergies clerics clerked clerking clerkly
 clerks cleverer cleverest cleverly cliched cliches clicked clicker clickers clicking clicks clients
 cliffs climates climaxed climaxes climaxing climbed climber climbers climbing climbs climes clinched
 clincher clinchers clinches clinching clinger clingers clingier clingiest clinging clings clingy
-clinics clinked clinker clinkers clinking clinks clipped clipper clippers clipping clips cliqued
+clinics clinked clinker clinkers clinking clinks clipped
+clipper clippers clipping clippings clips cliqued
 cliques cliquing cloaked cloaking cloaks clobbered clobbers cloches clocked clocker clockers
 clocking clocks clodded clodding clods clogged clogging clogs cloisters clomped clomping clomps
 cloned cloner cloners clones cloning clopped clopping clops closed closely closer closers closes
-closest closeted closeting closets closing closured closures closuring clothed clothes clothing
+closest closeted closeting closets closing closings
+closured closures closuring clothed clothes clothing
 cloths clots clotted clotting clouded cloudier cloudiest cloudily clouding clouds cloudy clouted
 clouting clouts clovers cloves clowned clowning clowns cloyed cloying cloys clubbed clubber clubbers
 clubbing clubs clucked clucking clucks clued clues cluing clumped clumpier clumpiest clumping clumps
 clumpy clumsier clumsiest clumsily clunked clunker clunkers clunkier clunkiest clunkily clunking
 clunks clunky clustered clusters clutched clutches clutching cluttered clutters coached coacher
 coaches coaching coaled coaler coaling coals coarsely coarser coarsest coastally coasted coaster
-coasters coasting coasts coated coater coaters coating coats coaxed coaxer coaxers coaxes coaxing
+coasters coasting coasts coated coater coaters coating
+coatings coats coaxed coaxer coaxers coaxes coaxing
 cobbed cobber cobbers cobbing cobbled cobbler cobblers cobbles cobbling cobras cobs cobwebbed
 cobwebby cobwebs cockatoos cockier cockiest cockily cockled cockles cockling cockneys cockpits
 cocktails cocoas coconuts cocooned cocooning cocoons codas codded codding coddled coddler coddles
-coddling coded coder coders codes codfishes codified codifier codifiers codifies codifying coding
+coddling coded coder coders codes codfishes codified
+codifier codifiers codifies codifying coding codings
 cods coerced coercer coercers coerces coercing coexisted coexists coffees coffered coffering coffers
 coffin coffined coffining coffins cogently cogged cogging cognacs cogs cogwheels cohorts coifs
 coiled coiling coils coincided coincides coined coiner coiners coining coins coked cokes coking
 colanders colas colder coldest coldly colds coleslaws colics collaged collages collaging collapsed
 collapses collared collaring collars collated collates collating collected collects colleges
 collided collides colliding collied collier colliers collies colonels colonies colons colored
-coloring colors coloured colourer colourers colouring colours colter colts columned columns comas
+coloring colorings colors coloured colourer colourers colouring
+colours colter colts columned columns comas
 combated combating combats combatted combed comber combers combined combines combing combining
-combos combs comebacks comedians comedies comely comer comers comes comets comfier comfiest
-comforted comforts comically comics coming commanded commands commas commenced commences commended
+combos combs comebacks comedians comedies comelier comeliest
+comely comer comers comes comets comfier comfiest
+comforted comforts comically comics coming comings
+commanded commands commas commenced commences commended
 commends commented comments commerced commerces commits committed committer commoner commoners
 commonest commonly commons communed communes communing commuted commutes commuting compacted
 compactly compacts companied companies compared compares comparing compassed compasses compelled
@@ -370,12 +408,16 @@ corncobs corneas corned cornered cornering corners cornets corniced cornices cor
 corniest cornily corning corns corny coronas coroneted coronets corporals corps corpse corpses
 corralled corrals corrected correctly corrects corridors corroded corrodes corroding corrupted
 corruptly corrupts corsages corseted corseting corsets cosier cosiest cosily cosmetics cosmoses
-costed costing costly costs costumed costumes costuming cots cottaged cottages cottaging cotted
+costed costing costlier costliest costly costs costumed
+costumes costuming cots cottaged cottages cottaging cotted
 cotter cotters cottoned cottoning cottons cottony couched couches couching cougars coughed cougher
 coughing coughs councils counseled counsels counted countered counters counties counting countries
-counts couped coupes coupled coupler couplers couples couplets coupling coupons coups courages
-couriered couriers coursed courser coursers courses coursing courted courter courters courting
-courtly courts cousinly cousins coved covens covered coverer covering coverlets covers covertly
+counts couped coupes coupled coupler couplers couples
+couplets coupling couplings coupons coups courages
+couriered couriers coursed courser coursers courses
+coursing courted courter courters courting courtlier
+courtly courts cousinly cousins coved covens covered
+coverer covering coverings coverlets covers covertly
 coverts coves coveted coveter coveting covets coveys coving cowardly cowards cowbells cowboys cowed
 cowered cowering cowers cowgirls cowhands cowhided cowhides cowhiding cowing cowled cowling cowls
 coworkers cowpokes cows cowslips coxswains coyed coyer coyest coying coyly coyotes coys cozier
@@ -386,7 +428,8 @@ craggiest craggy crags crammed crammer crammers cramming cramped cramper crampin
 craned cranes craning craniums cranked cranker crankest crankier crankiest crankily cranking cranks
 cranky crannied crannies crannying crashed crasher crashers crashes crashing crasser crassest
 crassly crated cratered cratering craters crates crating cravats cravatted craved cravened cravening
-cravenly cravens craver craves craving crawled crawler crawlers crawlier crawliest crawling crawls
+cravenly cravens craver craves craving cravings crawled
+crawler crawlers crawlier crawliest crawling crawls
 crawly craws crayons crazed crazes crazier crazies craziest crazily crazing creaked creakier
 creakiest creakily creaking creaks creaky creamed creamer creamers creamier creamiest creamily
 creaming creams creamy creased creaser creases creasing created creates creating creations creatives
@@ -395,20 +438,26 @@ creeper creepers creepier creepiest creepily creeping creeps creepy creped crepe
 cresses crested cresting crests crevices crewed crewing crews cribbed cribber cribbers cribbing
 cribs cricked cricketed crickets cricking cricks cried crier criers cries crime crimed crimes
 criminals criming crimped crimper crimping crimps crimsoned crimsons cringed cringer cringes
-cringing crinkled crinkles crinkling crinkly crisped crisper crispest crispier crispiest crisping
+cringing crinkled crinkles crinklier crinkling crinkly
+crisped crisper crispest crispier crispiest crisping
 crisply crisps crispy critics critiqued critiques critters croaked croaker croakers croakier
 croakiest croakily croaking croaks croaky crocheted crochets crocked crocker crocking crocks
 crocuses crofter crofters crofting crofts crones cronies crooked crooking crooks crooned crooner
 crooners crooning croons cropped cropper croppers cropping crops croqueted croquets crossbows
-crossed crosser crossers crosses crossest crossing crossly crouched crouches crouching crouped
+crossed crosser crossers crosses crossest crossing
+crossings crossly crouched crouches crouching crouped
 croupier croupiest crouping croups croupy croutons crowbars crowded crowding crowds crowed crowing
-crowned crowner crowning crowns crows crucially crucibles crucifix crud crudded cruddier cruddiest
+crowned crowner crowning crownings crowns crows crucially
+crucibles crucifix crud crudded cruddier cruddiest
 crudding cruddy crudely cruder crudes crudest cruds cruel crueler cruelest cruelly cruels cruelties
 cruelty cruets cruised cruiser cruisers cruises cruising crumbed crumbier crumbiest crumbing
-crumbled crumbles crumbling crumbly crumbs crumby crumpets crumpled crumples crumpling crunched
-cruncher crunchers crunches crunching crunchy crusaded crusades crusading crushed crusher crushers
+crumbled crumbles crumblier crumbling crumbly crumbs crumby crummier
+crummiest crummy crumpets crumpled crumples crumpling crunched
+cruncher crunchers crunches crunchier crunching crunchy
+crusaded crusades crusading crushed crusher crushers
 crushes crushing crusted crustier crustiest crustily crusting crusts crusty crutched crutches
-crutching cruxes crying crypts crystals cubbed cubbing cubed cuber cubers cubes cubicles cubics
+crutching cruxes crybaby crying crypts crystals cubbed
+cubbing cubed cuber cubers cubes cubicles cubics
 cubing cubits cubs cuckooed cuckooing cuckoos cucumbers cuddled cuddles cuddlier cuddliest cuddling
 cuddly cudgeled cudgeling cudgelled cudgels cued cueing cues cuffed cuffing cuffs cuing cuisines
 culled culler culling culls culprits cults cultured cultures culturing culverts cumins cunningly
@@ -417,12 +466,16 @@ curates curating curators curbed curbing curbs curded curding curdled curdles cu
 curer curers cures curfews curing curios curiously curled curler curlers curlews curlier curliest
 curling curls curly currants currently currents curried curries currying cursed curses cursing
 cursively cursives cursored cursoring cursors cursory curtailed curtails curtained curtains curter
-curtest curtly curtsied curtsies curtsying curved curves curvier curviest curving curvy cushioned
-cushions cusped cusps cuss cussed cusser cusses cussing custards custodies customers customs cutely
-cuter cutes cutest cuticles cutlasses cutleries cutlets cutoffs cutouts cuts cutter cutters cutting
+curtest curtly curtsied curtsies curtsying curved curves
+curvier curviest curving curvy cushier cushiest cushioned
+cushions cushy cusped cusps cuss cussed cusser
+cusses cussing custards custodies customers customs cutely
+cuter cutes cutest cuticles cutlasses cutleries cutlets
+cutoffs cutouts cuts cutter cutters cutting cuttings
 cyans cycled cycler cycles cycling cyclists cyclones cygnets cylinders cymbals cynically cynics
 cypresses cysts czars
-dabbed dabber dabbers dabbest dabbing dabbled dabbler dabblers dabbles dabbling dabs daddies dadoes
+dabbed dabber dabbers dabbest dabbing dabbled dabbler
+dabblers dabbles dabbling dabblings dabs daddies dadoes
 dados dads daffodils dafter daftest daftly daggered daggering daggers dahlias dailies daintier
 dainties daintiest daintily dairies dairying daises daisies dales dallied dallier dalliers dallies
 dallying damaged damager damagers damages damaging damasked damasking damasks dames dammed damming
@@ -435,8 +488,10 @@ darted darter darters darting darts dashed dasher dashers dashes dashing databas
 dater daters dates dating daubed dauber daubers daubing daubs daughters daunted daunting daunts
 dawdled dawdler dawdlers dawdles dawdling dawned dawning dawns daybreaks daydreams daylights days
 daytimes dazed dazes dazing dazzled dazzler dazzlers dazzles dazzling deaconed deaconing deacons
-dead deadened deadener deadeners deadening deadens deader deadest deadlined deadlines deadlocks
-deadly deafened deafening deafens deafer deafest deafly dealer dealers dealing deals deaned deaning
+dead deadened deadener deadeners deadening deadens deader
+deadest deadlier deadliest deadlined deadlines deadlocks
+deadly deafened deafening deafens deafer deafest deafly
+dealer dealers dealing dealings deals deaned deaning
 deans dearer dearest dearly dears dearths deary death deathly deaths debacles debarred debarring
 debars debated debater debaters debates debating debited debiting debits debriefed debriefs debtors
 debts debugged debugger debuggers debugging debugs debunked debunker debunkers debunking debunks
@@ -480,7 +535,8 @@ deviously devised deviser devisers devises devising devoted devotes devoting dev
 devourer devourers devouring devours devouter devoutest devoutly dewdrops dewed dewier dewiest
 dewing dews dewy dhows diademed diademing diadems diagnosed diagnoses diagonals diagrams dialects
 dialed dialing dialogues dials diameters diamonded diamonds diapered diapering diapers diaries diced
-dicer dices dicing dictated dictates dictating dictions died dies dieseled dieseling diesels dieted
+dicer dices dicier diciest dicing dictated dictates dictating
+dictions died dies dieseled dieseling diesels dieted
 dieter dieters dieting diets differed differer differers differing differs diffused diffusely
 diffuses diffusing digested digester digesting digests digger diggers digging digitally digitals
 digits dignified dignifies dignities digressed digresses digs diked diker diking dilated dilates
@@ -513,7 +569,8 @@ dogmas dogs dogwoods doilies doings doled dolefully doles doling dollars dolled 
 dolloping dollops dolls dolly dolphins dolts domains domed domes domestics dominants dominated
 dominates doming dominoes donated donates donating donations donkeys donned donning donors dons
 donuts doodled doodler doodlers doodles doodling doomed doomier doomiest doomily dooming dooms doomy
-doorbells doored dooring doorknobs doormats doors doorsteps doorways dope doped doper dopers dopes
+doorbells doored dooring doorknobs doormats doors doorsteps doorways
+dope doped doper dopers dopes dopey dopier dopiest
 doping dories dorkier dorkiest dormants dormer dormers dorms dorsally dorsals dosages dosed doses
 dosing dossiers doted doter doters dotes doting dots dotted dottier dottiest dottily dotting dotty
 doubled doubler doublers doubles doubling doubly doubted doubter doubters doubting doubts doughier
@@ -524,21 +581,29 @@ dowries dowsed dowser dowsers dowses dowsing dozed dozens dozer dozers dozes doz
 dozing dozy drabber drabbest drably drabs drafted drafter drafters draftier draftiest draftily
 drafting drafts drafty dragged dragger draggier draggiest dragging draggy dragons drags drained
 drainer drainers draining drains drakes dramas dramatics drams draped draper draperies drapers
-drapes draping drats dratted dratting draughts drawbacks drawer drawers drawing drawled drawler
+drapes draping drats dratted dratting draughts drawbacks
+drawer drawers drawing drawings drawled drawler
 drawling drawls draws drayed draying drays dreaded dreader dreadfuls dreading dreads dreamed dreamer
 dreamers dreamier dreamiest dreamily dreaming dreams dreamy drearier dreariest drearily dredged
 dredger dredgers dredges dredging drenched drencher drenches drenching dressed dresser dressers
-dresses dressier dressiest dressing dressy dribbled dribbles dribbling dribbly dried drier driers
-dries driest drifted drifter drifters drifting drifts drilled driller drillers drilling drills drily
-drinker drinkers drinking drinks dripped drippier drippiest dripping drippy drips driveled driveler
+dresses dressier dressiest dressing dressings dressy dribbled
+dribbles dribbling dribbly dried drier driers
+dries driest drifted drifter drifters drifting drifts
+drilled driller drillers drilling drillings drills drily
+drinker drinkers drinking drinks dripped drippier drippiest
+dripping drippings drippy drips driveled driveler
 drivelers driveling drivelled driveller drivels driver drivers drives driveways driving drizzled
 drizzles drizzling drizzly droller drollest drolls drolly droned droner drones droning drooled
 drooler droolers drooling drools drooped droopier droopiest drooping droops droopy droplets dropped
-dropper droppers dropping drops drosses droughts droved drover drovers droves droving drowned
-drowner drowning drowns drowsed drowses drowsier drowsiest drowsily drowsing drowsy drubbed drubber
-drubbers drubbing drubs drudged drudger drudges drudging drug drugged druggier druggiest drugging
+dropper droppers dropping droppings drops drosses droughts
+droved drover drovers droves droving drowned
+drowner drowning drownings drowns drowsed drowses drowsier
+drowsiest drowsily drowsing drowsy drubbed drubber
+drubbers drubbing drubbings drubs drudged drudger drudges
+drudging drug drugged druggier druggiest drugging
 druggy drugs druids drummed drummer drummers drumming drums drunk drunker drunkest drunkly drunks
-dryads drying dryly dually duals dubbed dubber dubbers dubbing dubiously dubs ducats duchesses
+dryads dryest drying dryly dually duals dubbed
+dubber dubbers dubbing dubiously dubs ducats duchesses
 duchies ducked ducker duckier duckiest ducking ducklings ducks duckweeds ducky ducted ducting ducts
 duded dudes duding duds dueled dueler duelers dueling duels dues duets dugouts dukedoms dukes
 dulcetly dulcets dulled duller dullest dulling dulls dully dumb dumbbells dumbed dumber dumbest
@@ -546,16 +611,20 @@ dumbing dumbly dummied dummies dummying dumped dumper dumpers dumpier dumpiest d
 dumps dumpy dunces dunes dung dunged dungeoned dungeons dunging dungs dunked dunker dunking dunks
 duped duper dupers dupes duping duplexed duplexer duplexes duplexing durables durably durations
 duresses dusked duskier duskiest dusking dusks dusky dustbins dusted duster dusters dustier dustiest
-dustily dusting dustpans dusts dusty duties dutifully duvets dwarfed dwarfing dwarfs dweller
-dwellers dwelling dwells dwindled dwindles dwindling dyed dyeing dyer dyers dyes dying dynamics
+dustily dusting dustings dustpans dusts dusty duties
+dutifully duvets dwarfed dwarfing dwarfs dweller
+dwellers dwelling dwellings dwells dwindled dwindles dwindling
+dyed dyeing dyer dyers dyes dying dynamics
 dynamited dynamites dynamos dynasties
 eagerer eagerest eagerly eagled eagles eaglets eagling earaches eardrums eared earfuls earlier
 earlies earliest earlobes earls earmarked earmarks earmuffs earned earner earners earnestly earnests
-earning earns earphones earplugs earrings ears earthed earthier earthiest earthing earthly earths
+earning earnings earns earphones earplugs earrings ears
+earthed earthier earthiest earthing earthlier earthly earths
 earthy earwigged earwigs eased easels easer eases easier easies easiest easily easing easting
 eastwards eater eateries eaters eating eats ebbed ebbing ebbs ebonies echoed echoer echoers echoes
 echoing echos eclairs eclipsed eclipses eclipsing ecologies economics economies ecstasies eddied
-eddies eddying edged edger edgers edges edgier edgiest edgily edging edgy edibles edicts edifices
+eddies eddying edged edger edgers edges edgier edgiest
+edgily edging edgings edgy edibles edicts edifices
 edified edifier edifiers edifies edifying edited editing editions editors edits educated educates
 educating eels eely eerier eeriest eerily effaced effacer effaces effacing effected effecting
 effects effigies efforts eggcups egged egger egging eggnogs eggplants eggs eggshells egos egrets
@@ -569,13 +638,14 @@ embalms embargoed embargoes embarked embarking embarks embassies embedded embedd
 embers embezzled embezzles emblazons emblems embodied embodier embodies embodying embossed embosser
 embossers embosses embossing embraced embraces embracing embryos emceed emceeing emcees emeralds
 emerged emerges emerging emeries emigrated emigrates eminently emirs emits emitted emitter emitters
-emitting emoted emotes emoting emotions empathies emperors empires employed employees employer
+emitting emoji emoted emotes emoting emotions empathies emperors empires employed employees employer
 employers employing employs empowered empowers empresses emptied emptier empties emptiest emptily
 emptying emulated emulates emulating emus enabled enabler enablers enables enabling enacted enacting
 enacts enameled enameler enamelers enameling enamelled enameller enamels encamped encamping encamps
 encased encases encasing enchanted enchants encircled encircles enclaves enclosed encloses enclosing
 encoded encoder encoders encodes encoding encored encores encoring encrypted encrypts endangers
-endeared endearing endears endeavors ended ender enders ending endives endlessly endorsed endorses
+endeared endearing endears endeavors ended ender enders
+ending endings endives endlessly endorsed endorses
 endorsing endowed endowing endows ends endured endures enduring enemies energies energized energizes
 enfolded enfolding enfolds enforced enforces enforcing engaged engages engaging engined engineers
 engines engraved engraves engraving engrossed engrosses engulfed engulfing engulfs enhanced enhances
@@ -595,7 +665,8 @@ erected erecter erecting erectly erects ermined ermines eroded erodes eroding er
 errantly errants erratics erred erring errors errs erupted erupting erupts escalated escalates
 escapades escaped escaper escapes escaping eschewed eschewing eschews escorted escorting escorts
 espied espies espressos espying esquires essayed essayer essayers essaying essays essences estates
-esteemed esteeming esteems estimated estimates estuaries etched etcher etchers etches etching
+esteemed esteeming esteems estimated estimates estuaries
+etched etcher etchers etches etching etchings
 eternally eternals ethers ethically ethicals ethics ethnics ethoses etudes eulogies euphorias
 eurekas euros evacuated evacuates evaded evader evaders evades evading evaluated evaluates evasions
 evasively evened evener evenest evenings evenly evens eventing events eves evicted evicting evicts
@@ -620,8 +691,9 @@ extorting extorts extracted extracts extras extremely extremes extruded extrudes
 exudes exuding exulted exulting exults eyeballed eyeballs eyebrows eyed eyefuls eyeing eyelashes
 eyeleted eyeleting eyelets eyelids eyepieces eyer eyers eyes eyesights eyesores
 fabled fabler fables fabling fabrics facades faced facer faces faceted faceting facets facially
-facials facilely facing factions factly factored factories factoring factors facts factually
-faculties faddy faded fader faders fades fading fads failed failing fails failures fainted fainter
+facials facilely facing facings factions factly factored factories factoring factors facts factually
+faculties faddy faded fader faders fades fading fads
+failed failing failings fails failures fainted fainter
 fainters faintest fainting faintly faints faired fairer fairest fairies fairing fairly fairs
 fairways faithed faithfuls faithing faiths faked faker fakers fakes faking falconer falconers
 falcons fallacies faller fallers falling fallouts fallowed fallowing fallows falls falsely falser
@@ -637,10 +709,12 @@ faults faulty faunas fauns favored favoring favorites favors favoured favourer f
 favours fawned fawner fawners fawning fawns faxed faxes faxing fazed fazes fazing fealties feared
 fearfully fearing fears feasibly feasted feaster feasters feasting feasts feathered feathers feats
 featured features featuring federally federals fedoras feebler feeblest feebly feedbacks feeder
-feeders feeding feeds feeing feeler feelers feeling feels feely fees feigned feigner feigners
+feeders feeding feedings feeds feeing feeler feelers feeling
+feelings feels feely fees feigned feigner feigners
 feigning feigns feinted feinting feints feistier feistiest felinely felines felled feller fellers
 fellest felling fellows fells felon felonies felons felony felted felting felts females feminines
-femurs fenced fencer fencers fences fencing fended fender fenders fending fends fennels fens
+femurs fenced fencer fencers fences fencing fencings
+fended fender fenders fending fends fennels fens
 fermented ferments fernier ferniest ferns ferny ferreted ferreter ferreters ferreting ferrets
 ferried ferries ferrying fertilely fervently festered festering festers festivals festively
 festooned festoons fests fetas fetched fetcher fetchers fetches fetching feted fetes feting fetlocks
@@ -651,18 +725,24 @@ fiddlier fiddliest fiddling fiddly fidgeted fidgeting fidgets fidgety fiefs fiel
 fielding fields fiends fiercely fiercer fiercest fierier fieriest fierily fiestas fifed fifer fifers
 fifes fifing fifteens fifthly fifths fifties fiftieths figged figgier figgiest figging figgy fighter
 fighters fighting fights figments figs figured figurer figurers figures figurines figuring filaments
-filberts filched filches filching filed filer filers files filially filigreed filigrees filing
-filled filler fillers filleted filleting fillets fillies filling fills filmed filmier filmiest
+filberts filched filches filching filed filer filers
+files filially filigreed filigrees filing filings
+filled filler fillers filleted filleting fillets fillies
+filling fillings fills filmed filmier filmiest
 filming films filmy filtered filterer filterers filtering filters filthier filthiest filthily filths
-filthy finales finalized finalizes finals financed finances financing finches finder finders finding
+filthy finales finalized finalizes finals financed finances
+financing finches finder finders finding findings
 finds fined finely finer fineries fines finessed finesses finessing finest fingered fingerer
 fingerers fingering fingers fining finished finisher finishers finishes finishing finitely finites
 finned finnier finniest finning finny fins fireballs fireboxes fired fireflies firer firers fires
-firesides firewalls fireworks firing firmed firmer firmest firming firmly firms firs firstly firsts
+firesides firewalls fireworks firing firings firmed firmer
+firmest firming firmly firms firs firstly firsts
 firths fiscally fiscals fishbowls fished fisher fisheries fishers fishes fishhooks fishier fishiest
 fishily fishing fishnets fishy fissioned fissions fissured fissures fissuring fisted fistfuls
-fisting fists fitfully fitly fitnesses fits fitted fitter fitters fittest fitting fivers fives
-fixated fixates fixating fixed fixer fixers fixes fixing fixtures fizzed fizzer fizzes fizzier
+fisting fists fitfully fitly fitnesses fits fitted
+fitter fitters fittest fitting fittings fivers fives
+fixated fixates fixating fixed fixer fixers fixes
+fixing fixings fixtures fizzed fizzer fizzes fizzier
 fizziest fizzing fizzled fizzles fizzling fizzy fjords flabbier flabbiest flabbily flabby flabs
 flacked flacking flacks flagged flagging flagons flagpoles flags flagships flailed flailing flails
 flairs flaked flaker flakers flakes flakier flakiest flaking flaks flaky flamed flamencos flamer
@@ -675,12 +755,16 @@ flavours flawed flawing flaws flaxes flayed flayer flayers flaying flays fleas f
 flecking flecks fledged fledges fledging fleeced fleecer fleecers fleeces fleecier fleeciest
 fleecing fleecy fleeing fleer flees fleeted fleeter fleetest fleeting fleetly fleets fleshed flesher
 fleshes fleshier fleshiest fleshing fleshly fleshy flews flexed flexes flexibly flexing flicked
-flickered flickers flicking flicks flied fliers flies fliest flighted flighting flights flighty
+flickered flickers flicking flicks flied fliers flies
+fliest flighted flightier flighting flights flighty
 flimsier flimsies flimsiest flimsily flinched flincher flinches flinching flinger flinging flings
 flinted flintier flintiest flinting flints flinty flipped flipper flippers flippest flipping flippy
-flips flirted flirter flirting flirts flirty flits flitted flitter flitters flitting floated floater
-floaters floating floats floaty flocked flocking flocks floes flogged flogger floggers flogging
-flogs flooded flooder flooding floods floored floorer flooring floors flopped flopper floppier
+flips flirted flirter flirtier flirtiest flirting flirts flirty
+flits flitted flitter flitters flitting floated floater
+floaters floatier floatiest floating floats floaty flocked flocking
+flocks floes flogged flogger floggers flogging floggings
+flogs flooded flooder flooding floodings floods floored
+floorer flooring floorings floors flopped flopper floppier
 floppiest floppily flopping floppy flops florally florals floras florets floridly florins florists
 flossed flosses flossier flossiest flossing flossy flotillas flotsams flounced flounces flouncing
 flounders floured flourier flouriest flouring flours floury flouted flouter flouters flouting flouts
@@ -695,12 +779,14 @@ foggiest foggily fogging foghorns fogs foibles foiled foiling foils foisted fois
 folder folders folding folds foliaged foliages folioed folioing folios folklores folks folksier
 folksiest folktales follies followed follower followers following follows fomented fomenter
 fomenters fomenting foments fondants fonder fondest fondly fondues fonts foods fooled fooling
-foolishly fools footages footballs footed footer footers foothills footholds footing footnoted
+foolishly fools footages footballs footed footer
+footers foothills footholds footing footings footnoted
 footnotes footpaths foots footsteps footworks footy foraged forager foragers forages foraging
 forayed forayer foraying forays forbids forced forcer forces forcing forded fording fords forearmed
 forearms forebears forecasts foregoer foregoes foregoing foreheads foreignly forelocks fores
 foresees forested forester foresters foresting forests foretells forewords forfeited forfeits forged
-forger forgeries forgers forges forgets forging forgives forgiving forgoer forgoers forgoes forgoing
+forger forgeries forgers forges forgets forging forgings
+forgives forgiving forgoer forgoers forgoes forgoing
 forked forker forkfuls forking forklifts forks forlornly formally formals formats formatted
 formatter formed formerly formers forming forms formulas forsakes forsaking fortes forties fortified
 fortifies forts fortuned fortunes fortuning forums forwarded forwardly forwards fossils fostered
@@ -708,7 +794,8 @@ fosterer fostering fosters fouled fouler foulest fouling foully fouls founded fo
 founding foundries founds fountains founts fours fourteens fourthly fourths fowled fowler fowling
 fowls foxed foxes foxgloves foxholes foxhounds foxier foxiest foxily foxing foxtrots foxy foyers
 fracases fractals fractions fractured fractures fragilely fragments frailer frailest frailly frails
-framed framer framers frames framing francs franked franker frankest franking frankly franks
+framed framer framers frames framing framings francs
+franked franker frankest franking frankly franks
 franticly frauds frayed fraying frays frazzled frazzles frazzling freaked freakier freakiest
 freakily freaking freaks freaky freckled freckles freckling freckly freebies freed freedoms freeing
 freely freer frees freest freeways freezer freezers freezes freezing freighted freights frenzied
@@ -719,7 +806,8 @@ frighting frights frigidly frilled frillier frilliest frilling frills frilly fri
 fringing frisked frisker friskier friskiest friskily frisking frisks frisky frittered fritters
 frizzed frizzes frizzier frizziest frizzing frizzly frizzy frocked frocking frocks frogged frogging
 frogs frolics fronded fronds fronted fronter frontiers fronting fronts frosted frostier frostiest
-frostily frosting frosts frosty frothed frothier frothiest frothing froths frothy frowned frowner
+frostily frosting frostings frosts frosty frothed frothier
+frothiest frothing froths frothy frowned frowner
 frowning frowns frozenly frugally fruited fruitier fruitiest fruiting fruits fruity frumpier
 frumpiest frumps frumpy frying fuchsias fudged fudges fudging fueled fueling fuels fugitives fugued
 fugues fuguing fulcrums fulfilled fulfiller fulfills fulfils fullbacks fulled fuller fullers fullest
@@ -737,7 +825,8 @@ gained gainer gainers gaining gainly gains gaitered gaiters gaits galas galaxies
 gallantly gallants galled galleons galleried galleries galleys galling gallons galloped galloper
 gallopers galloping gallops galls gambits gambled gambler gamblers gambles gambling gamboled
 gamboling gambolled gambols gamed gamely gamer gamers games gamest gamier gamiest gaming gammas
-gamuts gamy gandered gandering ganders ganged ganger ganging gangs gangsters gangways gannets
+gamuts gamy gandered gandering ganders ganged ganger
+ganging ganglier gangliest gangs gangsters gangways gannets
 gantries gaped gaper gapers gapes gaping gapped gapping gaps garaged garages garaging garbed garbing
 garbled garbler garbles garbling garbs gardened gardener gardeners gardenias gardening gardens
 gargled gargles gargling gargoyled gargoyles garishly garlanded garlands garlics garmented garments
@@ -747,25 +836,32 @@ gassed gasser gassers gassier gassiest gassing gassy gated gates gateways gather
 gatherers gathering gathers gating gauchely gaucher gauchest gaudier gaudies gaudiest gaudily gauged
 gauger gauges gauging gaunter gauntest gauntlets gauntly gauzed gauzes gauzier gauziest gauzing
 gauzy gavelled gavelling gavels gawked gawker gawkier gawkiest gawkily gawking gawks gawky gawped
-gawping gawps gazebos gazed gazelles gazer gazers gazes gazetted gazettes gazetting gazing gearboxes
+gawping gawps gayer gayest gazebos gazed gazelles gazer
+gazers gazes gazetted gazettes gazetting gazing gearboxes
 geared gearing gears geckoes geckos geeked geekier geekiest geeking geeks geeky gelatins gelled
 gelling gels gemmed gemming gemmy gems gemstones gendered gendering genders generally generals
 generated generates generics genes genetics genially genies geniuses genres genteelly gentled
 gentler gentles gentlest gentling gently gentries gents genuinely geodes geologies geraniums gerbils
-germs gestured gestures gesturing getaways gets getter getters getting geysered geysering geysers
-gherkins ghosted ghosting ghostly ghosts ghouls giants gibbons gibed giber gibes gibing giddied
+germs gestured gestures gesturing getaways gets getter
+getters getting geysered geysering geysers ghastlier
+gherkins ghosted ghosting ghostlier ghostly ghosts ghouls
+giants gibbons gibed giber gibes gibing giddied
 giddier giddies giddiest giddily giddying gifted gifting gifts gigabytes gigged gigging giggled
 giggler gigglers giggles gigglier giggliest giggling giggly gigs gilded gilder gilders gilding gilds
 gilled giller gilling gills gilts gimleted gimleting gimlets gimmicks gingered gingering gingerly
 gingers gingery ginghams ginkgoes ginkgos ginned ginning gins ginsengs giraffes girded girder
-girders girding girdled girdler girdles girdling girds girlhoods girlishly girls girly girthed
+girders girding girdled girdler girdles girdling girds
+girlhoods girlier girliest girlishly girls girly girthed
 girthing girths gists giveaways givens giver givers gives giving gizmos gizzards glacially glaciers
 gladded gladdened gladdens gladder gladdest gladding gladdy glades gladly glads glamoured glamours
 glanced glances glancing glanders glands glared glares glaring glassed glasses glassier glassiest
-glassily glassing glassy glazed glazer glazers glazes glaziers glazing gleamed gleaming gleams
-gleaned gleaner gleaners gleaning gleans gleefully glees glens glibber glibbest glibly glided glider
+glassily glassing glassy glazed glazer glazers glazes
+glaziers glazing glazings gleamed gleaming gleams
+gleaned gleaner gleaners gleaning gleanings gleans gleefully
+glees glens glibber glibbest glibly glided glider
 gliders glides gliding glimmered glimmers glimpsed glimpses glimpsing glinted glinting glints
-glistened glistens glitched glitches glitching glitchy glittered glitters glitzed glitzes glitzier
+glistened glistens glitched glitches glitchier glitching
+glitchy glittered glitters glitzed glitzes glitzier
 glitziest glitzing glitzy gloated gloater gloating gloats globally globals globed globes globing
 globs globules gloomed gloomier gloomiest gloomily glooming glooms gloomy gloried glories glorified
 glorifies glorying glossed glosses glossier glossiest glossily glossing glossy gloved glover glovers
@@ -776,34 +872,42 @@ goaded goading goads goaled goalies goalposts goals goateed goateeing goatees go
 gobbler gobblers gobbles gobbling goblets goblins goddesses godlier godliest godsends godsons goers
 goggled goggler gogglers goggles goggling goings goldener goldenest goldenly golder goldest golds
 golfed golfer golfers golfing golfs gondolas goner goners gonged gonging gongs goodbyes gooder
-gooders goodly goods goodwills goody goofed goofier goofiest goofing goofs goofy goons goopier
+gooders goodlier goodliest goodly goods goodwills goody goofed goofier
+goofiest goofing goofs goofy gooier gooiest goons goopier
 goopiest goopy goosed gooses goosing gophers gore gored gores gorged gorger gorges gorging gorier
 goriest gorillas gorily goring gorses gory goshawks goshes goslings gospels gossamers gossiped
 gossiper gossipers gossiping gossips gossipy gouged gouger gougers gouges gouging goulashes gourds
 gourmets goutier goutiest gouts gouty governed governing governors governs gowned gowning gowns
 grabbed grabber grabbers grabbier grabbiest grabbing grabby grabs graced graces gracing graded
-grader graders grades gradients grading grads gradually graduals graduated graduates grafted grafter
+grader graders grades gradients grading gradings grads
+gradually graduals graduated graduates grafted grafter
 grafters grafting grafts grails grained grainer grainier grainiest graining grains grainy grammars
 grams granaries grander grandest grandeurs grandly grandmas grandpas grands grandsons granges
 granites grannies grans granted granter granters granting grants granules grapes graphed graphics
 graphing graphites graphs grappled grapples grappling grasped grasper grasping grasps grassed
 grassers grasses grassier grassiest grassing grassy grated grater graters grates gratified gratifies
-grating graved graveled graveling gravelled gravelly gravels gravely graver gravers graves gravest
+grating gratings graved graveled graveling gravelled gravelly
+gravels gravely graver gravers graves gravest
 gravies graving gravities grayed grayer grayest graying grays grazed grazer grazers grazes grazing
 greased greaser greasers greases greasier greasiest greasily greasing greasy greater greatest
 greatly greats grebes greedier greediest greedily greeds greedy greened greener greenest greening
-greenly greens greeted greeter greeters greeting greets gremlins grenades greyed greyer greyest
+greenly greens greeted greeter greeters greeting greetings
+greets gremlins grenades greyed greyer greyest
 greying greyly greys gridded griddled griddles griddling gridlocks grids griefed griefer griefers
 griefing griefs grieved griever grievers grieves grieving griffins grilled griller grilles grilling
 grills grimaced grimaces grimacing grimed grimes grimier grimiest griming grimly grimmer grimmest
-grimy grinder grinders grinding grinds grinned grinner grinning grins griped griper gripers gripes
+grimy grinder grinders grinding grindings grinds grinned
+grinner grinning grins griped griper gripers gripes
 griping gripped gripper grippers gripping grips grislier grisliest gristles gristly grits gritted
-gritter gritters grittier grittiest gritting gritty grizzlies groaned groaner groaners groaning
+gritter gritters grittier grittiest gritting gritty
+grizzlier grizzlies groaned groaner groaners groaning
 groans groceries grocers groggier groggiest groggily groggy groined groining groins grommeted
 grommets groomed groomer groomers grooming grooms grooved grooves groovier grooviest groovily
 grooving groovy grope groped gropes groping grossed grosser grosses grossest grossing grossly
-grottoed grottoes grottos grouched grouches grouching grouchy grounded grounder grounders grounding
-grounds grouped grouper groupers grouping groups groused grouser grousers grouses grousing grouted
+grottoed grottoes grottos grouched grouches grouchier
+grouching grouchy grounded grounder grounders grounding
+grounds grouped grouper groupers grouping groupings groups
+groused grouser grousers grouses grousing grouted
 grouter grouting grouts groveled groveler grovelers groveling grovelled groveller grovels grover
 grovers groves grower growers growing growled growler growlers growling growls grows growths grubbed
 grubber grubbers grubbier grubbiest grubbily grubbing grubby grubs grudged grudger grudges grudging
@@ -828,7 +932,8 @@ halters halting halts halved halvers halving halyards hamlets hammed hammered ha
 hammering hammers hammier hammiest hamming hammocks hammy hampered hampering hampers hams hamsters
 handbags handballs handbooks handcuffs handed hander handers handfuls handicaps handier handiest
 handily handing handled handler handlers handles handling handouts handrails hands handsaws
-handworks hangared hangaring hangars hanged hanger hangers hanging hangs hankered hankerer hankering
+handworks hangared hangaring hangars hanged hanger hangers
+hanging hangings hangs hankered hankerer hankering
 hankers hanks hanky haplessly happened happening happens happier happiest harangued harangues
 harassed harasser harassers harasses harassing harbored harboring harbors harboured harbours
 hardbacks hardened hardener hardeners hardening hardens harder hardest hardier hardies hardiest
@@ -838,14 +943,20 @@ harpists harpooned harpoons harps harpy harried harrier harriers harries harrowe
 harrows harrying harsher harshest harshly harts harvested harvests hashed hasher hashes hashing
 hasped hasping hasps hassled hassler hassles hassling hasted hastened hastener hastening hastens
 hastes hastier hastiest hastily hasting hasty hatbands hatboxes hatched hatcher hatches hatcheted
-hatchets hatching hatchways hate hated hateful hatefully hater haters hates hating hatpins hatred
-hatreds hats hatted hatter hatters hatting haughtily hauled hauler haulers hauling hauls haunched
-haunches haunching haunted haunter haunters haunting haunts havens haver havers haves having havocs
+hatchets hatching hatchings hatchways hate hated hateful
+hatefully hater haters hates hating hatpins hatred
+hatreds hats hatted hatter hatters hatting haughtier
+haughtily hauled hauler haulers hauling hauls haunched
+haunches haunching haunted haunter haunters haunting hauntings
+haunts havens haver havers haves having havocs
 hawked hawker hawkers hawking hawks hawsers hawthorns hayed hayer hayfields haying haylofts hayrides
 hays haystacks haywires hazarded hazarding hazards hazed hazelnuts hazels hazer hazers hazes hazier
-haziest hazily hazing hazy headaches headbands headed header headers headier headiest headily
-heading headlamps headlands headlined headlines heads headsets headways headwinds heady healed
-healer healers healing heals healths healthy heaped heaping heaps hearer hearers hearing hearkened
+haziest hazily hazing hazings hazy headaches headbands
+headed header headers headier headiest headily
+heading headings headlamps headlands headlined headlines
+heads headsets headways headwinds heady healed
+healer healers healing healings heals healthier healths healthy
+heaped heaping heaps hearer hearers hearing hearings hearkened
 hearkens hears hearsays hearses hearted heartened heartens hearths heartier heartiest heartily
 hearts hearty heated heater heaters heathens heathers heaths heating heats heaved heavenly heavens
 heaver heavers heaves heavier heavies heaviest heavily heaving heckled heckler hecklers heckles
@@ -853,12 +964,14 @@ heckling hectares hectics hedged hedgehogs hedger hedgerows hedgers hedges hedgi
 heeding heeds heeled heeler heelers heeling heels hefted heftier heftiest heftily hefting hefts
 hefty heifers heightens heights heiresses heirlooms heirs heisted heisting heists hell helloed
 helloing hellos hells helmed helmeted helmeting helmets helming helms helped helper helpers
-helpfully helping helps hemlines hemlocks hemmed hemmer hemmers hemming hemps hems hennaed hennaing
+helpfully helping helpings helps hemlines hemlocks hemmed
+hemmer hemmers hemming hemps hems hennaed hennaing
 hennas hens heralded heralding heralds herbals herbier herbiest herbs herby herded herder herders
 herding herds heresies heretics heritages hermits heroes heroics heroines heroisms herons herrings
 hesitated hesitates hewed hewer hewers hewing hews hexagons hexed hexer hexes hexing heydays
 hiatuses hiccuped hiccuping hiccups hick hickories hicks hideaways hided hideously hideouts hider
-hiders hides hiding higher highers highest highlands highly highs highways hijack hijacked hijacker
+hiders hides hiding hidings higher highers highest
+highlands highly highs highways hijack hijacked hijacker
 hijackers hijacking hijacks hiked hiker hikers hikes hiking hillier hilliest hilling hillocks hills
 hillsides hilltops hilly hilted hilting hilts hindered hinderer hindering hinders hinds hinged
 hinger hinges hinging hinted hinter hinters hinting hints hipped hipper hippest hippier hippiest
@@ -867,25 +980,31 @@ hitched hitcher hitchers hitches hitching hits hitter hitters hitting hived hive
 hoarder hoarders hoarding hoards hoarier hoariest hoarsely hoarser hoarsest hoaxed hoaxer hoaxers
 hoaxes hoaxing hobbies hobbled hobbler hobblers hobbles hobbling hobnobbed hobnobs hobos hocked
 hockeys hocking hocks hoed hoeing hoer hoers hoes hogged hogger hogging hogs hogwashes hoisted
-hoister hoisting hoists holder holders holding holds holdups holed holes holidayed holidays holier
+hoister hoisting hoists hokier hokiest holder holders holding
+holdings holds holdups holed holes holidayed holidays holier
 holies holiest holing hollered hollering hollerred hollers hollies hollowed hollower hollowest
-hollowing hollowly hollows holograms holstered holsters homager homages homed homelands homely homer
-homers homes homespuns hometowns homewards homeys homilies homing honed honer honers hones honester
+hollowing hollowly hollows holograms holstered holsters homager
+homages homed homelands homelier homeliest homely homer
+homers homes homespuns hometowns homewards homeys homier homiest
+homilies homing honed honer honers hones honester
 honestest honesties honestly honeybees honeydews honeyed honeying honeys honing honked honker
 honkers honking honks honored honorer honorers honoring honors honoured honourer honourers honouring
 honours hooded hoodies hooding hoods hoodwinks hoody hoofed hoofer hoofers hoofing hoofs hooked
 hooking hooks hookups hooky hooped hooper hooping hooplas hoops hoorays hooted hooting hoots hoped
 hopefuls hoper hopes hoping hopped hopper hoppers hopping hops horded hordes hording horizons
-hormones horned horner hornets horning hornpipes horns horribles horribly horridly horrified
+hormones horned horner hornets horning hornpipes horns
+horribles horribly horrider horridest horridly horrified
 horrifies horrors horsed horsely horses horsier horsiest horsing horsy hosed hoses hosing hospitals
 hostage hostages hosted hosteled hosteler hostelers hosteling hostelled hosteller hostels hostessed
 hostesses hostilely hostiles hosting hostly hosts hotbeds hotcakes hotels hothoused hothouses hotly
 hots hotted hotter hotters hottest hotting hotty hounded hounder hounding hounds hourly hours housed
-houser houses housing hovels hovered hoverer hovering hovers howled howler howlers howling howls
+houser houses housing housings hovels hovered hoverer
+hovering hovers howled howler howlers howling howls
 hubbubs hubby hubcaps hubrises hubs huddled huddler huddles huddling hued hues huffed huffier
 huffiest huffily huffing huffs huffy hugely huger hugest hugged hugger hugging hugs hulaed hulaing
 hulas hulked hulking hulks hulled huller hullers hulling hulls humanely humaner humanest humanly
-humans humbled humbler humblers humbles humblest humbling humbly humbugged humbugs humdrums humidly
+humans humbled humbler humblers humbles humblest humbling
+humbly humbugged humbugs humdrums humider humidest humidly
 hummed hummer hummers humming hummocked hummocks hummuses humored humoring humors humoured humourer
 humourers humouring humours humpbacks humps humpy hums humuses hunched hunches hunching hundreds
 hungered hungering hungers hungrier hungriest hungrily hunkered hunkering hunkers hunkier hunkiest
@@ -896,7 +1015,8 @@ hushing husked husker huskers huskier huskiest huskily husking husks husky hustl
 hustles hustling hutched hutches hutching huts hutted hutting hyacinths hybrids hydrants hydras
 hydrated hydrates hydrating hyenas hygienes hymnals hymnbooks hymned hymning hymns hyped hypers
 hypes hyphened hyphening hyphens hyping hypnotics hysterias
-iambs ibexes ibises icebergs iceboxes icecaps iced ices icicles icier iciest icily icing ickier
+iambs ibexes ibises icebergs iceboxes icecaps iced ices
+icicles icier iciest icily icing icings ickier
 ickiest icons idealized idealizes ideally ideals ideas idioms idled idler idlers idles idlest idling
 idolized idolizes idolizing idols idylls iffier iffiest igloos ignited igniter igniters ignites
 igniting ignitions ignobly ignorants ignored ignorer ignores ignoring iguanas illegally illegals
@@ -929,7 +1049,8 @@ insets insetting insider insiders insides insights insignias insipidly insisted 
 insolents insoles insomnias inspected inspects inspired inspires inspiring installed installs
 instanced instances instantly instants insteps instilled instills instincts instructs insularly
 insulars insulated insulates insulted insulter insulting insults insured insurer insurers insures
-insuring intakes integers integrals intended intender intenders intending intends intensely intently
+insuring intakes integers integrals intended intender intenders
+intending intends intensely intenser intensest intently
 intents interacts interests interims interiors internals interned interning interns interred
 interring inters intervals intimated intimates intoned intoner intoners intones intoning intrigued
 intrigues intros intruded intrudes intruding inured inures inuring invaded invader invaders invades
@@ -961,7 +1082,8 @@ jocularly joeys jogged jogger joggers jogging joggled joggler joggles joggling j
 joiners joining joins jointed jointer jointing jointly joints joisted joists joked joker jokers
 jokes jokier jokiest jokily joking joky jollied jollier jollies jolliest jollily jollying jolted
 jolter jolters jolting jolts jonquils joshed josher joshers joshes joshing jostled jostles jostling
-jots jotted jotter jotters jotting joules journaled journals journeyed journeys jousted jouster
+jots jotted jotter jotters jotting jottings joules
+journaled journals journeyed journeys jousted jouster
 jousters jousting jousts jovially jowlier jowliest jowls jowly joyed joyfuller joyfully joying
 joylessly joyously joyrides joyriding joys joysticks jubilees judged judger judges judging judgments
 judos jugfuls jugged jugging juggled juggler jugglers juggles juggling jugs jugulars juiced juicer
@@ -976,31 +1098,38 @@ kegging kegs kelped kelpers kelping kelps kelvins kenneled kenneling kennelled k
 kerchiefs kernels kerosenes kestrels ketches ketchups kettles keyboards keyed keyer keyers keyholes
 keying keynoted keynotes keynoting keypads keys keystones keywords khakis khans kickbacks kicked
 kicker kickers kickier kickiest kicking kickoffs kicks kicky kidded kidder kidders kidding kidnap
-kidnapped kidnapper kidnaps kidneys kids kill killed killer killers killing killjoys kills kilned
+kidnapped kidnapper kidnaps kidneys kids kill killed
+killer killers killing killings killjoys kills kilned
 kilning kilns kilobytes kilograms kilos kilowatts kilted kilts kimonos kinder kindest kindled
 kindler kindles kindlier kindliest kindling kindly kindreds kinds kinetics kinfolks kingdoms kinged
-kinging kingly kingpins kings kink kinked kinking kinks kinships kiosks kippered kippering kippers
+kinging kinglier kingliest kingly kingpins kings kink kinked
+kinking kinks kinships kiosks kippered kippering kippers
 kismets kissed kisser kissers kisses kissing kitchens kited kiter kiters kites kiths kiting kits
-kitsches kitschy kitted kittened kittening kittens kitties kitting kiwis klutzes klutzier klutziest
+kitsches kitschier kitschy kitted kittened kittening kittens
+kitties kitting kiwis klutzes klutzier klutziest
 klutzy knacker knackers knacks knapsacks knaveries knaves knavishly kneaded kneader kneaders
 kneading kneads kneecaps kneed kneeing kneeled kneeler kneelers kneeling kneels knees knelled
 knelling knells knifed knifes knifing knighted knighting knightly knights knits knitted knitter
-knitters knitting knobbier knobbiest knobby knobs knocked knocker knockers knocking knockouts knocks
+knitters knitting knittings knobbier knobbiest knobby knobs
+knocked knocker knockers knocking knockouts knocks
 knolled knolling knolls knotholes knots knotted knottier knottiest knotting knotty knower knowing
 knowns knows knuckled knuckles knuckling koalas kolas kookier kookiest kookily kooks kooky koshered
 koshering koshers krills kumquats
 labeled labeling labelled labeller labellers labelling labels labored laborer laborers laboring
-labors laboured labourer labourers labouring labours labs laced lacer laces lacier laciest lacing
+labors laboured labourer labourers labouring labours labs
+laced lacer laces lacier laciest lacing lacings
 lacked lackeyed lackeying lackeys lacking lacks lacquered lacquers lacrosses lacy ladded laddered
 laddering ladders ladding laded lades ladies lading ladled ladles ladling lads ladybirds ladybugs
 lagers laggardly laggards lagged lagging lagoons lags lairds laired lairing lairs lakes lamas lambed
 lamber lambing lambs lambskins lamed lamely lamented lamenting laments lamer lamers lames lamest
 laming lamped lamper lamping lampooned lampoons lampposts lampreys lamps lanced lancer lancers
-lances lancets lancing landed lander landers landfalls landfills landing landlords landmarks lands
+lances lancets lancing landed lander landers landfalls
+landfills landing landings landlords landmarks lands
 lanes languages languidly lanker lankest lankier lankiest lankly lanky lanterns lanyards lapdogs
 lapels lapped lapping laps lapsed lapser lapses lapsing laptops lapwings larches larded larders
 lardier lardiest larding lards lardy largely larger larges largest largos lariated lariating lariats
-larked larker larkers larking larks larkspurs lasagnas lasers lashed lasher lashes lashing lasses
+larked larker larkers larking larks larkspurs lasagnas
+lasers lashed lasher lashes lashing lashings lasses
 lassoed lassoer lassoing lassos lasted lasting lastly lasts latched latches latching latchkeys
 lately latently latents later lateraled laterally laterals latest latexes lathed lathered latherer
 lathering lathers lathery lathes lathing laths latitudes latterly lattes latticed lattices latticing
@@ -1009,54 +1138,74 @@ launchers launches launching laundered launders laundries laurelled laurels lava
 lavisher lavishes lavishest lavishing lavishly lawfully lawlessly lawmakers lawns laws lawsuits
 lawyered lawyering lawyerly lawyers laxer laxes laxest laxly layers laying layoffs layouts layovers
 lays lazed lazes lazied lazier lazies laziest lazily lazing lazying leached leaches leaching leaded
-leadenly leadens leader leaders leading leads leafed leafier leafiest leafing leafleted leaflets
+leadenly leadens leader leaders leading leadings leads
+leafed leafier leafiest leafing leafleted leaflets
 leafs leafy leagued leaguer leaguers leagues leaguing leaked leaker leakers leakier leakiest leaking
-leaks leaky leaned leaner leanest leaning leanly leans leaped leaper leapers leapfrogs leaping leaps
-learned learner learners learning learns leased leaser leasers leases leashed leashes leashing
-leasing leasts leathered leathers leaved leavened leavening leavens leaver leavers leaving lecterns
+leaks leaky leaned leaner leanest leaning leanings leanly
+leans leaped leaper leapers leapfrogs leaping leaps
+learned learner learners learning learnings learns leased
+leaser leasers leases leashed leashes leashing
+leasing leasts leathered leathers leaved leavened leavening
+leavens leaver leavers leaving leavings lecterns
 lectured lectures lecturing ledgers ledges leeched leeches leeching leeks leered leerier leeriest
 leering leers leery leewards leeways lefter leftest leftovers lefts lefty legacies legalized
-legalizes legally legals legends legged leggier leggiest legging leggy legibly legions legs legumes
+legalizes legally legals legends legged leggier leggiest
+legging leggings leggy legibly legions legs legumes
 legworks leisured leisurely leisures lemmings lemonades lemons lemony lemurs lender lenders lending
-lends lengthens lengths lengthy leniently lenients lensed lenser lensers lenses lensing lentils
+lends lengthens lengthier lengths lengthy leniently lenients
+lensed lenser lensers lenses lensing lentils
 leopards leotards lessened lessening lessens lesser lessoned lessoning lessons lethal lethally
-lethals lets lettered letterer letterers lettering letters letting lettuces levees leveled leveler
+lethals lets lettered letterer letterers lettering letters
+letting lettings lettuces levees leveled leveler
 levelers leveling levelled leveller levellers levellest levelling levelly levels leveraged leverages
 levered levering levers levied levier leviers levies levitated levitates levities levying lexically
 lexicons liaisons liars libeled libeler libelers libeling libelled libeller libellers libelling
 libels liberally liberals liberated liberates liberties libraries licences licensed licenses
 licensing lichened lichens licked licker licking licks licorices lidded lidding lidos lids lied
 lieges liens lies lifeboats lifelines lifer lifers lifetimes lifeworks lifted lifter lifters lifting
-liftoffs lifts ligaments lighted lightened lightens lighter lighters lightest lighting lightly
-lights liked likely likened likening likens liker likes likest liking lilacs lilied lilies lilted
+liftoffs lifts ligaments lighted lightened lightens
+lighter lighters lightest lighting lightings lightly
+lights liked likelier likeliest likely likened likening likens liker
+likes likest liking likings lilacs lilied lilies lilted
 lilting lilts limbed limbered limbering limbers limboed limboing limbos limbs limed limericks limes
 limier limiest liming limited limiter limiters limiting limits limned limning limns limos limped
 limper limpest limpets limpidly limping limply limps limy linchpins lindens lineages linearly lined
 linens liner liners lines lineups lingered lingerer lingerers lingering lingers lingoes linguists
-lining linked linker linkers linking links linnets linoleums linseeds linted lintels lintier
+lining linings linked linker linkers linking links linnets linoleums linseeds linted lintels lintier
 lintiest linting lints linty lionesses lions lipped lippier lippiest lipping lippy lips lipsticks
 liquefied liquefies liqueurs liquidly liquids liquored liquoring liquors lisped lisper lispers
-lisping lisps listed listened listener listeners listening listens listing lists litanies literally
+lisping lisps listed listened listener listeners listening
+listens listing listings lists litanies literally
 literals liters lithely lither lithest litmuses litres littered litterer litterers littering litters
-littler littles littlest lived livelongs lively livened livening livens livered liveried liveries
-livering livers lives livest lividly living lizards llamas loaded loader loaders loading loads
+littler littles littlest lived livelier liveliest livelongs
+lively livened livening livens livered liveried liveries
+livering livers lives livest lividly living livings lizards
+llamas loaded loader loaders loading loadings loads
 loafed loafer loafers loafing loafs loamier loamiest loams loamy loaned loaner loaners loaning loans
-loathed loather loathers loathes loathing lobbed lobber lobbers lobbied lobbies lobbing lobbying
+loathed loather loathers loathes loathing loathings lobbed
+lobber lobbers lobbied lobbies lobbing lobbying
 lobed lobes lobs lobstered lobsters locales locally locals located locater locates locating
 locations lochs locked locker lockers lockets locking lockjaws locks lockups locoer locoing locos
-locusts lodes lodestars lodged lodger lodgers lodges lodging lofted lofter loftier loftiest loftily
+locusts lodes lodestars lodged lodger lodgers lodges
+lodging lodgings lofted lofter loftier loftiest loftily
 lofting lofts lofty logbooks logged logger loggers logging logically logicals logics logjams logos
-logs loins loitered loiterer loiterers loitering loiters lolled loller lolling lollipops lolls lolly
-lonely loner loners lonesomes longbows longed longer longest longhands longing longs looked looker
+logs loins loitered loiterer loiterers loitering loiters lolled
+loller lolling lollipops lolls lolly lonelier loneliest
+lonely loner loners lonesomes longbows longed longer
+longest longhands longing longings longs looked looker
 lookers looking lookouts looks loomed looming looms loonier looniest loons loony looped looper
 loopholed loopholes loopier loopiest looping loops loopy loosed loosely loosened loosener looseners
 loosening loosens looser looses loosest loosing looted looter looters looting loots loped loper
-lopes loping lopped lopper loppers lopping lops lorded lording lordly lords lordships lores lorries
+lopes loping lopped lopper loppers lopping lops lorded
+lording lordlier lordliest lordly lords lordships lores lorries
 loser losers loses losing losses lossier lossiest lossy lotions lots lotteries lotuses louder
 loudest loudly lounged lounger loungers lounges lounging loused louses lousier lousiest lousily
-lousing lousy louts louvered louvers lovably lovebirds loved lovely lover lovers loves loving
-lowbrows lowed lowered lowering lowers lowest lowing lowlands lowly lows loyally loyalties lozenged
-lozenges luaus lucidly lucked luckier luckiest luckily lucking lucks lucky lucres luffed luffing
+lousing lousy louts louvered louvers lovably lovebirds loved
+lovelier loveliest lovely lover lovers loves loving
+lowbrows lowed lowered lowering lowers lowest lowing lowlands lowlier
+lowliest lowly lows loyaler loyalest loyally loyalties lozenged
+lozenges luaus lucider lucidest lucidly lucked luckier luckiest
+luckily lucking lucks lucky lucres luffed luffing
 luffs luger luges luggages lugged lugger luggers lugging lugs lullabied lullabies lulled lulling
 lulls lulus lumbars lumbered lumberer lumberers lumbering lumbers lumens lummoxes lumped lumper
 lumpier lumpiest lumping lumps lumpy lunacies lunars lunatics lunched luncheons luncher lunches
@@ -1069,40 +1218,51 @@ macing mackerels macros madams madcaps madded maddened maddening maddens madder 
 madding madhouse madhouses madly madman madnesses madrigals mads maestros magazined magazines
 magentas mages maggots maggoty magically magicians magics magmas magnates magnetics magnets
 magnified magnifies magnolias magpies maidenly maidens maids mailbags mailboxes mailed mailer
-mailers mailing mails maim maimed maimer maimers maiming maims mainlands mainly mains mainsails
+mailers mailing mailings mails maim maimed maimer
+maimers maiming maims mainlands mainly mains mainsails
 mainstays maintains maizes majesties majored majoring majorly majors makeovers maker makers makes
-makeups making maladies malaises malarias males malices maligned maligner maligners maligning
+makeups making makings maladies malaises malarias
+males malices maligned maligner maligners maligning
 malignly maligns mallards mallets mallows malls malted maltier maltiest malting malts malty mamas
 mambas mamboed mamboing mambos mammals mammoths manacled manacles manacling managed manager managers
 manages managing manatees mandarins mandated mandates mandating mandolins mandrakes maned manes
 maneuvers manfully manged mangers manges mangier mangiest mangled mangler manglers mangles mangling
 mangoes mangos mangroves mangy manholes manhoods maniacs manias manics manicured manicures manifests
-manifolds manly mannas manned mannered mannerly manners manning manors manpowers mans manses
+manifolds manlier manliest manly mannas manned mannered
+mannerly manners manning manors manpowers mans manses
 mansions mantas mantels mantises mantled mantles mantling mantras manually manuals manured manurer
-manurers manures manuring maples mapmakers mapped mapper mappers mapping maps maracas marathons
+manurers manures manuring maples mapmakers mapped mapper
+mappers mapping mappings maps maracas marathons
 marauded marauder marauders marauding marauds marbled marbler marbles marbling marched marcher
 marchers marches marching mares margined margining margins marigolds marimbas marinaded marinades
 marinas mariner mariners marines maritally marjorams marked marker markers marketed marketer
-marketers marketing markets marking marks markups marled marling marlins marls marmots marooned
+marketers marketing markets marking markings marks markups
+marled marling marlins marls marmots marooned
 marooner marooning maroons marquees marquises marriages married marries marrows marrying marshaled
 marshals marshes marshier marshiest marshy marted martens martially marting martins marts martyred
 martyring martyrs marveled marveling marvelled marvels marzipans mascaraed mascaras mascots mashed
 masher mashers mashes mashing masked masker maskers masking masks masoned masoning masonries masons
 masquer masquers masques massaged massages massaging massed masses massing massively masted mastered
 masteries mastering masterly masters mastheads mastiffs masting mastodons masts matadors matched
-matcher matchers matches matching mated mater materials maters mates maths matinees mating matronly
-matrons mats matted mattered mattering matters mattes matting matured maturely maturer matures
-maturest maturing maudlinly mauled mauler maulers mauling mauls mauves mavens mavericks mawkishly
+matcher matchers matches matching mated mater materials
+maters mates maths matinees mating matings matronly
+matrons mats matted mattered mattering matters mattes
+matting mattings matured maturely maturer matures
+maturest maturing maudlinly mauled mauler maulers mauling
+maulings mauls mauves mavens mavericks mawkishly
 maximally maximals maximized maximizes maxims maximumly maximums maybes maydays mayflies mayhems
 mayors maypoles mazed mazer mazes mazier maziest mazily mazing mazurkas mazy meadows meads meagerly
-mealier mealiest meals mealy meandered meanders meaner meanest meaning meanly means meany measlier
+mealier mealiest meals mealy meandered meanders meaner
+meanest meaning meanings meanly means meany measlier
 measliest measured measures measuring meatballs meatier meatiest meats meaty mechanics medalled
 medals meddled meddler meddlers meddles meddling medianly medians medias mediated mediately mediates
 mediating medically medicals medicines medics meditated meditates mediums medleys meeker meekest
-meekly meerkats meeter meeting meetly meets megabytes megawatts melded melding melds melees mellowed
+meekly meerkats meeter meeting meetings meetly meets
+megabytes megawatts melded melding melds melees mellowed
 mellower mellowest mellowing mellowly mellows melodics melodies melons meltdowns melted melter
 melting melts membered members membraned membranes mementoes mementos memes memoirs memorials
-memories memorized memorizes memos menaced menaces menacing mended mender menders mending mends
+memories memorized memorizes memos menaced menaces menacing
+mended mender menders mending mendings mends
 menially menials mentally menthols mentioned mentions mentored mentoring mentors menus meowed
 meowing meows merchants mercies merely merer meres merest merged merger mergers merges merging
 meridians meringues merited meriting merits mermaids merrier merriest merrily mesas meshed meshes
@@ -1131,13 +1291,15 @@ mobilizes mobs moccasins mochas mocked mocker mockeries mockers mocking mocks mo
 modeler modelers modeling modelled modeller modellers modelling models modems moderated moderates
 moderner modernest modernly moderns modes modester modestest modesties modestly modicums modified
 modifier modifiers modifies modifying modishly modularly modulars modules moguls mohairs moistened
-moistens moister moistest moistly moistures molars molded molder molders moldier moldiest molding
+moistens moister moistest moistly moistures molars molded
+molder molders moldier moldiest molding moldings
 molds moldy molecules molehills moles molest mollified mollifies mollusks molted molter molters
 molting molts momently moments momentums mommies moms monarchs moneyed moneys mongooses mongrels
 monikers monitored monitors monkeyed monkeying monkeys monks monocled monocles monograms monoliths
 monorails monos monotones monsoons monsters montaged montages montaging monthly months monuments
 mooched moocher moochers mooches mooching moodier moodiest moodily moods moody mooed mooing
-moonbeams mooned mooning moons moonwalks moored mooring moorlands moors moos mooted mooter mooting
+moonbeams mooned mooning moons moonwalks moored mooring
+moorings moorlands moors moos mooted mooter mooting
 moots mopeds moper mopers mopes mopier mopiest mopily moping mopped moppets mopping mops mopy
 morales morally morals morasses morays morbid morbidly morels mores mornings morns morosely morphed
 morphing morphs morrows morsels mortally mortals mortared mortaring mortars mortgaged mortgages
@@ -1145,20 +1307,25 @@ mortified mortifies mosaicked mosaics moseyed moseying moseys moshed moshes mosh
 mosses mossier mossiest mossing mossy mostly motels motes mothballs mothered motherer motherers
 mothering motherly mothers moths motifs motioned motioner motioning motions motivated motivates
 motived motives motiving motleys motored motoring motorists motors motorways mottled mottler mottles
-mottling mottoes moulded moulder moulders mouldier mouldiest moulding moulds mouldy mounded mounding
-mounds mountains mounted mounter mounters mounting mounts mourned mourner mourners mourning mourns
+mottling mottoes moulded moulder moulders mouldier mouldiest
+moulding mouldings moulds mouldy mounded mounding
+mounds mountains mounted mounter mounters mounting mountings
+mounts mourned mourner mourners mourning mourns
 moused mouser mousers mouses mousier mousiest mousing moussed mousses moussing mousy mouthed mouther
 mouthfuls mouthier mouthiest mouthing mouths mouthy movables movably moved movements mover movers
 moves movies moving mowed mower mowers mowing mows mucked mucker muckier muckiest mucking mucks
 mucky muddier muddiest muddily muddled muddler muddlers muddles muddling muddy mudflats mudguards
 muds muffed muffing muffins muffled muffler mufflers muffles muffling muffs mugged mugger muggers
-muggier muggiest mugging muggy mugs mulched mulches mulching muled mules muling mulishly mulled
-mullets mulling mulls multiples mumbled mumbler mumblers mumbles mumbling mummed mummer mummers
+muggier muggiest mugging muggings muggy mugs mulched
+mulches mulching muled mules muling mulishly mulled
+mullets mulling mulls multiples mumbled mumbler mumblers
+mumbles mumbling mumblings mummed mummer mummers
 mummies mummified mummifies mumming mums munched muncher munchers munches munching mundanely
 mundanes murals murder murdered murderer murderers murdering murders murker murkest murkier murkiest
 murkily murks murky murmured murmurer murmurers murmuring murmurs muscled muscles musclier muscliest
 muscling muscly mused muser muses museums mushed musher mushers mushes mushier mushiest mushing
-mushrooms mushy musically musicals musicians musics musing muskets muskier muskiest muskrats musky
+mushrooms mushy musically musicals musicians musics musing
+musings muskets muskier muskiest muskrats musky
 muslins mussed mussels musses mussier mussiest mussing mussy mustached mustaches mustangs mustards
 mustered mustering musters mustier mustiest mustily musts musty mutably mutants mutated mutates
 mutating muted mutely muter mutes mutest muting mutinied mutinies mutinying muttered mutterer
@@ -1169,14 +1336,17 @@ nailing nails naively naiver naives naivest naked nakedly named namely namer nam
 naming nannied nannies nannying napes napkins napped napper nappers nappier nappiest napping nappy
 naps narrated narrates narrating narrators narrowed narrower narrowest narrowing narrowly narrows
 narwhals nasally nasals nastier nasties nastiest nastily nationals nations natively natives nattier
-nattiest nattily naturally naturals natured natures naughties naughtily naughts nauseas navally
+nattiest nattily naturally naturals natured natures
+naughtier naughties naughtily naughts nauseas navally
 navels naves navies navigated navigates neaps neared nearer nearest nearing nearly nears neater
 neatest neatly nebulas necked necker necking necklaced necklaces necklines necks neckties nectars
 nectary needed needer needfully needfuls needier neediest needing needled needler needlers needles
 needling needs needy negated negates negating negatived negatives neglected neglects neighbors
 neighed neighing neighs neons nephews nerdier nerdiest nerds nerdy nerved nerves nervier nerviest
-nerving nervously nervy nested nester nesting nestled nestler nestles nestling nests nets netted
-netter netters netting nettled nettles nettling networked networks neurally neurons neutered
+nerving nervously nervy nested nester nesting nestled
+nestler nestles nestling nestlings nests nets netted
+netter netters netting nettings nettled nettles
+nettling networked networks neurally neurons neutered
 neuterer neuterers neutering neuters neutrally neutrals neutrons newbies newborns newcomers newels
 newer newest newly newlyweds newnesses news newsboys newscasts newsreels newts nexuses nibbed
 nibbing nibbled nibbler nibblers nibbles nibbling nibs nicely nicer nicest niceties niched niches
@@ -1200,27 +1370,32 @@ nutmegs nutrients nuts nutshells nutted nutter nutters nuttier nuttiest nutting 
 nuzzler nuzzlers nuzzles nuzzling nylons nymphs
 oafishly oafs oaked oaks oared oaring oarlocks oars oatcakes oaths oatmeals oats obelisks obeyed
 obeyer obeying obeys objected objecting objects obliged obliger obliges obliging obliqued obliquely
-obliques obliquing oblivions oblongs oboes obscured obscurely obscures obscuring observed observes
+obliques obliquing oblivions oblongs oboes obscured obscurely
+obscurer obscures obscurest obscuring observed observes
 observing obsessed obsesses obsessing obsidians obsoleted obsoletes obstacles obstructs obtained
 obtainer obtainers obtaining obtains obtusely obtuser obtusest obviously occasions occulted occulter
 occulting occultly occults occupants occupied occupier occupiers occupies occupying occurred
 occurring occurs oceans ocelots ochres octagons octals octanes octaves octets octopuses oculars
 oddballs odder oddest oddities oddly odes odiously odored odors odoured odours odysseys offbeats
-offences offended offender offenders offending offends offenses offered offerer offerers offering
+offences offended offender offenders offending offends
+offenses offered offerer offerers offering offerings
 offers offhanded officer officers offices officials offloaded offloads offsets offshoots offshored
 offshores offsides offstages oftener oftenest ogled ogler oglers ogles ogling ogres oilcloths oiled
 oiler oilers oilfields oilier oiliest oiling oils oilskins oily oinked oinking oinks ointments
-okapis okayed okaying okays okras oldies olives omegas omelets omelettes omened omening omens
+okapis okayed okaying okays okras older oldest oldies
+olives omegas omelets omelettes omened omening omens
 ominously omissions omits omitted omitting omnibuses omnivores oncer oncomings ongoings onions
 onlookers onrushes onrushing onsets onuses onwards onyxes oopses oozed oozes oozier ooziest oozing
 oozy opacities opals opaqued opaquely opaquer opaques opaquest opaquing opened opener openers
-openest opening openly opens openworks operas operated operates operating operators operettas opined
+openest opening openings openly opens openworks operas
+operated operates operating operators operettas opined
 opines opining opinions opossums opponents opposed opposer opposes opposing opposites oppressed
 oppresses opted optically opticians optics optimally optimisms optimists optimized optimizes
 optimums opting optionals optioned optioning options opts opulently opuses oracles orally orals
 oranges orated orates orating orations orators oratory orbed orbing orbitally orbitals orbited
 orbiter orbiters orbiting orbits orbs orcas orchards orchids ordained ordainer ordaining ordains
-ordeals ordered orderer ordering orderly orders ordinals oreganos ores organics organisms organists
+ordeals ordered orderer ordering orderings orderly orders
+ordinals oreganos ores organics organisms organists
 organized organizes organs organzas oriented orienter orienting orients origamis originals origins
 orioles ornaments ornately ornerier orneriest orphaned orphaning orphans osiers ospreys ostriches
 others otters ottomans ouches ounces ousted ouster ousters ousting ousts outbacks outbids outboards
@@ -1240,11 +1415,15 @@ overviews overworks ovoids owed owes owing owlets owlishly owls owned owner owne
 oxbows oxcarts oxfords oxidants oxides oxidized oxidizes oxidizing oxtails oystered oystering
 oysters
 paced pacer pacers paces pacier paciest pacified pacifier pacifiers pacifies pacifists pacifying
-pacing packaged packages packaging packed packer packers packeted packeting packets packing packs
-pacts pacy padded paddies padding paddled paddler paddlers paddles paddling paddocked paddocks
+pacing packaged packages packaging packed packer packers
+packeted packeting packets packing packings packs
+pacts pacy padded paddies padding paddings paddled
+paddler paddlers paddles paddling paddocked paddocks
 padlocked padlocks padres pads paeans paellas pagans pageants pageboys paged pager pagers pages
-paging pagodas pailfuls pails pained painfully paining pains painted painter painters painting
-paints paired pairing pairs paisleys palaces palates palavered palavers paled palely paler pales
+paging pagodas pailfuls pails pained painfully paining
+pains painted painter painters painting paintings
+paints paired pairing pairings pairs paisleys palaces
+palates palavered palavers paled palely paler pales
 palest palettes paling palisaded palisades palled pallets pallidly palling pallors palls pally
 palmed palmer palmier palmiest palming palms palmy palominos palpably pals paltrier paltriest
 pampered pamperer pampering pampers pamphlets panaceas panaches pancaked pancakes pancaking pandas
@@ -1254,27 +1433,34 @@ papally papas papayas papered paperer paperers papering papers papery paprikas p
 paraded parader paraders parades parading paradises paradoxes paraffins paragons parakeets parallels
 paralyzed paralyzes paranoids parapets parasites parasols parboiled parboils parceled parceling
 parcelled parcels parched parches parching pardoned pardoner pardoners pardoning pardons pared
-parented parenting parents parer parers pares parfaits pariahs paring parishes parities parkas
+parented parenting parents parer parers pares parfaits
+pariahs paring parings parishes parities parkas
 parked parkers parkier parkiest parking parks parkways parky parleyed parleying parleys parlors
 parlours parodied parodies parodying paroled paroles paroling parqueted parquets parried parries
 parroted parroting parrots parrying parsed parser parsers parses parsing parsleys parsnips parsons
 partakes partaking parted parter parters partially partials particles partied partier parties
-parting partisans partly partnered partners parts partying passably passaged passages passaging
-passbooks passed passer passers passes passing passions passively passives passkeys passports
-passwords pastas pasted pastels paster pastes pastier pastiest pastimes pasting pastorals pastored
+parting partings partisans partly partnered partners
+parts partying passably passaged passages passaging
+passbooks passed passer passers passes passing
+passings passions passively passives passkeys passports
+passwords pastas pasted pastels paster pastes pastier
+pastiest pastimes pasting pastings pastorals pastored
 pastoring pastors pastries pasts pastured pastures pasturing pasty patched patcher patches patchier
 patchiest patchily patching patchy patellas patented patenting patently patents pater pates pathoses
 paths pathways patiences patiently patients patinas patios patriots patrolled patrols patronly
 patrons pats patted pattered patterer pattering patterned patterns patters patties patting paucities
-paunched paunches paunching paunchy paupered paupering paupers paused pauses pausing paved pavements
-paver pavers paves pavilions paving pawed pawing pawned pawner pawning pawns pawnshops pawpaws paws
+paunched paunches paunchier paunching paunchy paupered paupering
+paupers paused pauses pausing paved pavements
+paver pavers paves pavilions paving pavings pawed pawing
+pawned pawner pawning pawns pawnshops pawpaws paws
 payables paybacks paychecks paydays payed payees payer payers paying payloads payments payoffs
 payouts payphones payrolls pays peaces peached peaches peachier peachiest peaching peachy peacocks
 peafowls peahens peaked peaking peaks peaky pealed pealing peals peanuts pearled pearler pearlier
 pearliest pearling pearls pearly pears peas peasants peatier peatiest peats peaty pebbled pebbles
 pebblier pebbliest pebbling pebbly pecans pecked pecking pecks pectins peculiars pedaled pedaling
 pedalled pedaller pedallers pedalling pedals pedants peddled peddler peddlers peddles peddling
-pedestals pedigreed pedigrees peekaboos peeked peeking peeks peeled peeler peelers peeling peels
+pedestals pedigreed pedigrees peekaboos peeked peeking peeks
+peeled peeler peelers peeling peelings peels
 peeped peeper peepers peepholes peeping peeps peepy peerages peered peering peers peeved peevers
 peeves peeving peevishly pegboards pegged pegging peggy pegs pelicans pelleted pelleting pellets
 pelted pelter pelting pelts pelvics pelvises penalized penalizes penally penalties penanced penances
@@ -1295,9 +1481,11 @@ phantoms pharaohs phased phaser phasers phases phasing pheasants phews phials ph
 phobics phoenixes phoned phones phonetics phonied phonier phonies phoniest phoning phonying photoed
 photoing photons photos phrased phrases phrasing physicals physiques pianists pianos piazzas
 piccolos pickaxed pickaxes pickaxing picked picker pickers picketed picketer picketers picketing
-pickets pickier pickiest picking pickled pickles pickling picks pickups picky picnics pictured
+pickets pickier pickiest picking pickings pickled pickles
+pickling picks pickups picky picnics pictured
 pictures picturing piebalds pieced piecer pieces piecing pied pieing pierced piercer piercers
-pierces piercing piers pies pieties piffled piffles piffling pigeons pigged piggier piggiest pigging
+pierces piercing piercings piers pies pieties piffled
+piffles piffling pigeons pigged piggier piggiest pigging
 piggishly piggy piglets pigmented pigments pigpens pigs pigskins pigsties pigtailed pigtails piing
 piked piker pikers pikes piking pilafs pilchards piled pilers piles pilfered pilferer pilferers
 pilfering pilfers pilgrimed pilgrims piling pillaged pillages pillaging pillared pillars pillboxes
@@ -1306,19 +1494,24 @@ pimples pimplier pimpliest pimply pinafores pinballs pincered pincering pincers 
 pinches pinching pined pines pinged pinger pinging pings pinheaded pinheads pinholes pinier piniest
 pining pinioned pinioning pinions pinked pinker pinkest pinkies pinking pinkly pinks pinky pinnacled
 pinnacles pinned pinning pinny pinpoints pinpricks pins pintos pints pinwheels piny pioneered
-pioneers piously piped pipelined pipelines piper pipers pipes piping pipits pipped pipping pippins
+pioneers piously piped pipelined pipelines piper pipers
+pipes piping pipings pipits pipped pipping pippins
 pips piquantly piqued piques piquing piracies piranhas pirated pirates pirating pistils pistoled
 pistolled pistols pistons pitas pitched pitcher pitchers pitches pitching piteously pitfalls pithed
 pithier pithiest pithily pithing piths pithy pitied pitier pitiers pities pitifully pits pittances
 pitted pitting pitying pivotally pivoted pivoting pivots pixels pixies pizzas pizzerias placarded
-placards placated placates placating placebos placed placer placers places placidly placing plague
+placards placated placates placating placebos placed placer
+placers places placidly placing placings plague
 plagued plaguer plagues plaguing plaided plaids plained plainer plainest plaining plainly plains
 plaited plaiter plaiting plaits planed planer planers planes planets planing planked planking planks
-planktons planned planner planners planning plans plantains planted planter planters planting plants
+planktons planned planner planners planning plans plantains
+planted planter planters planting plantings plants
 plaques plasmas plastered plasters plastics plateaued plateaus plated plater platers plates
-platforms plating platooned platoons platters platy plausibly playbacks playbills playbooks played
+platforms plating platings platooned platoons platters
+platy plausibly playbacks playbills playbooks played
 player players playfully playing playmates playoffs playpens playrooms plays playtimes plazas
-pleaded pleader pleaders pleading pleads pleas pleased pleaser pleases pleasing pleasured pleasures
+pleaded pleader pleaders pleading pleadings pleads pleas
+pleased pleaser pleases pleasing pleasured pleasures
 pleated pleater pleating pleats plectrums pledged pledger pledges pledging plethoras plexuses
 pliantly plied plies plighted plighter plighting plights plinths plodded plodder plodders plodding
 plods plonked plonker plonkers plonking plonks plopped plopping plops plots plotted plotter plotters
@@ -1331,7 +1524,8 @@ plunked plunker plunkers plunking plunks plurally plurals pluses plusher plushes
 plushiest plushly plushy plying plywoods poached poacher poachers poaches poaching pocked pocketed
 pocketer pocketers pocketing pockets pocking pocks podcasts podded podding podiums pods poems
 poetics poetries poets pointed pointer pointers pointier pointiest pointing points pointy poised
-poises poising poison poisoned poisoner poisoners poisoning poisons poked pokers pokery pokes pokier
+poises poising poison poisoned poisoner poisoners poisoning
+poisons poked pokers pokery pokes pokey pokier
 pokiest poking poky polarized polarizes polars polecats poled poler polers poles policed polices
 policier policies policing poling polished polisher polishers polishes polishing politely politer
 politest polity polkaed polkaing polkas polled pollens poller polling polls polluted pollutes
@@ -1342,37 +1536,48 @@ poohing poohs pooled pooling pools poorer poorest poorly popcorns popes popguns 
 poplins popovers popped popper poppers poppies popping pops populaces popularly populars populated
 populates porches pored pores poring porker porkers porkier porkiest porks porky porously porpoised
 porpoises porridges portables portably portals ported portended portends portents porter porters
-portholes porticoes porticos porting portioned portions portly portraits portrayed portrays ports
+portholes porticoes porticos porting portioned portions portlier
+portliest portly portraits portrayed portrays ports
 posed poser posers poses posher poshest posier posies posiest posing posited positing positions
 positives posits posses possessed possesses possibles possibly possums postages postals postboxes
-postcards posted poster posters posting postmarks postponed postpones posts postured postures
+postcards posted poster posters posting postings
+postmarks postponed postpones posts postured postures
 posturing potables potashes potatoes potencies potently potents potfuls potholed potholes potholing
 potions potlucks pots potted pottered potterer potterers potteries pottering potters pottier
 pottiest potting potty pouched pouches pouching poulticed poultices poultries pounced pounces
-pouncing pounded pounder pounders pounding pounds poured pouring pours pouted pouter pouters pouting
+pouncing pounded pounder pounders pounding poundings pounds
+poured pouring pours pouted pouter pouters pouting
 pouts poverties powdered powderer powdering powders powdery powered powering powers practiced
 practices practised practises prairies praised praiser praisers praises praising pralines prams
 pranced prancer prancers prances prancing pranks prated prater praters prates prating prattled
 prattles prattling prawned prawner prawners prawning prawns prayed prayers praying prays preached
-preacher preachers preaches preaching preachy preambled preambles preceded precedes preceding
+preacher preachers preaches preachier preaching preachy
+preambled preambles preceded precedes preceding
 precepts precincts precised precisely precises precising precluded precludes precooked precooks
 predated predates predating predators predicted predicts preened preener preening preens prefabbed
 prefabs prefaced prefaces prefacing prefects preferred prefers prefixed prefixes prefixing preheated
 preheats prejudged prejudges prelates preluded preludes preluding premiered premieres premiers
 premised premises premising premiums prepared prepares preparing prepaying prepays prepped preppier
 preppiest prepping preppy preps prequels presences presented presently presents preserved preserves
-presets presided presides presiding pressed presser pressers presses pressing pressured pressures
+presets presided presides presiding pressed presser
+pressers presses pressing pressings pressured pressures
 prestiges prestos presumed presumes presuming pretences pretended pretends pretexted pretexts
 prettied prettier pretties prettiest prettily prettying pretzels prevailed prevails prevented
-prevents previewed previews preyed preying preys priced pricer pricers prices pricing prick pricked
-pricker prickers pricking prickled prickles prickling prickly prided prides priding pried prier
+prevents previewed previews preyed preying preys priced pricer
+pricers prices pricier priciest pricing prick pricked
+pricker prickers pricking prickled prickles pricklier prickling
+prickly prided prides priding pried prier
 priers pries priested priesting priestly priests prigs primaries primarily primates primed primer
 primers primes priming primly primmer primmest primped primping primps primroses princely princes
-printed printer printers printing printouts prints priories priorly priors prisms prison prisoned
-prisoner prisoners prisoning prisons privacies privately privates privets privier privies priviest
+printed printer printers printing printings printouts prints
+priories priorly priors prisms prison prisoned
+prisoner prisoners prisoning prisons prissier prissiest prissy
+privacies privately privates privets privier privies priviest
 privily prized prizes prizing probables probably probated probates probating probed prober probes
-probing problems proceeded proceeds processed processes proclaims procured procures procuring
-prodded prodding prodigals prodigies prods produced produces producing products profaned profanely
+probing probings problems proceeded proceeds processed
+processes proclaims procured procures procuring
+prodded prodding proddings prodigals prodigies prods
+produced produces producing products profaned profanely
 profanes profaning professed professes proffered proffers profiled profiles profiling profited
 profiting profits profounds profs profusely progenies programs prohibits projected projects
 prologued prologues prolonged prolongs promised promises promising promos promoted promotes
@@ -1383,7 +1588,8 @@ prosed proser proses prosier prosiest prospects prospered prospers prosy protect
 protested protests protocols protons protruded protrudes prouder proudest proudly proved proverbs
 proves provided provides providing provinces proving provisos provoked provokes provoking provosts
 prowesses prowled prowler prowlers prowling prowls prows proxied proxies proxying prudences
-prudently prudes pruned pruner pruners prunes pruning prying psalms pseudos psyched psyches psychics
+prudently prudes pruned pruner pruners prunes pruning
+prunings prying psalms pseudos psyched psyches psychics
 psyching psychs pubbed pubbing publicly publics published publishes pubs puces puckered puckering
 puckers puckery puckishly pucks puddings puddled puddler puddles puddling puddly pudgier pudgiest
 pueblos puffballs puffed puffer puffers puffier puffiest puffing puffins puffs puffy pugged pugging
@@ -1410,7 +1616,8 @@ queenly queens quelled queller quelling quells quenched quencher quenchers quenc
 queried querier queries querying quested quester questers questing questions quests queued queueing
 queuer queuers queues queuing quibbled quibbles quibbling quiches quickened quickens quicker
 quickest quicks quids quieted quietened quietens quieter quietest quieting quietly quiets quilled
-quilling quills quilted quilter quilters quilting quilts quinces quinines quintets quipped quipper
+quilling quills quilted quilter quilters quilting quiltings
+quilts quinces quinines quintets quipped quipper
 quipping quips quires quirked quirkier quirkiest quirking quirks quirky quits quitted quitter
 quitters quitting quivered quivering quivers quivery quizzed quizzer quizzers quizzes quizzing
 quizzy quoited quoiting quoits quorums quotas quoted quoter quotes quotients quoting
@@ -1419,24 +1626,31 @@ raciest racily racing racked racketed racketing rackets rackety racking racks ra
 radially radials radiances radiantly radiated radiately radiates radiating radiators radically
 radicals radioed radioing radios radishes raffled raffles raffling rafted raftered rafters rafting
 rafts raged rages raggeder raggedest raggedly raggedy ragging raging ragouts rags ragtags raided
-raider raiders raiding raids railed railer railing railroads rails railways raiments rainbows
+raider raiders raiding raids railed railer railing
+railings railroads rails railways raiments rainbows
 raincoats raindrops rained rainfalls rainier rainiest raining rains rainy raised raiser raisers
 raises raising raisins rajahs raked raker rakes raking rakishly rallied rallies rallying rambled
-rambler ramblers rambles rambling rambly ramekins rammed ramming rampaged rampages rampaging
+rambler ramblers rambles rambling ramblings rambly ramekins
+ramen rammed ramming rampaged rampages rampaging
 rampantly ramparts ramped ramping ramps ramrodded ramrods rams ranched rancher ranchers ranches
 ranching randomly randoms ranged ranger rangers ranges rangier rangiest ranging rangy ranked ranker
-rankers rankest ranking rankled rankles rankling rankly ranks ransacked ransacks ransom ransomed
-ransomer ransomers ransoming ransoms ranted ranter ranters ranting rants rapider rapidest rapidly
+rankers rankest ranking rankings rankled rankles rankling
+rankly ranks ransacked ransacks ransom ransomed
+ransomer ransomers ransoming ransoms ranted ranter ranters
+ranting rantings rants rapider rapidest rapidly
 rapids rapiers rapped rapper rappers rapping rapports raps raptly raptors raptures rared rarefied
 rarefies rarefying rarely rarer rares rarest raring rarities rascally rascals rasher rashers rashes
 rashest rashly rasped rasper raspier raspiest rasping rasps raspy ratcheted ratchets rated rater
-raters rates ratified ratifier ratifiers ratifies ratifying rating rationals rationed rationing
+raters rates ratified ratifier ratifiers ratifies
+ratifying rating ratings rationals rationed rationing
 rations ratios rats rattans ratted ratter ratters rattier rattiest ratting rattled rattler rattlers
 rattles rattlier rattliest rattling rattly ratty raucously ravaged ravager ravagers ravages ravaging
 raved raveled raveling ravelled ravelling ravels ravened ravening ravens raver ravers raves ravined
-ravines raving raviolis rawer rawest rawhides rawly rayed raying rays razed razes razing razors
+ravines raving ravings raviolis rawer rawest rawhides rawly
+rayed raying rays razed razes razing razors
 razzed razzes razzing reached reaches reaching reacted reacting reactions reactors reacts readably
-reader readers readied readier readies readiest readily reading readjusts readouts reads readying
+reader readers readied readier readies readiest readily
+reading readings readjusts readouts reads readying
 realer realest realigned realigns realisms realists realities realized realizes realizing really
 realms reals reamed reamer reamers reaming reams reaped reaper reapers reaping reappears reapplied
 reapplies reaps reared rearer rearers rearing rearmed rearming rearms rears reasoned reasoner
@@ -1512,25 +1726,30 @@ revisited revisits revivals revived reviver revives reviving revoked revoker rev
 revoking revolted revolting revolts revolved revolves revolving revs revues revved revving rewarded
 rewarding rewards rewinding rewinds rewired rewires rewiring reworded rewording rewords reworked
 reworking reworks rewrites rewriting rheas rhinos rhizomes rhombuses rhubarbs rhymed rhymer rhymers
-rhymes rhyming rhythms ribbed ribber ribbers ribbing ribboned ribbons ribs riced ricer ricers rices
+rhymes rhyming rhythms ribbed ribber ribbers ribbing ribbings
+ribboned ribbons ribs riced ricer ricers rices
 richer riches richest richly ricing ricked ricking ricks rickshaws ricochets ricottas ridding
 riddled riddles riddling rider riders rides ridged ridges ridgier ridgiest ridging ridgy ridiculed
 ridicules riding rids rifer rifest riffed riffing riffled riffles riffling riffs rifled rifler
-riflers rifles rifling rifted rifting rifts rigged rigger riggers rigging righted righter righters
+riflers rifles rifling rifted rifting rifts rigged
+rigger riggers rigging riggings righted righter righters
 rightest righting rightly rights rigidly rigors rigs riled riles riling rills rimed rimes riming
 rimmed rimming rims rinded rinds ringed ringer ringers ringing ringlets rings ringsides rinks rinsed
 rinser rinses rinsing rioted rioter rioters rioting riotously riots ripely ripened ripening ripens
 riper ripest riposted ripostes riposting ripped ripper rippers ripping rippled ripples ripplier
-rippliest rippling ripply rips riser risers rises rising risked riskier riskiest riskily risking
+rippliest rippling ripply rips riser risers rises
+rising risings risked riskier riskiest riskily risking
 risks risky risottos rites ritually rituals ritzier ritziest rivaled rivaling rivalled rivalling
 rivalries rivals riverbeds rivers riveted riveter riveters riveting rivets rivulets roached roaches
 roaching roads roadsides roadsters roadways roadworks roamed roamer roamers roaming roams roans
-roared roarer roarers roaring roars roasted roaster roasters roasting roasts robbed robber robberies
+roared roarer roarers roaring roars roasted roaster
+roasters roasting roastings roasts robbed robber robberies
 robbers robbing robed robes robing robins robotics robots robs robuster robustest robustly rocked
 rocker rockeries rockers rocketed rocketing rockets rockfalls rockier rockiest rocking rocks rocky
 rodents rodeos rods roebucks rogues roguishly roiled roiling roils roles rollbacks rolled roller
 rollers rollicked rollicks rolling rolls roly romanced romances romancing romantics romped romper
-rompers romping romps rondos roods roofed roofer roofers roofing roofs rooftops rooked rookeries
+rompers romping romps rondos roods roofed roofer
+roofers roofing roofings roofs rooftops rooked rookeries
 rookies rooking rooks roomed roomer roomers roomfuls roomier roomiest rooming roommates rooms roomy
 roosted rooster roosters roosting roosts rooted rooter rooters rooting roots roped roper ropers
 ropes ropier ropiest roping ropy rosaries rosebuds roses rosetted rosettes rosewoods rosier rosiest
@@ -1538,28 +1757,34 @@ rosily rosined rosining rosins rostered rostering rosters rostrums rosy rotaries
 rotates rotating rotations rotors rots rotted rottener rottenest rottenly rotter rotters rotting
 rotundas rotundly rouged rouges roughed roughened roughens rougher roughest roughing roughly roughs
 rouging rounded rounder rounders roundest rounding roundly rounds roundups roused rouser rousers
-rouses rousing routed routeing router routers routes routinely routines routing routs roved rover
+rouses rousing routed routeing router routers routes
+routinely routines routing routings routs roved rover
 rovers roves roving rowans rowboats rowdier rowdies rowdiest rowdily rowed rower rowers rowing rows
-royally royals royalties rubbed rubbers rubbery rubbing rubbished rubbishes rubier rubies rubiest
+royally royals royalties rubbed rubbers rubbery rubbing
+rubbings rubbished rubbishes rubier rubies rubiest
 rubles rubrics rubs rucked rucking rucks rucksacks ruckuses rudders ruddier ruddiest rudely ruder
 rudest rued ruefully rues ruffed ruffianly ruffians ruffing ruffled ruffles ruffling ruffly ruffs
 ruggeder ruggedest ruggedly rugger rugs ruined ruing ruining ruinously ruins ruled ruler rulers
-rules ruling rumbaed rumbaing rumbas rumbled rumbles rumbling ruminated ruminates rummaged rummages
+rules ruling rulings rumbaed rumbaing rumbas rumbled
+rumbles rumbling rumblings ruminated ruminates rummaged rummages
 rummaging rummer rummest rummier rummies rummiest rumored rumoring rumors rumoured rumouring rumours
 rumpled rumples rumplier rumpliest rumpling rumply rumps rumpuses rums runaways rundowns runes rungs
 runner runners runnier runniest running runny runoffs runs runtier runtiest runts runty runways
 rupees ruptured ruptures rupturing rurally ruses rushed rusher rushers rushes rushier rushiest
 rushing rushy rusks russets rusted rustics rustier rustiest rusting rustled rustler rustlers rustles
-rustling rusts rusty ruts rutted ruttier ruttiest rutting rutty ryes
+rustling rustlings rusts rusty ruts rutted ruttier ruttiest rutting rutty ryes
 sabers sables sabotaged sabotages sabred sabres sachets sacked sacker sackfuls sacking sacks
 sacredly saddened saddening saddens sadder saddest saddled saddler saddlers saddles saddling sadly
 sadnesses safaried safariing safaris safely safer safes safest safeties saffrons sagas sagely sager
-sages sagest sagged saggier saggiest sagging saggy sagos sags sailboats sailed sailing sailorly
-sailors sails sainted saintly saints saker sakes salads salamis salaried salaries sales saliently
+sages sagest sagged saggier saggiest sagging saggy
+sagos sags sailboats sailed sailing sailings sailorly
+sailors sails sainted saintlier saintly saints saker
+sakes salads salamis salaried salaries sales saliently
 salients salines sallied sallies sallower sallowest sallying salmons salons saloons salsas salted
 salter salters saltest saltier saltiest salting saltly salts salty saluted saluter salutes saluting
 salvaged salvages salvaging salved salver salvers salves salving salvoes salvos sambaed sambaing
-sambas sames samovars sampled sampler samplers samples sampling samurais sanctions sanctums
+sambas sames samovars sampled sampler samplers
+samples sampling samplings samurais sanctions sanctums
 sandalled sandals sandbags sandbanks sandbars sandboxed sandboxes sanded sander sanders sandier
 sandiest sanding sandpits sands sandy sanely saner sanest sangs sanities sanitized sanitizes
 saplings sapped sapper sappers sapphires sappier sappiest sapping sappy saps sarcasms sardines saris
@@ -1567,11 +1792,14 @@ sarongs sashayed sashaying sashays sashed sashes sassed sasses sassier sassiest 
 sassy satchels sated sates sating satins satiny satires satirized satirizes satisfied satisfies
 satsumas saturated saturates satyrs sauced saucepans saucers sauces saucier sauciest saucily saucing
 saucy saunaed saunaing saunas sauntered saunters sausages sauteing sautes savaged savagely savager
-savages savagest savaging savannas savants saved saver savers saves saving saviors savored savorier
+savages savagest savaging savannas savants saved saver
+savers saves saving savings saviors savored savorier
 savoriest savoring savors savory savoured savouring savours savoury savvied savvier savvies savviest
-savvying sawbucks sawed sawfishes sawhorses sawing sawmills saws sayer sayers saying says scabbards
+savvying sawbucks sawed sawfishes sawhorses sawing sawmills
+saws sayer sayers saying sayings says scabbards
 scabbed scabbier scabbiest scabbing scabby scabs scaffolds scalded scalder scalding scalds scaled
-scaler scalers scales scalier scaliest scaling scallions scalloped scallops scalped scalpels scalper
+scaler scalers scales scalier scaliest scaling scalings
+scallions scalloped scallops scalped scalpels scalper
 scalpers scalping scalps scaly scammed scammer scammers scamming scampered scampers scamps scams
 scandals scanned scanner scanners scanning scans scanted scanter scantest scantier scantiest
 scantily scanting scantly scants scanty scarabs scarcely scarcer scarcest scared scarer scares
@@ -1579,18 +1807,22 @@ scarfed scarfing scarfs scarier scariest scarily scaring scarred scarring scars 
 scattered scatters scattier scattiest scattily scatting scatty scavenged scavenges scenarios
 sceneries scenes scented scenting scents scepters scheduled schedules schemas schemed schemer
 schemers schemes scheming schisms scholarly scholars schooled schooling schools schooners sciences
-scimitars scions scoffed scoffer scoffers scoffing scoffs scolded scolder scolders scolding scolds
+scimitars scions scoffed scoffer scoffers scoffing scoffs
+scolded scolder scolders scolding scoldings scolds
 sconces scones scooped scooper scoopers scooping scoops scooted scooter scooters scooting scoots
 scoped scopes scoping scorched scorcher scorchers scorches scorching scored scorer scorers scores
 scoring scorned scorner scorners scorning scorns scorpions scotched scotches scotching scotchs
 scoured scourer scourers scourged scourges scourging scouring scours scouted scouter scouters
 scouting scouts scowled scowler scowling scowls scows scrabbled scrabbles scrambled scrambles
-scrammed scramming scrams scraped scraper scrapers scrapes scraping scrapped scrapper scrappers
-scrapping scrappy scraps scratched scratches scrawled scrawler scrawling scrawls scrawly screamed
+scrammed scramming scrams scraped scraper scrapers scrapes
+scraping scrapings scrapped scrapper scrappers scrappier
+scrapping scrappy scraps scratched scratches scrawled
+scrawler scrawling scrawls scrawly scrawnier screamed
 screamer screamers screaming screams screeched screeches screed screened screener screening screens
 screes screwed screwer screwier screwiest screwing screws screwy scribbled scribbles scribed scriber
 scribes scribing scrimped scrimping scrimps scripted scripting scripts scrolled scrolling scrolls
-scrounged scrounges scrubbed scrubber scrubbers scrubbing scrubby scrubs scruffs scruffy scrummed
+scrounged scrounges scrubbed scrubber scrubbers scrubbier scrubbing
+scrubby scrubs scruffier scruffs scruffy scrummed
 scrumming scrums scrunched scrunches scrupled scruples scrupling scubaed scubaing scubas scudded
 scudding scuds scuffed scuffing scuffled scuffles scuffling scuffs sculled sculler scullers sculling
 sculls sculpted sculpting sculptors sculpts scummed scummier scummiest scumming scummy scums
@@ -1598,13 +1830,15 @@ scurried scurries scurrying scurvier scurvies scurviest scurvily scuttled scuttl
 scythes scything seabeds seabirds seaboards seacoasts seafarers seafronts seagulls seahorses
 sealants sealed sealer sealers sealing seals seamanly seamed seamer seamers seamier seamiest seaming
 seams seamy seances seaplanes seaports searched searcher searchers searches searching seared searing
-sears seas seascapes seashells seashores seasides seasoned seasoning seasons seated seater seating
+sears seas seascapes seashells seashores seasides seasoned
+seasoning seasons seated seater seating seatings
 seats seawalls seawards seawaters seaways seaweeds seceded seceder secedes seceding secluded
 secludes secluding seconded seconder seconders seconding secondly seconds secrecies secreted
 secretes secreting secretly secrets sectioned sections sectored sectoring sectors sects secularly
 secured securely securer secures securest securing sedans sedated sedately sedater sedates sedatest
 sedating sedges sedgier sedgiest sedgy sediments seedbeds seeded seeder seeders seedier seediest
-seeding seedlings seeds seedy seeing seeker seekers seeking seeks seemed seeming seemly seems seeped
+seeding seedings seedlings seeds seedy seeing seeker seekers seeking
+seeks seemed seeming seemlier seemliest seemly seems seeped
 seeping seeps seers sees seesawed seesawing seesaws seethed seethes seething segmented segments
 segued segueing segues seguing seized seizer seizers seizes seizing seizures selected selecting
 selects selfed selfies selfing selfishly selfy seller sellers selling sellouts sells seltzers
@@ -1613,20 +1847,29 @@ sensed senses sensibly sensing sensorily sensors sentenced sentences sentinels s
 separated separates sepias septets sequels sequenced sequences sequined sequinned sequins sequoias
 seraphs serenaded serenades serenely serener serenest serfs sergeants serially serials seriffed
 serifs seriously sermons serpents serums servants served server servers serves serviced services
-servicing servilely serving sesames sessions setbacks sets setted settees setter setters setting
-settled settler settlers settles settling setups sevens seventhly sevenths seventies severally
-severed severely severer severest severing severs sewage sewed sewer sewers sewing sews sextants
+servicing servilely serving servings sesames sessions setbacks
+sets setted settees setter setters setting settings
+settled settler settlers settles settling settlings
+setups sevens seventhly sevenths seventies severally
+severed severely severer severest severing severs sewage
+sewed sewer sewers sewing sewings sews sextants
 sextets sextons shabbier shabbiest shabbily shacked shacking shackled shackles shackling shacks
-shaded shades shadier shadiest shadily shading shadowed shadower shadowing shadows shadowy shads
+shaded shades shadier shadiest shadily shading shadings
+shadowed shadower shadowing shadows shadowy shads
 shady shafted shafting shafts shaggier shaggiest shahs shaker shakers shakes shakeups shakier
-shakiest shakily shaking shaky shalier shaliest shallots shallowed shallowly shallows shaly shamans
+shakiest shakily shaking shaky shalier shaliest shallots
+shallowed shallower shallowly shallows shaly shamans
 shambled shambles shambling shamed shames shaming shammed shammer shamming shampooed shampoos
-shamrocks shams shanked shanks shanties shaped shapely shaper shapers shapes shaping shards shared
+shamrocks shams shanked shanks shanties shaped shapelier
+shapely shaper shapers shapes shaping shards shared
 sharer sharers shares sharing sharked sharking sharks sharped sharpened sharpens sharper sharpers
-sharpest sharping sharply sharps shattered shatters shaved shaver shavers shaves shaving shawled
-shawls sheared shearer shearers shearing shears sheathed sheathes sheathing sheaths shedding sheds
+sharpest sharping sharply sharps shattered shatters shaved
+shaver shavers shaves shaving shavings shawled
+shawls sheared shearer shearers shearing shearings shears
+sheathed sheathes sheathing sheaths shedding sheds
 sheenier sheeniest sheens sheeny sheepdogs sheered sheerer sheerest sheering sheerly sheers sheeted
-sheeting sheets sheikhs sheiks shellacs shelled sheller shelling shells sheltered shelters shelved
+sheeting sheets sheikhs sheiks shellacs shelled sheller
+shelling shellings shells sheltered shelters shelved
 shelver shelving shepherds sherbets sheriffs sherries shied shielded shielding shields shier shies
 shiest shifted shifter shifters shiftier shiftiest shiftily shifting shifts shifty shillings shimmed
 shimmered shimmers shimmied shimmies shimming shimmying shims shinbones shindigs shined shiner
@@ -1634,49 +1877,62 @@ shiners shines shingled shingles shingling shinier shiniest shining shinned shin
 shiny shiploads shipmates shipments shipped shipper shippers shipping ships shipyards shires shirked
 shirker shirkers shirking shirks shirted shirting shirts shirty shivered shiverer shivering shivers
 shivery shoaled shoaling shoals shocked shocker shockers shocking shocks shoddier shoddiest shoddily
-shoeboxes shoehorns shoeing shoelaces shoes shoguns shooed shooing shoos shooter shooters shooting
+shoeboxes shoehorns shoeing shoelaces shoes shoguns shooed
+shooing shoos shooter shooters shooting shootings
 shoots shoplifts shopped shopper shoppers shopping shops shored shores shoring shortages shortcuts
 shorted shortened shortens shorter shortest shorting shortly shorts shorty shots shotted shoulders
 shouted shouter shouters shouting shouts shoved shoveled shoveling shovelled shoveller shovels
 shoves shoving showboats showcased showcases showdowns showed showered showering showers showery
-showier showiest showily showing showoffs showrooms shows showy shredded shredder shredders
+showier showiest showily showing showings showoffs showrooms shows showy shredded shredder shredders
 shredding shreds shrewder shrewdest shrewdly shrews shrieked shrieker shriekers shrieking shrieks
 shrifts shrikes shrilled shriller shrillest shrilling shrills shrilly shrimped shrimper shrimpers
 shrimping shrimps shrines shrinker shrinking shrinks shriveled shrivels shroud shrouded shrouding
-shrouds shrubby shrubs shrugged shrugging shrugs shucked shucking shucks shuddered shudders shuffled
+shrouds shrubbier shrubby shrubs shrugged shrugging shrugs
+shucked shucking shucks shuddered shudders shuffled
 shuffles shuffling shunned shunning shuns shunted shunter shunting shunts shushed shushes shushing
-shutdowns shuts shuttered shutters shutting shuttled shuttles shuttling shying shyly siblings sick
+shutdowns shuts shuttered shutters shutting shuttled shuttles
+shuttling shyer shyest shying shyly siblings sick
 sickbays sickbeds sicked sickened sickening sickens sicker sickest sicking sickles sicklier
 sickliest sickling sickly sicks sidecars sided sidekicks sidelined sidelines sides sideshows
-sidesteps sidewalks siding sidled sidles sidling sieges sierras siestas sieved sieves sieving sifted
-sifter sifters sifting sifts sighed sighing sighs sighted sighter sighting sightly sights sigmas
+sidesteps sidewalks siding sidings sidled sidles sidling
+sieges sierras siestas sieved sieves sieving sifted
+sifter sifters sifting sifts sighed sighing sighs
+sighted sighter sighting sightings sightly sights sigmas
 signaled signaler signalers signaling signalled signaller signally signals signed signer signers
-signets signified signifies signing signposts signs silages silenced silences silencing silenter
+signets signified signifies signing signings signposts
+signs silages silenced silences silencing silenter
 silentest silently silents silicons silkier silkiest silkily silks silkworms silky sillier sillies
 silliest sills silos silted siltier siltiest silting silts silty silvered silvering silvers silvery
 simians similarly similes simmered simmering simmers simpered simpering simpers simpler simples
-simplest simplexes simply simulated simulates sincerely sines sinews sinewy sinful sinfully singed
+simplest simplexes simply simulated simulates sincerely sincerer
+sincerest sines sinews sinewy sinful sinfully singed
 singeing singer singers singes singing singled singles singlets singling singly sings singsongs
-singulars sinker sinkers sinkholes sinking sinks sinned sinner sinners sinning sins sinuously
+singulars sinker sinkers sinkholes sinking sinkings sinks
+sinned sinner sinners sinning sins sinuously
 sinuses siphoned siphoning siphons sipped sipper sippers sipping sips sired sirens sires siring
-sirloins sirs sisals sisterly sisters sitars sitcoms sited sites siting sits sitter sitters sitting
+sirloins sirs sisals sisterly sisters sitars sitcoms sited
+sites siting sits sitter sitters sitting sittings
 situated situates situating sixer sixes sixpences sixteens sixthly sixths sixties sixtieths sized
 sizer sizes sizing sizzled sizzler sizzlers sizzles sizzling skated skater skaters skates skating
-skeins skeletons skeptics sketched sketcher sketchers sketches sketching sketchy skewed skewered
+skeins skeletons skeptics sketched sketcher sketchers
+sketches sketchier sketching sketchy skewed skewered
 skewering skewers skewing skews skidded skidding skids skied skier skiers skies skiffs skiing
 skilled skillets skills skimmed skimmer skimmers skimming skimped skimpier skimpiest skimpily
 skimping skimps skimpy skims skinned skinnier skinniest skinning skinny skins skipped skipper
-skippers skipping skips skirted skirting skirts skis skits skittered skitters skittles skuas skulked
+skippers skipping skips skirted skirting skirtings skirts
+skis skits skittered skitters skittles skuas skulked
 skulker skulkers skulking skulks skullcaps skulls skunked skunking skunks skydived skydives
 skydiving skying skylarked skylarks skylights skylines skywards slabbed slabbing slabs slacked
 slackened slackens slacker slackers slackest slacking slackly slacks slagged slagging slags slaked
 slakes slaking slalomed slaloming slaloms slammed slammer slammers slamming slams slandered slanders
 slangier slangiest slanging slangy slanted slanting slants slanty slapped slapper slappers slapping
 slaps slashed slasher slashers slashes slashing slated slates slathered slathers slating slats
-slatted slatting slaty slaws slayed slayer slayers slaying slays sledded sledder sledders sledding
+slatted slatting slaty slaws slayed slayer slayers slaying slayings
+slays sleazier sleaziest sleazy sledded sledder sledders sledding
 sledged sledges sledging sleds sleeked sleeker sleekest sleeking sleekly sleeks sleeper sleepers
 sleepier sleepiest sleepily sleeping sleeps sleepy sleeted sleetier sleetiest sleeting sleets sleety
-sleeved sleeves sleeving sleighed sleigher sleighers sleighing sleighs sleights slenderly sleuthed
+sleeved sleeves sleeving sleighed sleigher sleighers
+sleighing sleighs sleights slenderer slenderly sleuthed
 sleuthing sleuths slewed slewing slews sliced slicer slicers slices slicing slicked slicker slickers
 slickest slicking slickly slicks slider sliders slides sliding slier sliest slighted slighter
 slightest slighting slightly slights slimes slimier slimiest slimly slimmed slimmer slimmers
@@ -1685,11 +1941,13 @@ slinky slipknots slipped slippered slippers slipping slippy slips slipways slith
 slitted slitter slitters slitting slivered slivering slivers slobbed slobbered slobbers slobbing
 slobs sloes slogans slogged slogger sloggers slogging slogs sloops sloped slopes sloping slopped
 sloppier sloppiest sloppily slopping sloppy slops sloshed sloshes sloshier sloshiest sloshing sloshy
-sloths slots slotted slotting slouched sloucher slouchers slouches slouching slouchy sloughed
+sloths slots slotted slotting slouched sloucher
+slouchers slouches slouchier slouching slouchy sloughed
 sloughing sloughs slowdowns slowed slower slowest slowing slowly slowpokes slows sludgier sludgiest
 sludgy slugged slugger sluggers slugging slugs sluiced sluices sluicing slumbered slumbers slummed
 slummer slummier slummiest slumming slummy slumped slumping slumps slums slurped slurping slurps
-slurred slurries slurring slurs slushed slushes slushier slushiest slushing slushy slyly smacked
+slurred slurries slurring slurs slushed slushes slushier
+slushiest slushing slushy slyer slyest slyly smacked
 smacker smackers smacking smacks smaller smallest smallpox smalls smarmier smarmiest smarted
 smartened smartens smarter smartest smarting smarts smarty smashed smasher smashers smashes smashing
 smeared smearer smearier smeariest smearing smears smeary smelled smeller smellier smelliest
@@ -1701,7 +1959,8 @@ smoochy smoothed smoother smoothers smoothest smoothies smoothing smoothly smoot
 smothers smudged smudges smudgier smudgiest smudgily smudging smudgy smugger smuggest smuggled
 smuggles smuggling smugly snacked snacking snacks snaffled snaffles snaffling snafus snagged
 snagging snags snailed snailing snails snaked snakes snakier snakiest snaking snaky snapped snapper
-snappers snappier snappiest snappily snapping snappy snaps snapshots snared snarer snares snaring
+snappers snappier snappiest snappily snapping snappy snaps snapshots
+snared snarer snares snaring snarkier snarkiest snarky
 snarled snarler snarlier snarliest snarling snarls snarly snatched snatcher snatchers snatches
 snatching snazzier snazziest snazzily sneaked sneaker sneakers sneakier sneakiest sneakily sneaking
 sneaks sneaky sneered sneerer sneering sneers sneezed sneezer sneezers sneezes sneezing snickered
@@ -1711,10 +1970,12 @@ snippiest snipping snippy snips snitched snitches snitching snits sniveled snive
 sniveling snivelled sniveller snivels snobbier snobbiest snobby snobs snoods snookered snookers
 snooped snooper snoopers snoopier snoopiest snooping snoops snoopy snootier snootiest snootily
 snoozed snoozes snoozing snored snorer snorers snores snoring snorkeled snorkels snorted snorter
-snorters snorting snorts snouted snouts snowballs snowbanks snowbirds snowdrops snowed snowfalls
+snorters snorting snorts snottier snottiest snotty snouted
+snouts snowballs snowbanks snowbirds snowdrops snowed snowfalls
 snowier snowiest snowing snowplows snows snowshoed snowshoes snowy snubbed snubber snubbers snubbing
 snubs snuffed snuffer snuffers snuffing snuffled snuffles snuffling snuffly snuffs snugged snugger
-snuggest snugging snuggled snuggles snuggling snugly snugs soaked soaker soaking soaks soapboxes
+snuggest snugging snuggled snuggles snugglier snuggling snuggly snugly
+snugs soaked soaker soaking soakings soaks soapboxes
 soaped soapier soapiest soapily soaping soaps soapy soared soarer soaring soars sobbed sobbing
 sobered soberer soberest sobering soberly sobers sobs sociables sociably socially socials societies
 socked socketed socketing sockets socking socks sodas sodded soddenly sodding sods sofas softbacks
@@ -1722,30 +1983,38 @@ softballs softened softener softeners softening softens softer softest softly so
 soggier soggiest soggily soiled soiling soils soirees sojourned sojourns solaced solaces solacing
 soldered solderer solderers soldering solders soldiered soldierly soldiers soled solely solemner
 solemnest solemnly soles solicited solicits solider solidest solidly solids soling solitudes soloed
-soloing soloists solos solstices solubles solutions solved solvents solver solvers solves solving
+soloing soloists solos solstices solubles solutions solved
+solvents solver solvers solves solving somberer somberest
 somberly sombreros someones sometimes somewhats sonars sonatas songbirds songbooks songs sonics
 sonnets sonny sons sooner soonest soothed soother soothers soothes soothing sootier sootiest sooty
 sopped soppier soppiest sopping soppy sopranos sops sorbets sorcerers sorceries sordidly sorely
 sorer sores sorest sorrels sorrier sorriest sorrily sorrowed sorrower sorrowing sorrows sorted
 sorter sorters sortied sortieing sorties sorting sorts souffles souks soulfully souls sounded
-sounder sounders soundest sounding soundly sounds souped soupier soupiest souping soups soupy
+sounder sounders soundest sounding soundings soundly sounds
+souped soupier soupiest souping soups soupy
 sourced sources sourcing soured sourer sourest souring sourly sours soused souses sousing souther
-southerns southpaws souvenirs sowed sower sowers sowing sows soybeans spaced spacer spacers spaces
-spacing spaded spades spading spammed spammer spammers spamming spams spangled spangles spangling
+southerns southpaws souvenirs sowed sower sowers sowing
+sowings sows soybeans spaced spacer spacers spaces
+spacing spacings spaded spades spading spammed spammer
+spammers spamming spams spangled spangles spangling
 spangly spaniels spanned spanners spanning spans spared sparely sparer sparers spares sparest
-sparing sparked sparkier sparkiest sparking sparkled sparkles sparkling sparkly sparks sparky
+sparing sparked sparkier sparkiest sparking sparkled
+sparkles sparklier sparkling sparkly sparks sparky
 sparred sparring sparrows spars sparsely sparser sparsest spas spasms spates spatially spats spatted
 spattered spatters spatting spatulas spawned spawner spawning spawns spayed spaying spays speaker
 speakers speaking speaks speared spearing spears specially specials specifics specified specifies
 specimens specked specking speckled speckles speckling specks specs specters speeches speeded
 speeder speeders speedier speediest speedily speeding speeds speedways speedy spelled speller
-spellers spelling spells spender spenders spending spends spewed spewer spewers spewing spews
+spellers spelling spellings spells spender spenders spending
+spends spewed spewer spewers spewing spews
 spheres sphinxes spiced spices spicier spiciest spicily spicing spicy spidering spiders spidery
 spied spieled spieling spiels spies spiffier spiffiest spigots spiked spikes spikier spikiest
-spiking spiky spilled spiller spilling spills spillways spinaches spinally spinals spindled spindles
+spiking spiky spilled spiller spilling spills spillways
+spinaches spinally spinals spindled spindles spindlier
 spindling spindly spines spinets spinier spiniest spinner spinners spinning spins spiny spiraled
 spiraling spiralled spirally spirals spired spires spirited spiriting spirits spiry spited spites
-spitfires spiting spits spitted spitter spitters spitting splashed splashes splashing splashy splats
+spitfires spiting spits spitted spitter spitters spitting
+splashed splashes splashier splashing splashy splats
 splatted splatters splatting splayed splaying splays spleens splendors spliced splicer splicers
 splices splicing splinted splinters splinting splints splits splitter splitters splitting splotched
 splotches splurged splurges splurging splutters spoiled spoiler spoilers spoiling spoils spoked
@@ -1756,31 +2025,42 @@ spores sporing sported sporter sportier sportiest sporting sports sporty spots s
 spotters spottier spottiest spottily spotting spotty spouses spouted spouter spouting spouts
 sprained spraining sprains sprats sprawled sprawling sprawls sprayed sprayer sprayers spraying
 sprays spreader spreaders spreading spreads spreed spreeing sprees sprier spriest sprigged sprigging
-sprigs springer springers springing springs springy sprinkled sprinkles sprinted sprinter sprinters
+sprigs springer springers springier springing springs
+springy sprinkled sprinkles sprinted sprinter sprinters
 sprinting sprints sprites spritzed spritzer spritzers spritzes spritzing sprockets sprouted
 sprouting sprouts spruced sprucely sprucer spruces sprucest sprucing spryly spudded spudding spuds
-spumed spumes spumier spumiest spuming spumy spurned spurner spurning spurns spurred spurring spurs
+spumed spumes spumier spumiest spuming spumy spunkier spunkiest
+spunky spurned spurner spurning spurns spurred spurring spurs
 spurted spurting spurts sputtered sputters spying squabbled squabbles squabs squadded squadding
 squadrons squads squalidly squalled squalling squalls squally squalors squanders squared squarely
 squarer squares squarest squaring squashed squashes squashing squashy squatly squats squatted
 squatter squatters squattest squatting squawked squawker squawkers squawking squawks squeaked
-squeaker squeakers squeaking squeaks squeaky squealed squealer squealers squealing squeals squeegeed
+squeaker squeakers squeakier squeaking squeaks squeaky
+squealed squealer squealers squealing squeals squeegeed
 squeegees squeezed squeezes squeezing squelched squelches squibbed squibbing squibs squidded
 squidding squids squiggled squiggles squiggly squinted squinter squintest squinting squints squired
-squirely squires squiring squirmed squirming squirms squirmy squirrels squirted squirter squirting
-squirts squished squishes squishing squishy stab stabbed stabber stabbers stabbing stabled stabler
+squirely squires squiring squirmed squirmier squirming
+squirms squirmy squirrels squirted squirter squirting
+squirts squished squishes squishier squishing squishy stab
+stabbed stabber stabbers stabbing stabbings stabled stabler
 stables stablest stabling stably stabs staccatos stacked stacker stacking stacks stadiums staffed
-staffer staffers staffing staffs staged stager stages staggered staggers stagier stagiest staging
+staffer staffers staffing staffs staged stager stages
+staggered staggers stagier stagiest staging stagings
 stagnated stagnates stags stagy staider staidest staidly stained stainer staining stains stairs
 stairways staked stakes staking staled stalely staler stales stalest staling stalked stalker
 stalkers stalking stalks stalled stalling stallions stalls stalwarts stamens stammered stammers
-stamped stampeded stampedes stamper stampers stamping stamps stances standards stander standers
-standing standoffs standouts stands stanzaed stanzas stapled stapler staplers staples stapling
-starched starches starching starchy stardoms stared starer starers stares stargazed stargazes
+stamped stampeded stampedes stamper stampers stamping
+stampings stamps stances standards stander standers
+standing standings standoffs standouts stands stanzaed
+stanzas stapled stapler staplers staples stapling
+starched starches starchier starching starchy stardoms
+stared starer starers stares stargazed stargazes
 staring starker starkers starkest starkly starlets starlings starred starrier starriest starring
 starry stars started starter starters starting startled startles startling starts starved starves
-starving stashed stashes stashing stated stately stater states statics stating stationed stations
-statued statues statures statuses statutes staunched staunches staunchly staved staves staving
+starving stashed stashes stashing stated statelier stately
+stater states statics stating stationed stations
+statued statues statures statuses statutes staunched
+stauncher staunches staunchly staved staves staving
 stayed stayer stayers staying stays steadied steadier steadies steadiest steadily steads steadying
 steaks stealer stealing steals steamed steamer steamers steamier steamiest steamily steaming steams
 steamy steeds steeled steelier steeliest steeling steels steely steeped steeper steepest steeping
@@ -1792,8 +2072,10 @@ stiffened stiffens stiffer stiffest stiffing stiffly stiffs stifled stifler stif
 stiles stilettos stilled stiller stillest stilling stills stilted stilting stilts stinger stingers
 stingier stingiest stingily stinging stingrays stings stingy stinker stinkers stinkier stinkiest
 stinking stinks stinky stinted stinter stinting stints stipends stippled stipples stippling stirred
-stirrer stirrers stirring stirrups stirs stitched stitcher stitches stitching stoats stockaded
-stockades stocked stocker stockers stockier stockiest stockily stocking stockpots stocks stocky
+stirrer stirrers stirring stirrings stirrups stirs
+stitched stitcher stitches stitching stoats stockaded
+stockades stocked stocker stockers stockier stockiest
+stockily stocking stockings stockpots stocks stocky
 stodgier stodgiest stodgily stoics stoked stoker stokers stokes stoking stoles stolider stolidest
 stolidly stomached stomachs stomped stomper stompers stompier stompiest stomping stomps stompy
 stoned stoner stoners stones stonier stoniest stonily stoning stony stooges stools stooped stooping
@@ -1801,22 +2083,29 @@ stoops stopgaps stopovers stoppages stopped stopper stoppers stopping stops stor
 stores storeys storied stories storing storks stormed stormer stormers stormier stormiest stormily
 storming storms stormy stouter stoutest stoutly stouts stoves stowaways stowed stowing stows
 straddled straddles straggled straggles straggly straights strained strainer strainers straining
-strains straitly straits stranded stranding strands strangely strangle strangled strangles strapped
+strains straitly straits stranded stranding strands strangely
+stranger strangest strangle strangled strangles strapped
 strapping straps strawed strawing straws strawy strayed strayer straying strays streaked streaker
-streakers streaking streaks streaky streamed streamer streamers streaming streams streets strengths
+streakers streakier streaking streaks streaky streamed
+streamer streamers streaming streams streets strengths
 stressed stresses stressing stretched stretches strewed strewer strewing strews stricter strictest
-strictly strider strides striding striker strikers strikes striking stringed stringer stringers
+strictly strider strides striding striker strikers
+strikes striking stringed stringer stringers stringier
 stringing strings stringy striped striper stripes stripier stripiest striping stripped stripping
-strips stripy strived striver strivers strives striving strobes stroked strokes stroking strolled
+strips stripy strived striver strivers strives striving
+strivings strobes stroked strokes stroking strolled
 stroller strollers strolling strolls stronger strongest strongly stropped stropping stroppy strops
 strudels struggled struggles strummed strummer strummers strumming strums struts strutted strutter
-strutting stubbed stubbier stubbiest stubbing stubbled stubbles stubbly stubby stubs stuccoed
+strutting stubbed stubbier stubbiest stubbing stubbled
+stubbles stubblier stubbly stubby stubs stuccoed
 stuccoes stuccoing studded studding students studied studier studiers studies studios studly studs
-studying stuffed stuffer stuffier stuffiest stuffily stuffing stuffs stuffy stumbled stumbles
+studying stuffed stuffer stuffier stuffiest stuffily
+stuffing stuffings stuffs stuffy stumbled stumbles
 stumbling stumped stumper stumpers stumpier stumpiest stumping stumps stumpy stunned stunner
 stunners stunning stuns stunted stunting stunts stupefied stupefies stupid stupider stupidest
 stupidly stupids stupors sturdier sturdiest sturdily sturgeons stuttered stutters styled styler
-stylers styles styling stylishly stylists stylized stylizes stylizing styluses stymied stymieing
+stylers styles styling stylings stylishly stylists
+stylized stylizes stylizing styluses stymied stymieing
 stymies suavely suaver suavest subbed subbing subdued subduer subdues subduing subjected subjects
 sublets sublimed sublimely sublimes subliming submerged submerges submits submitted submitter
 subplots subs subsets subsided subsides subsidies subsiding subsisted subsists subsoils subtexts
@@ -1842,11 +2131,14 @@ survivors suspected suspects suspended suspends sustained sustains sutured sutur
 svelter sveltest swabbed swabbing swabs swaddled swaddles swaddling swagged swaggered swaggers
 swagging swags swains swallowed swallows swamis swamped swampier swampiest swamping swamps swampy
 swanked swanker swankest swankier swankiest swankily swanking swanks swanky swanned swanning swans
-swapped swapper swappers swapping swaps swarded swards swarmed swarmer swarmers swarming swarms
+swapped swapper swappers swapping swaps swarded swards
+swarmed swarmer swarmers swarming swarms swarthier
 swatches swathed swathes swathing swaths swats swatted swatter swatters swatting swayed swaying
 sways swearer swearers swearing swears sweated sweater sweaters sweatier sweatiest sweatily sweating
-sweats sweaty sweeper sweepers sweeping sweeps sweetened sweetens sweeter sweetest sweeties sweetly
-sweets swelled sweller swellest swelling swells sweltered swelters swerved swerves swerving swifter
+sweats sweaty sweeper sweepers sweeping sweepings sweeps
+sweetened sweetens sweeter sweetest sweeties sweetly
+sweets swelled sweller swellest swelling swellings swells
+sweltered swelters swerved swerves swerving swifter
 swiftest swiftly swifts swifty swigged swigger swiggers swigging swigs swilled swilling swills
 swimmer swimmers swimming swims swimsuits swindled swindles swindling swines swinger swingers
 swingier swinging swings swingy swiped swipes swiping swirled swirlier swirliest swirling swirls
@@ -1858,28 +2150,34 @@ syringing syrups syrupy systems
 tabbed tabbies tabbing tabled tables tabletops tablets tabling tabloids tabooed tabooing taboos tabs
 tabularly tabulated tabulates tacitly tacked tacker tackers tackier tackiest tacking tackled tackler
 tacklers tackles tackling tacks tacky tacos tactfully tactics tactilely tadpoles taffetas taffies
-tagged tagger taggers tagging tags tailbacks tailed tailgated tailgates tailing tailored tailoring
+tagged tagger taggers tagging tags tailbacks tailed
+tailgated tailgates tailing tailings tailored tailoring
 tailors tailpipes tails tailspins tailwinds tainted tainting taints takeaways takeoffs takeouts
-takeovers taker takers takes taking talented talents tales talismans talked talker talkers talkier
+takeovers taker takers takes taking takings talented
+talents tales talismans talked talker talkers talkier
 talkiest talking talks talky taller tallest tallied tallier talliers tallies tallowy tallying
 taloned talons tamales tamarinds tamed tamely tamer tamers tames tamest taming tamped tampered
 tamperer tamperers tampering tampers tamping tamps tandems tangents tangibles tangibly tangier
 tangiest tangled tangles tangling tangoed tangoing tangos tangs tangy tankards tanked tanker tankers
 tankfuls tanking tanks tanned tanner tanneries tanners tannest tanning tannins tans tansies tantrums
-taped tapered taperer tapering tapers tapes taping tapiocas tapirs tapped tapper tappers tapping
+taped tapered taperer tapering tapers tapes taping tapings
+tapiocas tapirs tapped tapper tappers tapping tappings
 taproots taps tardier tardiest tardily tared tares targeted targeting targets tariffed tariffing
 tariffs taring tarmacs tarnished tarnishes tarns taros tarots tarps tarragons tarred tarried tarrier
 tarries tarriest tarring tarrying tars tartans tartars tarted tarter tartest tartier tartiest
 tartily tarting tartly tarts tarty tasked tasking tasks tasseled tasseling tasselled tassels tasted
-taster tasters tastes tastier tastiest tastily tasting tasty tattered tattering tatters tattled
+taster tasters tastes tastier tastiest tastily tasting
+tastings tasty tattered tattering tatters tattled
 tattler tattlers tattles tattling tattooed tattooer tattooers tattooing tattoos taunted taunter
 taunters taunting taunts tauter tautest tautly taverns tawdrier tawdriest tawdrily tawnier tawniest
 taxables taxably taxations taxed taxer taxers taxes taxicabs taxied taxiing taxing taxis taxpayers
-teacakes teacher teachers teaches teaching teacups teahouses teaks teals teamed teaming teammates
+teacakes teacher teachers teaches teaching teachings teacups
+teahouses teaks teals teamed teaming teammates
 teams teapots teardrops teared tearfully tearier teariest tearing tearooms tears teary teas teased
 teasels teaser teasers teases teasing teaspoons teatimes techs techy teddies tediously teed teeing
 teemed teeming teems teenaged teenier teeniest teens teepees tees teetered teetering teeters teethed
-teethes teething telegrams televised televises telexed telexes telexing teller tellers telling tells
+teethes teething telegrams televised televises telexed telexes
+telexing teller tellers telling tellings tells
 telltales telly temped tempered tempering tempers tempests temping templated templates temples
 tempos temps tempted tempter tempters tempting tempts tenably tenancies tenanted tenanting tenants
 tended tendered tenderer tenderest tendering tenderly tenders tending tendons tendrils tends
@@ -1894,12 +2192,15 @@ thatcher thatchers thatches thatching thawed thawing thaws theaters theatres the
 thematics themed themes theming theorems theories theorized theorizes therapies thermally thermals
 thermoses thespians thetas thickened thickens thicker thickest thicketed thickets thickly thieved
 thieving thighs thimbles things thingy thinker thinkers thinking thinks thinly thinned thinner
-thinners thinnest thinning thins thirdly thirds thirsted thirsting thirsts thirsty thirteens
+thinners thinnest thinning thinnings thins thirdly thirds
+thirsted thirstier thirsting thirsts thirsty thirteens
 thirties thistles thong thonged thongs thoraxes thorned thornier thorniest thorns thorny thoughts
 thous thousands thralled thralling thralls thrashed thrasher thrashers thrashes thrashing threaded
 threader threaders threading threads thready threatens threats threes threshed thresher threshers
-threshes threshing thrifts thrifty thrilled thriller thrillers thrilling thrills thrived thrives
-thriving throated throats throaty throbbed throbber throbbers throbbing throbs throned thrones
+threshes threshing thriftier thrifts thrifty thrilled
+thriller thrillers thrilling thrills thrived thrives
+thriving throated throatier throats throaty throbbed
+throbber throbbers throbbing throbs throned thrones
 thronged thronging throngs throttled throttles thrower throwers throwing throws thrummed thrumming
 thrums thrushes thruster thrusters thrusting thrusts thudded thudding thuds thug thugs thumbed
 thumbing thumbs thumped thumper thumping thumps thundered thunders thusly thwacked thwacker
@@ -1907,14 +2208,20 @@ thwackers thwacking thwacks thwarted thwarter thwarting thwarts thymes thyroids 
 ticker tickers ticketed ticketing tickets tickety ticking tickled tickler ticklers tickles tickling
 ticks tics tidally tidbits tided tides tidied tidier tidies tidiest tidily tiding tidying tied
 tiered tiers ties tiffed tiffing tiffs tigers tightened tightens tighter tightest tightly tights
-tightwads tigresses tildes tiled tiler tilers tiles tiling tilled tiller tillers tilling tills
-tilted tilters tilting tilts timbered timbering timbers timbres timed timelines timely timeouts
-timer timers times timider timidest timidly timing tinctured tinctures tines tinged tingeing tinges
-tinging tingled tingles tinglier tingliest tingling tingly tings tinier tiniest tinkered tinkerer
-tinkerers tinkering tinkers tinkled tinkles tinkling tinkly tinned tinnier tinniest tinnily tinning
+tightwads tigresses tildes tiled tiler tilers tiles
+tiling tilings tilled tiller tillers tilling tills
+tilted tilters tilting tilts timbered timbering timbers
+timbres timed timelier timeliest timelines timely timeouts
+timer timers times timider timidest timidly timing
+timings tinctured tinctures tines tinged tingeing tinges
+tinging tingled tingles tinglier tingliest tingling tinglings
+tingly tings tinier tiniest tinkered tinkerer
+tinkerers tinkering tinkers tinkled tinkles tinkling tinklings
+tinkly tinned tinnier tinniest tinnily tinning
 tinny tins tinseled tinseling tinselled tinselly tinsels tinsmiths tinted tinting tints tipped
 tipper tippers tipping tips tipsier tipsiest tipsily tiptoed tiptoeing tiptoes tiptops tirades tired
-tires tiring tissues titans tithed tither tithers tithes tithing titled titles titling tittered
+tires tiring tissues titans tithed tither tithers
+tithes tithing tithings titled titles titling tittered
 tittering titters tizzies toads toady toasted toaster toasters toastier toastiest toasting toasts
 toasty tobaccos toboggans toddies toddled toddler toddlers toddles toddling toed toeholds toeing
 toenails toes toffees tofus togaed togas toggled toggles toggling toiled toiler toilers toilet
@@ -1923,7 +2230,8 @@ tolling tolls tomahawks tomatoes tombed tombing tomboys tombs tomcats tomes tomo
 toner toners tones tonged tonging tongued tongues tonguing tonics tonier toniest toning tonnages
 tonner tonnes tons tonsils tony toolbars toolboxes tooled tooling toolkits tools tooted tooter
 tooters toothed toothier toothiest toothily toothy tooting toots topazes topcoats topiaries
-topically topics topknots topmasts topped topper toppers topping toppled topples toppling tops
+topically topics topknots topmasts topped topper toppers
+topping toppings toppled topples toppling tops
 topsails topsides topspins toques torched torches torching tormented torments tornadoes torpedoed
 torpedoes torpedos torpidly torpors torqued torques torquing torrents torridly torsos tortes
 tortillas tortoises torts torture tortured tortures torturing toruses tossed tosser tossers tosses
@@ -1933,12 +2241,15 @@ touchier touchiest touchily touching touchy toughed toughened toughens tougher t
 toughly toughs toupees toured tourer tourers touring tourisms tourists tourneyed tourneys tours
 tousled tousles tousling touted touter touting touts towards towboats towed toweled toweling
 towelled towelling towels towered towering towers towing towlines towns townships towpaths towropes
-tows toxics toxins toyed toying toys traced tracer tracers traces tracing tracked tracker trackers
+tows toxics toxins toyed toying toys traced tracer
+tracers traces tracing tracings tracked tracker trackers
 tracking tracks tractions tractors tracts traded trader traders trades trading traffics tragedies
-tragedy trailed trailer trailers trailing trails trained trainees trainer trainers training trains
+tragedy trailed trailer trailers trailing trails trained
+trainees trainer trainers training trainings trains
 traipsed traipses traipsing traitors traits trammed tramming tramped tramper trampers tramping
 trampled tramples trampling tramps trams tramways trances transacts transfers transited transits
-transmits transoms trapdoors trapezes trapped trapper trappers trapping traps trashed trashes
+transmits transoms trapdoors trapezes trapped trapper
+trappers trapping trappings traps trashed trashes
 trashier trashiest trashing trashy trauma traumas travailed travails traveled traveler travelers
 traveling travelled traveller travels traversed traverses trawled trawler trawlers trawling trawls
 trays treacly treading treadled treadles treadling treads treasons treasured treasures treated
@@ -1950,7 +2261,8 @@ triangles tribally tribes tribunals tribunes tributed tributes tricepses tricked
 trickier trickiest trickily tricking trickled trickles trickling tricks tricky tricycles tridents
 tried trier triers tries trifled trifler triflers trifles trifling triggered triggers trikes
 trilbies trilled trilling trillions trills trilogies trimly trimmed trimmer trimmers trimmest
-trimming trims trinities trinkets trios tripled triples triplets tripling triply tripods tripped
+trimming trimmings trims trinities trinkets trios tripled
+triples triplets tripling triply tripods tripped
 tripper trippers tripping trips triptychs tritely triter tritest triumphed triumphs trivets
 trivially trolled trolleys trolling trolls trombones trooped trooper troopers trooping troops tropes
 trophies tropics troths trots trotted trotter trotters trotting troubled troubles troubling troughs
@@ -1962,37 +2274,46 @@ trunking trunks trussed trusses trussing trusted trustees trustier trustiest tru
 truths trying tryouts trysted trysting trysts tsars tsunamis tubas tubbier tubbiest tubby tubed
 tubers tubes tubing tubs tucked tucker tuckers tucking tucks tufted tufter tufters tufting tufts
 tufty tugboats tugged tugging tugs tuitions tulips tulles tumbled tumbler tumblers tumbles tumbling
-tummies tumults tunas tundras tuned tunefully tuner tuners tunes tunics tuning tunneled tunneler
+tummies tumults tunas tundras tuned tunefully tuner
+tuners tunes tunics tuning tunings tunneled tunneler
 tunnelers tunneling tunnelled tunneller tunnels turbaned turbans turbines turbos turbots tureens
 turfed turfier turfiest turfing turfs turfy turgidly turkeys turmerics turmoils turncoats turned
-turner turners turning turnips turnkeys turnoffs turnouts turnovers turnpikes turns turreted turrets
+turner turners turning turnings turnips turnkeys turnoffs
+turnouts turnovers turnpikes turns turreted turrets
 turtles tusked tusker tuskers tusking tusks tussled tussles tussling tussocks tutored tutorials
 tutoring tutors tutus tuxedoes tuxedos twaddled twaddles twaddling twanged twangier twangiest
 twanging twangs twangy twas tweaked tweaker tweakers tweaking tweaks tweedier tweediest tweeds
 tweedy tweer tweest tweeted tweeter tweeters tweeting tweets twelfths twelves twenties twerps
 twiddled twiddles twiddling twiddly twigged twiggier twiggiest twigging twiggy twigs twilights
 twilled twilling twills twined twiner twiners twines twinged twinges twinging twining twinkled
-twinkles twinkling twinkly twinned twinning twins twirled twirler twirlers twirlier twirliest
+twinkles twinklier twinkling twinkly twinned twinning
+twins twirled twirler twirlers twirlier twirliest
 twirling twirls twirly twisted twister twisters twistier twistiest twisting twists twisty twitched
-twitches twitching twitchy twits twitted twittered twitters twitting twos twosomes tycoons tykes
+twitches twitchier twitching twitchy twits twitted twittered
+twitters twitting twos twosomes tycoons tykes
 typecasts typed typefaces types typesets typhoons typically typified typifies typifying typing
 typists typos tyrannies tyrants tyred tyres tyros tzars
 udders uglier ugliest uglily ugly ukuleles ulcer ulcers ultras umbers umbrages umbras umbrellas
 umlauted umlauting umlauts umpired umpires umpiring unawares unbarred unbarring unbars unbending
 unbends unbinding unbinds unblocked unblocks unbolted unbolting unbolts unbounded unbuckled
-unbuckles unburdens unbuttons uncannily uncapped uncapping uncaps unchained unchains uncivilly
+unbuckles unburdens unbuttons uncannier uncannily uncapped
+uncapping uncaps unchained unchains uncivilly
 unclasped unclasps uncleaned uncleanly uncleared unclearly uncles uncloaked uncloaks unclogged
 unclogs uncoiled uncoiling uncoils uncorked uncorking uncorks uncoupled uncouples uncouthly
 uncovered uncovers uncrossed uncrosses uncurled uncurling uncurls underarms undercuts underdogs
-undergoes underlies underseas undertows undoes undoing undressed undresses undulated undulates
+undergoes underlies underseas undertows undoes undoing
+undoings undressed undresses undulated undulates
 unearthed unearthly unearths uneasier uneasiest uneasily unequaled unequally unevenly unfairer
-unfairest unfairly unfastens unfits unfitted unfitting unfolded unfolding unfolds unfreezes unfurled
-unfurling unfurls unhanded unhanding unhands unhandy unhappily unhinged unhinges unhinging unhitched
+unfairest unfairly unfastens unfits unfitted unfitting
+unfolded unfolding unfolds unfreezes unfunnier unfurled
+unfurling unfurls unhanded unhanding unhands unhandy
+unhappier unhappily unhinged unhinges unhinging unhitched
 unhitches unholier unholiers unholiest unhooked unhooking unhooks unicorns unicycled unicycles
 unified unifier unifiers unifies uniformed uniformly uniforms unifying unions uniquely uniquer
 uniquest unisons united unites unities uniting units universes unjustly unkinder unkindest unkindly
 unknowns unlaced unlaces unlacing unlatched unlatches unlearned unlearns unleashed unleashes
-unlikely unloaded unloading unloads unlocked unlocking unlocks unluckily unmakes unmaking unmasked
+unlikely unloaded unloading unloads unlocked unlocking
+unlocks unluckier unluckily unmakes unmaking unmasked
 unmasking unmasks unnerved unnerves unnerving unpacked unpacker unpackers unpacking unpacks unpicked
 unpicking unpicks unpinned unpinning unpins unplugged unplugs unquietly unquoted unquotes unquoting
 unraveled unravels unresting unriper unripest unrolled unrolling unrolls unrulier unruliest
@@ -2028,7 +2349,8 @@ verities vernally versed verses versing versioned versions vertexes verticals ve
 vespers vessels vested vestiges vesting vestments vestries vests vetches veterans vetoed vetoes
 vetoing vets vetted vetting vexations vexed vexes vexing viably viaducts vials vibes vibrantly
 vibrated vibrates vibrating vibratos vicarages vicars viced viceroys vices vicing viciously victim
-victims victories victors videoed videoing videos vied vies viewed viewer viewers viewing views
+victims victories victors videoed videoing videos vied
+vies viewed viewer viewers viewing viewings views
 vigils vignetted vignettes vikings vilely viler vilest vilified vilifies vilifying villages villains
 villas vinegared vinegars vines vineyards vintages vintners vinyls violas violate violated violates
 violating violence violences violently violets violins viols vipers virally vireos virtually virtues
@@ -2043,30 +2365,40 @@ vulgarer vulgarest vulgarly vultures
 wackier wackiest wadded wadding waddled waddles waddling waddy waded wader waders wades wading wadis
 wads wafers waffled waffler wafflers waffles waffling wafted wafters wafting wafts waged wagered
 wagerer wagerers wagering wagers wages wagged wagging waggishly waggled waggles waggling waging
-wagoner wagoners wagons wags wagtails waifs wailed wailer wailers wailing wails wains wainscots
+wagoner wagoners wagons wags wagtails waifs wailed
+wailer wailers wailing wailings wails wains wainscots
 waisted waists waited waiter waiters waiting waits waived waiver waivers waives waiving waked
 wakefully wakened wakening wakens wakes waking waled wales waling walked walker walkers walking
 walkouts walkovers walks walkways wallabies walled wallets walleyed walleyes walling walloped
 walloping wallops wallowed wallowing wallows walls wally walnuts walruses waltzed waltzer waltzers
 waltzes waltzing wandered wanderer wanderers wandering wanders wands waned wanes wangled wangler
-wanglers wangles wangling waning wanted wanting wantoned wantoning wantonly wantons wants warbled
-warbler warblers warbles warbling warded wardens warder warders warding wardrobes wards wares
+wanglers wangles wangling waning wanner wannest wanted
+wanting wantoned wantoning wantonly wantons wants warbled
+warbler warblers warbles warbling warblings warded wardens
+warder warders warding wardrobes wards wares
 warhorses warier wariest warily warlocks warlords warmed warmer warmers warmest warming warmly warms
-warned warning warns warpaths warped warping warps warranted warrants warred warrens warring
+warned warning warnings warns warpaths warped warping
+warps warranted warrants warred warrens warring
 warriors wars warships warthogs wartier wartiest wartimes warts warty washables washbowls washed
-washer washers washes washier washiest washing washouts washrooms washtubs washy waspishly wasps
+washer washers washes washier washiest washing washings
+washouts washrooms washtubs washy waspishly wasps
 wassailed wassails wastages wasted waster wasters wastes wasting wastrels watchdogs watched watcher
-watchers watches watching waterbeds watered waterier wateriest watering waters waterways watery
+watchers watches watching waterbeds watered waterier
+wateriest watering waterings waters waterways watery
 wattages wattled wattles wattling watts wavebands waved waveforms wavelets wavered waverer waverers
 wavering wavers waves wavier waviest waving wavy waxed waxes waxier waxiest waxing waxwings waxworks
 waxy wayfarers waylayer waylayers waylaying waylays ways waysides waywardly weakened weakener
-weakeners weakening weakens weaker weakest weaklings weakly weals wealthy weaned weaners weaning
+weakeners weakening weakens weaker weakest weaklings weakly
+weals wealthier wealthy weaned weaners weaning
 weans weapon weaponed weaponing weapons wearables wearer wearers wearied wearier wearies weariest
 wearily wearing wears wearying weaseled weaseling weaselled weaselly weasels weathered weathers
-weaved weaver weavers weaves weaving webbed webbing webcams webcasts webs websites wedded wedder
-wedding wedged wedges wedging weds weeded weeder weeders weedier weediest weeding weeds weedy
+weaved weaver weavers weaves weaving weavings webbed webbing
+webbings webcams webcasts webs websites wedded wedder
+wedding weddings wedged wedges wedging weds weeded
+weeder weeders weedier weediest weeding weeds weedy
 weekdays weekended weekends weekly weeks weeper weepers weepier weepiest weepily weeping weeps weepy
-weevils wefts weighed weighing weighs weighted weighting weights weighty weirder weirdest weirdly
+weevils wefts weighed weighing weighs weighted weightier
+weighting weights weighty weirder weirdest weirdly
 weirdos weirs welcomed welcomely welcomes welcoming welded welder welders welding welds welfares
 welled wellheads welling wells welly welted weltered weltering welters welting welts wended wending
 wends wester westerns westwards wetlands wetly wets wetted wetter wetters wettest wetting whacked
@@ -2075,7 +2407,8 @@ wharfs whatnots whats wheatears wheedled wheedles wheedling wheeled wheeler whee
 wheeling wheels wheezed wheezes wheezier wheeziest wheezily wheezing wheezy whelked whelks whelped
 whelping whelps whens wheres wherries whets whetted whetting whiffed whiffing whiffs whiled whiles
 whiling whimpered whimpers whims whimsies whined whiner whiners whines whinier whiniest whining
-whinnied whinnies whinnying whiny whipcords whipped whipper whippers whippets whipping whips
+whinnied whinnies whinnying whiny whipcords whipped
+whipper whippers whippets whipping whippings whips
 whipsawed whipsaws whirled whirling whirls whirly whirred whirring whirs whisked whiskered whiskers
 whiskeys whiskies whisking whisks whispered whispers whistled whistles whistling whitecaps whited
 whitely whitened whitener whiteners whitening whitens whiteouts whiter whites whitest whiting whits
@@ -2088,12 +2421,15 @@ wigs wigwams wikis wildcats wilder wildest wildfires wilding wildly wilds wiled 
 wilier wiliest wilily wiling willed willfully willing willowed willowing willows willowy wills willy
 wilted wilting wilts wily wimped wimpier wimpiest wimping wimpled wimples wimpling wimps wimpy
 winced winces winched wincher winches winching wincing windbags windburns winded winder winders
-windfalls windier windiest windily winding windmills windowed windowing windows windpipes winds
+windfalls windier windiest windily winding windings
+windmills windowed windowing windows windpipes winds
 windsocks windsurfs windups windy wined wineries wines winged winger wingers winging wings wingspans
 wingtips winier winiest wining winked winker winkers winking winkled winkler winklers winkles
-winkling winks winner winners winning winnowed winnower winnowers winnowing winnows wins winsomely
+winkling winks winner winners winning winnings winnowed
+winnower winnowers winnowing winnows wins winsomely
 wintered winterer wintering winters wintrier wintriest winy wiped wiper wipers wipes wiping wired
-wirer wires wiretaps wirier wiriest wiring wiry wisdoms wiseacres wised wisely wiser wises wisest
+wirer wires wiretaps wirier wiriest wiring wirings wiry
+wisdoms wiseacres wised wisely wiser wises wisest
 wishbones wished wisher wishers wishes wishfully wishing wishy wising wisped wispier wispiest wisps
 wispy wisterias wistfully witched witches witching withdraws withed withered withering withers
 withholds withing witlessly witnessed witnesses wits witted witter witters wittier wittiest wittily
@@ -2103,22 +2439,30 @@ wondering wonders wonkier wonkiest wonks wonted wonting woodbines woodcocks wood
 woodenest woodenly woodier woodiest wooding woodlands woodpiles woods woodsheds woodsier woodsiest
 woodwinds woodworks woodworms woody wooed wooer wooers woofed woofer woofers woofing woofs wooing
 woolens woollens woollier woollies woolliest wools woos woozier wooziest woozily wordbooks worded
-wordier wordiest wordily wording wordplays words wordy workably workbooks workdays worked worker
-workers workflows working workloads workmates workouts workrooms works workshops worktops workups
-workweeks worldly worlds wormed wormer wormholes wormier wormiest worming worms wormwoods wormy
+wordier wordiest wordily wording wordings wordplays words
+wordy workably workbooks workdays worked worker
+workers workflows working workings workloads workmates
+workouts workrooms works workshops worktops workups
+workweeks worldlier worldly worlds wormed wormer wormholes
+wormier wormiest worming worms wormwoods wormy
 worried worrier worriers worries worrying worsened worsening worsens worshiped worships worsteds
 worsting worsts worthier worthiest worthily worthy woulds wounded wounder wounding wounds wracked
-wracking wracks wraiths wrangled wrangles wrangling wrapped wrapper wrappers wrapping wraps wreaked
+wracking wracks wraiths wrangled wrangles wrangling wrapped
+wrapper wrappers wrapping wrappings wraps wreaked
 wreaker wreaking wreaks wreathed wreathes wreathing wreaths wreckages wrecked wrecker wreckers
 wrecking wrecks wrenched wrenches wrenching wrens wrested wrester wresting wrestled wrestles
-wrestling wrests wretch wretched wretches wriggled wriggles wriggling wriggly wrights wringer
-wringers wringing wrings wrinkled wrinkles wrinkling wrinkly wrists writer writers writes writhed
-writhes writhing writing writs wronged wronger wrongest wronging wrongly wrongs
+wrestling wrests wretch wretched wretches wrier wriest
+wriggled wriggles wrigglier wriggling wriggly wrights wringer
+wringers wringing wrings wrinkled wrinkles wrinklier wrinkling
+wrinkly wrists writer writers writes writhed
+writhes writhing writing writings writs wronged wronger
+wrongest wronging wrongly wrongs wryer wryest
 xylems
 yachted yachters yachting yachts yahoos yakked yakking yaks yammered yammerer yammerers yammering
 yammers yams yanked yanking yanks yapped yapping yaps yardages yardarms yarded yards yarned yarning
 yarns yarrows yawls yawned yawner yawners yawning yawns yeahs yearbooks yearlings yearly yearned
-yearning yearns years yeasted yeastier yeastiest yeasting yeasts yeasty yelled yelling yellowed
+yearning yearnings yearns years yeasted yeastier yeastiest
+yeasting yeasts yeasty yelled yelling yellowed
 yellower yellowest yellowing yellows yellowy yells yelped yelping yelps yeomanly yetis yews yielded
 yielder yielders yielding yields yodeled yodeler yodelers yodeling yodelled yodeller yodellers
 yodelling yodels yogis yogurts yoked yokels yokes yoking yolked yolks younger youngest yours youths
