@@ -1,5 +1,5 @@
 import test_tabs { css, open_tab, role }
-import ../player { field, pair, patches, sew_child, verdict }
+import ../player { field, finish_alders, pair, patches, sew_child, verdict }
 
 with test_tabs
 
@@ -30,6 +30,26 @@ test "the hints finish a quilt that the player began, and count as help" {
   expect tab.name_of(css(".prize")) == "A white ribbon"
 }
 
+test "the hints finish a quilt that has cloth for just the two births that it needs" {
+  set_time_limit(120s)
+  tab = open_tab("/?family=yarrow")
+  sew_child(tab, "finch", "waffle", "awhile")
+  sew_child(tab, "pony", "waffle", "plow")
+  sew_child(tab, "studio", "awhile", "shadow")
+  sew_child(tab, "grove", "awhile", "where")
+  sew_child(tab, "pony", "where", "nephew")
+  sew_child(tab, "coral", "plow", "prowl")
+  for _ in 0..2 {
+    tab.click("Hint")
+    tab.click("Spell it for me")
+    tab.click("Sew the patch")
+  }
+
+  expect tab.is_visible("The Yarrow quilt is finished")
+  expect tab.texts(css(".count")) == ["8 of 8 patches sewn · par 5"]
+  expect tab.name_of(css(".prize")) == "A white ribbon"
+}
+
 test "a hint goes when the parents change" {
   tab = open_tab("/")
   tab.click("Hint")
@@ -45,6 +65,12 @@ test "a hint says so if there's too little cloth to finish" {
   expect tab.is_visible(
     "No way to finish was found with the cloth that’s left. Try unpicking a patch."
   )
+
+  // That wasn't help, so the quilt can still win a blue ribbon.
+  for _ in 0..6 { tab.click("Unpick") }
+  tab.click("Choose again")
+  finish_alders(tab)
+  expect tab.name_of(css(".prize")) == "A blue ribbon"
 }
 
 test "a couple's words are counted, and can be listed and picked from" {
