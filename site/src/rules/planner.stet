@@ -35,6 +35,13 @@ spec fn would_finish(family: Family, step: Step) -> Bool {
     and every heirloom in 0..heirloom_count { carries(pool.inherit(sources), heirloom) }
 }
 
+// `step` can be sewn, and then `last` would finish the quilt.
+spec fn would_finish_in_two(family: Family, step: Step, last: Step) -> Bool {
+  var next = family
+  next.sew(step.first, step.second, step.word) catch _ { return false }
+  would_finish(next, last)
+}
+
 // `legend` is a word that would finish the quilt. Children who have more of its letters are tried
 // first.
 pub fn plan(family: Family, legend: Str) -> Plan? {
@@ -47,6 +54,13 @@ pub fn plan(family: Family, legend: Str) -> Plan? {
   claim every step: Step {
     if would_finish(family, step) {
       result is some(found) and found.births == 1 and would_finish(family, found.next)
+    }
+  }
+
+  // Whenever two births could, there's a plan.
+  claim every step: Step {
+    every last: Step {
+      if would_finish_in_two(family, step, last) { result is not none }
     }
   }
 
