@@ -1,11 +1,10 @@
-// Looks ahead for a way to finish a quilt, from wherever the player has got to. The search keeps
-// only its most promising children, so it can miss a way that takes more than one birth. It only
-// ever proposes a birth, and `Family.sew` still decides.
+// Looks ahead for a way to finish a quilt, from wherever the player has got to. The long search
+// keeps only its most promising children, so it can miss a way that takes three births or more. It
+// only ever proposes a birth, and `Family.sew` still decides.
 import ./dictionary
+import ./endgame { finishing_births, linking_births, would_finish, would_finish_in_two }
 import ./family { Family, Step, most_births }
-import ./letters {
-  Letter, Pool, carries, heirloom_count, heirlooms, heirlooms_in, letters_in_common,
-}
+import ./letters { Letter, Pool, heirloom_count, heirlooms_in, letters_in_common }
 
 // These two set how wide the search is.
 const children_per_couple = 3
@@ -25,22 +24,6 @@ data Prospect { letters: List<Letter>, alphabet: Int, carried: Int, blood: Int, 
 
 // A child that isn't born yet remembers the first birth on the way to it.
 type Route = living(id: Int) | unborn(first_step: Step)
-
-// This birth is within the rules, and its child would have every heirloom.
-spec fn would_finish(family: Family, step: Step) -> Bool {
-  if family.pairing_refusal(step.first, step.second) is not none { return false }
-  pool = family.pool(step.first, step.second)
-  dictionary.all.has(step.word)
-    and pool.trace(step.word) is some(sources)
-    and every heirloom in 0..heirloom_count { carries(pool.inherit(sources), heirloom) }
-}
-
-// `step` can be sewn, and then `last` would finish the quilt.
-spec fn would_finish_in_two(family: Family, step: Step, last: Step) -> Bool {
-  var next = family
-  next.sew(step.first, step.second, step.word) catch _ { return false }
-  would_finish(next, last)
-}
 
 // `legend` is a word that would finish the quilt. Children who have more of its letters are tried
 // first.
@@ -62,12 +45,28 @@ pub fn plan(family: Family, legend: Str) -> Plan? {
     every last: Step {
       if would_finish_in_two(family, step, last) { result is not none }
     }
+  } by {
+    endgame.two_births_are_linked(family, step, last)
   }
 
   if family.is_finished() { return none }
   if finishing_births(family).min_by(step => finishing_rank(step.word, legend)) is some(next) {
     return Plan { next, births: 1 }
   }
+
+  if promising_plan(family, legend) is some(found) { return found }
+
+  if family.births() + 2 > most_births { return none }
+
+  // A less familiar word is the last resort.
+  var births = linking_births(family, dictionary.everyday)
+  if births.is_empty() { births = linking_births(family, dictionary.all) }
+  Plan { next: try births.min_by(step => linking_rank(family, step)), births: 2 }
+}
+
+// The long search, which only uses everyday words.
+fn promising_plan(family: Family, legend: Str) -> Plan? {
+  claim if result is some(found) { 1 <= found.births <= most_births - family.births() }
 
   candidates = candidates_by_heirlooms(family, legend)
 
@@ -86,58 +85,17 @@ pub fn plan(family: Family, legend: Str) -> Plan? {
   none
 }
 
-// Unlike the longer search, this tries every couple and every word.
-fn finishing_births(family: Family) -> List<Step> {
-  claim every step: Step { result.has(step) == would_finish(family, step) }
-
-  var found = List<Step>()
-  for first in 0..family.people.size {
-    invariant every step: Step {
-      found.has(step) == (would_finish(family, step) and step.first < first)
-    }
-
-    for second in 0..family.people.size {
-      invariant every step: Step {
-        is_tried = step.first < first or (step.first == first and step.second < second)
-        found.has(step) == (would_finish(family, step) and is_tried)
-      }
-
-      if family.pairing_refusal(first, second) is not none { continue }
-      words = finishing_words(family.pool(first, second), dictionary.all)
-      found.extend(words.map(word => Step { first, second, word }))
-    }
-  }
-
-  found
-}
-
-fn finishing_words(pool: Pool, words: [Text]) -> List<Text> {
-  claim every word: Text {
-    result.has(word) == (words.has(word) and keeps_all(pool, word))
-  }
-
-  if not has_all(pool.letters) { return [] }
-  words.filter(word => could_keep_all(pool, word) and keeps_all(pool, word))
-}
-
-fn has_all(letters: [Letter]) -> Bool { heirlooms.all(heirloom => carries(letters, heirloom)) }
-
-fn keeps_all(pool: Pool, word: Str) -> Bool {
-  pool.trace(word) is some(sources) and has_all(pool.inherit(sources))
-}
-
-// Rules out most words without tracing them.
-fn could_keep_all(pool: Pool, word: Str) -> Bool {
-  claim if keeps_all(pool, word) { result }
-
-  heirlooms.all(heirloom => {
-    pool.letters.any(letter => letter.heirloom == heirloom and word.bytes.has(letter.byte))
-  })
-}
-
 // An everyday word comes first, and then the one that's most like the legend.
 fn finishing_rank(word: Text, legend: Str) -> (Bool, Int, Int, Text) {
   (not dictionary.everyday.has(word), -letters_in_common(word, legend), word.size, word)
+}
+
+// A birth may drop an heirloom that the child's partner has too, but the bench warns of that. So
+// one that drops none comes first, and then a short word.
+fn linking_rank(family: Family, step: Step) -> (Bool, Int) {
+  pool = family.pool(step.first, step.second)
+  child = pool.inherit(pool.trace(step.word) else panic("a linking birth can be traced"))
+  (heirlooms_in(child) != heirlooms_in(pool.letters), step.word.size)
 }
 
 fn living(family: Family) -> List<Prospect> {

@@ -1,3 +1,4 @@
+import ./letters { Heirloom }
 import ./patterns
 import ./samples { Game, alders, begun }
 
@@ -25,12 +26,17 @@ test "there's no plan without enough cloth" {
   expect plan(family, "chimney") is none
 }
 
-// The plan for a family that has had these births.
-fn plan_after(surname: Str, births: [(Int, Int, Text)]) -> Plan? {
+fn game_after(surname: Str, births: [(Int, Int, Text)]) -> Game {
   pattern = patterns.find(surname) else panic("there's such a pattern")
   var family = pattern.start()
   for (first, second, word) in births { family.sew(first, second, word) }
-  plan(family, pattern.legend)
+  Game { pattern, family }
+}
+
+// The plan for a family that has had these births.
+fn plan_after(surname: Str, births: [(Int, Int, Text)]) -> Plan? {
+  game = game_after(surname, births)
+  plan(game.family, game.pattern.legend)
 }
 
 test "a hint finishes with distant relatives, who may pair up" {
@@ -52,9 +58,18 @@ test "a hint finishes with a less familiar word, when no everyday one will" {
   expect found == Plan { next: Step { first: 1, second: 12, word: "blocky" }, births: 1 }
 }
 
-// Takes every hint, and returns how many there were. Each has to be a legal birth that loses no
-// heirloom, and has to bring the end nearer, so that the first was true. Only the last may have a
-// word that isn't an everyday one, and only if none of those would finish.
+// The heirlooms that a birth's parents have, and its child wouldn't.
+fn dropped_by(family: Family, step: Step) -> List<Heirloom> {
+  var next = copy family
+  next.sew(step.first, step.second, step.word)
+  offered = heirlooms_in(family.pool(step.first, step.second).letters)
+  offered.filter(heirloom => not next.people[family.people.size].heirlooms().has(heirloom))
+}
+
+// Takes every hint, and returns how many there were. Each has to be a legal birth, and has to bring
+// the end nearer, so that the first was true. It has an everyday word and loses no heirloom, except
+// that the last may have another word if no everyday one would finish, and the one before it may
+// break either rule if there would otherwise be no hint.
 fn follow_hints(game: Game) -> Int {
   var family = copy game.family, promised: Int? = none
   while plan(family, game.pattern.legend) is some(found) {
@@ -62,14 +77,21 @@ fn follow_hints(game: Game) -> Int {
     promised = found.births
 
     step = found.next
-    offered = heirlooms_in(family.pool(step.first, step.second).letters)
-    if not dictionary.everyday.has(step.word) {
-      expect found.births == 1
-      expect not finishing_births(family).any(other => dictionary.everyday.has(other.word))
+    is_everyday = dictionary.everyday.has(step.word)
+    if found.births == 1 {
+      expect is_everyday
+        or not finishing_births(family).any(other => dictionary.everyday.has(other.word))
+    } else if not is_everyday or not dropped_by(family, step).is_empty() {
+      expect found.births == 2 and promising_plan(family, game.pattern.legend) is none
+      familiar = linking_births(family, dictionary.everyday)
+      expect is_everyday or familiar.is_empty()
+      rivals = if is_everyday { familiar } else { linking_births(family, dictionary.all) }
+      expect dropped_by(family, step).is_empty()
+        or rivals.all(other => not dropped_by(family, other).is_empty())
     }
 
     expect family.sew(step.first, step.second, step.word) succeeds
-    expect family.people.last()?.heirlooms() == offered
+    expect family.is_finished() == (found.births == 1)
   }
 
   if promised is some(births) {
@@ -96,4 +118,47 @@ test "the hints finish a quilt on its very last patch" {
   var family = alders()
   for _ in 0..5 { family.sew(0, 1, "spear") }
   expect follow_hints(Game { pattern: patterns.all[0], family }) == 3
+}
+
+fn expect_two_hints(game: Game, first_word: Str) {
+  expect plan(game.family, game.pattern.legend)?.next.word == first_word
+  expect follow_hints(game) == 2
+}
+
+test "two hints finish by way of distant relatives" {
+  births: List<(Int, Int, Text)> = [
+    (2, 3, "jerks"), (1, 10, "jeep"), (4, 11, "jape"), (6, 3, "rack"), (13, 5, "kola"),
+  ]
+  expect_two_hints(game_after("Rosenthal", births), "flack")
+}
+
+test "two hints finish by way of a less familiar word, when no everyday one will" {
+  game = game_after("Greenlee", [
+    (6, 3, "easy"),
+    (10, 5, "lace"),
+    (11, 2, "acme"),
+    (0, 12, "macaw"),
+    (0, 9, "wage"),
+    (14, 8, "wager"),
+  ])
+
+  expect_two_hints(game, "shiny")
+}
+
+test "two hints finish by dropping an heirloom that the last partner has too" {
+  game = game_after("Lindqvist", [
+    (0, 4, "orca"),
+    (2, 10, "acme"),
+    (11, 1, "camp"),
+    (12, 8, "clump"),
+    (5, 13, "pumice"),
+    (7, 14, "crimped"),
+  ])
+
+  expect_two_hints(game, "ankh")
+}
+
+test "with cloth for two births, a hint is legal and the hints finish the quilt" (seed: u32) {
+  set_time_limit(120s)
+  expect follow_hints(begun(seed, 6)) <= 2
 }

@@ -1,0 +1,297 @@
+// The last two births of a quilt. These searches try every couple and every word, so they miss
+// nothing.
+import ./dictionary
+import ./family { Family, Person, Step, most_births }
+import ./kinship
+import ./letters { Letter, Pool, carries, heirloom_count, heirlooms }
+
+part endgame_lemmas
+
+// This birth is within the rules, and its child would have every heirloom.
+pub spec fn would_finish(family: Family, step: Step) -> Bool {
+  if family.pairing_refusal(step.first, step.second) is not none { return false }
+  pool = family.pool(step.first, step.second)
+  dictionary.all.has(step.word)
+    and pool.trace(step.word) is some(sources)
+    and every heirloom in 0..heirloom_count { carries(pool.inherit(sources), heirloom) }
+}
+
+// These two births can be sewn in turn, and the quilt is then finished.
+pub spec fn would_finish_in_two(family: Family, step: Step, last: Step) -> Bool {
+  after(family, step) is some(next) and after(next, last) is some(end) and end.is_finished()
+}
+
+fn after(family: Family, step: Step) -> Family? {
+  var next = family
+  next.sew(step.first, step.second, step.word) catch _ { return none }
+  next
+}
+
+pub fn finishing_births(family: Family) -> List<Step> {
+  claim every step: Step { result.has(step) == would_finish(family, step) }
+
+  var found = List<Step>()
+  for first in 0..family.people.size {
+    invariant every step: Step {
+      found.has(step) == (would_finish(family, step) and step.first < first)
+    }
+
+    for second in 0..family.people.size {
+      invariant every step: Step {
+        is_tried = step.first < first or (step.first == first and step.second < second)
+        found.has(step) == (would_finish(family, step) and is_tried)
+      }
+
+      if family.pairing_refusal(first, second) is not none { continue }
+      words = finishing_words(family.pool(first, second), dictionary.all)
+      found.extend(words.map(word => Step { first, second, word }))
+    }
+  }
+
+  found
+}
+
+fn finishing_words(pool: Pool, words: [Text]) -> List<Text> {
+  claim every word: Text {
+    result.has(word) == (words.has(word) and keeps_all(pool, word))
+  }
+
+  if not has_all(pool.letters) { return [] }
+  prove every word: Text {
+    if keeps_all(pool, word) { could_keep_all(pool.letters, word) }
+  } by {
+    comes_from(pool, word, pool.letters)
+  }
+
+  words.filter(word => could_keep_all(pool.letters, word) and keeps_all(pool, word))
+}
+
+fn has_all(letters: [Letter]) -> Bool { heirlooms.all(heirloom => carries(letters, heirloom)) }
+
+fn keeps_all(pool: Pool, word: Str) -> Bool {
+  pool.trace(word) is some(sources) and has_all(pool.inherit(sources))
+}
+
+// Rules out most words without tracing them.
+fn could_keep_all(letters: [Letter], word: Str) -> Bool {
+  heirlooms.all(heirloom => {
+    letters.any(letter => letter.heirloom == heirloom and word.bytes.has(letter.byte))
+  })
+}
+
+// These two could have a last child with this word, with either as the first parent.
+spec fn finish_together(a: [Letter], b: [Letter], ending: Str) -> Bool {
+  any both: Pool {
+    (joins(both, a, b) or joins(both, b, a)) and keeps_all(both, ending)
+  }
+}
+
+spec fn joins(pool: Pool, first: [Letter], second: [Letter]) -> Bool {
+  pool.letters == first + second and pool.split == first.size
+}
+
+// The couple can have a child with this word, who could finish the quilt with `partner`.
+spec fn is_link(pool: Pool, word: Str, partner: [Letter], ending: Str) -> Bool {
+  pool.trace(word) is some(sources) and finish_together(pool.inherit(sources), partner, ending)
+}
+
+spec fn may_wed_child(family: Family, first: Int, second: Int, partner: Person) -> Bool {
+  (a, b) = (family.people[first], family.people[second])
+  not kinship.are_close(
+    kinship.lineage_of_child(family.people.size, a.lineage, b.lineage),
+    partner.lineage,
+  )
+}
+
+// What it takes for `step` to be the last birth but one, in terms of the family before it.
+spec fn leads_to(family: Family, step: Step, partner: Person, ending: Text) -> Bool {
+  family.pairing_refusal(step.first, step.second) is none
+    and may_wed_child(family, step.first, step.second, partner)
+    and dictionary.all.has(ending)
+    and spells_heirlooms(family, ending)
+    and is_link(family.pool(step.first, step.second), step.word, partner.letters, ending)
+}
+
+pub spec fn is_linking(family: Family, step: Step) -> Bool {
+  any partner in family.people {
+    any ending: Text { leads_to(family, step, partner, ending) }
+  }
+}
+
+// Someone that a child could pair up with, and the words that might be their last child.
+data Partner { letters: List<Letter>, endings: List<Text> }
+
+// The births with these words whose child could be a parent of the last one.
+pub fn linking_births(family: Family, words: [Text]) -> List<Step> {
+  claim every step: Step {
+    if words.has(step.word) and is_linking(family, step) { result.has(step) }
+  }
+
+  endings = possible_endings(family)
+  var found = List<Step>()
+  for first in 0..family.people.size {
+    invariant every step: Step {
+      if words.has(step.word) and is_linking(family, step) and step.first < first {
+        found.has(step)
+      }
+    }
+
+    for second in 0..family.people.size {
+      invariant every step: Step {
+        is_tried = step.first < first or (step.first == first and step.second < second)
+        if words.has(step.word) and is_linking(family, step) and is_tried { found.has(step) }
+      }
+
+      if family.pairing_refusal(first, second) is not none { continue }
+      linking = linking_words(family, first, second, words, endings)
+      found.extend(linking.map(word => Step { first, second, word }))
+    }
+  }
+
+  found
+}
+
+fn linking_words(
+  family: Family,
+  first: Int,
+  second: Int,
+  words: [Text],
+  endings: [Text],
+) -> List<Text> {
+  proved require every word in dictionary.all {
+    if spells_heirlooms(family, word) { endings.has(word) }
+  }
+
+  claim every word in words {
+    if is_linking(family, Step { first, second, word }) { result.has(word) }
+  }
+
+  partners =
+    family.people.filter_map(person => partner_of_child(family, first, second, person, endings))
+  prove every word: Text {
+    every person in family.people {
+      every ending: Text {
+        if leads_to(family, Step { first, second, word }, person, ending) {
+          any partner in partners {
+            partner.letters == person.letters and partner.endings.has(ending)
+          }
+        }
+      }
+    }
+  }
+
+  pool = family.pool(first, second)
+  found = children_for(pool, partners, words)
+  prove every word in words {
+    every person in family.people {
+      every ending: Text {
+        if leads_to(family, Step { first, second, word }, person, ending) { found.has(word) }
+      }
+    }
+  } by {
+    prove is_link(pool, word, person.letters, ending)
+    prove every partner in partners {
+      if partner.letters == person.letters and partner.endings.has(ending) {
+        is_link(pool, word, partner.letters, ending)
+      }
+    }
+  }
+
+  found
+}
+
+// The words that have every heirloom's spelling.
+fn possible_endings(family: Family) -> List<Text> {
+  claim every word in dictionary.all {
+    if spells_heirlooms(family, word) { result.has(word) }
+  }
+
+  treasures = family.people.flat_map(it => it.letters).filter(it => it.heirloom is not none)
+  dictionary.all.filter(word => could_keep_all(treasures, word))
+}
+
+spec fn spells_heirlooms(family: Family, word: Str) -> Bool {
+  every heirloom in heirlooms {
+    any person in family.people {
+      any letter in person.letters { letter.heirloom == heirloom and word.bytes.has(letter.byte) }
+    }
+  }
+}
+
+// Gives none if this person can't finish the quilt with any child of the couple.
+fn partner_of_child(
+  family: Family,
+  first: Int,
+  second: Int,
+  person: Person,
+  endings: [Text],
+) -> Partner? {
+  claim every word: Text {
+    every ending: Text {
+      if endings.has(ending) and leads_to(family, Step { first, second, word }, person, ending) {
+        result is some(partner)
+          and partner.letters == person.letters
+          and partner.endings.has(ending)
+      }
+    }
+  } by {
+    link_comes_from(
+      family.pool(first, second),
+      word,
+      person.letters,
+      ending,
+      family.people[first].letters + family.people[second].letters + person.letters,
+    )
+  }
+
+  (a, b) = (family.people[first], family.people[second])
+  all_three = a.letters + b.letters + person.letters
+  if not has_all(all_three) { return none }
+  lineage = kinship.lineage_of_child(family.people.size, a.lineage, b.lineage)
+  if kinship.between(lineage, person.lineage) is not none { return none }
+  within_reach = spellable(all_three, endings)
+  if within_reach.is_empty() { return none }
+  Partner { letters: person.letters, endings: within_reach }
+}
+
+// Those of these words that would let the couple's child finish the quilt with one of the partners.
+fn children_for(pool: Pool, partners: [Partner], words: [Text]) -> List<Text> {
+  claim every word in words {
+    every partner in partners {
+      every ending in partner.endings {
+        if is_link(pool, word, partner.letters, ending) { result.has(word) }
+      }
+    }
+  }
+
+  if partners.is_empty() { return [] }
+  spellable(pool.letters, words).filter(word => {
+    child = pool.inherit(pool.trace(word) else return false)
+    partners.any(partner => partner.can_finish_with(child))
+  })
+}
+
+fn Partner.can_finish_with(self, child: [Letter]) -> Bool {
+  claim every ending in @endings {
+    if finish_together(child, @letters, ending) { result }
+  }
+
+  not finishing_words(Pool(child, @letters), @endings).is_empty()
+    or not finishing_words(Pool(@letters, child), @endings).is_empty()
+}
+
+spec fn has_letters(letters: [Letter], word: Str) -> Bool {
+  every byte in word.bytes {
+    any letter in letters { letter.byte == byte }
+  }
+}
+
+// The words that use no other letters than these, however many times.
+fn spellable(letters: [Letter], words: [Text]) -> List<Text> {
+  claim every word: Text {
+    result.has(word) == (words.has(word) and has_letters(letters, word))
+  }
+
+  is_there = List.filled_by(256, byte => letters.any(letter => letter.byte == byte))
+  words.filter(word => word.bytes.all(byte => is_there[byte]))
+}
