@@ -59,8 +59,6 @@ fn finishing_words(pool: Pool, words: [Text]) -> List<Text> {
   if not has_all(pool.letters) { return [] }
   prove every word: Text {
     if keeps_all(pool, word) { could_keep_all(pool.letters, word) }
-  } by {
-    comes_from(pool, word, pool.letters)
   }
 
   words.filter(word => could_keep_all(pool.letters, word) and keeps_all(pool, word))
@@ -130,6 +128,7 @@ pub fn linking_births(family: Family, words: [Text]) -> List<Step> {
   endings = possible_endings(family)
   var found = List<Step>()
   for first in 0..family.people.size {
+    // Every couple with an earlier first parent has been tried.
     invariant every step: Step {
       if words.has(step.word) and is_linking(family, step) and step.first < first {
         found.has(step)
@@ -186,13 +185,6 @@ fn linking_words(
     every person in family.people {
       every ending: Text {
         if leads_to(family, Step { first, second, word }, person, ending) { found.has(word) }
-      }
-    }
-  } by {
-    prove is_link(pool, word, person.letters, ending)
-    prove every partner in partners {
-      if partner.letters == person.letters and partner.endings.has(ending) {
-        is_link(pool, word, partner.letters, ending)
       }
     }
   }

@@ -50,9 +50,6 @@ proof fn heirlooms_are_old(family: Family, next: Family, last: Step, both: Pool)
   claim spells_heirlooms(family, last.word)
 
   comes_from(both, last.word, both.letters)
-  prove every letter in both.letters {
-    any elder in family.people { elder.letters.has(letter) }
-  }
 }
 
 // All that these proofs need to know of `Family.sew`.
@@ -97,7 +94,6 @@ proof fn link_comes_from(pool: Pool, word: Str, partner: [Letter], ending: Str, 
 
   if pool.trace(word) is some(sources) {
     child = pool.inherit(sources)
-    prove every letter in child { row.has(letter) }
     prove every both: Pool {
       if (joins(both, child, partner) or joins(both, partner, child)) and keeps_all(both, ending) {
         has_all(row) and has_letters(row, ending) and could_keep_all(row, ending)
