@@ -1,0 +1,61 @@
+// Serves the built site, and drives it in Chromium, for what the page tests can't see.
+import { spawn } from "node:child_process"
+import { once } from "node:events"
+import { mkdtempSync, readFile, rmSync } from "node:fs"
+import { createServer } from "node:http"
+import { tmpdir } from "node:os"
+import { extname, join } from "node:path"
+import { setTimeout as sleep } from "node:timers/promises"
+
+const site = process.env.SITE ?? "site/dist"
+const types = { ".html": "text/html", ".css": "text/css", ".js": "text/javascript" }
+const server = createServer((request, response) => {
+  const file = join(site, request.url === "/" ? "index.html" : request.url)
+  response.setHeader("content-type", types[extname(file)] ?? "application/octet-stream")
+  readFile(file, (_, bytes) => response.end(bytes))
+}).listen(0, "127.0.0.1").unref()
+await once(server, "listening")
+
+const profile = mkdtempSync(join(tmpdir(), "quilt-"))
+const flags = ["--headless", "--no-sandbox", "--remote-debugging-pipe", `--user-data-dir=${profile}`]
+const stdio = ["ignore", "ignore", "ignore", "pipe", "pipe"]
+const browser = spawn(process.env.CHROME_PATH ?? "chromium", flags, { stdio, timeout: 60_000 })
+
+const waiting = []
+let unread = ""
+browser.stdio[4].on("data", text => {
+  const messages = (unread + text).split("\0")
+  unread = messages.pop()
+  for (const { id, result } of messages.map(it => JSON.parse(it))) waiting[id]?.(result)
+})
+
+const send = (method, params, sessionId) => new Promise(resolve => {
+  const id = waiting.push(resolve) - 1
+  browser.stdio[3].write(JSON.stringify({ id, method, params, sessionId }) + "\0")
+})
+
+const { targetId } = await send("Target.createTarget", { url: "about:blank" })
+const { sessionId } = await send("Target.attachToTarget", { targetId, flatten: true })
+export const ask = (method, params) => send(method, params, sessionId)
+export const run = async code => {
+  const call = { expression: `(${code})()`, returnByValue: true, awaitPromise: true }
+  return (await ask("Runtime.evaluate", call))?.result.value
+}
+
+await ask("Page.enable")
+
+// Opens the page with this chest saved, and waits until it's drawn.
+export async function open(chest) {
+  const source = `localStorage.chest = '${JSON.stringify(chest)}'`
+  const { identifier } = await ask("Page.addScriptToEvaluateOnNewDocument", { source })
+  await run(() => document.body.replaceChildren())
+  await ask("Page.navigate", { url: `http://127.0.0.1:${server.address().port}/` })
+  while (!(await run(() => document.querySelector(".toolbar") !== null))) await sleep(20)
+  await ask("Page.removeScriptToEvaluateOnNewDocument", { identifier })
+}
+
+export async function close() {
+  send("Browser.close")
+  await once(browser, "exit")
+  rmSync(profile, { recursive: true, force: true, maxRetries: 5 })
+}

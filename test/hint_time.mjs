@@ -1,0 +1,32 @@
+#!/usr/bin/env node
+// Checks that Hint answers within two seconds in Chromium. The page tests' clock stands still while
+// it thinks. These were among the slowest of 1,500 drawn positions, whose words were mostly long.
+import { close, open, run } from "./chromium.mjs"
+
+const positions = [
+  ["Quintero", "1 0 archly, 2 0 impeach, 3 2 preambled, 1 0 richly, 1 11 alchemy, 8 13 archly"],
+  ["Quintero", "7 3 blinders, 10 0 banished, 11 4 banished, 12 2 blemished"],
+  ["Underhill", "0 2 exploit, 8 10 exploit, 3 1 hydrates, 0 2 exploit, 9 13 export, 7 13 exploits"],
+  ["Yarrow", "3 6 oaken, 10 7 dankest, 5 10 rankle, 3 8 cloak"],
+]
+
+for (const [surname, steps] of positions) {
+  const births = steps.split(", ").map(step => step.split(" "))
+    .map(([first, second, word]) => ({ first: +first, second: +second, word }))
+  await open({ quilts: { [surname]: { births } }, last_opened: surname })
+
+  const [sewn, ms] = await run(async () => {
+    const start = performance.now()
+    document.querySelector(".toolbar button").click()
+    while (!/Try these two|No way to finish/.test(document.body.innerText)) {
+      await new Promise(requestAnimationFrame)
+    }
+
+    return [document.querySelectorAll(".squares .used").length, performance.now() - start]
+  })
+
+  console.log(`${surname}, with ${sewn} of its ${births.length} patches: ${Math.round(ms)} ms`)
+  if (sewn !== births.length || ms > 2000) process.exitCode = 1
+}
+
+await close()
