@@ -1,6 +1,9 @@
 // What becomes of the quilts when a save is damaged, or fails.
+import json
 import test_tabs { BrowserTab, css, open_blank_tab }
 import ./player { patches, sew_child }
+import ./rules/chest { Chest, Progress }
+import ./rules/family { Step }
 
 with test_tabs
 
@@ -70,4 +73,48 @@ test "a save with nothing that can be read says so" {
 test "a first visit and a sound save say nothing of damage" {
   tab = open_saved(each(none, some(chest_of([])), some(chest_of([alders]))))
   expect not tells_of_damage(tab)
+}
+
+type Scrap = nothing | brace | closing_brace | quote | comma | number | null | word
+
+table spelled(scrap: Scrap) -> Str {
+  :nothing       => ""
+  :brace         => "\{"
+  :closing_brace => "}"
+  :quote         => `"`
+  :comma         => ","
+  :number        => "1e99"
+  :null          => "null"
+  :word          => "gold"
+}
+
+// A quilt for each of these has patches, help and a ribbon.
+const surnames: List<Text> = ["Alder", "Nakamura", "Yarrow"]
+const first_words: List<Text> = ["chair", "braid", "phony"]
+
+test "whatever befalls one quilt's text, the others keep their patches, help and ribbons" (
+  which: u8,
+  start: u8,
+  length: u8,
+  scrap: Scrap,
+) {
+  set_time_limit(120s)
+  quilts = first_words.map(word => {
+    Progress { births: [Step { first: 0, second: 1, word }], had_help: true, best: :red }
+  })
+
+  var texts = quilts.map(quilt => json.encode(quilt))
+  hit = Int(which) % 3
+  from = Int(start) % texts[hit].size
+  to = min(from + Int(length) % 12, texts[hit].size)
+  texts[hit] = texts[hit][..from] + spelled(scrap) + texts[hit][to..]
+  tab = open_saved(chest_of(List.filled_by(3, at => "\"{surnames[at]}\":{texts[at]}")))
+  if json.try_decode<Progress>(texts[hit]) is none { expect tells_of_damage(tab) }
+
+  // This saves the chest again.
+  open_family(tab, "Birchall")
+  saved = json.decode<Chest>(tab.stored(:local, "chest") else "")
+  for at in 0..3 {
+    if at != hit { expect saved.quilts.get(surnames[at]) == quilts[at] }
+  }
 }
