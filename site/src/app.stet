@@ -36,6 +36,11 @@ view Page() {
     </header>
     <main>
       <div class="wall">
+        if game.is_cut_short {
+          <p class="alert warning" role="status">
+            "Part of the {game.pattern.surname} quilt couldn’t be restored."
+          </p>
+        }
         <Quilt key={game.pattern.surname} columns={@columns}/>
         <Toolbar/>
       </div>

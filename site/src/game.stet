@@ -6,13 +6,31 @@ import widgets/toasts
 import ./rules/draft
 import ./rules/chest { Chest }
 import ./rules/family { Refusal, Step }
+import ./rules/loading
 import ./rules/patterns { Pattern }
 import ./rules/planner
 import ./wording
 
 pub const word_field = "word"
 
-live saved = storage.slot("chest", Chest(), on.outside_change: check_bench())
+const chest_key = "chest"
+
+live saved = storage.slot(chest_key, Chest(), from_text: read_chest, on.outside_change: hear_other_tab())
+
+fn read_chest(text: Str) -> Chest? { loading.load(text).chest }
+
+task open_chest { tell_of_damage() }
+
+// This stays until it's dismissed, since the next save leaves out what couldn't be read.
+fn tell_of_damage() {
+  message = wording.damage(loading.load(Storage.get(:local, chest_key))) else return
+  toasts.show(message, kind: :warning, duration: 0s)
+}
+
+fn hear_other_tab() {
+  tell_of_damage()
+  check_bench()
+}
 
 pub live cedar_chest = @saved.value
 
@@ -22,6 +40,7 @@ pub var pattern =
 
 pub live progress = @cedar_chest.progress(@pattern)
 pub live family = @progress.replay(@pattern)
+pub live is_cut_short = @family.births() < @progress.births.size
 pub live ribbon = @progress.ribbon(@family, @pattern)
 
 // The ids of up to two people, who are always allowed to pair up.

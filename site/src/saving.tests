@@ -70,6 +70,27 @@ test "a save with nothing that can be read says so" {
   expect tab.is_visible("Nothing that was saved could be read, so every quilt starts as new.")
 }
 
+test "a save that ends early keeps the quilts before the break" {
+  text = chest_of([alders, gold_yarrows])
+  tab = open_saved(text[..text.size - 50])
+  expect tab.name_of(css(".prize")) == "A blue ribbon"
+  expect tab.is_visible("{yarrows_unread} The save was damaged, so some quilts may be missing.")
+}
+
+test "every quilt that can't be read is named, and the page opens where it was left" {
+  text = `{"quilts":{"Ellery":7,"Birchall":null,` + alders + `},"last_opened":"Juniper"}`
+  tab = open_saved(each(text, json.pretty(text)))
+  expect tab.is_visible("The Birchall and Ellery quilts couldn’t be read, so they start as new.")
+  expect tab.is_visible("The Juniper family")
+  open_family(tab, "Alder")
+  expect tab.name_of(css(".prize")) == "A blue ribbon"
+}
+
+test "damage outside the quilts costs none of them" {
+  tab = open_saved(`{"quilts":{` + alders + `},"last_opened":7}`)
+  expect tab.name_of(css(".prize")) == "A blue ribbon" and not tells_of_damage(tab)
+}
+
 test "a first visit and a sound save say nothing of damage" {
   tab = open_saved(each(none, some(chest_of([])), some(chest_of([alders]))))
   expect not tells_of_damage(tab)

@@ -2,6 +2,7 @@
 import ./rules/draft { Brood, Verdict }
 import ./rules/family { Family, Person, Refusal }
 import ./rules/letters { Heirloom }
+import ./rules/loading { Loaded }
 
 pub fn name(person: Person) -> Text { person.word.upper_ascii() }
 
@@ -75,6 +76,24 @@ pub fn prospects(brood: Brood, has_heirlooms: Bool) -> Text {
     1 => "{words}, and 1 keeps every heirloom."
     else => "{words}, and {keepers} keep every heirloom."
   }
+}
+
+// Says what couldn't be read of a save, if anything.
+pub fn damage(loaded: Loaded) -> Text? {
+  var sentences = List<Text>()
+  match loaded.unreadable {
+    [] => {}
+    [only] => sentences.push("The {only} quilt couldn’t be read, so it starts as new.")
+    else => sentences.push("The {listed(loaded.unreadable)} quilts couldn’t be read, so they start as new.")
+  }
+
+  if loaded.is_garbled and loaded.chest.quilts.is_empty() {
+    sentences.push("Nothing that was saved could be read, so every quilt starts as new.")
+  } else if loaded.is_garbled {
+    sentences.push("The save was damaged, so some quilts may be missing.")
+  }
+
+  if sentences.is_empty() { none } else { sentences.join(" ") }
 }
 
 pub fn judgment(births: Int, par: Int, had_help: Bool) -> Text {

@@ -62,7 +62,9 @@ spec fn is_within_rules(family: Family, step: Step) -> Bool {
     and family.pool(step.first, step.second).trace(step.word) is not none
 }
 
-pub fn Chest.new() -> Chest { Chest {} }
+pub fn Chest.new(quilts: Map<Text, Progress> = Map(), last_opened: Str = "") -> Chest {
+  Chest { quilts, last_opened }
+}
 
 pub fn Chest.progress(self, pattern: Pattern) -> Progress {
   @quilts.get(pattern.surname) else Progress {}
