@@ -1,6 +1,6 @@
 // What becomes of the quilts when a save is damaged, or fails.
 import json
-import test_tabs { BrowserTab, css, open_blank_tab }
+import test_tabs { BrowserTab, css, open_blank_tab, open_tab }
 import ./player { patches, sew_child }
 import ./rules/chest { Chest, Progress }
 import ./rules/family { Step }
@@ -138,4 +138,35 @@ test "whatever befalls one quilt's text, the others keep their patches, help and
   for at in 0..3 {
     if at != hit { expect saved.quilts.get(surnames[at]) == quilts[at] }
   }
+}
+
+const not_saved = "Your changes couldn't be saved on this device."
+const behind = "This quilt has changed in another tab. Have a look, and try again."
+
+test "a tab whose save failed saves its patches with its next change, beside another tab's" {
+  (one, two) = (open_tab("/?family=alder"), open_tab("/?family=yarrow"))
+  one.set_storage_full(true)
+  sew_child(one, "spice", "heart", "chair")
+  expect one.is_visible(not_saved)
+  one.set_storage_full(false)
+  sew_child(two, "finch", "grove", "choir")
+  sew_child(one, "lemon", "yarn", "money")
+  expect not one.is_visible(not_saved) and not one.is_visible(behind)
+
+  one.reload()
+  two.reload()
+  expect children(one) == ["CHAIR", "MONEY"] and children(two) == ["GROVE", "CHOIR"]
+}
+
+test "if both tabs changed a quilt, the saved one wins, and the other tab says so" {
+  (one, two) = (open_tab("/"), open_tab("/"))
+  one.set_storage_full(true)
+  sew_child(one, "spice", "heart", "chair")
+  one.set_storage_full(false)
+  sew_child(two, "lemon", "yarn", "money")
+  expect children(one) == ["MONEY"] and one.is_visible(behind)
+
+  sew_child(one, "spice", "heart", "spear")
+  one.reload()
+  expect children(one) == ["MONEY", "SPEAR"]
 }
