@@ -1,7 +1,7 @@
 // What becomes of the quilts when a save is damaged, or fails.
 import json
 import test_tabs { BrowserTab, css, open_blank_tab, open_tab }
-import ./player { patches, sew_child }
+import ./player { field, patches, sew_child }
 import ./rules/chest { Chest, Progress }
 import ./rules/family { Step }
 
@@ -169,4 +169,59 @@ test "if both tabs changed a quilt, the saved one wins, and the other tab says s
   sew_child(one, "spice", "heart", "spear")
   one.reload()
   expect children(one) == ["MONEY", "SPEAR"]
+}
+
+type Side = left | right
+type Move = sew(Side) | unpick(Side) | turn_page(Side) | fill_or_empty_storage
+type Moves = List<Move> where it.size <= 8
+
+// Each tab sews its own word from the first two ancestors, for the Alders and for the Yarrows.
+const families: List<Text> = ["Alder", "Yarrow"]
+const words_by_tab: List<List<Text>> = [["CHAIR", "PHONY"], ["SPEAR", "CHIP"]]
+
+test "two tabs agree with a plain model, while storage fills and empties" (moves: Moves) {
+  set_time_limit(120s)
+  tabs = [open_tab("/?family=alder"), open_tab("/?family=yarrow")]
+  var saved = List.filled(2, List<Text>()), is_full = false
+  var shown = List.filled(2, saved), open = [0, 1]
+
+  // The first tab begins with a patch that it couldn't save.
+  for move in [Move.fill_or_empty_storage, :sew(:left), :fill_or_empty_storage] + moves {
+    (:sew(side) | :unpick(side) | :turn_page(side)) = move else {
+      is_full = not is_full
+      tabs[0].set_storage_full(is_full)
+      continue
+    }
+
+    me = Int(side)
+    edit quilt = shown[me][open[me]]
+    if move is :sew(_) {
+      if quilt.size == 8 { continue }
+      quilt.push(words_by_tab[me][open[me]])
+      if tabs[me].is_visible("Choose again") { tabs[me].click("Choose again") }
+      for id in 0..2 { tabs[me].click(css("#person-{id}")) }
+      tabs[me].type(field, words_by_tab[me][open[me]])
+      tabs[me].click("Sew the patch")
+    } else if move is :unpick(_) {
+      if quilt.pop() is none { continue }
+      tabs[me].click("Unpick")
+    } else {
+      open[me] = 1 - open[me]
+      open_family(tabs[me], families[open[me]])
+    }
+
+    // A save has all of this tab's quilts, and the other tab takes those that it changed.
+    for at in 0..2 {
+      if is_full or saved[at] == shown[me][at] { continue }
+      saved[at] = shown[me][at]
+      shown[1 - me][at] = saved[at]
+    }
+
+    stored = json.decode<Chest>(tabs[0].stored(:local, "chest") else "\{}")
+    for at in 0..2 {
+      births = stored.quilts.get(families[at])?.births else []
+      expect births.map(step => step.word.upper_ascii()) == saved[at]
+      expect children(tabs[at]) == shown[at][open[at]]
+    }
+  }
 }
