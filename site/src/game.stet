@@ -6,7 +6,7 @@ import widgets/toasts
 import ./rules/draft
 import ./rules/chest { Chest }
 import ./rules/family { Refusal, Step }
-import ./rules/loading
+import ./rules/loading { Loaded }
 import ./rules/patterns { Pattern }
 import ./rules/planner
 import ./wording
@@ -15,28 +15,21 @@ pub const word_field = "word"
 
 const chest_key = "chest"
 
-live saved = storage.slot(chest_key, Chest(), from_text: read_chest, on.outside_change: hear_other_tab())
+// What storage held when this tab last looked, and the chest that's shown. They differ by any
+// changes that couldn't be saved.
+var stored = read_stored()
+pub var cedar_chest = @stored.chest
 
-fn read_chest(text: Str) -> Chest? { loading.load(text).chest }
+// The slot only writes, and says so if that fails. It can't be read from, since it stops following
+// storage after a failed save.
+live slot = storage.slot(chest_key, Chest())
+live other_tabs = storage.watch(chest_key, on.outside_change: catch_up())
 
 task open_chest { tell_of_damage() }
 
-// This stays until it's dismissed, since the next save leaves out what couldn't be read.
-fn tell_of_damage() {
-  message = wording.damage(loading.load(Storage.get(:local, chest_key))) else return
-  toasts.show(message, kind: :warning, duration: 0s)
-}
-
-fn hear_other_tab() {
-  tell_of_damage()
-  check_bench()
-}
-
-pub live cedar_chest = @saved.value
-
 // A link can name a family. Otherwise the page opens where it was left.
 pub var pattern =
-  patterns.find(router.query("family") else @saved.value.last_opened) else patterns.all[0]
+  patterns.find(router.query("family") else @cedar_chest.last_opened) else patterns.all[0]
 
 pub live progress = @cedar_chest.progress(@pattern)
 pub live family = @progress.replay(@pattern)
@@ -66,7 +59,9 @@ pub live review = @pool.map(both => draft.review(both, @word))
 pub fn open(chosen: Pattern) {
   clear_bench()
   @pattern = chosen
-  @saved.change(it => it.open(chosen))
+  catch_up()
+  @cedar_chest.open(chosen)
+  save()
   router.replace("?family={chosen.surname.lower_ascii()}")
 }
 
@@ -188,18 +183,56 @@ pub action start_over() {
 // Every change to the open quilt goes through here, and says whether it was made. It isn't if
 // another tab has saved patches that this one hasn't shown yet. Those are shown instead.
 fn change_quilt<E>(make_change: pure fn(edit Chest, Pattern) fails E) -> Bool fails E {
-  (sewing, seen) = (@pattern, @family.steps())
-  is_changed = @saved.change(it => {
-    if it.progress(sewing).replay(sewing).steps() != seen { return false }
-    make_change(edit it, sewing)
-    true
+  if not is_up_to_date() { return false }
+  make_change(edit @cedar_chest, @pattern)
+  save()
+  true
+}
+
+fn save() {
+  @slot.set(@cedar_chest)
+  if not @slot.has_failed { @stored = Loaded { chest: @cedar_chest } }
+}
+
+fn read_stored() -> Loaded { loading.load(Storage.get(:local, chest_key)) }
+
+// Catches up, and says whether the player had already seen the open quilt as it is.
+fn is_up_to_date() -> Bool {
+  seen = @family.steps()
+  if catch_up().has(@pattern) { return false }
+  if @family.steps() != seen { toasts.show(wording.changed_elsewhere(@pattern, @pattern)) }
+  @family.steps() == seen
+}
+
+// Takes in what other tabs have saved. Returns the quilts that this tab had changed too, in which
+// the saved patches have won.
+fn catch_up() -> ignorable List<Pattern> {
+  newest = read_stored()
+  if newest == @stored { return [] }
+
+  (shown, was_saved) = (@cedar_chest, @stored.chest)
+  @cedar_chest = shown.merged(was_saved, newest.chest)
+  @stored = newest
+  tell_of_damage()
+  check_bench()
+
+  overruled = patterns.all.filter(it => {
+    own = shown.progress(it)
+    own != was_saved.progress(it) and own != @cedar_chest.progress(it)
   })
 
-  if not is_changed {
-    toasts.show("This quilt has changed in another tab. Have a look, and try again.")
+  // Word of lost patches stays, since the player is probably in the other tab just now.
+  for it in overruled {
+    had_unsaved_patches = shown.progress(it).births != was_saved.progress(it).births
+    toasts.show(wording.changed_elsewhere(it, @pattern), duration: if had_unsaved_patches { 0s } else { 5s })
   }
 
-  is_changed
+  overruled
+}
+
+// This stays until it's dismissed, since the next save leaves out what couldn't be read.
+fn tell_of_damage() {
+  if wording.damage(@stored) is some(message) { toasts.show(message, kind: :warning, duration: 0s) }
 }
 
 pub fn clear_bench() {

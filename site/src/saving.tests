@@ -1,7 +1,8 @@
 // What becomes of the quilts when a save is damaged, or fails.
 import json
-import test_tabs { BrowserTab, css, open_blank_tab, open_tab }
-import ./player { field, patches, sew_child }
+import random
+import test_tabs { BrowserTab, css, open_blank_tab, open_tab, wait }
+import ./player { field, finish_alders, pair, patches, sew_child }
 import ./rules/chest { Chest, Progress }
 import ./rules/family { Step }
 
@@ -164,6 +165,9 @@ test "if both tabs changed a quilt, the saved one wins, and the other tab says s
   sew_child(one, "spice", "heart", "chair")
   one.set_storage_full(false)
   sew_child(two, "lemon", "yarn", "money")
+
+  // The player may be in the other tab for some time.
+  wait(1m)
   expect children(one) == ["MONEY"] and one.is_visible(behind)
 
   sew_child(one, "spice", "heart", "spear")
@@ -171,16 +175,61 @@ test "if both tabs changed a quilt, the saved one wins, and the other tab says s
   expect children(one) == ["MONEY", "SPEAR"]
 }
 
+test "a tab that missed the other's save learns of it at its next change" {
+  tab = open_tab("/")
+  tab.set_storage_full(true)
+  sew_child(tab, "spice", "heart", "spear")
+  tab.set_storage_full(false)
+  pair(tab, "yarn", "moss")
+  tab.type(field, "mayor")
+  tab.store(:local, "chest", chest_of([alders]), is_heard: false)
+  tab.click("Sew the patch")
+  expect children(tab) == ["CHAIR", "MONEY", "CHIMNEY"]
+  expect tab.screen().split_text(behind).list().size == 2
+  expect tab.stored(:local, "chest") == chest_of([alders])
+}
+
+test "a ribbon and a hint that weren't saved outlast the other tab's patches" {
+  (one, two) = (open_tab("/"), open_tab("/"))
+  one.set_storage_full(true)
+  one.click("Hint")
+  one.click("Choose again")
+  finish_alders(one)
+  open_family(one, "Yarrow")
+  one.set_storage_full(false)
+  sew_child(two, "spice", "heart", "spear")
+  expect one.is_visible("The Alder quilt has changed in another tab. Have a look, and try again.")
+
+  open_family(one, "Alder")
+  spear = Step { first: 0, second: 1, word: "spear" }
+  expect json.decode<Chest>(one.stored(:local, "chest") else "").quilts.get("Alder")
+    == Progress { births: [spear], had_help: true, best: :red }
+}
+
+test "damage that's found while the page is open is told before it's saved over" {
+  tab = open_tab("/")
+  tab.store(:local, "chest", chest_of([gold_yarrows]), is_heard: each(true, false))
+  sew_child(tab, "spice", "heart", "chair")
+  expect children(tab) == ["CHAIR"] and tab.screen().split_text(yarrows_unread).list().size == 2
+  expect tab.stored(:local, "chest.unread") == chest_of([gold_yarrows])
+}
+
 type Side = left | right
 type Move = sew(Side) | unpick(Side) | turn_page(Side) | fill_or_empty_storage
-type Moves = List<Move> where it.size <= 8
+
+const every_move: List<Move> = [
+  :sew(:left), :sew(:right), :unpick(:left), :unpick(:right), :turn_page(:left), :turn_page(:right),
+  :fill_or_empty_storage,
+]
 
 // Each tab sews its own word from the first two ancestors, for the Alders and for the Yarrows.
 const families: List<Text> = ["Alder", "Yarrow"]
-const words_by_tab: List<List<Text>> = [["CHAIR", "PHONY"], ["SPEAR", "CHIP"]]
+const words_by_tab: List<List<Text>> = [["CHAIR", "PHONY"], ["SPEAR", "PINCH"]]
 
-test "two tabs agree with a plain model, while storage fills and empties" (moves: Moves) {
+test "two tabs agree with a plain model, while storage fills and empties" {
   set_time_limit(120s)
+  var rng = random.new(each(0..12))
+  moves = List.filled_by(20, _ => every_move[rng.below(every_move.size)])
   tabs = [open_tab("/?family=alder"), open_tab("/?family=yarrow")]
   var saved = List.filled(2, List<Text>()), is_full = false
   var shown = List.filled(2, saved), open = [0, 1]

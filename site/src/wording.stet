@@ -3,6 +3,7 @@ import ./rules/draft { Brood, Verdict }
 import ./rules/family { Family, Person, Refusal }
 import ./rules/letters { Heirloom }
 import ./rules/loading { Loaded }
+import ./rules/patterns { Pattern }
 
 pub fn name(person: Person) -> Text { person.word.upper_ascii() }
 
@@ -76,6 +77,11 @@ pub fn prospects(brood: Brood, has_heirlooms: Bool) -> Text {
     1 => "{words}, and 1 keeps every heirloom."
     else => "{words}, and {keepers} keep every heirloom."
   }
+}
+
+pub fn changed_elsewhere(changed: Pattern, open: Pattern) -> Text {
+  quilt = if changed == open { "This quilt" } else { "The {changed.surname} quilt" }
+  "{quilt} has changed in another tab. Have a look, and try again."
 }
 
 // Says what couldn't be read of a save, if anything.

@@ -55,6 +55,13 @@ spec fn changes_only(before: Chest, after: Chest, pattern: Pattern, changed: Pro
   }
 }
 
+// Where two tabs changed a quilt, the saved patches win, but no ribbon is lost, nor any new help.
+spec fn wins_over(merged: Progress, saved: Progress, unsaved: Progress, base: Progress) -> Bool {
+  merged.births == saved.births
+    and worth(merged.best) == max(worth(saved.best), worth(unsaved.best))
+    and merged.had_help == (saved.had_help or (unsaved.had_help and not base.had_help))
+}
+
 // The couple may pair up, and the word is listed and can be traced to them.
 spec fn is_within_rules(family: Family, step: Step) -> Bool {
   family.pairing_refusal(step.first, step.second) is none
@@ -66,8 +73,42 @@ pub fn Chest.new(quilts: Map<Text, Progress> = Map(), last_opened: Str = "") -> 
   Chest { quilts, last_opened }
 }
 
-pub fn Chest.progress(self, pattern: Pattern) -> Progress {
-  @quilts.get(pattern.surname) else Progress {}
+pub fn Chest.progress(self, pattern: Pattern) -> Progress { @quilt(pattern.surname) }
+
+fn Chest.quilt(self, surname: Text) -> Progress { @quilts.get(surname) else Progress {} }
+
+// This chest once it has taken in what's `saved` now. It differs from `was_saved`, which is what
+// it last saw there, by the changes that couldn't be saved.
+pub fn Chest.merged(self, was_saved: Chest, saved: Chest) -> Chest {
+  // A quilt that has no unsaved change is as it's saved, and one that has nothing else is kept.
+  claim every surname: Text {
+    if not @quilts.has(surname) or @quilt(surname) == was_saved.quilt(surname) {
+      result.quilt(surname) == saved.quilt(surname)
+    } else if saved.quilt(surname) == was_saved.quilt(surname) {
+      result.quilt(surname) == @quilt(surname)
+    } else {
+      wins_over(result.quilt(surname), saved.quilt(surname), @quilt(surname), was_saved.quilt(surname))
+    }
+  }
+
+  var quilts = saved.quilts
+  for surname, own in @quilts {
+    (base, other) = (was_saved.quilt(surname), saved.quilt(surname))
+    if own == base { continue }
+    quilts[surname] = if other == base { own } else {
+      Progress {
+        births: other.births,
+        had_help: other.had_help or (own.had_help and not base.had_help),
+        best: better(other.best, own.best),
+      }
+    }
+  }
+
+  Chest { quilts, last_opened: saved.last_opened }
+}
+
+fn better(a: Ribbon?, b: Ribbon?) -> Ribbon? {
+  if a is some(first) and b is some(second) and Int(second) < Int(first) { b } else { a else b }
 }
 
 // The first pattern after this one that has no ribbon yet, going round to the start of the book.
@@ -140,8 +181,7 @@ pub fn Chest.sew(edit self, pattern: Pattern, step: Step) -> ignorable Family {
   edit progress = @quilts.get_or_insert(pattern.surname, Progress {})
   progress.births = family.steps()
   ribbon = progress.ribbon(family, pattern) else return family
-  if progress.best is some(so_far) and Int(so_far) <= Int(ribbon) { return family }
-  progress.best = ribbon
+  progress.best = better(progress.best, ribbon)
   family
 }
 
