@@ -58,6 +58,16 @@ test "a hint goes when the parents change" {
   expect tab.count(css(".clue")) == 0
 }
 
+test "a clue stays when another tab sews a different family" {
+  (one, two) = (open_tab("/?family=alder"), open_tab("/?family=yarrow"))
+  one.click("Hint")
+  clue = one.texts(css(".clue span"))
+  sew_child(two, "finch", "grove", "choir")
+  expect clue.size == 1 and one.texts(css(".clue span")) == clue
+  one.click("Spell it for me")
+  expect verdict(one) == "ETHIC inherits C and H."
+}
+
 test "a hint says so if there's too little cloth to finish" {
   tab = open_tab("/")
   for _ in 0..6 { sew_child(tab, "spice", "heart", "spear") }
