@@ -1,5 +1,7 @@
-import test_tabs { css, open_tab, role }
+import json
+import test_tabs { BrowserTab, css, open_tab, role }
 import ../player { field, finish_alders, pair, patches, sew_child, verdict }
+import ../rules/chest { Chest, Progress }
 
 with test_tabs
 
@@ -66,6 +68,36 @@ test "a clue stays when another tab sews a different family" {
   expect clue.size == 1 and one.texts(css(".clue span")) == clue
   one.click("Spell it for me")
   expect verdict(one) == "ETHIC inherits C and H."
+}
+
+test "whatever another tab does, a clue stays just as long as its own quilt is unchanged" {
+  set_time_limit(120s)
+  surname = each("alder", "yarrow")
+  (one, two) = (open_tab("/?family=alder"), open_tab("/?family={surname}"))
+  (first, second, word) = if surname == "alder" {
+    ("lemon", "yarn", "money")
+  } else {
+    ("finch", "grove", "choir")
+  }
+
+  sew_child(two, first, second, word)
+  one.click("Hint")
+  before = saved_alders(one)
+
+  match each("Sew the patch", "Unpick", "Hint", "Start over", "Pattern book") {
+    "Sew the patch" => sew_child(two, first, second, word)
+    "Start over" => for button in ["Start over", "Unpick it all"] { two.click(button) }
+    "Pattern book" => for target in ["Pattern book", css(".pattern strong", text: "Ellery")] {
+      two.click(target)
+    }
+    button => two.click(button)
+  }
+
+  expect one.count(css(".clue")) == if saved_alders(one) == before { 1 } else { 0 }
+}
+
+fn saved_alders(tab: BrowserTab) -> Progress? {
+  json.decode<Chest>(tab.stored(:local, "chest") else "").quilts.get("Alder")
 }
 
 test "a hint says so if there's too little cloth to finish" {
