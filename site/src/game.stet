@@ -214,7 +214,7 @@ fn catch_up() -> ignorable List<Pattern> {
   @cedar_chest = shown.merged(was_saved, newest.chest)
   @stored = newest
   tell_of_damage()
-  check_bench()
+  if @progress != shown.progress(@pattern) { check_bench() }
 
   overruled = patterns.all.filter(it => {
     own = shown.progress(it)
