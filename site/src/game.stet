@@ -224,7 +224,10 @@ fn catch_up() -> ignorable List<Pattern> {
   // Word of lost patches stays, since the player is probably in the other tab just now.
   for it in overruled {
     had_unsaved_patches = shown.progress(it).births != was_saved.progress(it).births
-    toasts.show(wording.changed_elsewhere(it, @pattern), duration: if had_unsaved_patches { 0s } else { 5s })
+    toasts.show(
+      wording.changed_elsewhere(it, @pattern),
+      duration: if had_unsaved_patches { 0s } else { 5s },
+    )
   }
 
   overruled

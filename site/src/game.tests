@@ -237,6 +237,17 @@ test "a hint in a tab that's behind doesn't choose people who are gone" {
   expect patches(tab).size == 4 and tab.is_visible("First parent")
 }
 
+test "a hint in a tab that's behind doesn't give up on a quilt that has since been unpicked" {
+  tab = open_tab("/")
+  save_unheard(tab, List.filled(6, spear))
+  tab.reload()
+  save_unheard(tab, [chair, money])
+  tab.click("Hint")
+  expect not tab.screen().contains("No way to finish")
+  expect patches(tab)[4..] == ["CHAIR", "MONEY"]
+  expect tab.is_visible("This quilt has changed in another tab. Have a look, and try again.")
+}
+
 test "a quilt can still be finished when the browser won't save it" {
   tab = open_tab("/")
   tab.set_storage_full(true)
