@@ -144,6 +144,8 @@ pub fn sew() {
 pub fn give_hint() {
   if @hint is some(step) {
     spell(step.word)
+  } else if not is_up_to_date() {
+    return
   } else if planner.plan(@family, @pattern.legend) is some(plan) {
     if not note_help() { return }
     @parents = [plan.next.first, plan.next.second]
