@@ -40,7 +40,7 @@ pub live ribbon = @progress.ribbon(@family, @pattern)
 pub var parents = List<Int>()
 pub var word = ""
 
-// The birth that a hint has pointed to. It's forgotten as soon as the parents change.
+// The birth that a hint has pointed to. It's forgotten when the parents or the quilt change.
 pub var hint: Step? = none
 
 tested claim match @parents {

@@ -90,7 +90,9 @@ pub fn damage(loaded: Loaded) -> Text? {
   match loaded.unreadable {
     [] => {}
     [only] => sentences.push("The {only} quilt couldn’t be read, so it starts as new.")
-    else => sentences.push("The {listed(loaded.unreadable)} quilts couldn’t be read, so they start as new.")
+    else => sentences.push(
+      "The {listed(loaded.unreadable)} quilts couldn’t be read, so they start as new."
+    )
   }
 
   if loaded.is_garbled and loaded.chest.quilts.is_empty() {

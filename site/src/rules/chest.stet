@@ -87,7 +87,12 @@ pub fn Chest.merged(self, was_saved: Chest, saved: Chest) -> Chest {
     } else if saved.quilt(surname) == was_saved.quilt(surname) {
       result.quilt(surname) == @quilt(surname)
     } else {
-      wins_over(result.quilt(surname), saved.quilt(surname), @quilt(surname), was_saved.quilt(surname))
+      wins_over(
+        result.quilt(surname),
+        saved.quilt(surname),
+        @quilt(surname),
+        was_saved.quilt(surname),
+      )
     }
   }
 
@@ -95,7 +100,9 @@ pub fn Chest.merged(self, was_saved: Chest, saved: Chest) -> Chest {
   for surname, own in @quilts {
     (base, other) = (was_saved.quilt(surname), saved.quilt(surname))
     if own == base { continue }
-    quilts[surname] = if other == base { own } else {
+    quilts[surname] = if other == base {
+      own
+    } else {
       Progress {
         births: other.births,
         had_help: other.had_help or (own.had_help and not base.had_help),

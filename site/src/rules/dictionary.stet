@@ -6,7 +6,7 @@ pub const longest_word = 9
 const everyday_text: Str = embed "words/everyday.txt"
 const others_text: Str = embed "words/others.txt"
 
-// Plain, familiar words. A hint suggests no other, unless only another would finish the quilt.
+// Plain, familiar words. A hint suggests no other, unless it needs one to finish the quilt.
 pub const everyday: List<Text> = split(everyday_text)
 
 // The others are plurals, past tenses and the like, and words that are too grim to suggest. They're

@@ -21,6 +21,7 @@ pub spec fn would_finish_in_two(family: Family, step: Step, last: Step) -> Bool 
   after(family, step) is some(next) and after(next, last) is some(end) and end.is_finished()
 }
 
+// This is for the claims, since a spec function can't assume that a call which edits will return.
 fn after(family: Family, step: Step) -> Family? {
   var next = family
   next.sew(step.first, step.second, step.word) catch _ { return none }
@@ -110,6 +111,7 @@ spec fn leads_to(family: Family, step: Step, partner: Person, ending: Text) -> B
     and is_link(family.pool(step.first, step.second), step.word, partner.letters, ending)
 }
 
+// The child of `step` could be a parent of the last child.
 pub spec fn is_linking(family: Family, step: Step) -> Bool {
   any partner in family.people {
     any ending: Text { leads_to(family, step, partner, ending) }
