@@ -58,10 +58,6 @@ fn finishing_words(pool: Pool, words: [Text]) -> List<Text> {
   }
 
   if not has_all(pool.letters) { return [] }
-  prove every word: Text {
-    if keeps_all(pool, word) { could_keep_all(pool.letters, word) }
-  }
-
   words.filter(word => could_keep_all(pool.letters, word) and keeps_all(pool, word))
 }
 
@@ -73,6 +69,10 @@ fn keeps_all(pool: Pool, word: Str) -> Bool {
 
 // Rules out most words without tracing them.
 fn could_keep_all(letters: [Letter], word: Str) -> Bool {
+  claim every pool: Pool {
+    if pool.letters == letters and keeps_all(pool, word) { result }
+  }
+
   heirlooms.all(heirloom => {
     letters.any(letter => letter.heirloom == heirloom and word.bytes.has(letter.byte))
   })
