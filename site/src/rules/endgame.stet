@@ -201,6 +201,18 @@ fn possible_endings(family: Family) -> List<Text> {
   }
 
   treasures = family.people.flat_map(it => it.letters).filter(it => it.heirloom is not none)
+
+  // These steps spare the prover a long search.
+  prove every person in family.people {
+    every letter in person.letters {
+      if letter.heirloom is not none { treasures.has(letter) }
+    }
+  }
+
+  prove every word: Text {
+    if spells_heirlooms(family, word) { could_keep_all(treasures, word) }
+  }
+
   dictionary.all.filter(word => could_keep_all(treasures, word))
 }
 
