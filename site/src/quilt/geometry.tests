@@ -1,3 +1,4 @@
+import ../rules/patterns
 import ../rules/samples { alders, grown, played, rejoined }
 import ./layout { arrange }
 
@@ -19,6 +20,40 @@ fn followed(sewn: [Thread], stitch: Stitch) -> List<Stitch> {
   followed(sewn, thread.from) + [stitch]
 }
 
+// Points all along a path, which are worked out from its text, as a browser would.
+fn points_on(path: Str) -> List<Point> {
+  var points = List<Point>()
+  for command in path.replace(" C", "|C").replace(" V", "|V").split('|') {
+    numbers = command[1..].words().list().map(it => it.to_float() else panic("{it} in {path}"))
+    from = points.last() else Point { x: numbers[0], y: numbers[1] }
+    for step in 0..=60 {
+      (t, u) = (F64(step) / 60.0, 1.0 - F64(step) / 60.0)
+      points.push(match numbers {
+        [y] => Point { x: from.x, y: u * from.y + t * y }
+        [x1, y1, x2, y2, x, y] => Point {
+          x: u * u * u * from.x + 3.0 * u * t * (u * x1 + t * x2) + t * t * t * x,
+          y: u * u * u * from.y + 3.0 * u * t * (u * y1 + t * y2) + t * t * t * y,
+        }
+        else => from
+      })
+    }
+  }
+
+  points
+}
+
+// The words whose labels a thread would touch if it were as thick as an heirloom's, from the top.
+fn words_touched(thread: Thread, family: Family, layout: Layout) -> List<Text> {
+  points = points_on(thread.path)
+  touched = layout.places.keys().filter(id => {
+    patch = corner(layout.places[id])
+    reach = label_width(family.people[id].word.size) / 2.0 + 4.75
+    points.any(it => (it.x - patch.x - 80.0).abs() < reach and (it.y - patch.y - 80.0).abs() < 21.0)
+  })
+
+  touched.sorted_by(id => layout.places[id].row).map(id => family.people[id].word)
+}
+
 fn expect_threaded(family: Family, columns: Int) {
   layout = arrange(family, columns)
   sewn = threads(family, layout)
@@ -35,6 +70,7 @@ fn expect_threaded(family: Family, columns: Int) {
     (from, to) = (middle_of(thread.from, family, layout), middle_of(thread.to, family, layout))
     expect thread.path.starts_with("M{from.x.to_fixed(1)} {from.y} ")
     expect thread.path.ends_with(" {to.x.to_fixed(1)} {to.y}")
+    expect words_touched(thread, family, layout) == [parent.word, child.word]
   }
 
   // Every heirloom on the quilt leads back to its ancestor, and goes on to a child or hangs loose.
@@ -80,4 +116,26 @@ test "an heirloom hangs loose until a child takes it up" {
   layout = arrange(family, 6)
   ends = loose_ends(family, layout, threads(family, layout))
   expect ends.map(end => (end.from.person, end.from.position)) == [(1, 0), (2, 2), (3, 0), (10, 0)]
+}
+
+test "P goes from PONY to NEPHEW without touching GROVE" {
+  var family = patterns.all[23].start()
+  for (first, second, word) in [
+    (1, 2, "awhile"), (0, 2, "plow"), (7, 10, "shadow"), (4, 10, "where"), (0, 13, "nephew"),
+    (5, 11, "prowl"),
+  ] {
+    family.sew(first, second, word)
+  }
+
+  columns = each(4, 6)
+  layout = arrange(family, columns)
+  to_p = threads(family, layout).filter(it => it.to.person == 14 and it.heirloom == 0)
+  expect to_p.map(it => words_touched(it, family, layout)) == [["pony", "nephew"]]
+  expect_threaded(family, columns)
+}
+
+test "threads find their way between rows that are full of long words" {
+  var family = alders()
+  for _ in 0..8 { family.sew(0, 1, "teachers") }
+  expect_threaded(family, each(4, 6))
 }

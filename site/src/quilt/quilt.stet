@@ -132,7 +132,7 @@ view HeirloomThread(thread: Thread) {
 view Label(person: Person) {
   size = person.word.size
   pitch = letter_width(size)
-  width = pitch * F64(size) + 16.0
+  width = geometry.label_width(size)
   (left, top) = ((patch_size - width) / 2.0, (patch_size - label_height) / 2.0)
 
   <rect class="label" x={left} y={top} width={width} height={label_height} rx="5"/>
