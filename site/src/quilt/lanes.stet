@@ -8,6 +8,9 @@ import ./layout { Layout }
 const lane_width = 4.0
 const clearance = 5.5
 
+// These run over the border on each side, and ease the crush when a row is full.
+const outer_lanes = 5
+
 // How far out of its way a thread goes to avoid each of these.
 const patch_toll = 70.0
 const plain_thread_toll = 30.0
@@ -18,7 +21,7 @@ pub type Lanes { tolls: List<List<F64?>> }
 
 pub fn Lanes.new(family: Family, layout: Layout) -> Lanes {
   count = (F64(layout.columns) * patch_size / lane_width).to_int() else panic("it's a small number")
-  var tolls = List.filled(layout.rows(), List.filled(count + 1, some(0.0)))
+  var tolls = List.filled(layout.rows(), List.filled(count + 1 + 2 * outer_lanes, some(0.0)))
   for id, place in layout.places {
     middle = corner(place).x + patch_size / 2.0
     reach = label_width(family.people[id].word.size) / 2.0 + clearance
@@ -35,7 +38,7 @@ pub fn Lanes.new(family: Family, layout: Layout) -> Lanes {
   Lanes { tolls }
 }
 
-fn x_of(lane: Int) -> F64 { F64(lane) * lane_width }
+fn x_of(lane: Int) -> F64 { F64(lane - outer_lanes) * lane_width }
 
 // Takes a lane in each row between these two, and returns where they are.
 pub fn Lanes.lay(
