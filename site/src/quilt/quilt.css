@@ -12,8 +12,9 @@
 .muslin { fill: #f3e9d3 }
 .wash { fill: #f7eedb; opacity: 0.5 }
 
-.thread path, .plain-thread { fill: none; stroke-linecap: round; pointer-events: none }
-.plain-thread { stroke: #5d4630; stroke-width: 1.1; stroke-dasharray: 3 4; opacity: 0.45 }
+.thread path, .plain-edge, .plain-thread { fill: none; stroke-linecap: round; pointer-events: none }
+.plain-edge { stroke: #fffaf0; stroke-width: 5; opacity: 0.85 }
+.plain-thread { stroke: #5d4630; stroke-width: 2 }
 .edge { stroke: #fffaf0; stroke-width: 9.5 }
 .strand { stroke: var(--thread); stroke-width: 5.5 }
 .twist { stroke: #fff; stroke-width: 1.4; stroke-dasharray: 3 7; opacity: 0.6 }
@@ -27,7 +28,7 @@
 text { fill: #33261c; font-family: var(--font-heading); font-weight: 700; text-anchor: middle }
 text.treasured { fill: #fff }
 
-.plain-thread.studied { stroke: #33261c; stroke-width: 2; stroke-dasharray: 6 3; opacity: 0.9 }
+.plain-thread.studied { stroke: #1c130c; stroke-width: 3.6 }
 
 .patch { outline: none; cursor: pointer }
 .veil { fill: #f3e9d3; opacity: 0; transition: opacity 0.2s }
@@ -49,7 +50,7 @@ text.treasured { fill: #fff }
 @media (prefers-reduced-motion: no-preference) {
   .sewn { transform-origin: 80px 80px; animation: lay 0.5s ease-out backwards }
   .edge, .strand { animation: draw 0.9s ease-in-out }
-  .twist, .plain-thread { animation: appear 1.3s ease-in }
+  .twist, .plain-edge, .plain-thread { animation: appear 1.3s ease-in }
   .loose .edge, .loose .strand { animation: draw 0.4s 0.8s ease-out backwards }
 }
 
