@@ -41,7 +41,7 @@ view Page() {
             "Part of the {game.pattern.surname} quilt couldn’t be restored."
           </p>
         }
-        <Quilt key={game.pattern.surname} columns={@columns}/>
+        <Quilt key={game.pattern.id()} columns={@columns}/>
         <Toolbar/>
       </div>
       <div class="table">

@@ -29,7 +29,7 @@ pub view PatternBook() {
       for chapter in Chapter.all {
         <h3>"{chapter.title} " <small>"Par {chapter.par}. {chapter.blurb}"</small></h3>
         <div class="patterns">
-          for index, pattern in patterns.all if pattern.chapter == chapter {
+          for index, pattern in patterns.all if pattern.source == :book(chapter) {
             <Card
               pattern={pattern}
               index={index}

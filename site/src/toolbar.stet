@@ -5,7 +5,7 @@ import ./rules/family { most_births }
 
 pub view Toolbar() {
   live births = game.family.births()
-  live par = game.pattern.chapter.par
+  live par = game.pattern.par()
   live is_new = @births == 0 and not game.progress.had_help
 
   <div class="toolbar">

@@ -19,21 +19,21 @@ pub table ribbon_for(is_within_par: Bool, had_help: Bool) -> Ribbon {
 pub data Progress { births: List<Step> = [], had_help: Bool = false, best: Ribbon? = none }
 Progress is Json
 
-// The quilts are kept by surname. Only the methods here can change one.
+// The quilts are kept by their patterns' ids. Only the methods here can change one.
 pub type Chest {
   pub readonly quilts: Map<Text, Progress> = Map(),
   pub readonly last_opened: Text = "",
 }
   // A ribbon is never taken away, or replaced by a worse one.
   claim every method {
-    every surname, was in old @quilts {
-      @quilts.get(surname) is some(now) and worth(now.best) >= worth(was.best)
+    every id, was in old @quilts {
+      @quilts.get(id) is some(now) and worth(now.best) >= worth(was.best)
     }
   }
   // Help is remembered until the quilt is started over.
   claim every method except [start_over] {
-    every surname, was in old @quilts {
-      if was.had_help { @quilts.get(surname) is some(now) and now.had_help }
+    every id, was in old @quilts {
+      if was.had_help { @quilts.get(id) is some(now) and now.had_help }
     }
   }
 
@@ -50,8 +50,8 @@ spec fn worth(ribbon: Ribbon?) -> Int {
 
 // This pattern's quilt is now `changed`, and every other one is as it was.
 spec fn changes_only(before: Chest, after: Chest, pattern: Pattern, changed: Progress) -> Bool {
-  after.quilts.get(pattern.surname) == changed and every surname: Text {
-    surname == pattern.surname or after.quilts.get(surname) == before.quilts.get(surname)
+  after.quilts.get(pattern.id()) == changed and every id: Text {
+    id == pattern.id() or after.quilts.get(id) == before.quilts.get(id)
   }
 }
 
@@ -73,34 +73,29 @@ pub fn Chest.new(quilts: Map<Text, Progress> = Map(), last_opened: Str = "") -> 
   Chest { quilts, last_opened }
 }
 
-pub fn Chest.progress(self, pattern: Pattern) -> Progress { @quilt(pattern.surname) }
+pub fn Chest.progress(self, pattern: Pattern) -> Progress { @quilt(pattern.id()) }
 
-fn Chest.quilt(self, surname: Text) -> Progress { @quilts.get(surname) else Progress {} }
+fn Chest.quilt(self, id: Text) -> Progress { @quilts.get(id) else Progress {} }
 
 // This chest once it has taken in what's `saved` now. It differs from `was_saved`, which is what
 // it last saw there, by the changes that couldn't be saved.
 pub fn Chest.merged(self, was_saved: Chest, saved: Chest) -> Chest {
   // A quilt that has no unsaved change is as it's saved, and one that has nothing else is kept.
-  claim every surname: Text {
-    if not @quilts.has(surname) or @quilt(surname) == was_saved.quilt(surname) {
-      result.quilt(surname) == saved.quilt(surname)
-    } else if saved.quilt(surname) == was_saved.quilt(surname) {
-      result.quilt(surname) == @quilt(surname)
+  claim every id: Text {
+    if not @quilts.has(id) or @quilt(id) == was_saved.quilt(id) {
+      result.quilt(id) == saved.quilt(id)
+    } else if saved.quilt(id) == was_saved.quilt(id) {
+      result.quilt(id) == @quilt(id)
     } else {
-      wins_over(
-        result.quilt(surname),
-        saved.quilt(surname),
-        @quilt(surname),
-        was_saved.quilt(surname),
-      )
+      wins_over(result.quilt(id), saved.quilt(id), @quilt(id), was_saved.quilt(id))
     }
   }
 
   var quilts = saved.quilts
-  for surname, own in @quilts {
-    (base, other) = (was_saved.quilt(surname), saved.quilt(surname))
+  for id, own in @quilts {
+    (base, other) = (was_saved.quilt(id), saved.quilt(id))
     if own == base { continue }
-    quilts[surname] = if other == base {
+    quilts[id] = if other == base {
       own
     } else {
       Progress {
@@ -147,7 +142,7 @@ pub fn Progress.replay(self, pattern: Pattern) -> Family {
 
 // The ribbon that this family wins, if it's finished.
 pub fn Progress.ribbon(self, family: Family, pattern: Pattern) -> Ribbon? {
-  spec is_over_par = family.births() > pattern.chapter.par
+  spec is_over_par = family.births() > pattern.par()
   claim (result is not none) == family.is_finished()
   claim if result is some(won) {
     (won == :blue) == (not is_over_par and not @had_help)
@@ -155,13 +150,13 @@ pub fn Progress.ribbon(self, family: Family, pattern: Pattern) -> Ribbon? {
   }
 
   if not family.is_finished() { return none }
-  ribbon_for(family.births() <= pattern.chapter.par, @had_help)
+  ribbon_for(family.births() <= pattern.par(), @had_help)
 }
 
 pub fn Chest.open(edit self, pattern: Pattern) {
-  claim identical(@quilts, old @quilts) and @last_opened == pattern.surname
+  claim identical(@quilts, old @quilts) and @last_opened == pattern.id()
 
-  @last_opened = pattern.surname
+  @last_opened = pattern.id()
 }
 
 // Adds a birth to the quilt that's saved, and keeps its ribbon if that's the best so far. Returns
@@ -185,7 +180,7 @@ pub fn Chest.sew(edit self, pattern: Pattern, step: Step) -> ignorable Family {
   family.sew(step.first, step.second, step.word)
 
   @open(pattern)
-  edit progress = @quilts.get_or_insert(pattern.surname, Progress {})
+  edit progress = @quilts.get_or_insert(pattern.id(), Progress {})
   progress.births = family.steps()
   ribbon = progress.ribbon(family, pattern) else return family
   progress.best = better(progress.best, ribbon)
@@ -202,7 +197,7 @@ pub fn Chest.unpick(edit self, pattern: Pattern) {
   var births = @progress(pattern).replay(pattern).steps()
   _ = births.pop()
   @open(pattern)
-  @quilts.get_or_insert(pattern.surname, Progress {}).births = births
+  @quilts.get_or_insert(pattern.id(), Progress {}).births = births
 }
 
 pub fn Chest.note_help(edit self, pattern: Pattern) {
@@ -210,12 +205,12 @@ pub fn Chest.note_help(edit self, pattern: Pattern) {
   claim changes_only(old self, self, pattern, Progress { ..was, had_help: true })
 
   @open(pattern)
-  @quilts.get_or_insert(pattern.surname, Progress {}).had_help = true
+  @quilts.get_or_insert(pattern.id(), Progress {}).had_help = true
 }
 
 pub fn Chest.start_over(edit self, pattern: Pattern) {
   claim changes_only(old self, self, pattern, Progress { best: (old self).progress(pattern).best })
 
   @open(pattern)
-  @quilts[pattern.surname] = Progress { best: @progress(pattern).best }
+  @quilts[pattern.id()] = Progress { best: @progress(pattern).best }
 }

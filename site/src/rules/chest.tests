@@ -72,9 +72,16 @@ test "the book keeps the better of two ribbons, whichever was won first" {
   expect chest.progress(pattern).best == best and chest.progress(patterns.all[1]) == Progress {}
 }
 
+test "a made family has its own quilt and par, even if it's called Alder" {
+  (book, own) = (patterns.all[0], Pattern { ..patterns.all[0], source: :made("its code", 4) })
+  var chest = Chest()
+  for step in finished_alders(spare: 1).steps() { chest.sew(own, step) }
+  expect chest.progress(own).best == :blue and chest.progress(book) == Progress {}
+}
+
 test "par is three, four or five by chapter, and a quilt that beats it is within it" {
   expect patterns.Chapter.all.map(chapter => chapter.par) == [3, 4, 5]
-  easy = Pattern { ..patterns.all[0], chapter: :lap }
+  easy = Pattern { ..patterns.all[0], source: :book(:lap) }
   ribbons = [0, 1, 2].map(spare => Progress {}.ribbon(finished_alders(spare), easy))
   expect ribbons == [some(Ribbon.blue), some(:blue), some(:red)]
 }

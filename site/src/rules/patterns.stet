@@ -1,4 +1,4 @@
-// The pattern book: every quilt that can be sewn.
+// What a quilt is sewn from, and the 24 patterns that come with the book.
 import ./family { Ancestor, Family }
 import ./letters { Letter, heirlooms }
 
@@ -9,15 +9,30 @@ pub table Chapter | title: Str    | blurb: Str                                  
   bed             | "Bed quilts"  | "Long words, more newcomers, and some looking ahead." | 5
 }
 
+// A family that a player made has a code of its own, since it may share its surname with any other.
+pub type Source = book(Chapter) | made(code: Text, par: Int)
+
 // The capital in each ancestor is its treasured letter. `legend` is one word that can carry all
-// four, and `riddle` is its clue. Saved quilts and links go by `surname`.
+// four, and `riddle` is its clue, which is empty if there's none.
 pub data Pattern {
   key surname: Text,
-  chapter: Chapter,
+  source: Source,
   ancestors: Text,
   newcomers: Text,
   legend: Text,
   riddle: Text,
+}
+
+// What its quilt is saved under.
+pub fn Pattern.id(self) -> Text {
+  if @source is :made(code, _) { code } else { @surname }
+}
+
+pub fn Pattern.par(self) -> Int {
+  match @source {
+    :book(chapter) => chapter.par
+    :made(_, par) => par
+  }
 }
 
 pub fn Pattern.start(self) -> Family {
@@ -62,7 +77,7 @@ pub fn find(surname: Str) -> read Pattern? {
 pub const all: List<Pattern> = [
   Pattern {
     surname: "Alder",
-    chapter: :crib,
+    source: :book(:crib),
     ancestors: "spiCe Heart leMon Yarn",
     newcomers: "button baker arrow linen saddle moss",
     legend: "chimney",
@@ -70,7 +85,7 @@ pub const all: List<Pattern> = [
   },
   Pattern {
     surname: "Birchall",
-    chapter: :crib,
+    source: :book(:crib),
     ancestors: "sHore lilaC sKate peonY",
     newcomers: "azure studio slate button knot tiger",
     legend: "hockey",
@@ -78,7 +93,7 @@ pub const all: List<Pattern> = [
   },
   Pattern {
     surname: "Calloway",
-    chapter: :crib,
+    source: :book(:crib),
     ancestors: "anChor floWer Bridle storY",
     newcomers: "angel crust igloo foal star toast",
     legend: "cowboy",
@@ -86,7 +101,7 @@ pub const all: List<Pattern> = [
   },
   Pattern {
     surname: "Dunmore",
-    chapter: :crib,
+    source: :book(:crib),
     ancestors: "Kettle Crust Honey asPen",
     newcomers: "bagel aunt amber grove pony broom",
     legend: "ketchup",
@@ -94,7 +109,7 @@ pub const all: List<Pattern> = [
   },
   Pattern {
     surname: "Ellery",
-    chapter: :crib,
+    source: :book(:crib),
     ancestors: "Pasta Heron sWan daisY",
     newcomers: "otter cello wool garnet lilac fudge",
     legend: "pathway",
@@ -102,7 +117,7 @@ pub const all: List<Pattern> = [
   },
   Pattern {
     surname: "Fairweather",
-    chapter: :crib,
+    source: :book(:crib),
     ancestors: "Julep anChor storK honeY",
     newcomers: "oasis home flax holly exit heron",
     legend: "jockey",
@@ -110,7 +125,7 @@ pub const all: List<Pattern> = [
   },
   Pattern {
     surname: "Greenlee",
-    chapter: :crib,
+    source: :book(:crib),
     ancestors: "jigsaW cHair Mitten pansY",
     newcomers: "wagon fleece extra quill creek lake",
     legend: "whimsy",
@@ -118,7 +133,7 @@ pub const all: List<Pattern> = [
   },
   Pattern {
     surname: "Hartwell",
-    chapter: :crib,
+    source: :book(:crib),
     ancestors: "House autuMn Blouse fudGe",
     newcomers: "apple anchor tassel lake raisin felt",
     legend: "humbug",
@@ -126,7 +141,7 @@ pub const all: List<Pattern> = [
   },
   Pattern {
     surname: "Ibarra",
-    chapter: :lap,
+    source: :book(:lap),
     ancestors: "Crust Meadow Pear Flower",
     newcomers: "seal robin mint lodge briar nest",
     legend: "campfire",
@@ -134,7 +149,7 @@ pub const all: List<Pattern> = [
   },
   Pattern {
     surname: "Juniper",
-    chapter: :lap,
+    source: :book(:lap),
     ancestors: "tHorn Moss pilloW storK",
     newcomers: "turnip violet flame linnet flint scone",
     legend: "homework",
@@ -142,7 +157,7 @@ pub const all: List<Pattern> = [
   },
   Pattern {
     surname: "Kowalski",
-    chapter: :lap,
+    source: :book(:lap),
     ancestors: "Jeans Clay larK turniP",
     newcomers: "foal otter corn wren radio tailor",
     legend: "jackpot",
@@ -150,7 +165,7 @@ pub const all: List<Pattern> = [
   },
   Pattern {
     surname: "Lindqvist",
-    chapter: :lap,
+    source: :book(:lap),
     ancestors: "Chair Pansy Melon Knit",
     newcomers: "toast icicle tundra desert jungle bunny",
     legend: "chipmunk",
@@ -158,7 +173,7 @@ pub const all: List<Pattern> = [
   },
   Pattern {
     surname: "Marchetti",
-    chapter: :lap,
+    source: :book(:lap),
     ancestors: "maZe Pasta Home candY",
     newcomers: "marble garden rose quail thorn sofa",
     legend: "zephyr",
@@ -166,7 +181,7 @@ pub const all: List<Pattern> = [
   },
   Pattern {
     surname: "Nakamura",
-    chapter: :lap,
+    source: :book(:lap),
     ancestors: "Bird oCean Knot Yodel",
     newcomers: "paddle fiesta pansy sleet wheel plum",
     legend: "backyard",
@@ -174,7 +189,7 @@ pub const all: List<Pattern> = [
   },
   Pattern {
     surname: "Okafor",
-    chapter: :lap,
+    source: :book(:lap),
     ancestors: "Melon Violet finCh brooK",
     newcomers: "lemon rain ladder statue judge foal",
     legend: "maverick",
@@ -182,7 +197,7 @@ pub const all: List<Pattern> = [
   },
   Pattern {
     surname: "Pemberton",
-    chapter: :lap,
+    source: :book(:lap),
     ancestors: "Felt eXtra Gold Vine",
     newcomers: "moon opal ocean mirror voice story",
     legend: "foxglove",
@@ -190,7 +205,7 @@ pub const all: List<Pattern> = [
   },
   Pattern {
     surname: "Quintero",
-    chapter: :bed,
+    source: :book(:bed),
     ancestors: "cHair lYnx Maple Bridle",
     newcomers: "toast knit cabin scone rain parrot",
     legend: "honeycomb",
@@ -198,7 +213,7 @@ pub const all: List<Pattern> = [
   },
   Pattern {
     surname: "Rosenthal",
-    chapter: :bed,
+    source: :book(:bed),
     ancestors: "Flint Peony Joust creeK",
     newcomers: "bean loom farm cradle sailor cocoa",
     legend: "flapjack",
@@ -206,7 +221,7 @@ pub const all: List<Pattern> = [
   },
   Pattern {
     surname: "Sandoval",
-    chapter: :bed,
+    source: :book(:bed),
     ancestors: "Boot Knit ancHor Flint",
     newcomers: "oasis stork apron moss ladder lasso",
     legend: "bookshelf",
@@ -214,7 +229,7 @@ pub const all: List<Pattern> = [
   },
   Pattern {
     surname: "Thackeray",
-    chapter: :bed,
+    source: :book(:bed),
     ancestors: "Jeans creeK timBer siXty",
     newcomers: "nutmeg pebble laurel clover felt fruit",
     legend: "jukebox",
@@ -222,7 +237,7 @@ pub const all: List<Pattern> = [
   },
   Pattern {
     surname: "Underhill",
-    chapter: :bed,
+    source: :book(:bed),
     ancestors: "eXtra daisY Pillow eartH",
     newcomers: "pearl olive autumn sunset voice brook",
     legend: "xylophone",
@@ -230,7 +245,7 @@ pub const all: List<Pattern> = [
   },
   Pattern {
     surname: "Vasquez",
-    chapter: :bed,
+    source: :book(:bed),
     ancestors: "Barley Koala tWine Hazel",
     newcomers: "cradle autumn onion walnut cello linen",
     legend: "buckwheat",
@@ -238,7 +253,7 @@ pub const all: List<Pattern> = [
   },
   Pattern {
     surname: "Whitlock",
-    chapter: :bed,
+    source: :book(:bed),
     ancestors: "Jungle berrY Farm House",
     newcomers: "ribbon spice home butter kettle ladle",
     legend: "jellyfish",
@@ -246,7 +261,7 @@ pub const all: List<Pattern> = [
   },
   Pattern {
     surname: "Yarrow",
-    chapter: :bed,
+    source: :book(:bed),
     ancestors: "Pony fincH Waffle caKe",
     newcomers: "grove coral ocean studio foal skate",
     legend: "patchwork",

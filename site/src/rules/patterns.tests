@@ -23,7 +23,7 @@ test "following the planner finishes every pattern at par" {
     family.sew(plan.next.first, plan.next.second, plan.next.word)
   }
 
-  expect family.is_finished() and family.births() == pattern.chapter.par
+  expect family.is_finished() and family.births() == pattern.par()
   expect family.people.last()?.word == pattern.legend
 }
 
@@ -33,7 +33,7 @@ expect find("alder")?.legend == "chimney" and find("Nobody") is none
 test "a legend needs a newcomer's letters in every chapter but the first" {
   for pattern in all {
     shared = letters.letters_in_common(pattern.legend, pattern.ancestors.lower_ascii())
-    expect (shared == pattern.legend.size) == (pattern.chapter == :crib)
+    expect (shared == pattern.legend.size) == (pattern.source == :book(:crib))
   }
 }
 

@@ -109,8 +109,8 @@ test "from wherever a player has got to, a hint is legal and the hints finish th
   hints = follow_hints(game)
 
   // With this much cloth, even starting again from the ancestors would do.
-  if not game.family.is_finished() and game.family.births() + game.pattern.chapter.par <= 8 {
-    expect 1 <= hints <= game.pattern.chapter.par
+  if not game.family.is_finished() and game.family.births() + game.pattern.par() <= 8 {
+    expect 1 <= hints <= game.pattern.par()
   }
 }
 

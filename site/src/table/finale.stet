@@ -16,7 +16,7 @@ pub view Finale(ribbon: Ribbon) {
     <h2 id="finished" tabindex="-1" autofocus>"The {game.pattern.surname} quilt is finished"</h2>
     <p class="judgment">
       <strong>"A {ribbon.name} ribbon. "</strong>
-      {wording.judgment(game.family.births(), game.pattern.chapter.par, game.progress.had_help)}
+      {wording.judgment(game.family.births(), game.pattern.par(), game.progress.had_help)}
     </p>
     <div class="heir" role="img" aria-label={wording.name(@heir)}>
       for position, letter in @heir.letters key position { <Tile letter={letter}/> }
