@@ -21,8 +21,8 @@ pub spec fn would_finish_in_two(family: Family, step: Step, last: Step) -> Bool 
   after(family, step) is some(next) and after(next, last) is some(end) and end.is_finished()
 }
 
-// This is for the claims, since a spec function can't assume that a call which edits will return.
-fn after(family: Family, step: Step) -> Family? {
+// The claims use this, since a spec function can't assume that a call which edits will return.
+pub fn after(family: Family, step: Step) -> Family? {
   var next = family
   next.sew(step.first, step.second, step.word) catch _ { return none }
   next

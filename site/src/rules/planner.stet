@@ -64,6 +64,32 @@ pub fn plan(family: Family, legend: Str) -> Plan? {
   Plan { next: try births.min_by(step => linking_rank(family, step)), births: 2 }
 }
 
+// The last child's word, and how many more births there were.
+pub data Ending { word: Text, births: Int }
+
+// There's a hint at every turn, each can be sewn, and just this many finish the quilt on `word`.
+pub spec fn hints_end_on(family: Family, legend: Str, word: Str, births: Int) -> Bool {
+  decreases births
+
+  if births <= 0 {
+    return births == 0 and family.is_finished() and family.people.last()?.word == word
+  }
+
+  plan(family, legend) is some(found)
+    and endgame.after(family, found.next) is some(next)
+    and hints_end_on(next, legend, word, births - 1)
+}
+
+// Where a player would get to by taking every hint, if that's a finished quilt.
+pub fn ending(family: Family, legend: Str) -> Ending? {
+  claim if result is some(end) { hints_end_on(family, legend, end.word, end.births) }
+
+  if family.is_finished() { return Ending { word: (try family.people.last()).word, births: 0 } }
+  next = try endgame.after(family, (try plan(family, legend)).next)
+  end = try ending(next, legend)
+  Ending { ..end, births: end.births + 1 }
+}
+
 // The long search, which only uses everyday words.
 fn promising_plan(family: Family, legend: Str) -> Plan? {
   claim if result is some(found) { 1 <= found.births <= most_births - family.births() }

@@ -1,0 +1,87 @@
+// A family that a player made. Its code holds all of it, and is both what a link carries and what
+// its quilt is saved under. So two families share a quilt only if they match in every part.
+import codec
+import crc
+import unicode
+import ./chest { Progress }
+import ./dictionary
+import ./family { Family }
+import ./founders { Name }
+import ./letters { heirloom_count }
+import ./patterns { Pattern }
+import ./planner
+
+pub const newcomer_count = 6
+
+// These are written as a Pattern's are. Par isn't among them, since the hints decide it.
+pub data Made { surname: Text, ancestors: Text, newcomers: Text, legend: Text, riddle: Text = "" }
+
+// The code hides the legend from a glance, and ends in a checksum that shows any damage.
+pub fn Made.code(self) -> Text {
+  lines = [@surname, @ancestors, @newcomers, @legend, @riddle].join("\n")
+  "{codec.base64_url(lines)}.{crc.crc32(0, lines).hex(8)}"
+}
+
+// Reads a code, with the checks that are quick. `pattern` has the rest.
+pub fn from_code(code: Str) -> Made? {
+  claim if result is some(made) { made.code() == code and made.is_well_formed() }
+
+  lines = try (try codec.from_base64_exact(code.cut('.').0, codec.base64_url_safe)).utf8()
+  (surname, some(after_surname)) = lines.cut('\n') else return none
+  (ancestors, some(after_ancestors)) = after_surname.cut('\n') else return none
+  (newcomers, some(after_newcomers)) = after_ancestors.cut('\n') else return none
+  (legend, some(riddle)) = after_newcomers.cut('\n') else return none
+  made = Made { surname, ancestors, newcomers, legend, riddle }
+  if made.code() == code and made.is_well_formed() { made } else { none }
+}
+
+pub fn Made.names(self) -> List<Name> { @ancestors.split(' ').list().map(Name.from_marked) }
+
+fn Made.offered(self) -> List<Text> { @newcomers.split(' ').list().map(word => Text(word)) }
+
+fn Made.is_well_formed(self) -> Bool {
+  names = @names()
+  names.size == heirloom_count
+    and founders.faults(@surname, names).is_empty()
+    and names.map(name => name.marked()).join(" ") == @ancestors
+    and unicode.trim(@surname) == @surname
+    and not @surname.has('\n')
+    and founders.fits_riddle(@riddle)
+    and @offered().size == newcomer_count
+    and Set.of(names.map(name => name.word()) + @offered()).size == heirloom_count + newcomer_count
+}
+
+// The only way to open a made family. It's refused if it breaks a rule, and since that means
+// following the hints to the end, it takes as long as several of them.
+pub fn Made.pattern(self) -> Pattern? {
+  claim if result is some(pattern) {
+    planner.hints_end_on(pattern.start(), pattern.legend, pattern.legend, pattern.par())
+  }
+
+  claim if result is some(pattern) {
+    pattern == @with_par(pattern.par())
+      and @is_well_formed()
+      and dictionary.everyday.has(@legend)
+      and every word in @offered() { dictionary.everyday.has(word) }
+  }
+
+  if not @is_well_formed() { return none }
+  if not (@offered() + [@legend]).all(word => dictionary.everyday.has(word)) { return none }
+  end = try planner.ending(@start(), @legend)
+  if end.word == @legend { @with_par(end.births) } else { none }
+}
+
+fn Made.with_par(self, par: Int) -> Pattern {
+  Pattern {
+    surname: @surname,
+    source: :made(@code(), par),
+    ancestors: @ancestors,
+    newcomers: @newcomers,
+    legend: @legend,
+    riddle: @riddle,
+  }
+}
+
+// Par has no bearing on who is born, so these needn't wait for it.
+pub fn Made.start(self) -> Family { @with_par(0).start() }
+pub fn Made.replay(self, progress: Progress) -> Family { progress.replay(@with_par(0)) }
