@@ -3,6 +3,7 @@
 import json { Json }
 import ./dictionary
 import ./family { Family, Step }
+import ./made { Made, is_code }
 import ./patterns { Pattern }
 
 // The prizes at a county fair, from best to worst.
@@ -19,19 +20,20 @@ pub table ribbon_for(is_within_par: Bool, had_help: Bool) -> Ribbon {
 pub data Progress { births: List<Step> = [], had_help: Bool = false, best: Ribbon? = none }
 Progress is Json
 
-// The quilts are kept by their patterns' ids. Only the methods here can change one.
+// The quilts are kept by their patterns' ids. A made family is in the book for just as long as its
+// code is among them, and the oldest comes first. Only the methods here can change a quilt.
 pub type Chest {
   pub readonly quilts: Map<Text, Progress> = Map(),
   pub readonly last_opened: Text = "",
 }
-  // A ribbon is never taken away, or replaced by a worse one.
-  claim every method {
+  // A ribbon is never taken away or replaced by a worse one, unless its family is removed.
+  claim every method except [remove] {
     every id, was in old @quilts {
       @quilts.get(id) is some(now) and worth(now.best) >= worth(was.best)
     }
   }
-  // Help is remembered until the quilt is started over.
-  claim every method except [start_over] {
+  // Help is remembered until the quilt is started over, or its family is removed.
+  claim every method except [start_over, remove] {
     every id, was in old @quilts {
       if was.had_help { @quilts.get(id) is some(now) and now.had_help }
     }
@@ -77,12 +79,55 @@ pub fn Chest.progress(self, pattern: Pattern) -> Progress { @quilt(pattern.id())
 
 fn Chest.quilt(self, id: Text) -> Progress { @quilts.get(id) else Progress {} }
 
+// The made families, with the newest first.
+pub fn Chest.families(self) -> List<Made> {
+  @quilts.keys().reversed().filter_map(id => made.from_code(id))
+}
+
+// The book's own patterns are always there.
+pub fn Chest.has(self, pattern: Pattern) -> Bool {
+  pattern.source is :book(_) or @quilts.has(pattern.id())
+}
+
+// Puts a made family in the book, unless it's there already.
+pub fn Chest.add(edit self, pattern: Pattern) {
+  claim changes_only(old self, self, pattern, (old self).progress(pattern))
+
+  _ = @quilts.get_or_insert(pattern.id(), Progress {})
+}
+
+pub fn Chest.remove(edit self, family: Made) {
+  claim not @quilts.has(family.code())
+  claim every id: Text {
+    id == family.code() or @quilts.get(id) == (old @quilts).get(id)
+  }
+
+  code = family.code()
+  @quilts.retain((id, _) => id != code)
+  if @last_opened == code { @last_opened = "" }
+}
+
 // This chest once it has taken in what's `saved` now. It differs from `was_saved`, which is what
 // it last saw there, by the changes that couldn't be saved.
 pub fn Chest.merged(self, was_saved: Chest, saved: Chest) -> Chest {
+  // A made family stays if both tabs have it, or if either has just added it. So once either has
+  // removed it, it's gone, whatever the other has sewn there.
+  claim every id: Text {
+    if is_code(id) {
+      result.quilts.has(id)
+        == if was_saved.quilts.has(id) {
+          @quilts.has(id) and saved.quilts.has(id)
+        } else {
+          @quilts.has(id) or saved.quilts.has(id)
+        }
+    }
+  }
+
   // A quilt that has no unsaved change is as it's saved, and one that has nothing else is kept.
   claim every id: Text {
-    if not @quilts.has(id) or @quilt(id) == was_saved.quilt(id) {
+    if is_code(id) and not result.quilts.has(id) {
+      result.quilt(id) == Progress {}
+    } else if not @quilts.has(id) or @quilt(id) == was_saved.quilt(id) {
       result.quilt(id) == saved.quilt(id)
     } else if saved.quilt(id) == was_saved.quilt(id) {
       result.quilt(id) == @quilt(id)
@@ -94,7 +139,7 @@ pub fn Chest.merged(self, was_saved: Chest, saved: Chest) -> Chest {
   var quilts = saved.quilts
   for id, own in @quilts {
     (base, other) = (was_saved.quilt(id), saved.quilt(id))
-    if own == base { continue }
+    if own == base and (was_saved.quilts.has(id) or saved.quilts.has(id)) { continue }
     quilts[id] = if other == base {
       own
     } else {
@@ -106,6 +151,10 @@ pub fn Chest.merged(self, was_saved: Chest, saved: Chest) -> Chest {
     }
   }
 
+  quilts.retain((id, _) => {
+    not (is_code(id) and was_saved.quilts.has(id)) or (@quilts.has(id) and saved.quilts.has(id))
+  })
+
   Chest { quilts, last_opened: saved.last_opened }
 }
 
@@ -114,9 +163,14 @@ fn better(a: Ribbon?, b: Ribbon?) -> Ribbon? {
 }
 
 // The first pattern after this one that has no ribbon yet, going round to the start of the book.
+// It's always one of the book's own, and a made family comes before them all.
 pub fn Chest.next_unwon(self, pattern: Pattern) -> Pattern? {
-  at = try patterns.all.find(pattern)
-  (patterns.all[at + 1..] + patterns.all[..at]).first_where(other => @progress(other).best is none)
+  others = match patterns.all.find(pattern) {
+    some(at) => patterns.all[at + 1..] + patterns.all[..at]
+    none => patterns.all
+  }
+
+  others.first_where(other => @progress(other).best is none)
 }
 
 // Stops at a birth that's refused, since the ones after it would name the wrong people.

@@ -1,3 +1,4 @@
+import ./made { opened, renamed }
 import ./patterns
 import ./samples { Game, alders, grown, played, rejoined }
 
@@ -84,4 +85,55 @@ test "par is three, four or five by chapter, and a quilt that beats it is within
   easy = Pattern { ..patterns.all[0], source: :book(:lap) }
   ribbons = [0, 1, 2].map(spare => Progress {}.ribbon(finished_alders(spare), easy))
   expect ribbons == [some(Ribbon.blue), some(:blue), some(:red)]
+}
+
+const water = Step { first: 0, second: 1, word: "water" }
+
+fn chest_with(surnames: [Str]) -> Chest {
+  var chest = Chest()
+  for surname in surnames { chest.add(opened(surname)) }
+  chest
+}
+
+fn surnames_in(chest: Chest) -> List<Text> { chest.families().map(family => family.surname) }
+
+test "made families stay newest first, through sewing, removing and saving" {
+  var chest = chest_with(["Ash", "Bell", "Cole", "Dunn"])
+  chest.sew(opened("Ash"), water)
+  chest.start_over(opened("Cole"))
+  chest.add(opened("Ash"))
+  chest.remove(renamed("Bell"))
+  expect surnames_in(json.decode<Chest>(json.encode(chest))) == ["Dunn", "Cole", "Ash"]
+  expect chest.progress(opened("Ash")).births == [water]
+}
+
+test "a family that's removed leaves nothing, and comes back as new" {
+  var chest = chest_with(["Alder"])
+  chest.sew(patterns.all[0], Step { first: 0, second: 1, word: "chair" })
+  before = copy chest
+  chest.sew(opened("Alder"), water)
+  chest.remove(renamed("Alder"))
+  expect not json.encode(chest).contains(renamed("Alder").code())
+  expect not chest.has(opened("Alder")) and chest.has(patterns.all[0])
+  chest.add(opened("Alder"))
+  expect chest.quilts == before.quilts
+}
+
+test "a removal outlasts another tab's patches, whichever of the two was saved" {
+  base = chest_with(["Ash", "Bell"])
+  var removed = copy base, sewn = copy base
+  removed.remove(renamed("Bell"))
+  removed.add(opened("Cole"))
+  for surname in ["Ash", "Bell"] { sewn.sew(opened(surname), water) }
+
+  for merged in [removed.merged(base, sewn), sewn.merged(base, removed)] {
+    expect surnames_in(merged) == ["Cole", "Ash"]
+    expect merged.progress(opened("Ash")).births == [water]
+  }
+}
+
+test "after a made family, the next is the first of the 24 that has no ribbon" {
+  var chest = chest_with(["Ash", "Bell"])
+  chest.quilts["Alder"] = Progress { best: :red }
+  expect chest.next_unwon(opened("Bell"))?.surname == "Birchall"
 }

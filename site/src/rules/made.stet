@@ -22,6 +22,10 @@ pub fn Made.code(self) -> Text {
   "{codec.base64_url(lines)}.{crc.crc32(0, lines).hex(8)}"
 }
 
+// Every code is longer than this, and no other id is. It goes by size, so that it still knows a
+// code that's damaged.
+pub fn is_code(id: Str) -> Bool { id.size > 40 }
+
 // Reads a code, with the checks that are quick. `pattern` has the rest.
 pub fn from_code(code: Str) -> Made? {
   claim if result is some(made) { made.code() == code and made.is_well_formed() }

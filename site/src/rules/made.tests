@@ -77,3 +77,20 @@ test "a made family's par is worked out as the book's were" {
   own = Made { surname, ancestors, newcomers, legend, riddle }.pattern() else panic("it's sound")
   expect own.par() == book.par() and own.start() == book.start() and own.id() != book.id()
 }
+
+// The Bells under another name.
+pub fn renamed(surname: Str) -> Made { Made { ..bells, surname } }
+
+// Their pattern, without the wait for the hints.
+pub fn opened(surname: Str) -> Pattern { renamed(surname).with_par(3) }
+
+test "even the shortest code is known from a surname" {
+  shortest = Made {
+    surname: "A",
+    ancestors: "Ann Tom Eva Bob",
+    newcomers: "a b c d e f",
+    legend: "",
+  }
+
+  expect is_code(shortest.code()) and not patterns.all.any(pattern => is_code(pattern.id()))
+}
