@@ -22,7 +22,7 @@ pub var cedar_chest = @stored.chest
 
 // The slot only writes, and says so if that fails. It can't be read from, since it stops following
 // storage after a failed save.
-live slot = storage.slot(chest_key, Chest())
+live slot = storage.slot(chest_key, Chest(), from_text: loading.sound_chest)
 live other_tabs = storage.watch(chest_key, on.outside_change: catch_up())
 
 task open_chest { tell_of_damage() }

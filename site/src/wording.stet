@@ -95,6 +95,11 @@ pub fn damage(loaded: Loaded) -> Text? {
     )
   }
 
+  for surname in loaded.lost {
+    family = surname.map(it => "The {it} family") else "One of your families"
+    sentences.push("{family} couldn’t be read, and is gone from the book unless you have its link.")
+  }
+
   if loaded.is_garbled and loaded.chest.quilts.is_empty() {
     sentences.push("Nothing that was saved could be read, so every quilt starts as new.")
   } else if loaded.is_garbled {

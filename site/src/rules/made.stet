@@ -39,6 +39,18 @@ pub fn from_code(code: Str) -> Made? {
   if made.code() == code and made.is_well_formed() { made } else { none }
 }
 
+// The surname that a damaged code begins with, if there's still one to be made out.
+pub fn surname_in(code: Str) -> Text? {
+  var lines = List<u8>()
+  for group in code.bytes.chunks(4) {
+    lines.extend(codec.from_base64_exact(group, codec.base64_url_safe) else break)
+  }
+
+  (first, some(_)) = lines.cut('\n') else return none
+  surname = try first.utf8()
+  if founders.surname_fault(surname) is none { Text(surname) } else { none }
+}
+
 pub fn Made.names(self) -> List<Name> { @ancestors.split(' ').list().map(Name.from_marked) }
 
 fn Made.offered(self) -> List<Text> { @newcomers.split(' ').list().map(word => Text(word)) }

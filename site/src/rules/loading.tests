@@ -1,0 +1,64 @@
+import ./family { Step }
+import ./made { Made, bells }
+
+// The second is a namesake of the book's Alders, and its riddle looks like a part of a save.
+const families: List<Made> = [
+  bells,
+  Made { ..bells, surname: "Alder", riddle: `}"Alder":{"best":"white"},"last_opened":"Yarrow"` },
+  Made { ..bells, surname: "Ó Briain" },
+]
+
+const ids: List<Text> = [families[0].code(), "Alder", families[1].code(), families[2].code()]
+
+fn quilt(at: Int) -> Progress {
+  Progress { births: [Step { first: 0, second: at, word: "water" }], had_help: true, best: :red }
+}
+
+fn entries() -> List<Text> {
+  List.filled_by(4, at => "\"{ids[at]}\":{json.encode(quilt(at))}")
+}
+
+fn saved(quilts: [Text]) -> Text {
+  `{"quilts":{` + quilts.join(",") + `},"last_opened":"` + ids[2] + `"}`
+}
+
+test "a made family whose quilt can't be read keeps its place, and starts as new" {
+  var texts = entries()
+  texts[2] = texts[2].replace(`"red"`, `"gold"`)
+  loaded = load(each(saved(texts), json.pretty(saved(texts))))
+  expect loaded.unreadable == ["Alder"] and loaded.lost == [] and not loaded.is_garbled
+  expect loaded.chest.families() == families.reversed() and loaded.chest.last_opened == ids[2]
+  expect loaded.chest.quilts.get(ids[2]) == Progress {}
+  expect loaded.chest.quilts.get("Alder") == quilt(1)
+}
+
+test "a family whose code is damaged is lost, by its name if that can be read" {
+  (at, named) = each((50, some(Text("Ó Briain"))), (2, none))
+  loaded = load(saved(entries()).replace(ids[3], ids[3][..at] + "!" + ids[3][at + 1..]))
+  expect loaded.lost == [named] and loaded.unreadable == [] and not loaded.is_garbled
+  expect loaded.chest.families() == [families[1], families[0]]
+}
+
+test "a family that was only the last one opened isn't brought back by a rescue" {
+  expect load(saved([`"Yarrow":7`])).chest.quilts.is_empty()
+}
+
+test "no damage to one family's code or quilt costs another, or goes unsaid" {
+  set_time_limit(120s)
+  hit = each(0, 2, 3)
+  scrap = each("", "\{", "}", `"`, ",", "A")
+  length = each(1, 11)
+  whole = entries()[hit]
+  for from in 0..whole.size by 3 {
+    var texts = entries()
+    texts[hit] = whole[..from] + scrap + whole[min(from + length, whole.size)..]
+    loaded = load(saved(texts))
+    for at in 0..4 {
+      if at != hit { expect loaded.chest.quilts.get(ids[at]) == quilt(at) }
+    }
+
+    is_told = loaded != Loaded { chest: loaded.chest }
+    expect is_told or loaded.chest.quilts.has(ids[hit])
+    expect loaded.chest.quilts.keys().all(id => ids.has(id))
+  }
+}
