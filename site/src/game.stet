@@ -6,7 +6,9 @@ import widgets/toasts
 import ./rules/draft
 import ./rules/chest { Chest }
 import ./rules/family { Refusal, Step }
+import ./rules/links { Address }
 import ./rules/loading { Loaded }
+import ./rules/made { Made }
 import ./rules/patterns { Pattern }
 import ./rules/planner
 import ./wording
@@ -25,11 +27,30 @@ pub var cedar_chest = @stored.chest
 live slot = storage.slot(chest_key, Chest(), from_text: loading.sound_chest)
 live other_tabs = storage.watch(chest_key, on.outside_change: catch_up())
 
-task open_chest { tell_of_damage() }
+// A link can name a family, or bring one. Otherwise the page opens where it was left.
+var arrival = links.arrive(
+  Address {
+    family: router.query("family"),
+    made: router.query("made"),
+    kept: router.query("kept"),
+  },
+  @cedar_chest,
+)
 
-// A link can name a family. Otherwise the page opens where it was left.
-pub var pattern =
-  patterns.find(router.query("family") else @cedar_chest.last_opened) else patterns.all[0]
+pub var pattern = @arrival.pattern
+
+task open_chest {
+  tell_of_damage()
+  for trouble in @arrival.troubles {
+    toasts.show(wording.trouble(trouble), kind: :warning, duration: 0s)
+  }
+
+  if @arrival.is_received {
+    add_and_open(@arrival.pattern)
+  } else if not @arrival.troubles.is_empty() {
+    show_address()
+  }
+}
 
 pub live progress = @cedar_chest.progress(@pattern)
 pub live family = @progress.replay(@pattern)
@@ -60,9 +81,31 @@ pub fn open(chosen: Pattern) {
   clear_bench()
   @pattern = chosen
   catch_up()
-  @cedar_chest.open(chosen)
+  @cedar_chest.open(@pattern)
   save()
-  router.replace("?family={chosen.surname.lower_ascii()}")
+  show_address()
+}
+
+pub fn add_and_open(own: Pattern) {
+  catch_up()
+  @cedar_chest.add(own)
+  open(own)
+}
+
+// A made family that couldn't be saved stays whole in the address, so that a reload still has it.
+fn show_address() {
+  if @pattern.source is :made(code, _) and @stored.chest.has(@pattern) {
+    router.replace("?kept={links.short_name(code)}")
+  } else {
+    router.replace(link_to(@pattern))
+  }
+}
+
+pub fn link_to(family: Pattern) -> Href {
+  match family.source {
+    :book(_) => "?family={family.surname.lower_ascii()}"
+    :made(code, _) => "?made={code}"
+  }
 }
 
 // Chooses someone as a parent, or lets them go. A third choice replaces the second, so that it's
@@ -175,9 +218,12 @@ pub fn unpick() {
 pub action start_over() {
   skip if running
 
+  asked_of = @pattern.id()
   question = "Unpick the whole {@pattern.surname} quilt?"
   detail = "It goes back to its four ancestors, and any hints are forgotten."
   if await dialog.confirm(question, detail, accept: "Unpick it all", is_destructive: true) {
+    // Another tab may have removed the family meanwhile, and left this one on the Alders.
+    if @pattern.id() != asked_of { return }
     if change_quilt((it, sewing) => it.start_over(sewing)) { clear_bench() }
   }
 }
@@ -200,15 +246,18 @@ fn read_stored() -> Loaded { loading.load(Storage.get(:local, chest_key)) }
 
 // Catches up, and says whether the player had already seen the open quilt as it is.
 fn is_up_to_date() -> Bool {
-  seen = @family.steps()
-  if catch_up().has(@pattern) { return false }
-  if @family.steps() != seen { toasts.show(wording.changed_elsewhere(@pattern, @pattern)) }
+  (id, seen) = (@pattern.id(), @family.steps())
+  if catch_up().has(id) or @pattern.id() != id { return false }
+  if @family.steps() != seen {
+    toasts.show(wording.changed_elsewhere(@pattern.surname, is_open: true))
+  }
+
   @family.steps() == seen
 }
 
-// Takes in what other tabs have saved. Returns the quilts that this tab had changed too, in which
-// the saved patches have won.
-fn catch_up() -> ignorable List<Pattern> {
+// Takes in what other tabs have saved. Returns the ids of the quilts that this tab had changed too,
+// in which the saved patches have won.
+fn catch_up() -> ignorable List<Text> {
   newest = read_stored()
   if newest == @stored { return [] }
 
@@ -216,23 +265,33 @@ fn catch_up() -> ignorable List<Pattern> {
   @cedar_chest = shown.merged(was_saved, newest.chest)
   @stored = newest
   tell_of_damage()
+  if not @cedar_chest.has(@pattern) { leave_removed_family() }
   if @progress != shown.progress(@pattern) { check_bench() }
 
-  overruled = patterns.all.filter(it => {
-    own = shown.progress(it)
-    own != was_saved.progress(it) and own != @cedar_chest.progress(it)
+  in_book = patterns.all.map(it => (it.id(), it.surname))
+    + @cedar_chest.families().map(it => (it.code(), it.surname))
+  overruled = in_book.filter(((id, _)) => {
+    own = shown.quilt(id)
+    own != was_saved.quilt(id) and own != @cedar_chest.quilt(id)
   })
 
   // Word of lost patches stays, since the player is probably in the other tab just now.
-  for it in overruled {
-    had_unsaved_patches = shown.progress(it).births != was_saved.progress(it).births
+  for (id, surname) in overruled {
+    had_unsaved_patches = shown.quilt(id).births != was_saved.quilt(id).births
     toasts.show(
-      wording.changed_elsewhere(it, @pattern),
+      wording.changed_elsewhere(surname, is_open: id == @pattern.id()),
       duration: if had_unsaved_patches { 0s } else { 5s },
     )
   }
 
-  overruled
+  overruled.map(((id, _)) => id)
+}
+
+fn leave_removed_family() {
+  toasts.show("The {@pattern.surname} family is no longer in the pattern book.", duration: 0s)
+  clear_bench()
+  @pattern = patterns.all[0]
+  show_address()
 }
 
 // This stays until it's dismissed, since the next save leaves out what couldn't be read.

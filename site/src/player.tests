@@ -1,5 +1,8 @@
 // The steps and questions that the page tests share.
+import json
 import test_tabs { BrowserTab, css }
+import ./rules/chest { Chest }
+import ./rules/made { Made }
 
 pub const field = "The child’s word"
 
@@ -26,4 +29,18 @@ pub fn finish_alders(tab: BrowserTab) {
   sew_child(tab, "spice", "heart", "chair")
   sew_child(tab, "lemon", "yarn", "money")
   sew_child(tab, "chair", "money", "chimney")
+}
+
+pub fn children(tab: BrowserTab) -> List<Text> { patches(tab)[4..] }
+
+pub fn link(family: Made) -> Text { "/?made={family.code()}" }
+
+pub fn saved_chest(tab: BrowserTab) -> Chest {
+  json.decode<Chest>(tab.stored(:local, "chest") else "\{}")
+}
+
+pub fn finish_bells(tab: BrowserTab) {
+  sew_child(tab, "rose", "walter", "water")
+  sew_child(tab, "edith", "frank", "father")
+  sew_child(tab, "water", "father", "wafer")
 }

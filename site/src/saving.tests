@@ -2,7 +2,7 @@
 import json
 import random
 import test_tabs { BrowserTab, css, open_blank_tab, open_tab, wait }
-import ./player { field, finish_alders, pair, patches, sew_child }
+import ./player { children, field, finish_alders, pair, sew_child }
 import ./rules/chest { Chest, Progress }
 import ./rules/family { Step }
 
@@ -32,8 +32,6 @@ fn open_family(tab: BrowserTab, surname: Str) {
   tab.click("Pattern book")
   tab.click(css(".pattern strong", text: surname))
 }
-
-fn children(tab: BrowserTab) -> List<Text> { patches(tab)[4..] }
 
 // Every message about a damaged save has one of these words.
 fn tells_of_damage(tab: BrowserTab) -> Bool {

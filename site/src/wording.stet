@@ -2,8 +2,8 @@
 import ./rules/draft { Brood, Verdict }
 import ./rules/family { Family, Person, Refusal }
 import ./rules/letters { Heirloom }
+import ./rules/links { Trouble }
 import ./rules/loading { Loaded }
-import ./rules/patterns { Pattern }
 
 pub fn name(person: Person) -> Text { person.word.upper_ascii() }
 
@@ -79,9 +79,19 @@ pub fn prospects(brood: Brood, has_heirlooms: Bool) -> Text {
   }
 }
 
-pub fn changed_elsewhere(changed: Pattern, open: Pattern) -> Text {
-  quilt = if changed == open { "This quilt" } else { "The {changed.surname} quilt" }
+pub fn changed_elsewhere(surname: Str, is_open: Bool) -> Text {
+  quilt = if is_open { "This quilt" } else { "The {surname} quilt" }
   "{quilt} has changed in another tab. Have a look, and try again."
+}
+
+pub fn trouble(found: Trouble) -> Text {
+  match found {
+    :bad_link => "This link can’t be used. It’s damaged, or its family breaks a rule of the game."
+    :not_in_book =>
+      "That family isn’t in this pattern book. The link that Share gives would add it."
+    :breaks_a_rule(surname) =>
+      "The {surname} family can’t be opened, since it breaks a rule of the game."
+  }
 }
 
 // Says what couldn't be read of a save, if anything.

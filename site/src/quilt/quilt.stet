@@ -37,7 +37,8 @@ pub view Quilt(columns: Int) {
         </g>
       }
     </svg>
-    // The pale edges all go under the plain threads, so that one doesn't cut another where they meet.
+    // The pale edges all go under the plain threads, so that one doesn't cut another where they
+    // meet.
     for thread in @threads if thread.heirloom is none { <path class="plain-edge" d={thread.path}/> }
     for thread in @threads if thread.heirloom is none {
       <path class="plain-thread" class.studied={@studied == thread.to.person} d={thread.path}/>

@@ -77,7 +77,7 @@ pub fn Chest.new(quilts: Map<Text, Progress> = Map(), last_opened: Str = "") -> 
 
 pub fn Chest.progress(self, pattern: Pattern) -> Progress { @quilt(pattern.id()) }
 
-fn Chest.quilt(self, id: Text) -> Progress { @quilts.get(id) else Progress {} }
+pub fn Chest.quilt(self, id: Text) -> Progress { @quilts.get(id) else Progress {} }
 
 // The made families, with the newest first.
 pub fn Chest.families(self) -> List<Made> {

@@ -84,7 +84,10 @@ pub spec fn hints_end_on(family: Family, legend: Str, word: Str, births: Int) ->
 pub fn ending(family: Family, legend: Str) -> Ending? {
   claim if result is some(end) { hints_end_on(family, legend, end.word, end.births) }
 
-  if family.is_finished() { return Ending { word: (try family.people.last()).word, births: 0 } }
+  if family.is_finished() {
+    return Ending { word: (try family.people.last()).word, births: 0 }
+  }
+
   next = try endgame.after(family, (try plan(family, legend)).next)
   end = try ending(next, legend)
   Ending { ..end, births: end.births + 1 }

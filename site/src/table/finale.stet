@@ -21,13 +21,13 @@ pub view Finale(ribbon: Ribbon) {
     <div class="heir" role="img" aria-label={wording.name(@heir)}>
       for position, letter in @heir.letters key position { <Tile letter={letter}/> }
     </div>
-    <p class="riddle">
-      if @heir.word == game.pattern.legend {
-        {game.pattern.riddle}
-      } else {
+    if @heir.word != game.pattern.legend {
+      <p class="riddle">
         "Legend spoke of {game.pattern.legend.upper_ascii()}, but this family found its own way."
-      }
-    </p>
+      </p>
+    } else if not game.pattern.riddle.is_empty() {
+      <p class="riddle">{game.pattern.riddle}</p>
+    }
     <ul class="descents" aria-label="How each heirloom came down">
       for heirloom in heirlooms {
         bearers =

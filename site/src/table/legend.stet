@@ -22,6 +22,6 @@ pub view Legend() {
         if known is some(letter) { <Tile letter={letter}/> } else { <span class="blank"></span> }
       }
     </div>
-    <p class="riddle">{game.pattern.riddle}</p>
+    if not game.pattern.riddle.is_empty() { <p class="riddle">{game.pattern.riddle}</p> }
   </section>
 }
