@@ -7,6 +7,7 @@ import ./quilt/geometry { patch_size }
 import ./rosette { Rosette }
 import ./rules/letters { heirlooms }
 import ./rules/patterns { Chapter, Pattern }
+import ./shelf { Shelf }
 
 pub view PatternBook() {
   var is_open = false
@@ -26,6 +27,7 @@ pub view PatternBook() {
           <Icon name={icons.x}/>
         </button>
       </header>
+      <Shelf on.open={@is_open = false}/>
       for chapter in Chapter.all {
         <h3>"{chapter.title} " <small>"Par {chapter.par}. {chapter.blurb}"</small></h3>
         <div class="patterns">

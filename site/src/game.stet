@@ -86,6 +86,17 @@ pub fn open(chosen: Pattern) {
   show_address()
 }
 
+// Says whether it opened. One that breaks a rule stays in the book, with its quilt.
+pub fn open_made(own: Made) -> Bool {
+  chosen = own.pattern() else {
+    toasts.show(wording.trouble(:breaks_a_rule(own.surname)), kind: :warning)
+    return false
+  }
+
+  open(chosen)
+  true
+}
+
 pub fn add_and_open(own: Pattern) {
   catch_up()
   @cedar_chest.add(own)

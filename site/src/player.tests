@@ -1,7 +1,7 @@
 // The steps and questions that the page tests share.
 import json
-import test_tabs { BrowserTab, css }
-import ./rules/chest { Chest }
+import test_tabs { BrowserTab, css, open_blank_tab }
+import ./rules/chest { Chest, Progress }
 import ./rules/made { Made }
 
 pub const field = "The child’s word"
@@ -43,4 +43,20 @@ pub fn finish_bells(tab: BrowserTab) {
   sew_child(tab, "rose", "walter", "water")
   sew_child(tab, "edith", "frank", "father")
   sew_child(tab, "water", "father", "wafer")
+}
+
+// Opens the page on the Alders, with these families in the book. The last is the newest.
+pub fn open_with(families: [Made]) -> BrowserTab {
+  tab = open_blank_tab()
+  quilts = Map.of(families, family => (family.code(), Progress {}))
+  tab.store(:local, "chest", json.encode(Chest(quilts)))
+  tab.visit("/")
+  tab
+}
+
+pub fn own_cards(tab: BrowserTab) -> List<Text> { tab.texts(css(".own strong")) }
+
+pub fn open_own(tab: BrowserTab, title: Str) {
+  tab.click("Pattern book")
+  tab.click(css(".own strong", text: title))
 }

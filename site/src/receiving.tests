@@ -61,6 +61,10 @@ test "a saved family that the hints can't finish on its legend doesn't open" {
   tab.visit("/")
   expect tab.is_visible("The Bell family can’t be opened, since it breaks a rule of the game.")
   expect tab.is_visible("The Alder family")
+
+  tab.click("Pattern book")
+  tab.click(css(".own"))
+  expect tab.count(css("dialog.book")) == 1 and tab.title().starts_with("The Alder family")
 }
 
 test "the address bar doesn't add a family to another book" {

@@ -1,0 +1,61 @@
+// The families that a player has made or been sent, in the pattern book.
+import ./game
+import ./quilt/cloth { Pieces, Puff }
+import ./quilt/geometry { patch_size }
+import ./rosette { Rosette }
+import ./rules/letters { heirloom_count }
+import ./rules/made { Made }
+
+pub view Shelf(on.open) {
+  live families = game.cedar_chest.families()
+
+  <h3>"Your families"</h3>
+  if @families.is_empty() {
+    <p class="muted">"Families that you make, or that someone sends you, are kept here."</p>
+  } else {
+    <ul class="shelf">
+      for at, family in @families key family.code() {
+        // Namesakes may differ only in their legends, so each after the first is numbered.
+        number = @families[at..].count(it => it.surname == family.surname)
+        title = if number == 1 { family.surname } else { "{family.surname} ({number})" }
+        <li>
+          <Card family={family} title={title} on.click={if game.open_made(family) { on.open() }}/>
+        </li>
+      }
+    </ul>
+  }
+}
+
+view Card(family: Made, title: Str, ...button) {
+  live progress = game.cedar_chest.quilt(family.code())
+  live sewn = family.replay(@progress)
+
+  <button class="plain own" aria-current={family.code() == game.pattern.id()} ...>
+    <span class="sample">
+      <svg class="swatch" viewBox="0 0 {patch_size} {patch_size}" aria-hidden="true">
+        <Pieces design={cloth.swatch(family.code().bytes.sum(byte => Int(byte)))}/>
+        <Puff/>
+      </svg>
+      if @progress.best is some(ribbon) { <Rosette class="pinned" ribbon={ribbon}/> }
+    </span>
+    <span class="about">
+      <strong><bdi>{title}</bdi></strong>
+      <small class="names">
+        for id, ancestor in @sewn.people[..heirloom_count] key id {
+          for at, letter in ancestor.letters key at {
+            if letter.heirloom is none {
+              {letter.capital()}
+            } else {
+              <mark class="heirloom-{id}">{letter.capital()}</mark>
+            }
+          }
+          " "
+        }
+      </small>
+      if not family.riddle.is_empty() { <small class="clue-line">{family.riddle}</small> }
+      if @sewn.births() > 0 and not @sewn.is_finished() {
+        <small class="sewn-so-far">"{@sewn.births()} sewn"</small>
+      }
+    </span>
+  </button>
+}
