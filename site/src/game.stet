@@ -103,6 +103,13 @@ pub fn add_and_open(own: Pattern) {
   open(own)
 }
 
+pub fn remove(own: Made) {
+  was_open = @pattern.id() == own.code()
+  catch_up()
+  @cedar_chest.remove(own)
+  if was_open { open(patterns.all[0]) } else { save() }
+}
+
 // A made family that couldn't be saved stays whole in the address, so that a reload still has it.
 fn show_address() {
   if @pattern.source is :made(code, _) and @stored.chest.has(@pattern) {

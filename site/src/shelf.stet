@@ -1,15 +1,30 @@
 // The families that a player has made or been sent, in the pattern book.
+import icons { Icon }
+import widgets/dialog
 import ./game
 import ./quilt/cloth { Pieces, Puff }
 import ./quilt/geometry { patch_size }
 import ./rosette { Rosette }
 import ./rules/letters { heirloom_count }
 import ./rules/made { Made }
+import ./wording
 
 pub view Shelf(on.open) {
   live families = game.cedar_chest.families()
 
-  <h3>"Your families"</h3>
+  action remove(family: Made, title: Text) {
+    skip if running
+
+    names = wording.listed(family.names().map(name => name.word().upper_ascii()))
+    detail = "{names} go from the book, with their quilt and any ribbon."
+    question = "Remove the {title} family?"
+    if await dialog.confirm(question, detail, accept: "Remove it", is_destructive: true) {
+      game.remove(family)
+      Window.focus("your-families")
+    }
+  }
+
+  <h3 id="your-families" tabindex="-1">"Your families"</h3>
   if @families.is_empty() {
     <p class="muted">"Families that you make, or that someone sends you, are kept here."</p>
   } else {
@@ -20,6 +35,9 @@ pub view Shelf(on.open) {
         title = if number == 1 { family.surname } else { "{family.surname} ({number})" }
         <li>
           <Card family={family} title={title} on.click={if game.open_made(family) { on.open() }}/>
+          <button class="ghost icon" aria-label="Remove {title}" on.click={remove(family, title)}>
+            <Icon name={icons.trash_2}/>
+          </button>
         </li>
       }
     </ul>

@@ -137,3 +137,55 @@ test "after a made family, the next is the first of the 24 that has no ribbon" {
   chest.quilts["Alder"] = Progress { best: :red }
   expect chest.next_unwon(opened("Bell"))?.surname == "Birchall"
 }
+
+type Who = ash | bell
+type Deed = add(Who) | remove(Who) | sew(Who)
+type Turn { is_left: Bool, deed: Deed, is_saved: Bool }
+type Turns = List<Turn> where it.size <= 12
+
+// Each tab hears of every save. The model has how many patches a family has, or none if it's not in
+// the book.
+test "two tabs that add, remove and sew agree with a plain model, though saves fail" (
+  turns: Turns,
+) {
+  set_time_limit(120s)
+  own = [opened("Ash"), opened("Bell")]
+  var stored = Chest(), tabs = [Chest(), Chest()]
+  var saved: List<Int?> = [none, none]
+  var shown = [copy saved, copy saved]
+  for turn in turns {
+    me = if turn.is_left { 0 } else { 1 }
+    (:add(who) | :remove(who) | :sew(who)) = turn.deed
+    edit patches = shown[me][Int(who)]
+    match turn.deed {
+      :add(_) => {
+        tabs[me].add(own[Int(who)])
+        patches = patches else 0
+      }
+      :remove(_) => {
+        tabs[me].remove(renamed(own[Int(who)].surname))
+        patches = none
+      }
+      :sew(_) => if patches is some(count) and count < 8 {
+        tabs[me].sew(own[Int(who)], water)
+        patches = count + 1
+      }
+    }
+
+    if turn.is_saved {
+      tabs[1 - me] = tabs[1 - me].merged(stored, tabs[me])
+      stored = tabs[me]
+      for at in 0..2 {
+        (was, now) = (saved[at], shown[me][at])
+        is_removed_there = was is not none and shown[1 - me][at] is none
+        is_added_on_both = was is none and now == 0 and shown[1 - me][at] is not none
+        if now != was and not is_removed_there and not is_added_on_both { shown[1 - me][at] = now }
+        saved[at] = now
+      }
+    }
+
+    for side in 0..2 {
+      expect own.map(it => tabs[side].quilts.get(it.id())?.births.size) == shown[side]
+    }
+  }
+}
