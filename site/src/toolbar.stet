@@ -1,7 +1,8 @@
-// The row under the quilt: how much cloth has been used, and ways to get unstuck.
+// The row under the quilt: how much cloth has been used, ways to get unstuck, and Share.
 import icons { Icon }
 import ./game
 import ./rules/family { most_births }
+import ./share { Share }
 
 pub view Toolbar() {
   live births = game.family.births()
@@ -30,5 +31,6 @@ pub view Toolbar() {
     <button class="ghost" disabled={@is_new} on.click={game.start_over()}>
       <Icon name={icons.rotate_ccw}/>"Start over"
     </button>
+    <Share/>
   </div>
 }
