@@ -8,9 +8,11 @@ import ./rosette { Rosette }
 import ./rules/letters { heirlooms }
 import ./rules/patterns { Chapter, Pattern }
 import ./shelf { Shelf }
+import ./workshop { Workshop }
 
 pub view PatternBook() {
   var is_open = false
+  var is_making = false
   live won = patterns.all.count(pattern => game.cedar_chest.progress(pattern).best is not none)
 
   <button class="ghost" aria-label="Pattern book" on.click={@is_open = true}>
@@ -27,7 +29,7 @@ pub view PatternBook() {
           <Icon name={icons.x}/>
         </button>
       </header>
-      <Shelf on.open={@is_open = false}/>
+      <Shelf on.make={@is_making = true} on.open={@is_open = false}/>
       for chapter in Chapter.all {
         <h3>"{chapter.title} " <small>"Par {chapter.par}. {chapter.blurb}"</small></h3>
         <div class="patterns">
@@ -44,6 +46,16 @@ pub view PatternBook() {
         </div>
       }
     </Dialog>
+  }
+  if @is_making {
+    <Workshop
+      on.close={@is_making = false}
+      on.start={
+        @is_making = false
+        @is_open = false
+        Window.focus("person-0")
+      }
+    />
   }
 }
 

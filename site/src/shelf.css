@@ -1,4 +1,5 @@
-h3 { margin: 1rem 0 0.5rem; outline: none; font-size: 1.1rem }
+.heading { display: flex; flex-wrap: wrap; align-items: center; gap: 0.25rem 0.75rem; margin: 1rem 0 0.6rem }
+h3 { margin: 0; outline: none; font-size: 1.1rem }
 p { margin: 0; font-size: 0.85rem }
 
 .shelf { display: grid; grid-template-columns: repeat(auto-fill, minmax(min(17rem, 100%), 1fr)); gap: 0.75rem; margin: 0; padding: 0; list-style: none }

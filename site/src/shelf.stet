@@ -9,7 +9,7 @@ import ./rules/letters { heirloom_count }
 import ./rules/made { Made }
 import ./wording
 
-pub view Shelf(on.open) {
+pub view Shelf(on.make, on.open) {
   live families = game.cedar_chest.families()
 
   action remove(family: Made, title: Text) {
@@ -24,7 +24,10 @@ pub view Shelf(on.open) {
     }
   }
 
-  <h3 id="your-families" tabindex="-1">"Your families"</h3>
+  <div class="heading">
+    <h3 id="your-families" tabindex="-1">"Your families"</h3>
+    <button class="small" on.click={on.make()}><Icon name={icons.plus}/>"Make a family"</button>
+  </div>
   if @families.is_empty() {
     <p class="muted">"Families that you make, or that someone sends you, are kept here."</p>
   } else {

@@ -1,9 +1,12 @@
 // The sentences that the page builds from the state of the quilt.
+import unicode
 import ./rules/draft { Brood, Verdict }
 import ./rules/family { Family, Person, Refusal }
+import ./rules/founders { Fault, Name, longest_name, longest_surname, shortest_name }
 import ./rules/letters { Heirloom }
 import ./rules/links { Trouble }
 import ./rules/loading { Loaded }
+import ./rules/maker
 
 pub fn name(person: Person) -> Text { person.word.upper_ascii() }
 
@@ -82,6 +85,30 @@ pub fn prospects(brood: Brood, has_heirlooms: Bool) -> Text {
 pub fn changed_elsewhere(surname: Str, is_open: Bool) -> Text {
   quilt = if is_open { "This quilt" } else { "The {surname} quilt" }
   "{quilt} has changed in another tab. Have a look, and try again."
+}
+
+pub fn fault(found: Fault, names: [Name]) -> Text {
+  shown = names.map(name => unicode.upper(name.word()))
+  match found {
+    :no_surname => "Give a surname, of 1 to {longest_surname} characters."
+    :long_surname => "Shorten the surname to {longest_surname} characters or fewer."
+    :no_name(_) => "Give this ancestor a name."
+    :not_letters(at) => "Spell {shown[at]} with only the letters A to Z: no accents, hyphens or spaces."
+    :wrong_length(at) => "{shown[at]} has {shown[at].size.with_noun("letter", "letters")}. Use a name of {shortest_name} to {longest_name}."
+    :no_heirloom(at) => "Tap a letter of {shown[at]} to be its heirloom."
+    :same_name(at, _) => "{shown[at]} is there twice. Give four different names."
+    :same_heirloom(at, earlier) => "{shown[earlier]} and {shown[at]} both have {heirloom_of(names[at])} as their heirloom. Tap another letter in one of them."
+  }
+}
+
+fn heirloom_of(name: Name) -> Text { name.word()[name.heirloom..=name.heirloom].upper_ascii() }
+
+pub fn no_family(why: maker.Refusal, names: [Name]) -> Text {
+  letters = listed(names.map(heirloom_of))
+  match why {
+    :no_word => "No everyday word has {letters}. Tap other letters to be the heirlooms."
+    :no_way => "No way was found to bring {letters} together. Tap other letters, or change a name."
+  }
 }
 
 pub fn trouble(found: Trouble) -> Text {

@@ -23,6 +23,9 @@ const homely: List<Text> = Set.of(
   .keys()
   .filter(word => dictionary.everyday.has(word))
 
+// Either no everyday word has the four heirlooms' letters, or no attempt worked.
+pub type Refusal = no_word | no_way
+
 // The everyday words that have all four heirlooms' letters, with the likeliest legend first.
 pub fn legends(names: [Name]) -> List<Text> {
   claim every word: Text {

@@ -1,0 +1,88 @@
+// The family that's being made. What's typed stays until its sewing starts.
+import widgets/toasts
+import ./game
+import ./rules/founders { Fault, Name }
+import ./rules/letters { heirloom_count }
+import ./rules/made { Made }
+import ./rules/maker { Refusal }
+import ./rules/patterns { Pattern }
+
+// No attempt begins after this, which leaves a slow device time to finish one and answer in five.
+const patience = 2s
+
+pub var surname = ""
+pub var names = List.filled(heirloom_count, Name {})
+
+// Faults aren't pointed out until the player has first asked for the family.
+var has_asked = false
+pub live faults = if @has_asked { founders.faults(@surname, @names) } else { List<Fault>() }
+pub var refusal: Refusal? = none
+
+pub data Found { family: Made, pattern: Pattern }
+pub var found: Found? = none
+
+pub fn field_for(ancestor: Int?) -> HtmlName {
+  if ancestor is some(at) { "ancestor-{at}" } else { "own-surname" }
+}
+
+pub fn set_surname(typed: Str) {
+  go_back()
+  @surname = typed
+}
+
+pub fn set_name(at: Int, typed: Str) {
+  go_back()
+  @names[at] = @names[at].retyped(typed)
+}
+
+pub fn set_heirloom(at: Int, position: Int) {
+  go_back()
+  @names[at].heirloom = position
+}
+
+// Forgets the answer, or stops looking for one.
+pub fn go_back() {
+  search.stop()
+  @refusal = none
+  @found = none
+}
+
+pub action search() {
+  skip if running
+
+  @has_asked = true
+  @refusal = none
+  if @faults.first() is some(fault) { return Window.focus(field_for(fault.ancestor())) }
+
+  deadline = Clock.monotonic() + patience
+  legends = maker.legends(@names)
+  if legends.is_empty() {
+    @refusal = :no_word
+    return
+  }
+
+  for attempt in 0..maker.most_attempts {
+    // This lets the page say that it's looking, and hear the player.
+    await sleep(20ms)
+    family = maker.proposal(@surname, @names, legends, attempt)
+    if family.pattern() is some(pattern) {
+      @found = Found { family, pattern }
+      return
+    }
+
+    if Clock.monotonic() > deadline { break }
+  }
+
+  @refusal = :no_way
+}
+
+pub fn start_sewing() {
+  pattern = @found?.pattern else return
+  if game.cedar_chest.has(pattern) { toasts.show("That family was already in the book.") }
+  game.add_and_open(pattern)
+
+  go_back()
+  @surname = ""
+  @names = List.filled(heirloom_count, Name {})
+  @has_asked = false
+}

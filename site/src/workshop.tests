@@ -1,0 +1,172 @@
+import test_tabs { BrowserTab, css, open_tab, wait }
+import ./player { children, finish_bells, own_cards, saved_chest, sew_child }
+
+with test_tabs
+
+const bell_names = "Rose,Walter,Edith,Frank"
+
+fn fill_in(tab: BrowserTab, surname: Str, names: Str) {
+  tab.click("Pattern book")
+  tab.click("Make a family")
+  tab.type("Surname", surname)
+  for at, name in names.split(',').list() { tab.type("Ancestor {at + 1}", name) }
+}
+
+fn ask(tab: BrowserTab) {
+  tab.click("Make the family")
+  wait(1s)
+}
+
+fn make(tab: BrowserTab, surname: Str, names: Str, tapped: [Str] = []) {
+  fill_in(tab, surname, names)
+  for letter in tapped { tab.click(letter) }
+  ask(tab)
+  tab.click("Start sewing")
+}
+
+fn typed_names(tab: BrowserTab) -> Text {
+  [1, 2, 3, 4].map(number => tab.value("Ancestor {number}")).join(",")
+}
+
+test "the Bells are made, win a ribbon, and are finished by the hints at par" {
+  set_time_limit(120s)
+  tab = open_tab("/")
+  fill_in(tab, " Bell ", bell_names)
+  ask(tab)
+  expect saved_chest(tab).families() == []
+  (preview, offered) = (tab.screen(), tab.texts(css(".offered"))[0])
+  outline = tab.name_of(css("dialog .outline"))
+  expect tab.texts(css(".par strong")) == ["Par 3."]
+  tab.click("Start sewing")
+
+  legend = saved_chest(tab).families()[0].legend.upper_ascii()
+  expect not preview.upper_ascii().contains(legend) and tab.name_of(css(".outline")) == outline
+  expect offered == "{wording.listed(tab.texts(css(".newcomers button")))} are waiting to marry in."
+  expect tab.is_visible("The Bell family") and tab.count(css("dialog")) == 0
+  expect tab.texts(css(".patch .treasured")) == ["R", "W", "E", "F"]
+
+  finish_bells(tab)
+  tab.reload()
+  expect tab.name_of(css(".prize")) == "A blue ribbon"
+  tab.click("Pattern book")
+  expect tab.texts(css(".won")) == ["Ribbons won: 0 of 24"]
+  for button in ["Close", "Start over", "Unpick it all"] { tab.click(button) }
+  for _ in 0..3 {
+    for button in ["Hint", "Hint", "Sew the patch"] { tab.click(button) }
+  }
+
+  expect tab.name_of(css(".heir")) == legend and tab.has_text(css(".judgment"), "right on par")
+  expect tab.count(css(".riddle")) == 0
+}
+
+test "the very letter that's tapped is the heirloom, and makes another family" {
+  set_time_limit(120s)
+  tab = open_tab("/")
+  make(tab, "Ó Briain", "Ann,Tom,Eva,Margaret")
+  sew_child(tab, "ann", "eva", "nave")
+  sew_child(tab, "tom", "margaret", "tome")
+  sew_child(tab, "nave", "tome", "team")
+  expect tab.is_visible("The Ó Briain quilt is finished")
+
+  make(tab, "Ó Briain", "Ann,Tom,Eva,Margaret", ["A, letter 5 of MARGARET", "N, letter 2 of ANN"])
+  expect children(tab) == [] and tab.texts(css(".patch .treasured")) == ["N", "T", "E", "A"]
+
+  // MARGARET's middle is at 720, and her letters are 16.5 apart.
+  expect tab.attribute(css(".loose .heirloom-3 .strand"), "d")?.starts_with("M728.") == true
+  tab.click("Pattern book")
+  expect own_cards(tab) == ["Ó Briain (2)", "Ó Briain"]
+}
+
+test "heirlooms that no everyday word has are refused, and others can be tapped" {
+  set_time_limit(120s)
+  tab = open_tab("/")
+  fill_in(tab, "Quill", "June,Quinn,Xavier,Zoe")
+  ask(tab)
+  expect tab.is_visible(
+    "No everyday word has J, Q, X and Z. Tap other letters to be the heirlooms."
+  )
+  expect typed_names(tab) == "June,Quinn,Xavier,Zoe" and saved_chest(tab).families() == []
+
+  for letter in [
+    "N, letter 3 of JUNE",
+    "I, letter 3 of QUINN",
+    "R, letter 6 of XAVIER",
+    "E, letter 3 of ZOE",
+  ] {
+    tab.click(letter)
+  }
+
+  ask(tab)
+  tab.click("Start sewing")
+  sew_child(tab, "june", "quinn", "nine")
+  sew_child(tab, "xavier", "zoe", "over")
+  sew_child(tab, "nine", "over", "rein")
+  expect tab.is_visible("The Quill quilt is finished")
+}
+
+test "a refusal points to what's wrong, keeps what was typed, and adds nothing" {
+  set_time_limit(120s)
+  (surname, names, at_fault, message) = each(
+    ("   ", bell_names, "Surname", "Give a surname, of 1 to 20 characters."),
+    (
+      "Featherstonehaugh-Bell",
+      bell_names,
+      "Surname",
+      "Shorten the surname to 20 characters or fewer.",
+    ),
+    ("Bell", "Rose,Walter,,Frank", "Ancestor 3", "Give this ancestor a name."),
+    ("Bell", "Rose,Jo,Edith,Frank", "Ancestor 2", "JO has 2 letters. Use a name of 3 to 9."),
+    (
+      "Bell",
+      "Alexandria,Tom,Edith,Frank",
+      "Ancestor 1",
+      "ALEXANDRIA has 10 letters. Use a name of 3 to 9.",
+    ),
+    ("Bell", "Rose,José,Edith,Frank", "Ancestor 2", "Spell JOSÉ with only the letters A to Z"),
+    (
+      "Bell",
+      "Rose,Tom,Edith,Mary-Ann",
+      "Ancestor 4",
+      "Spell MARY-ANN with only the letters A to Z",
+    ),
+    ("Bell", "Rose,ROSE,Edith,Frank", "Ancestor 2", "ROSE is there twice."),
+    (
+      "Bell",
+      "Mary,Tom,Margaret,Frank",
+      "Ancestor 3",
+      "MARY and MARGARET both have M as their heirloom.",
+    ),
+  )
+
+  tab = open_tab("/")
+  fill_in(tab, surname, names)
+  expect tab.count(css(".fault")) == 0
+  ask(tab)
+  expect tab.texts(css(".fault")) is [only] and only.starts_with(message)
+  expect tab.is_focused(at_fault) and tab.attribute(at_fault, "aria-invalid") == "true"
+  expect tab.value("Surname") == surname and typed_names(tab) == names
+  expect tab.stored(:local, "chest") is none
+}
+
+test "making the same family again opens its quilt, and changes no other" {
+  set_time_limit(120s)
+  tab = open_tab("/")
+  sew_child(tab, "spice", "heart", "chair")
+  make(tab, "Alder", bell_names)
+  sew_child(tab, "rose", "walter", "water")
+  before = tab.stored(:local, "chest")
+  make(tab, "Alder ", "ROSE,walter,Edith ,Frank")
+  expect children(tab) == ["WATER"] and tab.is_visible("That family was already in the book.")
+  expect tab.stored(:local, "chest") == before
+  expect children(open_tab("/?family=alder")) == ["CHAIR"]
+}
+
+test "closing the form keeps the names, and stops the search" {
+  tab = open_tab("/")
+  fill_in(tab, "Bell", bell_names)
+  tab.click("Make the family")
+  tab.press("escape")
+  wait(1s)
+  tab.click("Make a family")
+  expect typed_names(tab) == bell_names and saved_chest(tab).families() == []
+}
