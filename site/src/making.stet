@@ -1,4 +1,5 @@
 // The family that's being made. What's typed stays until its sewing starts.
+import unicode
 import widgets/toasts
 import ./game
 import ./rules/founders { Fault, Name }
@@ -20,6 +21,13 @@ pub var refusal: Refusal? = none
 
 pub data Found { family: Made, pattern: Pattern }
 pub var found: Found? = none
+
+pub const riddle_field = "own-riddle"
+
+// There's a riddle once the player has asked to see a legend, and it's for that legend alone.
+data Riddle { legend: Text, text: Text = "" }
+var written: Riddle? = none
+pub live riddle = if @written?.legend == @found?.family.legend { @written?.text } else { none }
 
 pub fn field_for(ancestor: Int?) -> HtmlName {
   if ancestor is some(at) { "ancestor-{at}" } else { "own-surname" }
@@ -76,8 +84,19 @@ pub action search() {
   @refusal = :no_way
 }
 
-pub fn start_sewing() {
-  pattern = @found?.pattern else return
+pub fn write_riddle(text: Str) {
+  @written = @found.map(it => Riddle { legend: it.family.legend, text })
+}
+
+// Says whether the family was added. It isn't if its riddle is too long.
+pub fn start_sewing() -> Bool {
+  family = @found?.family else return false
+  text = @riddle else ""
+  pattern = Made { ..family, riddle: if unicode.trim(text).is_empty() { "" } else { text } }.pattern() else {
+    Window.focus(riddle_field)
+    return false
+  }
+
   if game.cedar_chest.has(pattern) { toasts.show("That family was already in the book.") }
   game.add_and_open(pattern)
 
@@ -85,4 +104,6 @@ pub fn start_sewing() {
   @surname = ""
   @names = List.filled(heirloom_count, Name {})
   @has_asked = false
+  @written = none
+  true
 }

@@ -10,3 +10,5 @@ footer { flex-wrap: wrap }
 .letters label { position: relative; display: block; border-radius: 0.25rem }
 .letters input { position: absolute; inset: 0; width: 100%; height: 100%; margin: 0; opacity: 0; cursor: pointer }
 .letters label:has(:focus-visible) { outline: 2px solid var(--chosen); outline-offset: 1px }
+
+.offer { display: grid; justify-items: center; gap: 0.3rem; text-align: center }

@@ -1,7 +1,8 @@
 // The dialog in which a family is made: first its names, and then what the game chose for it.
+import unicode
 import widgets/dialog { Dialog }
 import ./making
-import ./rules/founders { Name, longest_name }
+import ./rules/founders { Name, longest_name, longest_riddle }
 import ./rules/letters { Heirloom, Letter, heirloom_count, heirlooms }
 import ./rules/patterns { Pattern }
 import ./table/legend { Outline }
@@ -108,18 +109,49 @@ view Preview(pattern: Pattern, on.start) {
   live people = pattern.start().people.map(wording.name)
 
   <h2 id="workshop" tabindex="-1" autofocus>"The {pattern.surname} family is ready"</h2>
-  <form
-    on.submit={
-      making.start_sewing()
-      on.start()
-    }
-  >
+  <form on.submit={if making.start_sewing() { on.start() }}>
     <p class="offered">"{wording.listed(@people[heirloom_count..])} are waiting to marry in."</p>
     <p class="par"><strong>"Par {pattern.par()}. "</strong>"Family legend tells of this child:"</p>
     <Outline pattern={pattern}/>
+    if making.riddle is some(text) {
+      <Riddle legend={pattern.legend} text={text}/>
+    } else {
+      <p class="offer">
+        <button type="button" on.click={making.write_riddle("")}>"Write a riddle"</button>
+        <small class="muted">"This shows you the word. It doesn’t count as a hint."</small>
+      </p>
+    }
     <footer>
       <button type="button" on.click={making.go_back()}>"Change the names"</button>
       <button class="primary">"Start sewing"</button>
     </footer>
   </form>
+}
+
+view Riddle(legend: Str, text: Str) {
+  spare = longest_riddle - unicode.grapheme_count(text)
+
+  <div class="field">
+    <label>
+      "A riddle for {legend.upper_ascii()}"
+      <input
+        id={making.riddle_field}
+        autofocus
+        autocomplete="off"
+        aria-invalid={spare < 0}
+        aria-describedby="riddle-room"
+        value={text}
+        on.input={making.write_riddle(value)}
+      />
+    </label>
+    if spare < 0 {
+      <p id="riddle-room" class="fault danger" role="alert">
+        "Shorten the riddle to {longest_riddle} characters. It has {-spare} too many."
+      </p>
+    } else {
+      <small id="riddle-room" class="muted">
+        "{spare.with_noun("character", "characters")} left"
+      </small>
+    }
+  </div>
 }

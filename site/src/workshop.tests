@@ -170,3 +170,43 @@ test "closing the form keeps the names, and stops the search" {
   tab.click("Make a family")
   expect typed_names(tab) == bell_names and saved_chest(tab).families() == []
 }
+
+test "writing a riddle reveals the legend, takes up to 100 characters, and isn't help" {
+  set_time_limit(120s)
+  riddle = each(`<b>Gran’s</b> "favorite" & 100% hers?`, "é".repeat(100), "  ")
+  tab = open_tab("/")
+  fill_in(tab, "Bell", bell_names)
+  ask(tab)
+  tab.click("Write a riddle")
+  field = tab.name_of(css("#own-riddle"))
+  expect tab.is_focused(field)
+
+  tab.type(field, "?".repeat(101))
+  tab.click("Start sewing")
+  expect tab.is_visible("Shorten the riddle to 100 characters. It has 1 too many.")
+  expect tab.is_focused(field) and tab.value(field).size == 101
+  expect saved_chest(tab).families() == []
+
+  tab.type(field, riddle)
+  tab.press("enter")
+  expect field == "A riddle for {saved_chest(tab).families()[0].legend.upper_ascii()}"
+  expect tab.texts(css(".riddle")) == if riddle == "  " { [] } else { [riddle] }
+  finish_bells(tab)
+  expect tab.name_of(css(".prize")) == "A blue ribbon"
+}
+
+test "a riddle is kept while its legend is, and isn't given to another" {
+  set_time_limit(120s)
+  tab = open_tab("/")
+  fill_in(tab, "Bel", bell_names)
+  ask(tab)
+  tab.click("Write a riddle")
+  tab.type(css("#own-riddle"), "It blooms.")
+  tab.click("Change the names")
+  is_same = each(true, false)
+  if is_same { tab.type("Surname", "Bell") } else { tab.type("Ancestor 4", "Tom") }
+  ask(tab)
+  expect tab.is_visible("Write a riddle") != is_same
+  tab.click("Start sewing")
+  expect tab.texts(css(".riddle")) == if is_same { ["It blooms."] } else { [] }
+}

@@ -5,4 +5,4 @@ h2 { margin: 0; font-size: 1.35rem; letter-spacing: 0 }
 .outline { --tile: min(1.7rem, 100cqw / 9 - 0.3rem); display: flex; justify-content: center; gap: 0.3rem; margin: 0.7rem 0 0.5rem }
 .blank { width: var(--tile); border-bottom: 2px solid var(--stitch) }
 
-.riddle { margin: 0; font: italic 1.05rem / 1.3 var(--font-heading); text-align: center; text-wrap: balance }
+.riddle { margin: 0; font: italic 1.05rem / 1.3 var(--font-heading); text-align: center; text-wrap: balance; white-space: pre-wrap }
