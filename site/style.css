@@ -28,3 +28,7 @@ body {
 .heirloom-1 { --thread: #2454a6 }
 .heirloom-2 { --thread: #b06a00 }
 .heirloom-3 { --thread: #1f7a4d }
+
+
+/* A made family's surname or riddle can be one long word. */
+h2, p, .toast { overflow-wrap: anywhere }

@@ -159,6 +159,9 @@ test "the help opens and closes" {
   tab = open_tab("/")
   tab.click("How to play")
   expect tab.texts(css(".example .treasured")) == ["J", "K", "J", "K"]
+  expect ["Make a family", "Write a riddle", "Your families", "removes it", "Share"].all(
+    it => tab.has_text(css("dialog"), it)
+  )
   tab.click("Start sewing")
   expect tab.count(css("dialog")) == 0
 }

@@ -3,6 +3,7 @@ import icons { Icon }
 import widgets/dialog { Dialog }
 import ./rules/dictionary
 import ./rules/family { most_births }
+import ./rules/founders { longest_name, shortest_name }
 import ./rules/letters { Letter }
 import ./table/tile { Tile }
 
@@ -27,6 +28,7 @@ pub view Help() {
         <Example word="Jolt"/>"+"<Example word="Kite"/>"→"<Example word="JoKe"/>
       </div>
       <Rules/>
+      <OwnFamilies/>
       <footer><button class="primary" on.click={@is_open = false}>"Start sewing"</button></footer>
     </Dialog>
   }
@@ -53,9 +55,40 @@ view Rules() {
       "That’s anyone in your direct line, and anyone as near as a first cousin or a great-aunt."
     </li>
     <li>
+      <strong>"Threads run from parent to child. "</strong>
+      "The colored ones are heirlooms, and the thin brown ones are plain letters. A thread goes "
+      "round any word that it only passes."
+    </li>
+    <li>
       <strong>"There’s cloth for {most_births} children, "</strong>
       "and unpicking is free. Finish within par and without hints for a blue ribbon. Do just one "
       "of those for a red ribbon, or neither for a white one."
+    </li>
+  </ul>
+}
+
+view OwnFamilies() {
+  <h3>"A family of your own"</h3>
+  <ul>
+    <li>
+      <strong>"Make a family, in the pattern book. "</strong>
+      "Give a surname, and four different ancestors of {shortest_name} to {longest_name} letters. "
+      "Each one’s heirloom is its first letter until you tap another, and the four must differ. The "
+      "game chooses the newcomers, the legend and the par. If it finds no way, try other heirlooms."
+    </li>
+    <li>
+      <strong>"Write a riddle "</strong>
+      "for the legend before you start sewing, if you like. That shows you the word, but isn’t a hint."
+    </li>
+    <li>
+      <strong>"Your families "</strong>
+      "are kept in the book, in this browser. They win ribbons too, which aren’t counted with the "
+      "book’s own. The bin beside one removes it, with its quilt and its ribbon."
+    </li>
+    <li>
+      <strong>"Share "</strong>
+      "copies a link to the open family. It adds the family to the book of whoever opens it, "
+      "without your patches, hints or ribbon."
     </li>
   </ul>
 }

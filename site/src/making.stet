@@ -64,10 +64,7 @@ pub action search() {
 
   deadline = Clock.monotonic() + patience
   legends = maker.legends(@names)
-  if legends.is_empty() {
-    @refusal = :no_word
-    return
-  }
+  if legends.is_empty() { return refuse(:no_word) }
 
   for attempt in 0..maker.most_attempts {
     // This lets the page say that it's looking, and hear the player.
@@ -81,7 +78,12 @@ pub action search() {
     if Clock.monotonic() > deadline { break }
   }
 
-  @refusal = :no_way
+  refuse(:no_way)
+}
+
+fn refuse(why: Refusal) {
+  @refusal = why
+  Window.scroll_into_view("no-family")
 }
 
 pub fn write_riddle(text: Str) {

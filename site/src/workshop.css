@@ -1,4 +1,4 @@
-.workshop { width: min(28rem, 100vw - 1.5rem); max-width: none; background: var(--paper); overflow-wrap: anywhere }
+.workshop { width: min(28rem, 100vw - 1.5rem); max-width: none; background: var(--paper) }
 h2 { outline: none; font-size: 1.5rem }
 
 form { container-type: inline-size; gap: 0.75rem }

@@ -49,7 +49,9 @@ view Names(on.cancel) {
       </div>
     }
     if making.refusal is some(refusal) {
-      <p class="alert warning" role="alert">{wording.no_family(refusal, making.names)}</p>
+      <p id="no-family" class="alert warning" role="alert">
+        {wording.no_family(refusal, making.names)}
+      </p>
     }
     <footer>
       <button type="button" on.click={on.cancel()}>"Cancel"</button>

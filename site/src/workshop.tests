@@ -1,4 +1,4 @@
-import test_tabs { BrowserTab, css, open_tab, wait }
+import test_tabs { BrowserTab, css, open_blank_tab, open_tab, wait }
 import ./player { children, finish_bells, own_cards, saved_chest, sew_child }
 
 with test_tabs
@@ -209,4 +209,66 @@ test "a riddle is kept while its legend is, and isn't given to another" {
   expect tab.is_visible("Write a riddle") != is_same
   tab.click("Start sewing")
   expect tab.texts(css(".riddle")) == if is_same { ["It blooms."] } else { [] }
+}
+
+test "a family is made, opened and removed with the keyboard alone" {
+  set_time_limit(120s)
+  tab = open_tab("/")
+  tab.press_in("Pattern book", "enter")
+  for key in ["tab", "enter"] { tab.press(key) }
+  expect tab.is_focused("Surname")
+  tab.type("Surname", "Bell")
+  for at, name in bell_names.split(',').list() {
+    tab.press("tab")
+    expect tab.is_focused("Ancestor {at + 1}")
+    tab.type("Ancestor {at + 1}", name)
+    tab.press("tab")
+  }
+
+  for key in ["right", "right", "tab", "tab", "enter"] { tab.press(key) }
+  wait(1s)
+  for key in ["tab", "tab", "tab", "enter"] { tab.press(key) }
+  expect tab.texts(css(".patch .treasured")) == ["R", "W", "E", "A"]
+  expect tab.is_focused(css("#person-0"))
+
+  tab.press_in("Pattern book", "enter")
+  for key in ["tab", "tab", "tab", "enter"] { tab.press(key) }
+  tab.press_in("Remove it", "enter")
+  expect own_cards(tab) == []
+}
+
+fn expect_to_fit(tab: BrowserTab) {
+  boxes = "html, .table, .toolbar, .toast, .letters, .own, .buttons, dialog, footer, h2, p"
+  expect not tab.overflows_horizontally(css(boxes))
+  for box in tab.bounding_boxes(css("button, dialog, .toast")) {
+    expect box.x >= 0.0 and box.x + box.width <= 320.0
+  }
+}
+
+test "the longest surname, names and riddle fit a phone's touch screen" {
+  set_time_limit(120s)
+  surname = "W".repeat(20)
+  tab = open_blank_tab()
+  tab.add_touch_screen()
+  tab.resize(320, 640)
+  tab.visit("/")
+  fill_in(tab, surname, "Rosemarie,Winnifred,Elizabeth,{"é".repeat(40)}")
+  ask(tab)
+  expect_to_fit(tab)
+  tab.type("Ancestor 4", "Frederick")
+  ask(tab)
+  expect_to_fit(tab)
+  tab.click("Write a riddle")
+  tab.type(css("#own-riddle"), "W".repeat(100))
+  for button in ["Start sewing", "Share", "Pattern book", "Remove {surname}", "Cancel", "Close"] {
+    expect_to_fit(tab)
+    tab.click(button)
+  }
+
+  while tab.is_enabled("Hint") {
+    for button in ["Hint", "Hint", "Sew the patch"] { tab.click(button) }
+  }
+
+  expect_to_fit(tab)
+  expect tab.texts(css(".riddle")) == ["W".repeat(100)]
 }
