@@ -94,7 +94,10 @@ pub fn write_riddle(text: Str) {
 pub fn start_sewing() -> Bool {
   family = @found?.family else return false
   text = @riddle else ""
-  pattern = Made { ..family, riddle: if unicode.trim(text).is_empty() { "" } else { text } }.pattern() else {
+  pattern = Made {
+    ..family,
+    riddle: if unicode.trim(text).is_empty() { "" } else { text },
+  }.pattern() else {
     Window.focus(riddle_field)
     return false
   }

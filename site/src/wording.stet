@@ -93,7 +93,8 @@ pub fn fault(found: Fault, names: [Name]) -> Text {
     :no_surname => "Give a surname, of 1 to {longest_surname} characters."
     :long_surname => "Shorten the surname to {longest_surname} characters or fewer."
     :no_name(_) => "Give this ancestor a name."
-    :not_letters(at) => "Spell {shown[at]} with only the letters A to Z: no accents, hyphens or spaces."
+    :not_letters(at) =>
+      "Spell {shown[at]} with only the letters A to Z: no accents, hyphens or spaces."
     :wrong_length(at) => "{shown[at]} has {shown[at].size.with_noun("letter", "letters")}. Use a name of {shortest_name} to {longest_name}."
     :no_heirloom(at) => "Tap a letter of {shown[at]} to be its heirloom."
     :same_name(at, _) => "{shown[at]} is there twice. Give four different names."

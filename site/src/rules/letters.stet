@@ -93,8 +93,8 @@ pub fn Pool.trace(self, word: [u8], least: Int = least_from_each) -> List<Int>? 
   @best_completion(word, [], least)
 }
 
-// Tries every way to trace the rest of the word. Only a repeated letter gives a choice, so a real
-// word seldom has more than a handful.
+// Tries every way to trace the rest of the word, but only one of those that differ just by twins.
+// Only a repeated letter gives a choice, so a real word seldom has more than a handful.
 fn Pool.best_completion(self, word: [u8], chosen: [Int], least: Int) -> List<Int>? {
   proved require begins(@letters, word, chosen)
   claim if result is some(sources) { @allows(word, sources, least) }
@@ -120,12 +120,66 @@ fn Pool.best_completion(self, word: [u8], chosen: [Int], least: Int) -> List<Int
     }
 
     if @letters[source].byte != word[chosen.size] or chosen.has(source) { continue }
+    if @spare_twin(source, chosen) is some(twin) {
+      prove every other: List<Int> {
+        if @allows(word, other, least) and extends(other, chosen) and other[chosen.size] == source {
+          best is some(sources) and @kept(sources) >= @kept(other)
+        }
+      } by {
+        twins_can_swap(self, word, other, least, chosen, source, twin)
+      }
+
+      continue
+    }
+
     found = @best_completion(word, chosen + [source], least) else continue
     if best is some(so_far) and @count_kept(so_far) >= @count_kept(found) { continue }
     best = found
   }
 
   best
+}
+
+// An earlier letter of the same parent that's just like this one, and hasn't been used. Without
+// this, a made family's name that repeats a letter nine times would take seconds to trace from.
+fn Pool.spare_twin(self, source: Int, chosen: [Int]) -> Int? {
+  claim if result is some(twin) {
+    twin < source and @are_twins(twin, source) and not chosen.has(twin)
+  }
+
+  for twin in 0..source {
+    if @are_twins(twin, source) and not chosen.has(twin) { return twin }
+  }
+
+  none
+}
+
+fn Pool.are_twins(self, a: Int, b: Int) -> Bool {
+  @letters[a] == @letters[b] and (a < @split) == (b < @split)
+}
+
+spec fn swapped(sources: [Int], a: Int, b: Int) -> [Int] {
+  sources.map(source => if source == a { b } else if source == b { a } else { source })
+}
+
+// An assignment that takes a letter next is no better than one that takes its twin.
+proof fn twins_can_swap(
+  pool: Pool,
+  word: [u8],
+  other: [Int],
+  least: Int,
+  chosen: [Int],
+  source: Int,
+  twin: Int,
+) {
+  require 0 <= twin < source < pool.letters.size and pool.are_twins(twin, source)
+  require not chosen.has(twin) and not chosen.has(source)
+  require pool.allows(word, other, least) and extends(other, chosen)
+  require other.get(chosen.size) == source
+
+  spec mirror = swapped(other, source, twin)
+  claim pool.allows(word, mirror, least) and extends(mirror, chosen)
+  claim mirror[chosen.size] == twin and pool.kept(mirror) == pool.kept(other)
 }
 
 spec fn extends(sources: [Int], start: [Int]) -> Bool {

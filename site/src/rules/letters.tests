@@ -47,3 +47,34 @@ test "two different heirlooms count for more than the same one twice" {
   expect kept("KZa", "Kzb", "kzab") == [1, 3]
   expect kept("Kzb", "KZa", "kzab") == [1, 3]
 }
+
+test "names that repeat a letter are traced at once, from their first letters" {
+  expect trace("ssssssssa", "essssssse", "assesses") == [8, 0, 1, 9, 2, 3, 17, 4]
+}
+
+type Few = List<Bool> where 2 <= it.size <= 5
+
+// Saved quilts are traced again as they load, so a tie has to go the way that it always has.
+test "of the best assignments, the first is taken, whatever twins there are" (
+  first: Few,
+  second: Few,
+  child: Few,
+  treasured: u8,
+) {
+  spelled = [first, second, child].map(word => word.map(is_a => if is_a { u8('a') } else { 'b' }))
+  var row = (spelled[0] + spelled[1]).map(byte => Letter { byte })
+  row[Int(treasured) % row.size].heirloom = 0
+
+  var ways = [List<Int>()].list()
+  for byte in spelled[2] {
+    ways = ways.flat_map(way => {
+      free =
+        List.filled_by(row.size, at => at).filter(at => row[at].byte == byte and not way.has(at))
+      free.map(at => way + [at])
+    })
+  }
+
+  legal = ways.filter(way => 2 <= way.count(at => at < first.size) <= way.size - 2)
+  best = legal.first_where(way => way.any(at => row[at].heirloom == 0)) else legal.first()
+  expect Pool { letters: row, split: first.size }.trace(spelled[2]) == best
+}
