@@ -136,26 +136,48 @@ pub fn Chest.merged(self, was_saved: Chest, saved: Chest) -> Chest {
     }
   }
 
-  var quilts = saved.quilts
-  for id, own in @quilts {
-    (base, other) = (was_saved.quilt(id), saved.quilt(id))
-    if own == base and (was_saved.quilts.has(id) or saved.quilts.has(id)) { continue }
-    quilts[id] = if other == base {
-      own
-    } else {
-      Progress {
-        births: other.births,
-        had_help: other.had_help or (own.had_help and not base.had_help),
-        best: better(other.best, own.best),
-      }
-    }
-  }
-
+  var quilts = @with_unsaved(was_saved, saved)
   quilts.retain((id, _) => {
     not (is_code(id) and was_saved.quilts.has(id)) or (@quilts.has(id) and saved.quilts.has(id))
   })
 
   Chest { quilts, last_opened: saved.last_opened }
+}
+
+// The saved quilts, with this chest's changes and additions.
+fn Chest.with_unsaved(self, was_saved: Chest, saved: Chest) -> Map<Text, Progress> {
+  claim every id: Text { result.get(id) == @after_merging(was_saved, saved, id) }
+
+  var quilts = saved.quilts
+  for id, _ in @quilts {
+    invariant every other: Text {
+      quilts.get(other)
+        == if _rest.has(other) {
+          saved.quilts.get(other)
+        } else {
+          @after_merging(was_saved, saved, other)
+        }
+    }
+
+    if @after_merging(was_saved, saved, id) is some(progress) { quilts[id] = progress }
+  }
+
+  quilts
+}
+
+fn Chest.after_merging(self, was_saved: Chest, saved: Chest, id: Text) -> Progress? {
+  own = @quilts.get(id) else return saved.quilts.get(id)
+  (base, other) = (was_saved.quilt(id), saved.quilt(id))
+  if own == base and (was_saved.quilts.has(id) or saved.quilts.has(id)) {
+    return saved.quilts.get(id)
+  }
+
+  if other == base { return own }
+  Progress {
+    births: other.births,
+    had_help: other.had_help or (own.had_help and not base.had_help),
+    best: better(other.best, own.best),
+  }
 }
 
 fn better(a: Ribbon?, b: Ribbon?) -> Ribbon? {

@@ -17,10 +17,13 @@ pub const newcomer_count = 6
 pub data Made { surname: Text, ancestors: Text, newcomers: Text, legend: Text, riddle: Text = "" }
 
 // The code hides the legend from a glance, and ends in a checksum that shows any damage.
-pub fn Made.code(self) -> Text {
-  lines = [@surname, @ancestors, @newcomers, @legend, @riddle].join("\n")
-  "{codec.base64_url(lines)}.{crc.crc32(0, lines).hex(8)}"
+pub fn Made.code(self) -> Text { sealed(@lines()) }
+
+fn Made.lines(self) -> Text {
+  "{@surname}\n{@ancestors}\n{@newcomers}\n{@legend}\n{@riddle}"
 }
+
+fn sealed(lines: [u8]) -> Text { "{codec.base64_url(lines)}.{crc.crc32(0, lines).hex(8)}" }
 
 // Every code is longer than this, and no other id is. It goes by size, so that it still knows a
 // code that's damaged.
@@ -30,13 +33,68 @@ pub fn is_code(id: Str) -> Bool { id.size > 40 }
 pub fn from_code(code: Str) -> Made? {
   claim if result is some(made) { made.code() == code and made.is_well_formed() }
 
-  lines = try (try codec.from_base64_exact(code.cut('.').0, codec.base64_url_safe)).utf8()
+  made = try from_lines(try (try unsealed(code)).utf8())
+  if made.code() == code and made.is_well_formed() { made } else { none }
+}
+
+fn unsealed(code: Str) -> List<u8>? {
+  codec.from_base64_exact(code.cut('.').0, codec.base64_url_safe)
+}
+
+fn from_lines(lines: Str) -> Made? {
   (surname, some(after_surname)) = lines.cut('\n') else return none
   (ancestors, some(after_ancestors)) = after_surname.cut('\n') else return none
   (newcomers, some(after_newcomers)) = after_ancestors.cut('\n') else return none
   (legend, some(riddle)) = after_newcomers.cut('\n') else return none
-  made = Made { surname, ancestors, newcomers, legend, riddle }
-  if made.code() == code and made.is_well_formed() { made } else { none }
+  Made { surname, ancestors, newcomers, legend, riddle }
+}
+
+// Only a riddle could have a line break and still be read back, since it comes last.
+fn Made.has_one_line_each(self) -> Bool {
+  not (@surname.has('\n') or @ancestors.has('\n') or @newcomers.has('\n') or @legend.has('\n'))
+}
+
+proof fn seal_comes_off(lines: [u8]) {
+  claim unsealed(sealed(lines)) == some(lines)
+
+  codec.base64_round_trip(lines, codec.base64_url_safe)
+  prove not codec.base64_url(lines).has('.')
+  prove sealed(lines).cut('.').0 == codec.base64_url(lines)
+}
+
+proof fn lines_read_back(made: Made) {
+  require made.has_one_line_each()
+  claim from_lines(made.lines()) == made
+
+  after_newcomers = "{made.legend}\n{made.riddle}"
+  after_ancestors = "{made.newcomers}\n{after_newcomers}"
+  after_surname = "{made.ancestors}\n{after_ancestors}"
+  prove made.lines() == "{made.surname}\n{after_surname}"
+  first_line_comes_off(made.surname, after_surname)
+  first_line_comes_off(made.ancestors, after_ancestors)
+  first_line_comes_off(made.newcomers, after_newcomers)
+  first_line_comes_off(made.legend, made.riddle)
+}
+
+proof fn first_line_comes_off(line: Str, rest: Str) {
+  require not line.has('\n')
+  claim "{line}\n{rest}".cut('\n') is (first, some(others)) and first == line and others == rest
+}
+
+// Two families have the same code only if they match in every part.
+pub proof fn codes_differ(a: Made, b: Made) {
+  require a.is_well_formed() and b.is_well_formed()
+  claim (a.code() == b.code()) == (a == b)
+
+  seal_comes_off(a.lines())
+  seal_comes_off(b.lines())
+  lines_read_back(a)
+  lines_read_back(b)
+}
+
+// Nor does a made family have the id of one of the 24, whatever it's called.
+pub proof fn code_is_no_surname(made: Made) {
+  claim every pattern in patterns.all { pattern.id() != made.code() }
 }
 
 // The surname that a damaged code begins with, if there's still one to be made out.
@@ -61,7 +119,7 @@ fn Made.is_well_formed(self) -> Bool {
     and founders.faults(@surname, names).is_empty()
     and names.map(name => name.marked()).join(" ") == @ancestors
     and unicode.trim(@surname) == @surname
-    and not @surname.has('\n')
+    and @has_one_line_each()
     and founders.fits_riddle(@riddle)
     and @offered().size == newcomer_count
     and Set.of(names.map(name => name.word()) + @offered()).size == heirloom_count + newcomer_count
