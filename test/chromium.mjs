@@ -6,6 +6,7 @@ import { createServer } from "node:http"
 import { tmpdir } from "node:os"
 import { extname, join } from "node:path"
 import { setTimeout as sleep } from "node:timers/promises"
+import { crc32 } from "node:zlib"
 
 const site = process.env.SITE ?? "site/dist"
 const types = { ".html": "text/html", ".css": "text/css", ".js": "text/javascript" }
@@ -43,6 +44,12 @@ export const run = async code => {
 }
 
 await ask("Page.enable")
+
+// A made family's code, from its surname, ancestors, newcomers, legend and riddle.
+export const code = (...parts) => {
+  const lines = Buffer.from(parts.join("\n"))
+  return `${lines.toString("base64url")}.${crc32(lines).toString(16).padStart(8, "0")}`
+}
 
 // Opens the page with this chest saved, and waits until it's drawn.
 export async function open(chest) {

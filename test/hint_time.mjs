@@ -1,13 +1,19 @@
 #!/usr/bin/env node
 // Checks that Hint answers within two seconds in Chromium. The page tests' clock stands still while
 // it thinks. These were among the slowest of 1,500 drawn positions, whose words were mostly long.
-import { close, open, run } from "./chromium.mjs"
+import { close, code, open, run } from "./chromium.mjs"
 
 const positions = [
   ["Quintero", "1 0 archly, 2 0 impeach, 3 2 preambled, 1 0 richly, 1 11 alchemy, 8 13 archly"],
   ["Quintero", "7 3 blinders, 10 0 banished, 11 4 banished, 12 2 blemished"],
   ["Underhill", "0 2 exploit, 8 10 exploit, 3 1 hydrates, 0 2 exploit, 9 13 export, 7 13 exploits"],
   ["Yarrow", "3 6 oaken, 10 7 dankest, 5 10 rankle, 3 8 cloak"],
+
+  // This was the slowest of 56 on made families of nine-letter names.
+  [
+    code("Bell", "Bernadine Wilfredos Katherine Marcelino", "wool amber baker broom stork brook", "bookworm", ""),
+    "8 1 drowsiest, 2 0 breaker, 0 9 barbered, 10 9 drowsiest, 13 2 handiwork, 9 1 fieldwork",
+  ],
 ]
 
 for (const [surname, steps] of positions) {
@@ -25,7 +31,7 @@ for (const [surname, steps] of positions) {
     return [document.querySelectorAll(".squares .used").length, performance.now() - start]
   })
 
-  console.log(`${surname}, with ${sewn} of its ${births.length} patches: ${Math.round(ms)} ms`)
+  console.log(`${surname.slice(0, 12)}, with ${sewn} of its ${births.length} patches: ${Math.round(ms)} ms`)
   if (sewn !== births.length || ms > 2000) process.exitCode = 1
 }
 

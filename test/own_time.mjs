@@ -1,8 +1,7 @@
 #!/usr/bin/env node
 // Checks in Chromium that making a family answers within five seconds, and that with 50 of them the
 // page and the book each open within two. The page tests' clock stands still while it thinks.
-import { crc32 } from "node:zlib"
-import { close, open, run } from "./chromium.mjs"
+import { close, code, open, run } from "./chromium.mjs"
 
 function report(what, ms, limit, is_right = true) {
   console.log(`${what}: ${Math.round(ms)} ms${is_right ? "" : ", with the wrong result"}`)
@@ -48,11 +47,6 @@ for (const names of families) {
 }
 
 // Each has the longest surname and riddle, and a full quilt. The one that's open has a par of 7.
-const code = (...parts) => {
-  const lines = Buffer.from(parts.join("\n"))
-  return `${lines.toString("base64url")}.${crc32(lines).toString(16).padStart(8, "0")}`
-}
-
 const quilts = {}
 for (let number = 10; number < 60; number++) {
   const people = ["Xavier Jack Bob Kim", "butter azure brook clover judge baker"]

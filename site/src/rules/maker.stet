@@ -47,6 +47,8 @@ pub fn legends(names: [Name]) -> List<Text> {
 
 // Each attempt has other newcomers, and the next of the legends.
 pub fn proposal(surname: Str, names: [Name], legends: [Text], attempt: Int) -> Made {
+  require not legends.is_empty()
+
   ancestors = names.map(name => name.marked()).join(" ")
   legend = legends[attempt % legends.size]
   var rng = random.new(Int(crc.crc32(0, ancestors)) + attempt)

@@ -1,6 +1,8 @@
+import random
 import ./letters { Heirloom }
+import ./made { Made }
 import ./patterns
-import ./samples { Game, alders, begun }
+import ./samples { Game, alders, begun, begun_on }
 
 test "the plan builds on children that the player chose" {
   var family = alders()
@@ -161,4 +163,24 @@ test "two hints finish by dropping an heirloom that the last partner has too" {
 test "with cloth for two births, a hint is legal and the hints finish the quilt" (seed: u32) {
   set_time_limit(120s)
   expect follow_hints(begun(seed, 6)) <= 2
+}
+
+test "on a made family of short and long names, a hint is legal and the hints finish the quilt" {
+  set_time_limit(120s)
+  own = Made {
+    surname: "Ó Briain",
+    ancestors: "aNn Tom Eva margAret",
+    newcomers: "star parrot garden garnet walnut azure",
+    legend: "errant",
+  }
+
+  pattern = own.pattern() else panic("it's sound")
+  for seed in 0..14 {
+    var rng = random.new(seed)
+    game = begun_on(pattern, seed % 7, edit rng)
+    hints = follow_hints(game)
+    if not game.family.is_finished() and game.family.births() + pattern.par() <= 8 {
+      expect 1 <= hints <= pattern.par()
+    }
+  }
 }

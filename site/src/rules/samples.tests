@@ -30,7 +30,10 @@ pub data Game { pattern: Pattern, family: Family }
 // child and words that keep every heirloom, but now and then they try anything.
 pub fn begun(seed: u32, births: Int) -> Game {
   var rng = random.new(seed)
-  pattern = patterns.all[rng.below(patterns.all.size)]
+  begun_on(patterns.all[rng.below(patterns.all.size)], births, edit rng)
+}
+
+pub fn begun_on(pattern: Pattern, births: Int, edit rng: Rng) -> Game {
   var family = pattern.start()
   for _ in 0..100 {
     if family.births() == births or family.is_finished() { break }
