@@ -104,6 +104,15 @@ test "heirlooms that no everyday word has are refused, and others can be tapped"
   expect tab.is_visible("The Quill quilt is finished")
 }
 
+test "a family is refused differently if there's a word, but no way to it was found" {
+  set_time_limit(120s)
+  tab = open_tab("/")
+  fill_in(tab, "Quill", "Qqq,Zzz,Uuu,Iii")
+  ask(tab)
+  expect tab.has_text(css("#no-family"), "No way was found to bring Q, Z, U and I together.")
+  expect typed_names(tab) == "Qqq,Zzz,Uuu,Iii" and tab.stored(:local, "chest") is none
+}
+
 test "a refusal points to what's wrong, keeps what was typed, and adds nothing" {
   set_time_limit(120s)
   (surname, names, at_fault, message) = each(
