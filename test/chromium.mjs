@@ -1,12 +1,17 @@
 // Serves the built site, and drives it in Chromium, for what the page tests can't see.
 import { spawn } from "node:child_process"
 import { once } from "node:events"
-import { mkdtempSync, readFile, rmSync } from "node:fs"
+import { mkdirSync, mkdtempSync, readFile, rmSync } from "node:fs"
 import { createServer } from "node:http"
 import { tmpdir } from "node:os"
 import { extname, join } from "node:path"
 import { setTimeout as sleep } from "node:timers/promises"
 import { crc32 } from "node:zlib"
+
+// `stet test` starts its scripts side by side. They take turns, so that none slows one that's timed.
+const turn = join(tmpdir(), `quilt-turn-${process.ppid}`)
+for (let tries = 0; tries < 600 && !mkdirSync(turn, { recursive: true }); tries++) await sleep(100)
+process.on("exit", () => rmSync(turn, { recursive: true, force: true }))
 
 const site = process.env.SITE ?? "site/dist"
 const types = { ".html": "text/html", ".css": "text/css", ".js": "text/javascript" }
