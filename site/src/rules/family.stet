@@ -273,3 +273,47 @@ pub fn Family.sew(edit self, first: Int, second: Int, word: Str) {
   letters = parents.inherit(sources)
   @people.push(Person { word, letters, lineage, origin: :child(Birth { first, second, sources }) })
 }
+
+// The family sewn again, with another word for the child `id`. Those born later are traced afresh,
+// and it stops at a birth that's refused.
+pub fn Family.resewn(self, id: Int, word: Str) -> Family {
+  require @people.get(id)?.birth() is not none
+
+  // Those born before it are just as they were, and the rest have the same parents.
+  claim id <= result.people.size <= @people.size and result.people[..id] == @people[..id]
+  claim every at in id..result.people.size { @is_reborn(result.people[at], at, id, word) }
+
+  // It's only cut short at a birth that breaks a rule.
+  claim if @people.get(result.people.size) is some(next) and next.origin is :child(birth) {
+    if result.people.size == id {
+      not result.allows(birth.first, birth.second, word)
+    } else {
+      not result.allows(birth.first, birth.second, next.word)
+    }
+  }
+
+  var family = Family { people: @people[..id] }
+  for at in id..@people.size {
+    child = @people[at]
+    birth = child.birth() else panic("only children come after a child")
+    family.sew(birth.first, birth.second, if at == id { word } else { child.word }) catch _ {
+      break
+    }
+  }
+
+  family
+}
+
+spec fn Family.is_reborn(self, child: Person, at: Int, id: Int, word: Str) -> Bool {
+  child.origin is :child(now)
+    and @people[at].origin is :child(was)
+    and now.first == was.first
+    and now.second == was.second
+    and if at == id { child.word == word } else { child.word == @people[at].word }
+}
+
+spec fn Family.allows(self, first: Int, second: Int, word: Str) -> Bool {
+  @pairing_refusal(first, second) is none
+    and dictionary.has(word)
+    and @pool(first, second).trace(word) is not none
+}
