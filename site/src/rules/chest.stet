@@ -5,6 +5,7 @@ import ./dictionary
 import ./family { Family, Step }
 import ./made { Made, is_code }
 import ./patterns { Pattern }
+import ./respelling { changes_one_word }
 
 // The prizes at a county fair, from best to worst.
 pub type Ribbon = blue | red | white
@@ -55,6 +56,15 @@ spec fn changes_only(before: Chest, after: Chest, pattern: Pattern, changed: Pro
   after.quilts.get(pattern.id()) == changed and every id: Text {
     id == pattern.id() or after.quilts.get(id) == before.quilts.get(id)
   }
+}
+
+// This pattern's quilt now has the family's births, the better of its ribbon and the book's, and
+// the help that it had. Every other quilt is as it was.
+spec fn records(before: Chest, after: Chest, pattern: Pattern, family: Family) -> Bool {
+  was = before.progress(pattern)
+  won = was.ribbon(family, pattern)
+  best = if worth(won) > worth(was.best) { won } else { was.best }
+  changes_only(before, after, pattern, Progress { ..was, births: family.steps(), best })
 }
 
 // Where two tabs changed a quilt, the saved patches win, but no ribbon is lost, nor any new help.
@@ -245,22 +255,42 @@ pub fn Chest.sew(edit self, pattern: Pattern, step: Step) -> ignorable Family {
   }
 
   claim if succeeds {
-    won = was.ribbon(result, pattern)
-    best = if worth(won) > worth(was.best) { won } else { was.best }
     result.people[..sewn.people.size] == sewn.people
       and result.steps() == sewn.steps() + [step]
-      and changes_only(old self, self, pattern, Progress { ..was, births: result.steps(), best })
+      and records(old self, self, pattern, result)
   }
 
   var family = @progress(pattern).replay(pattern)
   family.sew(step.first, step.second, step.word)
+  @record(pattern, family)
+  family
+}
+
+// Gives a child of the quilt that's saved another word, and keeps its ribbon if that's the best so
+// far. Returns the family that it has become.
+pub fn Chest.respell(edit self, pattern: Pattern, id: Int, word: Str) -> ignorable Family {
+  spec sewn = (old self).progress(pattern).replay(pattern)
+  claim if fails {
+    identical(self, old self) and respelling.respelled(sewn, id, word) fails _
+  }
+
+  claim if succeeds {
+    changes_one_word(sewn, result, id, word) and records(old self, self, pattern, result)
+  }
+
+  family = respelling.respelled(@progress(pattern).replay(pattern), id, word)
+  @record(pattern, family)
+  family
+}
+
+fn Chest.record(edit self, pattern: Pattern, family: Family) {
+  claim records(old self, self, pattern, family)
 
   @open(pattern)
   edit progress = @quilts.get_or_insert(pattern.id(), Progress {})
   progress.births = family.steps()
-  ribbon = progress.ribbon(family, pattern) else return family
+  ribbon = progress.ribbon(family, pattern) else return
   progress.best = better(progress.best, ribbon)
-  family
 }
 
 // Takes the last birth off the quilt that's saved.

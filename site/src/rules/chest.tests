@@ -73,6 +73,33 @@ test "the book keeps the better of two ribbons, whichever was won first" {
   expect chest.progress(pattern).best == best and chest.progress(patterns.all[1]) == Progress {}
 }
 
+test "respelling wins a ribbon, never takes one, and leaves help and other quilts alone" {
+  (pattern, had_help) = (patterns.all[0], each(false, true))
+  var chest = Chest()
+  chest.sew(patterns.all[2], Step { first: 1, second: 2, word: "bowler" })
+  other = chest.progress(patterns.all[2])
+  if had_help { chest.note_help(pattern) }
+  finished = finished_alders(spare: 0).steps()
+  unfinished = finished[..2] + [Step { ..finished[2], word: "chime" }]
+  for step in unfinished { chest.sew(pattern, step) }
+
+  best = if had_help { Ribbon.red } else { :blue }
+  chest.respell(pattern, 12, "chimney")
+  expect chest.progress(pattern) == Progress { births: finished, had_help, best }
+  chest.respell(pattern, 12, "chime")
+  expect chest.progress(pattern) == Progress { births: unfinished, had_help, best }
+  expect chest.progress(patterns.all[2]) == other
+}
+
+test "respelling a quilt that was cut short doesn't bring back the births that were cut" {
+  var births = finished_alders(spare: 0).steps()
+  births[0].word = "cheap"
+  var chest = Chest(Map.of([births], it => (Text("Alder"), Progress { births: it })))
+  expect chest.respell(patterns.all[0], 12, "chime") fails :not_a_child
+  chest.respell(patterns.all[0], 10, "chair")
+  expect chest.quilt("Alder") == Progress { births: finished_alders(spare: 0).steps()[..2] }
+}
+
 test "a made family has its own quilt and par, even if it's called Alder" {
   (book, own) = (patterns.all[0], Pattern { ..patterns.all[0], source: :made("its code", 4) })
   var chest = Chest()
