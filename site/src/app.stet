@@ -26,7 +26,7 @@ task follow_window {
 }
 
 view Page() {
-  <div class="room" on.keydown.escape={game.clear_bench()}>
+  <div class="room" on.keydown.escape={game.cancel()}>
     <title>"The {game.pattern.surname} family · The Family Word Quilt"</title>
     <Fabrics/>
     <header>
@@ -45,7 +45,7 @@ view Page() {
         <Toolbar/>
       </div>
       <div class="table">
-        if game.ribbon is some(ribbon) {
+        if game.job is :sewing and game.ribbon is some(ribbon) {
           <Finale ribbon={ribbon}/>
         } else {
           <Legend/>

@@ -1,4 +1,4 @@
-// The quilt that's open, and the birth that's being prepared on it.
+// The quilt that's open, and the birth or the respelling that's being prepared on it.
 import router
 import storage
 import widgets/dialog
@@ -11,9 +11,11 @@ import ./rules/loading { Loaded }
 import ./rules/made { Made }
 import ./rules/patterns { Pattern }
 import ./rules/planner
+import ./rules/respelling
 import ./wording
 
 pub const word_field = "word"
+pub const respell_button = "respell"
 
 const chest_key = "chest"
 
@@ -57,25 +59,36 @@ pub live family = @progress.replay(@pattern)
 pub live is_cut_short = @family.births() < @progress.births.size
 pub live ribbon = @progress.ribbon(@family, @pattern)
 
-// The ids of up to two people, who are always allowed to pair up.
+// What the bench is for just now. Respelling begins with picking a child.
+pub type Job = sewing | picking | respelling(id: Int)
+pub var job = Job.sewing
+
+// The ids of up to two people, who are allowed to pair up, or whose child is being respelled.
 pub var parents = List<Int>()
 pub var word = ""
 
 // The birth that a hint has pointed to. It's forgotten when the parents or the quilt change.
 pub var hint: Step? = none
 
-tested claim match @parents {
-  [] => true
-  [only] => 0 <= only < @family.people.size and @family.why_closed() is none
-  [first, second] => @family.pairing_refusal(first, second) is none
+tested claim match (@job, @parents) {
+  (:sewing, []) => true
+  (:sewing, [only]) => 0 <= only < @family.people.size and @family.why_closed() is none
+  (:sewing, [first, second]) => @family.pairing_refusal(first, second) is none
+  (:picking, []) => @family.births() > 0
+  (:respelling(id), [first, second]) => @family.people.get(id)?.birth() is some(birth)
+    and birth.first == first
+    and birth.second == second
   else => false
 }
 
 // A hint is for the couple on the bench, and nobody sees one without its counting as help.
-tested claim if @hint is some(step) { @parents == [step.first, step.second] and @progress.had_help }
+tested claim if @hint is some(step) {
+  @job is :sewing and @parents == [step.first, step.second] and @progress.had_help
+}
 
 pub live pool = if @parents is [first, second] { some(@family.pool(first, second)) } else { none }
 pub live review = @pool.map(both => draft.review(both, @word))
+pub live snag = if @job is :respelling(id) { respelling.snag(@family, id, @word) } else { none }
 
 pub fn open(chosen: Pattern) {
   clear_bench()
@@ -129,6 +142,11 @@ pub fn link_to(family: Pattern) -> Href {
 // Chooses someone as a parent, or lets them go. A third choice replaces the second, so that it's
 // quick to try one word with several partners.
 pub fn choose(id: Int) {
+  if @job is not :sewing {
+    pick_child(id)
+    return
+  }
+
   if @parents.has(id) {
     @parents.retain(other => other != id)
     @word = ""
@@ -155,8 +173,13 @@ fn refusal_for(id: Int) -> Refusal? {
   }
 }
 
-// Whether this person can't pair up with the parent who was chosen first.
+pub fn is_chosen(id: Int) -> Bool {
+  if @job is :sewing { @parents.has(id) } else { @job == :respelling(id) }
+}
+
+// Whether this person can't pair up with the parent who was chosen first, or can't be respelled.
 pub fn is_barred(id: Int) -> Bool {
+  if @job is not :sewing { return @family.people.get(id)?.birth() is none }
   not @parents.is_empty() and not @parents.has(id) and refusal_for(id) is not none
 }
 
@@ -201,8 +224,50 @@ pub fn sew() {
   if not @family.is_finished() { Window.focus("person-{@family.people.size - 1}") }
 }
 
+pub fn begin_respelling() {
+  clear_bench()
+  @job = :picking
+  Window.focus("person-{@family.people.size - @family.births()}")
+}
+
+// Puts a child's parents and its word on the bench, or lets it go if it's already there.
+fn pick_child(id: Int) {
+  person = @family.people[id]
+  birth = person.birth() else {
+    toasts.show(wording.not_a_child(person))
+    return
+  }
+
+  if @job == :respelling(id) {
+    clear_bench()
+    @job = :picking
+    return
+  }
+
+  @job = :respelling(id)
+  @parents = [birth.first, birth.second]
+  @word = person.word
+  go_to_word()
+}
+
+pub fn respell() {
+  :respelling(id) = @job else return
+
+  // The bench is already saying what's wrong with a word that's refused.
+  new_word = @word
+  is_respelled = change_quilt((it, sewing) => { it.respell(sewing, id, new_word) }) catch _ {
+    false
+  }
+
+  if not is_respelled { return }
+
+  clear_bench()
+  if not @family.is_finished() { Window.focus("person-{id}") }
+}
+
 // The first hint chooses the parents and gives a clue, and the next spells the word.
 pub fn give_hint() {
+  if @job is not :sewing { clear_bench() }
   if @hint is some(step) {
     spell(step.word)
   } else if not is_up_to_date() {
@@ -264,8 +329,8 @@ fn read_stored() -> Loaded { loading.load(Storage.get(:local, chest_key)) }
 
 // Catches up, and says whether the player had already seen the open quilt as it is.
 fn is_up_to_date() -> Bool {
-  (id, seen) = (@pattern.id(), @family.steps())
-  if catch_up().has(id) or @pattern.id() != id { return false }
+  (id, seen, begun) = (@pattern.id(), @family.steps(), @job)
+  if catch_up().has(id) or @pattern.id() != id or @job != begun { return false }
   if @family.steps() != seen {
     toasts.show(wording.changed_elsewhere(@pattern.surname, is_open: true))
   }
@@ -317,14 +382,27 @@ fn tell_of_damage() {
   if wording.damage(@stored) is some(message) { toasts.show(message, kind: :warning, duration: 0s) }
 }
 
-pub fn clear_bench() {
+// Empties the bench. After a respelling, the focus goes back to where that began.
+pub fn cancel() {
+  if @job is not :sewing { Window.focus(respell_button) }
+  clear_bench()
+}
+
+fn clear_bench() {
+  @job = :sewing
   @parents = []
   @hint = none
   @word = ""
 }
 
-// Another tab may have unpicked someone who is on the bench, or used the last of the cloth.
+// Another tab may have unpicked someone who is on the bench, or used the last of the cloth. Any
+// change of theirs ends a respelling.
 fn check_bench() {
+  if @job is not :sewing {
+    toasts.show("This quilt has changed in another tab, so the respelling has ended.")
+    clear_bench()
+  }
+
   @hint = none
   is_stale = match @parents {
     [first] => first >= @family.people.size or @family.why_closed() is not none

@@ -7,6 +7,7 @@ import ./rules/letters { Heirloom }
 import ./rules/links { Trouble }
 import ./rules/loading { Loaded }
 import ./rules/maker
+import ./rules/respelling { Snag }
 
 pub fn name(person: Person) -> Text { person.word.upper_ascii() }
 
@@ -61,6 +62,36 @@ pub fn verdict(family: Family, parents: [Int], word: Str, found: Verdict) -> Tex
     :ready(kept, []) => "{shown} inherits {treasures(family, kept)}."
     :ready([], lost) => "{shown} would lose {treasures(family, lost)} for this branch."
     :ready(kept, lost) => "{shown} inherits {treasures(family, kept)}, but would lose {treasures(family, lost)} for this branch."
+  }
+}
+
+const ordinals: List<Text> = ["first", "second", "third", "fourth", "fifth", "sixth", "seventh", "eighth"]
+
+// Several children may have the same word.
+pub fn respelling(family: Family, id: Int) -> Text {
+  elders = family.people[..id].count(person => person.origin is :child(_))
+  "Respelling {name(family.people[id])}, the {ordinals[elders]} child"
+}
+
+pub fn not_a_child(person: Person) -> Text {
+  origin = if person.origin is :ancestor { "an ancestor" } else { "a newcomer" }
+  "{name(person)} is {origin}. Pick a child to respell."
+}
+
+// Says what a new word would do to the rest of the quilt. The verdict covers the word itself.
+pub fn snag(family: Family, word: Str, found: Snag?) -> Text? {
+  shown = word.upper_ascii()
+  match try found {
+    :not_a_child | :unfit_word => none
+    :strands(child, some(letter)) =>
+      "{shown} would leave its child {name(family.people[child])} short of the letter {letter.capital()}."
+    :strands(child, none) =>
+      "{shown} would give its child {name(family.people[child])} fewer than two letters."
+    :finishes_early(heir) => {
+      later = family.people.size - 1 - heir
+      patches = if later == 1 { "patch" } else { "{later} patches" }
+      "{shown} would bring all four heirlooms together before the last child. Unpick the last {patches} first."
+    }
   }
 }
 

@@ -67,7 +67,7 @@ view Patch(id: Int, place: Place, on.study: Bool) {
     role="button"
     tabindex="0"
     aria-label={wording.introduce(game.family, id)}
-    aria-pressed={game.parents.has(id)}
+    aria-pressed={game.is_chosen(id)}
     on.click={game.choose(id)}
     on.keydown.enter.prevent={game.choose(id)}
     on.keydown.space.prevent={game.choose(id)}

@@ -20,6 +20,8 @@
   font: italic 1.05rem var(--font-heading);
 }
 
+h3 { margin: 0 0 0.6rem; font-size: 1.05rem; text-align: center }
+
 form { display: flex; flex-direction: column; gap: 0; margin: 0; max-width: none }
 
 .parent button { padding: 0; border-radius: 0.3rem; transition: opacity 0.15s, translate 0.15s }

@@ -19,9 +19,14 @@ pub view Bench() {
   <section id="bench" class="bench" aria-label="Sewing bench">
     if game.pool is some(pool) and game.review is some(review) {
       <div>
+        if game.job is :respelling(id) {
+          <h3 id="respelling">{wording.respelling(game.family, id)}</h3>
+        }
         <Spelling pool={pool} review={review}/>
         <Ideas pool={pool}/>
       </div>
+    } else if game.job is :picking {
+      <Picking/>
     } else if game.family.births() >= most_births {
       <OutOfCloth/>
     } else {
@@ -40,12 +45,20 @@ view Choosing() {
       </div>
       <div class="vacancy">"Now choose a partner"</div>
       <p>"Pick another patch, or let a newcomer marry in."</p>
-      <button class="ghost small" on.click={game.clear_bench()}>"Choose again"</button>
+      <button class="ghost small" on.click={game.cancel()}>"Choose again"</button>
     } else {
       <div class="vacancy">"First parent"</div>
       <div class="vacancy">"Second parent"</div>
       <p>"Pick two patches on the quilt, then spell their child from their letters."</p>
     }
+  </div>
+}
+
+view Picking() {
+  <div class="choosing">
+    <div class="vacancy" role="status">"Pick a child to respell"</div>
+    <p>"It keeps its parents, and every other patch keeps its word."</p>
+    <button class="ghost small" on.click={game.cancel()}>"Cancel"</button>
   </div>
 }
 
@@ -57,17 +70,22 @@ view OutOfCloth() {
 }
 
 view Spelling(pool: Pool, review: Draft) {
-  <form on.submit={game.sew()}>
+  live is_new = game.job is :sewing
+  live trouble = wording.snag(game.family, game.word, game.snag)
+
+  <form on.submit={if @is_new { game.sew() } else { game.respell() }}>
     <ParentRow pool={pool} review={review} from={0} to={pool.split}/>
     <Band review={review} from={0} to={pool.split} is_above={true}/>
     <ChildRow review={review}/>
     <Band review={review} from={pool.split} to={pool.letters.size} is_above={false}/>
     <ParentRow pool={pool} review={review} from={pool.split} to={pool.letters.size}/>
-    <p class="verdict {tone(review)}" role="status">
-      {wording.verdict(game.family, game.parents, game.word, review.verdict)}
+    <p class="verdict {if @trouble is none { tone(review) } else { "danger" }}" role="status">
+      {@trouble else wording.verdict(game.family, game.parents, game.word, review.verdict)}
     </p>
     <div class="buttons">
-      <button type="button" class="ghost" on.click={game.clear_bench()}>"Choose again"</button>
+      <button type="button" class="ghost" on.click={game.cancel()}>
+        if @is_new { "Choose again" } else { "Cancel" }
+      </button>
       <button
         type="button"
         class="icon"
@@ -77,7 +95,9 @@ view Spelling(pool: Pool, review: Draft) {
       >
         <Icon name={icons.delete}/>
       </button>
-      <button class="primary" disabled={review.verdict is not :ready(_, _)}>"Sew the patch"</button>
+      <button class="primary" disabled={review.verdict is not :ready(_, _) or game.snag is not none}>
+        if @is_new { "Sew the patch" } else { "Respell the patch" }
+      </button>
     </div>
   </form>
 }
@@ -124,6 +144,7 @@ view ChildRow(review: Draft) {
     <input
       id={game.word_field}
       aria-label="The child’s word"
+      aria-describedby={if game.job is :sewing { none } else { "respelling" }}
       autocomplete="off"
       autocapitalize="none"
       spellcheck="false"

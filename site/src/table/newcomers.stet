@@ -14,7 +14,7 @@ pub view Newcomers() {
           class="plain"
           class.barred={game.is_barred(id)}
           aria-label={wording.introduce(game.family, id)}
-          aria-pressed={game.parents.has(id)}
+          aria-pressed={game.is_chosen(id)}
           on.click={game.choose(id)}
         >
           <svg

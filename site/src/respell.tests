@@ -1,0 +1,162 @@
+// Giving a child another word, without unpicking the rest.
+import test_tabs { BrowserTab, css, open_tab }
+import ./player { children, field, finish_alders, pair, person, sew_child, verdict }
+
+with test_tabs
+
+fn cheap_and_money() -> BrowserTab {
+  tab = open_tab("/")
+  sew_child(tab, "spice", "heart", "cheap")
+  sew_child(tab, "lemon", "yarn", "money")
+  tab
+}
+
+fn begin(tab: BrowserTab, child: Str) {
+  tab.click("Respell")
+  tab.click(person(child))
+}
+
+fn respell(tab: BrowserTab, child: Str, word: Str) {
+  begin(tab, child)
+  tab.type(field, word)
+  tab.click("Respell the patch")
+}
+
+fn heading(tab: BrowserTab) -> Text { tab.texts(css(".bench h3")).join("") }
+
+fn expect_refusal(tab: BrowserTab, word: Str, reason: Str) {
+  before = (children(tab), tab.stored(:local, "chest"))
+  tab.type(field, word)
+  tab.press("enter")
+  expect tab.texts(css(".verdict")) == [reason] and tab.is_disabled("Respell the patch")
+  expect tab.value(field) == word and (children(tab), tab.stored(:local, "chest")) == before
+}
+
+test "an early child is respelled, which uses no cloth and isn't help" {
+  expect open_tab("/").is_disabled("Respell")
+  tab = cheap_and_money()
+  pair(tab, "cheap", "money")
+  tab.type(field, "chimney")
+  expect verdict(tab) == "Neither parent has the letter I."
+
+  begin(tab, "cheap")
+  expect heading(tab) == "Respelling CHEAP, the first child" and tab.value(field) == "cheap"
+  expect tab.texts(css(".parent .tile")).join("") == "SPICEHEART"
+  expect tab.texts(css(".patch[aria-pressed=true]")) == ["CHEAP"]
+  tab.type(field, "chair")
+  expect verdict(tab) == "CHAIR inherits C and H."
+  tab.click("Respell the patch")
+  expect children(tab) == ["CHAIR", "MONEY"] and heading(tab) == ""
+  expect tab.texts(css(".count")) == ["2 of 8 patches sewn · par 3"]
+
+  sew_child(tab, "chair", "money", "chimney")
+  expect tab.name_of(css(".prize")) == "A blue ribbon"
+}
+
+test "only a child can be picked, and a word that its parents couldn't have is refused" {
+  tab = cheap_and_money()
+  begin(tab, "spice")
+  expect tab.is_visible("SPICE is an ancestor. Pick a child to respell.")
+  expect tab.is_visible("Pick a child to respell")
+  expect tab.texts(css(".patch.barred")) == ["SPICE", "HEART", "LEMON", "YARN"]
+
+  tab.click(person("cheap"))
+  tab.click(person("moss"))
+  expect tab.is_visible("MOSS is a newcomer. Pick a child to respell.")
+  expect_refusal(tab, "chore", "Neither parent has the letter O.")
+  expect_refusal(tab, "chrap", "CHRAP isn’t in the word list.")
+  expect_refusal(tab, "earth", "EARTH needs at least two letters from SPICE.")
+
+  tab.press("escape")
+  expect children(tab) == ["CHEAP", "MONEY"] and tab.is_visible("First parent")
+  tab.reload()
+  expect children(tab) == ["CHEAP", "MONEY"]
+}
+
+test "heirlooms are lost and regained, and Unpick still takes the last born" {
+  tab = cheap_and_money()
+  begin(tab, "cheap")
+  tab.type(field, "stair")
+  expect verdict(tab) == "STAIR would lose C and H for this branch."
+  tab.click("Respell the patch")
+  expect tab.name_of(person("stair")) == "STAIR, child of SPICE and HEART"
+
+  respell(tab, "stair", "peach")
+  expect tab.name_of(person("peach")) == "PEACH, child of SPICE and HEART, with C and H"
+  tab.click("Unpick")
+  expect children(tab) == ["PEACH"]
+}
+
+test "a finished quilt's threads and ending show the new word, at once and after a reload" {
+  tab = open_tab("/")
+  finish_alders(tab)
+  respell(tab, "chair", "ethics")
+  if each(false, true) { tab.reload() }
+
+  expect tab.texts(css(".judgment")) == ["A blue ribbon. 3 patches, right on par, with no hints."]
+  expect tab.texts(css(".line"))[..2] == ["SPICE → ETHICS → CHIMNEY", "HEART → ETHICS → CHIMNEY"]
+
+  // ETHICS has its middle at 320, and its letters are 22 apart, so the fifth is at 353.
+  expect tab.count(css(".quilt > .heirloom-0")) == 2
+  expect tab.count(css(".quilt > .heirloom-0 > .strand[d$=' 353.0 240']")) == 1
+  expect tab.count(css(".quilt > .heirloom-0 > .strand[d^='M353.0 240']")) == 1
+  expect tab.attribute(css("#person-10 .treasured", text: "C"), "x") == "113"
+}
+
+test "with no cloth left, one of five namesakes is respelled, and then the last child finishes" {
+  tab = open_tab("/")
+  sew_child(tab, "spice", "heart", "chair")
+  sew_child(tab, "lemon", "yarn", "money")
+  for _ in 0..5 { sew_child(tab, "spice", "heart", "cheap") }
+  sew_child(tab, "chair", "money", "chime")
+  expect tab.is_visible("Unpick the last patch")
+
+  tab.click("Respell")
+  tab.click(css("#person-14"))
+  expect heading(tab) == "Respelling CHEAP, the fifth child"
+  tab.type(field, "peach")
+  tab.click("Respell the patch")
+  expect children(tab).join(" ") == "CHAIR MONEY CHEAP CHEAP PEACH CHEAP CHEAP CHIME"
+
+  respell(tab, "chime", "chimney")
+  expect tab.texts(css(".judgment")) == ["A red ribbon. 8 patches, 5 over par, with no hints."]
+  tab.click("Pattern book")
+  expect tab.name_of(css(".pinned")) == "A red ribbon"
+}
+
+test "a word that the patch's own child couldn't be spelled from is refused" {
+  tab = cheap_and_money()
+  sew_child(tab, "cheap", "saddle", "leads")
+  sew_child(tab, "money", "moss", "moneys")
+  begin(tab, "cheap")
+  expect_refusal(tab, "chair", "CHAIR would give its child LEADS fewer than two letters.")
+  tab.click(person("money"))
+  expect heading(tab) == "Respelling MONEY, the second child" and tab.value(field) == "money"
+  expect_refusal(tab, "manly", "MANLY would leave its child MONEYS short of the letter E.")
+}
+
+test "a word that would finish the quilt before its last child is refused" {
+  tab = open_tab("/")
+  sew_child(tab, "spice", "heart", "chair")
+  sew_child(tab, "lemon", "yarn", "money")
+  sew_child(tab, "chair", "money", "chime")
+  (later, patches) = each((1, "patch"), (2, "2 patches"))
+  for _ in 0..later { sew_child(tab, "spice", "heart", "cheap") }
+  begin(tab, "chime")
+  reason = "CHIMNEY would bring all four heirlooms together before the last child."
+  expect_refusal(tab, "chimney", "{reason} Unpick the last {patches} first.")
+
+  for _ in 0..later { tab.click("Unpick") }
+  respell(tab, "chime", "chimney")
+  expect tab.name_of(css(".prize")) == "A blue ribbon"
+}
+
+test "a quilt that's no longer finished keeps its ribbon in the book" {
+  tab = open_tab("/")
+  finish_alders(tab)
+  respell(tab, "chimney", "chime")
+  expect tab.count(css(".prize, .filler")) == 0 and tab.is_enabled("Hint")
+  tab.reload()
+  tab.click("Pattern book")
+  expect tab.name_of(css(".pinned")) == "A blue ribbon"
+}
