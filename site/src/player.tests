@@ -20,6 +20,17 @@ pub fn sew_child(tab: BrowserTab, first: Str, second: Str, word: Str) {
   tab.click("Sew the patch")
 }
 
+pub fn begin_respelling(tab: BrowserTab, child: Str) {
+  tab.click("Respell")
+  tab.click(person(child))
+}
+
+pub fn respell(tab: BrowserTab, child: Str, word: Str) {
+  begin_respelling(tab, child)
+  tab.type(field, word)
+  tab.click("Respell the patch")
+}
+
 // The words on the quilt, in the order that they were sewn.
 pub fn patches(tab: BrowserTab) -> List<Text> { tab.texts(css(".patch")) }
 

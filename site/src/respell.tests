@@ -1,6 +1,11 @@
 // Giving a child another word, without unpicking the rest.
+import json
 import test_tabs { BrowserTab, css, open_tab }
-import ./player { children, field, finish_alders, pair, person, sew_child, verdict }
+import ./player {
+  begin_respelling, children, field, finish_alders, pair, person, respell, saved_chest, sew_child,
+  verdict,
+}
+import ./rules/chest { Progress }
 
 with test_tabs
 
@@ -9,17 +14,6 @@ fn cheap_and_money() -> BrowserTab {
   sew_child(tab, "spice", "heart", "cheap")
   sew_child(tab, "lemon", "yarn", "money")
   tab
-}
-
-fn begin(tab: BrowserTab, child: Str) {
-  tab.click("Respell")
-  tab.click(person(child))
-}
-
-fn respell(tab: BrowserTab, child: Str, word: Str) {
-  begin(tab, child)
-  tab.type(field, word)
-  tab.click("Respell the patch")
 }
 
 fn heading(tab: BrowserTab) -> Text { tab.texts(css(".bench h3")).join("") }
@@ -39,7 +33,7 @@ test "an early child is respelled, which uses no cloth and isn't help" {
   tab.type(field, "chimney")
   expect verdict(tab) == "Neither parent has the letter I."
 
-  begin(tab, "cheap")
+  begin_respelling(tab, "cheap")
   expect heading(tab) == "Respelling CHEAP, the first child" and tab.value(field) == "cheap"
   expect tab.texts(css(".parent .tile")).join("") == "SPICEHEART"
   expect tab.texts(css(".patch[aria-pressed=true]")) == ["CHEAP"]
@@ -55,7 +49,7 @@ test "an early child is respelled, which uses no cloth and isn't help" {
 
 test "only a child can be picked, and a word that its parents couldn't have is refused" {
   tab = cheap_and_money()
-  begin(tab, "spice")
+  begin_respelling(tab, "spice")
   expect tab.is_visible("SPICE is an ancestor. Pick a child to respell.")
   expect tab.is_visible("Pick a child to respell")
   expect tab.texts(css(".patch.barred")) == ["SPICE", "HEART", "LEMON", "YARN"]
@@ -75,7 +69,7 @@ test "only a child can be picked, and a word that its parents couldn't have is r
 
 test "heirlooms are lost and regained, and Unpick still takes the last born" {
   tab = cheap_and_money()
-  begin(tab, "cheap")
+  begin_respelling(tab, "cheap")
   tab.type(field, "stair")
   expect verdict(tab) == "STAIR would lose C and H for this branch."
   tab.click("Respell the patch")
@@ -128,7 +122,7 @@ test "a word that the patch's own child couldn't be spelled from is refused" {
   tab = cheap_and_money()
   sew_child(tab, "cheap", "saddle", "leads")
   sew_child(tab, "money", "moss", "moneys")
-  begin(tab, "cheap")
+  begin_respelling(tab, "cheap")
   expect_refusal(tab, "chair", "CHAIR would give its child LEADS fewer than two letters.")
   tab.click(person("money"))
   expect heading(tab) == "Respelling MONEY, the second child" and tab.value(field) == "money"
@@ -142,7 +136,7 @@ test "a word that would finish the quilt before its last child is refused" {
   sew_child(tab, "chair", "money", "chime")
   (later, patches) = each((1, "patch"), (2, "2 patches"))
   for _ in 0..later { sew_child(tab, "spice", "heart", "cheap") }
-  begin(tab, "chime")
+  begin_respelling(tab, "chime")
   reason = "CHIMNEY would bring all four heirlooms together before the last child."
   expect_refusal(tab, "chimney", "{reason} Unpick the last {patches} first.")
 
@@ -159,4 +153,127 @@ test "a quilt that's no longer finished keeps its ribbon in the book" {
   tab.reload()
   tab.click("Pattern book")
   expect tab.name_of(css(".pinned")) == "A blue ribbon"
+}
+
+fn is_respelling(tab: BrowserTab) -> Bool {
+  tab.is_visible("Pick a child to respell") or tab.is_visible("Respell the patch")
+}
+
+// Presses Respell, and either stops there or gets as far as typing CHAIR for CHEAP.
+fn begin_either_way(tab: BrowserTab) {
+  tab.click("Respell")
+  if each(false, true) {
+    tab.click(person("cheap"))
+    tab.type(field, "chair")
+  }
+
+  expect is_respelling(tab)
+}
+
+test "Cancel, Hint, Unpick, Start over and opening another family each end the respelling" {
+  set_time_limit(120s)
+  tab = cheap_and_money()
+  begin_either_way(tab)
+  button = each("Cancel", "Hint", "Unpick", "Start over", "Pattern book")
+  tab.click(button)
+  if button == "Start over" { tab.click("Unpick it all") }
+  if button == "Pattern book" { tab.click(css(".pattern strong", text: "Yarrow")) }
+
+  expect not is_respelling(tab)
+  expect saved_chest(tab).quilt("Alder").births.map(step => step.word).join(" ") == match button {
+    "Unpick" => "cheap"
+    "Start over" => ""
+    else => "cheap money"
+  }
+}
+
+test "a hint that finds no way still ends the respelling" {
+  tab = open_tab("/")
+  for _ in 0..6 { sew_child(tab, "spice", "heart", "spear") }
+  tab.click("Respell")
+  tab.click(css("#person-10"))
+  tab.click("Hint")
+  expect tab.screen().contains("No way to finish") and tab.is_visible("First parent")
+}
+
+test "Respell puts away a clue, and Cancel brings back a finished quilt's ending" {
+  tab = cheap_and_money()
+  tab.click("Hint")
+  respell(tab, "cheap", "chair")
+  sew_child(tab, "chair", "money", "chimney")
+  begin_respelling(tab, "money")
+  expect tab.count(css(".clue, .finale")) == 0
+  tab.click("Cancel")
+  expect tab.name_of(css(".prize")) == "A red ribbon"
+}
+
+test "picking the child again lets it go, and declining to start over doesn't" {
+  tab = cheap_and_money()
+  begin_respelling(tab, "cheap")
+  tab.click("Start over")
+  tab.click(css("dialog button", text: "Cancel"))
+  expect tab.value(field) == "cheap"
+  tab.click(person("cheap"))
+  expect tab.is_visible("Pick a child to respell")
+}
+
+const ended = "This quilt has changed in another tab, so the respelling has ended."
+
+test "another tab's change to this quilt ends the respelling, and one to another quilt doesn't" {
+  set_time_limit(120s)
+  (one, two) = (cheap_and_money(), open_tab("/?family=yarrow"))
+  begin_either_way(one)
+  sew_child(two, "finch", "grove", "choir")
+  two.click("Pattern book")
+  two.click(css(".pattern strong", text: "Alder"))
+  expect is_respelling(one) and not one.is_visible(ended)
+
+  match each("Sew the patch", "Respell", "Unpick", "Hint") {
+    "Sew the patch" => sew_child(two, "yarn", "moss", "mayor")
+    "Respell" => respell(two, "money", "manly")
+    button => two.click(button)
+  }
+
+  expect not is_respelling(one) and one.is_visible(ended) and children(one) == children(two)
+}
+
+test "a tab that's behind doesn't respell, or take help, and shows the other tab's quilt" {
+  set_time_limit(120s)
+  tab = cheap_and_money()
+  begin_respelling(tab, "cheap")
+  tab.type(field, "chair")
+
+  births = saved_chest(tab).quilt("Alder").births
+  other = each(
+    Progress {},
+    Progress { births: births.reversed() },
+    Progress { births, had_help: true },
+    Progress { births, best: :red },
+  )
+
+  tab.store(:local, "chest", `{"quilts":{"Alder":` + json.encode(other) + "}}", is_heard: false)
+  tab.click(each("Respell the patch", "Show them (a hint)"))
+  expect saved_chest(tab).quilt("Alder") == other
+  expect children(tab) == other.births.map(step => step.word.upper_ascii())
+  expect not is_respelling(tab) and tab.is_visible(ended) and tab.count(css("dialog")) == 0
+}
+
+test "a respelling that couldn't be saved is saved with the next change, beside another tab's" {
+  (one, two) = (cheap_and_money(), open_tab("/?family=yarrow"))
+  one.set_storage_full(true)
+  respell(one, "cheap", "chair")
+  one.set_storage_full(false)
+  sew_child(two, "finch", "grove", "choir")
+  respell(one, "money", "manly")
+  one.reload()
+  two.reload()
+  expect children(one) == ["CHAIR", "MANLY"] and children(two) == ["GROVE", "CHOIR"]
+}
+
+test "a parent that another tab respells shows its new letters on the bench" {
+  (one, two) = (cheap_and_money(), open_tab("/"))
+  pair(one, "cheap", "money")
+  one.type(field, "chimney")
+  respell(two, "cheap", "chair")
+  expect verdict(one) == "CHIMNEY inherits C, H, M and Y."
 }

@@ -1,5 +1,7 @@
 import test_tabs { BrowserTab, css, open_blank_tab, open_tab, wait }
-import ./player { children, finish_bells, own_cards, saved_chest, sew_child }
+import ./player {
+  begin_respelling, children, finish_bells, own_cards, respell, saved_chest, sew_child,
+}
 
 with test_tabs
 
@@ -57,6 +59,22 @@ test "the Bells are made, win a ribbon, and are finished by the hints at par" {
 
   expect tab.name_of(css(".heir")) == legend and tab.has_text(css(".judgment"), "right on par")
   expect tab.count(css(".riddle")) == 0
+}
+
+test "a made family is respelled in one tab, which ends the respelling in another" {
+  set_time_limit(120s)
+  one = open_tab("/")
+  make(one, "Bell", bell_names)
+  sew_child(one, "rose", "walter", "water")
+  sew_child(one, "edith", "frank", "father")
+  two = open_tab(one.address())
+  begin_respelling(two, "father")
+  expect two.is_visible("Respell the patch")
+
+  respell(one, "water", "lower")
+  expect children(two) == ["LOWER", "FATHER"] and not two.is_visible("Respell the patch")
+  sew_child(two, "lower", "father", "flower")
+  expect two.name_of(css(".prize")) == "A blue ribbon"
 }
 
 test "the very letter that's tapped is the heirloom, and makes another family" {
