@@ -1,6 +1,6 @@
 // Giving a child another word, without unpicking the rest.
 import json
-import test_tabs { BrowserTab, css, open_tab }
+import test_tabs { BrowserTab, css, open_tab, role }
 import ./player {
   begin_respelling, children, field, finish_alders, pair, person, respell, saved_chest, sew_child,
   verdict,
@@ -153,6 +153,34 @@ test "a quilt that's no longer finished keeps its ribbon in the book" {
   tab.reload()
   tab.click("Pattern book")
   expect tab.name_of(css(".pinned")) == "A blue ribbon"
+}
+
+test "a word can be chosen from those that are shown, which is help" {
+  tab = cheap_and_money()
+  begin_respelling(tab, "cheap")
+  tab.click("Show them (a hint)")
+  tab.click(role(:button, "CHAIR"))
+  tab.click("Respell the patch")
+  sew_child(tab, "chair", "money", "chimney")
+  expect tab.name_of(css(".prize")) == "A red ribbon"
+}
+
+test "only the words that would be accepted are counted and shown" {
+  tab = open_tab("/")
+  finish_alders(tab)
+
+  // CHIMNEY needs its C, H and I from this patch. SPICE and HEART have 389 words in all.
+  begin_respelling(tab, "chair")
+  expect tab.texts(css(".ideas span")) == ["31 possible words, and 31 keep every heirloom."]
+  tab.click("Show them (a hint)")
+  shown = tab.texts(css(".words button"))
+  expect shown.size == 31 and shown.all(word => "CHI".bytes.all(letter => word.has(letter)))
+
+  // Help that's taken on a finished quilt doesn't cost the book its ribbon.
+  tab.click(role(:button, "ETHICS"))
+  tab.press("enter")
+  expect tab.name_of(css(".prize")) == "A red ribbon" and children(tab)[0] == "ETHICS"
+  expect saved_chest(tab).quilt("Alder").best == :blue
 }
 
 fn is_respelling(tab: BrowserTab) -> Bool {

@@ -28,7 +28,12 @@ pub view Toolbar() {
     <button class="ghost" disabled={@births == 0} on.click={game.unpick()}>
       <Icon name={icons.scissors}/>"Unpick"
     </button>
-    <button id={game.respell_button} class="ghost" disabled={@births == 0} on.click={game.begin_respelling()}>
+    <button
+      id={game.respell_button}
+      class="ghost"
+      disabled={@births == 0}
+      on.click={game.begin_respelling()}
+    >
       <Icon name={icons.pencil}/>"Respell"
     </button>
     <button class="ghost" disabled={@is_new} on.click={game.start_over()}>

@@ -65,7 +65,9 @@ pub fn verdict(family: Family, parents: [Int], word: Str, found: Verdict) -> Tex
   }
 }
 
-const ordinals: List<Text> = ["first", "second", "third", "fourth", "fifth", "sixth", "seventh", "eighth"]
+const ordinals: List<Text> = [
+  "first", "second", "third", "fourth", "fifth", "sixth", "seventh", "eighth",
+]
 
 // Several children may have the same word.
 pub fn respelling(family: Family, id: Int) -> Text {
@@ -83,8 +85,7 @@ pub fn snag(family: Family, word: Str, found: Snag?) -> Text? {
   shown = word.upper_ascii()
   match try found {
     :not_a_child | :unfit_word => none
-    :strands(child, some(letter)) =>
-      "{shown} would leave its child {name(family.people[child])} short of the letter {letter.capital()}."
+    :strands(child, some(letter)) => "{shown} would leave its child {name(family.people[child])} short of the letter {letter.capital()}."
     :strands(child, none) =>
       "{shown} would give its child {name(family.people[child])} fewer than two letters."
     :finishes_early(heir) => {

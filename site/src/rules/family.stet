@@ -283,6 +283,11 @@ pub fn Family.resewn(self, id: Int, word: Str) -> Family {
   claim id <= result.people.size <= @people.size and result.people[..id] == @people[..id]
   claim every at in id..result.people.size { @is_reborn(result.people[at], at, id, word) }
 
+  // Each is traced to keep the most heirlooms that it can, from its parents as they are now.
+  claim every at in id..result.people.size {
+    if keeps_most(@people, at) { keeps_most(result.people, at) }
+  }
+
   // It's only cut short at a birth that breaks a rule.
   claim if @people.get(result.people.size) is some(next) and next.origin is :child(birth) {
     if result.people.size == id {
@@ -294,14 +299,39 @@ pub fn Family.resewn(self, id: Int, word: Str) -> Family {
 
   var family = Family { people: @people[..id] }
   for at in id..@people.size {
+    invariant family.people.size == at and family.people[..id] == @people[..id]
+    invariant every born in id..at { @is_reborn(family.people[born], born, id, word) }
+    invariant every born in id..at {
+      if keeps_most(@people, born) { keeps_most(family.people, born) }
+    }
+
     child = @people[at]
     birth = child.birth() else panic("only children come after a child")
-    family.sew(birth.first, birth.second, if at == id { word } else { child.word }) catch _ {
-      break
+    (first, second) = (birth.first, birth.second)
+
+    // "Show them" tries thousands of words, so a child whose parents are as they were isn't traced.
+    is_untouched =
+      family.people[first] == @people[first] and family.people[second] == @people[second]
+    if at > id and is_untouched and family.why_closed() is none {
+      family.add_again(self)
+    } else {
+      family.sew(first, second, if at == id { word } else { child.word }) catch _ { break }
     }
   }
 
   family
+}
+
+// Adds the next child of `was`, who has the very same parents here.
+fn Family.add_again(edit self, was: Family) {
+  proved require was.people.get(@people.size) is some(child)
+    and child.origin is :child(birth)
+    and @people.get(birth.first) == was.people[birth.first]
+    and @people.get(birth.second) == was.people[birth.second]
+  proved require not @is_finished() and @births() < most_births
+  claim @people == old @people + [was.people[old @people.size]]
+
+  @people.push(was.people[@people.size])
 }
 
 spec fn Family.is_reborn(self, child: Person, at: Int, id: Int, word: Str) -> Bool {
@@ -310,6 +340,18 @@ spec fn Family.is_reborn(self, child: Person, at: Int, id: Int, word: Str) -> Bo
     and now.first == was.first
     and now.second == was.second
     and if at == id { child.word == word } else { child.word == @people[at].word }
+}
+
+spec fn keeps_most(people: [Person], id: Int) -> Bool {
+  :child(birth) = people[id].origin else return true
+  first = people.get(birth.first) else return false
+  second = people.get(birth.second) else return false
+  pool = Pool(first.letters, second.letters)
+  every other: List<Int> {
+    if pool.allows(people[id].word, other, least_from_each) {
+      pool.kept(birth.sources) >= pool.kept(other)
+    }
+  }
 }
 
 spec fn Family.allows(self, first: Int, second: Int, word: Str) -> Bool {

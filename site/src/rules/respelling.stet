@@ -1,5 +1,5 @@
 // Another word for a child who is already on the quilt, and what can stand in its way.
-import ./draft
+import ./draft { Brood }
 import ./family { Family, Person }
 import ./letters { Letter }
 
@@ -51,4 +51,17 @@ spec fn has_same_parents(now: Person, was: Person) -> Bool {
 pub fn snag(family: Family, id: Int, word: Str) -> Snag? {
   _ = respelled(family, id, word) catch found { return found }
   none
+}
+
+// The words that this child could have instead, without those that a later birth rules out.
+pub fn choices(family: Family, id: Int, brood: Brood) -> Brood {
+  Brood {
+    keepers: brood.keepers.filter(word => fits(family, id, word)),
+    others: brood.others.filter(word => fits(family, id, word)),
+  }
+}
+
+// This is quicker than `snag`, since it doesn't look for the reason.
+fn fits(family: Family, id: Int, word: Str) -> Bool {
+  family.resewn(id, word).people.size == family.people.size
 }

@@ -89,8 +89,10 @@ test "every word for every child of one quilt agrees with a plain model" {
   family.sew(0, 1, "cheap")
   for at, step in family.steps() {
     words = draft.brood(family.pool(step.first, step.second))
+    offered = choices(family, 10 + at, words)
     for word in words.keepers + words.others {
       expect_as_model(Game { pattern: patterns.all[0], family }, at, word)
+      expect (offered.keepers + offered.others).has(word) == (snag(family, 10 + at, word) is none)
     }
   }
 }

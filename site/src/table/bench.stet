@@ -95,7 +95,10 @@ view Spelling(pool: Pool, review: Draft) {
       >
         <Icon name={icons.delete}/>
       </button>
-      <button class="primary" disabled={review.verdict is not :ready(_, _) or game.snag is not none}>
+      <button
+        class="primary"
+        disabled={review.verdict is not :ready(_, _) or game.snag is not none}
+      >
         if @is_new { "Sew the patch" } else { "Respell the patch" }
       </button>
     </div>

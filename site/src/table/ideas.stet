@@ -5,11 +5,17 @@ import widgets/dialog { Dialog }
 import ../game
 import ../rules/draft { Brood }
 import ../rules/letters { Pool, heirlooms_in }
+import ../rules/respelling
 import ../wording
 
 pub view Ideas(pool: Pool) {
   var is_open = false
-  live brood = draft.brood(pool)
+  live brood = if game.job is :respelling(id) {
+    respelling.choices(game.family, id, draft.brood(pool))
+  } else {
+    draft.brood(pool)
+  }
+
   live names = game.parents.map(id => wording.name(game.family.people[id]))
   live has_heirlooms = not heirlooms_in(pool.letters).is_empty()
 
