@@ -1,6 +1,6 @@
 import json
-import test_tabs { BrowserTab, css, open_blank_tab, open_tab }
-import ./player { field, pair, patches, person, sew_child, verdict }
+import test_tabs { css, open_blank_tab, open_tab }
+import ./player { expect_to_fit, field, pair, patches, person, sew_child, verdict }
 import ./rules/chest { Progress }
 import ./rules/patterns
 
@@ -159,7 +159,7 @@ test "the help opens and closes" {
   tab = open_tab("/")
   tab.click("How to play")
   expect tab.texts(css(".example .treasured")) == ["J", "K", "J", "K"]
-  expect ["Make a family", "Write a riddle", "Your families", "removes it", "Share"].all(
+  expect ["Respell", "Make a family", "Write a riddle", "Your families", "removes it", "Share"].all(
     it => tab.has_text(css("dialog"), it)
   )
   tab.click("Start sewing")
@@ -191,12 +191,6 @@ test "the button that sews is within a small touch screen" {
   pair(tab, "spice", "heart")
   expect not tab.overflows_horizontally(css("html"))
   expect not tab.overflows_horizontally(css(".buttons"))
-}
-
-// A ribbon that's pinned in the book is meant to hang over its card.
-fn expect_to_fit(tab: BrowserTab) {
-  boxes = "html, .table, .toolbar, .buttons, dialog, button:not(:has(.pinned))"
-  expect not tab.overflows_horizontally(css(boxes))
 }
 
 // The Yarrows have the longest legend, and the Fairweathers, who are offered next, the longest

@@ -64,6 +64,12 @@ view Rules() {
       "and unpicking is free. Finish within par and without hints for a blue ribbon. Do just one "
       "of those for a red ribbon, or neither for a white one."
     </li>
+    <li>
+      <strong>"Respell gives any child another word, "</strong>
+      "without unpicking the rest. Press it, pick the child, and spell the new word from the same "
+      "parents. It uses no cloth, and isn’t a hint. The patch’s own children still need their "
+      "letters, and only the last child may carry all four heirlooms."
+    </li>
   </ul>
 }
 

@@ -71,3 +71,9 @@ pub fn open_own(tab: BrowserTab, title: Str) {
   tab.click("Pattern book")
   tab.click(css(".own strong", text: title))
 }
+
+// A ribbon that's pinned in the book is meant to hang over its card.
+pub fn expect_to_fit(tab: BrowserTab) {
+  boxes = "html, .table, .toolbar, .buttons, dialog, button:not(:has(.pinned))"
+  expect not tab.overflows_horizontally(css(boxes))
+}

@@ -1,9 +1,9 @@
 // Giving a child another word, without unpicking the rest.
 import json
-import test_tabs { BrowserTab, css, open_tab, role }
+import test_tabs { BrowserTab, css, open_blank_tab, open_tab, role }
 import ./player {
-  begin_respelling, children, field, finish_alders, pair, person, respell, saved_chest, sew_child,
-  verdict,
+  begin_respelling, children, expect_to_fit, field, finish_alders, pair, person, respell,
+  saved_chest, sew_child, verdict,
 }
 import ./rules/chest { Progress }
 
@@ -304,4 +304,56 @@ test "a parent that another tab respells shows its new letters on the bench" {
   one.type(field, "chimney")
   respell(two, "cheap", "chair")
   expect verdict(one) == "CHIMNEY inherits C, H, M and Y."
+}
+
+test "a child can be respelled with the keyboard alone, and the focus is never lost" {
+  tab = cheap_and_money()
+  tab.resize(1280, 800)
+  tab.press_in("Respell", "enter")
+  expect tab.is_focused(person("cheap"))
+  tab.press("escape")
+  expect tab.is_focused("Respell") and not is_respelling(tab)
+
+  for key in ["enter", "tab", "space"] { tab.press(key) }
+  expect tab.is_focused(field) and tab.value(field) == "money"
+  for key in ["backspace", "backspace", "backspace", "r", "a", "y", "enter"] { tab.press(key) }
+  expect children(tab) == ["CHEAP", "MORAY"] and tab.is_focused(person("moray"))
+  expect_to_fit(tab)
+}
+
+test "a child can be respelled by tapping, on a phone of 320 pixels" {
+  set_time_limit(120s)
+  tab = open_blank_tab()
+  tab.add_touch_screen()
+  tab.resize(320, 640)
+  tab.visit("/")
+  finish_alders(tab)
+  tab.tap("Respell")
+  expect_to_fit(tab)
+  expect tab.bounding_box(css(".vacancy")).y < tab.bounding_box(css("#surname")).y
+
+  tab.tap(person("chair"))
+  for _ in 0..3 { tab.tap("Delete the last letter") }
+  for letter in ["I", "R", "P", "S"] { tab.tap(css(".parent button", text: letter)) }
+  expect_to_fit(tab)
+  expect not tab.is_focused(field)
+  tab.tap("Respell the patch")
+  expect tab.texts(css(".line"))[0] == "SPICE → CHIRPS → CHIMNEY"
+}
+
+test "the row of buttons fits under the quilt at any width" {
+  set_time_limit(120s)
+  tab = cheap_and_money()
+  for width in [320, 481, 640, 641, 960, 961, 1120, 1121] {
+    tab.resize(width, 800)
+    expect_to_fit(tab)
+  }
+}
+
+test "nothing that's pressed or typed at random while respelling makes the page panic" {
+  set_time_limit(120s)
+  tab = open_tab("/")
+  finish_alders(tab)
+  begin_respelling(tab, "chair")
+  tab.run_random_steps(80)
 }

@@ -8,7 +8,8 @@
 .squares > .used { border-color: transparent; background: var(--primary); print-color-adjust: exact }
 .squares > .used.spare { background: var(--stitch) }
 
-@media (max-width: 30rem) {
+/* The quilt is narrow on a phone, and again where the table first comes to stand beside it. */
+@media (max-width: 40rem), (60rem < width <= 70rem) {
   .toolbar { flex-wrap: wrap; justify-content: center; gap: 0 0.25rem }
   .cloth { flex-basis: 100%; justify-content: center }
 }

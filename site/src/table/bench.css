@@ -67,5 +67,8 @@ form { display: flex; flex-direction: column; gap: 0; margin: 0; max-width: none
 @media (max-width: 60rem) {
   .bench > * { min-height: 0 }
   .choosing { gap: 0.5rem }
+
+  /* This puts "Pick a child to respell" just under the button that was pressed. */
+  .bench:has(.picking) { order: -1 }
   .vacancy + .vacancy, .vacancy:has(+ .vacancy) { display: none }
 }

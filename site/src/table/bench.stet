@@ -55,7 +55,7 @@ view Choosing() {
 }
 
 view Picking() {
-  <div class="choosing">
+  <div class="choosing picking">
     <div class="vacancy" role="status">"Pick a child to respell"</div>
     <p>"It keeps its parents, and every other patch keeps its word."</p>
     <button class="ghost small" on.click={game.cancel()}>"Cancel"</button>
