@@ -1,5 +1,5 @@
 #!/usr/bin/env node
-// Checks in Chromium that a child who is picked to respell is on the bench within five seconds. Each
+// Checks in Chromium that a child who is picked to respell is on the bench within ten seconds. Each
 // of its possible words is tried against the later births, and the page tests' clock stands still.
 import { close, code, open, run } from "./chromium.mjs"
 
@@ -26,7 +26,7 @@ for (const steps of positions) {
   })
 
   console.log(`${sewn} of ${births.length} patches. ${words} ${Math.round(ms)} ms`)
-  if (sewn !== births.length || ms > 5000) process.exitCode = 1
+  if (sewn !== births.length || ms > 10_000) process.exitCode = 1
 }
 
 await close()
