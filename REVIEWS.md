@@ -74,3 +74,67 @@ README.md names each of these gaps.
 - Two tabs: respelling in both, removing a family while the other shows its words, and getting it back
   by its link. Markup, emoji and Chinese in a surname or a riddle.
 - A full quilt of long words on a 320-pixel screen.
+
+## 2027-01-09, a second review, of 4177e66
+
+The code is the same as above, so those two bugs stand. This one looked at tabs that act at the same
+moment, and at the browser around the page. It found one more bug, which shows in two ways, on the
+built site in Chromium.
+
+### 3. A tab that's busy erases what another tab saves meanwhile
+
+Storage has room, and nothing is damaged.
+
+**Input A: a hint.** Make a family from Rose, Albert, Edith and Stanley, and sew the six births of
+bug 1's second example. In a second window, open Alder, sew CHAIR and MONEY, and put CHAIR + MONEY =
+CHIMNEY on the bench. Press Hint in the first window, which takes four seconds. A second and a half
+into that, sew CHIMNEY in the second.
+
+**Right answer.** Alder stays finished, with its blue ribbon. The tabs changed different quilts, and
+README.md says that a quilt which only one tab changed keeps that change, and that taking help never
+costs the book a ribbon or changes another quilt.
+
+**What it did.** Alder showed its blue ribbon, and saved it. When the clue came, Alder went back to
+2 of 8 patches, and the ribbon was gone from the save. Neither tab said anything, and a reload didn't
+bring them back. That was 3 tries of 3. Sewing CHIMNEY after the clue had come lost nothing.
+
+A quick hint does it too, so mending bug 1 won't cure it. Hint on a new Yarrow quilt takes 0.14
+seconds, and erased a CHAIR that a script sewed on Alder 0.05 seconds into it.
+
+**Input B: two links.** Take the Share links of two made families, such as Bell (Rose, Walter, Edith,
+Frank) and Cole (Jim, Philip, Daniel, Raj). With an empty book, open them together in new tabs. I
+middle-clicked them on another site's page.
+
+**Right answer.** Both are in the book, and each tab shows its own. README.md says that a link adds
+its family, and that a made family which either tab has added is there.
+
+**What it did.** Only one was kept. The other's tab went to Alder, and said "The Bell family is no
+longer in the pattern book", though nobody had removed it. Its address became `?family=alder`, so the
+link has to be found again. That was 18 tries of 18 with the links up to 0.1 seconds apart, and none
+at 0.2 or more. With the processor slowed four times, it was 2 of 2 at half a second, and none at one.
+
+### For the owner to decide
+
+README.md allows the first two, and doesn't speak of the third.
+
+- **A respelling can cost a later child an heirloom, while the bench says that all is well.** On
+  Alder, sew HEART + MOSS = ASHORE and ASHORE + LEMON = HOME, which has H and M. Respell ASHORE as
+  MARSH. The bench says "MARSH inherits H" in green, and "Show them" has it under "These keep every
+  heirloom". HOME then has only H, and no message says so.
+- **Some of the missing words are very common.** COMPTON + GERTRUDE = COMPUTER is refused as not in
+  the list. AVAILABLE, AUTOMATIC, CONSUMER, INTENTION and ADVERTISE aren't listed either.
+- **A tall quilt prints in two pieces.** Finish the quilt of input A by the hints, and print it from
+  a screen of 390 pixels. The first page has only the heading, and the quilt is cut across the second
+  and third. Yarrow, finished at par, fits on one.
+
+### Tried, and found nothing
+
+- 2,500 drawn presses in two tabs that took turns, one wide and one narrow. Nothing panicked. After
+  each of 241 sewings, respellings and unpickings, the patches and threads matched a fresh load's.
+- Making 150 families, from names of three letters and from long ones, most with tapped heirlooms.
+  All 134 whose heirlooms some everyday word has were accepted, and each answer took under a second.
+- Storage that's blocked altogether, and going Back to a page whose quilt has changed since.
+- Addresses that are empty, badly escaped or repeated, or have a tracking tag or a full stop added.
+- Typing through an input method, tapping a letter in the middle of that, and digits and spaces.
+- A saved family that breaks a rule, opened from the book.
+- Dark mode, forced colors, and a phone on its side.
