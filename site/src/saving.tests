@@ -5,6 +5,7 @@ import test_tabs { BrowserTab, css, open_blank_tab, open_tab, wait }
 import ./player { children, field, finish_alders, pair, sew_child }
 import ./rules/chest { Chest, Progress }
 import ./rules/family { Step }
+import ./rules/made { bells }
 
 with test_tabs
 
@@ -91,8 +92,45 @@ test "damage outside the quilts costs none of them" {
 }
 
 test "a first visit and a sound save say nothing of damage" {
-  tab = open_saved(each(none, some(chest_of([])), some(chest_of([alders]))))
+  tab = open_saved(each(none, some(chest_of([])), some(chest_of([alders])), some(three_quilts())))
   expect not tells_of_damage(tab)
+}
+
+// Alder is finished, Yarrow has CHOIR and Bell has WATER.
+fn three_quilts() -> Text {
+  chest_of([
+    alders,
+    `"Yarrow":{"births":[{"first":1,"second":5,"word":"choir"}],"had_help":false}`,
+    `"` + bells.code() + `":{"births":[{"first":0,"second":1,"word":"water"}],"had_help":false}`,
+  ])
+}
+
+const may_be_missing = "The save was damaged, so some quilts may be missing."
+
+const alders_damaged =
+  "The Alder quilt’s save was damaged, so its patches, help or ribbon may be missing."
+
+const bells_lost =
+  "The Bell family couldn’t be read, and is gone from the book unless you have its link."
+
+test "a name that the game never writes is told as the page opens, and the rest still loads" {
+  (name, stray, message, patches) = each(
+    (`"quilts"`, `"quilta"`, may_be_missing, 3),
+    (`"Alder":`, `"Aldes":`, may_be_missing, 0),
+    (`"Alder":{"births"`, `"Alder":{"birthz"`, alders_damaged, 0),
+    (`"best"`, `"bust"`, alders_damaged, 3),
+    (bells.code()[..], bells.code()[..30], bells_lost, 3),
+  )
+
+  damaged = three_quilts().replace(name, stray)
+  tab = open_saved(damaged)
+  expect tab.is_visible(message) and children(tab).size == patches
+  open_family(tab, "Yarrow")
+  expect children(tab) == ["GROVE", "CHOIR"]
+
+  // That saved the chest again, which sets the damaged text aside.
+  tab.reload()
+  expect not tells_of_damage(tab) and tab.stored(:local, "chest.unread") == damaged
 }
 
 type Scrap = nothing | brace | closing_brace | quote | comma | number | null | word
