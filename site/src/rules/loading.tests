@@ -1,3 +1,4 @@
+import ../wording
 import ./family { Step }
 import ./made { Made, bells }
 
@@ -60,5 +61,39 @@ test "no damage to one family's code or quilt costs another, or goes unsaid" {
     is_told = loaded != Loaded { chest: loaded.chest }
     expect is_told or loaded.chest.quilts.has(ids[hit])
     expect loaded.chest.quilts.keys().all(id => ids.has(id))
+  }
+}
+
+// Each letter of the name is changed, dropped, or made its last.
+fn misspellings(name: Str) -> List<Text> {
+  List.filled_by(name.size, at => at).flat_map(at => {
+    [name[..at] + "_" + name[at + 1..], name[..at] + name[at + 1..], Text(name[..at])].list()
+  })
+}
+
+test "whichever name in a save is misspelled, the player is told, and no other quilt is lost" {
+  set_time_limit(120s)
+  surnames: List<Text> = ["Bell", "Alder", "Alder", "Ó Briain"]
+
+  // Another quilt may be damaged too, which mustn't hide this.
+  other = each("", `"Yarrow":7,`)
+  text = saved(entries()).replace(`"quilts":{`, `"quilts":{` + other)
+  pieces = text.split('"').list().map(piece => Text(piece))
+  var owner: Int? = none
+  for at in 1..pieces.size - 1 by 2 {
+    name = pieces[at]
+    if not pieces[at + 1].starts_with(":") or name == "Yarrow" { continue }
+    if ids.has(name) or name == "last_opened" { owner = ids.find(name) }
+    for wrong in misspellings(name).filter(it => it != name) {
+      var changed = copy pieces
+      changed[at] = wrong
+      loaded = load(changed.join(`"`))
+      told = wording.damage(loaded) else ""
+      expect told != (wording.damage(load(text)) else "")
+      if owner is some(hit) and not ids.has(name) { expect told.contains(surnames[hit]) }
+      for kept in 0..4 {
+        if owner != kept { expect loaded.chest.quilts.get(ids[kept]) == quilt(kept) }
+      }
+    }
   }
 }
