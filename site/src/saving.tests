@@ -100,7 +100,7 @@ test "a first visit and a sound save say nothing of damage" {
 fn three_quilts() -> Text {
   chest_of([
     alders,
-    `"Yarrow":{"births":[{"first":1,"second":5,"word":"choir"}],"had_help":false}`,
+    `"Yarrow":{"births":[{"first":1,"second":4,"word":"choir"}],"had_help":false}`,
     `"` + bells.code() + `":{"births":[{"first":0,"second":1,"word":"water"}],"had_help":false}`,
   ])
 }

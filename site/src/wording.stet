@@ -165,6 +165,12 @@ pub fn damage(loaded: Loaded) -> Text? {
     )
   }
 
+  for surname in loaded.altered {
+    sentences.push(
+      "The {surname} quilt’s save was damaged, so its patches, help or ribbon may be missing."
+    )
+  }
+
   for surname in loaded.lost {
     family = surname.map(it => "The {it} family") else "One of your families"
     sentences.push("{family} couldn’t be read, and is gone from the book unless you have its link.")

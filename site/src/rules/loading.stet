@@ -1,15 +1,17 @@
 // Reads the saved text, and rescues what it can if that's damaged.
-import json
+import json { Json }
 import ./chest { Chest, Progress }
 import ./made { is_code }
 import ./patterns
 
-// `unreadable` has the surnames of the quilts that were there and couldn't be read. If the text
-// `is_garbled`, there may have been others. `lost` has the made families whose very codes couldn't
-// be read, each with its surname if that could.
+// `unreadable` has the surnames of the quilts that were there and couldn't be read, and `altered`
+// those that were read without a part that has a stray name. If the text `is_garbled`, there may
+// have been other quilts. `lost` has the made families whose very codes couldn't be read, each with
+// its surname if that could.
 pub data Loaded {
   chest: Chest,
   unreadable: List<Text> = [],
+  altered: List<Text> = [],
   lost: List<Text?> = [],
   is_garbled: Bool = false,
 }
@@ -17,20 +19,86 @@ pub data Loaded {
 pub fn load(saved: Str?) -> Loaded {
   // A first visit and a sound save lose nothing, and nothing is said of them.
   claim if saved is none { result == Loaded { chest: Chest() } }
-  claim if saved is some(text) and json.try_decode<Chest>(text) is some(chest) {
-    if every id, _ in chest.quilts { not is_code(id) or made.from_code(id) is not none } {
-      result == Loaded { chest }
+  claim if saved is some(text) and strictly<Chest>(text) is some(chest) {
+    is_placed = chest.last_opened == "" or is_family(chest.last_opened)
+    if is_placed and every id, _ in chest.quilts { is_family(id) } { result == Loaded { chest } }
+  }
+
+  // A stray name costs no quilt that can be read around it.
+  claim if saved is some(text) and strictly<Chest>(text) is none {
+    if json.try_decode<Chest>(text) is some(chest) and has_whole_codes(chest) {
+      every id, progress in chest.quilts {
+        if is_family(id) { result.chest.quilts.get(id) == progress }
+      }
     }
   }
 
   text = saved else return Loaded { chest: Chest() }
-  if sound_chest(text) is some(chest) { Loaded { chest } } else { rescue(text) }
+  if sound_chest(text) is some(chest) { return Loaded { chest } }
+
+  var loaded = skip_stray_names(text) else rescue(text)
+  loaded.chest = known_part(loaded.chest)
+  loaded.note_stray_names(text)
+  loaded
 }
 
+// A sound save is in the right form, and has no name that the game never writes.
 pub fn sound_chest(text: Str) -> Chest? {
+  chest = try strictly<Chest>(text)
+  is_placed = chest.last_opened == "" or is_family(chest.last_opened)
+  if is_placed and chest.quilts.all((id, _) => is_family(id)) { chest } else { none }
+}
+
+fn strictly<T: Json + Owned>(text: Str) -> T? {
+  some(json.decode_strict<T>(text)) catch _ { none }
+}
+
+fn is_family(id: Str) -> Bool { surname_of(id) is not none }
+
+fn surname_of(id: Str) -> Text? {
+  if patterns.all.any(pattern => pattern.id() == id) { return Text(id) }
+  made.from_code(id)?.surname
+}
+
+fn known_part(chest: Chest) -> Chest {
+  var quilts = copy chest.quilts
+  quilts.retain((id, _) => is_family(id))
+  Chest(quilts, if is_family(chest.last_opened) { chest.last_opened } else { "" })
+}
+
+// Gives none if that leaves no quilt, or if anything else is wrong.
+fn skip_stray_names(text: Str) -> Loaded? {
   chest = try json.try_decode<Chest>(text)
-  is_sound = chest.quilts.all((id, _) => not is_code(id) or made.from_code(id) is not none)
-  if is_sound { chest } else { none }
+  if has_whole_codes(chest) and not chest.quilts.is_empty() { Loaded { chest } } else { none }
+}
+
+fn has_whole_codes(chest: Chest) -> Bool {
+  chest.quilts.all((id, _) => not is_code(id) or is_family(id))
+}
+
+// A text that isn't JSON is already known to be garbled, and a damaged code to be lost.
+fn Loaded.note_stray_names(edit self, text: Str) {
+  save = json.parse(text) catch _ { return }
+  save.deny_unknown_names(["quilts", "last_opened"]) catch _ { @is_garbled = true }
+
+  quilts = (save.at("quilts").as_object() else json.no_members).list()
+  for quilt in quilts {
+    if surname_of(quilt.name) is some(surname) {
+      if has_stray_name(quilt.value.json()) { @altered.push(surname) }
+    } else if not is_code(quilt.name) {
+      cut_short = made.surname_in(quilt.name)
+      if cut_short is none { @is_garbled = true } else { @lost.push(cut_short) }
+    }
+  }
+
+  last = save.at("last_opened").as_text() else ""
+  if last != "" and not is_family(last) and not quilts.any(quilt => quilt.name == last) {
+    @is_garbled = true
+  }
+}
+
+fn has_stray_name(quilt: Str) -> Bool {
+  strictly<Progress>(quilt) is none and json.try_decode<Progress>(quilt) is not none
 }
 
 // Each quilt is found by its id, and not by parsing those before it, so that even a stray

@@ -97,3 +97,23 @@ test "whichever name in a save is misspelled, the player is told, and no other q
     }
   }
 }
+
+test "a family that was last opened is told of if the game has no such name" {
+  loaded = load(saved(entries()[1..2]).replace(ids[2], each("Aldes", ids[2][..30])))
+  expect loaded.is_garbled and loaded.chest.last_opened == ""
+  expect loaded.chest.quilts.get("Alder") == quilt(1)
+}
+
+test "a stray name costs nothing that can be read around it" {
+  text = `{"old":{"Alder":{}},"quilts":{"Alder":{"note":"}","best":"red"}}}`
+  loaded = load(text)
+  expect loaded.chest.quilts.get("Alder") == Progress { best: :red }
+  expect loaded.altered == ["Alder"] and loaded.is_garbled
+}
+
+test "whatever the game writes is read with no warning" (quilts: List<Progress>, last: u8) {
+  var by_id = Map<Text, Progress>()
+  for at, progress in quilts { by_id[ids[at % 4]] = progress }
+  chest = Chest(by_id, ids.get(Int(last) % 5) else "")
+  expect load(json.encode(chest)) == Loaded { chest }
+}
