@@ -16,7 +16,7 @@ process.on("exit", () => rmSync(turn, { recursive: true, force: true }))
 const site = process.env.SITE ?? "site/dist"
 const types = { ".html": "text/html", ".css": "text/css", ".js": "text/javascript" }
 const server = createServer((request, response) => {
-  const file = join(site, request.url === "/" ? "index.html" : request.url)
+  const file = join(site, request.url.split("?")[0] === "/" ? "index.html" : request.url)
   response.setHeader("content-type", types[extname(file)] ?? "application/octet-stream")
   readFile(file, (_, bytes) => response.end(bytes))
 }).listen(0, "127.0.0.1").unref()
@@ -40,15 +40,28 @@ const send = (method, params, sessionId) => new Promise(resolve => {
   browser.stdio[3].write(JSON.stringify({ id, method, params, sessionId }) + "\0")
 })
 
-const { targetId } = await send("Target.createTarget", { url: "about:blank" })
-const { sessionId } = await send("Target.attachToTarget", { targetId, flatten: true })
-export const ask = (method, params) => send(method, params, sessionId)
-export const run = async code => {
-  const call = { expression: `(${code})()`, returnByValue: true, awaitPromise: true }
-  return (await ask("Runtime.evaluate", call))?.result.value
+// Each tab has a window and a process of its own, and they share storage.
+export async function new_tab() {
+  const { targetId } = await send("Target.createTarget", { url: "about:blank", newWindow: true })
+  const { sessionId } = await send("Target.attachToTarget", { targetId, flatten: true })
+  const ask = (method, params) => send(method, params, sessionId)
+  const run = async code => {
+    const call = { expression: `(${code})()`, returnByValue: true, awaitPromise: true }
+    return (await ask("Runtime.evaluate", call))?.result.value
+  }
+
+  // Waits until the page is drawn.
+  const visit = async (query = "") => {
+    await run(() => document.body.replaceChildren())
+    await ask("Page.navigate", { url: `http://127.0.0.1:${server.address().port}/${query}` })
+    while (!(await run(() => document.querySelector(".toolbar") !== null))) await sleep(20)
+  }
+
+  await ask("Page.enable")
+  return { ask, run, visit, close: () => send("Target.closeTarget", { targetId }) }
 }
 
-await ask("Page.enable")
+export const { ask, run, visit } = await new_tab()
 
 // A made family's code, from its surname, ancestors, newcomers, legend and riddle.
 export const code = (...parts) => {
@@ -58,11 +71,9 @@ export const code = (...parts) => {
 
 // Opens the page with this chest saved, and waits until it's drawn.
 export async function open(chest) {
-  const source = `localStorage.chest = '${JSON.stringify(chest)}'`
+  const source = `localStorage.clear(); localStorage.chest = '${JSON.stringify(chest)}'`
   const { identifier } = await ask("Page.addScriptToEvaluateOnNewDocument", { source })
-  await run(() => document.body.replaceChildren())
-  await ask("Page.navigate", { url: `http://127.0.0.1:${server.address().port}/` })
-  while (!(await run(() => document.querySelector(".toolbar") !== null))) await sleep(20)
+  await visit()
   await ask("Page.removeScriptToEvaluateOnNewDocument", { identifier })
 }
 
