@@ -1,9 +1,12 @@
 // Tabs that act at the same moment. In a browser each has its own copy of storage, which falls
 // behind while the tab is busy. So here each has a browser to itself, and the test carries the
 // writes across.
-import test_tabs { BrowserTab, css, open_blank_tab, open_tab }
-import ./player { children, field, link, own_cards, pair, saved_chest, sew_child }
-import ./rules/made { Made, bells }
+import json
+import test_tabs { BrowserTab, css, open_blank_tab }
+import ./player { children, field, link, own_cards, pair, respell, saved_chest, sew_child }
+import ./rules/chest { Chest, Progress }
+import ./rules/family { Step }
+import ./rules/made { Made, bells, renamed }
 
 with test_tabs
 
@@ -95,4 +98,85 @@ test "two links that are opened together add both families, and either can be re
   for button in ["Remove Bell", "Remove it"] { tabs.busy.click(button) }
   tabs.hear()
   expect own_cards(tabs.quick) == ["Cole"] and own_cards(tabs.busy) == ["Cole"]
+}
+
+type Deed = sew | unpick | respell | hint | start_over | turn_page | add_family | remove_family
+
+// A tab's own quilt, which begins with `word`, and two made families that only it will touch.
+data Own { surname: Text, word: Text, other_word: Text, kept: Made, sent: Made }
+
+const quick_own = Own {
+  surname: "Alder",
+  word: "chair",
+  other_word: "cheap",
+  kept: renamed("Ash"),
+  sent: renamed("Bell"),
+}
+
+const busy_own = Own {
+  surname: "Birchall",
+  word: "chore",
+  other_word: "coral",
+  kept: renamed("Cole"),
+  sent: renamed("Dunn"),
+}
+
+fn first_birth(word: Str) -> Step { Step { first: 0, second: 1, word } }
+
+// Does it in the tab, and in a plain model of the book.
+fn carry_out(deed: Deed, tab: BrowserTab, own: Own, edit model: Map<Text, Progress>) {
+  match deed {
+    :sew => {
+      for id in 0..2 { tab.click(css("#person-{id}")) }
+      tab.type(field, own.other_word)
+      tab.click("Sew the patch")
+      model[own.surname].births.push(first_birth(own.other_word))
+    }
+    :unpick | :start_over => {
+      tab.click(if deed is :unpick { "Unpick" } else { "Start over" })
+      if deed is :start_over { tab.click("Unpick it all") }
+      model[own.surname].births = []
+    }
+    :respell => {
+      respell(tab, own.word, own.other_word)
+      model[own.surname].births = [first_birth(own.other_word)]
+    }
+    :hint => {
+      tab.click("Hint")
+      model[own.surname].had_help = true
+    }
+    :turn_page => for target in ["Pattern book", css(".pattern strong", text: "Ellery")] {
+      tab.click(target)
+    }
+    :add_family => {
+      tab.visit(link(own.sent))
+      model[own.sent.code()] = Progress {}
+    }
+    :remove_family => {
+      for button in ["Pattern book", "Remove {own.kept.surname}", "Remove it"] { tab.click(button) }
+      _ = model.swap_remove(own.kept.code())
+    }
+  }
+}
+
+test "whatever two tabs do at once to different quilts, the book ends up with both" {
+  set_time_limit(120s)
+  var model = Map<Text, Progress>(), tabs = two_tabs()
+  for own in [quick_own, busy_own] {
+    model[own.surname] = Progress { births: [first_birth(own.word)], best: :red }
+    model[own.kept.code()] = Progress {}
+  }
+
+  tabs.quick.store(:local, "chest", json.encode(Chest(model)))
+  tabs.hear()
+  tabs.quick.visit("/?family=alder")
+  tabs.busy.visit("/?family=birchall")
+
+  // Each deed comes on both sides, with two different partners.
+  at = each(0..Deed.all.size)
+  carry_out(Deed.all[at], tabs.quick, quick_own, edit model)
+  carry_out(Deed.all[(at + each(0, 3)) % Deed.all.size], tabs.busy, busy_own, edit model)
+  tabs.hear()
+  expect saved_chest(tabs.quick).quilts == model
+  expect not tells_of_loss(tabs.quick) and not tells_of_loss(tabs.busy)
 }
