@@ -1,4 +1,5 @@
 // The quilt that's open, and the birth or the respelling that's being prepared on it.
+import page
 import router
 import storage
 import widgets/dialog
@@ -6,8 +7,9 @@ import widgets/toasts
 import ./rules/draft
 import ./rules/chest { Chest }
 import ./rules/family { Refusal, Step }
+import ./rules/journal { Stored }
 import ./rules/links { Address }
-import ./rules/loading { Loaded }
+import ./rules/loading { Save }
 import ./rules/made { Made }
 import ./rules/patterns { Pattern }
 import ./rules/planner
@@ -18,16 +20,17 @@ pub const word_field = "word"
 pub const respell_button = "respell"
 
 const chest_key = "chest"
+const journal_prefix = "chest/"
 
 // What storage held when this tab last looked, and the chest that's shown. They differ by any
 // changes that couldn't be saved.
 var stored = read_stored()
-pub var cedar_chest = @stored.chest
+pub var cedar_chest = @stored.loaded.chest
 
 // The slot only writes, and says so if that fails. It can't be read from, since it stops following
 // storage after a failed save.
-live slot = storage.slot(chest_key, Chest(), from_text: loading.sound_chest)
-live other_tabs = storage.watch(chest_key, on.outside_change: catch_up())
+live slot = storage.slot(chest_key, Save {}, from_text: loading.sound_save)
+live other_tabs = storage.watch(chest_key, on.outside_change: hear_other_tab())
 
 // A link can name a family, or bring one. Otherwise the page opens where it was left.
 var arrival = links.arrive(
@@ -125,7 +128,7 @@ pub fn remove(own: Made) {
 
 // A made family that couldn't be saved stays whole in the address, so that a reload still has it.
 fn show_address() {
-  if @pattern.source is :made(code, _) and @stored.chest.has(@pattern) {
+  if @pattern.source is :made(code, _) and @stored.loaded.chest.has(@pattern) {
     router.replace("?kept={links.short_name(code)}")
   } else {
     router.replace(link_to(@pattern))
@@ -320,12 +323,33 @@ fn change_quilt<E>(make_change: pure fn(edit Chest, Pattern) fails E) -> Bool fa
   true
 }
 
+// The chest goes first, so that the journal never has a change that couldn't be saved.
 fn save() {
-  @slot.set(@cedar_chest)
-  if not @slot.has_failed { @stored = Loaded { chest: @cedar_chest } }
+  next = @stored.with_saved(@cedar_chest, Clock.now(), page.uuid()[..8])
+  @slot.set(next.save())
+  if @slot.has_failed { return }
+
+  for name in next.counted {
+    text = next.journal.get(name)
+    if text != @stored.journal.get(name) { _ = Storage.set(:local, journal_prefix + name, text) }
+  }
+
+  @stored = next
 }
 
-fn read_stored() -> Loaded { loading.load(Storage.get(:local, chest_key)) }
+fn read_stored() -> Stored {
+  changes = Storage.keys(:local).filter_map(key => {
+    (Text(try key.strip_prefix(journal_prefix)), try Storage.get(:local, key))
+  })
+
+  journal.read(Storage.get(:local, chest_key), Map.of(changes, it => it))
+}
+
+// A save that missed a change is made whole at once, so that it can stand without the journal.
+fn hear_other_tab() {
+  catch_up()
+  if @stored.is_behind and not @slot.has_failed { save() }
+}
 
 // Catches up, and says whether the player had already seen the open quilt as it is.
 fn is_up_to_date() -> Bool {
@@ -344,10 +368,12 @@ fn catch_up() -> ignorable List<Text> {
   newest = read_stored()
   if newest == @stored { return [] }
 
-  (shown, was_saved) = (@cedar_chest, @stored.chest)
-  @cedar_chest = shown.merged(was_saved, newest.chest)
+  (shown, was_saved) = (@cedar_chest, @stored.loaded.chest)
+  outrun = newest.overruled_since(@stored)
+  is_damage_new = wording.damage(newest.loaded) != wording.damage(@stored.loaded)
+  @cedar_chest = shown.merged(was_saved, newest.loaded.chest)
   @stored = newest
-  tell_of_damage()
+  if is_damage_new { tell_of_damage() }
   if not @cedar_chest.has(@pattern) { leave_removed_family() }
   if @progress != shown.progress(@pattern) { check_bench() }
 
@@ -355,15 +381,15 @@ fn catch_up() -> ignorable List<Text> {
     + @cedar_chest.families().map(it => (it.code(), it.surname))
   overruled = in_book.filter(((id, _)) => {
     own = shown.quilt(id)
-    own != was_saved.quilt(id) and own != @cedar_chest.quilt(id)
+    outrun.has(id) or (own != was_saved.quilt(id) and own != @cedar_chest.quilt(id))
   })
 
   // Word of lost patches stays, since the player is probably in the other tab just now.
   for (id, surname) in overruled {
-    had_unsaved_patches = shown.quilt(id).births != was_saved.quilt(id).births
+    has_lost_patches = outrun.has(id) or shown.quilt(id).births != was_saved.quilt(id).births
     toasts.show(
       wording.changed_elsewhere(surname, is_open: id == @pattern.id()),
-      duration: if had_unsaved_patches { 0s } else { 5s },
+      duration: if has_lost_patches { 0s } else { 5s },
     )
   }
 
@@ -379,7 +405,9 @@ fn leave_removed_family() {
 
 // This stays until it's dismissed, since the next save leaves out what couldn't be read.
 fn tell_of_damage() {
-  if wording.damage(@stored) is some(message) { toasts.show(message, kind: :warning, duration: 0s) }
+  if wording.damage(@stored.loaded) is some(message) {
+    toasts.show(message, kind: :warning, duration: 0s)
+  }
 }
 
 // Empties the bench. After a respelling, the focus goes back to where that began.

@@ -2,7 +2,7 @@
 // behind while the tab is busy. So here each has a browser to itself, and the test carries the
 // writes across.
 import json
-import test_tabs { BrowserTab, css, open_blank_tab }
+import test_tabs { BrowserTab, css, open_blank_tab, wait }
 import ./player { children, field, link, own_cards, pair, respell, saved_chest, sew_child }
 import ./rules/chest { Chest, Progress }
 import ./rules/family { Step }
@@ -75,6 +75,70 @@ test "a quilt that's finished while another tab thinks of a hint keeps its patch
   }
 }
 
+test "a tab that has closed loses nothing either" {
+  var tabs = about_to_finish("/?family=yarrow")
+  tabs.quick.click("Sew the patch")
+  tabs.busy.click("Hint")
+
+  // Neither tab is left to hear the other.
+  later = open_blank_tab("later")
+  for tab in [tabs.quick, tabs.busy] {
+    for key, text in storage_of(tab) { later.store(:local, key, text) }
+  }
+
+  later.visit("/?family=alder")
+  expect later.name_of(css(".prize")) == "A blue ribbon" and not tells_of_loss(later)
+}
+
+test "a hint doesn't overrule the patches that were saved on its quilt while it thought" {
+  var tabs = about_to_finish("/?family=alder")
+  tabs.quick.click("Sew the patch")
+  tabs.busy.click("Hint")
+  tabs.hear()
+  for tab in [tabs.quick, tabs.busy] {
+    expect children(tab) == ["CHAIR", "MONEY", "CHIMNEY"] and not tells_of_loss(tab)
+  }
+
+  alders = saved_chest(tabs.quick).quilt("Alder")
+  expect alders.had_help and alders.best == :blue
+}
+
+test "if both sew on one quilt, the first to save wins, and the other says so and keeps its ribbon" {
+  var tabs = about_to_finish("/?family=alder")
+  tabs.quick.type(field, "chime")
+  tabs.quick.click("Sew the patch")
+  sew_child(tabs.busy, "chair", "money", "chimney")
+  tabs.hear()
+
+  // The player may be in the other tab for some time.
+  wait(1m)
+  for tab in [tabs.quick, tabs.busy] { expect children(tab) == ["CHAIR", "MONEY", "CHIME"] }
+  expect tabs.busy.is_visible("This quilt has changed in another tab. Have a look, and try again.")
+  expect not tells_of_loss(tabs.quick) and saved_chest(tabs.busy).quilt("Alder").best == :blue
+}
+
+test "a family that's removed stays removed, though another tab was sewing it" {
+  set_time_limit(120s)
+  var tabs = two_tabs()
+  (remover, sewer) = each((tabs.quick, tabs.busy), (tabs.busy, tabs.quick))
+  sewer.visit(link(bells))
+  tabs.hear()
+  remover.visit("/?family=yarrow")
+  for button in ["Pattern book", "Remove Bell", "Remove it"] { remover.click(button) }
+  sew_child(sewer, "rose", "walter", "water")
+  tabs.hear()
+  expect sewer.is_visible("The Bell family is no longer in the pattern book.")
+  expect saved_chest(sewer).families() == [] and own_cards(remover) == []
+}
+
+test "the journal is cleared by the first save after an hour" {
+  tab = about_to_finish("/").quick
+  expect tab.stored_keys(:local).size == 3
+  wait(61m)
+  tab.click("Sew the patch")
+  expect tab.stored_keys(:local).size == 2
+}
+
 const coles = Made {
   surname: "Cole",
   ancestors: "Jim Philip Daniel Raj",
@@ -115,7 +179,7 @@ const quick_own = Own {
 
 const busy_own = Own {
   surname: "Birchall",
-  word: "chore",
+  word: "choir",
   other_word: "coral",
   kept: renamed("Cole"),
   sent: renamed("Dunn"),

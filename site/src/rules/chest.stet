@@ -190,7 +190,7 @@ fn Chest.after_merging(self, was_saved: Chest, saved: Chest, id: Text) -> Progre
   }
 }
 
-fn better(a: Ribbon?, b: Ribbon?) -> Ribbon? {
+pub fn better(a: Ribbon?, b: Ribbon?) -> Ribbon? {
   if a is some(first) and b is some(second) and Int(second) < Int(first) { b } else { a else b }
 }
 

@@ -4,12 +4,22 @@ import ./chest { Chest, Progress }
 import ./made { is_code }
 import ./patterns
 
+// A chest as it's written, with the names of the journal's changes that it has.
+pub data Save {
+  quilts: Map<Text, Progress> = Map(),
+  last_opened: Text = "",
+  changes: List<Text>? = none,
+}
+
+pub Save is Json
+
 // `unreadable` has the surnames of the quilts that were there and couldn't be read, and `altered`
 // those that were read without a part that has a stray name. If the text `is_garbled`, there may
 // have been other quilts. `lost` has the made families whose very codes couldn't be read, each with
 // its surname if that could.
 pub data Loaded {
   chest: Chest,
+  changes: List<Text>? = none,
   unreadable: List<Text> = [],
   altered: List<Text> = [],
   lost: List<Text?> = [],
@@ -19,13 +29,15 @@ pub data Loaded {
 pub fn load(saved: Str?) -> Loaded {
   // A first visit and a sound save lose nothing, and nothing is said of them.
   claim if saved is none { result == Loaded { chest: Chest() } }
-  claim if saved is some(text) and strictly<Chest>(text) is some(chest) {
-    is_placed = chest.last_opened == "" or is_family(chest.last_opened)
-    if is_placed and every id, _ in chest.quilts { is_family(id) } { result == Loaded { chest } }
+  claim if saved is some(text) and strictly<Save>(text) is some(save) {
+    is_placed = save.last_opened == "" or is_family(save.last_opened)
+    if is_placed and every id, _ in save.quilts { is_family(id) } {
+      result == Loaded { chest: Chest(save.quilts, save.last_opened), changes: save.changes }
+    }
   }
 
   // A stray name costs no quilt that can be read around it.
-  claim if saved is some(text) and strictly<Chest>(text) is none {
+  claim if saved is some(text) and strictly<Save>(text) is none {
     if json.try_decode<Chest>(text) is some(chest) and has_whole_codes(chest) {
       every id, progress in chest.quilts {
         if is_family(id) { result.chest.quilts.get(id) == progress }
@@ -34,7 +46,9 @@ pub fn load(saved: Str?) -> Loaded {
   }
 
   text = saved else return Loaded { chest: Chest() }
-  if sound_chest(text) is some(chest) { return Loaded { chest } }
+  if sound_save(text) is some(save) {
+    return Loaded { chest: Chest(save.quilts, save.last_opened), changes: save.changes }
+  }
 
   var loaded = skip_stray_names(text) else rescue(text)
   loaded.chest = known_part(loaded.chest)
@@ -43,17 +57,17 @@ pub fn load(saved: Str?) -> Loaded {
 }
 
 // A sound save is in the right form, and has no name that the game never writes.
-pub fn sound_chest(text: Str) -> Chest? {
-  chest = try strictly<Chest>(text)
-  is_placed = chest.last_opened == "" or is_family(chest.last_opened)
-  if is_placed and chest.quilts.all((id, _) => is_family(id)) { chest } else { none }
+pub fn sound_save(text: Str) -> Save? {
+  save = try strictly<Save>(text)
+  is_placed = save.last_opened == "" or is_family(save.last_opened)
+  if is_placed and save.quilts.all((id, _) => is_family(id)) { save } else { none }
 }
 
-fn strictly<T: Json + Owned>(text: Str) -> T? {
+pub fn strictly<T: Json + Owned>(text: Str) -> T? {
   some(json.decode_strict<T>(text)) catch _ { none }
 }
 
-fn is_family(id: Str) -> Bool { surname_of(id) is not none }
+pub fn is_family(id: Str) -> Bool { surname_of(id) is not none }
 
 fn surname_of(id: Str) -> Text? {
   if patterns.all.any(pattern => pattern.id() == id) { return Text(id) }
@@ -79,7 +93,7 @@ fn has_whole_codes(chest: Chest) -> Bool {
 // A text that isn't JSON is already known to be garbled, and a damaged code to be lost.
 fn Loaded.note_stray_names(edit self, text: Str) {
   save = json.parse(text) catch _ { return }
-  save.deny_unknown_names(["quilts", "last_opened"]) catch _ { @is_garbled = true }
+  save.deny_unknown_names(["quilts", "last_opened", "changes"]) catch _ { @is_garbled = true }
 
   quilts = (save.at("quilts").as_object() else json.no_members).list()
   for quilt in quilts {
