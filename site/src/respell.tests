@@ -183,6 +183,53 @@ test "only the words that would be accepted are counted and shown" {
   expect saved_chest(tab).quilt("Alder").best == :blue
 }
 
+fn prospects(tab: BrowserTab) -> Text { tab.texts(css(".ideas span")).join("") }
+
+test "a word that would cost a later child an heirloom is warned of, and can still be sewn" {
+  tab = open_tab("/")
+  sew_child(tab, "heart", "moss", "ashore")
+  sew_child(tab, "ashore", "lemon", "home")
+  sew_child(tab, "home", "yarn", "harmony")
+  begin_respelling(tab, "ashore")
+  expect prospects(tab) == "65 possible words, and 57 keep every heirloom."
+  tab.type(field, "horse")
+  expect tab.texts(css(".verdict.success")) == ["HORSE inherits H."]
+
+  tab.click("Show them (a hint)")
+  expect tab.count(css(".keepers button")) == 57
+  expect tab.texts(css(".others button")).join(" ")
+    == "HAMS HARMS MARSH MASH MATHS SHAM SHAMS SMASH"
+  tab.click(role(:button, "MARSH"))
+  expect tab.texts(css(".verdict.warning")) == ["MARSH inherits H. Later, HOME would lose M."]
+
+  tab.click("Respell the patch")
+  expect tab.name_of(person("home")) == "HOME, child of MARSH and LEMON, with H"
+  expect tab.name_of(person("harmony")) == "HARMONY, child of HOME and YARN, with H and Y"
+}
+
+test "the count says if all four could come together here, but for the later patches" {
+  tab = open_tab("/")
+  sew_child(tab, "spice", "heart", "chair")
+  sew_child(tab, "lemon", "yarn", "money")
+  sew_child(tab, "chair", "money", "chime")
+  sew_child(tab, "spice", "heart", "cheap")
+  begin_respelling(tab, "chime")
+  expect prospects(tab)
+    == "112 possible words. All four heirlooms can come together here once the later patches are unpicked."
+
+  for button in ["Cancel", "Unpick"] { tab.click(button) }
+  respell(tab, "chime", "chimney")
+  expect tab.name_of(css(".prize")) == "A blue ribbon"
+}
+
+test "it doesn't say so if no word would bring them together" {
+  tab = cheap_and_money()
+  sew_child(tab, "cheap", "money", "home")
+  sew_child(tab, "spice", "heart", "chair")
+  begin_respelling(tab, "home")
+  expect prospects(tab) == "63 possible words, but none keeps every heirloom."
+}
+
 fn is_respelling(tab: BrowserTab) -> Bool {
   tab.is_visible("Pick a child to respell") or tab.is_visible("Respell the patch")
 }
