@@ -1,7 +1,7 @@
 // Another word for a child who is already on the quilt, and what can stand in its way.
 import ./draft { Brood }
 import ./family { Family, Person }
-import ./letters { Letter }
+import ./letters { Letter, carries, heirloom_count }
 
 pub type Snag =
   | not_a_child
@@ -55,10 +55,24 @@ pub fn snag(family: Family, id: Int, word: Str) -> Snag? {
 
 // The words that this child could have instead, without those that a later birth rules out.
 pub fn choices(family: Family, id: Int, brood: Brood) -> Brood {
+  // No word is said to keep every heirloom if a later child would lose one by it.
+  claim every word in result.keepers {
+    every child in id + 1..family.people.size {
+      every heirloom in 0..heirloom_count {
+        not loses(family, family.resewn(id, word), child, heirloom)
+      }
+    }
+  }
+
   Brood {
     keepers: brood.keepers.filter(word => fits(family, id, word)),
     others: brood.others.filter(word => fits(family, id, word)),
   }
+}
+
+spec fn loses(before: Family, after: Family, child: Int, heirloom: Int) -> Bool {
+  carries(before.people[child].letters, heirloom)
+    and not carries(after.people[child].letters, heirloom)
 }
 
 // This is quicker than `snag`, since it doesn't look for the reason.
