@@ -13,7 +13,7 @@ import ./rules/loading { Save }
 import ./rules/made { Made }
 import ./rules/patterns { Pattern }
 import ./rules/planner
-import ./rules/respelling
+import ./rules/respelling { Loss }
 import ./wording
 
 pub const word_field = "word"
@@ -92,6 +92,12 @@ tested claim if @hint is some(step) {
 pub live pool = if @parents is [first, second] { some(@family.pool(first, second)) } else { none }
 pub live review = @pool.map(both => draft.review(both, @word))
 pub live snag = if @job is :respelling(id) { respelling.snag(@family, id, @word) } else { none }
+
+pub live losses = if @job is :respelling(id) {
+  respelling.losses(@family, id, @word)
+} else {
+  List<Loss>()
+}
 
 pub fn open(chosen: Pattern) {
   clear_bench()

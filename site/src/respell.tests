@@ -207,6 +207,19 @@ test "a word that would cost a later child an heirloom is warned of, and can sti
   expect tab.name_of(person("harmony")) == "HARMONY, child of HOME and YARN, with H and Y"
 }
 
+test "so is one whose own parents have no heirloom" {
+  tab = open_tab("/")
+  sew_child(tab, "spice", "heart", "spear")
+  sew_child(tab, "spear", "moss", "prose")
+  sew_child(tab, "prose", "lemon", "mole")
+  begin_respelling(tab, "prose")
+  expect prospects(tab) == "55 possible words, and 34 keep every heirloom."
+
+  // SEAM has to give MOLE two letters, and only has its M and E.
+  tab.type(field, "seam")
+  expect verdict(tab) == "SEAM has no heirlooms to inherit. Later, MOLE would lose M."
+}
+
 test "the count says if all four could come together here, but for the later patches" {
   tab = open_tab("/")
   sew_child(tab, "spice", "heart", "chair")
@@ -220,6 +233,19 @@ test "the count says if all four could come together here, but for the later pat
   for button in ["Cancel", "Unpick"] { tab.click(button) }
   respell(tab, "chime", "chimney")
   expect tab.name_of(css(".prize")) == "A blue ribbon"
+}
+
+test "or in a later child, by a word that's left out here" {
+  tab = open_tab("/")
+  sew_child(tab, "spice", "heart", "chair")
+  sew_child(tab, "lemon", "yarn", "nearly")
+  sew_child(tab, "nearly", "moss", "moneys")
+  sew_child(tab, "chair", "moneys", "chimney")
+  sew_child(tab, "spice", "heart", "cheap")
+  begin_respelling(tab, "nearly")
+  expect prospects(tab).ends_with(
+    " possible words. From here, all four heirlooms can come together in CHIMNEY once the patches after it are unpicked."
+  )
 }
 
 test "it doesn't say so if no word would bring them together" {

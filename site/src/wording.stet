@@ -7,7 +7,7 @@ import ./rules/letters { Heirloom }
 import ./rules/links { Trouble }
 import ./rules/loading { Loaded }
 import ./rules/maker
-import ./rules/respelling { Snag }
+import ./rules/respelling { Loss, Snag }
 
 pub fn name(person: Person) -> Text { person.word.upper_ascii() }
 
@@ -96,6 +96,17 @@ pub fn snag(family: Family, word: Str, found: Snag?) -> Text? {
   }
 }
 
+// Follows the verdict on a respelling, if later children would lose by it.
+pub fn later_losses(family: Family, losses: [Loss]) -> Text? {
+  if losses.is_empty() { return none }
+  clauses = Set.of(losses.map(loss => loss.child)).keys().sorted().map(child => {
+    lost = losses.filter(loss => loss.child == child).map(loss => loss.heirloom)
+    "{name(family.people[child])} would lose {treasures(family, lost)}"
+  })
+
+  "Later, {clauses.join(", and ")}."
+}
+
 pub fn clue(word: Str) -> Text {
   "Try these two. Look for {word.size} letters, starting with {word[..1].upper_ascii()}."
 }
@@ -106,12 +117,21 @@ pub fn prospects(brood: Brood, has_heirlooms: Bool) -> Text {
   if total == 0 { return "These two can’t spell any word." }
 
   words = total.with_noun("possible word", "possible words")
-  if not has_heirlooms { return "{words}." }
+  if not has_heirlooms or (keepers == 0 and brood.early_heir is not none) { return "{words}." }
   match keepers {
     0 => "{words}, but none keeps every heirloom."
     1 => "{words}, and 1 keeps every heirloom."
     else => "{words}, and {keepers} keep every heirloom."
   }
+}
+
+// Follows the prospects of respelling `id`. It doesn't give the word away.
+pub fn early_finish(family: Family, id: Int, heir: Int) -> Text {
+  if heir == id {
+    return "All four heirlooms can come together here once the later patches are unpicked."
+  }
+
+  "From here, all four heirlooms can come together in {name(family.people[heir])} once the patches after it are unpicked."
 }
 
 pub fn changed_elsewhere(surname: Str, is_open: Bool) -> Text {

@@ -76,8 +76,9 @@ fn judge(pool: Pool, word: Str, slots: [Slot]) -> Verdict {
   :ready(kept, heirlooms_in(pool.letters).filter(heirloom => not kept.has(heirloom)))
 }
 
-// The children that a couple could have, by whether they'd keep every heirloom that it has.
-pub data Brood { keepers: List<Text>, others: List<Text> }
+// The children that a couple could have, by whether they'd keep every heirloom that it has. In a
+// respelling, a word may be left out for giving all four to an `early_heir`, who isn't the last.
+pub data Brood { keepers: List<Text>, others: List<Text>, early_heir: Int? = none }
 
 pub fn brood(pool: Pool) -> Brood {
   available = pool.letters.map(letter => letter.byte)

@@ -1,7 +1,7 @@
 // Another word for a child who is already on the quilt, and what can stand in its way.
 import ./draft { Brood }
 import ./family { Family, Person }
-import ./letters { Letter, carries, heirloom_count }
+import ./letters { Heirloom, Letter, carries, heirloom_count, heirlooms }
 
 pub type Snag =
   | not_a_child
@@ -53,29 +53,86 @@ pub fn snag(family: Family, id: Int, word: Str) -> Snag? {
   none
 }
 
-// The words that this child could have instead, without those that a later birth rules out.
-pub fn choices(family: Family, id: Int, brood: Brood) -> Brood {
-  // No word is said to keep every heirloom if a later child would lose one by it.
-  claim every word in result.keepers {
-    every child in id + 1..family.people.size {
-      every heirloom in 0..heirloom_count {
-        not loses(family, family.resewn(id, word), child, heirloom)
-      }
+// A later child who has an heirloom now, and is the first that a respelling would take it from.
+pub data Loss { heirloom: Heirloom, child: Int }
+
+// What the later children would lose by this word. They lose nothing by one that's refused.
+pub fn losses(family: Family, id: Int, word: Str) -> List<Loss> {
+  claim if respelled(family, id, word) returns after { are_losses(family, after, id, result) }
+
+  lost_after(family, respelled(family, id, word) catch _ { return [] }, id)
+}
+
+fn lost_after(before: Family, after: Family, id: Int) -> List<Loss> {
+  claim are_losses(before, after, id, result)
+
+  heirlooms.filter_map(heirloom => {
+    Loss { heirloom, child: try first_to_lose(before, after, id, heirloom) }
+  })
+}
+
+fn first_to_lose(before: Family, after: Family, id: Int, heirloom: Heirloom) -> Int? {
+  claim if result is some(first) { id < first and loses(before, after, first, heirloom) }
+  claim every child in id + 1..before.people.size {
+    if loses(before, after, child, heirloom) { result is some(first) and first <= child }
+  }
+
+  for child in id + 1..before.people.size {
+    if carries(before.people[child].letters, heirloom)
+        and not carries(after.people[child].letters, heirloom) {
+      return child
     }
   }
 
-  Brood {
-    keepers: brood.keepers.filter(word => fits(family, id, word)),
-    others: brood.others.filter(word => fits(family, id, word)),
+  none
+}
+
+// Each is a real loss, and whoever loses an heirloom is there, or else an elder who loses it too.
+spec fn are_losses(before: Family, after: Family, id: Int, found: [Loss]) -> Bool {
+  are_real = every loss in found {
+    id < loss.child and loses(before, after, loss.child, loss.heirloom)
+  }
+
+  are_real and every child in id + 1..before.people.size {
+    every heirloom in 0..heirloom_count {
+      if loses(before, after, child, heirloom) {
+        any loss in found { loss.heirloom == heirloom and loss.child <= child }
+      }
+    }
   }
 }
 
 spec fn loses(before: Family, after: Family, child: Int, heirloom: Int) -> Bool {
-  carries(before.people[child].letters, heirloom)
-    and not carries(after.people[child].letters, heirloom)
+  was = before.people.get(child) else return false
+  now = after.people.get(child) else return carries(was.letters, heirloom)
+  carries(was.letters, heirloom) and not carries(now.letters, heirloom)
 }
 
-// This is quicker than `snag`, since it doesn't look for the reason.
-fn fits(family: Family, id: Int, word: Str) -> Bool {
-  family.resewn(id, word).people.size == family.people.size
+spec fn costs_nothing_later(family: Family, id: Int, word: Str) -> Bool {
+  if family.resewn(id, word) returns after { are_losses(family, after, id, []) }
+}
+
+// The words that this child could have instead, without those that a later birth rules out.
+pub fn choices(family: Family, id: Int, brood: Brood) -> Brood {
+  // No word is said to keep every heirloom if a later child would lose one by it.
+  claim every word in result.keepers { costs_nothing_later(family, id, word) }
+
+  var found = Brood { keepers: [], others: [] }
+  for at, word in brood.keepers + brood.others {
+    invariant every keeper in found.keepers { costs_nothing_later(family, id, keeper) }
+
+    // This is quicker than `snag`, since it doesn't look for the reason.
+    sewn = family.resewn(id, word)
+    last = sewn.people.size - 1
+    if sewn.people.size < family.people.size {
+      if sewn.is_finished() { found.early_heir = min(last, found.early_heir else last) }
+    } else if at < brood.keepers.size and lost_after(family, sewn, id).is_empty() {
+      found.keepers.push(word)
+    } else {
+      found.others.push(word)
+    }
+  }
+
+  found.others.sort()
+  found
 }

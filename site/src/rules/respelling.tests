@@ -66,6 +66,20 @@ test "a word is refused if a descendant would finish the quilt before its last c
   expect snag(family, 11, "money") == :finishes_early(13)
 }
 
+fn lost_between(before: Family, after: Family, id: Int) -> List<Loss> {
+  var found = List<Loss>()
+  for child in id + 1..before.people.size {
+    for heirloom in before.people[child].heirlooms() {
+      is_named = found.any(loss => loss.heirloom == heirloom)
+      if not is_named and not after.people[child].heirlooms().has(heirloom) {
+        found.push(Loss { heirloom, child })
+      }
+    }
+  }
+
+  found.sorted_by(loss => loss.heirloom)
+}
+
 // The model sews the whole quilt again from its ancestors, as a reload does.
 fn expect_as_model(game: Game, at: Int, word: Str) {
   var births = game.family.steps()
@@ -74,6 +88,7 @@ fn expect_as_model(game: Game, at: Int, word: Str) {
   found = snag(game.family, 10 + at, word)
   if model.steps() == births {
     expect respelled(game.family, 10 + at, word) == model and found is none
+    expect losses(game.family, 10 + at, word) == lost_between(game.family, model, 10 + at)
   } else if model.is_finished() {
     expect found == :finishes_early(model.people.size - 1)
   } else {
@@ -92,8 +107,17 @@ test "every word for every child of one quilt agrees with a plain model" {
     offered = choices(family, 10 + at, words)
     for word in words.keepers + words.others {
       expect_as_model(Game { pattern: patterns.all[0], family }, at, word)
-      expect (offered.keepers + offered.others).has(word) == (snag(family, 10 + at, word) is none)
+      is_accepted = snag(family, 10 + at, word) is none
+      is_harmless = words.keepers.has(word) and losses(family, 10 + at, word).is_empty()
+      expect (offered.keepers + offered.others).has(word) == is_accepted
+      expect offered.keepers.has(word) == (is_accepted and is_harmless)
     }
+
+    heirs = (words.keepers + words.others).filter_map(word => {
+      if snag(family, 10 + at, word) is some(:finishes_early(heir)) { heir } else { none }
+    })
+
+    expect offered.early_heir == heirs.min()
   }
 }
 

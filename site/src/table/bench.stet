@@ -81,6 +81,7 @@ view Spelling(pool: Pool, review: Draft) {
     <ParentRow pool={pool} review={review} from={pool.split} to={pool.letters.size}/>
     <p class="verdict {if @trouble is none { tone(review) } else { "danger" }}" role="status">
       {@trouble else wording.verdict(game.family, game.parents, game.word, review.verdict)}
+      if wording.later_losses(game.family, game.losses) is some(warning) { " {warning}" }
     </p>
     <div class="buttons">
       <button type="button" class="ghost" on.click={game.cancel()}>
@@ -109,7 +110,11 @@ fn tone(review: Draft) -> Literal {
   match review.verdict {
     :too_short | :unknown_word => "muted"
     :missing(_, _) | :needs_more_from(_) => "danger"
-    :ready(_, lost) => if lost.is_empty() { "success" } else { "warning" }
+    :ready(_, lost) => if lost.is_empty() and game.losses.is_empty() {
+      "success"
+    } else {
+      "warning"
+    }
   }
 }
 

@@ -17,7 +17,9 @@ pub view Ideas(pool: Pool) {
   }
 
   live names = game.parents.map(id => wording.name(game.family.people[id]))
-  live has_heirlooms = not heirlooms_in(pool.letters).is_empty()
+
+  // Even if the parents have none, a respelling can cost a later child one.
+  live has_heirlooms = not heirlooms_in(pool.letters).is_empty() or not @brood.others.is_empty()
 
   fn show() {
     if game.note_help() { @is_open = true }
@@ -43,7 +45,12 @@ pub view Ideas(pool: Pool) {
     </p>
   } else {
     <p class="ideas">
-      <span>{wording.prospects(@brood, @has_heirlooms)}</span>
+      <span>
+        {wording.prospects(@brood, @has_heirlooms)}
+        if game.job is :respelling(id) and @brood.early_heir is some(heir) {
+          " {wording.early_finish(game.family, id, heir)}"
+        }
+      </span>
       if not (@brood.keepers.is_empty() and @brood.others.is_empty()) {
         <button class="link" on.click={show()}>"Show them (a hint)"</button>
       }
