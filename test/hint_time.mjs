@@ -14,6 +14,16 @@ const positions = [
     code("Bell", "Bernadine Wilfredos Katherine Marcelino", "wool amber baker broom stork brook", "bookworm", ""),
     "8 1 drowsiest, 2 0 breaker, 0 9 barbered, 10 9 drowsiest, 13 2 handiwork, 9 1 fieldwork",
   ],
+
+  // Heirlooms that are common letters leave thousands of ways to end.
+  [
+    code("Absent", "Elizabeth Sebastian Alexander Theodore", "bean skate pansy fiesta button garnet", "absent", ""),
+    "2 7 fantasied, 10 4 instead, 11 0 linseed, 12 3 silenter, 13 6 sentries, 14 1 attainers",
+  ],
+  [
+    code("Arisen", "Rose Albert Edith Stanley", "garden rain sailor raisin scone star", "arisen", ""),
+    "9 3 translate, 10 7 restrain, 2 5 dearth, 12 11 attained, 13 0 snorted, 14 1 startled",
+  ],
 ]
 
 for (const [surname, steps] of positions) {
