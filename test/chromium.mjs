@@ -25,7 +25,7 @@ await once(server, "listening")
 const profile = mkdtempSync(join(tmpdir(), "quilt-"))
 const flags = ["--headless", "--no-sandbox", "--remote-debugging-pipe", `--user-data-dir=${profile}`]
 const stdio = ["ignore", "ignore", "ignore", "pipe", "pipe"]
-const browser = spawn(process.env.CHROME_PATH ?? "chromium", flags, { stdio, timeout: 60_000 })
+const browser = spawn(process.env.CHROME_PATH ?? "chromium", flags, { stdio, timeout: +(process.env.SECONDS_ALLOWED ?? 60) * 1000 })
 
 const waiting = []
 let unread = ""
