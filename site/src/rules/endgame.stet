@@ -3,7 +3,7 @@
 import ./dictionary
 import ./family { Family, Person, Step, most_births }
 import ./kinship
-import ./letters { Letter, Pool, carries, heirloom_count, heirlooms }
+import ./letters { Letter, Pool, carries, heirloom_count, heirlooms, heirlooms_in }
 
 part endgame_lemmas
 
@@ -121,50 +121,60 @@ pub spec fn is_linking(family: Family, step: Step) -> Bool {
 // Someone that a child could pair up with, and the words that might be their last child.
 data Partner { letters: List<Letter>, endings: List<Text> }
 
-// The births with these words whose child could be a parent of the last one.
-pub fn linking_births(family: Family, words: [Text]) -> List<Step> {
+// A birth may drop an heirloom that the child's partner has too, but the bench warns of that. So
+// one that drops none ranks first, and then a short word.
+type Rank = (Bool, Int)
+data Link { step: Step, rank: Rank }
+
+// The best birth with one of these words whose child could be a parent of the last one. There may
+// be many thousands, so only those that would be better than the best so far are looked into.
+pub fn linking_birth(family: Family, words: [Text]) -> Step? {
   claim every step: Step {
-    if words.has(step.word) and is_linking(family, step) { result.has(step) }
+    if words.has(step.word) and is_linking(family, step) { result is not none }
   }
 
   endings = possible_endings(family)
-  var found = List<Step>()
+  var best: Link? = none
   for first in 0..family.people.size {
     // Every couple with an earlier first parent has been tried.
     invariant every step: Step {
       if words.has(step.word) and is_linking(family, step) and step.first < first {
-        found.has(step)
+        best is not none
       }
     }
 
     for second in 0..family.people.size {
       invariant every step: Step {
         is_tried = step.first < first or (step.first == first and step.second < second)
-        if words.has(step.word) and is_linking(family, step) and is_tried { found.has(step) }
+        if words.has(step.word) and is_linking(family, step) and is_tried { best is not none }
       }
 
       if family.pairing_refusal(first, second) is not none { continue }
-      linking = linking_words(family, first, second, words, endings)
-      found.extend(linking.map(word => Step { first, second, word }))
+      if linking_word(family, first, second, words, endings, best?.rank) is some((word, rank)) {
+        best = Link { step: Step { first, second, word }, rank }
+      }
     }
   }
 
-  found
+  best?.step
 }
 
-fn linking_words(
+fn linking_word(
   family: Family,
   first: Int,
   second: Int,
   words: [Text],
   endings: [Text],
-) -> List<Text> {
+  to_beat: Rank?,
+) -> (Text, Rank)? {
   proved require every word in dictionary.all {
     if spells_heirlooms(family, word) { endings.has(word) }
   }
 
   claim every word in words {
-    if is_linking(family, Step { first, second, word }) { result.has(word) }
+    if is_linking(family, Step { first, second, word }) {
+      to_beat is not none or result is not none
+    }
   }
 
   partners =
@@ -182,11 +192,13 @@ fn linking_words(
   }
 
   pool = family.pool(first, second)
-  found = children_for(pool, partners, words)
+  found = child_for(pool, partners, words, to_beat)
   prove every word in words {
     every person in family.people {
       every ending: Text {
-        if leads_to(family, Step { first, second, word }, person, ending) { found.has(word) }
+        if leads_to(family, Step { first, second, word }, person, ending) {
+          to_beat is not none or found is not none
+        }
       }
     }
   }
@@ -260,21 +272,40 @@ fn partner_of_child(
   Partner { letters: person.letters, endings: within_reach }
 }
 
-// Those of these words that would let the couple's child finish the quilt with one of the partners.
-fn children_for(pool: Pool, partners: [Partner], words: [Text]) -> List<Text> {
+// The best of these words that would let the couple's child finish the quilt with one of the
+// partners, if it beats that rank.
+fn child_for(pool: Pool, partners: [Partner], words: [Text], to_beat: Rank?) -> (Text, Rank)? {
   claim every word in words {
     every partner in partners {
       every ending in partner.endings {
-        if is_link(pool, word, partner.letters, ending) { result.has(word) }
+        if is_link(pool, word, partner.letters, ending) {
+          to_beat is not none or result is not none
+        }
       }
     }
   }
 
-  if partners.is_empty() { return [] }
-  spellable(pool.letters, words).filter(word => {
-    child = pool.inherit(pool.trace(word) else return false)
-    partners.any(partner => partner.can_finish_with(child))
-  })
+  if partners.is_empty() { return none }
+  offered = heirlooms_in(pool.letters)
+  var best: (Text, Rank)? = none
+  candidates = spellable(pool.letters, words)
+  for at, word in candidates {
+    // A word is only skipped once there's one to beat.
+    invariant to_beat is not none or best is not none or every tried in candidates[..at] {
+      every partner in partners {
+        every ending in partner.endings { not is_link(pool, tried, partner.letters, ending) }
+      }
+    }
+
+    bar = best?.1 else to_beat
+    if bar is some(lowest) and (false, word.size) >= lowest { continue }
+    child = pool.inherit(pool.trace(word) else continue)
+    rank = (heirlooms_in(child) != offered, word.size)
+    if bar is some(lowest) and rank >= lowest { continue }
+    if partners.any(partner => partner.can_finish_with(child)) { best = (word, rank) }
+  }
+
+  best
 }
 
 fn Partner.can_finish_with(self, child: [Letter]) -> Bool {
@@ -282,8 +313,9 @@ fn Partner.can_finish_with(self, child: [Letter]) -> Bool {
     if finish_together(child, @letters, ending) { result }
   }
 
-  not finishing_words(Pool(child, @letters), @endings).is_empty()
-    or not finishing_words(Pool(@letters, child), @endings).is_empty()
+  (ahead, behind) = (Pool(child, @letters), Pool(@letters, child))
+  has_all(ahead.letters) and spellable(ahead.letters, @endings)
+    .any(ending => { keeps_all(ahead, ending) or keeps_all(behind, ending) })
 }
 
 spec fn has_letters(letters: [Letter], word: Str) -> Bool {

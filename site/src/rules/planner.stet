@@ -2,7 +2,7 @@
 // keeps only its most promising children, so it can miss a way that takes three births or more. It
 // only ever proposes a birth, and `Family.sew` still decides.
 import ./dictionary
-import ./endgame { finishing_births, linking_births, would_finish, would_finish_in_two }
+import ./endgame { finishing_births, linking_birth, would_finish, would_finish_in_two }
 import ./family { Family, Step, most_births }
 import ./letters { Letter, Pool, heirloom_count, heirlooms_in, letters_in_common }
 
@@ -59,9 +59,8 @@ pub fn plan(family: Family, legend: Str) -> Plan? {
   if family.births() + 2 > most_births { return none }
 
   // A less familiar word is the last resort.
-  var births = linking_births(family, dictionary.everyday)
-  if births.is_empty() { births = linking_births(family, dictionary.all) }
-  Plan { next: try births.min_by(step => linking_rank(family, step)), births: 2 }
+  next = linking_birth(family, dictionary.everyday) else try linking_birth(family, dictionary.all)
+  Plan { next, births: 2 }
 }
 
 // The last child's word, and how many more births there were.
@@ -117,14 +116,6 @@ fn promising_plan(family: Family, legend: Str) -> Plan? {
 // An everyday word comes first, and then the one that's most like the legend.
 fn finishing_rank(word: Text, legend: Str) -> (Bool, Int, Int, Text) {
   (not dictionary.everyday.has(word), -letters_in_common(word, legend), word.size, word)
-}
-
-// A birth may drop an heirloom that the child's partner has too, but the bench warns of that. So
-// one that drops none comes first, and then a short word.
-fn linking_rank(family: Family, step: Step) -> (Bool, Int) {
-  pool = family.pool(step.first, step.second)
-  child = pool.inherit(pool.trace(step.word) else panic("a linking birth can be traced"))
-  (heirlooms_in(child) != heirlooms_in(pool.letters), step.word.size)
 }
 
 fn living(family: Family) -> List<Prospect> {

@@ -1,4 +1,5 @@
 import random
+import ./endgame { linking_births }
 import ./letters { Heirloom }
 import ./made { Made }
 import ./patterns
@@ -163,6 +164,49 @@ test "two hints finish by dropping an heirloom that the last partner has too" {
 test "with cloth for two births, a hint is legal and the hints finish the quilt" (seed: u32) {
   set_time_limit(120s)
   expect follow_hints(begun(seed, 6)) <= 2
+}
+
+// Made families only open while the hints stay the same, so even a tie has to go the same way.
+test "the birth before the last is the first of the best that a full search finds" (seed: u32) {
+  set_time_limit(120s)
+  family = begun(seed, 3 + Int(seed) % 4).family
+  every_link = linking_births(family, dictionary.everyday)
+  expect linking_birth(family, dictionary.everyday)
+    == every_link.min_by(step => (not dropped_by(family, step).is_empty(), step.word.size))
+}
+
+test "the hints finish a quilt that has thousands of ways to end, through distant relatives" {
+  set_time_limit(120s)
+  (ancestors, newcomers, legend, births) = each(
+    (
+      "Elizabeth Sebastian Alexander Theodore",
+      "bean skate pansy fiesta button garnet",
+      "absent",
+      "2 7 fantasied, 10 4 instead, 11 0 linseed, 12 3 silenter, 13 6 sentries, 14 1 attainers",
+    ),
+    (
+      "Rose Albert Edith Stanley",
+      "garden rain sailor raisin scone star",
+      "arisen",
+      "9 3 translate, 10 7 restrain, 2 5 dearth, 12 11 attained, 13 0 snorted, 14 1 startled",
+    ),
+  )
+
+  game = made_game(Made { surname: "Bell", ancestors, newcomers, legend }, births)
+  expect game.pattern.par() == 3 and follow_hints(game) == 2
+}
+
+// Each birth is written as "first second word".
+fn made_game(own: Made, births: Str) -> Game {
+  pattern = own.pattern() else panic("it's sound")
+  var family = pattern.start()
+  for birth in births.split_text(", ") {
+    [first, second, word] = birth.words().list() else panic("a birth has three parts")
+    (some(a), some(b)) = (first.to_int(), second.to_int()) else panic("parents are numbers")
+    family.sew(a, b, word)
+  }
+
+  Game { pattern, family }
 }
 
 test "on a made family of short and long names, a hint is legal and the hints finish the quilt" {
