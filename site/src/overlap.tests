@@ -6,7 +6,7 @@ import test_tabs { BrowserTab, css, open_blank_tab, wait }
 import ./player { children, field, link, own_cards, pair, respell, saved_chest, sew_child }
 import ./rules/chest { Chest, Progress }
 import ./rules/family { Step }
-import ./rules/made { Made, bells, renamed }
+import ./rules/made { Made, bells, coles, renamed }
 
 with test_tabs
 
@@ -137,13 +137,6 @@ test "the journal is cleared by the first save after an hour" {
   wait(61m)
   tab.click("Sew the patch")
   expect tab.stored_keys(:local).size == 2
-}
-
-const coles = Made {
-  surname: "Cole",
-  ancestors: "Jim Philip Daniel Raj",
-  newcomers: "grove story garden paddle radio clover",
-  legend: "jeopardy",
 }
 
 test "two links that are opened together add both families, and either can be removed" {

@@ -5,6 +5,13 @@ pub const bells = Made {
   legend: "software",
 }
 
+pub const coles = Made {
+  surname: "Cole",
+  ancestors: "Jim Philip Daniel Raj",
+  newcomers: "grove story garden paddle radio clover",
+  legend: "jeopardy",
+}
+
 // Links that have been sent, and quilts that have been saved, depend on this never changing.
 const bells_code: Text = "QmVsbApSb3NlIFdhbHRlciBFZGl0aCBGcmFuawpidXR0b24gYmFrZXIgYXJy"
   + "b3cgbGluZW4gc2FkZGxlIG1vc3MKc29mdHdhcmUK.15a05b66"

@@ -1,7 +1,8 @@
 import json
 import test_tabs { BrowserTab, css, open_tab, role }
-import ../player { field, finish_alders, pair, patches, sew_child, verdict }
+import ../player { field, finish_alders, link, pair, patches, sew_child, verdict }
 import ../rules/chest { Chest, Progress }
+import ../rules/made { coles }
 
 with test_tabs
 
@@ -50,6 +51,23 @@ test "the hints finish a quilt that has cloth for just the two births that it ne
   expect tab.is_visible("The Yarrow quilt is finished")
   expect tab.texts(css(".count")) == ["8 of 8 patches sewn · par 5"]
   expect tab.name_of(css(".prize")) == "A white ribbon"
+}
+
+test "the hints finish a quilt that has just par in cloth left, however it began" {
+  set_time_limit(120s)
+  tab = open_tab(link(coles))
+  sew_child(tab, "radio", "jim", "idiom")
+  sew_child(tab, "idiom", "raj", "radii")
+  sew_child(tab, "daniel", "radii", "radial")
+  sew_child(tab, "radial", "philip", "rapid")
+  expect tab.texts(css(".count")) == ["4 of 8 patches sewn · par 4"]
+  for _ in 0..4 {
+    tab.click("Hint")
+    tab.click("Spell it for me")
+    tab.click("Sew the patch")
+  }
+
+  expect tab.is_visible("The Cole quilt is finished")
 }
 
 test "a hint goes when the parents change" {
