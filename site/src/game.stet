@@ -281,7 +281,7 @@ pub fn give_hint() {
     spell(step.word)
   } else if not is_up_to_date() {
     return
-  } else if planner.plan(@family, @pattern.legend) is some(plan) {
+  } else if planner.hint(@family, @pattern) is some(plan) {
     if not note_help() { return }
     @parents = [plan.next.first, plan.next.second]
     @word = ""

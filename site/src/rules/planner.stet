@@ -5,6 +5,7 @@ import ./dictionary
 import ./endgame { finishing_births, linking_birth, would_finish, would_finish_in_two }
 import ./family { Family, Step, most_births }
 import ./letters { Letter, Pool, heirloom_count, heirlooms_in, letters_in_common }
+import ./patterns { Pattern }
 
 // These two set how wide the search is.
 const children_per_couple = 3
@@ -24,6 +25,16 @@ data Prospect { letters: List<Letter>, alphabet: Int, carried: Int, blood: Int, 
 
 // A child that isn't born yet remembers the first birth on the way to it.
 type Route = living(id: Int) | unborn(first_step: Step)
+
+// What Hint says of this pattern's quilt.
+pub fn hint(family: Family, pattern: Pattern) -> Plan? {
+  // If the hints finish a new quilt at par, there's one whenever that much cloth is left.
+  claim if hints_end_on(pattern.start(), pattern.legend, pattern.legend, pattern.par()) {
+    family.is_finished() or most_births - family.births() < pattern.par() or result is not none
+  }
+
+  plan(family, pattern.legend)
+}
 
 // `legend` is a word that would finish the quilt. Children who have more of its letters are tried
 // first.
