@@ -124,7 +124,7 @@ pub fn Made.pattern(self) -> Pattern? {
   if not @is_well_formed() { return none }
   if not (@offered() + [@legend]).all(word => dictionary.everyday.has(word)) { return none }
   end = try planner.ending(@start(), @legend)
-  if end.word == @legend { @with_par(end.births) } else { none }
+  if end.word == @legend { @with_par(end.steps.size) } else { none }
 }
 
 fn Made.with_par(self, par: Int) -> Pattern {

@@ -26,14 +26,57 @@ data Prospect { letters: List<Letter>, alphabet: Int, carried: Int, blood: Int, 
 // A child that isn't born yet remembers the first birth on the way to it.
 type Route = living(id: Int) | unborn(first_step: Step)
 
-// What Hint says of this pattern's quilt.
+// What Hint says of this pattern's quilt. The player's own children can crowd a way out of the long
+// search, so it falls back on the births that would finish a new quilt.
 pub fn hint(family: Family, pattern: Pattern) -> Plan? {
   // If the hints finish a new quilt at par, there's one whenever that much cloth is left.
   claim if hints_end_on(pattern.start(), pattern.legend, pattern.legend, pattern.par()) {
     family.is_finished() or most_births - family.births() < pattern.par() or result is not none
   }
 
-  plan(family, pattern.legend)
+  if family.is_finished() { return none }
+  if plan(family, pattern.legend) is some(found) { return found }
+
+  // No way of one or two births is missed, so that spares the wait.
+  cloth = most_births - family.births()
+  if cloth <= 2 and cloth < pattern.par() { return none }
+  found = try rest_of((try ending(pattern.start(), pattern.legend)).steps, family)
+  if found.births <= cloth { found } else { none }
+}
+
+// What's left of the births that finish a new quilt, on an unfinished one that may have any
+// children.
+fn rest_of(steps: [Step], family: Family) -> Plan? {
+  claim steps.is_empty() or (result is some(found) and found.births <= steps.size)
+
+  sewn = family.steps()
+  founders = family.people.size - sewn.size
+  children = List.filled_by(sewn.size, at => founders + at)
+
+  // `ids` has who each person of the new quilt is on this one, if they're born. A birth that's
+  // still to sew is none while a parent isn't.
+  var ids = List.filled_by(founders, id => some(id)), to_sew = List<Step?>()
+  for at, step in steps {
+    invariant to_sew.size <= at
+      and if to_sew.is_empty() {
+        (at == 0 or at < steps.size) and every id in ids { id is not none }
+      } else {
+        to_sew[0] is not none
+      }
+
+    own = renumbered(step, ids)
+    is_last = at == steps.size - 1
+    born =
+      children.first_where(id => not is_last and own == sewn[id - founders] and not ids.has(id))
+    if born is none { to_sew.push(own) }
+    ids.push(born)
+  }
+
+  Plan { next: try (try to_sew.first()), births: to_sew.size }
+}
+
+fn renumbered(step: Step, ids: [Int?]) -> Step? {
+  Step { ..step, first: try ids[step.first], second: try ids[step.second] }
 }
 
 // `legend` is a word that would finish the quilt. Children who have more of its letters are tried
@@ -74,8 +117,8 @@ pub fn plan(family: Family, legend: Str) -> Plan? {
   Plan { next, births: 2 }
 }
 
-// The last child's word, and how many more births there were.
-pub data Ending { word: Text, births: Int }
+// The last child's word, and the births that there were still to come.
+pub data Ending { word: Text, steps: List<Step> }
 
 // There's a hint at every turn, each can be sewn, and just this many finish the quilt on `word`.
 pub spec fn hints_end_on(family: Family, legend: Str, word: Str, births: Int) -> Bool {
@@ -92,15 +135,20 @@ pub spec fn hints_end_on(family: Family, legend: Str, word: Str, births: Int) ->
 
 // Where a player would get to by taking every hint, if that's a finished quilt.
 pub fn ending(family: Family, legend: Str) -> Ending? {
-  claim if result is some(end) { hints_end_on(family, legend, end.word, end.births) }
-
-  if family.is_finished() {
-    return Ending { word: (try family.people.last()).word, births: 0 }
+  claim if result is some(end) { hints_end_on(family, legend, end.word, end.steps.size) }
+  claim every births: Int {
+    if hints_end_on(family, legend, legend, births) {
+      result is some(end) and end.steps.size == births
+    }
   }
 
-  next = try endgame.after(family, (try plan(family, legend)).next)
-  end = try ending(next, legend)
-  Ending { ..end, births: end.births + 1 }
+  if family.is_finished() {
+    return Ending { word: (try family.people.last()).word, steps: [] }
+  }
+
+  step = (try plan(family, legend)).next
+  end = try ending(try endgame.after(family, step), legend)
+  Ending { ..end, steps: [step] + end.steps }
 }
 
 // The long search, which only uses everyday words.

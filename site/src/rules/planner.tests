@@ -1,7 +1,7 @@
 import random
 import ./endgame { linking_births }
 import ./letters { Heirloom }
-import ./made { Made }
+import ./made { Made, coles }
 import ./patterns
 import ./samples { Game, alders, begun, begun_on }
 
@@ -75,7 +75,7 @@ fn dropped_by(family: Family, step: Step) -> List<Heirloom> {
 // break either rule if there would otherwise be no hint.
 fn follow_hints(game: Game) -> Int {
   var family = copy game.family, promised: Int? = none
-  while plan(family, game.pattern.legend) is some(found) {
+  while hint(family, game.pattern) is some(found) {
     if promised is some(births) { expect found.births < births }
     promised = found.births
 
@@ -194,6 +194,38 @@ test "the hints finish a quilt that has thousands of ways to end, through distan
 
   game = made_game(Made { surname: "Bell", ancestors, newcomers, legend }, births)
   expect game.pattern.par() == 3 and follow_hints(game) == 2
+}
+
+test "where the search finds nothing, the hints are those of a new quilt" {
+  set_time_limit(120s)
+  game = made_game(coles, "8 0 idiom, 10 3 radii, 2 11 radial, 12 1 rapid")
+  expect plan(game.family, coles.legend) is none
+  expect hint(game.family, game.pattern)
+    == Plan { next: Step { first: 1, second: 2, word: "pedal" }, births: 4 }
+  expect follow_hints(game) == 4
+}
+
+// The long search is left out, as if it found nothing at every turn.
+test "the births of a new quilt finish any other that has the cloth, and none is sewn twice" (
+  seed: u32,
+) {
+  set_time_limit(120s)
+  var game = begun(seed, Int(seed) % 4)
+  steps = ending(game.pattern.start(), game.pattern.legend)?.steps else panic("it's in the book")
+
+  // The player may already have one of them.
+  early = steps.filter(step => step.first < 10 and step.second < 10)
+  spare = early[Int(seed) % early.size]
+  if game.family.is_finished() { return }
+  game.family.sew(spare.first, spare.second, spare.word)
+
+  for left in reverse 1..steps.size {
+    found = rest_of(steps, game.family) else panic("there's a birth to come")
+    expect found.births <= left
+    expect game.family.sew(found.next.first, found.next.second, found.next.word) succeeds
+    expect game.family.is_finished() == (found.births == 1)
+    if found.births == 1 { break }
+  }
 }
 
 // Each birth is written as "first second word".
