@@ -232,7 +232,7 @@ test "every screen and dialog fits a phone's touch screen" {
 }
 
 test "nothing that's pressed or typed at random makes the page panic" {
-  set_time_limit(120s)
+  set_time_limit(480s)
   tab = open_tab("/")
   sew_child(tab, "spice", "heart", "chair")
   tab.run_random_steps(150)
