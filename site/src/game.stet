@@ -375,6 +375,8 @@ fn catch_up() -> ignorable List<Text> {
   if newest == @stored { return [] }
 
   (shown, was_saved) = (@cedar_chest, @stored.loaded.chest)
+
+  // Even patches that this tab saved can lose, if another saved its own just before.
   outrun = newest.overruled_since(@stored)
   is_damage_new = wording.damage(newest.loaded) != wording.damage(@stored.loaded)
   @cedar_chest = shown.merged(was_saved, newest.loaded.chest)

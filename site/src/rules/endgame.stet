@@ -314,8 +314,9 @@ fn Partner.can_finish_with(self, child: [Letter]) -> Bool {
   }
 
   (ahead, behind) = (Pool(child, @letters), Pool(@letters, child))
-  has_all(ahead.letters) and spellable(ahead.letters, @endings)
-    .any(ending => { keeps_all(ahead, ending) or keeps_all(behind, ending) })
+  if not has_all(ahead.letters) { return false }
+  within_reach = spellable(ahead.letters, @endings)
+  within_reach.any(ending => keeps_all(ahead, ending) or keeps_all(behind, ending))
 }
 
 spec fn has_letters(letters: [Letter], word: Str) -> Bool {
