@@ -58,6 +58,7 @@ fn made_up(saved: Map<Text, Progress>, entries: [Entry]) -> Map<Text, Progress> 
 
   var quilts = copy saved, reopened = Set<Text>()
   for entry in entries {
+    // A quilt is only touched once one of its own changes was missed.
     invariant every other: Text { reopened.has(other) or quilts.get(other) == saved.get(other) }
     invariant every other in reopened { entries.any(it => it.was_missed and it.change.id == other) }
 

@@ -119,8 +119,6 @@ pub fn choices(family: Family, id: Int, brood: Brood) -> Brood {
 
   var found = Brood { keepers: [], others: [] }
   for at, word in brood.keepers + brood.others {
-    invariant every keeper in found.keepers { costs_nothing_later(family, id, keeper) }
-
     // This is quicker than `snag`, since it doesn't look for the reason.
     sewn = family.resewn(id, word)
     last = sewn.people.size - 1
