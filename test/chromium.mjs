@@ -10,7 +10,7 @@ import { crc32 } from "node:zlib"
 
 // `stet test` starts its scripts side by side. They take turns, so that none slows one that's timed.
 const turn = join(tmpdir(), `quilt-turn-${process.ppid}`)
-for (let tries = 0; tries < 600 && !mkdirSync(turn, { recursive: true }); tries++) await sleep(100)
+for (let tries = 0; tries < 1800 && !mkdirSync(turn, { recursive: true }); tries++) await sleep(100)
 process.on("exit", () => rmSync(turn, { recursive: true, force: true }))
 
 const site = process.env.SITE ?? "site/dist"
