@@ -1,7 +1,7 @@
-import json
 import test_tabs { css, open_blank_tab, open_tab }
-import ./player { expect_to_fit, field, pair, patches, person, sew_child, verdict }
-import ./rules/chest { Progress }
+import ./player { expect_to_fit, field, pair, patches, person, plant, sew_child, verdict }
+import ./rules/chest { Chest, Progress }
+import ./rules/loading { text_of }
 import ./rules/patterns
 
 with test_tabs
@@ -206,7 +206,7 @@ test "every screen and dialog fits a phone's touch screen" {
   tab.add_touch_screen()
   tab.resize(each(320, 360), 640)
   tab.visit("/?family=yarrow")
-  tab.store(:local, "chest", `{"quilts":` + json.encode(quilts) + "}")
+  plant(tab, text_of(Chest(quilts)))
   for (opener, closer) in [("Pattern book", "Close"), ("How to play", "Start sewing")] {
     tab.click(opener)
     expect_to_fit(tab)

@@ -1,8 +1,11 @@
-import json
-import test_tabs { BrowserTab, css, open_blank_tab, open_tab }
-import ./player { field, finish_alders, pair, patches, person, sew_child }
+import test_tabs { css, open_blank_tab, open_tab }
+import ./player {
+  field, finish_alders, open_saved, pair, patches, person, plant, save_of_alders, saved_chest,
+  sew_child,
+}
 import ./rules/chest { Chest, Progress, Ribbon }
 import ./rules/family { Step }
+import ./rules/loading { text_of }
 import ./rules/samples
 
 with test_tabs
@@ -29,9 +32,7 @@ test "any game that's been saved opens with its patches, its threads and its end
   game = samples.played(seed)
   var chest = Chest()
   for step in game.family.steps() { chest.sew(game.pattern, step) }
-  tab = open_tab("/")
-  tab.store(:local, "chest", json.encode(chest))
-  tab.reload()
+  tab = open_saved(text_of(chest))
 
   children = game.family.people[10..]
   sewn = children.flat_map(child => child.letters)
@@ -47,11 +48,9 @@ test "any game that's been saved opens with its patches, its threads and its end
 }
 
 test "a quilt, its help and its ribbon are read as the first release saved them" {
-  tab = open_tab("/")
   births = `[{"first":0,"second":1,"word":"chair"},{"first":2,"second":3,"word":"money"}]`
   quilt = `{"births":` + births + `,"had_help":true,"best":"blue"}`
-  tab.store(:local, "chest", `{"quilts":{"Alder":` + quilt + `},"last_opened":"Alder"}`)
-  tab.reload()
+  tab = open_saved(`{"quilts":{"Alder":` + quilt + `},"last_opened":"Alder"}`)
   sew_child(tab, "chair", "money", "chimney")
   expect tab.name_of(css(".prize")) == "A red ribbon"
   tab.click("Pattern book")
@@ -114,7 +113,7 @@ test "any quilt that isn't new can be started over, and is then new but for its 
   births = [chair, money, chimney][..each(0..4)].list()
   was = Progress { births, had_help: each(false, true), best: each(none, some(Ribbon.red)) }
   tab = open_tab("/")
-  tab.store(:local, "chest", `{"quilts":{"Alder":` + json.encode(was) + "}}")
+  plant(tab, save_of_alders(was))
 
   new = Progress { best: was.best }
   expect tab.is_enabled("Start over") == (was != new)
@@ -123,7 +122,7 @@ test "any quilt that isn't new can be started over, and is then new but for its 
     tab.click("Unpick it all")
   }
 
-  expect json.decode<Chest>(tab.stored(:local, "chest") else "").quilts.get("Alder") == new
+  expect saved_chest(tab).quilts.get("Alder") == new
 }
 
 test "when the cloth runs out, a patch has to be unpicked" {
@@ -147,10 +146,8 @@ test "two tabs share a quilt, and one can unpick someone that the other has chos
 }
 
 test "a quilt can be sewn after what was saved has been damaged" {
-  tab = open_tab("/")
   bad_birth = `{"quilts":{"Alder":{"births":[{"first":0,"second":77,"word":"chair"}]}}}`
-  tab.store(:local, "chest", each("not JSON", bad_birth))
-  tab.reload()
+  tab = open_saved(each("not JSON", bad_birth))
   sew_child(tab, "lemon", "yarn", "money")
   tab.reload()
   expect patches(tab)[4..] == ["MONEY"]
@@ -172,12 +169,6 @@ test "a first parent that another tab unpicks is let go" {
   expect one.is_visible("First parent")
 }
 
-// Another tab saves the Alders with these births, and this one hasn't heard of it yet.
-fn save_unheard(tab: BrowserTab, births: [Step]) {
-  quilt = json.encode(Progress { births })
-  tab.store(:local, "chest", `{"quilts":{"Alder":` + quilt + "}}", is_heard: false)
-}
-
 const chair = Step { first: 0, second: 1, word: "chair" }
 const money = Step { first: 2, second: 3, word: "money" }
 const spear = Step { first: 0, second: 1, word: "spear" }
@@ -188,20 +179,17 @@ const other_quilts: List<List<Step>> = [[], [chair], [chair, money, chimney], [s
 
 test "no button changes a quilt that the player hasn't seen, and each brings it into view" {
   set_time_limit(120s)
-  tab = open_tab("/")
-  save_unheard(tab, [chair, money])
-  tab.reload()
+  tab = open_saved(save_of_alders(Progress { births: [chair, money] }))
   pair(tab, "chair", "yarn")
   tab.type(field, "rainy")
 
   births = other_quilts[each(0..4)]
-  save_unheard(tab, births)
+  plant(tab, save_of_alders(Progress { births }), is_heard: false)
   button = each("Sew the patch", "Unpick", "Hint", "Show them (a hint)", "Start over")
   tab.click(button)
   if button == "Start over" { tab.click("Unpick it all") }
 
-  chest = json.decode<Chest>(tab.stored(:local, "chest") else "")
-  expect chest.quilts.get("Alder") == Progress { births }
+  expect saved_chest(tab).quilts.get("Alder") == Progress { births }
   expect patches(tab)[4..] == births.map(step => step.word.upper_ascii())
   expect tab.count(css(".clue, dialog")) == 0
 }
@@ -210,7 +198,7 @@ test "sewing in a tab that's behind keeps the other tab's patches, and the word 
   tab = open_tab("/")
   pair(tab, "yarn", "moss")
   tab.type(field, "mayor")
-  save_unheard(tab, [chair, money])
+  plant(tab, save_of_alders(Progress { births: [chair, money] }), is_heard: false)
   tab.click("Sew the patch")
   expect patches(tab)[4..] == ["CHAIR", "MONEY"] and tab.value(field) == "mayor"
   expect tab.is_visible("This quilt has changed in another tab. Have a look, and try again.")
@@ -223,7 +211,7 @@ test "sewing in a tab that's behind keeps the other tab's patches, and the word 
 test "unpicking in a tab that's behind keeps the other tab's patches" {
   tab = open_tab("/")
   sew_child(tab, "spice", "heart", "chair")
-  save_unheard(tab, [chair, money])
+  plant(tab, save_of_alders(Progress { births: [chair, money] }), is_heard: false)
   tab.click("Unpick")
   expect patches(tab)[4..] == ["CHAIR", "MONEY"]
 }
@@ -232,16 +220,14 @@ test "a hint in a tab that's behind doesn't choose people who are gone" {
   tab = open_tab("/")
   sew_child(tab, "spice", "heart", "chair")
   sew_child(tab, "lemon", "yarn", "money")
-  save_unheard(tab, [])
+  plant(tab, save_of_alders(Progress { births: [] }), is_heard: false)
   tab.click("Hint")
   expect patches(tab).size == 4 and tab.is_visible("First parent")
 }
 
 test "a hint in a tab that's behind doesn't give up on a quilt that has since been unpicked" {
-  tab = open_tab("/")
-  save_unheard(tab, List.filled(6, spear))
-  tab.reload()
-  save_unheard(tab, [chair, money])
+  tab = open_saved(save_of_alders(Progress { births: List.filled(6, spear) }))
+  plant(tab, save_of_alders(Progress { births: [chair, money] }), is_heard: false)
   tab.click("Hint")
   expect not tab.screen().contains("No way to finish")
   expect patches(tab)[4..] == ["CHAIR", "MONEY"]

@@ -3,9 +3,12 @@
 // writes across.
 import json
 import test_tabs { BrowserTab, css, open_blank_tab, wait }
-import ./player { children, field, link, own_cards, pair, respell, saved_chest, sew_child }
+import ./player {
+  children, field, link, open_family, own_cards, pair, plant, respell, saved_chest, sew_child,
+}
 import ./rules/chest { Chest, Progress }
 import ./rules/family { Step }
+import ./rules/loading { text_of }
 import ./rules/made { Made, bells, coles, renamed }
 
 with test_tabs
@@ -202,9 +205,7 @@ fn carry_out(deed: Deed, tab: BrowserTab, own: Own, edit model: Map<Text, Progre
       tab.click("Hint")
       model[own.surname].had_help = true
     }
-    :turn_page => for target in ["Pattern book", css(".pattern strong", text: "Ellery")] {
-      tab.click(target)
-    }
+    :turn_page => open_family(tab, "Ellery")
     :add_family => {
       tab.visit(link(own.sent))
       model[own.sent.code()] = Progress {}
@@ -224,7 +225,7 @@ test "whatever two tabs do at once to different quilts, the book ends up with bo
     model[own.kept.code()] = Progress {}
   }
 
-  tabs.quick.store(:local, "chest", json.encode(Chest(model)))
+  plant(tabs.quick, text_of(Chest(model)))
   tabs.hear()
   tabs.quick.visit("/?family=alder")
   tabs.busy.visit("/?family=birchall")

@@ -2,6 +2,7 @@
 import json
 import test_tabs { BrowserTab, css, open_blank_tab }
 import ./rules/chest { Chest, Progress }
+import ./rules/loading { Save, text_of }
 import ./rules/made { Made }
 
 pub const field = "The child’s word"
@@ -46,26 +47,18 @@ pub fn children(tab: BrowserTab) -> List<Text> { patches(tab)[4..] }
 
 pub fn link(family: Made) -> Text { "/?made={family.code()}" }
 
-pub fn saved_chest(tab: BrowserTab) -> Chest {
-  json.decode<Chest>(tab.stored(:local, "chest") else "\{}")
-}
-
 pub fn finish_bells(tab: BrowserTab) {
   sew_child(tab, "rose", "walter", "water")
   sew_child(tab, "edith", "frank", "father")
   sew_child(tab, "water", "father", "wafer")
 }
 
-// Opens the page on the Alders, with these families in the book. The last is the newest.
-pub fn open_with(families: [Made]) -> BrowserTab {
-  tab = open_blank_tab()
-  quilts = Map.of(families, family => (family.code(), Progress {}))
-  tab.store(:local, "chest", json.encode(Chest(quilts)))
-  tab.visit("/")
-  tab
-}
-
 pub fn own_cards(tab: BrowserTab) -> List<Text> { tab.texts(css(".own strong")) }
+
+pub fn open_family(tab: BrowserTab, surname: Str) {
+  tab.click("Pattern book")
+  tab.click(css(".pattern strong", text: surname))
+}
 
 pub fn open_own(tab: BrowserTab, title: Str) {
   tab.click("Pattern book")
@@ -76,4 +69,34 @@ pub fn open_own(tab: BrowserTab, title: Str) {
 pub fn expect_to_fit(tab: BrowserTab) {
   boxes = "html, .table, .toolbar, .buttons, dialog, button:not(:has(.pinned))"
   expect not tab.overflows_horizontally(css(boxes))
+}
+
+pub fn saved_text(tab: BrowserTab) -> Text? { tab.stored(:local, "chest") }
+
+pub fn saved_chest(tab: BrowserTab) -> Chest {
+  save = json.decode<Save>(saved_text(tab) else "\{}")
+  Chest(save.quilts, save.last_opened)
+}
+
+// Writes a save as another tab would. Unless it `is_heard`, this tab isn't told of it.
+pub fn plant(tab: BrowserTab, save: Str?, is_heard: Bool = true) {
+  tab.store(:local, "chest", save, is_heard: is_heard)
+}
+
+// Opens the page in a browser that has this save.
+pub fn open_saved(save: Str?) -> BrowserTab {
+  tab = open_blank_tab()
+  plant(tab, save)
+  tab.visit("/")
+  tab
+}
+
+// A save that has just this quilt for the Alders.
+pub fn save_of_alders(quilt: Progress) -> Text {
+  text_of(Chest(Map.of([quilt], it => (Text("Alder"), it))))
+}
+
+// A save that has these families in the book. The last is the newest.
+pub fn save_of_families(families: [Made]) -> Text {
+  text_of(Chest(Map.of(families, family => (family.code(), Progress {}))))
 }

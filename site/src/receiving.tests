@@ -1,6 +1,8 @@
 // What a link to a made family does, and how that family is kept.
 import test_tabs { css, open_blank_tab, open_tab }
-import ./player { children, finish_bells, link, patches, saved_chest, sew_child }
+import ./player {
+  children, finish_bells, link, open_saved, patches, plant, saved_chest, saved_text, sew_child,
+}
 import ./rules/made { Made, bells }
 
 with test_tabs
@@ -37,7 +39,7 @@ test "a link that's damaged or breaks a rule adds nothing, and the page opens wh
   is_own = each(false, true)
   tab = open_tab(if is_own { link(Made { ..bells, surname: "Cole" }) } else { "/?family=yarrow" })
   tab.click("Hint")
-  (before, title) = (tab.stored(:local, "chest"), tab.title())
+  (before, title) = (saved_text(tab), tab.title())
 
   tab.visit(
     each(
@@ -49,16 +51,14 @@ test "a link that's damaged or breaks a rule adds nothing, and the page opens wh
   )
 
   expect tab.is_visible(bad_link) and tab.title() == title
-  expect tab.stored(:local, "chest") == before
+  expect saved_text(tab) == before
   tab.reload()
   expect not tab.is_visible(bad_link) and tab.title() == title
 }
 
 test "a saved family that the hints can't finish on its legend doesn't open" {
-  tab = open_blank_tab()
   code = unreachable.code()
-  tab.store(:local, "chest", `{"quilts":{"` + code + `":{}},"last_opened":"` + code + `"}`)
-  tab.visit("/")
+  tab = open_saved(`{"quilts":{"` + code + `":{}},"last_opened":"` + code + `"}`)
   expect tab.is_visible("The Bell family can’t be opened, since it breaks a rule of the game.")
   expect tab.is_visible("The Alder family")
 
@@ -94,8 +94,8 @@ test "damage to a made family is told by its name" {
     (bells.code()[60..70], "", "The Bell family couldn’t be read, and is gone from the book"),
   )
 
-  text = tab.stored(:local, "chest") else ""
-  tab.store(:local, "chest", text.replace(sound, damaged), is_heard: false)
+  text = saved_text(tab) else ""
+  plant(tab, text.replace(sound, damaged), is_heard: false)
   tab.reload()
   expect tab.screen().contains(message) and children(tab) == []
 }

@@ -2,8 +2,8 @@
 import json
 import test_tabs { BrowserTab, css, open_blank_tab, open_tab, role }
 import ./player {
-  begin_respelling, children, expect_to_fit, field, finish_alders, pair, person, respell,
-  saved_chest, sew_child, verdict,
+  begin_respelling, children, expect_to_fit, field, finish_alders, open_family, pair, person, plant,
+  respell, save_of_alders, saved_chest, saved_text, sew_child, verdict,
 }
 import ./rules/chest { Progress }
 
@@ -19,11 +19,11 @@ fn cheap_and_money() -> BrowserTab {
 fn heading(tab: BrowserTab) -> Text { tab.texts(css(".bench h3")).join("") }
 
 fn expect_refusal(tab: BrowserTab, word: Str, reason: Str) {
-  before = (children(tab), tab.stored(:local, "chest"))
+  before = (children(tab), saved_text(tab))
   tab.type(field, word)
   tab.press("enter")
   expect tab.texts(css(".verdict")) == [reason] and tab.is_disabled("Respell the patch")
-  expect tab.value(field) == word and (children(tab), tab.stored(:local, "chest")) == before
+  expect tab.value(field) == word and (children(tab), saved_text(tab)) == before
 }
 
 test "an early child is respelled, which uses no cloth and isn't help" {
@@ -325,8 +325,7 @@ test "another tab's change to this quilt ends the respelling, and one to another
   (one, two) = (cheap_and_money(), open_tab("/?family=yarrow"))
   begin_either_way(one)
   sew_child(two, "finch", "grove", "choir")
-  two.click("Pattern book")
-  two.click(css(".pattern strong", text: "Alder"))
+  open_family(two, "Alder")
   expect is_respelling(one) and not one.is_visible(ended)
 
   match each("Sew the patch", "Respell", "Unpick", "Hint") {
@@ -352,7 +351,7 @@ test "a tab that's behind doesn't respell, or take help, and shows the other tab
     Progress { births, best: :red },
   )
 
-  tab.store(:local, "chest", `{"quilts":{"Alder":` + json.encode(other) + "}}", is_heard: false)
+  plant(tab, save_of_alders(other), is_heard: false)
   tab.click(each("Respell the patch", "Show them (a hint)"))
   expect saved_chest(tab).quilt("Alder") == other
   expect children(tab) == other.births.map(step => step.word.upper_ascii())

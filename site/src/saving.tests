@@ -1,9 +1,12 @@
 // What becomes of the quilts when a save is damaged, or fails.
 import json
 import random
-import test_tabs { BrowserTab, css, open_blank_tab, open_tab, wait }
-import ./player { children, field, finish_alders, pair, sew_child }
-import ./rules/chest { Chest, Progress }
+import test_tabs { BrowserTab, css, open_tab, wait }
+import ./player {
+  children, field, finish_alders, open_family, open_saved, pair, plant, saved_chest, saved_text,
+  sew_child,
+}
+import ./rules/chest { Progress }
 import ./rules/family { Step }
 import ./rules/made { bells }
 
@@ -20,18 +23,6 @@ const yarrows_unread = "The Yarrow quilt couldn’t be read, so it starts as new
 
 fn chest_of(quilts: [Text]) -> Text {
   `{"quilts":{` + quilts.join(",") + `},"last_opened":"Alder"}`
-}
-
-fn open_saved(text: Str?) -> BrowserTab {
-  tab = open_blank_tab()
-  tab.store(:local, "chest", text)
-  tab.visit("/")
-  tab
-}
-
-fn open_family(tab: BrowserTab, surname: Str) {
-  tab.click("Pattern book")
-  tab.click(css(".pattern strong", text: surname))
 }
 
 // Every message about a damaged save has one of these words.
@@ -171,7 +162,7 @@ test "whatever befalls one quilt's text, the others keep their patches, help and
 
   // This saves the chest again.
   open_family(tab, "Birchall")
-  saved = json.decode<Chest>(tab.stored(:local, "chest") else "")
+  saved = saved_chest(tab)
   for at in 0..3 {
     if at != hit { expect saved.quilts.get(surnames[at]) == quilts[at] }
   }
@@ -218,11 +209,11 @@ test "a tab that missed the other's save learns of it at its next change" {
   tab.set_storage_full(false)
   pair(tab, "yarn", "moss")
   tab.type(field, "mayor")
-  tab.store(:local, "chest", chest_of([alders]), is_heard: false)
+  plant(tab, chest_of([alders]), is_heard: false)
   tab.click("Sew the patch")
   expect children(tab) == ["CHAIR", "MONEY", "CHIMNEY"]
   expect tab.screen().split_text(behind).list().size == 2
-  expect tab.stored(:local, "chest") == chest_of([alders])
+  expect saved_text(tab) == chest_of([alders])
 }
 
 test "a ribbon and a hint that weren't saved outlast the other tab's patches" {
@@ -238,13 +229,13 @@ test "a ribbon and a hint that weren't saved outlast the other tab's patches" {
 
   open_family(one, "Alder")
   spear = Step { first: 0, second: 1, word: "spear" }
-  expect json.decode<Chest>(one.stored(:local, "chest") else "").quilts.get("Alder")
+  expect saved_chest(one).quilts.get("Alder")
     == Progress { births: [spear], had_help: true, best: :red }
 }
 
 test "damage that's found while the page is open is told before it's saved over" {
   tab = open_tab("/")
-  tab.store(:local, "chest", chest_of([gold_yarrows]), is_heard: each(true, false))
+  plant(tab, chest_of([gold_yarrows]), is_heard: each(true, false))
   sew_child(tab, "spice", "heart", "chair")
   expect children(tab) == ["CHAIR"] and tab.screen().split_text(yarrows_unread).list().size == 2
   expect tab.stored(:local, "chest.unread") == chest_of([gold_yarrows])
@@ -302,7 +293,7 @@ test "two tabs agree with a plain model, while storage fills and empties" {
       shown[1 - me][at] = saved[at]
     }
 
-    stored = json.decode<Chest>(tabs[0].stored(:local, "chest") else "\{}")
+    stored = saved_chest(tabs[0])
     for at in 0..2 {
       births = stored.quilts.get(families[at])?.births else []
       expect births.map(step => step.word.upper_ascii()) == saved[at]

@@ -1,6 +1,7 @@
 import test_tabs { BrowserTab, css, open_tab }
 import ./player {
-  children, field, finish_bells, link, open_own, open_with, own_cards, pair, saved_chest, sew_child,
+  children, field, finish_bells, link, open_own, open_saved, own_cards, pair, plant,
+  save_of_families, saved_chest, sew_child,
 }
 import ./rules/made { bells, renamed }
 
@@ -13,13 +14,14 @@ test "a book with no made family says what would be there" {
 }
 
 test "made families stand newest first, and namesakes can be told apart" {
-  tab = open_with([
+  families = [
     bells,
     renamed("Cole"),
     Made { ..bells, ancestors: "rOse Walter Edith Frank", riddle: "Not <b>hardware</b>." },
     Made { ..bells, legend: "wafer" },
-  ])
+  ]
 
+  tab = open_saved(save_of_families(families))
   tab.click("Pattern book")
   expect own_cards(tab) == ["Bell (3)", "Bell (2)", "Cole", "Bell"]
   expect tab.texts(css(".names"))[0] == "ROSE WALTER EDITH FRANK"
@@ -29,7 +31,7 @@ test "made families stand newest first, and namesakes can be told apart" {
 }
 
 test "a made family's ribbon is on its own card, and isn't counted among the 24" {
-  tab = open_with([bells, Made { ..bells, riddle: "Soft." }])
+  tab = open_saved(save_of_families([bells, Made { ..bells, riddle: "Soft." }]))
   open_own(tab, "Bell")
   finish_bells(tab)
   tab.reload()
@@ -66,7 +68,7 @@ test "a made Alder has its own quilt, and removing it leaves the book's alone" {
 }
 
 test "removing a family that isn't open leaves the quilt and the bench as they were" {
-  tab = open_with([bells, renamed("Cole")])
+  tab = open_saved(save_of_families([bells, renamed("Cole")]))
   open_own(tab, "Cole")
   pair(tab, "rose", "walter")
   tab.type(field, "wat")
@@ -117,7 +119,7 @@ test "nothing in a tab that missed a removal brings the family back, or changes 
 
   // SPICE and HEART could have this child too.
   tab.type(field, "rates")
-  tab.store(:local, "chest", "\{}", is_heard: false)
+  plant(tab, "\{}", is_heard: false)
   match each("Sew the patch", "Hint", "Show them (a hint)", "reload") {
     "reload" => tab.reload()
     button => tab.click(button)

@@ -1,6 +1,6 @@
 import test_tabs { BrowserTab, css, open_blank_tab, open_tab, wait }
 import ./player {
-  begin_respelling, children, finish_bells, own_cards, respell, saved_chest, sew_child,
+  begin_respelling, children, finish_bells, own_cards, respell, saved_chest, saved_text, sew_child,
 }
 
 with test_tabs
@@ -128,7 +128,7 @@ test "a family is refused differently if there's a word, but no way to it was fo
   fill_in(tab, "Quill", "Qqq,Zzz,Uuu,Iii")
   ask(tab)
   expect tab.has_text(css("#no-family"), "No way was found to bring Q, Z, U and I together.")
-  expect typed_names(tab) == "Qqq,Zzz,Uuu,Iii" and tab.stored(:local, "chest") is none
+  expect typed_names(tab) == "Qqq,Zzz,Uuu,Iii" and saved_text(tab) is none
 }
 
 test "a refusal points to what's wrong, keeps what was typed, and adds nothing" {
@@ -172,7 +172,7 @@ test "a refusal points to what's wrong, keeps what was typed, and adds nothing" 
   expect tab.texts(css(".fault")) is [only] and only.starts_with(message)
   expect tab.is_focused(at_fault) and tab.attribute(at_fault, "aria-invalid") == "true"
   expect tab.value("Surname") == surname and typed_names(tab) == names
-  expect tab.stored(:local, "chest") is none
+  expect saved_text(tab) is none
 }
 
 test "making the same family again opens its quilt, and changes no other" {
@@ -181,10 +181,10 @@ test "making the same family again opens its quilt, and changes no other" {
   sew_child(tab, "spice", "heart", "chair")
   make(tab, "Alder", bell_names)
   sew_child(tab, "rose", "walter", "water")
-  before = tab.stored(:local, "chest")
+  before = saved_text(tab)
   make(tab, "Alder ", "ROSE,walter,Edith ,Frank")
   expect children(tab) == ["WATER"] and tab.is_visible("That family was already in the book.")
-  expect tab.stored(:local, "chest") == before
+  expect saved_text(tab) == before
   expect children(open_tab("/?family=alder")) == ["CHAIR"]
 }
 

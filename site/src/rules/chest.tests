@@ -1,3 +1,4 @@
+import ./loading { load, text_of }
 import ./made { opened, renamed }
 import ./patterns
 import ./samples { Game, alders, grown, played, rejoined }
@@ -10,7 +11,7 @@ test "a family that's saved comes back the same" (couples: [(u8, u8)]) {
 fn expect_to_come_back(game: Game) {
   var chest = Chest()
   for step in game.family.steps() { chest.sew(game.pattern, step) }
-  loaded = json.decode<Chest>(json.encode(chest))
+  loaded = load(text_of(chest)).chest
   expect loaded == chest
   expect loaded.progress(game.pattern).replay(game.pattern) == game.family
   expect (loaded.progress(game.pattern).best is not none) == game.family.is_finished()
@@ -130,7 +131,7 @@ test "made families stay newest first, through sewing, removing and saving" {
   chest.start_over(opened("Cole"))
   chest.add(opened("Ash"))
   chest.remove(renamed("Bell"))
-  expect surnames_in(json.decode<Chest>(json.encode(chest))) == ["Dunn", "Cole", "Ash"]
+  expect surnames_in(load(text_of(chest)).chest) == ["Dunn", "Cole", "Ash"]
   expect chest.progress(opened("Ash")).births == [water]
 }
 
@@ -140,7 +141,7 @@ test "a family that's removed leaves nothing, and comes back as new" {
   before = copy chest
   chest.sew(opened("Alder"), water)
   chest.remove(renamed("Alder"))
-  expect not json.encode(chest).contains(renamed("Alder").code())
+  expect not text_of(chest).contains(renamed("Alder").code())
   expect not chest.has(opened("Alder")) and chest.has(patterns.all[0])
   chest.add(opened("Alder"))
   expect chest.quilts == before.quilts

@@ -2,6 +2,11 @@ import ../wording
 import ./family { Step }
 import ./made { Made, bells }
 
+// A save of this chest. It has no list of changes, so it stands whatever the journal has.
+pub fn text_of(chest: Chest) -> Text {
+  json.encode(Save { quilts: chest.quilts, last_opened: chest.last_opened })
+}
+
 // The second is a namesake of the book's Alders, and its riddle looks like a part of a save.
 const families: List<Made> = [
   bells,
@@ -115,5 +120,5 @@ test "whatever the game writes is read with no warning" (quilts: List<Progress>,
   var by_id = Map<Text, Progress>()
   for at, progress in quilts { by_id[ids[at % 4]] = progress }
   chest = Chest(by_id, ids.get(Int(last) % 5) else "")
-  expect load(json.encode(chest)) == Loaded { chest }
+  expect load(text_of(chest)) == Loaded { chest }
 }

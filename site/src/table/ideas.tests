@@ -1,7 +1,7 @@
-import json
-import test_tabs { BrowserTab, css, open_tab, role }
-import ../player { field, finish_alders, link, pair, patches, sew_child, verdict }
-import ../rules/chest { Chest, Progress }
+import test_tabs { css, open_tab, role }
+import ../player {
+  field, finish_alders, link, open_family, pair, patches, saved_chest, sew_child, verdict,
+}
 import ../rules/made { coles }
 
 with test_tabs
@@ -100,22 +100,17 @@ test "whatever another tab does, a clue stays just as long as its own quilt is u
 
   sew_child(two, first, second, word)
   one.click("Hint")
-  before = saved_alders(one)
+  before = saved_chest(one).quilt("Alder")
+  expect before.had_help
 
   match each("Sew the patch", "Unpick", "Hint", "Start over", "Pattern book") {
     "Sew the patch" => sew_child(two, first, second, word)
     "Start over" => for button in ["Start over", "Unpick it all"] { two.click(button) }
-    "Pattern book" => for target in ["Pattern book", css(".pattern strong", text: "Ellery")] {
-      two.click(target)
-    }
+    "Pattern book" => open_family(two, "Ellery")
     button => two.click(button)
   }
 
-  expect one.count(css(".clue")) == if saved_alders(one) == before { 1 } else { 0 }
-}
-
-fn saved_alders(tab: BrowserTab) -> Progress? {
-  json.decode<Chest>(tab.stored(:local, "chest") else "").quilts.get("Alder")
+  expect one.count(css(".clue")) == if saved_chest(one).quilt("Alder") == before { 1 } else { 0 }
 }
 
 test "a hint says so if there's too little cloth to finish" {
