@@ -109,6 +109,25 @@ test "a newcomer joins the quilt by having a child" {
   expect tab.texts(css(".newcomers button")) == ["BUTTON", "ARROW", "LINEN", "SADDLE", "MOSS"]
 }
 
+test "once everyone has married in, the page says so, until one is unpicked" {
+  tab = open_tab("/")
+  for (newcomer, word) in [
+    ("button", "both"),
+    ("baker", "bath"),
+    ("arrow", "wrath"),
+    ("linen", "thin"),
+    ("saddle", "dash"),
+    ("moss", "shot"),
+  ] {
+    sew_child(tab, "heart", newcomer, word)
+  }
+
+  expect tab.is_visible("Everyone has married in.") and tab.count(css(".newcomers button")) == 0
+  tab.click("Unpick")
+  expect not tab.is_visible("Everyone has married in.")
+  expect tab.texts(css(".newcomers button")) == ["MOSS"]
+}
+
 test "close relatives are faded, and choosing one says why not" {
   tab = open_tab("/")
   sew_child(tab, "spice", "heart", "chair")

@@ -1,5 +1,8 @@
 import test_tabs { css, open_tab }
-import ./player { finish_alders, pair, patches, sew_child }
+import ./player { finish_alders, open_saved, pair, patches, sew_child }
+import ./rules/chest { Chest, Progress }
+import ./rules/loading { text_of }
+import ./rules/patterns
 
 with test_tabs
 
@@ -31,6 +34,11 @@ test "a link opens its family, and otherwise the page opens where it was left" {
   expect open_tab("/?family=nobody").is_visible("The Alder family")
 }
 
+test "a link may spell its family in capitals" {
+  tab = open_tab("/?family=YARROW")
+  expect tab.is_visible("The Yarrow family") and tab.count(css(".toast, .alert")) == 0
+}
+
 test "the best ribbon stays in the book, whatever happens to the quilt" {
   tab = open_tab("/")
   finish_alders(tab)
@@ -45,6 +53,16 @@ test "the best ribbon stays in the book, whatever happens to the quilt" {
   tab.click("Pattern book")
   expect tab.texts(css(".won")) == ["Ribbons won: 1 of 24"]
   expect tab.name_of(css(".pinned")) == "A blue ribbon"
+}
+
+test "the last of the 24 ribbons is praised, and no other family is offered" {
+  quilts = Map.of(patterns.all[1..], pattern => (pattern.id(), Progress { best: :white }))
+  tab = open_saved(text_of(Chest(quilts)))
+  finish_alders(tab)
+  expect tab.is_visible("Every quilt in the pattern book has won a ribbon. Well sewn!")
+  expect tab.texts(css(".finale button")) == ["Print"]
+  tab.click("Pattern book")
+  expect tab.texts(css(".won")) == ["Ribbons won: 24 of 24"]
 }
 
 test "starting over forgets the hints, and a better ribbon replaces a worse one" {

@@ -145,6 +145,19 @@ test "a word that would finish the quilt before its last child is refused" {
   expect tab.name_of(css(".prize")) == "A blue ribbon"
 }
 
+test "the bench counts the later patches to unpick, whatever their words" {
+  tab = open_tab("/")
+  sew_child(tab, "spice", "heart", "chair")
+  sew_child(tab, "lemon", "yarn", "money")
+  sew_child(tab, "chair", "money", "chime")
+  sew_child(tab, "spice", "heart", "cheap")
+  sew_child(tab, "spice", "heart", "spear")
+  begin_respelling(tab, "chime")
+  tab.type(field, "chimney")
+  expect verdict(tab)
+    == "CHIMNEY would bring all four heirlooms together before the last child. Unpick the last 2 patches first."
+}
+
 test "a quilt that's no longer finished keeps its ribbon in the book" {
   tab = open_tab("/")
   finish_alders(tab)

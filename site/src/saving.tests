@@ -1,7 +1,7 @@
 // What becomes of the quilts when a save is damaged, or fails.
 import json
 import random
-import test_tabs { BrowserTab, css, open_tab, wait }
+import test_tabs { BrowserTab, css, open_blank_tab, open_tab, wait }
 import ./player {
   children, field, finish_alders, open_family, open_saved, pair, plant, saved_chest, saved_text,
   sew_child,
@@ -87,6 +87,24 @@ test "a first visit and a sound save say nothing of damage" {
   expect not tells_of_damage(tab)
 }
 
+test "a change that's only in the journal is sewn, and stays after the next patch" {
+  tab = open_blank_tab()
+  plant(tab, `{"quilts":{},"last_opened":"Alder","changes":[]}`)
+  tab.store(
+    :local,
+    "chest/01700000000000-0a1b2c3d",
+    `{"id":"Alder","after":{"births":[{"first":0,"second":1,"word":"chair"}],"had_help":false}}`,
+  )
+
+  tab.visit("/")
+  expect tab.is_visible("The Alder family") and children(tab) == ["CHAIR"]
+  expect not tells_of_damage(tab)
+
+  sew_child(tab, "lemon", "yarn", "money")
+  tab.reload()
+  expect children(tab) == ["CHAIR", "MONEY"] and not tells_of_damage(tab)
+}
+
 // Alder is finished, Yarrow has CHOIR and Bell has WATER.
 fn three_quilts() -> Text {
   chest_of([
@@ -122,6 +140,15 @@ test "a name that the game never writes is told as the page opens, and the rest 
   // That saved the chest again, which sets the damaged text aside.
   tab.reload()
   expect not tells_of_damage(tab) and tab.stored(:local, "chest.unread") == damaged
+}
+
+test "a family whose code has no surname left to read is told of without one" {
+  chair = `"Alder":{"births":[{"first":0,"second":1,"word":"chair"}],"had_help":false}`
+  tab = open_saved(chest_of([chair, `"!` + bells.code()[1..] + `":{"births":[],"had_help":false}`]))
+  expect tab.is_visible("The Alder family") and children(tab) == ["CHAIR"]
+  expect tab.is_visible(
+    "One of your families couldn’t be read, and is gone from the book unless you have its link."
+  )
 }
 
 type Scrap = nothing | brace | closing_brace | quote | comma | number | null | word
