@@ -1,5 +1,5 @@
 import test_tabs { css, open_blank_tab, open_tab }
-import ./player { expect_to_fit, field, pair, patches, person, plant, sew_child, verdict }
+import ./player { expect_controls_to_fit, field, pair, patches, person, plant, sew_child, verdict }
 import ./rules/chest { Chest, Progress }
 import ./rules/loading { text_of }
 import ./rules/patterns
@@ -228,7 +228,7 @@ test "every screen and dialog fits a phone's touch screen" {
   plant(tab, text_of(Chest(quilts)))
   for (opener, closer) in [("Pattern book", "Close"), ("How to play", "Start sewing")] {
     tab.click(opener)
-    expect_to_fit(tab)
+    expect_controls_to_fit(tab)
     tab.click(closer)
   }
 
@@ -236,14 +236,14 @@ test "every screen and dialog fits a phone's touch screen" {
   tab.click(css("#person-1"))
   for (opener, closer) in [("Show them (a hint)", "Close"), ("Start over", "Cancel")] {
     tab.click(opener)
-    expect_to_fit(tab)
+    expect_controls_to_fit(tab)
     tab.click(closer)
   }
 
   for _ in 0..5 {
     for button in ["Hint", "Hint", "Sew the patch"] {
       tab.click(button)
-      expect_to_fit(tab)
+      expect_controls_to_fit(tab)
     }
   }
 

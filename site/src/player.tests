@@ -66,7 +66,7 @@ pub fn open_own(tab: BrowserTab, title: Str) {
 }
 
 // A ribbon that's pinned in the book is meant to hang over its card.
-pub fn expect_to_fit(tab: BrowserTab) {
+pub fn expect_controls_to_fit(tab: BrowserTab) {
   boxes = "html, .table, .toolbar, .buttons, dialog, button:not(:has(.pinned))"
   expect not tab.overflows_horizontally(css(boxes))
 }

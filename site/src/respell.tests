@@ -2,8 +2,8 @@
 import json
 import test_tabs { BrowserTab, css, open_blank_tab, open_tab, role }
 import ./player {
-  begin_respelling, children, expect_to_fit, field, finish_alders, open_family, pair, person, plant,
-  respell, save_of_alders, saved_chest, saved_text, sew_child, verdict,
+  begin_respelling, children, expect_controls_to_fit, field, finish_alders, open_family, pair,
+  person, plant, respell, save_of_alders, saved_chest, saved_text, sew_child, verdict,
 }
 import ./rules/chest { Progress }
 
@@ -403,7 +403,7 @@ test "a child can be respelled with the keyboard alone, and the focus is never l
   expect tab.is_focused(field) and tab.value(field) == "money"
   for key in ["backspace", "backspace", "backspace", "r", "a", "y", "enter"] { tab.press(key) }
   expect children(tab) == ["CHEAP", "MORAY"] and tab.is_focused(person("moray"))
-  expect_to_fit(tab)
+  expect_controls_to_fit(tab)
 }
 
 test "a child can be respelled by tapping, on a phone of 320 pixels" {
@@ -414,13 +414,13 @@ test "a child can be respelled by tapping, on a phone of 320 pixels" {
   tab.visit("/")
   finish_alders(tab)
   tab.tap("Respell")
-  expect_to_fit(tab)
+  expect_controls_to_fit(tab)
   expect tab.bounding_box(css(".vacancy")).y < tab.bounding_box(css("#surname")).y
 
   tab.tap(person("chair"))
   for _ in 0..3 { tab.tap("Delete the last letter") }
   for letter in ["I", "R", "P", "S"] { tab.tap(css(".parent button", text: letter)) }
-  expect_to_fit(tab)
+  expect_controls_to_fit(tab)
   expect not tab.is_focused(field)
   tab.tap("Respell the patch")
   expect tab.texts(css(".line"))[0] == "SPICE → CHIRPS → CHIMNEY"
@@ -431,7 +431,7 @@ test "the row of buttons fits under the quilt at any width" {
   tab = cheap_and_money()
   for width in [320, 481, 640, 641, 960, 961, 1120, 1121] {
     tab.resize(width, 800)
-    expect_to_fit(tab)
+    expect_controls_to_fit(tab)
   }
 }
 

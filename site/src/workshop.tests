@@ -264,7 +264,8 @@ test "a family is made, opened and removed with the keyboard alone" {
   expect own_cards(tab) == []
 }
 
-fn expect_to_fit(tab: BrowserTab) {
+// No long text spills out of its box, and nothing that floats over the page is off the screen.
+fn expect_within_320_pixels(tab: BrowserTab) {
   boxes = "html, .table, .toolbar, .toast, .letters, .own, .buttons, dialog, footer, h2, p"
   expect not tab.overflows_horizontally(css(boxes))
   for box in tab.bounding_boxes(css("button, dialog, .toast")) {
@@ -281,14 +282,14 @@ test "the longest surname, names and riddle fit a phone's touch screen" {
   tab.visit("/")
   fill_in(tab, surname, "Rosemarie,Winnifred,Elizabeth,{"é".repeat(40)}")
   ask(tab)
-  expect_to_fit(tab)
+  expect_within_320_pixels(tab)
   tab.type("Ancestor 4", "Frederick")
   ask(tab)
-  expect_to_fit(tab)
+  expect_within_320_pixels(tab)
   tab.click("Write a riddle")
   tab.type(css("#own-riddle"), "W".repeat(100))
   for button in ["Start sewing", "Share", "Pattern book", "Remove {surname}", "Cancel", "Close"] {
-    expect_to_fit(tab)
+    expect_within_320_pixels(tab)
     tab.click(button)
   }
 
@@ -296,6 +297,6 @@ test "the longest surname, names and riddle fit a phone's touch screen" {
     for button in ["Hint", "Hint", "Sew the patch"] { tab.click(button) }
   }
 
-  expect_to_fit(tab)
+  expect_within_320_pixels(tab)
   expect tab.texts(css(".riddle")) == ["W".repeat(100)]
 }

@@ -1,5 +1,4 @@
-import ../rules/patterns
-import ../rules/samples { alders, grown, played, rejoined }
+import ../rules/samples { alders, book_pattern, game_after, grown, played, rejoined }
 import ./layout { arrange }
 
 test "each thread joins two letters that are the same" (couples: [(u8, u8)]) {
@@ -119,14 +118,8 @@ test "an heirloom hangs loose until a child takes it up" {
 }
 
 test "P goes from PONY to NEPHEW without touching GROVE" {
-  var family = patterns.all[23].start()
-  for (first, second, word) in [
-    (1, 2, "awhile"), (0, 2, "plow"), (7, 10, "shadow"), (4, 10, "where"), (0, 13, "nephew"),
-    (5, 11, "prowl"),
-  ] {
-    family.sew(first, second, word)
-  }
-
+  births = "1 2 awhile, 0 2 plow, 7 10 shadow, 4 10 where, 0 13 nephew, 5 11 prowl"
+  family = game_after(book_pattern("Yarrow"), births).family
   columns = each(4, 6)
   layout = arrange(family, columns)
   to_p = threads(family, layout).filter(it => it.to.person == 14 and it.heirloom == 0)

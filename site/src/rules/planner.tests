@@ -3,7 +3,7 @@ import ./endgame { linking_births }
 import ./letters { Heirloom }
 import ./made { Made, coles }
 import ./patterns
-import ./samples { Game, alders, begun, begun_on }
+import ./samples { Game, alders, begun, begun_on, book_pattern, game_after }
 
 test "the plan builds on children that the player chose" {
   var family = alders()
@@ -29,35 +29,23 @@ test "there's no plan without enough cloth" {
   expect plan(family, "chimney") is none
 }
 
-fn game_after(surname: Str, births: [(Int, Int, Text)]) -> Game {
-  pattern = patterns.find(surname) else panic("there's such a pattern")
-  var family = pattern.start()
-  for (first, second, word) in births { family.sew(first, second, word) }
-  Game { pattern, family }
-}
-
 // The plan for a family that has had these births.
-fn plan_after(surname: Str, births: [(Int, Int, Text)]) -> Plan? {
-  game = game_after(surname, births)
+fn plan_after(surname: Str, births: Str) -> Plan? {
+  game = game_after(book_pattern(surname), births)
   plan(game.family, game.pattern.legend)
 }
 
 test "a hint finishes with distant relatives, who may pair up" {
-  found = plan_after("Rosenthal", [
-    (2, 3, "jerks"),
-    (1, 10, "jeep"),
-    (4, 11, "jape"),
-    (6, 3, "rack"),
-    (13, 5, "kola"),
-    (14, 0, "flak"),
-    (9, 15, "flack"),
-  ])
+  found = plan_after(
+    "Rosenthal",
+    "2 3 jerks, 1 10 jeep, 4 11 jape, 6 3 rack, 13 5 kola, 14 0 flak, 9 15 flack",
+  )
 
   expect found == Plan { next: Step { first: 12, second: 16, word: "flapjack" }, births: 1 }
 }
 
 test "a hint finishes with a less familiar word, when no everyday one will" {
-  found = plan_after("Nakamura", [(0, 2, "brink"), (10, 5, "bake"), (11, 3, "balky")])
+  found = plan_after("Nakamura", "0 2 brink, 10 5 bake, 11 3 balky")
   expect found == Plan { next: Step { first: 1, second: 12, word: "blocky" }, births: 1 }
 }
 
@@ -129,34 +117,24 @@ fn expect_two_hints(game: Game, first_word: Str) {
 }
 
 test "two hints finish by way of distant relatives" {
-  births: List<(Int, Int, Text)> = [
-    (2, 3, "jerks"), (1, 10, "jeep"), (4, 11, "jape"), (6, 3, "rack"), (13, 5, "kola"),
-  ]
-  expect_two_hints(game_after("Rosenthal", births), "flack")
+  births = "2 3 jerks, 1 10 jeep, 4 11 jape, 6 3 rack, 13 5 kola"
+  expect_two_hints(game_after(book_pattern("Rosenthal"), births), "flack")
 }
 
 test "two hints finish by way of a less familiar word, when no everyday one will" {
-  game = game_after("Greenlee", [
-    (6, 3, "easy"),
-    (10, 5, "lace"),
-    (11, 2, "acme"),
-    (0, 12, "macaw"),
-    (0, 9, "wage"),
-    (14, 8, "wager"),
-  ])
+  game = game_after(
+    book_pattern("Greenlee"),
+    "6 3 easy, 10 5 lace, 11 2 acme, 0 12 macaw, 0 9 wage, 14 8 wager",
+  )
 
   expect_two_hints(game, "shiny")
 }
 
 test "two hints finish by dropping an heirloom that the last partner has too" {
-  game = game_after("Lindqvist", [
-    (0, 4, "orca"),
-    (2, 10, "acme"),
-    (11, 1, "camp"),
-    (12, 8, "clump"),
-    (5, 13, "pumice"),
-    (7, 14, "crimped"),
-  ])
+  game = game_after(
+    book_pattern("Lindqvist"),
+    "0 4 orca, 2 10 acme, 11 1 camp, 12 8 clump, 5 13 pumice, 7 14 crimped",
+  )
 
   expect_two_hints(game, "ankh")
 }
@@ -192,13 +170,15 @@ test "the hints finish a quilt that has thousands of ways to end, through distan
     ),
   )
 
-  game = made_game(Made { surname: "Bell", ancestors, newcomers, legend }, births)
+  own = Made { surname: "Bell", ancestors, newcomers, legend }
+  game = game_after(own.pattern() else panic("it's sound"), births)
   expect game.pattern.par() == 3 and follow_hints(game) == 2
 }
 
 test "where the search finds nothing, the hints are those of a new quilt" {
   set_time_limit(120s)
-  game = made_game(coles, "8 0 idiom, 10 3 radii, 2 11 radial, 12 1 rapid")
+  pattern = coles.pattern() else panic("it's sound")
+  game = game_after(pattern, "8 0 idiom, 10 3 radii, 2 11 radial, 12 1 rapid")
   expect plan(game.family, coles.legend) is none
   expect hint(game.family, game.pattern)
     == Plan { next: Step { first: 1, second: 2, word: "pedal" }, births: 4 }
@@ -226,19 +206,6 @@ test "the births of a new quilt finish any other that has the cloth, and none is
     expect game.family.is_finished() == (found.births == 1)
     if found.births == 1 { break }
   }
-}
-
-// Each birth is written as "first second word".
-fn made_game(own: Made, births: Str) -> Game {
-  pattern = own.pattern() else panic("it's sound")
-  var family = pattern.start()
-  for birth in births.split_text(", ") {
-    [first, second, word] = birth.words().list() else panic("a birth has three parts")
-    (some(a), some(b)) = (first.to_int(), second.to_int()) else panic("parents are numbers")
-    family.sew(a, b, word)
-  }
-
-  Game { pattern, family }
 }
 
 test "on a made family of short and long names, a hint is legal and the hints finish the quilt" {

@@ -1,17 +1,10 @@
 import random
 import ./chest { Progress }
 import ./patterns
-import ./samples { Game, alders, played }
-
-// The Alders with these children, of whom the first is 10.
-fn alders_with(births: [(Int, Int, Str)]) -> Family {
-  var family = alders()
-  for (first, second, word) in births { family.sew(first, second, word) }
-  family
-}
+import ./samples { Game, book_pattern, game_after, played }
 
 fn chair_money_and(word: Str) -> Family {
-  alders_with([(0, 1, "chair"), (2, 3, "money"), (10, 11, word)])
+  game_after(book_pattern("Alder"), "0 1 chair, 2 3 money, 10 11 {word}").family
 }
 
 test "an early child gets its new word, and the later ones are traced to it" {
@@ -21,7 +14,7 @@ test "an early child gets its new word, and the later ones are traced to it" {
 }
 
 test "only a child can be respelled, and only with a word that its parents could have" {
-  family = alders_with([(0, 1, "cheap"), (2, 3, "money")])
+  family = game_after(book_pattern("Alder"), "0 1 cheap, 2 3 money").family
   for id in [-1, 0, 3, 4, 9, 12] { expect snag(family, id, "chair") == :not_a_child }
   for word in ["", "cha", "chore", "chrap", "earth"] {
     expect snag(family, 10, word) == :unfit_word
@@ -37,7 +30,7 @@ test "a word is refused if a child of the patch would lack a letter" {
 
 test "a word is refused if a child of the patch would get only one letter from it" {
   // SADDLE has all of LEADS. CHAIR has just its A, and CHIRP has none of it.
-  family = alders_with([(0, 1, "cheap"), (10, 8, "leads")])
+  family = game_after(book_pattern("Alder"), "0 1 cheap, 10 8 leads").family
   for word in ["chirp", "chair"] { expect snag(family, 10, word) == :strands(11, none) }
 }
 
@@ -50,7 +43,7 @@ test "a word is refused if it would finish the quilt before its last child" {
 
 // If `word` has no M, CHIMNEY gets the plain one of MOSS.
 fn chimney_by_way_of(word: Str) -> Family {
-  alders_with([(0, 1, "chair"), (2, 3, word), (11, 9, "moneys"), (10, 12, "chimney")])
+  game_after(book_pattern("Alder"), "0 1 chair, 2 3 {word}, 11 9 moneys, 10 12 chimney").family
 }
 
 test "an heirloom that a word gains or loses can finish the quilt two births later, or undo that" {

@@ -26,6 +26,22 @@ pub fn grown(couples: [(u8, u8)]) -> Family {
 
 pub data Game { pattern: Pattern, family: Family }
 
+pub fn book_pattern(surname: Str) -> Pattern {
+  patterns.find(surname) else panic("it's in the book")
+}
+
+// Each birth is written as its parents' ids and its word, as in "0 1 chair, 2 3 money".
+pub fn game_after(pattern: Pattern, births: Str) -> Game {
+  var family = pattern.start()
+  for birth in births.split_text(", ") {
+    [first, second, word] = birth.words().list() else panic("a birth has three parts")
+    (some(a), some(b)) = (first.to_int(), second.to_int()) else panic("parents are numbers")
+    family.sew(a, b, word)
+  }
+
+  Game { pattern, family }
+}
+
 // Any pattern, after a player has sewn this many children with no help. They favor the newest
 // child and words that keep every heirloom, but now and then they try anything.
 pub fn begun(seed: u32, births: Int) -> Game {
@@ -64,14 +80,8 @@ pub fn played(seed: u32) -> Game {
 
 // ACCORD, who is 15, has the C of SPICE twice: from DANCE, and from SCORE, her parent's cousin.
 pub fn rejoined() -> Game {
-  var family = alders()
-  family.sew(0, 1, "chair")
-  family.sew(0, 2, "comes")
-  family.sew(10, 4, "cabin")
-  family.sew(12, 8, "dance")
-  family.sew(11, 6, "score")
-  family.sew(13, 14, "accord")
-  Game { pattern: patterns.all[0], family }
+  births = "0 1 chair, 0 2 comes, 10 4 cabin, 12 8 dance, 11 6 score, 13 14 accord"
+  game_after(book_pattern("Alder"), births)
 }
 
 // The first word that fits, from anywhere in the dictionary and going round.
