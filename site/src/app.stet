@@ -1,10 +1,10 @@
 import widgets/dialog { ConfirmDialog }
 import widgets/toasts { ToastList }
 import ./book { PatternBook }
-import ./game
 import ./help { Help }
 import ./quilt/cloth { Fabrics }
 import ./quilt/quilt { Quilt }
+import ./state/game
 import ./table/bench { Bench }
 import ./table/finale { Finale }
 import ./table/legend { Legend }

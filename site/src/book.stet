@@ -1,19 +1,20 @@
 // The pattern book, where a family is chosen and its ribbon is kept.
 import icons { Icon }
 import widgets/dialog { Dialog }
-import ./game
 import ./quilt/cloth { Pieces, Puff }
 import ./quilt/geometry { patch_size }
 import ./rosette { Rosette }
 import ./rules/letters { heirlooms }
 import ./rules/patterns { Chapter, Pattern }
 import ./shelf { Shelf }
+import ./state/game
+import ./state/saving
 import ./workshop { Workshop }
 
 pub view PatternBook() {
   var is_open = false
   var is_making = false
-  live won = patterns.all.count(pattern => game.cedar_chest.progress(pattern).best is not none)
+  live won = patterns.all.count(pattern => saving.cedar_chest.progress(pattern).best is not none)
 
   <button class="ghost" aria-label="Pattern book" on.click={@is_open = true}>
     <Icon name={icons.book_open}/><span class="wide-only">"Pattern book"</span>
@@ -60,7 +61,7 @@ pub view PatternBook() {
 }
 
 view Card(pattern: Pattern, index: Int, ...button) {
-  live progress = game.cedar_chest.progress(pattern)
+  live progress = saving.cedar_chest.progress(pattern)
   live family = @progress.replay(pattern)
   live is_begun = @family.births() > 0 and not @family.is_finished()
 

@@ -3,7 +3,8 @@ import browser
 import icons { Icon }
 import widgets/dialog { Dialog }
 import widgets/toasts
-import ./game
+import ./state/address
+import ./state/game
 
 pub view Share() {
   // The link is only shown if it couldn't be copied.
@@ -12,7 +13,7 @@ pub view Share() {
   action share() {
     skip if running
 
-    link = "{window.location.origin}{window.location.pathname}{game.link_to(game.pattern)}"
+    link = "{window.location.origin}{window.location.pathname}{address.link_to(game.pattern)}"
     surname = game.pattern.surname
     if await Clipboard.write(link) {
       toasts.show("A link to the {surname} family is copied, ready to send.", kind: :success)

@@ -1,16 +1,17 @@
 // The families that a player has made or been sent, in the pattern book.
 import icons { Icon }
 import widgets/dialog
-import ./game
 import ./quilt/cloth { Pieces, Puff }
 import ./quilt/geometry { patch_size }
 import ./rosette { Rosette }
 import ./rules/letters { heirloom_count }
 import ./rules/made { Made }
+import ./state/game
+import ./state/saving
 import ./wording
 
 pub view Shelf(on.make, on.open) {
-  live families = game.cedar_chest.families()
+  live families = saving.cedar_chest.families()
 
   action remove(family: Made, title: Text) {
     skip if running
@@ -48,7 +49,7 @@ pub view Shelf(on.make, on.open) {
 }
 
 view Card(family: Made, title: Str, ...button) {
-  live progress = game.cedar_chest.quilt(family.code())
+  live progress = saving.cedar_chest.quilt(family.code())
   live sewn = family.replay(@progress)
 
   <button class="plain own" aria-current={family.code() == game.pattern.id()} ...>

@@ -1,8 +1,8 @@
 // The row under the quilt: how much cloth has been used, ways to get unstuck, and Share.
 import icons { Icon }
-import ./game
 import ./rules/family { most_births }
 import ./share { Share }
+import ./state/game
 
 pub view Toolbar() {
   live births = game.family.births()

@@ -1,10 +1,10 @@
 // The dialog in which a family is made: first its names, and then what the game chose for it.
 import unicode
 import widgets/dialog { Dialog }
-import ./making
 import ./rules/founders { Name, longest_name, longest_riddle }
 import ./rules/letters { Heirloom, Letter, heirloom_count, heirlooms }
 import ./rules/patterns { Pattern }
+import ./state/making
 import ./table/legend { Outline }
 import ./table/tile { Tile }
 import ./wording

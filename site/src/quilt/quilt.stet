@@ -1,10 +1,10 @@
 // The quilt itself: cloth at the back, then the threads, and the words on top.
-import ../game
 import ../rules/family { Person }
+import ../state/game
 import ../wording
 import ./cloth { Outline, Pieces, Puff }
 import ./geometry { Thread, corner, label_height, letter_width, letter_x, patch_size }
-import ./layout { Layout, Place }
+import ./layout { Place }
 
 const border = 34.0
 

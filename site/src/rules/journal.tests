@@ -27,7 +27,7 @@ fn read_from(cache: Map<Text, Text>) -> Stored {
   read(saved, journal)
 }
 
-// This and `catch_up` do as game.stet does.
+// This and `catch_up` do as state/saving.stet does.
 fn Browser.save(edit self, by: Int, chest: Chest) {
   edit tab = @tabs[by]
   next = tab.stored.with_saved(chest, Moment.checked_from_ms(@ms) else panic("it's small"), "{by}")

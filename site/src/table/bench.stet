@@ -1,11 +1,11 @@
 // Where a child is spelled: one parent above, the other below, and threads from both.
 import icons { Icon }
-import ../game
 import ../quilt/geometry { Point }
 import ../rules/dictionary { longest_word }
 import ../rules/draft { Draft }
 import ../rules/family { most_births }
 import ../rules/letters { Pool }
+import ../state/game
 import ../wording
 import ./ideas { Ideas }
 import ./tile { Tile }

@@ -1,9 +1,10 @@
 // The end of a quilt: its ribbon, and the story of each heirloom.
 import icons { Icon }
-import ../game
 import ../rosette { Rosette }
 import ../rules/chest { Ribbon }
 import ../rules/letters { heirlooms }
+import ../state/game
+import ../state/saving
 import ../wording
 import ./tile { Tile }
 
@@ -38,12 +39,12 @@ pub view Finale(ribbon: Ribbon) {
         </li>
       }
     </ul>
-    if game.cedar_chest.next_unwon(game.pattern) is none {
+    if saving.cedar_chest.next_unwon(game.pattern) is none {
       <p>"Every quilt in the pattern book has won a ribbon. Well sewn!"</p>
     }
     <div class="buttons">
       <button on.click={Window.print()}><Icon name={icons.printer}/>"Print"</button>
-      if game.cedar_chest.next_unwon(game.pattern) is some(next) {
+      if saving.cedar_chest.next_unwon(game.pattern) is some(next) {
         <button
           class="primary"
           on.click={

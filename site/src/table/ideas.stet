@@ -2,10 +2,10 @@
 // hunts for one that doesn't exist. Seeing them counts as a hint.
 import icons { Icon }
 import widgets/dialog { Dialog }
-import ../game
 import ../rules/draft { Brood }
 import ../rules/letters { Pool, heirlooms_in }
 import ../rules/respelling
+import ../state/game
 import ../wording
 
 pub view Ideas(pool: Pool) {

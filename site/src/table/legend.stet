@@ -1,7 +1,7 @@
 // The aim of the quilt, and a riddle for one word that would meet it.
-import ../game
 import ../rules/letters { heirlooms }
 import ../rules/patterns { Pattern }
+import ../state/game
 import ../wording
 import ./tile { Tile }
 

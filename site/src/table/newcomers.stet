@@ -1,7 +1,7 @@
 // The people who are waiting to marry in.
-import ../game
 import ../quilt/cloth { Pieces }
 import ../quilt/geometry { patch_size }
+import ../state/game
 import ../wording
 
 pub view Newcomers() {

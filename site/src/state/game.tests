@@ -1,12 +1,12 @@
 import test_tabs { css, open_blank_tab, open_tab }
-import ./player {
+import ../player {
   field, finish_alders, open_saved, pair, patches, person, plant, save_of_alders, saved_chest,
   sew_child,
 }
-import ./rules/chest { Chest, Progress, Ribbon }
-import ./rules/family { Step }
-import ./rules/loading { text_of }
-import ./rules/samples
+import ../rules/chest { Chest, Progress, Ribbon }
+import ../rules/family { Step }
+import ../rules/loading { text_of }
+import ../rules/samples
 
 with test_tabs
 

@@ -1,12 +1,13 @@
 // The family that's being made. What's typed stays until its sewing starts.
 import unicode
 import widgets/toasts
+import ../rules/founders { Fault, Name }
+import ../rules/letters { heirloom_count }
+import ../rules/made { Made }
+import ../rules/maker { Refusal }
+import ../rules/patterns { Pattern }
 import ./game
-import ./rules/founders { Fault, Name }
-import ./rules/letters { heirloom_count }
-import ./rules/made { Made }
-import ./rules/maker { Refusal }
-import ./rules/patterns { Pattern }
+import ./saving
 
 // No attempt begins after this, which leaves a slow device time to finish one and answer in five.
 const patience = 2s
@@ -102,7 +103,7 @@ pub fn start_sewing() -> Bool {
     return false
   }
 
-  if game.cedar_chest.has(pattern) { toasts.show("That family was already in the book.") }
+  if saving.cedar_chest.has(pattern) { toasts.show("That family was already in the book.") }
   game.add_and_open(pattern)
 
   go_back()

@@ -2,13 +2,13 @@
 import json
 import random
 import test_tabs { BrowserTab, css, open_blank_tab, open_tab, wait }
-import ./player {
+import ../player {
   children, field, finish_alders, open_family, open_saved, pair, plant, saved_chest, saved_text,
   sew_child,
 }
-import ./rules/chest { Progress }
-import ./rules/family { Step }
-import ./rules/made { bells }
+import ../rules/chest { Progress }
+import ../rules/family { Step }
+import ../rules/made { bells }
 
 with test_tabs
 
@@ -320,9 +320,9 @@ test "two tabs agree with a plain model, while storage fills and empties" {
       shown[1 - me][at] = saved[at]
     }
 
-    stored = saved_chest(tabs[0])
+    in_storage = saved_chest(tabs[0])
     for at in 0..2 {
-      births = stored.quilts.get(families[at])?.births else []
+      births = in_storage.quilts.get(families[at])?.births else []
       expect births.map(step => step.word.upper_ascii()) == saved[at]
       expect children(tabs[at]) == shown[at][open[at]]
     }

@@ -1,63 +1,40 @@
 // The quilt that's open, and the birth or the respelling that's being prepared on it.
-import page
-import router
 import storage
 import widgets/dialog
 import widgets/toasts
-import ./rules/draft
-import ./rules/chest { Chest }
-import ./rules/family { Refusal, Step }
-import ./rules/journal { Stored }
-import ./rules/links { Address }
-import ./rules/loading { Save }
-import ./rules/made { Made }
-import ./rules/patterns { Pattern }
-import ./rules/planner
-import ./rules/respelling { Loss }
-import ./wording
+import ../rules/catching_up { Overruled }
+import ../rules/chest { Chest }
+import ../rules/draft
+import ../rules/family { Refusal, Step }
+import ../rules/made { Made }
+import ../rules/patterns { Pattern }
+import ../rules/planner
+import ../rules/respelling { Loss }
+import ../wording
+import ./address
+import ./saving
 
 pub const word_field = "word"
 pub const respell_button = "respell"
 
-const chest_key = "chest"
-const journal_prefix = "chest/"
+live other_tabs = storage.watch(saving.chest_key, on.outside_change: hear_other_tab())
 
-// What storage held when this tab last looked, and the chest that's shown. They differ by any
-// changes that couldn't be saved.
-var stored = read_stored()
-pub var cedar_chest = @stored.loaded.chest
-
-// The slot only writes, and says so if that fails. It can't be read from, since it stops following
-// storage after a failed save.
-live slot = storage.slot(chest_key, Save {}, from_text: loading.sound_save)
-live other_tabs = storage.watch(chest_key, on.outside_change: hear_other_tab())
-
-// A link can name a family, or bring one. Otherwise the page opens where it was left.
-var arrival = links.arrive(
-  Address {
-    family: router.query("family"),
-    made: router.query("made"),
-    kept: router.query("kept"),
-  },
-  @cedar_chest,
-)
-
-pub var pattern = @arrival.pattern
+pub var pattern = address.arrival.pattern
 
 task open_chest {
-  tell_of_damage()
-  for trouble in @arrival.troubles {
+  saving.tell_of_damage()
+  for trouble in address.arrival.troubles {
     toasts.show(wording.trouble(trouble), kind: :warning, duration: 0s)
   }
 
-  if @arrival.is_received {
-    add_and_open(@arrival.pattern)
-  } else if not @arrival.troubles.is_empty() {
-    show_address()
+  if address.arrival.is_received {
+    add_and_open(address.arrival.pattern)
+  } else if not address.arrival.troubles.is_empty() {
+    address.show(@pattern)
   }
 }
 
-pub live progress = @cedar_chest.progress(@pattern)
+pub live progress = saving.cedar_chest.progress(@pattern)
 pub live family = @progress.replay(@pattern)
 pub live is_cut_short = @family.births() < @progress.births.size
 pub live ribbon = @progress.ribbon(@family, @pattern)
@@ -103,9 +80,10 @@ pub fn open(chosen: Pattern) {
   clear_bench()
   @pattern = chosen
   catch_up()
-  @cedar_chest.open(@pattern)
-  save()
-  show_address()
+  opened = @pattern
+  saving.change_chest(it => it.open(opened))
+  saving.save()
+  address.show(@pattern)
 }
 
 // Says whether it opened. One that breaks a rule stays in the book, with its quilt.
@@ -121,31 +99,15 @@ pub fn open_made(own: Made) -> Bool {
 
 pub fn add_and_open(own: Pattern) {
   catch_up()
-  @cedar_chest.add(own)
+  saving.change_chest(it => it.add(own))
   open(own)
 }
 
 pub fn remove(own: Made) {
   was_open = @pattern.id() == own.code()
   catch_up()
-  @cedar_chest.remove(own)
-  if was_open { open(patterns.all[0]) } else { save() }
-}
-
-// A made family that couldn't be saved stays whole in the address, so that a reload still has it.
-fn show_address() {
-  if @pattern.source is :made(code, _) and @stored.loaded.chest.has(@pattern) {
-    router.replace("?kept={links.short_name(code)}")
-  } else {
-    router.replace(link_to(@pattern))
-  }
-}
-
-pub fn link_to(family: Pattern) -> Href {
-  match family.source {
-    :book(_) => "?family={family.surname.lower_ascii()}"
-    :made(code, _) => "?made={code}"
-  }
+  saving.change_chest(it => it.remove(own))
+  if was_open { open(patterns.all[0]) } else { saving.save() }
 }
 
 // Chooses someone as a parent, or lets them go. A third choice replaces the second, so that it's
@@ -324,43 +286,21 @@ pub action start_over() {
 // another tab has saved patches that this one hasn't shown yet. Those are shown instead.
 fn change_quilt<E>(make_change: pure fn(edit Chest, Pattern) fails E) -> Bool fails E {
   if not is_up_to_date() { return false }
-  make_change(edit @cedar_chest, @pattern)
-  save()
+  open_now = @pattern
+  saving.change_chest(it => make_change(edit it, open_now))
+  saving.save()
   true
 }
 
-// The chest goes first, so that the journal never has a change that couldn't be saved.
-fn save() {
-  next = @stored.with_saved(@cedar_chest, Clock.now(), page.uuid()[..8])
-  @slot.set(next.save())
-  if @slot.has_failed { return }
-
-  for name in next.counted {
-    text = next.journal.get(name)
-    if text != @stored.journal.get(name) { _ = Storage.set(:local, journal_prefix + name, text) }
-  }
-
-  @stored = next
-}
-
-fn read_stored() -> Stored {
-  changes = Storage.keys(:local).filter_map(key => {
-    (Text(try key.strip_prefix(journal_prefix)), try Storage.get(:local, key))
-  })
-
-  journal.read(Storage.get(:local, chest_key), Map.of(changes, it => it))
-}
-
-// A save that missed a change is made whole at once, so that it can stand without the journal.
 fn hear_other_tab() {
   catch_up()
-  if @stored.is_behind and not @slot.has_failed { save() }
+  saving.save_if_behind()
 }
 
 // Catches up, and says whether the player had already seen the open quilt as it is.
 fn is_up_to_date() -> Bool {
   (id, seen, begun) = (@pattern.id(), @family.steps(), @job)
-  if catch_up().has(id) or @pattern.id() != id or @job != begun { return false }
+  if catch_up().any(it => it.id == id) or @pattern.id() != id or @job != begun { return false }
   if @family.steps() != seen {
     toasts.show(wording.changed_elsewhere(@pattern.surname, is_open: true))
   }
@@ -368,54 +308,33 @@ fn is_up_to_date() -> Bool {
   @family.steps() == seen
 }
 
-// Takes in what other tabs have saved. Returns the ids of the quilts that this tab had changed too,
-// in which the saved patches have won.
-fn catch_up() -> ignorable List<Text> {
-  newest = read_stored()
-  if newest == @stored { return [] }
-
-  (shown, was_saved) = (@cedar_chest, @stored.loaded.chest)
-
-  // Even patches that this tab saved can lose, if another saved its own just before.
-  outrun = newest.overruled_since(@stored)
-  is_damage_new = wording.damage(newest.loaded) != wording.damage(@stored.loaded)
-  @cedar_chest = shown.merged(was_saved, newest.loaded.chest)
-  @stored = newest
-  if is_damage_new { tell_of_damage() }
-  if not @cedar_chest.has(@pattern) { leave_removed_family() }
-  if @progress != shown.progress(@pattern) { check_bench() }
-
-  in_book = patterns.all.map(it => (it.id(), it.surname))
-    + @cedar_chest.families().map(it => (it.code(), it.surname))
-  overruled = in_book.filter(((id, _)) => {
-    own = shown.quilt(id)
-    outrun.has(id) or (own != was_saved.quilt(id) and own != @cedar_chest.quilt(id))
-  })
-
-  // Word of lost patches stays, since the player is probably in the other tab just now.
-  for (id, surname) in overruled {
-    has_lost_patches = outrun.has(id) or shown.quilt(id).births != was_saved.quilt(id).births
-    toasts.show(
-      wording.changed_elsewhere(surname, is_open: id == @pattern.id()),
-      duration: if has_lost_patches { 0s } else { 5s },
-    )
+// Takes in what other tabs have saved, and brings the page into line with it.
+fn catch_up() -> ignorable List<Overruled> {
+  seen = @progress
+  overruled = saving.read_again() else return []
+  if not saving.cedar_chest.has(@pattern) {
+    leave_removed_family()
+  } else if @progress != seen {
+    check_bench()
   }
 
-  overruled.map(((id, _)) => id)
+  for quilt in overruled { tell_of(quilt) }
+  overruled
+}
+
+// Word of lost patches stays, since the player is probably in the other tab just now.
+fn tell_of(quilt: Overruled) {
+  toasts.show(
+    wording.changed_elsewhere(quilt.surname, is_open: quilt.id == @pattern.id()),
+    duration: if quilt.has_lost_patches { 0s } else { 5s },
+  )
 }
 
 fn leave_removed_family() {
   toasts.show("The {@pattern.surname} family is no longer in the pattern book.", duration: 0s)
   clear_bench()
   @pattern = patterns.all[0]
-  show_address()
-}
-
-// This stays until it's dismissed, since the next save leaves out what couldn't be read.
-fn tell_of_damage() {
-  if wording.damage(@stored.loaded) is some(message) {
-    toasts.show(message, kind: :warning, duration: 0s)
-  }
+  address.show(@pattern)
 }
 
 // Empties the bench. After a respelling, the focus goes back to where that began.
