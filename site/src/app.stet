@@ -5,6 +5,7 @@ import ./help { Help }
 import ./quilt/cloth { Fabrics }
 import ./quilt/quilt { Quilt }
 import ./state/game
+import ./state/workbench
 import ./table/bench { Bench }
 import ./table/finale { Finale }
 import ./table/legend { Legend }
@@ -26,7 +27,7 @@ task follow_window {
 }
 
 view Page() {
-  <div class="room" on.keydown.escape={game.cancel()}>
+  <div class="room" on.keydown.escape={workbench.cancel()}>
     <title>"The {game.pattern.surname} family · The Family Word Quilt"</title>
     <Fabrics/>
     <header>
@@ -45,7 +46,7 @@ view Page() {
         <Toolbar/>
       </div>
       <div class="table">
-        if game.job is :sewing and game.ribbon is some(ribbon) {
+        if workbench.job is :sewing and game.ribbon is some(ribbon) {
           <Finale ribbon={ribbon}/>
         } else {
           <Legend/>

@@ -8,6 +8,7 @@ import ./rules/letters { heirlooms }
 import ./rules/patterns { Chapter, Pattern }
 import ./shelf { Shelf }
 import ./state/game
+import ./state/pattern_book
 import ./state/saving
 import ./workshop { Workshop }
 
@@ -39,7 +40,7 @@ pub view PatternBook() {
               pattern={pattern}
               index={index}
               on.click={
-                game.open(pattern)
+                pattern_book.open(pattern)
                 @is_open = false
               }
             />

@@ -7,6 +7,7 @@ import ./rosette { Rosette }
 import ./rules/letters { heirloom_count }
 import ./rules/made { Made }
 import ./state/game
+import ./state/pattern_book
 import ./state/saving
 import ./wording
 
@@ -20,7 +21,7 @@ pub view Shelf(on.make, on.open) {
     detail = "{names} go from the book, with their quilt and any ribbon."
     question = "Remove the {title} family?"
     if await dialog.confirm(question, detail, accept: "Remove it", is_destructive: true) {
-      game.remove(family)
+      pattern_book.remove(family)
       Window.focus("your-families")
     }
   }
@@ -38,7 +39,11 @@ pub view Shelf(on.make, on.open) {
         number = @families[at..].count(it => it.surname == family.surname)
         title = if number == 1 { family.surname } else { "{family.surname} ({number})" }
         <li>
-          <Card family={family} title={title} on.click={if game.open_made(family) { on.open() }}/>
+          <Card
+            family={family}
+            title={title}
+            on.click={if pattern_book.open_made(family) { on.open() }}
+          />
           <button class="ghost icon" aria-label="Remove {title}" on.click={remove(family, title)}>
             <Icon name={icons.trash_2}/>
           </button>

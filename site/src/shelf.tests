@@ -3,6 +3,7 @@ import ./player {
   children, field, finish_bells, link, open_own, open_saved, own_cards, pair, plant,
   save_of_families, saved_chest, sew_child,
 }
+import ./rules/chest { Chest }
 import ./rules/made { bells, renamed }
 
 with test_tabs
@@ -127,4 +128,12 @@ test "nothing in a tab that missed a removal brings the family back, or changes 
 
   expect tab.is_visible("The Alder family") and tab.count(css(".clue, dialog")) == 0
   expect saved_chest(tab).quilts.is_empty()
+}
+
+test "opening a family that another tab has just removed goes to Alder, and saves that" {
+  tab = open_saved(save_of_families([bells]))
+  plant(tab, "\{}", is_heard: false)
+  open_own(tab, "Bell")
+  expect tab.is_visible(gone) and tab.address().ends_with("?family=alder")
+  expect saved_chest(tab) == Chest(last_opened: "Alder")
 }

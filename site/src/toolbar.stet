@@ -3,6 +3,9 @@ import icons { Icon }
 import ./rules/family { most_births }
 import ./share { Share }
 import ./state/game
+import ./state/hinting
+import ./state/moves
+import ./state/workbench
 
 pub view Toolbar() {
   live births = game.family.births()
@@ -21,22 +24,22 @@ pub view Toolbar() {
     <button
       class="ghost"
       disabled={game.family.why_closed() is not none}
-      on.click={game.give_hint()}
+      on.click={hinting.give_hint()}
     >
       <Icon name={icons.lightbulb}/>"Hint"
     </button>
-    <button class="ghost" disabled={@births == 0} on.click={game.unpick()}>
+    <button class="ghost" disabled={@births == 0} on.click={moves.unpick()}>
       <Icon name={icons.scissors}/>"Unpick"
     </button>
     <button
-      id={game.respell_button}
+      id={workbench.respell_button}
       class="ghost"
       disabled={@births == 0}
-      on.click={game.begin_respelling()}
+      on.click={workbench.begin_respelling()}
     >
       <Icon name={icons.pencil}/>"Respell"
     </button>
-    <button class="ghost" disabled={@is_new} on.click={game.start_over()}>
+    <button class="ghost" disabled={@is_new} on.click={moves.start_over()}>
       <Icon name={icons.rotate_ccw}/>"Start over"
     </button>
     <Share/>

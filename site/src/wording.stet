@@ -1,4 +1,4 @@
-// The sentences that the page builds from the state of the quilt.
+// The page's messages, and the sentences that it builds from the state of the quilt.
 import unicode
 import ./rules/draft { Brood, Verdict }
 import ./rules/family { Family, Person, Refusal }
@@ -107,6 +107,8 @@ pub fn later_losses(family: Family, losses: [Loss]) -> Text? {
   "Later, {clauses.join(", and ")}."
 }
 
+pub const no_hint = "No way to finish was found with the cloth that’s left. Try unpicking a patch."
+
 pub fn clue(word: Str) -> Text {
   "Try these two. Look for {word.size} letters, starting with {word[..1].upper_ascii()}."
 }
@@ -138,6 +140,23 @@ pub fn changed_elsewhere(surname: Str, is_open: Bool) -> Text {
   quilt = if is_open { "This quilt" } else { "The {surname} quilt" }
   "{quilt} has changed in another tab. Have a look, and try again."
 }
+
+pub const respelling_ended = "This quilt has changed in another tab, so the respelling has ended."
+
+pub fn removed_elsewhere(surname: Str) -> Text {
+  "The {surname} family is no longer in the pattern book."
+}
+
+// The question, what it would mean, and the button that accepts.
+pub fn start_over(surname: Str) -> (Text, Text, Text) {
+  (
+    "Unpick the whole {surname} quilt?",
+    "It goes back to its four ancestors, and any hints are forgotten.",
+    "Unpick it all",
+  )
+}
+
+pub const already_in_book = "That family was already in the book."
 
 pub fn fault(found: Fault, names: [Name]) -> Text {
   shown = names.map(name => unicode.upper(name.word()))

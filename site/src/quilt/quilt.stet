@@ -1,6 +1,7 @@
 // The quilt itself: cloth at the back, then the threads, and the words on top.
 import ../rules/family { Person }
 import ../state/game
+import ../state/workbench
 import ../wording
 import ./cloth { Outline, Pieces, Puff }
 import ./geometry { Thread, corner, label_height, letter_width, letter_x, patch_size }
@@ -30,7 +31,7 @@ pub view Quilt(columns: Int) {
           <g class="sewn"><Pieces design={cloth.design_for(game.family.people[id])}/><Puff/></g>
           <rect
             class="veil"
-            class.drawn={game.is_barred(id)}
+            class.drawn={workbench.is_barred(id)}
             width={patch_size}
             height={patch_size}
           />
@@ -62,15 +63,15 @@ view Patch(id: Int, place: Place, on.study: Bool) {
   <g
     id="person-{id}"
     class="patch"
-    class.barred={game.is_barred(id)}
+    class.barred={workbench.is_barred(id)}
     transform={move_to(place)}
     role="button"
     tabindex="0"
     aria-label={wording.introduce(game.family, id)}
-    aria-pressed={game.is_chosen(id)}
-    on.click={game.choose(id)}
-    on.keydown.enter.prevent={game.choose(id)}
-    on.keydown.space.prevent={game.choose(id)}
+    aria-pressed={workbench.is_chosen(id)}
+    on.click={workbench.choose(id)}
+    on.keydown.enter.prevent={workbench.choose(id)}
+    on.keydown.space.prevent={workbench.choose(id)}
     on.pointerenter={on.study(true)}
     on.pointerleave={on.study(false)}
     on.focus={on.study(true)}

@@ -6,7 +6,8 @@ import ../rules/letters { heirloom_count }
 import ../rules/made { Made }
 import ../rules/maker { Refusal }
 import ../rules/patterns { Pattern }
-import ./game
+import ../wording
+import ./pattern_book
 import ./saving
 
 // No attempt begins after this, which leaves a slow device time to finish one and answer in five.
@@ -103,8 +104,8 @@ pub fn start_sewing() -> Bool {
     return false
   }
 
-  if saving.cedar_chest.has(pattern) { toasts.show("That family was already in the book.") }
-  game.add_and_open(pattern)
+  if saving.cedar_chest.has(pattern) { toasts.show(wording.already_in_book) }
+  pattern_book.add_and_open(pattern)
 
   go_back()
   @surname = ""

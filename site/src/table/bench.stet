@@ -6,6 +6,8 @@ import ../rules/draft { Draft }
 import ../rules/family { most_births }
 import ../rules/letters { Pool }
 import ../state/game
+import ../state/moves
+import ../state/workbench
 import ../wording
 import ./ideas { Ideas }
 import ./tile { Tile }
@@ -17,15 +19,15 @@ const band_height = 34.0
 
 pub view Bench() {
   <section id="bench" class="bench" aria-label="Sewing bench">
-    if game.pool is some(pool) and game.review is some(review) {
+    if workbench.pool is some(pool) and workbench.review is some(review) {
       <div>
-        if game.job is :respelling(id) {
+        if workbench.job is :respelling(id) {
           <h3 id="respelling">{wording.respelling(game.family, id)}</h3>
         }
         <Spelling pool={pool} review={review}/>
         <Ideas pool={pool}/>
       </div>
-    } else if game.job is :picking {
+    } else if workbench.job is :picking {
       <Picking/>
     } else if game.family.births() >= most_births {
       <OutOfCloth/>
@@ -37,7 +39,7 @@ pub view Bench() {
 
 view Choosing() {
   <div class="choosing">
-    if game.parents.first() is some(id) {
+    if workbench.parents.first() is some(id) {
       <div class="letters">
         for position, letter in game.family.people[id].letters key position {
           <Tile letter={letter}/>
@@ -45,7 +47,7 @@ view Choosing() {
       </div>
       <div class="vacancy">"Now choose a partner"</div>
       <p>"Pick another patch, or let a newcomer marry in."</p>
-      <button class="ghost small" on.click={game.cancel()}>"Choose again"</button>
+      <button class="ghost small" on.click={workbench.cancel()}>"Choose again"</button>
     } else {
       <div class="vacancy">"First parent"</div>
       <div class="vacancy">"Second parent"</div>
@@ -58,47 +60,50 @@ view Picking() {
   <div class="choosing picking">
     <div class="vacancy" role="status">"Pick a child to respell"</div>
     <p>"It keeps its parents, and every other patch keeps its word."</p>
-    <button class="ghost small" on.click={game.cancel()}>"Cancel"</button>
+    <button class="ghost small" on.click={workbench.cancel()}>"Cancel"</button>
   </div>
 }
 
 view OutOfCloth() {
   <div class="choosing">
     <p>"The cloth has run out, and no child carries all four heirlooms."</p>
-    <button class="primary" on.click={game.unpick()}>"Unpick the last patch"</button>
+    <button class="primary" on.click={moves.unpick()}>"Unpick the last patch"</button>
   </div>
 }
 
 view Spelling(pool: Pool, review: Draft) {
-  live is_new = game.job is :sewing
-  live trouble = wording.snag(game.family, game.word, game.snag)
+  live is_new = workbench.job is :sewing
+  live trouble = wording.snag(game.family, workbench.word, workbench.snag)
 
-  <form on.submit={if @is_new { game.sew() } else { game.respell() }}>
+  <form on.submit={if @is_new { moves.sew() } else { moves.respell() }}>
     <ParentRow pool={pool} review={review} from={0} to={pool.split}/>
     <Band review={review} from={0} to={pool.split} is_above={true}/>
     <ChildRow review={review}/>
     <Band review={review} from={pool.split} to={pool.letters.size} is_above={false}/>
     <ParentRow pool={pool} review={review} from={pool.split} to={pool.letters.size}/>
     <p class="verdict {if @trouble is none { tone(review) } else { "danger" }}" role="status">
-      {@trouble else wording.verdict(game.family, game.parents, game.word, review.verdict)}
-      if wording.later_losses(game.family, game.losses) is some(warning) { " {warning}" }
+      {
+        @trouble
+          else wording.verdict(game.family, workbench.parents, workbench.word, review.verdict)
+      }
+      if wording.later_losses(game.family, workbench.losses) is some(warning) { " {warning}" }
     </p>
     <div class="buttons">
-      <button type="button" class="ghost" on.click={game.cancel()}>
+      <button type="button" class="ghost" on.click={workbench.cancel()}>
         if @is_new { "Choose again" } else { "Cancel" }
       </button>
       <button
         type="button"
         class="icon"
         aria-label="Delete the last letter"
-        disabled={game.word.is_empty()}
-        on.click={game.drop_last_letter()}
+        disabled={workbench.word.is_empty()}
+        on.click={workbench.drop_last_letter()}
       >
         <Icon name={icons.delete}/>
       </button>
       <button
         class="primary"
-        disabled={review.verdict is not :ready(_, _) or game.snag is not none}
+        disabled={review.verdict is not :ready(_, _) or workbench.snag is not none}
       >
         if @is_new { "Sew the patch" } else { "Respell the patch" }
       </button>
@@ -110,7 +115,7 @@ fn tone(review: Draft) -> Literal {
   match review.verdict {
     :too_short | :unknown_word => "muted"
     :missing(_, _) | :needs_more_from(_) => "danger"
-    :ready(_, lost) => if lost.is_empty() and game.losses.is_empty() {
+    :ready(_, lost) => if lost.is_empty() and workbench.losses.is_empty() {
       "success"
     } else {
       "warning"
@@ -130,7 +135,7 @@ view ParentRow(pool: Pool, review: Draft, from: Int, to: Int) {
         type="button"
         class="plain"
         aria-pressed={review.slots.any(slot => slot.source == source)}
-        on.click={game.toggle_letter(source)}
+        on.click={workbench.toggle_letter(source)}
       >
         <Tile letter={pool.letters[source]}/>
       </button>
@@ -150,14 +155,14 @@ view ChildRow(review: Draft) {
       }
     </div>
     <input
-      id={game.word_field}
+      id={workbench.word_field}
       aria-label="The child’s word"
-      aria-describedby={if game.job is :sewing { none } else { "respelling" }}
+      aria-describedby={if workbench.job is :sewing { none } else { "respelling" }}
       autocomplete="off"
       autocapitalize="none"
       spellcheck="false"
-      value={game.word}
-      on.input={game.spell(value)}
+      value={workbench.word}
+      on.input={workbench.spell(value)}
     />
   </div>
 }

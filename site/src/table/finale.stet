@@ -4,6 +4,7 @@ import ../rosette { Rosette }
 import ../rules/chest { Ribbon }
 import ../rules/letters { heirlooms }
 import ../state/game
+import ../state/pattern_book
 import ../state/saving
 import ../wording
 import ./tile { Tile }
@@ -48,7 +49,7 @@ pub view Finale(ribbon: Ribbon) {
         <button
           class="primary"
           on.click={
-            game.open(next)
+            pattern_book.open(next)
             Window.focus("person-0")
           }
         >

@@ -6,48 +6,51 @@ import ../rules/draft { Brood }
 import ../rules/letters { Pool, heirlooms_in }
 import ../rules/respelling
 import ../state/game
+import ../state/hinting
+import ../state/moves
+import ../state/workbench
 import ../wording
 
 pub view Ideas(pool: Pool) {
   var is_open = false
-  live brood = if game.job is :respelling(id) {
+  live brood = if workbench.job is :respelling(id) {
     respelling.choices(game.family, id, draft.brood(pool))
   } else {
     draft.brood(pool)
   }
 
-  live names = game.parents.map(id => wording.name(game.family.people[id]))
+  live names = workbench.parents.map(id => wording.name(game.family.people[id]))
 
   // Even if the parents have none, a respelling can cost a later child one.
   live has_heirlooms = not heirlooms_in(pool.letters).is_empty() or not @brood.others.is_empty()
 
   fn show() {
-    if game.note_help() { @is_open = true }
+    if moves.note_help() { @is_open = true }
   }
 
   action use(word: Text) {
     restart if running
 
-    game.spell(word)
+    workbench.spell(word)
     @is_open = false
 
     // The field can't take the focus until the dialog has gone.
     await next_draw()
-    game.go_to_word()
+    workbench.go_to_word()
   }
 
-  if game.hint is some(step) {
+  if workbench.clue is some(step) {
     <p class="ideas clue" role="status">
       <span>{wording.clue(step.word)}</span>
-      if game.word != step.word {
-        <button class="link" on.click={game.give_hint()}>"Spell it for me"</button>
+      if workbench.word != step.word {
+        <button class="link" on.click={hinting.give_hint()}>"Spell it for me"</button>
       }
     </p>
   } else {
     <p class="ideas">
       <span>
         {wording.prospects(@brood, @has_heirlooms)}
-        if game.job is :respelling(id) and @brood.early_heir is some(heir) {
+        if workbench.job is :respelling(id) and @brood.early_heir is some(heir) {
           " {wording.early_finish(game.family, id, heir)}"
         }
       </span>

@@ -2,6 +2,7 @@
 import ../quilt/cloth { Pieces }
 import ../quilt/geometry { patch_size }
 import ../state/game
+import ../state/workbench
 import ../wording
 
 pub view Newcomers() {
@@ -12,10 +13,10 @@ pub view Newcomers() {
         person = game.family.people[id]
         <button
           class="plain"
-          class.barred={game.is_barred(id)}
+          class.barred={workbench.is_barred(id)}
           aria-label={wording.introduce(game.family, id)}
-          aria-pressed={game.is_chosen(id)}
-          on.click={game.choose(id)}
+          aria-pressed={workbench.is_chosen(id)}
+          on.click={workbench.choose(id)}
         >
           <svg
             viewBox="0 0 {patch_size} {patch_size}"
