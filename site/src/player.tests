@@ -2,10 +2,17 @@
 import json
 import test_tabs { BrowserTab, css, open_blank_tab }
 import ./rules/chest { Chest, Progress }
+import ./rules/family { Step }
 import ./rules/loading { Save, text_of }
 import ./rules/made { Made }
 
 pub const field = "The child’s word"
+
+// Births on the Alders' quilt. CHIMNEY is the child of the first two children.
+pub const chair = Step { first: 0, second: 1, word: "chair" }
+pub const money = Step { first: 2, second: 3, word: "money" }
+pub const spear = Step { first: 0, second: 1, word: "spear" }
+pub const chimney = Step { first: 10, second: 11, word: "chimney" }
 
 // A patch or a newcomer, by its word.
 pub fn person(word: Str) -> Text { css("[aria-label^='{word.upper_ascii()}, ']") }

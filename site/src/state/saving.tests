@@ -1,16 +1,71 @@
-// What becomes of the quilts when a save is damaged, or fails.
+// What one tab finds after a reload, and what becomes of the quilts when a save is damaged.
 import json
-import random
-import test_tabs { BrowserTab, css, open_blank_tab, open_tab, wait }
+import test_tabs { BrowserTab, css, open_blank_tab, open_tab }
 import ../player {
-  children, field, finish_alders, open_family, open_saved, pair, plant, saved_chest, saved_text,
-  sew_child,
+  chair, children, chimney, finish_alders, money, open_family, open_saved, patches, person, plant,
+  saved_chest, sew_child,
 }
-import ../rules/chest { Progress }
+import ../rules/chest { Chest, Progress }
 import ../rules/family { Step }
+import ../rules/loading { text_of }
 import ../rules/made { bells }
+import ../rules/samples
 
 with test_tabs
+
+test "a quilt is still there after a reload" {
+  tab = open_tab("/")
+  sew_child(tab, "spice", "heart", "chair")
+  sew_child(tab, "baker", "yarn", "bakery")
+  tab.reload()
+  expect patches(tab)[4..] == ["CHAIR", "BAKER", "BAKERY"]
+  expect tab.texts(css(".count")) == ["2 of 8 patches sewn · par 3"]
+  expect tab.count(css(".squares .used")) == 2 and tab.count(css(".squares .spare")) == 5
+}
+
+test "BOWLER keeps W and B, and is still there after a reload" {
+  tab = open_tab("/?family=calloway")
+  sew_child(tab, "flower", "bridle", "bowler")
+  tab.reload()
+  expect tab.name_of(person("bowler")) == "BOWLER, child of FLOWER and BRIDLE, with W and B"
+}
+
+test "any game that's been saved opens with its patches, its threads and its ending" (seed: u32) {
+  set_time_limit(120s)
+  game = samples.played(seed)
+  var chest = Chest()
+  for step in game.family.steps() { chest.sew(game.pattern, step) }
+  tab = open_saved(text_of(chest))
+
+  children = game.family.people[10..]
+  sewn = children.flat_map(child => child.letters)
+  expect children.all(child => patches(tab).has(child.word.upper_ascii()))
+  expect patches(tab).size + game.family.waiting().size == game.family.people.size
+  expect tab.count(css(".plain-thread")) == sewn.count(letter => letter.heirloom is none)
+  for heirloom in 0..4 {
+    expect tab.count(css(".quilt > .heirloom-{heirloom}"))
+      == sewn.count(it => it.heirloom == heirloom)
+  }
+
+  expect tab.count(css(".line")) == if game.family.is_finished() { 4 } else { 0 }
+}
+
+test "a quilt, its help and its ribbon are read as the first release saved them" {
+  births = `[{"first":0,"second":1,"word":"chair"},{"first":2,"second":3,"word":"money"}]`
+  quilt = `{"births":` + births + `,"had_help":true,"best":"blue"}`
+  tab = open_saved(`{"quilts":{"Alder":` + quilt + `},"last_opened":"Alder"}`)
+  sew_child(tab, "chair", "money", "chimney")
+  expect tab.name_of(css(".prize")) == "A red ribbon"
+  tab.click("Pattern book")
+  expect tab.name_of(css(".pinned")) == "A blue ribbon"
+}
+
+test "a quilt can still be finished when the browser won't save it" {
+  tab = open_tab("/")
+  tab.set_storage_full(true)
+  finish_alders(tab)
+  expect tab.is_visible("The Alder quilt is finished")
+}
 
 const alders: Text = `"Alder":{"births":[{"first":0,"second":1,"word":"chair"},`
   + `{"first":2,"second":3,"word":"money"},{"first":10,"second":11,"word":"chimney"}],`
@@ -143,12 +198,28 @@ test "a name that the game never writes is told as the page opens, and the rest 
 }
 
 test "a family whose code has no surname left to read is told of without one" {
-  chair = `"Alder":{"births":[{"first":0,"second":1,"word":"chair"}],"had_help":false}`
-  tab = open_saved(chest_of([chair, `"!` + bells.code()[1..] + `":{"births":[],"had_help":false}`]))
+  begun = `"Alder":{"births":[{"first":0,"second":1,"word":"chair"}],"had_help":false}`
+  tab = open_saved(chest_of([begun, `"!` + bells.code()[1..] + `":{"births":[],"had_help":false}`]))
   expect tab.is_visible("The Alder family") and children(tab) == ["CHAIR"]
   expect tab.is_visible(
     "One of your families couldn’t be read, and is gone from the book unless you have its link."
   )
+}
+
+test "a quilt can be sewn after what was saved has been damaged" {
+  bad_birth = `{"quilts":{"Alder":{"births":[{"first":0,"second":77,"word":"chair"}]}}}`
+  tab = open_saved(each("not JSON", bad_birth))
+  sew_child(tab, "lemon", "yarn", "money")
+  tab.reload()
+  expect patches(tab)[4..] == ["MONEY"]
+}
+
+test "damage that's found while the page is open is told before it's saved over" {
+  tab = open_tab("/")
+  plant(tab, chest_of([gold_yarrows]), is_heard: each(true, false))
+  sew_child(tab, "spice", "heart", "chair")
+  expect children(tab) == ["CHAIR"] and tab.screen().split_text(yarrows_unread).list().size == 2
+  expect tab.stored(:local, "chest.unread") == chest_of([gold_yarrows])
 }
 
 type Scrap = nothing | brace | closing_brace | quote | comma | number | null | word
@@ -192,139 +263,5 @@ test "whatever befalls one quilt's text, the others keep their patches, help and
   saved = saved_chest(tab)
   for at in 0..3 {
     if at != hit { expect saved.quilts.get(surnames[at]) == quilts[at] }
-  }
-}
-
-const not_saved = "Your changes couldn't be saved on this device."
-const behind = "This quilt has changed in another tab. Have a look, and try again."
-
-test "a tab whose save failed saves its patches with its next change, beside another tab's" {
-  (one, two) = (open_tab("/?family=alder"), open_tab("/?family=yarrow"))
-  one.set_storage_full(true)
-  sew_child(one, "spice", "heart", "chair")
-  expect one.is_visible(not_saved)
-  one.set_storage_full(false)
-  sew_child(two, "finch", "grove", "choir")
-  sew_child(one, "lemon", "yarn", "money")
-  expect not one.is_visible(not_saved) and not one.is_visible(behind)
-
-  one.reload()
-  two.reload()
-  expect children(one) == ["CHAIR", "MONEY"] and children(two) == ["GROVE", "CHOIR"]
-}
-
-test "if both tabs changed a quilt, the saved one wins, and the other tab says so" {
-  (one, two) = (open_tab("/"), open_tab("/"))
-  one.set_storage_full(true)
-  sew_child(one, "spice", "heart", "chair")
-  one.set_storage_full(false)
-  sew_child(two, "lemon", "yarn", "money")
-
-  // The player may be in the other tab for some time.
-  wait(1m)
-  expect children(one) == ["MONEY"] and one.is_visible(behind)
-
-  sew_child(one, "spice", "heart", "spear")
-  one.reload()
-  expect children(one) == ["MONEY", "SPEAR"]
-}
-
-test "a tab that missed the other's save learns of it at its next change" {
-  tab = open_tab("/")
-  tab.set_storage_full(true)
-  sew_child(tab, "spice", "heart", "spear")
-  tab.set_storage_full(false)
-  pair(tab, "yarn", "moss")
-  tab.type(field, "mayor")
-  plant(tab, chest_of([alders]), is_heard: false)
-  tab.click("Sew the patch")
-  expect children(tab) == ["CHAIR", "MONEY", "CHIMNEY"]
-  expect tab.screen().split_text(behind).list().size == 2
-  expect saved_text(tab) == chest_of([alders])
-}
-
-test "a ribbon and a hint that weren't saved outlast the other tab's patches" {
-  (one, two) = (open_tab("/"), open_tab("/"))
-  one.set_storage_full(true)
-  one.click("Hint")
-  one.click("Choose again")
-  finish_alders(one)
-  open_family(one, "Yarrow")
-  one.set_storage_full(false)
-  sew_child(two, "spice", "heart", "spear")
-  expect one.is_visible("The Alder quilt has changed in another tab. Have a look, and try again.")
-
-  open_family(one, "Alder")
-  spear = Step { first: 0, second: 1, word: "spear" }
-  expect saved_chest(one).quilts.get("Alder")
-    == Progress { births: [spear], had_help: true, best: :red }
-}
-
-test "damage that's found while the page is open is told before it's saved over" {
-  tab = open_tab("/")
-  plant(tab, chest_of([gold_yarrows]), is_heard: each(true, false))
-  sew_child(tab, "spice", "heart", "chair")
-  expect children(tab) == ["CHAIR"] and tab.screen().split_text(yarrows_unread).list().size == 2
-  expect tab.stored(:local, "chest.unread") == chest_of([gold_yarrows])
-}
-
-type Side = left | right
-type Move = sew(Side) | unpick(Side) | turn_page(Side) | fill_or_empty_storage
-
-const every_move: List<Move> = [
-  :sew(:left), :sew(:right), :unpick(:left), :unpick(:right), :turn_page(:left), :turn_page(:right),
-  :fill_or_empty_storage,
-]
-
-// Each tab sews its own word from the first two ancestors, for the Alders and for the Yarrows.
-const families: List<Text> = ["Alder", "Yarrow"]
-const words_by_tab: List<List<Text>> = [["CHAIR", "PHONY"], ["SPEAR", "PINCH"]]
-
-test "two tabs agree with a plain model, while storage fills and empties" {
-  set_time_limit(120s)
-  var rng = random.new(each(0..12))
-  moves = List.filled_by(20, _ => every_move[rng.below(every_move.size)])
-  tabs = [open_tab("/?family=alder"), open_tab("/?family=yarrow")]
-  var saved = List.filled(2, List<Text>()), is_full = false
-  var shown = List.filled(2, saved), open = [0, 1]
-
-  // The first tab begins with a patch that it couldn't save.
-  for move in [Move.fill_or_empty_storage, :sew(:left), :fill_or_empty_storage] + moves {
-    (:sew(side) | :unpick(side) | :turn_page(side)) = move else {
-      is_full = not is_full
-      tabs[0].set_storage_full(is_full)
-      continue
-    }
-
-    me = Int(side)
-    edit quilt = shown[me][open[me]]
-    if move is :sew(_) {
-      if quilt.size == 8 { continue }
-      quilt.push(words_by_tab[me][open[me]])
-      if tabs[me].is_visible("Choose again") { tabs[me].click("Choose again") }
-      for id in 0..2 { tabs[me].click(css("#person-{id}")) }
-      tabs[me].type(field, words_by_tab[me][open[me]])
-      tabs[me].click("Sew the patch")
-    } else if move is :unpick(_) {
-      if quilt.pop() is none { continue }
-      tabs[me].click("Unpick")
-    } else {
-      open[me] = 1 - open[me]
-      open_family(tabs[me], families[open[me]])
-    }
-
-    // A save has all of this tab's quilts, and the other tab takes those that it changed.
-    for at in 0..2 {
-      if is_full or saved[at] == shown[me][at] { continue }
-      saved[at] = shown[me][at]
-      shown[1 - me][at] = saved[at]
-    }
-
-    in_storage = saved_chest(tabs[0])
-    for at in 0..2 {
-      births = in_storage.quilts.get(families[at])?.births else []
-      expect births.map(step => step.word.upper_ascii()) == saved[at]
-      expect children(tabs[at]) == shown[at][open[at]]
-    }
   }
 }

@@ -1,5 +1,5 @@
-import test_tabs { BrowserTab, css, open_tab }
-import ../player { field, pair }
+import test_tabs { BrowserTab, css, open_blank_tab, open_tab }
+import ../player { field, pair, patches, person }
 
 with test_tabs
 
@@ -24,4 +24,17 @@ test "a letter that neither parent has is marked, and gets no thread" {
   pair(tab, "lemon", "yarn")
   tab.type(field, "hazy")
   expect tab.texts(css(".stray")) == ["H", "Z"] and tab.count(css(".band path")) == 2
+}
+
+test "on a touch screen, tapping letters spells a word without bringing up the keyboard" {
+  tab = open_blank_tab()
+  tab.add_touch_screen()
+  tab.resize(390, 800)
+  tab.visit("/")
+  tab.tap(person("spice"))
+  tab.tap(person("heart"))
+  for letter in ["C", "H", "A", "I", "R"] { tab.tap(css(".parent button", text: letter)) }
+  expect tab.value(field) == "chair" and not tab.is_focused(field)
+  tab.tap("Sew the patch")
+  expect patches(tab).last() == "CHAIR"
 }

@@ -1,15 +1,15 @@
 // Tabs that act at the same moment. In a browser each has its own copy of storage, which falls
 // behind while the tab is busy. So here each has a browser to itself, and the test carries the
-// writes across.
+// writes across. tabs_in_turn.tests has the tabs that never overlap.
 import json
 import test_tabs { BrowserTab, css, open_blank_tab, wait }
-import ./player {
+import ../player {
   children, field, link, open_family, own_cards, pair, plant, respell, saved_chest, sew_child,
 }
-import ./rules/chest { Chest, Progress }
-import ./rules/family { Step }
-import ./rules/loading { text_of }
-import ./rules/made { Made, bells, coles, renamed }
+import ../rules/chest { Chest, Progress }
+import ../rules/family { Step }
+import ../rules/loading { text_of }
+import ../rules/made { Made, bells, coles, renamed }
 
 with test_tabs
 
