@@ -81,8 +81,7 @@ pub fn expect_controls_to_fit(tab: BrowserTab) {
 pub fn saved_text(tab: BrowserTab) -> Text? { tab.stored(:local, "chest") }
 
 pub fn saved_chest(tab: BrowserTab) -> Chest {
-  save = json.decode<Save>(saved_text(tab) else "\{}")
-  Chest(save.quilts, save.last_opened)
+  json.decode<Save>(saved_text(tab) else "\{}").chest.value
 }
 
 // Writes a save as another tab would. Unless it `is_heard`, this tab isn't told of it.

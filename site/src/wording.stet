@@ -3,9 +3,9 @@ import unicode
 import ./rules/draft { Brood, Verdict }
 import ./rules/family { Family, Person, Refusal }
 import ./rules/founders { Fault, Name, longest_name, longest_surname, shortest_name }
+import ./rules/journal { Stored }
 import ./rules/letters { Heirloom }
 import ./rules/links { Trouble }
-import ./rules/loading { Loaded }
 import ./rules/maker
 import ./rules/respelling { Loss, Snag }
 
@@ -193,8 +193,9 @@ pub fn trouble(found: Trouble) -> Text {
   }
 }
 
-// Says what couldn't be read of a save, if anything.
-pub fn damage(loaded: Loaded) -> Text? {
+// Says what couldn't be read of what storage holds, if anything.
+pub fn damage(stored: Stored) -> Text? {
+  loaded = stored.loaded
   var sentences = List<Text>()
   match loaded.unreadable {
     [] => {}
@@ -215,9 +216,10 @@ pub fn damage(loaded: Loaded) -> Text? {
     sentences.push("{family} couldn’t be read, and is gone from the book unless you have its link.")
   }
 
-  if loaded.is_garbled and loaded.chest.quilts.is_empty() {
+  may_lack_quilts = loaded.is_garbled or stored.has_unreadable_change
+  if may_lack_quilts and loaded.chest.quilts.is_empty() {
     sentences.push("Nothing that was saved could be read, so every quilt starts as new.")
-  } else if loaded.is_garbled {
+  } else if may_lack_quilts {
     sentences.push("The save was damaged, so some quilts may be missing.")
   }
 

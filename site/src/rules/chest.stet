@@ -40,6 +40,7 @@ pub type Chest {
     }
   }
 
+// A chest is only written as part of a `loading.Save`.
 pub Chest is Json
 
 spec fn worth(ribbon: Ribbon?) -> Int {
@@ -118,7 +119,9 @@ pub fn Chest.remove(edit self, family: Made) {
 }
 
 // This chest once it has taken in what's `saved` now. It differs from `was_saved`, which is what
-// it last saw there, by the changes that couldn't be saved.
+// it last saw there, by the changes that couldn't be saved. Those never reached storage, so they
+// give way to patches that did. For a change that was saved and then missed, see `Entry.redone` in
+// journal.stet, which has already been applied to `saved`.
 pub fn Chest.merged(self, was_saved: Chest, saved: Chest) -> Chest {
   // A made family stays if both tabs have it, or if either has just added it. So once either has
   // removed it, it's gone, whatever the other has sewn there.

@@ -2,11 +2,13 @@
 // busy, and nothing locks it, so the chest that it writes may lack another tab's newest changes.
 // Each change is therefore also written under a name of its own, which no other tab writes to. A
 // save lists the changes that it has, and whoever reads it makes up for any others.
+import format { Flat }
 import json { Json }
 import ./chest { Chest, Progress, better }
 import ./family { Step }
-import ./loading { Loaded, Save, is_family, strictly }
+import ./loading { Loaded, Save, strictly }
 import ./made { is_code }
+import ./quilt_ids
 
 // No tab is busy for this long.
 const kept_for = 1h
@@ -17,12 +19,14 @@ Change is Json { is_saved = true }
 
 // What storage holds. `journal` has each change's text by its name, and the names sort by age.
 // `counted` names those that the chest has, even if they haven't reached this tab's journal yet.
-// If the save `is_behind`, some of them had to be made up for.
+// If the save `is_behind`, some of them had to be made up for, and then one that's needed may turn
+// out to be unreadable.
 pub data Stored {
   loaded: Loaded,
   journal: Map<Text, Text>,
   counted: List<Text>,
   is_behind: Bool = false,
+  has_unreadable_change: Bool = false,
 }
 
 pub fn read(saved: Str?, journal: Map<Text, Text>) -> Stored {
@@ -35,17 +39,17 @@ pub fn read(saved: Str?, journal: Map<Text, Text>) -> Stored {
   first_missed = names.find_where(name => not listed.has(name))
     else return Stored { loaded, journal, counted }
 
-  var entries = List<Entry>()
+  var entries = List<Entry>(), has_unreadable_change = false
   for name in names[first_missed..] {
-    if strictly<Change>(journal[name]) is some(change) and is_family(change.id) {
+    if strictly<Change>(journal[name]) is some(change) and quilt_ids.is_known(change.id) {
       entries.push(Entry { change, was_missed: not listed.has(name) })
     } else {
-      loaded.is_garbled = true
+      has_unreadable_change = true
     }
   }
 
   loaded.chest = Chest(made_up(loaded.chest.quilts, entries), loaded.chest.last_opened)
-  Stored { loaded, journal, counted, is_behind: true }
+  Stored { loaded, journal, counted, is_behind: true, has_unreadable_change }
 }
 
 data Entry { change: Change, was_missed: Bool }
@@ -74,6 +78,9 @@ fn made_up(saved: Map<Text, Progress>, entries: [Entry]) -> Map<Text, Progress> 
   quilts
 }
 
+// Joins changes that were all saved, when one save missed another's. For a change that couldn't be
+// saved at all, see `Chest.merged`.
+//
 // A change that was missed was saved first, so its patches win. A later one's only go on top of
 // the very patches that it found. Once a made family is removed, only adding it brings it back.
 fn Entry.redone(self, quilt: Progress?) -> Progress? {
@@ -124,9 +131,7 @@ fn is_recent(ms: Int, now: Moment) -> Bool {
   now.ms() - kept_for.ms() <= ms <= now.ms() + kept_for.ms()
 }
 
-pub fn Stored.save(self) -> Save {
-  Save { quilts: @loaded.chest.quilts, last_opened: @loaded.chest.last_opened, changes: @counted }
-}
+pub fn Stored.save(self) -> Save { Save { chest: Flat(@loaded.chest), changes: @counted } }
 
 // The quilts whose patches, as they were saved in `was`, have lost to those of a tab that never saw
 // them.

@@ -1,4 +1,5 @@
 import random
+import ../wording
 import ./chest { Ribbon }
 import ./made { renamed }
 
@@ -133,7 +134,7 @@ test "however three tabs overlap, nothing that one does to its own quilt is lost
   are_open = rng.chance(0.5)
   end = browser.settle(are_open)
   expect ids.map(id => end.loaded.chest.quilts.get(id)) == model
-  expect not end.loaded.is_garbled and not (are_open and end.is_behind)
+  expect wording.damage(end) is none and not (are_open and end.is_behind)
   for by, tab in browser.tabs { expect not tab.overruled.has(ids[by]) }
 }
 
@@ -194,8 +195,9 @@ test "a missed change that can't be read is told" {
   change = json.encode(Change { id: "Yarrow", before: none, after: sewn(["phony"]) })
   (name, stray) = each(("Yarrow", "Yarrox"), ("after", "aftes"), ("births", "birthz"), ("}", ""))
   cache["9-late"] = change.replace(name, stray)
-  loaded = read_from(cache).loaded
-  expect loaded.is_garbled and loaded.chest.quilts.keys() == ["Alder"]
+  found = read_from(cache)
+  expect wording.damage(found) == "The save was damaged, so some quilts may be missing."
+  expect found.loaded.chest.quilts.keys() == ["Alder"]
 }
 
 test "a save from a release that kept no journal stands as it is" {

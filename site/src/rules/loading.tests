@@ -1,11 +1,11 @@
 import ../wording
+import ./chest { Progress }
 import ./family { Step }
+import ./journal
 import ./made { Made, bells }
 
 // A save of this chest. It has no list of changes, so it stands whatever the journal has.
-pub fn text_of(chest: Chest) -> Text {
-  json.encode(Save { quilts: chest.quilts, last_opened: chest.last_opened })
-}
+pub fn text_of(chest: Chest) -> Text { json.encode(Save { chest: Flat(chest) }) }
 
 // The second is a namesake of the book's Alders, and its riddle looks like a part of a save.
 const families: List<Made> = [
@@ -76,6 +76,8 @@ fn misspellings(name: Str) -> List<Text> {
   })
 }
 
+fn warning_of(save: Str) -> Text { wording.damage(journal.read(save, Map())) else "" }
+
 test "whichever name in a save is misspelled, the player is told, and no other quilt is lost" {
   set_time_limit(120s)
   surnames: List<Text> = ["Bell", "Alder", "Alder", "Ó Briain"]
@@ -93,8 +95,8 @@ test "whichever name in a save is misspelled, the player is told, and no other q
       var changed = copy pieces
       changed[at] = wrong
       loaded = load(changed.join(`"`))
-      told = wording.damage(loaded) else ""
-      expect told != (wording.damage(load(text)) else "")
+      told = warning_of(changed.join(`"`))
+      expect told != warning_of(text)
       if owner is some(hit) and not ids.has(name) { expect told.contains(surnames[hit]) }
       for kept in 0..4 {
         if owner != kept { expect loaded.chest.quilts.get(ids[kept]) == quilt(kept) }
@@ -114,6 +116,19 @@ test "a stray name costs nothing that can be read around it" {
   loaded = load(text)
   expect loaded.chest.quilts.get("Alder") == Progress { best: :red }
   expect loaded.altered == ["Alder"] and loaded.is_garbled
+}
+
+test "a save is written just as earlier releases read it" {
+  text =
+    `{"quilts":{"Alder":{"births":[],"had_help":true}},"last_opened":"Alder","changes":["1-a"]}`
+  expect sound_save(text).map(save => json.encode(save)) == text
+}
+
+test "a list of changes that can't be read costs no quilt, and needs no warning" {
+  changes = each("7", "[7]", `[],"changes":[]`)
+  loaded = load(`{"quilts":{"Yarrow":{},"Alder":{"best":"red"}},"changes":` + changes + "}")
+  expect loaded == Loaded { chest: loaded.chest } and loaded.chest.quilt("Alder").best == :red
+  expect loaded.chest.quilts.keys() == ["Yarrow", "Alder"]
 }
 
 test "whatever the game writes is read with no warning" (quilts: List<Progress>, last: u8) {

@@ -61,7 +61,7 @@ pub fn read_again() -> List<Overruled>? {
   newest = read_stored()
   if newest == @stored { return none }
 
-  is_damage_new = wording.damage(newest.loaded) != wording.damage(@stored.loaded)
+  is_damage_new = wording.damage(newest) != wording.damage(@stored)
   caught_up = catching_up.catch_up(@cedar_chest, @stored, newest)
   @cedar_chest = caught_up.chest
   @stored = newest
@@ -71,7 +71,5 @@ pub fn read_again() -> List<Overruled>? {
 
 // This stays until it's dismissed, since the next save leaves out what couldn't be read.
 pub fn tell_of_damage() {
-  if wording.damage(@stored.loaded) is some(message) {
-    toasts.show(message, kind: :warning, duration: 0s)
-  }
+  if wording.damage(@stored) is some(message) { toasts.show(message, kind: :warning, duration: 0s) }
 }
