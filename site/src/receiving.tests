@@ -1,15 +1,13 @@
 // What a link to a made family does, and how that family is kept.
 import test_tabs { css, open_blank_tab, open_tab }
-import ./player {
-  children, finish_bells, link, open_saved, patches, plant, saved_chest, saved_text, sew_child,
-}
+import ./player { children, finish_bells, link, open_saved, patches, plant, saved_chest, saved_text, sew_child }
 import ./rules/made { Made, bells }
 
 with test_tabs
 
 const bad_link = "This link can’t be used. It’s damaged, or its family breaks a rule of the game."
 
-// The hints from these ancestors end on another word.
+// The plan for these ancestors ends on another word.
 const unreachable = Made { ..bells, legend: "powerful" }
 
 test "a link adds its family, and opens the quilt as it was left after that" {
@@ -56,7 +54,7 @@ test "a link that's damaged or breaks a rule adds nothing, and the page opens wh
   expect not tab.is_visible(bad_link) and tab.title() == title
 }
 
-test "a saved family that the hints can't finish on its legend doesn't open" {
+test "a saved family that the plan doesn't finish on its legend doesn't open" {
   code = unreachable.code()
   tab = open_saved(`{"quilts":{"` + code + `":{}},"last_opened":"` + code + `"}`)
   expect tab.is_visible("The Bell family can’t be opened, since it breaks a rule of the game.")

@@ -34,10 +34,10 @@ pub fn arrive(address: Address, chest: Chest) -> Arrival {
   where_left(chest, [])
 }
 
-// It's one of the 24, or else the hints finish it on its legend in just par births.
+// It's one of the 24, or else following the plan finishes it on its legend in just par births.
 spec fn is_playable(pattern: Pattern) -> Bool {
   patterns.all.has(pattern)
-    or planner.hints_end_on(pattern.start(), pattern.legend, pattern.legend, pattern.par())
+    or planner.plan_ends_on(pattern.start(), pattern.legend, pattern.legend, pattern.par())
 }
 
 fn where_left(chest: Chest, troubles: [Trouble]) -> Arrival {

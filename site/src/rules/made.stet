@@ -13,7 +13,7 @@ import ./planner
 
 pub const newcomer_count = 6
 
-// These are written as a Pattern's are. Par isn't among them, since the hints decide it.
+// These are written as a Pattern's are. Par isn't among them, since the planner decides it.
 pub data Made { surname: Text, ancestors: Text, newcomers: Text, legend: Text, riddle: Text = "" }
 
 // The code hides the legend from a glance, and ends in a checksum that shows any damage.
@@ -108,10 +108,10 @@ fn Made.is_well_formed(self) -> Bool {
 }
 
 // The only way to open a made family. It's refused if it breaks a rule, and since that means
-// following the hints to the end, it takes as long as several of them.
+// following the plan to the end, it takes as long as several hints.
 pub fn Made.pattern(self) -> Pattern? {
   claim if result is some(pattern) {
-    planner.hints_end_on(pattern.start(), pattern.legend, pattern.legend, pattern.par())
+    planner.plan_ends_on(pattern.start(), pattern.legend, pattern.legend, pattern.par())
   }
 
   claim if result is some(pattern) {
@@ -123,8 +123,8 @@ pub fn Made.pattern(self) -> Pattern? {
 
   if not @is_well_formed() { return none }
   if not (@offered() + [@legend]).all(word => dictionary.everyday.has(word)) { return none }
-  end = try planner.ending(@start(), @legend)
-  if end.word == @legend { @with_par(end.steps.size) } else { none }
+  solution = try planner.follow_plan(@start(), @legend)
+  if solution.last_word == @legend { @with_par(solution.steps.size) } else { none }
 }
 
 fn Made.with_par(self, par: Int) -> Pattern {

@@ -71,10 +71,11 @@ test "a family that breaks a rule doesn't open, though its code is whole" {
   expect broken.pattern() is none and from_code(broken.code())?.pattern() is none
 }
 
-test "a legend has to be the very word that the hints end on" {
+test "a legend has to be the very word that the plan ends on" {
   other = Made { ..bells, legend: "powerful" }
   expect dictionary.everyday.has(other.legend)
-  expect planner.ending(other.start(), other.legend) is some(end) and end.word != other.legend
+  expect planner.follow_plan(other.start(), other.legend) is some(solution)
+    and solution.last_word != other.legend
   expect other.pattern() is none
 }
 
@@ -88,7 +89,7 @@ test "a made family's par is worked out as the book's were" {
 // The Bells under another name.
 pub fn renamed(surname: Str) -> Made { Made { ..bells, surname } }
 
-// Their pattern, without the wait for the hints.
+// Their pattern, without the wait for the planner.
 pub fn opened(surname: Str) -> Pattern { renamed(surname).with_par(3) }
 
 test "even the shortest code is known from a surname" {

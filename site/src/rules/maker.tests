@@ -14,7 +14,7 @@ fn first_accepted(names: [Name]) -> Pattern? {
 
 fn marked(ancestors: Str) -> List<Name> { ancestors.split(' ').list().map(Name.from_marked) }
 
-// Goes by the ticket's words, and takes the hints as the page does.
+// Goes by the rules in README.md, and follows the plan without the help of `follow_plan`.
 fn expect_sound(pattern: Pattern, names: [Name]) {
   var family = pattern.start()
   expect pattern.surname == "Bell" and Set.of(family.people.map(it => it.word)).size == 10
@@ -32,7 +32,7 @@ fn expect_sound(pattern: Pattern, names: [Name]) {
   expect family.people.last()?.word == pattern.legend and dictionary.everyday.has(pattern.legend)
 }
 
-test "short, long and awkward names make a family that the hints finish at par" {
+test "short, long and awkward names make a family that the plan finishes at par" {
   set_time_limit(120s)
   names = marked(
     each(

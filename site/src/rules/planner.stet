@@ -1,11 +1,16 @@
 // Looks ahead for a way to finish a quilt, from wherever the player has got to. The long search
 // keeps only its most promising children, so it can miss a way that takes three births or more. It
-// only ever proposes a birth, and `Family.sew` still decides.
+// only ever proposes a birth, and `Family.sew` still decides. hints.stet has what the Hint button
+// makes of it.
+//
+// Take care: a made family only opens while `follow_plan` ends on its legend, and that's where its
+// par comes from. So any change to which birth `plan` chooses, even between two that tie, can shut
+// a family that's been saved or sent. That goes for the constants here, endgame.stet and the word
+// lists too. Help for the player alone belongs in hints.stet, which no family depends on.
 import ./dictionary
 import ./endgame { finishing_births, linking_birth, would_finish, would_finish_in_two }
 import ./family { Family, Step, most_births }
 import ./letters { Letter, Pool, heirloom_count, heirlooms_in, letters_in_common }
-import ./patterns { Pattern }
 
 // These two set how wide the search is.
 const children_per_couple = 3
@@ -25,59 +30,6 @@ data Prospect { letters: List<Letter>, alphabet: Int, carried: Int, blood: Int, 
 
 // A child that isn't born yet remembers the first birth on the way to it.
 type Route = living(id: Int) | unborn(first_step: Step)
-
-// What Hint says of this pattern's quilt. The player's own children can crowd a way out of the long
-// search, so it falls back on the births that would finish a new quilt.
-pub fn hint(family: Family, pattern: Pattern) -> Plan? {
-  // If the hints finish a new quilt at par, there's one whenever that much cloth is left.
-  claim if hints_end_on(pattern.start(), pattern.legend, pattern.legend, pattern.par()) {
-    family.is_finished() or most_births - family.births() < pattern.par() or result is not none
-  }
-
-  if family.is_finished() { return none }
-  if plan(family, pattern.legend) is some(found) { return found }
-
-  // No way of one or two births is missed, so that spares the wait.
-  cloth = most_births - family.births()
-  if cloth <= 2 and cloth < pattern.par() { return none }
-  found = try rest_of((try ending(pattern.start(), pattern.legend)).steps, family)
-  if found.births <= cloth { found } else { none }
-}
-
-// What's left of the births that finish a new quilt, on an unfinished one that may have any
-// children.
-fn rest_of(steps: [Step], family: Family) -> Plan? {
-  claim steps.is_empty() or (result is some(found) and found.births <= steps.size)
-
-  sewn = family.steps()
-  founders = family.people.size - sewn.size
-  children = List.filled_by(sewn.size, at => founders + at)
-
-  // `ids` has who each person of the new quilt is on this one, if they're born. A birth that's
-  // still to sew is none while a parent isn't.
-  var ids = List.filled_by(founders, id => some(id)), to_sew = List<Step?>()
-  for at, step in steps {
-    invariant to_sew.size <= at
-      and if to_sew.is_empty() {
-        (at == 0 or at < steps.size) and every id in ids { id is not none }
-      } else {
-        to_sew[0] is not none
-      }
-
-    own = renumbered(step, ids)
-    is_last = at == steps.size - 1
-    born =
-      children.first_where(id => not is_last and own == sewn[id - founders] and not ids.has(id))
-    if born is none { to_sew.push(own) }
-    ids.push(born)
-  }
-
-  Plan { next: try (try to_sew.first()), births: to_sew.size }
-}
-
-fn renumbered(step: Step, ids: [Int?]) -> Step? {
-  Step { ..step, first: try ids[step.first], second: try ids[step.second] }
-}
 
 // `legend` is a word that would finish the quilt. Children who have more of its letters are tried
 // first.
@@ -117,11 +69,11 @@ pub fn plan(family: Family, legend: Str) -> Plan? {
   Plan { next, births: 2 }
 }
 
-// The last child's word, and the births that there were still to come.
-pub data Ending { word: Text, steps: List<Step> }
+// The births that finish a quilt, and the word of its last child.
+pub data Solution { steps: List<Step>, last_word: Text }
 
-// There's a hint at every turn, each can be sewn, and just this many finish the quilt on `word`.
-pub spec fn hints_end_on(family: Family, legend: Str, word: Str, births: Int) -> Bool {
+// Every turn has a plan whose birth can be sewn, and just this many finish the quilt on `word`.
+pub spec fn plan_ends_on(family: Family, legend: Str, word: Str, births: Int) -> Bool {
   decreases births
 
   if births <= 0 {
@@ -130,25 +82,25 @@ pub spec fn hints_end_on(family: Family, legend: Str, word: Str, births: Int) ->
 
   plan(family, legend) is some(found)
     and endgame.after(family, found.next) is some(next)
-    and hints_end_on(next, legend, word, births - 1)
+    and plan_ends_on(next, legend, word, births - 1)
 }
 
-// Where a player would get to by taking every hint, if that's a finished quilt.
-pub fn ending(family: Family, legend: Str) -> Ending? {
-  claim if result is some(end) { hints_end_on(family, legend, end.word, end.steps.size) }
+// Sews the birth that `plan` gives, again and again. Gives none unless that finishes the quilt.
+pub fn follow_plan(family: Family, legend: Str) -> Solution? {
+  claim if result is some(end) { plan_ends_on(family, legend, end.last_word, end.steps.size) }
   claim every births: Int {
-    if hints_end_on(family, legend, legend, births) {
+    if plan_ends_on(family, legend, legend, births) {
       result is some(end) and end.steps.size == births
     }
   }
 
   if family.is_finished() {
-    return Ending { word: (try family.people.last()).word, steps: [] }
+    return Solution { last_word: (try family.people.last()).word, steps: [] }
   }
 
   step = (try plan(family, legend)).next
-  end = try ending(try endgame.after(family, step), legend)
-  Ending { ..end, steps: [step] + end.steps }
+  end = try follow_plan(try endgame.after(family, step), legend)
+  Solution { ..end, steps: [step] + end.steps }
 }
 
 // The long search, which only uses everyday words.

@@ -68,7 +68,8 @@ pub fn begun_on(pattern: Pattern, births: Int, edit rng: Rng) -> Game {
   Game { pattern, family }
 }
 
-// A game in which the player sews up to eight children, and then takes every hint that there is.
+// A game in which the player sews up to eight children, and then follows the plan as far as
+// there is one. It doesn't fall back on a new quilt's births, as Hint does.
 pub fn played(seed: u32) -> Game {
   var game = begun(seed, Int(seed) % (most_births + 1))
   while planner.plan(game.family, game.pattern.legend) is some(plan) {

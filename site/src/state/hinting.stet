@@ -1,6 +1,6 @@
 // The Hint button.
 import widgets/toasts
-import ../rules/planner
+import ../rules/hints
 import ../wording
 import ./game
 import ./moves
@@ -20,7 +20,7 @@ pub fn give_hint() {
 
 fn give_clue() {
   if other_tabs.catch_up_before_move() is :is_called_off { return }
-  found = planner.hint(game.family, game.pattern) else {
+  found = hints.hint(game.family, game.pattern) else {
     toasts.show(wording.no_hint)
     return
   }
