@@ -79,9 +79,9 @@ fn could_keep_all(letters: [Letter], word: Str) -> Bool {
 }
 
 // These two could have a last child with this word, with either as the first parent.
-spec fn finish_together(a: [Letter], b: [Letter], ending: Str) -> Bool {
+spec fn finish_together(a: [Letter], b: [Letter], last_word: Str) -> Bool {
   any both: Pool {
-    (joins(both, a, b) or joins(both, b, a)) and keeps_all(both, ending)
+    (joins(both, a, b) or joins(both, b, a)) and keeps_all(both, last_word)
   }
 }
 
@@ -90,8 +90,8 @@ spec fn joins(pool: Pool, first: [Letter], second: [Letter]) -> Bool {
 }
 
 // The couple can have a child with this word, who could finish the quilt with `partner`.
-spec fn is_link(pool: Pool, word: Str, partner: [Letter], ending: Str) -> Bool {
-  pool.trace(word) is some(sources) and finish_together(pool.inherit(sources), partner, ending)
+spec fn is_link(pool: Pool, word: Str, partner: [Letter], last_word: Str) -> Bool {
+  pool.trace(word) is some(sources) and finish_together(pool.inherit(sources), partner, last_word)
 }
 
 spec fn may_wed_child(family: Family, first: Int, second: Int, partner: Person) -> Bool {
@@ -103,27 +103,34 @@ spec fn may_wed_child(family: Family, first: Int, second: Int, partner: Person) 
 }
 
 // What it takes for `step` to be the last birth but one, in terms of the family before it.
-spec fn leads_to(family: Family, step: Step, partner: Person, ending: Text) -> Bool {
+spec fn leads_to(family: Family, step: Step, partner: Person, last_word: Text) -> Bool {
   family.pairing_refusal(step.first, step.second) is none
     and may_wed_child(family, step.first, step.second, partner)
-    and dictionary.all.has(ending)
-    and spells_heirlooms(family, ending)
-    and is_link(family.pool(step.first, step.second), step.word, partner.letters, ending)
+    and dictionary.all.has(last_word)
+    and spells_heirlooms(family, last_word)
+    and is_link(family.pool(step.first, step.second), step.word, partner.letters, last_word)
 }
 
 // The child of `step` could be a parent of the last child.
 pub spec fn is_linking(family: Family, step: Step) -> Bool {
   any partner in family.people {
-    any ending: Text { leads_to(family, step, partner, ending) }
+    any last_word: Text { leads_to(family, step, partner, last_word) }
   }
 }
 
 // Someone that a child could pair up with, and the words that might be their last child.
-data Partner { letters: List<Letter>, endings: List<Text> }
+data Partner { letters: List<Letter>, last_words: List<Text> }
 
 // A birth may drop an heirloom that the child's partner has too, but the bench warns of that. So
 // one that drops none ranks first, and then a short word.
-type Rank = (Bool, Int)
+data Rank { drops_heirloom: Bool, size: Int }
+Rank is Ordered
+
+// Anything beats no rank at all. A tie doesn't, so the first that was found stays.
+fn Rank.beats(self, bar: Rank?) -> Bool {
+  if bar is some(best) { self < best } else { true }
+}
+
 data Link { step: Step, rank: Rank }
 
 // The best birth with one of these words whose child could be a parent of the last one. There may
@@ -133,7 +140,7 @@ pub fn linking_birth(family: Family, words: [Text]) -> Step? {
     if words.has(step.word) and is_linking(family, step) { result is not none }
   }
 
-  endings = possible_endings(family)
+  last_words = possible_last_words(family)
   var best: Link? = none
   for first in 0..family.people.size {
     // Every couple with an earlier first parent has been tried.
@@ -150,7 +157,7 @@ pub fn linking_birth(family: Family, words: [Text]) -> Step? {
       }
 
       if family.pairing_refusal(first, second) is not none { continue }
-      if linking_word(family, first, second, words, endings, best?.rank) is some((word, rank)) {
+      if linking_word(family, first, second, words, last_words, best?.rank) is some((word, rank)) {
         best = Link { step: Step { first, second, word }, rank }
       }
     }
@@ -164,11 +171,11 @@ fn linking_word(
   first: Int,
   second: Int,
   words: [Text],
-  endings: [Text],
+  last_words: [Text],
   to_beat: Rank?,
 ) -> (Text, Rank)? {
   proved require every word in dictionary.all {
-    if spells_heirlooms(family, word) { endings.has(word) }
+    if spells_heirlooms(family, word) { last_words.has(word) }
   }
 
   claim every word in words {
@@ -178,13 +185,13 @@ fn linking_word(
   }
 
   partners =
-    family.people.filter_map(person => partner_of_child(family, first, second, person, endings))
+    family.people.filter_map(person => partner_of_child(family, first, second, person, last_words))
   prove every word: Text {
     every person in family.people {
-      every ending: Text {
-        if leads_to(family, Step { first, second, word }, person, ending) {
+      every last_word: Text {
+        if leads_to(family, Step { first, second, word }, person, last_word) {
           any partner in partners {
-            partner.letters == person.letters and partner.endings.has(ending)
+            partner.letters == person.letters and partner.last_words.has(last_word)
           }
         }
       }
@@ -195,8 +202,8 @@ fn linking_word(
   found = child_for(pool, partners, words, to_beat)
   prove every word in words {
     every person in family.people {
-      every ending: Text {
-        if leads_to(family, Step { first, second, word }, person, ending) {
+      every last_word: Text {
+        if leads_to(family, Step { first, second, word }, person, last_word) {
           to_beat is not none or found is not none
         }
       }
@@ -207,7 +214,7 @@ fn linking_word(
 }
 
 // The words that have every heirloom's spelling.
-fn possible_endings(family: Family) -> List<Text> {
+fn possible_last_words(family: Family) -> List<Text> {
   claim every word in dictionary.all {
     if spells_heirlooms(family, word) { result.has(word) }
   }
@@ -242,14 +249,15 @@ fn partner_of_child(
   first: Int,
   second: Int,
   person: Person,
-  endings: [Text],
+  last_words: [Text],
 ) -> Partner? {
   claim every word: Text {
-    every ending: Text {
-      if endings.has(ending) and leads_to(family, Step { first, second, word }, person, ending) {
+    every last_word: Text {
+      if last_words.has(last_word)
+          and leads_to(family, Step { first, second, word }, person, last_word) {
         result is some(partner)
           and partner.letters == person.letters
-          and partner.endings.has(ending)
+          and partner.last_words.has(last_word)
       }
     }
   } by {
@@ -257,7 +265,7 @@ fn partner_of_child(
       family.pool(first, second),
       word,
       person.letters,
-      ending,
+      last_word,
       family.people[first].letters + family.people[second].letters + person.letters,
     )
   }
@@ -267,9 +275,9 @@ fn partner_of_child(
   if not has_all(all_three) { return none }
   lineage = kinship.lineage_of_child(family.people.size, a.lineage, b.lineage)
   if kinship.between(lineage, person.lineage) is not none { return none }
-  within_reach = spellable(all_three, endings)
+  within_reach = spellable(all_three, last_words)
   if within_reach.is_empty() { return none }
-  Partner { letters: person.letters, endings: within_reach }
+  Partner { letters: person.letters, last_words: within_reach }
 }
 
 // The best of these words that would let the couple's child finish the quilt with one of the
@@ -277,8 +285,8 @@ fn partner_of_child(
 fn child_for(pool: Pool, partners: [Partner], words: [Text], to_beat: Rank?) -> (Text, Rank)? {
   claim every word in words {
     every partner in partners {
-      every ending in partner.endings {
-        if is_link(pool, word, partner.letters, ending) {
+      every last_word in partner.last_words {
+        if is_link(pool, word, partner.letters, last_word) {
           to_beat is not none or result is not none
         }
       }
@@ -293,15 +301,21 @@ fn child_for(pool: Pool, partners: [Partner], words: [Text], to_beat: Rank?) -> 
     // A word is only skipped once there's one to beat.
     invariant to_beat is not none or best is not none or every tried in candidates[..at] {
       every partner in partners {
-        every ending in partner.endings { not is_link(pool, tried, partner.letters, ending) }
+        every last_word in partner.last_words {
+          not is_link(pool, tried, partner.letters, last_word)
+        }
       }
     }
 
     bar = best?.1 else to_beat
-    if bar is some(lowest) and (false, word.size) >= lowest { continue }
+
+    // Tracing is slow, so skip a word that wouldn't win even if it dropped no heirloom.
+    at_best = Rank { drops_heirloom: false, size: word.size }
+    if not at_best.beats(bar) { continue }
+
     child = pool.inherit(pool.trace(word) else continue)
-    rank = (heirlooms_in(child) != offered, word.size)
-    if bar is some(lowest) and rank >= lowest { continue }
+    rank = Rank { drops_heirloom: heirlooms_in(child) != offered, size: word.size }
+    if not rank.beats(bar) { continue }
     if partners.any(partner => partner.can_finish_with(child)) { best = (word, rank) }
   }
 
@@ -309,14 +323,14 @@ fn child_for(pool: Pool, partners: [Partner], words: [Text], to_beat: Rank?) -> 
 }
 
 fn Partner.can_finish_with(self, child: [Letter]) -> Bool {
-  claim every ending in @endings {
-    if finish_together(child, @letters, ending) { result }
+  claim every last_word in @last_words {
+    if finish_together(child, @letters, last_word) { result }
   }
 
   (ahead, behind) = (Pool(child, @letters), Pool(@letters, child))
   if not has_all(ahead.letters) { return false }
-  within_reach = spellable(ahead.letters, @endings)
-  within_reach.any(ending => keeps_all(ahead, ending) or keeps_all(behind, ending))
+  within_reach = spellable(ahead.letters, @last_words)
+  within_reach.any(last_word => keeps_all(ahead, last_word) or keeps_all(behind, last_word))
 }
 
 spec fn has_letters(letters: [Letter], word: Str) -> Bool {

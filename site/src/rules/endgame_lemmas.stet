@@ -79,27 +79,28 @@ proof fn what_is_sewn(family: Family, step: Step, next: Family) {
 }
 
 // A last child's letters all come from its parents, and so from any row that has all of theirs.
-proof fn comes_from(pool: Pool, ending: Str, row: [Letter]) {
-  require keeps_all(pool, ending)
+proof fn comes_from(pool: Pool, last_word: Str, row: [Letter]) {
+  require keeps_all(pool, last_word)
   require every letter in pool.letters { row.has(letter) }
-  claim has_all(row) and has_letters(row, ending) and could_keep_all(row, ending)
+  claim has_all(row) and has_letters(row, last_word) and could_keep_all(row, last_word)
 }
 
 // The same goes for its grandparents.
-proof fn link_comes_from(pool: Pool, word: Str, partner: [Letter], ending: Str, row: [Letter]) {
-  require is_link(pool, word, partner, ending)
+proof fn link_comes_from(pool: Pool, word: Str, partner: [Letter], last_word: Str, row: [Letter]) {
+  require is_link(pool, word, partner, last_word)
   require every letter in pool.letters { row.has(letter) }
   require every letter in partner { row.has(letter) }
-  claim has_all(row) and has_letters(row, ending) and could_keep_all(row, ending)
+  claim has_all(row) and has_letters(row, last_word) and could_keep_all(row, last_word)
 
   if pool.trace(word) is some(sources) {
     child = pool.inherit(sources)
     prove every both: Pool {
-      if (joins(both, child, partner) or joins(both, partner, child)) and keeps_all(both, ending) {
-        has_all(row) and has_letters(row, ending) and could_keep_all(row, ending)
+      if (joins(both, child, partner) or joins(both, partner, child))
+          and keeps_all(both, last_word) {
+        has_all(row) and has_letters(row, last_word) and could_keep_all(row, last_word)
       }
     } by {
-      comes_from(both, ending, row)
+      comes_from(both, last_word, row)
     }
   }
 }
