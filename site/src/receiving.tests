@@ -1,6 +1,8 @@
 // What a link to a made family does, and how that family is kept.
 import test_tabs { css, open_blank_tab, open_tab }
-import ./player { children, finish_bells, link, open_saved, patches, plant, saved_chest, saved_text, sew_child }
+import ./player {
+  children, finish_bells, link, open_saved, patches, plant, saved_chest, saved_text, sew_child,
+}
 import ./rules/made { Made, bells }
 
 with test_tabs

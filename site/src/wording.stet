@@ -7,7 +7,7 @@ import ./rules/journal { Stored }
 import ./rules/letters { Heirloom }
 import ./rules/links { Trouble }
 import ./rules/maker
-import ./rules/respelling { Loss, Snag }
+import ./rules/respelling { Choices, Loss, Snag }
 
 pub fn name(person: Person) -> Text { person.word.upper_ascii() }
 
@@ -113,22 +113,33 @@ pub fn clue(word: Str) -> Text {
   "Try these two. Look for {word.size} letters, starting with {word[..1].upper_ascii()}."
 }
 
-pub fn prospects(brood: Brood, has_heirlooms: Bool) -> Text {
-  keepers = brood.keepers.size
-  total = keepers + brood.others.size
-  if total == 0 { return "These two can’t spell any word." }
+pub fn prospects(brood: Brood) -> Text {
+  if brood.size() == 0 { return "These two can’t spell any word." }
 
-  words = total.with_noun("possible word", "possible words")
-  if not has_heirlooms or (keepers == 0 and brood.early_heir is not none) { return "{words}." }
-  match keepers {
+  words = possible_words(brood)
+  if not brood.is_heirloom_at_stake { return "{words}." }
+  match brood.keepers.size {
     0 => "{words}, but none keeps every heirloom."
     1 => "{words}, and 1 keeps every heirloom."
-    else => "{words}, and {keepers} keep every heirloom."
+    keepers => "{words}, and {keepers} keep every heirloom."
   }
 }
 
-// Follows the prospects of respelling `id`. It doesn't give the word away.
-pub fn early_finish(family: Family, id: Int, heir: Int) -> Text {
+fn possible_words(brood: Brood) -> Text {
+  brood.size().with_noun("possible word", "possible words")
+}
+
+pub fn respelling_prospects(family: Family, id: Int, choices: Choices) -> Text {
+  brood = choices.brood
+  heir = choices.early_heir else return prospects(brood)
+
+  // To say that none keeps every heirloom would be at odds with the sentence that follows.
+  count = if brood.keepers.is_empty() { "{possible_words(brood)}." } else { prospects(brood) }
+  "{count} {early_finish(family, id, heir)}"
+}
+
+// It doesn't give the word away.
+fn early_finish(family: Family, id: Int, heir: Int) -> Text {
   if heir == id {
     return "All four heirlooms can come together here once the later patches are unpicked."
   }

@@ -76,15 +76,17 @@ fn judge(pool: Pool, word: Str, slots: [Slot]) -> Verdict {
   :ready(kept, heirlooms_in(pool.letters).filter(heirloom => not kept.has(heirloom)))
 }
 
-// The children that a couple could have, by whether they'd keep every heirloom that it has. In a
-// respelling, a word may be left out for giving all four to an `early_heir`, who isn't the last.
-pub data Brood { keepers: List<Text>, others: List<Text>, early_heir: Int? = none }
+// The children that a couple could have, by whether they'd keep every heirloom that it has. If no
+// heirloom is at stake, every word is a keeper, and there's no need to say so.
+pub data Brood { keepers: List<Text> = [], others: List<Text> = [], is_heirloom_at_stake: Bool }
+
+pub fn Brood.size(self) -> Int { @keepers.size + @others.size }
 
 pub fn brood(pool: Pool) -> Brood {
   available = pool.letters.map(letter => letter.byte)
   wanted = heirlooms_in(pool.letters)
 
-  var found = Brood { keepers: [], others: [] }
+  var found = Brood { is_heirloom_at_stake: not wanted.is_empty() }
   for word in dictionary.all {
     if not word.bytes.all(byte => available.has(byte)) { continue }
     child = pool.inherit(pool.trace(word) else continue)

@@ -112,25 +112,34 @@ spec fn costs_nothing_later(family: Family, id: Int, word: Str) -> Bool {
   if family.resewn(id, word) returns after { are_losses(family, after, id, []) }
 }
 
-// The words that this child could have instead, without those that a later birth rules out.
-pub fn choices(family: Family, id: Int, brood: Brood) -> Brood {
-  // No word is said to keep every heirloom if a later child would lose one by it.
-  claim every word in result.keepers { costs_nothing_later(family, id, word) }
+// The words that a child could have instead. Some may be left out for giving all four heirlooms to
+// a child who isn't the last, and `early_heir` is the eldest such child.
+pub data Choices { brood: Brood, early_heir: Int? = none }
 
-  var found = Brood { keepers: [], others: [] }
-  for at, word in brood.keepers + brood.others {
-    // This is quicker than `snag`, since it doesn't look for the reason.
-    sewn = family.resewn(id, word)
-    last = sewn.people.size - 1
-    if sewn.people.size < family.people.size {
-      if sewn.is_finished() { found.early_heir = min(last, found.early_heir else last) }
-    } else if at < brood.keepers.size and lost_after(family, sewn, id).is_empty() {
-      found.keepers.push(word)
-    } else {
-      found.others.push(word)
+// Narrows its parents' brood to the words that no later birth rules out.
+pub fn choices(family: Family, id: Int, brood: Brood) -> Choices {
+  // No word is said to keep every heirloom if a later child would lose one by it.
+  claim every word in result.brood.keepers { costs_nothing_later(family, id, word) }
+
+  var keepers = List<Text>(), others = List<Text>(), early_heirs = List<Int>()
+  for (words, keeps_its_own) in [(brood.keepers[..], true), (brood.others[..], false)] {
+    for word in words {
+      // This is quicker than `snag`, since it doesn't look for the reason.
+      sewn = family.resewn(id, word)
+      if sewn.people.size < family.people.size {
+        if sewn.is_finished() { early_heirs.push(sewn.people.size - 1) }
+      } else if keeps_its_own and lost_after(family, sewn, id).is_empty() {
+        keepers.push(word)
+      } else {
+        others.push(word)
+      }
     }
   }
 
-  found.others.sort()
-  found
+  // Even if the parents have no heirloom, a word can cost a later child one.
+  is_heirloom_at_stake = brood.is_heirloom_at_stake or not others.is_empty()
+  Choices {
+    brood: Brood { keepers, others: others.sorted(), is_heirloom_at_stake },
+    early_heir: early_heirs.min(),
+  }
 }

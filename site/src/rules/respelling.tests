@@ -102,8 +102,8 @@ test "every word for every child of one quilt agrees with a plain model" {
       expect_as_model(Game { pattern: patterns.all[0], family }, at, word)
       is_accepted = snag(family, 10 + at, word) is none
       is_harmless = words.keepers.has(word) and losses(family, 10 + at, word).is_empty()
-      expect (offered.keepers + offered.others).has(word) == is_accepted
-      expect offered.keepers.has(word) == (is_accepted and is_harmless)
+      expect (offered.brood.keepers + offered.brood.others).has(word) == is_accepted
+      expect offered.brood.keepers.has(word) == (is_accepted and is_harmless)
     }
 
     heirs = (words.keepers + words.others).filter_map(word => {

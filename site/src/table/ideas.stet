@@ -3,7 +3,7 @@
 import icons { Icon }
 import widgets/dialog { Dialog }
 import ../rules/draft { Brood }
-import ../rules/letters { Pool, heirlooms_in }
+import ../rules/letters { Pool }
 import ../rules/respelling
 import ../state/game
 import ../state/hinting
@@ -12,17 +12,39 @@ import ../state/workbench
 import ../wording
 
 pub view Ideas(pool: Pool) {
-  var is_open = false
-  live brood = if workbench.job is :respelling(id) {
-    respelling.choices(game.family, id, draft.brood(pool))
+  if workbench.clue is some(step) {
+    <Clue word={step.word}/>
+  } else if workbench.job is :respelling(id) {
+    <ForRespelling pool={pool} id={id}/>
   } else {
-    draft.brood(pool)
+    <ForBirth pool={pool}/>
   }
+}
 
+view Clue(word: Str) {
+  <p class="ideas clue" role="status">
+    <span>{wording.clue(word)}</span>
+    if workbench.word != word {
+      <button class="link" on.click={hinting.give_hint()}>"Spell it for me"</button>
+    }
+  </p>
+}
+
+view ForBirth(pool: Pool) {
+  live brood = draft.brood(pool)
+
+  <Count brood={@brood} sentence={wording.prospects(@brood)}/>
+}
+
+view ForRespelling(pool: Pool, id: Int) {
+  live choices = respelling.choices(game.family, id, draft.brood(pool))
+
+  <Count brood={@choices.brood} sentence={wording.respelling_prospects(game.family, id, @choices)}/>
+}
+
+view Count(brood: Brood, sentence: Str) {
+  var is_open = false
   live names = workbench.parents.map(id => wording.name(game.family.people[id]))
-
-  // Even if the parents have none, a respelling can cost a later child one.
-  live has_heirlooms = not heirlooms_in(pool.letters).is_empty() or not @brood.others.is_empty()
 
   fn show() {
     if moves.note_help() { @is_open = true }
@@ -39,27 +61,12 @@ pub view Ideas(pool: Pool) {
     workbench.go_to_word()
   }
 
-  if workbench.clue is some(step) {
-    <p class="ideas clue" role="status">
-      <span>{wording.clue(step.word)}</span>
-      if workbench.word != step.word {
-        <button class="link" on.click={hinting.give_hint()}>"Spell it for me"</button>
-      }
-    </p>
-  } else {
-    <p class="ideas">
-      <span>
-        {wording.prospects(@brood, @has_heirlooms)}
-        if workbench.job is :respelling(id) and @brood.early_heir is some(heir) {
-          " {wording.early_finish(game.family, id, heir)}"
-        }
-      </span>
-      if not (@brood.keepers.is_empty() and @brood.others.is_empty()) {
-        <button class="link" on.click={show()}>"Show them (a hint)"</button>
-      }
-    </p>
-  }
-
+  <p class="ideas">
+    <span>{sentence}</span>
+    if brood.size() > 0 {
+      <button class="link" on.click={show()}>"Show them (a hint)"</button>
+    }
+  </p>
   if @is_open {
     <Dialog class="ideas-list" aria-label="Possible words" on.close={@is_open = false}>
       <header>
@@ -68,13 +75,15 @@ pub view Ideas(pool: Pool) {
           <Icon name={icons.x}/>
         </button>
       </header>
-      <WordLists brood={@brood} has_heirlooms={@has_heirlooms} on.pick={use(value)}/>
+      <WordLists brood={brood} on.pick={use(value)}/>
     </Dialog>
   }
 }
 
-view WordLists(brood: Brood, has_heirlooms: Bool, on.pick: Text) {
-  if has_heirlooms and not brood.keepers.is_empty() { <h3>"These keep every heirloom"</h3> }
+view WordLists(brood: Brood, on.pick: Text) {
+  if brood.is_heirloom_at_stake and not brood.keepers.is_empty() {
+    <h3>"These keep every heirloom"</h3>
+  }
   <Words class="keepers" words={brood.keepers} on.pick={on.pick(value)}/>
   if not brood.others.is_empty() {
     <h3>"These lose at least one heirloom"</h3>
