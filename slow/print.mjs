@@ -2,10 +2,9 @@
 // print unless it's told not to, which the page tests can't see.
 //
 //     stet release && node slow/print.mjs
-import { ask, close, open, run } from "../test/chromium.mjs"
+import { ask, births_from, close, open, report, run } from "../test/chromium.mjs"
 
-const births = [[0, 1, "chair"], [2, 3, "money"], [10, 11, "chimney"]]
-  .map(([first, second, word]) => ({ first, second, word }))
+const births = births_from("0 1 chair, 2 3 money, 10 11 chimney")
 await ask("Emulation.setEmulatedMedia", { media: "print" })
 await open({ quilts: { Alder: { births } } })
 
@@ -18,5 +17,4 @@ const faded = await run(() => [...document.querySelectorAll("main *")].filter(el
 }).map(element => element.className))
 
 await close()
-console.log(faded.length === 0 ? "ok" : `These would lose their color: ${faded.join(", ")}`)
-process.exitCode = faded.length === 0 ? 0 : 1
+report(`What would lose its color: ${faded.join(", ") || "nothing"}`, faded.length === 0)

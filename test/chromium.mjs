@@ -40,13 +40,38 @@ const send = (method, params, sessionId) => new Promise(resolve => {
   browser.stdio[3].write(JSON.stringify({ id, method, params, sessionId }) + "\0")
 })
 
+// Code that's given to `run` can call these in the page.
+const page_helpers = {
+  // Presses the button that has this label.
+  press: label => [...document.querySelectorAll("button")]
+    .find(it => (it.ariaLabel ?? it.textContent).trim() === label).click(),
+
+  pick: id => document.querySelector(`#person-${id}`).dispatchEvent(new MouseEvent("click", { bubbles: true })),
+
+  type: (field, text) => {
+    field.value = text
+    field.dispatchEvent(new Event("input", { bubbles: true }))
+  },
+
+  // Waits until something matches the selector, and returns it.
+  until: async selector => {
+    while (!document.querySelector(selector)) await new Promise(requestAnimationFrame)
+    return document.querySelector(selector)
+  },
+}
+
+const preamble = Object.entries(page_helpers).map(([name, helper]) => `const ${name} = ${helper};`).join("")
+
 // Each tab has a window and a process of its own, and they share storage.
 export async function new_tab() {
   const { targetId } = await send("Target.createTarget", { url: "about:blank", newWindow: true })
   const { sessionId } = await send("Target.attachToTarget", { targetId, flatten: true })
   const ask = (method, params) => send(method, params, sessionId)
-  const run = async code => {
-    const call = { expression: `(${code})()`, returnByValue: true, awaitPromise: true }
+
+  // Calls the function in the page, where it only has its arguments and the page's helpers.
+  const run = async (action, ...values) => {
+    const expression = `{ ${preamble} (${action})(...${JSON.stringify(values)}) }`
+    const call = { expression, returnByValue: true, awaitPromise: true }
     return (await ask("Runtime.evaluate", call))?.result.value
   }
 
@@ -67,6 +92,18 @@ export const { ask, run, visit } = await new_tab()
 export const code = (...parts) => {
   const lines = Buffer.from(parts.join("\n"))
   return `${lines.toString("base64url")}.${crc32(lines).toString(16).padStart(8, "0")}`
+}
+
+// Each birth is written as its parents' ids and its word, as in "0 1 chair, 2 3 money".
+export const births_from = shorthand => shorthand.split(", ").map(birth => {
+  const [first, second, word] = birth.split(" ")
+  return { first: +first, second: +second, word }
+})
+
+// Prints what was found, and fails the script if that's wrong.
+export function report(finding, is_right) {
+  console.log(is_right ? finding : `WRONG: ${finding}`)
+  if (!is_right) process.exitCode = 1
 }
 
 // Opens the page with this chest saved, and waits until it's drawn.

@@ -3,7 +3,7 @@
 // it thinks. These were among the slowest of 1,500 drawn positions, whose words were mostly long.
 // More are drawn below. For a wider trial, set DRAWS, SEED and SECONDS_ALLOWED.
 import { readFileSync } from "node:fs"
-import { close, code, open, run } from "./chromium.mjs"
+import { births_from, close, code, open, report, run } from "./chromium.mjs"
 
 const positions = [
   ["Quintero", "1 0 archly, 2 0 impeach, 3 2 preambled, 1 0 richly, 1 11 alchemy, 8 13 archly"],
@@ -84,13 +84,12 @@ for (let draw = 0; draw < (process.env.DRAWS ?? 14); draw++) {
 }
 
 for (const [surname, steps] of positions) {
-  const births = steps.split(", ").map(step => step.split(" "))
-    .map(([first, second, word]) => ({ first: +first, second: +second, word }))
+  const births = births_from(steps)
   await open({ quilts: { [surname]: { births } }, last_opened: surname })
 
   const [sewn, ms] = await run(async () => {
     const start = performance.now()
-    document.querySelector(".toolbar button").click()
+    press("Hint")
     while (!/Try these two|No way to finish/.test(document.body.innerText)) {
       await new Promise(requestAnimationFrame)
     }
@@ -98,11 +97,9 @@ for (const [surname, steps] of positions) {
     return [document.querySelectorAll(".squares .used").length, performance.now() - start]
   })
 
-  console.log(`${surname.slice(0, 12)}, with ${sewn} of its ${births.length} patches: ${Math.round(ms)} ms`)
-  if (sewn !== births.length || ms > 2000) {
-    console.log(`  ${steps}`)
-    process.exitCode = 1
-  }
+  const is_right = sewn === births.length && ms <= 2000
+  report(`${surname.slice(0, 12)}, with ${sewn} of its ${births.length} patches: ${Math.round(ms)} ms`, is_right)
+  if (!is_right) console.log(`  ${steps}`)
 }
 
 await close()

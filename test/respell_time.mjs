@@ -1,7 +1,7 @@
 #!/usr/bin/env node
 // Checks in Chromium that a child who is picked to respell is on the bench within ten seconds. Each
 // of its possible words is tried against the later births, and the page tests' clock stands still.
-import { close, code, open, run } from "./chromium.mjs"
+import { births_from, close, code, open, report, run } from "./chromium.mjs"
 
 // These made-up names give the first child thousands of words, and the rest are slow to trace.
 const bells = code("Bell", "Aeinrstlo Cdegmpsur Sssssseat Tseseseli", "sunset nest scone slate tassel garnet", "ascent", "")
@@ -12,21 +12,19 @@ const positions = [
 ]
 
 for (const steps of positions) {
-  const births = steps.split(", ").map(step => step.split(" "))
-    .map(([first, second, word]) => ({ first: +first, second: +second, word }))
+  const births = births_from(steps)
   await open({ quilts: { [bells]: { births } }, last_opened: bells })
 
   const [sewn, words, ms] = await run(async () => {
-    document.querySelector("#respell").click()
+    press("Respell")
     const start = performance.now()
-    document.querySelector("#person-10").dispatchEvent(new MouseEvent("click", { bubbles: true }))
-    while (!document.querySelector(".ideas")) await new Promise(requestAnimationFrame)
+    pick(10)
+    const count = await until(".ideas span")
     const ms = performance.now() - start
-    return [document.querySelectorAll(".squares .used").length, document.querySelector(".ideas span").innerText, ms]
+    return [document.querySelectorAll(".squares .used").length, count.innerText, ms]
   })
 
-  console.log(`${sewn} of ${births.length} patches. ${words} ${Math.round(ms)} ms`)
-  if (sewn !== births.length || ms > 10_000) process.exitCode = 1
+  report(`${sewn} of ${births.length} patches. ${words} ${Math.round(ms)} ms`, sewn === births.length && ms <= 10_000)
 }
 
 await close()

@@ -8,7 +8,7 @@ await open({ last_opened: "Yarrow" })
 const [shown, selected, origin] = await run(async () => {
   navigator.clipboard.writeText = () => Promise.reject(new DOMException("No", "NotAllowedError"))
   document.execCommand = () => false
-  ;[...document.querySelectorAll("button")].find(it => it.innerText.trim() === "Share").click()
+  press("Share")
   while (!document.activeElement.matches("dialog textarea")) await new Promise(requestAnimationFrame)
   const { value, selectionStart, selectionEnd } = document.activeElement
   return [value, value.slice(selectionStart, selectionEnd), location.origin]

@@ -1,10 +1,9 @@
 #!/usr/bin/env node
 // Checks in Chromium that plain threads show without resting on a patch, and that the heirlooms'
 // stand out more. The page tests can't see a stroke.
-import { close, open, run } from "./chromium.mjs"
+import { births_from, close, open, report, run } from "./chromium.mjs"
 
-const births = [[1, 2, "awhile"], [0, 2, "plow"], [7, 10, "shadow"], [5, 11, "prowl"]]
-  .map(([first, second, word]) => ({ first, second, word }))
+const births = births_from("1 2 awhile, 0 2 plow, 7 10 shadow, 5 11 prowl")
 await open({ quilts: { Yarrow: { births } }, last_opened: "Yarrow" })
 
 const [plain, edge, strand] = await run(() => [".plain-thread", ".plain-edge", ".strand"].map(name => {
@@ -18,5 +17,4 @@ const [plain, edge, strand] = await run(() => [".plain-thread", ".plain-edge", "
 await close()
 const contrast = (edge.light + 0.05) / (plain.light + 0.05)
 const is_clear = contrast >= 4.5 && plain.opacity === 1 && plain.width >= 2 && edge.width > plain.width
-console.log({ contrast, plain, edge, strand })
-process.exitCode = is_clear && strand.width >= 2 * plain.width ? 0 : 1
+report(JSON.stringify({ contrast, plain, edge, strand }), is_clear && strand.width >= 2 * plain.width)
